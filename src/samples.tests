@@ -1,0 +1,11 @@
+// Short ways to write readings in tests.
+import ./series { Reading }
+
+pub fn second(n: Int) -> Moment { Moment.from_seconds(n) }
+
+pub fn reading_at(n: Int, value: i32) -> Reading { Reading { time: second(n), value } }
+
+// One reading a second, from second 0.
+pub fn each_second(values: [i32]) -> List<Reading> {
+  List.filled_by(values.size, n => reading_at(n, values[n]))
+}
