@@ -1,5 +1,6 @@
 // Short ways to write readings in tests.
 import ./series { Reading }
+import ./timelines { Period }
 
 pub fn second(n: Int) -> Moment { Moment.from_seconds(n) }
 
@@ -9,3 +10,5 @@ pub fn reading_at(n: Int, value: i32) -> Reading { Reading { time: second(n), va
 pub fn each_second(values: [i32]) -> List<Reading> {
   List.filled_by(values.size, n => reading_at(n, values[n]))
 }
+
+pub fn seconds(from: Int, to: Int) -> Period { Period { from: second(from), to: second(to) } }
