@@ -1,9 +1,7 @@
 // The time side of a request: which readings are shown, in which column, and which are joined.
+import ./bitmaps { Side }
 import ./series { Reading }
 import ./summaries { Summary }
-
-// A bitmap's width or height. The limit is twice an 8K screen's, and keeps a bitmap in memory.
-pub type Side = Int where 1 <= it <= 16_384
 
 // It includes `from`, and stops just before `to`.
 pub data Period { from: Moment, to: Moment } where from < to
