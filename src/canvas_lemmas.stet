@@ -1,0 +1,79 @@
+// Why four readings are enough. Every line inside a run is upright, so the run inks one unbroken
+// span of rows, from its lowest reading to its highest. Its key readings ink the same span.
+part of canvases
+
+// Whether the pixel is on a line from one of the readings to the next.
+spec fn View.path_has(self, path: [Reading], pixel: Pixel) -> Bool {
+  if path.size < 2 { return false }
+  @path_has(path[..path.size - 1], pixel)
+    or @line_has(path[path.size - 2], path[path.size - 1], pixel)
+}
+
+spec fn View.is_in_column(self, path: [Reading], column: Int) -> Bool {
+  every reading in path {
+    @timeline.window.has(reading.time) and @timeline.column_of(reading.time) == column
+  }
+}
+
+// Whether the readings reach this row from both sides.
+spec fn View.spans(self, path: [Reading], row: Int) -> Bool {
+  (any reading in path { @axis.row_of(reading.value) <= row })
+    and any reading in path { @axis.row_of(reading.value) >= row }
+}
+
+// A path that stays in one column inks the rows that it spans, and nothing else.
+proof fn path_fills_its_span(view: View, path: [Reading], column: Int, pixel: Pixel) {
+  require path.size > 0, view.is_in_column(path, column)
+  claim (pixel == view.pixel_of(path[0]) or view.path_has(path, pixel))
+    == (pixel.column == column and view.spans(path, pixel.row))
+
+  if path.size > 1 {
+    path_fills_its_span(view, path[..path.size - 1], column, pixel)
+  }
+}
+
+proof fn run_is_a_path(view: View, earlier: [Reading], readings: [Reading], pixel: Pixel) {
+  require readings.size > 0, view.timeline.is_run(readings)
+  claim view.inks(earlier + readings, pixel)
+    == (view.inks(earlier + [readings[0]], pixel) or view.path_has(readings, pixel))
+
+  if readings.size > 1 {
+    run_is_a_path(view, earlier, readings[..readings.size - 1], pixel)
+  }
+}
+
+// Only the lowest and the highest readings decide which rows are spanned.
+proof fn extremes_set_the_span(view: View, run: Summary, path: [Reading], row: Int) {
+  require path.has(run.lowest), path.has(run.highest)
+  require every reading in path { run.lowest.value <= reading.value <= run.highest.value }
+
+  spec low = view.axis.row_of(run.lowest.value)
+  spec high = view.axis.row_of(run.highest.value)
+  claim view.spans(path, row) == is_between(row, low, high)
+
+  prove every reading in path { is_between(view.axis.row_of(reading.value), low, high) } by {
+    axes.rows_keep_order(view.axis, run.lowest.value, reading.value, run.highest.value)
+  }
+}
+
+proof fn keys_ink_the_same(
+  view: View,
+  earlier: [Reading],
+  run: Summary,
+  readings: [Reading],
+  keys: [Reading],
+  pixel: Pixel,
+) {
+  require run.describes(readings), view.timeline.fits(run), keys == run.key_readings()
+  require view.inks(earlier + [run.first], view.pixel_of(run.first))
+  claim view.inks(earlier + readings, pixel)
+    == (view.inks(earlier + [run.first], pixel) or view.path_has(keys, pixel))
+
+  column = view.timeline.column_of(run.first.time)
+  timelines.what_fits_is_a_run(view.timeline, run, readings)
+  run_is_a_path(view, earlier, readings, pixel)
+  path_fills_its_span(view, readings, column, pixel)
+  path_fills_its_span(view, keys, column, pixel)
+  extremes_set_the_span(view, run, readings, pixel.row)
+  extremes_set_the_span(view, run, keys, pixel.row)
+}

@@ -1,0 +1,109 @@
+// Draws a chart, either a reading at a time or from the summaries of runs. The two ways are proved
+// to give the same pixels.
+part canvas_lemmas
+
+import ./axes { Axis }
+import ./bitmaps { Bitmap, Line, Pixel, is_between }
+import ./series { Reading }
+import ./summaries { Summary }
+import ./timelines { Timeline }
+
+pub data View { timeline: Timeline, axis: Axis }
+
+pub fn View.pixel_of(self, reading: Reading) -> Pixel {
+  require @timeline.window.has(reading.time)
+
+  Pixel { column: @timeline.column_of(reading.time), row: @axis.row_of(reading.value) }
+}
+
+spec fn View.line_has(self, from: Reading, to: Reading, pixel: Pixel) -> Bool {
+  opaque
+
+  @timeline.window.has(from.time)
+    and @timeline.window.has(to.time)
+    and Line { from: @pixel_of(from), to: @pixel_of(to) }.has(pixel)
+}
+
+// Where the line to a reading begins. One that isn't joined to the last is drawn as a dot.
+fn View.line_start(self, previous: Reading?, reading: Reading) -> Reading {
+  if previous is some(earlier) and @timeline.joins(earlier.time, reading.time) {
+    earlier
+  } else {
+    reading
+  }
+}
+
+// Whether drawing every one of the readings inks this pixel.
+spec fn View.inks(self, readings: [Reading], pixel: Pixel) -> Bool {
+  last = readings.last() else return false
+  earlier = readings[..readings.size - 1]
+  @inks(earlier, pixel) or @line_has(@line_start(earlier.last(), last), last, pixel)
+}
+
+// `pen` is the reading that was drawn last.
+pub type Canvas { pub readonly view: View, pub readonly bitmap: Bitmap, pen: Reading? = none }
+
+// The canvas has just the pixels that drawing every one of these readings gives.
+pub spec fn Canvas.depicts(self, readings: [Reading]) -> Bool {
+  @pen == readings.last()
+    and every pixel: Pixel { @bitmap.has(pixel) == @view.inks(readings, pixel) }
+}
+
+pub fn Canvas.new(take view: View) -> Canvas {
+  claim result.view == old view and result.depicts([])
+
+  Canvas { bitmap: Bitmap.blank(view.timeline.width, view.axis.height), view }
+}
+
+fn Canvas.draw_line(edit self, from: Reading, to: Reading) {
+  claim @pen == to and @view == old @view and @view.line_has(from, to, @view.pixel_of(to))
+  claim every pixel: Pixel {
+    @bitmap.has(pixel) == ((old @bitmap).has(pixel) or @view.line_has(from, to, pixel))
+  }
+
+  @bitmap.draw(Line { from: @view.pixel_of(from), to: @view.pixel_of(to) })
+  @pen = to
+}
+
+pub fn Canvas.draw_reading(edit self, reading: Reading) {
+  claim @view == old @view
+  claim every earlier: List<Reading> {
+    if (old self).depicts(earlier) { @depicts(earlier + [reading]) }
+  }
+
+  @draw_line(@view.line_start(@pen, reading), reading)
+}
+
+pub fn Canvas.draw_run(edit self, run: Summary) {
+  require @view.timeline.fits(run)
+  claim @view == old @view
+
+  // Drawing the key readings leaves the canvas as if every reading in the run had been drawn.
+  claim every earlier: List<Reading> {
+    every readings: List<Reading> {
+      if (old self).depicts(earlier) and run.describes(readings) { @depicts(earlier + readings) }
+    }
+  }
+
+  @draw_line(@view.line_start(@pen, run.first), run.first)
+  spec begun = @bitmap
+  keys = run.key_readings()
+  for at in 1..keys.size {
+    invariant @pen == keys[at - 1] and @view == old @view
+    invariant every pixel: Pixel {
+      @bitmap.has(pixel) == (begun.has(pixel) or @view.path_has(keys[..at], pixel))
+    }
+
+    @draw_line(keys[at - 1], keys[at])
+  }
+
+  prove every earlier: List<Reading> {
+    every readings: List<Reading> {
+      if (old self).depicts(earlier) and run.describes(readings) { @depicts(earlier + readings) }
+    }
+  } by {
+    prove every pixel: Pixel { @bitmap.has(pixel) == @view.inks(earlier + readings, pixel) } by {
+      keys_ink_the_same(@view, earlier, run, readings, keys, pixel)
+    }
+  }
+}
