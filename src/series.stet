@@ -9,3 +9,61 @@ pub spec fn is_ascending(readings: [Reading]) -> Bool {
     every i in 0..j { readings[i].time < readings[j].time }
   }
 }
+
+// Sorts readings by time. Of several with the same time, the last to arrive is kept.
+pub fn in_order(take arrivals: List<Reading>) -> List<Reading> {
+  arrivals.sort_by_int(reading => reading.time.micros())
+  var kept = List<Reading>()
+  for reading in arrivals {
+    if kept.last()?.time == reading.time { _ = kept.pop() }
+    kept.push(reading)
+  }
+
+  kept
+}
+
+// A newer reading replaces an older one that has the same time.
+pub fn merge(older: [Reading], newer: [Reading]) -> List<Reading> {
+  claim if is_ascending(older) and is_ascending(newer) { is_ascending(result) }
+  claim every reading in newer { result.has(reading) }
+  claim every reading in older { result.has(reading) or has_time(newer, reading.time) }
+  claim every reading in result { older.has(reading) or newer.has(reading) }
+
+  var merged = List<Reading>(), i = 0, j = 0
+  while i < older.size or j < newer.size {
+    invariant 0 <= i <= older.size and 0 <= j <= newer.size
+    invariant if is_ascending(older) and is_ascending(newer) {
+      is_ascending(merged) and every done in merged {
+        (i == older.size or done.time < older[i].time)
+          and (j == newer.size or done.time < newer[j].time)
+      }
+    }
+
+    invariant every at in 0..j { merged.has(newer[at]) }
+    invariant every at in 0..i { merged.has(older[at]) or has_time(newer, older[at].time) }
+    invariant every reading in merged { older.has(reading) or newer.has(reading) }
+
+    if j == newer.size or (i < older.size and older[i].time < newer[j].time) {
+      merged.push(older[i])
+      i += 1
+    } else {
+      if i < older.size and older[i].time == newer[j].time { i += 1 }
+      merged.push(newer[j])
+      j += 1
+    }
+  }
+
+  merged
+}
+
+pub spec fn has_time(readings: [Reading], time: Moment) -> Bool {
+  any reading in readings { reading.time == time }
+}
+
+pub fn count_before(readings: [Reading], time: Moment) -> Int {
+  readings.partition_point(reading => reading.time < time)
+}
+
+pub fn count_through(readings: [Reading], time: Moment) -> Int {
+  readings.partition_point(reading => reading.time <= time)
+}
