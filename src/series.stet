@@ -12,9 +12,14 @@ pub spec fn is_ascending(readings: [Reading]) -> Bool {
 
 // Sorts readings by time. Of several with the same time, the last to arrive is kept.
 pub fn in_order(take arrivals: List<Reading>) -> List<Reading> {
+  claim is_ascending(result)
+
   arrivals.sort_by_int(reading => reading.time.micros())
   var kept = List<Reading>()
-  for reading in arrivals {
+  for at, reading in arrivals {
+    invariant is_ascending(kept)
+    invariant every done in kept { at > 0 and done.time <= arrivals[at - 1].time }
+
     if kept.last()?.time == reading.time { _ = kept.pop() }
     kept.push(reading)
   }

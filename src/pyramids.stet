@@ -1,0 +1,97 @@
+// The pyramid of blocks, and the readings that aren't in a block yet.
+import bytes { Bytes }
+import ./blocks { Block, BlockFile }
+import ./series { Reading }
+import ./summaries { Summary }
+
+pub type GroupSize = Int where it >= 2
+
+pub data Shape {
+  block_size: GroupSize,  // the most readings in a block on the lowest level
+  fanout: GroupSize,      // the most blocks in any other
+}
+
+pub type Pyramid {
+  pub readonly shape: Shape,
+  // The blocks that have no parent yet, from the lowest level up. Higher levels are earlier in
+  // time.
+  pub readonly levels: List<List<Block>> = [],
+  // Late readings, followed by recent ones that don't fill a block yet.
+  pub readonly loose: List<Reading> = [],
+}
+  claim every i in 1..@loose.size { @loose[i - 1].time < @loose[i].time }
+
+pub Pyramid is Bytes { is_saved = true }
+
+pub fn Pyramid.new(shape: Shape) -> Pyramid { Pyramid { shape } }
+
+// The blocks that have no parent, in order of time.
+pub fn Pyramid.roots(self) -> List<Block> { @levels.reversed().flat_map(level => level) }
+
+// A reading is late if the blocks had already reached its time when it arrived.
+pub fn Pyramid.late_count(self) -> Int {
+  roots = @roots()
+  latest = roots.last() else return 0
+  series.count_through(@loose, latest.summary.last.time)
+}
+
+// Staleness is worked out from the late readings themselves, so there's no flag to forget to set.
+pub fn Pyramid.is_stale(self, summary: Summary) -> Bool {
+  claim result == any late in @loose { summary.first.time <= late.time <= summary.last.time }
+
+  prove series.is_ascending(@loose)
+  next = @loose.get(series.count_before(@loose, summary.first.time)) else return false
+  next.time <= summary.last.time
+}
+
+// Adds readings that may be in any order. Late ones stay loose, so they rewrite no block.
+pub fn Pyramid.add(edit self, edit file: BlockFile, take arrivals: List<Reading>) {
+  prove series.is_ascending(@loose)
+  @loose = series.merge(@loose, series.in_order(arrivals))
+
+  start = @late_count()
+  end = @loose.size - (@loose.size - start) % @shape.block_size
+  for readings in @loose[start..end].chunks(@shape.block_size) {
+    place_on_level(edit @levels, 0, file.write_leaf(readings))
+  }
+
+  @loose.remove_range(start, end)
+  @build_parents(edit file)
+}
+
+// Gives a parent to each full group of blocks, on every level.
+fn Pyramid.build_parents(edit self, edit file: BlockFile) {
+  var level = 0
+  while level < @levels.size {
+    orphans = copy @levels[level]
+    grouped = orphans.size - orphans.size % @shape.fanout
+    for children in orphans[..grouped].chunks(@shape.fanout) {
+      place_on_level(edit @levels, level + 1, file.write_parent(children))
+    }
+
+    @levels[level].remove_range(0, grouped)
+    level += 1
+  }
+}
+
+fn place_on_level(edit levels: List<List<Block>>, level: Int, block: Block) {
+  if level == levels.size { levels.push([]) }
+  levels[level].push(block)
+}
+
+// Visits every reading in order of time. It reads every block, and relies on no summary.
+pub fn Pyramid.each_reading(self, file: BlockFile, visit: fn(Reading)) {
+  var unread = @roots().reversed(), loose = @loose[..]
+  while unread.pop() is some(block) {
+    match file.read(block) {
+      :children(children) => unread.append(children.reversed())
+      :readings(readings) => {
+        late_count = series.count_through(loose, readings[readings.size - 1].time)
+        for reading in series.merge(readings, loose[..late_count]) { visit(reading) }
+        loose = loose[late_count..]
+      }
+    }
+  }
+
+  for reading in loose { visit(reading) }
+}

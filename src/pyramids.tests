@@ -1,0 +1,37 @@
+import system { FakeDisk }
+import ./model { Batch, Model }
+import ./samples { each_second, reading_at }
+
+with Fs, Disk, FileInfo, FileControl = FakeDisk.new()
+
+const pairs = Shape { block_size: 2, fanout: 2 }
+
+fn Pyramid.readings(self, file: BlockFile) -> List<Reading> {
+  var readings = List<Reading>()
+  @each_reading(file, reading => readings.push(reading))
+  readings
+}
+
+test "blocks pile up like the digits of a number" {
+  var file = BlockFile.open_to_write("blocks", 0), pyramid = Pyramid.new(pairs)
+  pyramid.add(edit file, each_second([i32(0); 11]))
+  expect pyramid.roots().map(block => Int(block.reading_count)) == [8, 2]
+  expect pyramid.loose == [reading_at(10, 0)] and pyramid.late_count() == 0
+}
+
+test "a late reading makes only the blocks around it stale, and rewrites none" {
+  var file = BlockFile.open_to_write("blocks", 0), pyramid = Pyramid.new(pairs)
+  pyramid.add(edit file, each_second([i32(0); 11]))
+  size = file.size
+  pyramid.add(edit file, [reading_at(each(8, 9), 5)])
+  expect pyramid.roots().map(block => pyramid.is_stale(block.summary)) == [false, true]
+  expect pyramid.late_count() == 1 and file.size == size
+}
+
+test "a pyramid has the latest reading for each time" (batches: List<Batch>) {
+  var file = BlockFile.open_to_write("blocks", 0), pyramid = Pyramid.new(pairs), expected = Model {}
+  for batch in batches {
+    pyramid.add(edit file, expected.add(batch))
+    expect pyramid.readings(file) == expected.readings()
+  }
+}
