@@ -26,3 +26,50 @@ pub fn Model.add(edit self, batch: Batch) -> List<Reading> {
 pub fn Model.readings(self) -> List<Reading> {
   @values.keys().sorted().map(second => reading_at(second, @values[second]))
 }
+
+type Length = Int where 1 <= it <= 80
+type Few = Int where 1 <= it <= 6
+
+// Times are in seconds, and each excluded period is a start and a length.
+pub data Query {
+  from: Second,
+  length: Length,
+  width: Few,
+  max_gap: Few?,
+  excluded: List<(Second, Few)>,
+} where excluded.size <= 3
+
+fn Query.excludes(self, second: Int) -> Bool {
+  @excluded.any(((from, length)) => from <= second < from + length)
+}
+
+fn Query.column_of(self, reading: Reading) -> Int {
+  (reading.time.seconds() - @from) * @width / @length
+}
+
+fn Query.joins(self, earlier: Reading, later: Reading) -> Bool {
+  (from, to) = (earlier.time.seconds(), later.time.seconds())
+  if @max_gap is some(limit) and to - from > limit { return false }
+  every second in from..to { not @excludes(second) }
+}
+
+fn Model.shown(self, query: Query) -> List<Reading> {
+  @readings().filter(reading => {
+    second = reading.time.seconds()
+    query.from <= second < query.from + query.length and not query.excludes(second)
+  })
+}
+
+// The readings that are shown, split wherever the column changes or the line breaks.
+pub fn Model.runs(self, query: Query) -> List<List<Reading>> {
+  shown = @shown(query)
+  var runs = List<List<Reading>>()
+  for at, reading in shown {
+    continues = at > 0
+      and query.joins(shown[at - 1], reading)
+      and query.column_of(shown[at - 1]) == query.column_of(reading)
+    if continues { runs[runs.size - 1].push(reading) } else { runs.push([reading]) }
+  }
+
+  runs
+}

@@ -81,17 +81,16 @@ fn place_on_level(edit levels: List<List<Block>>, level: Int, block: Block) {
 
 // Visits every reading in order of time. It reads every block, and relies on no summary.
 pub fn Pyramid.each_reading(self, file: BlockFile, visit: fn(Reading)) {
-  var unread = @roots().reversed(), loose = @loose[..]
+  var unread = @roots().reversed(), loose = series.Cursor { rest: @loose }
   while unread.pop() is some(block) {
     match file.read(block) {
       :children(children) => unread.append(children.reversed())
       :readings(readings) => {
-        late_count = series.count_through(loose, readings[readings.size - 1].time)
-        for reading in series.merge(readings, loose[..late_count]) { visit(reading) }
-        loose = loose[late_count..]
+        late = loose.take_through(readings[readings.size - 1].time)
+        for reading in series.merge(readings, late) { visit(reading) }
       }
     }
   }
 
-  for reading in loose { visit(reading) }
+  for reading in loose.rest { visit(reading) }
 }

@@ -72,3 +72,20 @@ pub fn count_before(readings: [Reading], time: Moment) -> Int {
 pub fn count_through(readings: [Reading], time: Moment) -> Int {
   readings.partition_point(reading => reading.time <= time)
 }
+
+// Hands out ascending readings from the front.
+pub data Cursor { rest: [Reading] }
+
+pub fn Cursor.take_before(edit self, time: Moment) -> [Reading] {
+  @take_first(count_before(@rest, time))
+}
+
+pub fn Cursor.take_through(edit self, time: Moment) -> [Reading] {
+  @take_first(count_through(@rest, time))
+}
+
+fn Cursor.take_first(edit self, count: Int) -> [Reading] {
+  taken = @rest[..count]
+  @rest = @rest[count..]
+  taken
+}

@@ -1,0 +1,81 @@
+import system { FakeDisk }
+import ./model { Batch, Model, Query }
+import ./samples { each_second, reading_at, seconds }
+
+with Fs, Disk, FileInfo, FileControl = FakeDisk.new()
+
+type Fixture { pyramid: Pyramid, file: BlockFile }
+
+fn Fixture.new(readings: [Reading]) -> Fixture {
+  var fixture = Fixture {
+    pyramid: Pyramid.new(pyramids.Shape { block_size: 2, fanout: 2 }),
+    file: BlockFile.open_to_write("blocks", 0),
+  }
+
+  fixture.add(readings)
+  fixture
+}
+
+fn Fixture.add(edit self, readings: [Reading]) { @pyramid.add(edit @file, readings) }
+
+fn Fixture.plan(self, timeline: Timeline) -> (List<Summary>, Work) {
+  var runs = List<Summary>()
+  work = each_run(@pyramid, @file, timeline, run => runs.push(run))
+  (runs, work)
+}
+
+fn calm() -> List<Reading> { each_second([i32(0); 16]) }
+fn one_column() -> Timeline { Timeline { window: seconds(0, 16), width: 1 } }
+
+test "a block that fits one column isn't read" {
+  expect Fixture(calm()).plan(one_column()).1 == Work { summaries_used: 1, readings_summarized: 16 }
+}
+
+test "it descends only where a block straddles columns" {
+  (runs, work) = Fixture(calm()).plan(Timeline { window: seconds(0, 22), width: 2 })
+  expect runs.size == 2
+  expect work
+    == Work { summaries_used: 3, readings_summarized: 14, blocks_read: 4, readings_used: 2 }
+}
+
+test "it descends at a gap" {
+  readings = calm()[..4] + calm()[12..]
+  (runs, work) = Fixture(readings).plan(Timeline { ..one_column(), max_gap: 1s })
+  expect runs.size == 2
+  expect work == Work { summaries_used: 2, readings_summarized: 8, blocks_read: 1 }
+}
+
+test "it descends at an excluded period, and skips the blocks inside it" {
+  (runs, work) = Fixture(calm()).plan(Timeline { ..one_column(), excluded: [seconds(4, 8)] })
+  expect runs.size == 2
+  expect work == Work { summaries_used: 2, readings_summarized: 12, blocks_read: 2 }
+}
+
+test "a late spike shows, and the summaries beside it are still used" {
+  var fixture = Fixture(calm())
+  fixture.add([reading_at(5, 900)])
+  (runs, work) = fixture.plan(one_column())
+  expect runs.map(run => run.highest) == [reading_at(5, 900)]
+  expect work.stale_blocks == 4 and work.readings_summarized == 14
+}
+
+test "a correction takes away a spike that the summaries still have" {
+  var fixture = Fixture(each_second([0, 900, 1, 0]))
+  fixture.add([reading_at(1, 0)])
+  expect fixture.plan(one_column()).0.map(run => run.highest) == [reading_at(2, 1)]
+}
+
+test "the runs are the model's" (batches: List<Batch>, queries: List<Query>) {
+  var expected = Model {}, fixture = Fixture([])
+  for batch in batches { fixture.add(expected.add(batch)) }
+  for query in queries {
+    timeline = Timeline {
+      window: seconds(query.from, query.from + query.length),
+      width: query.width,
+      max_gap: query.max_gap.map(limit => limit * 1s),
+      excluded: query.excluded.map(((from, length)) => seconds(from, from + length)),
+    }
+
+    expect fixture.plan(timeline).0 == expected.runs(query).map(run => summaries.summarize(run))
+  }
+}
