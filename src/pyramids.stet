@@ -28,6 +28,16 @@ pub fn Pyramid.new(shape: Shape) -> Pyramid { Pyramid { shape } }
 // The blocks that have no parent, in order of time.
 pub fn Pyramid.roots(self) -> List<Block> { @levels.reversed().flat_map(level => level) }
 
+// The times of the first and the last readings, if there are any.
+pub fn Pyramid.time_span(self) -> (Moment, Moment)? {
+  var times = @loose.map(reading => reading.time)
+  for root in @roots() {
+    times.extend([root.summary.first.time, root.summary.last.time])
+  }
+
+  (try times.min(), try times.max())
+}
+
 // A reading is late if the blocks had already reached its time when it arrived.
 pub fn Pyramid.late_count(self) -> Int {
   roots = @roots()
