@@ -1,4 +1,5 @@
-// A slow and obvious version of the store, which shares no code with the real one.
+// A slow and obvious version of the store and its charts.
+import ./bitmaps { Bitmap, Line, Pixel }
 import ./samples { reading_at }
 import ./series { Reading }
 
@@ -72,4 +73,35 @@ pub fn Model.runs(self, query: Query) -> List<List<Reading>> {
   }
 
   runs
+}
+
+type Factor = Int where -3 <= it <= 3
+
+// `limits` is the axis's bottom and how far above that its top is.
+pub data Style { height: Length, factor: Factor, limits: (i8, Length)? }
+
+// Draws every reading. The line routine is all that it shares with the real code.
+pub fn Model.bitmap(self, query: Query, style: Style) -> Bitmap {
+  var bitmap = Bitmap.blank(query.width, style.height)
+  shown = @shown(query)
+  values = shown.map(reading => Int(reading.value) * style.factor)
+  (some(lowest), some(highest)) = (values.min(), values.max()) else return bitmap
+  (bottom, span) = if style.limits is some((low, length)) {
+    (Int(low), Int(length))
+  } else {
+    (lowest, highest - lowest)
+  }
+
+  pixels = List.filled_by(shown.size, at => {
+    depth = (bottom + span - values[at]).clamp(0, span)
+    row = depth.mul_div(style.height - 1, span, :half_up) else (style.height / 2)
+    Pixel { column: query.column_of(shown[at]), row }
+  })
+
+  for at, pixel in pixels {
+    is_joined = at > 0 and query.joins(shown[at - 1], shown[at])
+    bitmap.draw(Line { from: if is_joined { pixels[at - 1] } else { pixel }, to: pixel })
+  }
+
+  bitmap
 }

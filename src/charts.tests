@@ -1,0 +1,44 @@
+import system { FakeDisk }
+import ./model { Batch, Model, Query, Style }
+import ./pyramids { Shape }
+import ./samples { second, seconds }
+
+with Fs, Disk, FileInfo, FileControl = FakeDisk.new()
+
+type Tiny = Int where 2 <= it <= 4
+
+fn request_for(query: Query, style: Style) -> Request {
+  Request {
+    from: second(query.from),
+    to: second(query.from + query.length),
+    width: query.width,
+    height: style.height,
+    max_gap: query.max_gap.map(limit => limit * 1s),
+    excluded: query.excluded.map(((from, length)) => seconds(from, from + length)),
+    factor: Number.units(style.factor * 1_000_000_000),
+    extent: style.limits.map(((bottom, span)) => Extent {
+      bottom: axes.scaled(bottom, 1),
+      top: axes.scaled(i32(Int(bottom) + span), 1),
+    }),
+  }
+}
+
+test "after each change, the bitmap is the one that every reading gives" (
+  block_size: Tiny,
+  fanout: Tiny,
+  start: [i8; 40],
+  batches: List<Batch>,
+  query: Query,
+  style: Style,
+) {
+  var expected = Model {}
+  stores.create("s", Shape { block_size, fanout })
+  for batch in [Batch.steady(start)] + batches {
+    stores.change("s", (edit store) => store.pyramid.add(edit store.file, expected.add(batch)))
+
+    var point_count = 0
+    chart = draw(stores.open("s"), request_for(query, style), _ => point_count += 1)
+    expect chart.bitmap.to_pbm() == expected.bitmap(query, style).to_pbm()
+    expect point_count <= 4 * expected.runs(query).size
+  }
+}
