@@ -1,8 +1,11 @@
 // tremor: the command that drives a store.
 import cli
+import error
 import io
 import time { Timestamp }
-import ./options { Command }
+import ./axes
+import ./charts { Chart, Point }
+import ./options { ChartOptions, Command }
 import ./pyramids { Shape }
 import ./series { Reading }
 import ./stores
@@ -36,6 +39,37 @@ fn add(folder: Path, input: Path?) {
   Console.print("added {added.with_noun("reading", "readings")}")
 }
 
+fn chart(folder: Path, given: ChartOptions) {
+  bitmap_path = given.bitmap?.path()
+  if bitmap_path is some(path) and io.is_within(path, folder) {
+    fail error.other("the bitmap can't be saved inside the store")
+  }
+
+  store = stores.open(folder)
+  Console.print("stroke,column,row,time,value")
+  drawn = charts.draw(store, given.request(), print_point)
+  if bitmap_path is some(path) { io.save(path, drawn.bitmap.to_pbm()) }
+  if given.explain { io.print_error(explanation(drawn)) }
+}
+
+fn print_point(point: Point) {
+  Point { stroke, pixel, value, .. } = point
+  Console.print(
+    "{stroke},{pixel.column},{pixel.row},{Timestamp.of(point.time)},{axes.format(value)}"
+  )
+}
+
+fn explanation(drawn: Chart) -> Text {
+  (window, extent, work) = (drawn.view.timeline.window, drawn.view.axis.extent, drawn.work)
+  """
+    time: {Timestamp.of(window.from)} to {Timestamp.of(window.to)}
+    axis: {axes.format(extent.bottom)} to {axes.format(extent.top)}
+    summaries used: {work.summaries_used}, for {work.readings_summarized} readings
+    readings used one by one: {work.readings_used}
+    blocks read: {work.blocks_read}, of which {work.stale_blocks} stale
+    """
+}
+
 fn info(folder: Path) {
   store = stores.open(folder)
   pyramid = store.pyramid
@@ -55,6 +89,7 @@ fn run(command: Command) {
     :init(store, given) =>
       stores.create(store.path(), Shape { block_size: given.block_size, fanout: given.fanout })
     :add(store, file) => add(store.path(), file?.path())
+    :chart(store, given) => chart(store.path(), given)
     :info(store) => info(store.path())
   }
 }

@@ -1,7 +1,7 @@
 // These tests run the real main on a simulated machine.
 import server/scenarios {
-  CommandResult, check_all_or_nothing, check_concurrent, read_file_bytes, remove_file, run_command,
-  write_file,
+  CommandResult, check_all_or_nothing, check_concurrent, read_file, read_file_bytes, remove_file,
+  run_command, write_file,
 }
 
 // Runs a test on a machine whose store `s` has the readings in `quiet`, in tiny blocks.
@@ -81,7 +81,86 @@ test "a damaged manifest is reported, and isn't replaced" with scenarios {
   })
 }
 
-const state_commands: List<Text> = ["info s"]
+const heading = "stroke,column,row,time,value\n"
+
+// The lines of a chart's points, with each time cut down to its seconds.
+fn points_of(arguments: Str) -> List<Text> {
+  points = output_of("chart s {arguments}")
+  expect points.starts_with(heading)
+  points[heading.size..].lines().map(line => line.replace("1970-01-01T00:00:", "").replace("Z", ""))
+}
+
+test "a chart has each column's first, last, lowest and highest readings" with scenarios {
+  with_store(() => {
+    expect points_of("--width 2 --height 6 --bitmap out")
+      == ["1,0,5,00,0", "1,0,0,03,9", "1,0,5,04,0", "1,1,5,05,-1", "1,1,4,07,1", "1,1,5,08,0"]
+    expect read_file("out") == "P1\n2 6\n10\n10\n10\n10\n11\n11\n"
+  })
+}
+
+test "a negative scale turns the spike down" with scenarios {
+  with_store(() => {
+    expect points_of("--width 1 --height 11 --scale -0.5")
+      == ["1,0,1,00,0", "1,0,10,03,-4.5", "1,0,0,05,0.5", "1,0,1,08,0"]
+  })
+}
+
+test "a spike beyond the axis is drawn at the edge, and keeps its value" with scenarios {
+  with_store(() => {
+    expect points_of("--width 1 --height 5 --axis -2 2")
+      == ["1,0,2,00,0", "1,0,0,03,9", "1,0,3,05,-1", "1,0,2,08,0"]
+  })
+}
+
+test "an excluded period or a gap starts a new stroke" with scenarios {
+  with_store(() => {
+    _ = output_of("add s", input: "30,1")
+    expect points_of("--from 1 --width 1 --height 3 --exclude 3 7 --max-gap 10s")
+      == ["1,0,0,01,1", "1,0,2,02,0", "2,0,0,07,1", "2,0,2,08,0", "3,0,0,30,1"]
+  })
+}
+
+test "late readings show at once, and the plan says which summaries were stale" with scenarios {
+  with_store(() => {
+    _ = output_of("add s late")
+    expect points_of("--width 1 --height 1")
+      == ["1,0,0,00,0", "1,0,0,03,2", "1,0,0,05.5,-9", "1,0,0,08,0"]
+    expect run_command("chart s --width 1 --to 10 --explain").stderr == """
+      time: 1970-01-01T00:00:00Z to 1970-01-01T00:00:10Z
+      axis: -9 to 2
+      summaries used: 3, for 6 readings
+      readings used one by one: 4
+      blocks read: 4, of which 4 stale
+
+      """
+  })
+}
+
+test "a chart with no readings is blank" with scenarios {
+  with_store(() => {
+    _ = output_of("init empty")
+    for arguments in ["empty", "s --from 9", "s --to 0", "s --exclude -1 9"] {
+      expect output_of("chart {arguments} --width 2 --height 1 --bitmap out") == heading
+      expect read_file("out") == "P1\n2 1\n00\n"
+    }
+  })
+}
+
+test "a request that makes no sense is refused" with scenarios {
+  with_store(() => {
+    for arguments in [
+      "--from 5 --to 5", "--exclude 5 4", "--axis 1 1", "--width 0", "--to noon", "--max-gap=-1s",
+      "--scale 1e-10",
+    ] {
+      expect run_command("chart s {arguments}").exit_code == 2
+    }
+
+    expect run_command("chart s --bitmap s/manifest")
+      == failure("the bitmap can't be saved inside the store")
+  })
+}
+
+const state_commands: List<Text> = ["info s", "chart s"]
 
 table Change | arguments: Str {
   init       | "init s"
@@ -101,4 +180,12 @@ test "whatever fails, a new store is made whole or not at all" with scenarios {
 test "two changes at once act as if one ran after the other" with scenarios {
   (first, second) = (each(Change.all), each(Change.all))
   with_store(() => check_concurrent(first.arguments, second.arguments, reads: state_commands))
+}
+
+test "a chart shows the store from before a change or after it" with scenarios {
+  change = each(Change.all)
+  with_store(() => {
+    (first, second) = each(("chart s", change.arguments), (change.arguments, "chart s"))
+    check_concurrent(first, second, reads: state_commands)
+  })
 }

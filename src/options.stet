@@ -1,11 +1,18 @@
 // The command line. The comments in these types are its help.
 import cli
+import time { Timestamp }
+import ./axes { Extent, Number }
+import ./bitmaps { Side }
+import ./charts { Request }
 import ./pyramids { GroupSize }
+import ./syntax
+import ./timelines { Period }
 
 // Stores a long series of readings, and charts any part of it from a few of them.
 pub type Command =
   | init(store: cli.File, InitOptions)     // make an empty store
   | add(store: cli.File, file: cli.File?)  // add lines of TIME,VALUE from a file or standard input
+  | chart(store: cli.File, ChartOptions)   // print a chart's points as CSV, and draw its bitmap
   | info(store: cli.File)                  // say what a store holds
 
 pub Command is cli.Cli
@@ -16,3 +23,57 @@ pub data InitOptions {
 }
 
 pub InitOptions is cli.Cli
+
+pub data ChartOptions {
+  from: Time?,  // where the chart starts, if not at the first reading
+  to: Time?,  // it stops just before this, or else after the last reading
+  width: Side = 1000,  // in pixels
+  height: Side = 300,  // in pixels
+  max_gap: Gap?,  // don't join readings that are further apart than this
+  exclude: List<(Time, Time)>,  // leave out a period, which stops just before its second time
+  scale: Number = 1,  // multiply each value by this, which may be negative
+  axis: (Number, Number)?,  // the scaled values at the edges, if not the lowest and highest shown
+  bitmap: cli.File?,  // save the bitmap here, as PBM
+  explain: Bool,  // say on standard error how the chart was made
+}
+  where is_in_order(from, to), "--from has to be before --to",
+    exclude.all(((start, end)) => start.moment < end.moment),
+    "--exclude has to start before it ends",
+    not (axis is some((bottom, top)) and bottom >= top), "--axis takes the lower value first"
+
+pub ChartOptions is cli.Cli {
+  from as "--from TIME"
+  to as "--to TIME"
+  exclude as "--exclude FROM TO"
+  scale as "--scale FACTOR"
+  axis as "--axis BOTTOM TOP"
+}
+
+pub fn ChartOptions.request(self) -> Request {
+  Request {
+    from: @from?.moment,
+    to: @to?.moment,
+    width: @width,
+    height: @height,
+    max_gap: @max_gap,
+    excluded: @exclude.map(((from, to)) => Period { from: from.moment, to: to.moment }),
+    factor: @scale,
+    extent: @axis.map(((bottom, top)) => Extent { bottom: bottom.units, top: top.units }),
+  }
+}
+
+pub type Gap = Duration where it >= 0s, "can't be negative"
+
+pub type Time { moment: Moment }
+
+pub Time is Shown, FromText {
+  misfit = "has to be a time, such as 2027-01-08T04:30:00Z or 1799382600"
+
+  fn text(self) -> Text { "{Timestamp.of(@moment)}" }
+  fn read(text: Str) -> Time? { Time { moment: try syntax.parse_time(text) } }
+}
+
+fn is_in_order(from: Time?, to: Time?) -> Bool {
+  (some(start), some(end)) = (from, to) else return true
+  start.moment < end.moment
+}
