@@ -6,6 +6,7 @@ import ./samples { second, seconds }
 with Fs, Disk, FileInfo, FileControl = FakeDisk.new()
 
 type Tiny = Int where 2 <= it <= 4
+type MaxLate = Int where 0 <= it <= 12
 
 fn request_for(query: Query, style: Style) -> Request {
   Request {
@@ -26,13 +27,14 @@ fn request_for(query: Query, style: Style) -> Request {
 test "after each change, the bitmap is the one that every reading gives" (
   block_size: Tiny,
   fanout: Tiny,
+  max_late: MaxLate,
   start: [i8; 40],
   batches: List<Batch>,
   query: Query,
   style: Style,
 ) {
   var expected = Model {}
-  stores.create("s", Shape { block_size, fanout })
+  stores.create("s", Shape { block_size, fanout, max_late })
   for batch in [Batch.steady(start)] + batches {
     stores.change("s", (edit store) => store.pyramid.add(edit store.file, expected.add(batch)))
 

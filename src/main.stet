@@ -6,7 +6,6 @@ import time { Timestamp }
 import ./axes
 import ./charts { Chart, Point }
 import ./options { ChartOptions, Command }
-import ./pyramids { Shape }
 import ./series { Reading }
 import ./stores
 import ./syntax
@@ -70,6 +69,10 @@ fn explanation(drawn: Chart) -> Text {
     """
 }
 
+fn refresh(folder: Path) {
+  stores.change(folder, (edit store) => store.pyramid.refresh(edit store.file))
+}
+
 fn info(folder: Path) {
   store = stores.open(folder)
   pyramid = store.pyramid
@@ -86,10 +89,10 @@ fn info(folder: Path) {
 
 fn run(command: Command) {
   match command {
-    :init(store, given) =>
-      stores.create(store.path(), Shape { block_size: given.block_size, fanout: given.fanout })
+    :init(store, given) => stores.create(store.path(), given.shape())
     :add(store, file) => add(store.path(), file?.path())
     :chart(store, given) => chart(store.path(), given)
+    :refresh(store) => refresh(store.path())
     :info(store) => info(store.path())
   }
 }

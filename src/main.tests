@@ -160,17 +160,26 @@ test "a request that makes no sense is refused" with scenarios {
   })
 }
 
+// Like `with_store`, but a late reading has made a summary stale.
+fn with_stale_store(scene: fn()) {
+  with_store(() => {
+    _ = output_of("add s", input: "1.5,4")
+    scene()
+  })
+}
+
 const state_commands: List<Text> = ["info s", "chart s"]
 
 table Change | arguments: Str {
   init       | "init s"
   add_more   | "add s more"
   add_late   | "add s late"
+  refresh    | "refresh s"
 }
 
 test "whatever fails, a change is made whole or not at all" with scenarios {
   change = each(Change.all)
-  with_store(() => check_all_or_nothing(change.arguments, reads: state_commands))
+  with_stale_store(() => check_all_or_nothing(change.arguments, reads: state_commands))
 }
 
 test "whatever fails, a new store is made whole or not at all" with scenarios {
@@ -179,12 +188,12 @@ test "whatever fails, a new store is made whole or not at all" with scenarios {
 
 test "two changes at once act as if one ran after the other" with scenarios {
   (first, second) = (each(Change.all), each(Change.all))
-  with_store(() => check_concurrent(first.arguments, second.arguments, reads: state_commands))
+  with_stale_store(() => check_concurrent(first.arguments, second.arguments, reads: state_commands))
 }
 
 test "a chart shows the store from before a change or after it" with scenarios {
   change = each(Change.all)
-  with_store(() => {
+  with_stale_store(() => {
     (first, second) = each(("chart s", change.arguments), (change.arguments, "chart s"))
     check_concurrent(first, second, reads: state_commands)
   })

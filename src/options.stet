@@ -4,25 +4,31 @@ import time { Timestamp }
 import ./axes { Extent, Number }
 import ./bitmaps { Side }
 import ./charts { Request }
-import ./pyramids { GroupSize }
+import ./pyramids { GroupSize, Shape }
 import ./syntax
 import ./timelines { Period }
 
 // Stores a long series of readings, and charts any part of it from a few of them.
 pub type Command =
-  | init(store: cli.File, InitOptions)     // make an empty store
+  | init(store: cli.File, InitOptions)  // make an empty store
   | add(store: cli.File, file: cli.File?)  // add lines of TIME,VALUE from a file or standard input
-  | chart(store: cli.File, ChartOptions)   // print a chart's points as CSV, and draw its bitmap
-  | info(store: cli.File)                  // say what a store holds
+  | chart(store: cli.File, ChartOptions)  // print a chart's points as CSV, and draw its bitmap
+  | refresh(store: cli.File)  // rebuild the summaries that late readings have made stale
+  | info(store: cli.File)  // say what a store holds
 
 pub Command is cli.Cli
 
 pub data InitOptions {
   block_size: GroupSize = 256,  // readings in each of the smallest blocks
-  fanout: GroupSize = 16,       // blocks in each larger block
+  fanout: GroupSize = 16,  // blocks in each larger block
+  max_late: Size = 65_536,  // `add` refreshes the store when it has more late readings than this
 }
 
 pub InitOptions is cli.Cli
+
+pub fn InitOptions.shape(self) -> Shape {
+  Shape { block_size: @block_size, fanout: @fanout, max_late: @max_late }
+}
 
 pub data ChartOptions {
   from: Time?,  // where the chart starts, if not at the first reading

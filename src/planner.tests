@@ -8,7 +8,7 @@ type Fixture { pyramid: Pyramid, file: BlockFile }
 
 fn Fixture.new(readings: [Reading]) -> Fixture {
   var fixture = Fixture {
-    pyramid: Pyramid.new(pyramids.Shape { block_size: 2, fanout: 2 }),
+    pyramid: Pyramid.new(pyramids.Shape { block_size: 2, fanout: 2, max_late: 100 }),
     file: BlockFile.open_to_write("blocks", 0),
   }
 
@@ -57,6 +57,15 @@ test "a late spike shows, and the summaries beside it are still used" {
   (runs, work) = fixture.plan(one_column())
   expect runs.map(run => run.highest) == [reading_at(5, 900)]
   expect work.stale_blocks == 4 and work.readings_summarized == 14
+}
+
+test "after a refresh, a late spike comes from the summaries" {
+  var fixture = Fixture(calm())
+  fixture.add([reading_at(5, 900)])
+  fixture.pyramid.refresh(edit fixture.file)
+  (runs, work) = fixture.plan(one_column())
+  expect runs.map(run => run.highest) == [reading_at(5, 900)]
+  expect work == Work { summaries_used: 1, readings_summarized: 16 }
 }
 
 test "a correction takes away a spike that the summaries still have" {

@@ -6,9 +6,11 @@ import ./summaries { Summary }
 
 pub type GroupSize = Int where it >= 2
 
+// Late readings can make a block grow to just under twice its size.
 pub data Shape {
-  block_size: GroupSize,  // the most readings in a block on the lowest level
-  fanout: GroupSize,      // the most blocks in any other
+  block_size: GroupSize,  // readings in a block on the lowest level
+  fanout: GroupSize,      // blocks in any other block
+  max_late: Size,         // the most late readings that may wait for a refresh
 }
 
 pub type Pyramid {
@@ -54,7 +56,8 @@ pub fn Pyramid.is_stale(self, summary: Summary) -> Bool {
   next.time <= summary.last.time
 }
 
-// Adds readings that may be in any order. Late ones stay loose, so they rewrite no block.
+// Adds readings that may be in any order. Late ones stay loose and rewrite no block, until there
+// are so many that it refreshes the pyramid.
 pub fn Pyramid.add(edit self, edit file: BlockFile, take arrivals: List<Reading>) {
   prove series.is_ascending(@loose)
   @loose = series.merge(@loose, series.in_order(arrivals))
@@ -67,6 +70,59 @@ pub fn Pyramid.add(edit self, edit file: BlockFile, take arrivals: List<Reading>
 
   @loose.remove_range(start, end)
   @build_parents(edit file)
+  if start > @shape.max_late { @refresh(edit file) }
+}
+
+// Moves the late readings into blocks, so that no summary is stale. Only stale blocks, and those
+// that come just after a late reading, are written again.
+pub fn Pyramid.refresh(edit self, edit file: BlockFile) {
+  late_count = @late_count()
+  var late = series.Cursor { rest: @loose[..late_count] }
+  for edit level in reverse @levels { level = absorb(edit file, @shape, level, edit late) }
+  @loose.remove_range(0, late_count)
+  @build_parents(edit file)
+}
+
+// Returns blocks of the same level as `siblings`, which also hold the late readings up to their
+// end.
+fn absorb(
+  edit file: BlockFile,
+  shape: Shape,
+  siblings: [Block],
+  edit late: series.Cursor,
+) -> List<Block> {
+  var fresh = List<Block>()
+  for block in siblings {
+    var own = series.Cursor { rest: late.take_through(block.summary.last.time) }
+    if own.rest.is_empty() {
+      fresh.push(block)
+      continue
+    }
+
+    match file.read(block) {
+      :readings(readings) => {
+        merged = series.merge(readings, own.rest)
+        split_evenly(merged, shape.block_size, part => fresh.push(file.write_leaf(part)))
+      }
+      :children(children) => {
+        merged = absorb(edit file, shape, children, edit own)
+        split_evenly(merged, shape.fanout, part => fresh.push(file.write_parent(part)))
+      }
+    }
+  }
+
+  fresh
+}
+
+// A block isn't split until both parts are full. Smaller ones could make the pyramid grow a level
+// with each refresh.
+fn split_evenly<T, E>(items: [T], min_size: GroupSize, visit: fn([T]) fails E) {
+  require items.size >= min_size
+
+  parts = items.size / min_size
+  for part in 0..parts {
+    visit(items[items.size * part / parts..items.size * (part + 1) / parts])
+  }
 }
 
 // Gives a parent to each full group of blocks, on every level.

@@ -4,7 +4,7 @@ import ./samples { each_second, reading_at }
 
 with Fs, Disk, FileInfo, FileControl = FakeDisk.new()
 
-const pairs = Shape { block_size: 2, fanout: 2 }
+const pairs = Shape { block_size: 2, fanout: 2, max_late: 3 }
 
 fn Pyramid.readings(self, file: BlockFile) -> List<Reading> {
   var readings = List<Reading>()
@@ -26,6 +26,33 @@ test "a late reading makes only the blocks around it stale, and rewrites none" {
   pyramid.add(edit file, [reading_at(each(8, 9), 5)])
   expect pyramid.roots().map(block => pyramid.is_stale(block.summary)) == [false, true]
   expect pyramid.late_count() == 1 and file.size == size
+}
+
+test "one late reading too many starts a refresh" {
+  var file = BlockFile.open_to_write("blocks", 0), pyramid = Pyramid.new(pairs)
+  pyramid.add(edit file, each_second([i32(0); 8]))
+  pyramid.add(edit file, each_second([1, 2, 3]))
+  expect pyramid.late_count() == 3
+  pyramid.add(edit file, [reading_at(3, 4)])
+  expect pyramid.late_count() == 0
+  expect pyramid.readings(file) == each_second([1, 2, 3, 4, 0, 0, 0, 0])
+}
+
+test "readings that arrive backward still make a low pyramid" {
+  var file = BlockFile.open_to_write("blocks", 0)
+  var pyramid = Pyramid.new(Shape { block_size: 2, fanout: each(2, 3, 4), max_late: 0 })
+  for n in reverse 0..64 { pyramid.add(edit file, [reading_at(n, 0)]) }
+  expect pyramid.readings(file) == each_second([i32(0); 64])
+  expect pyramid.levels.size <= 7
+}
+
+test "an outage that's filled in from its start still makes a low pyramid" {
+  var file = BlockFile.open_to_write("blocks", 0)
+  var pyramid = Pyramid.new(Shape { block_size: 2, fanout: each(2, 3, 4), max_late: 0 })
+  pyramid.add(edit file, [reading_at(63, 0)])
+  for n in 0..63 { pyramid.add(edit file, [reading_at(n, 0)]) }
+  expect pyramid.readings(file) == each_second([i32(0); 64])
+  expect pyramid.levels.size <= 7
 }
 
 test "a pyramid has the latest reading for each time" (batches: List<Batch>) {
