@@ -78,6 +78,14 @@ pub fn BlockFile.write_parent(edit self, children: [Block]) -> Block {
   Block { summary, reading_count: children.sum(child => child.reading_count), place }
 }
 
+// Writes a block of another file, and all the blocks below it, to this one.
+pub fn BlockFile.write_copy(edit self, source: BlockFile, block: Block) -> Block {
+  match source.read(block) {
+    :readings(readings) => @write_leaf(readings)
+    :children(children) => @write_parent(children.map(child => @write_copy(source, child)))
+  }
+}
+
 fn BlockFile.append(edit self, block: SavedBlock) -> Place {
   saved = bytes.encode(block)
   place = Place { offset: @size, size: saved.size, checksum: crc.crc32(0, saved) }

@@ -7,6 +7,7 @@ with Fs, Disk, FileInfo, FileControl = FakeDisk.new()
 
 type Tiny = Int where 2 <= it <= 4
 type MaxLate = Int where 0 <= it <= 12
+type Step = add(Batch) | refresh | compact
 
 fn request_for(query: Query, style: Style) -> Request {
   Request {
@@ -29,14 +30,19 @@ test "after each change, the bitmap is the one that every reading gives" (
   fanout: Tiny,
   max_late: MaxLate,
   start: [i8; 40],
-  batches: List<Batch>,
+  steps: List<Step>,
   query: Query,
   style: Style,
 ) {
   var expected = Model {}
   stores.create("s", Shape { block_size, fanout, max_late })
-  for batch in [Batch.steady(start)] + batches {
-    stores.change("s", (edit store) => store.pyramid.add(edit store.file, expected.add(batch)))
+  for step in [Step.add(:steady(start))] + steps {
+    match step {
+      :add(batch) =>
+        stores.change("s", (edit store) => store.pyramid.add(edit store.file, expected.add(batch)))
+      :refresh => stores.change("s", (edit store) => store.pyramid.refresh(edit store.file))
+      :compact => stores.compact("s")
+    }
 
     var point_count = 0
     chart = draw(stores.open("s"), request_for(query, style), _ => point_count += 1)

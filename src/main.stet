@@ -93,6 +93,7 @@ fn run(command: Command) {
     :add(store, file) => add(store.path(), file?.path())
     :chart(store, given) => chart(store.path(), given)
     :refresh(store) => refresh(store.path())
+    :compact(store) => stores.compact(store.path())
     :info(store) => info(store.path())
   }
 }

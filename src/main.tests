@@ -168,6 +168,37 @@ fn with_stale_store(scene: fn()) {
   })
 }
 
+test "refreshing and compacting keep the chart, and compacting frees space" with scenarios {
+  with_stale_store(() => {
+    before = points_of("")
+    expect output_of("refresh s") == "" and points_of("") == before
+    expect output_of("info s").contains("late readings: 0")
+    refreshed = read_file_bytes("s/blocks.1") else panic("the store has its first file")
+
+    expect output_of("compact s") == "" and points_of("") == before
+    expect read_file_bytes("s/blocks.1") is none
+    expect read_file_bytes("s/blocks.2") is some(compacted) and compacted.size < refreshed.size
+  })
+}
+
+test "damaged or missing blocks are reported, and no bitmap is saved" with scenarios {
+  with_store(() => {
+    var saved = read_file_bytes("s/blocks.1") else panic("the store has its first file")
+    saved[10] ^= 1
+    write_file("s/blocks.1", saved)
+    ended = run_command("chart s --bitmap out")
+    expect ended == CommandResult { ..failure(`"s/blocks.1" is damaged`), stdout: heading }
+    expect read_file("out") is none
+    expect run_command("compact s") == failure(`"s/blocks.1" is damaged`)
+    expect read_file_bytes("s/blocks.1") == saved
+
+    remove_file("s/blocks.1")
+    for command in ["chart s", "add s more"] {
+      expect run_command(command) == failure(`"s/blocks.1": no such file or folder`)
+    }
+  })
+}
+
 const state_commands: List<Text> = ["info s", "chart s"]
 
 table Change | arguments: Str {
@@ -175,6 +206,7 @@ table Change | arguments: Str {
   add_more   | "add s more"
   add_late   | "add s late"
   refresh    | "refresh s"
+  compact    | "compact s"
 }
 
 test "whatever fails, a change is made whole or not at all" with scenarios {

@@ -14,6 +14,7 @@ pub type Command =
   | add(store: cli.File, file: cli.File?)  // add lines of TIME,VALUE from a file or standard input
   | chart(store: cli.File, ChartOptions)  // print a chart's points as CSV, and draw its bitmap
   | refresh(store: cli.File)  // rebuild the summaries that late readings have made stale
+  | compact(store: cli.File)  // free the space of blocks that refreshes have replaced
   | info(store: cli.File)  // say what a store holds
 
 pub Command is cli.Cli

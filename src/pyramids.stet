@@ -145,6 +145,13 @@ fn place_on_level(edit levels: List<List<Block>>, level: Int, block: Block) {
   levels[level].push(block)
 }
 
+// Copies the blocks that are in use to `target`, and points to them there.
+pub fn Pyramid.move_blocks(edit self, source: BlockFile, edit target: BlockFile) {
+  for edit level in reverse @levels {
+    for edit block in level { block = target.write_copy(source, block) }
+  }
+}
+
 // Visits every reading in order of time. It reads every block, and relies on no summary.
 pub fn Pyramid.each_reading(self, file: BlockFile, visit: fn(Reading)) {
   var unread = @roots().reversed(), loose = series.Cursor { rest: @loose }

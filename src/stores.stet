@@ -7,7 +7,8 @@ import io
 import ./blocks { BlockFile, Damaged }
 import ./pyramids { Pyramid, Shape }
 
-data Manifest { blocks_size: Size, pyramid: Pyramid }
+// `generation` is the number in the name of the file of blocks.
+data Manifest { generation: Size, blocks_size: Size, pyramid: Pyramid }
 Manifest is Bytes { is_saved = true }
 
 pub data NoStore { folder: Text }
@@ -16,7 +17,7 @@ NoStore is Shown {
   fn text(self) -> LogLine { "there's no store in {@folder}, and `tremor init` makes one" }
 }
 
-pub type Store { pub pyramid: Pyramid, pub file: BlockFile }
+pub type Store { generation: Size, pub pyramid: Pyramid, pub file: BlockFile }
 
 // A store that's already there keeps its readings and its shape.
 pub fn create(folder: Path, shape: Shape) {
@@ -24,28 +25,69 @@ pub fn create(folder: Path, shape: Shape) {
   _lock = lock(folder)
   manifest = load_manifest(folder) catch NoStore(_) {
     // Blocks without a manifest are what's left of a store, and a new one would overwrite them.
-    if io.open_to_write(blocks_path(folder)).size() > 0 { fail Damaged { file: folder.display() } }
-    Manifest { blocks_size: 0, pyramid: Pyramid.new(shape) }
+    if io.list(folder).any(entry => generation_of(entry.name) is not none and entry.stat.size > 0) {
+      fail Damaged { file: folder.display() }
+    }
+
+    Manifest { generation: 1, blocks_size: 0, pyramid: Pyramid.new(shape) }
   }
 
-  // An old manifest is saved again too, since the run that made it may have died before its sync.
-  save_manifest(folder, manifest)
+  // An old store is committed again too, since the run that made it may have died before its sync.
+  commit(folder, open_to_write(folder, manifest))
 }
 
 // Returns the store as it is now. Later changes don't affect it.
 pub fn open(folder: Path) -> Store {
-  Manifest { blocks_size, pyramid } = load_manifest(folder)
-  Store { pyramid, file: BlockFile.open(blocks_path(folder), blocks_size) }
+  Manifest { generation, blocks_size, pyramid } = load_manifest(folder)
+  file = BlockFile.open(blocks_path(folder, generation), blocks_size) catch io.Error(e) {
+    was_compacted = e.reason is :missing and load_manifest(folder).generation != generation
+    if was_compacted { return open(folder) }
+    fail e
+  }
+
+  Store { generation, pyramid, file }
 }
 
-// Every change goes through here, and waits for any other. If `apply` fails, nothing changes.
+// Waits for any other change. If `apply` fails, nothing changes.
 pub fn change<E>(folder: Path, apply: fn(edit Store) fails E) {
   _lock = lock(folder)
-  Manifest { blocks_size, pyramid } = load_manifest(folder)
-  var store = Store { pyramid, file: BlockFile.open_to_write(blocks_path(folder), blocks_size) }
+  var store = open_to_write(folder, load_manifest(folder))
   apply(edit store)
-  store.file.sync()
-  save_manifest(folder, Manifest { blocks_size: store.file.size, pyramid: store.pyramid })
+  commit(folder, store)
+}
+
+// Frees the space of the blocks that refreshes have replaced, by moving the rest to a new file.
+pub fn compact(folder: Path) {
+  // The old file isn't removed until the new one is committed.
+  claim before io.remove(_, _) { commit returned _ }
+
+  _lock = lock(folder)
+  source = open(folder)
+  generation = source.generation + 1
+  var target =
+    open_to_write(folder, Manifest { generation, blocks_size: 0, pyramid: source.pyramid })
+  target.pyramid.move_blocks(source.file, edit target.file)
+  commit(folder, target)
+
+  for name in io.list_names(folder) {
+    if generation_of(name) is some(other) and other < generation { io.remove("{folder}/{name}") }
+  }
+}
+
+fn open_to_write(folder: Path, take manifest: Manifest) -> Store {
+  Manifest { generation, blocks_size, pyramid } = take manifest
+  file = BlockFile.open_to_write(blocks_path(folder, generation), blocks_size)
+  Store { generation, pyramid, file }
+}
+
+// Every change is saved here.
+fn commit(folder: Path, take store: Store) {
+  // The manifest isn't replaced until the blocks have been synced.
+  claim before io.save(_, _, _) { io.File.sync returned _ }
+
+  Store { generation, pyramid, file } = take store
+  file.sync()
+  save_manifest(folder, Manifest { generation, blocks_size: file.size, pyramid })
 }
 
 fn lock(folder: Path) -> io.Lock {
@@ -54,7 +96,8 @@ fn lock(folder: Path) -> io.Lock {
   }
 }
 
-fn blocks_path(folder: Path) -> Path { "{folder}/blocks" }
+fn generation_of(name: Str) -> Int? { (try name.strip_prefix("blocks.")).to_int() }
+fn blocks_path(folder: Path, generation: Int) -> Path { "{folder}/blocks.{generation}" }
 fn manifest_path(folder: Path) -> Path { "{folder}/manifest" }
 
 // The file is a checksum, followed by the Manifest.
