@@ -73,3 +73,13 @@ fn fitted_extent(store: Store, timeline: Timeline, factor: Number) -> Extent {
   summary = shown else return Extent { bottom: 0, top: 0 }
   Extent.of_summary(summary, factor)
 }
+
+// Draws the chart again from every reading, with no summary, and returns whether it's the same.
+pub fn Chart.matches_every_reading(self, store: Store) -> Bool {
+  var canvas = Canvas.new(@view)
+  store.pyramid.each_reading(store.file, reading => {
+    if @view.timeline.shows(reading.time) { canvas.draw_reading(reading) }
+  })
+
+  canvas.bitmap == @bitmap
+}

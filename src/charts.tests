@@ -1,7 +1,7 @@
 import system { FakeDisk }
 import ./model { Batch, Model, Query, Style }
 import ./pyramids { Shape }
-import ./samples { second, seconds }
+import ./samples { each_second, reading_at, second, seconds }
 
 with Fs, Disk, FileInfo, FileControl = FakeDisk.new()
 
@@ -45,8 +45,21 @@ test "after each change, the bitmap is the one that every reading gives" (
     }
 
     var point_count = 0
-    chart = draw(stores.open("s"), request_for(query, style), _ => point_count += 1)
+    store = stores.open("s")
+    chart = draw(store, request_for(query, style), _ => point_count += 1)
     expect chart.bitmap.to_pbm() == expected.bitmap(query, style).to_pbm()
+    expect chart.matches_every_reading(store)
     expect point_count <= 4 * expected.runs(query).size
   }
+}
+
+test "a chart that lacks a spike doesn't match" {
+  stores.create("s", Shape { block_size: 2, fanout: 2, max_late: 9 })
+  stores.change("s", (edit store) => store.pyramid.add(edit store.file, each_second([0, 1, 0, 1])))
+  query = Query { from: 0, length: 4, width: 1, max_gap: none, excluded: [] }
+  request = request_for(query, Style { height: 10, factor: 1, limits: (0, 9) })
+  chart = draw(stores.open("s"), request, _ => {})
+
+  stores.change("s", (edit store) => store.pyramid.add(edit store.file, [reading_at(2, 9)]))
+  expect not chart.matches_every_reading(stores.open("s"))
 }

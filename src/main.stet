@@ -47,6 +47,10 @@ fn chart(folder: Path, given: ChartOptions) {
   store = stores.open(folder)
   Console.print("stroke,column,row,time,value")
   drawn = charts.draw(store, given.request(), print_point)
+  if given.verify and not drawn.matches_every_reading(store) {
+    fail error.other("drawing every reading gives a different bitmap")
+  }
+
   if bitmap_path is some(path) { io.save(path, drawn.bitmap.to_pbm()) }
   if given.explain { io.print_error(explanation(drawn)) }
 }

@@ -85,7 +85,7 @@ const heading = "stroke,column,row,time,value\n"
 
 // The lines of a chart's points, with each time cut down to its seconds.
 fn points_of(arguments: Str) -> List<Text> {
-  points = output_of("chart s {arguments}")
+  points = output_of("chart s --verify {arguments}")
   expect points.starts_with(heading)
   points[heading.size..].lines().map(line => line.replace("1970-01-01T00:00:", "").replace("Z", ""))
 }
