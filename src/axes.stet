@@ -49,6 +49,8 @@ pub data Axis { factor: Number, extent: Extent, height: Side }
 // If the extent is a single value, everything is drawn in the middle.
 pub fn Axis.row_of(self, value: i32) -> Int {
   claim 0 <= result < @height
+  claim if @extent.bottom < @extent.top <= scaled(value, @factor) { result == 0 }
+  claim if scaled(value, @factor) <= @extent.bottom < @extent.top { result == @height - 1 }
 
   Extent { bottom, top } = @extent
   if bottom >= top { return @height / 2 }
@@ -59,6 +61,7 @@ pub fn Axis.row_of(self, value: i32) -> Int {
 fn nearest_row(depth: i128, span: i128, height: Side) -> Int {
   require 0 <= depth <= span, 0 < span <= 1 << 95
   claim 0 <= result < height
+  claim -span < 2 * (result * span - depth * (height - 1)) <= span
 
   Int((2 * depth * (height - 1) + span) / (2 * span))
 }

@@ -53,6 +53,11 @@ pub fn Timeline.joins(self, earlier: Moment, later: Moment) -> Bool {
     }
   }
 
+  // Nothing else breaks the line.
+  claim result
+    or (@max_gap is some(limit) and later - earlier > limit)
+    or any period in @excluded { period.from <= later and earlier < period.to }
+
   not @is_gap(later - earlier) and not @excludes_some(earlier, later)
 }
 
