@@ -1,0 +1,127 @@
+#!/usr/bin/env python3
+"""Compares the built program's charts of a long series with ones drawn here from every reading."""
+import os
+import random
+import subprocess
+
+PROGRAM = os.environ["PROGRAM"]
+START = 1_799_382_600 * 100  # Times here are in hundredths of a second.
+LENGTH = 1_200_000  # This is more than `add` holds in memory at once.
+WIDTH, HEIGHT = 1000, 300
+MAX_GAP = 100
+EXCLUDED = range(START + 300_050, START + 320_000)
+
+
+def run(*arguments, text=""):
+    return subprocess.run([PROGRAM, *arguments], input=text, text=True, capture_output=True, check=True)
+
+
+def seconds(time):
+    return f"{time // 100}.{time % 100:02}"
+
+
+def as_csv(readings):
+    return "".join(f"{seconds(time)},{value}\n" for time, value in readings.items())
+
+
+def draw(points):
+    """Returns the pixels for some (stroke, column, row) points."""
+    inked, last = set(), None
+    for stroke, x, y in points:
+        inked.add((x, y))
+        if last and last[0] == stroke:
+            dx, dy = last[1] - x, last[2] - y
+            steps = max(abs(dx), abs(dy))
+            for step in range(1, steps):
+                inked.add((x + rounded(dx * step, steps), y + rounded(dy * step, steps)))
+        last = (stroke, x, y)
+    return inked
+
+
+def rounded(numerator, denominator):
+    return (2 * numerator + denominator) // (2 * denominator)
+
+
+def draw_every_reading(readings, window, scale):
+    shown = [(t, readings[t] * scale) for t in window if t in readings and t not in EXCLUDED]
+    bottom, top = min(value for _, value in shown), max(value for _, value in shown)
+    points, stroke, previous = [], 0, shown[0][0]
+    for time, value in shown:
+        if time - previous > MAX_GAP or previous < EXCLUDED.start <= time:
+            stroke += 1
+        column = (time - window.start) * WIDTH // len(window)
+        points.append((stroke, column, rounded((top - value) * (HEIGHT - 1), top - bottom)))
+        previous = time
+    return draw(points)
+
+
+def check_chart(expected, window, scale):
+    """Checks both the bitmap and the points, and returns how many blocks were read."""
+    chart = run(
+        *f"chart store --bitmap chart.pbm --explain --verify --max-gap 1s --scale {scale}".split(),
+        *f"--from {seconds(window.start)} --to {seconds(window.stop)}".split(),
+        *f"--exclude {seconds(EXCLUDED.start)} {seconds(EXCLUDED.stop)}".split(),
+    )
+    with open("chart.pbm") as file:
+        bits = "".join(file.read().split()[3:])
+    assert {(at % WIDTH, at // WIDTH) for at, bit in enumerate(bits) if bit == "1"} == expected
+
+    points = [tuple(map(int, line.split(",")[:3])) for line in chart.stdout.splitlines()[1:]]
+    assert draw(points) == expected
+    assert len(points) <= 4 * len({(stroke, column) for stroke, column, _ in points})
+    return int(chart.stderr.split("blocks read: ")[1].split(",")[0])
+
+
+def check_charts(readings, commands):
+    """Checks a wide chart and a close one now, and again after each command."""
+    views = [(range(START, START + LENGTH), -3), (range(START + 299_900, START + 300_100), 1)]
+    expected = [draw_every_reading(readings, *view) for view in views]
+    for command in [None, *commands]:
+        if command:
+            run(command, "store")
+        check_chart(expected[0], *views[0])
+        assert check_chart(expected[1], *views[1]) < 10
+
+
+def add_at_once(batches):
+    for number, batch in enumerate(batches):
+        with open(f"batch{number}", "w") as file:
+            file.write(as_csv(batch))
+    writers = [
+        subprocess.Popen([PROGRAM, "add", "store", f"batch{number}"], stdout=subprocess.DEVNULL)
+        for number in range(len(batches))
+    ]
+    assert [writer.wait() for writer in writers] == [0] * len(batches)
+
+
+def ground_motion(times):
+    is_spike = lambda: random.random() < 0.0001
+    return {t: random.randint(-9000, 9000) if is_spike() else random.randint(-99, 99) for t in times}
+
+
+def main():
+    random.seed(1)
+    outage = range(START + 700_000, START + 790_000)
+    times = [t for t in range(START, START + LENGTH) if t not in outage and t % 50_000 > 150]
+    readings = ground_motion(times)
+    run("init", "store")
+    run("add", "store", text=as_csv(readings))
+
+    # Three writers send late readings, some of which correct old ones.
+    late_times = random.sample(range(START, START + LENGTH), 90)
+    late = [{t: random.randint(-9000, 9000) for t in late_times[part::3]} for part in range(3)]
+    add_at_once(late)
+    for batch in late:
+        readings.update(batch)
+    assert "late readings: 90\n" in run("info", "store").stdout
+    check_charts(readings, ["refresh", "compact"])
+
+    # The outage has so many readings that filling it in refreshes the store.
+    recovered = ground_motion(outage)
+    run("add", "store", text=as_csv(recovered))
+    readings.update(recovered)
+    assert "late readings: 0\n" in run("info", "store").stdout
+    check_charts(readings, [])
+
+
+main()
