@@ -76,6 +76,9 @@ test "a damaged manifest is reported, and isn't replaced" with scenarios {
       expect run_command(command) == failure(`"s/manifest" is damaged`)
     }
 
+    write_file("s/manifest", "")
+    expect run_command("info s") == failure(`"s/manifest" is damaged`)
+
     remove_file("s/manifest")
     expect run_command("init s") == failure(`"s" is damaged`)
   })
@@ -210,6 +213,7 @@ table Change | arguments: Str {
 }
 
 test "whatever fails, a change is made whole or not at all" with scenarios {
+  set_time_limit(120s)
   change = each(Change.all)
   with_stale_store(() => check_all_or_nothing(change.arguments, reads: state_commands))
 }

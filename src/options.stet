@@ -36,7 +36,7 @@ pub data ChartOptions {
   to: Time?,  // it stops just before this, or else after the last reading
   width: Side = 1000,  // in pixels
   height: Side = 300,  // in pixels
-  max_gap: Gap?,  // don't join readings that are further apart than this
+  max_gap: Gap?,  // don't join readings that are further apart than this, such as 50ms
   exclude: List<(Time, Time)>,  // leave out a period, which stops just before its second time
   scale: Number = 1,  // multiply each value by this, which may be negative
   axis: (Number, Number)?,  // the scaled values at the edges, if not the lowest and highest shown
@@ -53,6 +53,7 @@ pub data ChartOptions {
 pub ChartOptions is cli.Cli {
   from as "--from TIME"
   to as "--to TIME"
+  max_gap as "--max-gap DURATION"
   exclude as "--exclude FROM TO"
   scale as "--scale FACTOR"
   axis as "--axis BOTTOM TOP"

@@ -18,10 +18,14 @@ expect_text() {
   grep -qF -- "$2" "$1" || { echo "expected '$2' in $1, but got: $(cat "$1")"; exit 1; }
 }
 
-expect_exit 0 "$PROGRAM" init store
+expect_exit 0 "$PROGRAM" init --fanout 4 store
 printf '0,1\n1,5\n' > in
 expect_exit 0 "$PROGRAM" add store in
 expect_text out 'added 2 readings'
+
+expect_exit 0 "$PROGRAM" chart --width 2 --height 2 --bitmap chart.pbm store
+expect_text out '1,1,0,1970-01-01T00:00:01Z,5'
+printf 'P1\n2 2\n01\n10\n' | diff - chart.pbm
 
 expect_exit 1 "$PROGRAM" add store missing
 expect_text err 'no such file or folder'
