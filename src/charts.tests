@@ -1,5 +1,6 @@
+import random
 import system { FakeDisk }
-import ./model { Batch, Model, Query, Style }
+import ./model { Arrival, Batch, Model, Query, Style }
 import ./pyramids { Shape }
 import ./samples { each_second, reading_at, second, seconds }
 
@@ -25,18 +26,10 @@ fn request_for(query: Query, style: Style) -> Request {
   }
 }
 
-test "after each change, the bitmap is the one that every reading gives" (
-  block_size: Tiny,
-  fanout: Tiny,
-  max_late: MaxLate,
-  start: [i8; 40],
-  steps: List<Step>,
-  query: Query,
-  style: Style,
-) {
+fn check_against_model(shape: Shape, steps: [Step], query: Query, style: Style) {
   var expected = Model {}
-  stores.create("s", Shape { block_size, fanout, max_late })
-  for step in [Step.add(:steady(start))] + steps {
+  stores.create("s", shape)
+  for step in steps {
     match step {
       :add(batch) =>
         stores.change("s", (edit store) => store.pyramid.add(edit store.file, expected.add(batch)))
@@ -51,6 +44,41 @@ test "after each change, the bitmap is the one that every reading gives" (
     expect chart.matches_every_reading(store)
     expect point_count <= 4 * expected.runs(query).size
   }
+}
+
+test "after each change, the bitmap is the one that every reading gives" (
+  block_size: Tiny,
+  fanout: Tiny,
+  max_late: MaxLate,
+  start: [i8; 40],
+  steps: List<Step>,
+  query: Query,
+  style: Style,
+) {
+  shape = Shape { block_size, fanout, max_late }
+  check_against_model(shape, [Step.add(:steady(start))] + steps, query, style)
+}
+
+// Generated values lean toward small ones, which seldom put a whole block in a column.
+test "the same holds when each column has many blocks, gaps and late readings" (seed: u64) {
+  var rng = random.new(seed), steps = List<Step>()
+  for size in [30, 4, 4, 4] {
+    arrivals =
+      List.filled_by(size, _ => Arrival { second: rng.below(60), value: i8(rng.below(100)) })
+    steps.push(:add(:scattered(arrivals)))
+  }
+
+  query = Query {
+    from: rng.below(5),
+    length: 50 + rng.below(10),
+    width: 1 + rng.below(6),
+    max_gap: 1 + rng.below(4),
+    excluded: [(rng.below(60), 1 + rng.below(6))],
+  }
+
+  style = Style { height: 80, factor: each(1, -2), limits: none }
+  shape = Shape { block_size: 2, fanout: 2, max_late: 100 }
+  check_against_model(shape, steps + [Step.refresh, :compact], query, style)
 }
 
 test "a chart that lacks a spike doesn't match" {
