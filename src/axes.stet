@@ -70,4 +70,14 @@ fn nearest_row(depth: i128, span: i128, height: Side) -> Int {
 pub proof fn rows_keep_order(axis: Axis, low: i32, value: i32, high: i32) {
   require low <= value <= high
   claim bitmaps.is_between(axis.row_of(value), axis.row_of(low), axis.row_of(high))
+
+  // A negative factor reverses the order.
+  (least, greatest) = if axis.factor < 0 { (high, low) } else { (low, high) }
+  greater_is_higher(axis, least, value)
+  greater_is_higher(axis, value, greatest)
+}
+
+proof fn greater_is_higher(axis: Axis, lesser: i32, greater: i32) {
+  require scaled(lesser, axis.factor) <= scaled(greater, axis.factor)
+  claim axis.row_of(greater) <= axis.row_of(lesser)
 }
