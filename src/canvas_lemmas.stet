@@ -75,5 +75,7 @@ proof fn keys_ink_the_same(
   path_fills_its_span(view, readings, column, pixel)
   path_fills_its_span(view, keys, column, pixel)
   extremes_set_the_span(view, run, readings, pixel.row)
+
+  // The keys have the same extremes, and so the same span.
   extremes_set_the_span(view, run, keys, pixel.row)
 }

@@ -51,7 +51,6 @@ pub fn Pyramid.late_count(self) -> Int {
 pub fn Pyramid.is_stale(self, summary: Summary) -> Bool {
   claim result == any late in @loose { summary.first.time <= late.time <= summary.last.time }
 
-  prove series.is_ascending(@loose)
   next = @loose.get(series.count_before(@loose, summary.first.time)) else return false
   next.time <= summary.last.time
 }

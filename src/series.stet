@@ -17,7 +17,6 @@ pub fn in_order(take arrivals: List<Reading>) -> List<Reading> {
   arrivals.sort_by_int(reading => reading.time.micros())
   var kept = List<Reading>()
   for at, reading in arrivals {
-    invariant is_ascending(kept)
     invariant every done in kept { at > 0 and done.time <= arrivals[at - 1].time }
 
     if kept.last()?.time == reading.time { _ = kept.pop() }
@@ -45,8 +44,6 @@ pub fn merge(older: [Reading], newer: [Reading]) -> List<Reading> {
     }
 
     invariant every at in 0..j { merged.has(newer[at]) }
-    invariant every at in 0..i { merged.has(older[at]) or has_time(newer, older[at].time) }
-    invariant every reading in merged { older.has(reading) or newer.has(reading) }
 
     if j == newer.size or (i < older.size and older[i].time < newer[j].time) {
       merged.push(older[i])

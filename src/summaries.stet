@@ -48,11 +48,7 @@ pub fn summarize(readings: [Reading]) -> Summary {
   claim if is_ascending(readings) { result.describes(readings) }
 
   var summary = Summary.of_one(readings[0])
-  for at in 1..readings.size {
-    invariant if is_ascending(readings) { summary.describes(readings[..at]) }
-
-    summary = summary.followed_by(Summary.of_one(readings[at]))
-  }
+  for at in 1..readings.size { summary = summary.followed_by(Summary.of_one(readings[at])) }
 
   summary
 }
