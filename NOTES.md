@@ -14,3 +14,19 @@
 5. Scaling is exact, and a change of sign turns the highest reading into the lowest without losing either.
 6. Readings that were reported as added are never lost. A command that's interrupted or refused changes everything or nothing.
 7. A damaged file is reported, and never drawn.
+
+## Other rules
+- A window or an excluded period includes its start, and stops just before its end. No line comes in from a reading outside the window.
+- A step of exactly `--max-gap` isn't a gap. An excluded period breaks the line even if it holds no reading.
+- A column that a gap or an excluded period breaks has up to four points for each piece.
+- Of readings that tie for the lowest or the highest count, the earliest is given.
+- A value beyond `--axis` is drawn on the edge, and its point keeps the true value. Without `--axis`, a flat signal is drawn in the middle.
+- A window with no readings gives no points and a blank bitmap.
+- `add` skips blank lines and the heading `time,value`. One bad line refuses the whole input.
+- Times are in the years 0 to 9999. A leap second, or a time finer than a microsecond, is refused.
+- `add` commits when its input ends, and other changes wait until then. So a live feed should run it once for each batch. Charts never wait.
+- Any command can be run again safely after a failure. `init` leaves an existing store's readings and shape alone. The folder above a new store has to exist.
+- A reading is late if blocks had already been built up to its time. Until a refresh, `info` counts both a late correction and the reading that it replaces.
+- Space is only freed by `compact`, which needs room for a second copy of the store. A long input that's badly out of order leaves much to free.
+- Points are printed as they're found, and the bitmap is saved last. A chart that fails, or whose output is closed early, may print some points and save no bitmap.
+- A bitmap can't be saved inside the store's folder.
