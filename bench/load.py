@@ -81,6 +81,7 @@ def start_store():
     shutil.copy("first_manifest", "store/manifest")
     subprocess.run([PROGRAM, "init", "store"], check=True)  # This cuts off the later blocks.
     os.sync()
+    subprocess.run("cat store/* day*.csv > /dev/null", shell=True, check=True)  # Warms the cache.
 
 
 def time_commands(name, commands):

@@ -44,7 +44,8 @@ pub fn draw<E>(store: Store, request: Request, emit: fn(Point) fails E) -> Chart
 }
 
 fn view_for(store: Store, request: Request) -> View {
-  Request { width, height, max_gap, excluded, factor, .. } = request
+  Request { width, height, max_gap, factor, .. } = request
+  excluded = timelines.in_order(request.excluded)
   timeline = Timeline { window: window_for(store, request), width, max_gap, excluded }
   extent = request.extent else fitted_extent(store, timeline, factor)
   View { timeline, axis: Axis { factor, extent, height } }

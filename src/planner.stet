@@ -3,7 +3,7 @@ import ./blocks { Block, BlockFile }
 import ./pyramids { Pyramid }
 import ./series { Reading }
 import ./summaries { Summary }
-import ./timelines { Timeline }
+import ./timelines { Cell, Timeline }
 
 // What a plan took.
 pub data Work {
@@ -12,13 +12,6 @@ pub data Work {
   blocks_read: Int = 0,
   stale_blocks: Int = 0,
   readings_used: Int = 0,
-}
-
-type Choice = skip | use_summary | descend
-
-fn choose(pyramid: Pyramid, timeline: Timeline, summary: Summary) -> Choice {
-  if timeline.hides(summary) { return :skip }
-  if timeline.fits(summary) and not pyramid.is_stale(summary) { :use_summary } else { :descend }
 }
 
 // Passes each run's summary to `emit`, in order of time. Each run is as long as it can be, so a
@@ -31,40 +24,59 @@ pub fn each_run<E>(
   emit: fn(Summary) fails E,
 ) -> Work {
   // A summary is used only if its whole block is in one column, and has no late reading in it.
-  claim before Runs.add_block(block: block) {
+  tested claim before Runs.add_block(block: block) {
     timeline.fits(block.summary) and every late in pyramid.loose {
       late.time < block.summary.first.time or late.time > block.summary.last.time
     }
   }
 
-  var runs = Runs { timeline }, unread = pyramid.roots().reversed()
+  var runs = Runs.new(timeline), unread = pyramid.roots().reversed()
   var loose = series.Cursor { rest: pyramid.loose }
   while unread.pop() is some(block) {
-    runs.add_readings(loose.take_before(block.summary.first.time), emit)
-    match choose(pyramid, timeline, block.summary) {
-      :skip => {}
-      :use_summary => runs.add_block(block, emit)
-      :descend => {
-        runs.work.blocks_read += 1
-        if pyramid.is_stale(block.summary) { runs.work.stale_blocks += 1 }
-        match file.read(block) {
-          :children(children) => unread.append(children.reversed())
-          :readings(readings) => {
-            late = loose.take_through(block.summary.last.time)
-            runs.add_readings(series.merge(readings, late), emit)
-          }
-        }
-      }
+    summary = block.summary
+    runs.add_readings(loose.take_before(summary.first.time), emit)
+    runs.move_to(summary.first.time, emit)
+    if not runs.cell.is_shown and timeline.hides(summary) { continue }
+
+    is_stale = loose.rest.first() is some(late) and late.time <= summary.last.time
+    if runs.cell_fits(summary) and not is_stale {
+      runs.add_block(block, emit)
+      continue
+    }
+
+    runs.work.blocks_read += 1
+    if is_stale { runs.work.stale_blocks += 1 }
+    match file.read(block) {
+      :children(children) => unread.append(children.reversed())
+      :readings(readings) =>
+        runs.add_readings(series.merge(readings, loose.take_through(summary.last.time)), emit)
     }
   }
 
   runs.add_readings(loose.rest, emit)
-  if runs.unfinished is some(run) { emit(run) }
+  runs.finish(emit)
   runs.work
 }
 
-// Joins readings and blocks, which come in order of time, into runs.
-type Runs { timeline: read Timeline, unfinished: Summary? = none, work: Work = Work {} }
+// Joins readings and blocks, which come in order of time, into runs. It keeps the cell that it has
+// reached, so that most of them are placed by one comparison.
+type Runs { timeline: read Timeline, cell: Cell, unfinished: Summary? = none, work: Work = Work {} }
+
+fn Runs.new(timeline: read Timeline) -> Runs {
+  Runs { timeline, cell: timeline.cell_from(timeline.window.from - forever) }
+}
+
+// No reading that's added later may be before this time.
+inline fn Runs.move_to<E>(edit self, time: Moment, emit: fn(Summary) fails E) {
+  if time < @cell.to { return }
+  @finish(emit)
+  @cell = @timeline.cell_from(time)
+}
+
+// Whether the readings of a summary that starts in this cell are a run.
+fn Runs.cell_fits(self, summary: Summary) -> Bool {
+  @cell.is_shown and summary.last.time < @cell.to and not @timeline.is_gap(summary.longest_step)
+}
 
 fn Runs.add_block<E>(edit self, block: Block, emit: fn(Summary) fails E) {
   @work.summaries_used += 1
@@ -72,24 +84,26 @@ fn Runs.add_block<E>(edit self, block: Block, emit: fn(Summary) fails E) {
   @add(block.summary, emit)
 }
 
-fn Runs.add_readings<E>(edit self, readings: [Reading], emit: fn(Summary) fails E) {
+inline fn Runs.add_readings<E>(edit self, readings: [Reading], emit: fn(Summary) fails E) {
   for reading in readings {
-    if not @timeline.shows(reading.time) { continue }
+    @move_to(reading.time, emit)
+    if not @cell.is_shown { continue }
     @work.readings_used += 1
     @add(Summary.of_one(reading), emit)
   }
 }
 
-fn Runs.add<E>(edit self, next: Summary, emit: fn(Summary) fails E) {
-  if @unfinished is some(run) {
-    longer = run.followed_by(next)
-    if @timeline.fits(longer) {
-      @unfinished = longer
-      return
-    }
-
-    emit(run)
+// Adds a run that's in this cell.
+inline fn Runs.add<E>(edit self, next: Summary, emit: fn(Summary) fails E) {
+  if edit @unfinished is some(run) and not @timeline.is_gap(next.first.time - run.last.time) {
+    run = run.followed_by(next)
+    return
   }
 
+  @finish(emit)
   @unfinished = next
+}
+
+fn Runs.finish<E>(edit self, emit: fn(Summary) fails E) {
+  if @unfinished.take() is some(run) { emit(run) }
 }

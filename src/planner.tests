@@ -74,7 +74,39 @@ test "a correction takes away a spike that the summaries still have" {
   expect fixture.plan(one_column()).0.map(run => run.highest) == [reading_at(2, 1)]
 }
 
-test "the runs are the model's" (batches: List<Batch>, queries: List<Query>) {
+// The plain planner, which asks the timeline about every block and every reading.
+fn Fixture.plain_work(self, timeline: Timeline) -> Work {
+  var work = Work {}, unread = @pyramid.roots()
+  var shown = Set.of(@pyramid.loose.map(reading => reading.time))
+  while unread.pop() is some(block) {
+    (first, last) = (block.summary.first.time, block.summary.last.time)
+    is_stale = @pyramid.loose.any(late => first <= late.time <= last)
+    is_hidden = last < timeline.window.from
+      or first >= timeline.window.to
+      or timeline.excluded.any(period => period.has(first) and period.has(last))
+    if is_hidden { continue }
+
+    if timeline.fits(block.summary) and not is_stale {
+      work.summaries_used += 1
+      work.readings_summarized += block.reading_count
+      continue
+    }
+
+    work.blocks_read += 1
+    if is_stale { work.stale_blocks += 1 }
+    match @file.read(block) {
+      :children(children) => unread.append(children)
+      :readings(readings) => shown.extend(readings.map(reading => reading.time))
+    }
+  }
+
+  Work { ..work, readings_used: shown.count(time => timeline.shows(time)) }
+}
+
+test "the runs are the model's, and the work is the plain planner's" (
+  batches: List<Batch>,
+  queries: List<Query>,
+) {
   var expected = Model {}, fixture = Fixture([])
   for batch in batches { fixture.add(expected.add(batch)) }
   for query in queries {
@@ -82,9 +114,13 @@ test "the runs are the model's" (batches: List<Batch>, queries: List<Query>) {
       window: seconds(query.from, query.from + query.length),
       width: query.width,
       max_gap: query.max_gap.map(limit => limit * 1s),
-      excluded: query.excluded.map(((from, length)) => seconds(from, from + length)),
+      excluded: timelines.in_order(
+        query.excluded.map(((from, length)) => seconds(from, from + length))
+      ),
     }
 
-    expect fixture.plan(timeline).0 == expected.runs(query).map(run => summaries.summarize(run))
+    (runs, work) = fixture.plan(timeline)
+    expect runs == expected.runs(query).map(run => summaries.summarize(run))
+    expect work == fixture.plain_work(timeline)
   }
 }

@@ -2,7 +2,6 @@
 import bytes { Bytes }
 import ./blocks { Block, BlockFile }
 import ./series { Reading }
-import ./summaries { Summary }
 
 pub type GroupSize = Int where it >= 2
 
@@ -45,14 +44,6 @@ pub fn Pyramid.late_count(self) -> Int {
   roots = @roots()
   latest = roots.last() else return 0
   series.count_through(@loose, latest.summary.last.time)
-}
-
-// Staleness is worked out from the late readings themselves, so there's no flag to forget to set.
-pub fn Pyramid.is_stale(self, summary: Summary) -> Bool {
-  claim result == any late in @loose { summary.first.time <= late.time <= summary.last.time }
-
-  next = @loose.get(series.count_before(@loose, summary.first.time)) else return false
-  next.time <= summary.last.time
 }
 
 // Adds readings that may be in any order. Late ones stay loose and rewrite no block, until there

@@ -1,6 +1,7 @@
 import system { FakeDisk }
 import ./model { Batch, Model }
 import ./samples { each_second, reading_at }
+import ./summaries
 
 with Fs, Disk, FileInfo, FileControl = FakeDisk.new()
 
@@ -10,6 +11,10 @@ fn Pyramid.readings(self, file: BlockFile) -> List<Reading> {
   var readings = List<Reading>()
   @each_reading(file, reading => readings.push(reading))
   readings
+}
+
+fn Pyramid.is_stale(self, summary: summaries.Summary) -> Bool {
+  @loose.any(late => summary.first.time <= late.time <= summary.last.time)
 }
 
 test "blocks pile up like the digits of a number" {

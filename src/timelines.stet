@@ -11,11 +11,39 @@ pub fn Period.has(self, time: Moment) -> Bool { @from <= time < @to }
 // Whether it has any time from `first` to `last`, both included.
 fn Period.overlaps(self, first: Moment, last: Moment) -> Bool { @from <= last and first < @to }
 
+// Periods in order of time, so that they can be searched. They may overlap, but none is inside
+// another.
+pub type OrderedPeriods = List<Period>
+  where every i in 1..it.size { it[i - 1].from < it[i].from and it[i - 1].to < it[i].to }
+
+// Sorts periods, and drops each one that's inside another.
+pub fn in_order(take periods: List<Period>) -> OrderedPeriods {
+  tested claim every kept in result { (old periods).has(kept) }
+  tested claim every given in old periods {
+    any kept in result { kept.from <= given.from and given.to <= kept.to }
+  }
+
+  periods.sort_by(period => period.from)
+  var kept = List<Period>()
+  for period in periods {
+    if kept.last() is some(last) and period.to <= last.to { continue }
+    if kept.last()?.from == period.from { _ = kept.pop() }
+    kept.push(period)
+  }
+
+  kept
+}
+
 pub data Timeline {
   window: Period,
   width: Side,
   max_gap: Duration? = none,
-  excluded: List<Period> = [],
+  excluded: OrderedPeriods = [],
+}
+
+// The first excluded period that isn't over at this time.
+fn Timeline.next_excluded(self, time: Moment) -> Period? {
+  @excluded.get(@excluded.partition_point(period => period.to <= time))
 }
 
 pub fn Timeline.column_of(self, time: Moment) -> Int {
@@ -34,13 +62,15 @@ pub fn Timeline.shows(self, time: Moment) -> Bool {
     == (@window.from <= time < @window.to
       and every period in @excluded { time < period.from or time >= period.to })
 
-  @window.has(time) and not @excluded.any(period => period.has(time))
+  @window.has(time) and not @excludes_some(time, time)
 }
 
-fn Timeline.is_gap(self, step: Duration) -> Bool { @max_gap is some(limit) and step > limit }
+pub fn Timeline.is_gap(self, step: Duration) -> Bool { @max_gap is some(limit) and step > limit }
 
 fn Timeline.excludes_some(self, first: Moment, last: Moment) -> Bool {
-  @excluded.any(period => period.overlaps(first, last))
+  tested claim result == any period in @excluded { period.overlaps(first, last) }
+
+  @next_excluded(first) is some(period) and period.from <= last
 }
 
 // Whether a line is drawn from one shown reading to the next.
@@ -91,5 +121,37 @@ pub fn Timeline.hides(self, summary: Summary) -> Bool {
 
   (first, last) = (summary.first.time, summary.last.time)
   not @window.overlaps(first, last)
-    or @excluded.any(period => period.has(first) and period.has(last))
+    or (@next_excluded(last) is some(period) and period.from <= first)
+}
+
+// The columns and the excluded periods divide time into cells. A cell is all hidden or all shown,
+// and only a gap can end a run inside it. It stops just before `to`.
+pub data Cell { from: Moment, to: Moment, is_shown: Bool }
+
+// Returns the rest of the cell that has this time.
+pub fn Timeline.cell_from(self, time: Moment) -> Cell {
+  if time < @window.from {
+    return Cell { from: time, to: @window.from, is_shown: false }
+  }
+
+  if time >= @window.to {
+    return Cell { from: time, to: time + forever, is_shown: false }
+  }
+
+  end = @end_of_column(@column_of(time))
+  match @next_excluded(time) {
+    some(period) if period.from <= time => Cell { from: time, to: period.to, is_shown: false }
+    some(period) => Cell { from: time, to: min(end, period.from), is_shown: true }
+    none => Cell { from: time, to: end, is_shown: true }
+  }
+}
+
+// The first time that's in a later column, or else the window's end.
+fn Timeline.end_of_column(self, column: Int) -> Moment {
+  require 0 <= column < @width
+
+  // The window's length is split up so that neither product overflows.
+  length = (@window.to - @window.from).micros()
+  micros = length / @width * (column + 1) + (length % @width * (column + 1)).ceil_div(@width)
+  @window.from + micros * 1us
 }
