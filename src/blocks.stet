@@ -1,11 +1,20 @@
 // The file of blocks. A block holds either readings or smaller blocks, and is never changed once
 // it's written. Its summary and checksum are kept in whatever points to it, so a summary can be
 // used without reading its block.
+part block_formats
+
 import bytes { Bytes }
 import crc
 import io
 import ./series { Reading }
 import ./summaries { Summary }
+import ./traces { Malformed, Span, Trace }
+
+// Long writes that end on a multiple of this are the quickest, both to make and to read back.
+const write_size = 1 << 18
+
+// The most that's read before it's needed.
+const max_read_ahead = 1 << 15
 
 pub data Place { offset: Size, size: Size, checksum: u32 }
 pub data Block { summary: Summary, reading_count: Size, place: Place }
@@ -17,81 +26,133 @@ Damaged is Shown {
   fn text(self) -> LogLine { "{@file} is damaged" }
 }
 
-// Lists of numbers are saved at the narrowest width that fits, so steps take less room than times.
-data PackedReadings { start: Moment, steps: List<Duration>, values: List<i32> }
-  where values.size == steps.size + 1
-
-type SavedBlock = readings(PackedReadings) | children(List<Block>)
-SavedBlock is Bytes { is_saved = true }
-
-fn pack(readings: [Reading]) -> PackedReadings {
-  PackedReadings {
-    start: readings[0].time,
-    steps: List.filled_by(readings.size - 1, at => readings[at + 1].time - readings[at].time),
-    values: readings.map(reading => reading.value),
-  }
-}
-
-fn unpack(packed: PackedReadings) -> List<Reading> {
-  var readings = packed.values.map(value => Reading { time: packed.start, value })
-  for at, step in packed.steps { readings[at + 1].time = readings[at].time + step }
-  readings
-}
-
-// `size` is where the blocks end. An interrupted command may have left bytes after that.
-pub type BlockFile { file: io.File, pub readonly size: Size }
+// The blocks are the file's first `written` bytes, followed by `unwritten`. An interrupted command
+// may have left other bytes after them.
+pub type BlockFile { file: io.File, written: Size, unwritten: List<u8> = [] }
 
 pub fn BlockFile.open(path: Path, size: Size) -> BlockFile {
   file = io.open(path)
   if file.size() < size { fail Damaged { file: file.name } }
-  BlockFile { file, size }
+  BlockFile { file, written: size }
 }
 
 // Creates the file if `size` is 0, and cuts off whatever follows the first `size` bytes.
 pub fn BlockFile.open_to_write(path: Path, size: Size) -> BlockFile {
   file = io.open_to_write(path, create: size == 0)
-  if file.size() < size { fail Damaged { file: file.name } }
-  file.resize(size)
-  BlockFile { file, size }
+  actual_size = file.size()
+  if actual_size < size { fail Damaged { file: file.name } }
+  if actual_size > size { file.resize(size) }
+  BlockFile { file, written: size }
 }
 
-pub fn BlockFile.read(self, block: Block) -> Contents {
-  saved = @file.read_exact(block.place.offset, block.place.size) else fail @damaged()
-  if crc.crc32(0, saved) != block.place.checksum { fail @damaged() }
-  match bytes.try_decode<SavedBlock>(saved) else fail @damaged() {
-    :readings(packed) => :readings(unpack(packed))
-    :children(children) => :children(children)
-  }
-}
+pub fn BlockFile.size(self) -> Size { @written + @unwritten.size }
 
 fn BlockFile.damaged(self) -> Damaged { Damaged { file: @file.name } }
 
+pub fn BlockFile.read(self, block: Block) -> Contents {
+  var reader = Reader.new(self), children = List<Block>()
+  match reader.open(block, edit children) {
+    :leaf => :readings(reader.trace.span().readings())
+    :parent => :children(children.reversed())
+  }
+}
+
+// Reads one block after another into the same memory. `buffer` begins with `loaded` bytes from the
+// file's offset `start`.
+pub type Reader {
+  source: read BlockFile,
+  buffer: List<u8> = [],
+  start: Size = 0,
+  loaded: Size = 0,
+  pub readonly trace: Trace = Trace {},
+}
+
+pub type Kind = leaf | parent
+
+pub fn Reader.new(source: read BlockFile) -> Reader { Reader { source } }
+
+// Puts a leaf's readings in `trace`, or pushes a parent's children on `unread`, the latest first.
+pub fn Reader.open(edit self, block: Block, edit unread: List<Block>) -> Kind {
+  Place { offset, size, checksum } = block.place
+  if offset < @start or offset + size > @start + @loaded { @load(offset, size) }
+
+  saved = @buffer[offset - @start..][..size]
+  if crc.crc32(0, saved) != checksum { fail @source.damaged() }
+  decode(saved, edit @trace, edit unread) catch Malformed(_) { fail @source.damaged() }
+}
+
+// Reads from one block through another in a single call, if they're close together.
+pub fn Reader.read_ahead(edit self, first: Block, last: Block) {
+  size = last.place.offset + last.place.size - first.place.offset
+  if 0 < size <= max_read_ahead { @load(first.place.offset, size) }
+}
+
+fn Reader.load(edit self, offset: Size, size: Size) {
+  source = @source
+  if offset + size > source.size() { fail source.damaged() }
+
+  @buffer.grow_to(size, 0)
+  @loaded = 0
+  on_disk = (source.written - offset).clamp(0, size)
+  if source.file.read_at(offset, edit @buffer[..on_disk]) < on_disk { fail source.damaged() }
+  if on_disk < size {
+    rest = source.unwritten[offset + on_disk - source.written..offset + size - source.written]
+    @buffer[on_disk..size].copy_from(rest)
+  }
+
+  (@start, @loaded) = (offset, size)
+}
+
 pub fn BlockFile.write_leaf(edit self, readings: [Reading]) -> Block {
-  place = @append(:readings(pack(readings)))
-  Block { summary: summaries.summarize(readings), reading_count: readings.size, place }
+  @write_span(Trace.of(readings).span())
+}
+
+pub fn BlockFile.write_span(edit self, span: Span) -> Block {
+  (summary, start) = (span.summary(), @unwritten.size)
+  encode_leaf(span, summary, edit @unwritten)
+  Block { summary, reading_count: span.size(), place: @end_block(start) }
 }
 
 pub fn BlockFile.write_parent(edit self, children: [Block]) -> Block {
   var summary = children[0].summary
   for child in children[1..] { summary = summary.followed_by(child.summary) }
-  place = @append(:children(children))
-  Block { summary, reading_count: children.sum(child => child.reading_count), place }
-}
-
-// Writes a block of another file, and all the blocks below it, to this one.
-pub fn BlockFile.write_copy(edit self, source: BlockFile, block: Block) -> Block {
-  match source.read(block) {
-    :readings(readings) => @write_leaf(readings)
-    :children(children) => @write_parent(children.map(child => @write_copy(source, child)))
+  start = @unwritten.size
+  encode_parent(children, edit @unwritten)
+  Block {
+    summary,
+    reading_count: children.sum(child => child.reading_count),
+    place: @end_block(start),
   }
 }
 
-fn BlockFile.append(edit self, block: SavedBlock) -> Place {
-  saved = bytes.encode(block)
-  place = Place { offset: @size, size: saved.size, checksum: crc.crc32(0, saved) }
-  @file.write_at(@size, saved)
-  @size += saved.size
+// Writes a block of another file, and all the blocks below it, to this one.
+pub fn BlockFile.write_copy(edit self, edit source: Reader, block: Block) -> Block {
+  var children = List<Block>()
+  if source.open(block, edit children) is :leaf { return @write_span(source.trace.span()) }
+
+  children.reverse()
+  for edit child in children { child = @write_copy(edit source, child) }
+  @write_parent(children)
+}
+
+// Returns the place of the block that was just added to `unwritten`, from `start`.
+fn BlockFile.end_block(edit self, start: Int) -> Place {
+  saved = @unwritten[start..]
+  place = Place { offset: @written + start, size: saved.size, checksum: crc.crc32(0, saved) }
+  ready = @size() - @size() % write_size - @written
+  if ready > 0 { @write_out(ready) }
   place
 }
 
-pub fn BlockFile.sync(self) { @file.sync() }
+fn BlockFile.write_out(edit self, count: Size) {
+  @file.write_at(@written, @unwritten[..count])
+  @unwritten.remove_range(0, count)
+  @written += count
+}
+
+pub fn BlockFile.sync(edit self) {
+  claim if succeeds { @unwritten.is_empty() }
+
+  if not @unwritten.is_empty() { @write_out(@unwritten.size) }
+  @file.sync()
+}

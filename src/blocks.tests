@@ -7,7 +7,9 @@ test "any readings read back as they were written" (first: Reading, others: List
   readings = series.in_order(others + [first])
   var file = BlockFile.open_to_write("blocks", 0)
   leaf = file.write_leaf(readings)
-  expect BlockFile.open("blocks", file.size).read(leaf) == :readings(readings)
+  expect file.read(leaf) == :readings(readings)
+  file.sync()
+  expect BlockFile.open("blocks", file.size()).read(leaf) == :readings(readings)
 }
 
 test "a parent has the summary of all its children's readings" {
@@ -22,10 +24,11 @@ test "a parent has the summary of all its children's readings" {
 test "a change to any byte of a block is reported" {
   var file = BlockFile.open_to_write("blocks", 0)
   leaf = file.write_leaf(each_second([3, 9, -2]))
+  file.sync()
   var saved = io.read("blocks")
   saved[each(0..saved.size)] ^= 1
   Fs.files["blocks"] = saved
-  expect BlockFile.open("blocks", file.size).read(leaf) fails Damaged { file: "blocks" }
+  expect BlockFile.open("blocks", file.size()).read(leaf) fails Damaged { file: "blocks" }
 }
 
 test "a file that's too short is reported, and one that's too long is cut before it's added to" {
@@ -34,4 +37,25 @@ test "a file that's too short is reported, and one that's too long is cut before
   expect BlockFile.open_to_write("blocks", 4) fails Damaged { .. }
   _ = BlockFile.open_to_write("blocks", 2)
   expect io.read("blocks") == [1, 2]
+}
+
+test "any children read back as they were written" (first: Block, others: List<Block>) {
+  var saved = List<u8>(), trace = Trace {}, unread = List<Block>()
+  encode_parent([first] + others, edit saved)
+  expect decode(saved, edit trace, edit unread) == :parent
+  expect unread.reversed() == [first] + others
+}
+
+test "blocks read back while only some of their bytes have been written out" {
+  Fs.files["blocks"] = List.filled(write_size - 25, 0)
+  var file = BlockFile.open_to_write("blocks", write_size - 25)
+  parts = List.filled_by(4, n => each_second([i32(n), 9, -2]))
+  leaves = parts.map(part => file.write_leaf(part))
+  expect leaves[2].place.offset < file.written < leaves[3].place.offset
+
+  var reader = Reader.new(file), unread = List<Block>()
+  if each(false, true) { reader.read_ahead(leaves[0], leaves[3]) }
+  for at, leaf in leaves {
+    expect reader.open(leaf, edit unread) == :leaf and reader.trace == Trace.of(parts[at])
+  }
 }

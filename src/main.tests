@@ -187,7 +187,7 @@ test "refreshing and compacting keep the chart, and compacting frees space" with
 test "damaged or missing blocks are reported, and no bitmap is saved" with scenarios {
   with_store(() => {
     var saved = read_file_bytes("s/blocks.1") else panic("the store has its first file")
-    saved[10] ^= 1
+    saved[5] ^= 1
     write_file("s/blocks.1", saved)
     ended = run_command("chart s --bitmap out")
     expect ended == CommandResult { ..failure(`"s/blocks.1" is damaged`), stdout: heading }
@@ -199,6 +199,26 @@ test "damaged or missing blocks are reported, and no bitmap is saved" with scena
     for command in ["chart s", "add s more"] {
       expect run_command(command) == failure(`"s/blocks.1": no such file or folder`)
     }
+  })
+}
+
+// The first version of the program wrote these files, for the store that `with_stale_store` makes.
+const first_format = embed "first_format/"
+
+test "a store in the first format acts like a new one" with scenarios {
+  with_stale_store(() => {
+    _ = output_of("init old")
+    for (name, saved) in first_format { write_file("old/{name}", saved) }
+    for change in [
+      "init STORE", "add STORE more", "add STORE late", "refresh STORE", "compact STORE",
+    ] {
+      for command in ["info STORE", "chart STORE --verify", "chart STORE --width 2", change] {
+        expect output_of(command.replace("STORE", "old"))
+          == output_of(command.replace("STORE", "s"))
+      }
+    }
+
+    expect output_of("chart old --verify") == output_of("chart s")
   })
 }
 

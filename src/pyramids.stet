@@ -137,8 +137,9 @@ fn place_on_level(edit levels: List<List<Block>>, level: Int, block: Block) {
 
 // Copies the blocks that are in use to `target`, and points to them there.
 pub fn Pyramid.move_blocks(edit self, source: BlockFile, edit target: BlockFile) {
+  var reader = blocks.Reader.new(source)
   for edit level in reverse @levels {
-    for edit block in level { block = target.write_copy(source, block) }
+    for edit block in level { block = target.write_copy(edit reader, block) }
   }
 }
 

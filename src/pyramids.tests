@@ -27,10 +27,10 @@ test "blocks pile up like the digits of a number" {
 test "a late reading makes only the blocks around it stale, and rewrites none" {
   var file = BlockFile.open_to_write("blocks", 0), pyramid = Pyramid.new(pairs)
   pyramid.add(edit file, each_second([i32(0); 11]))
-  size = file.size
+  size = file.size()
   pyramid.add(edit file, [reading_at(each(8, 9), 5)])
   expect pyramid.roots().map(block => pyramid.is_stale(block.summary)) == [false, true]
-  expect pyramid.late_count() == 1 and file.size == size
+  expect pyramid.late_count() == 1 and file.size() == size
 }
 
 test "one late reading too many starts a refresh" {

@@ -85,9 +85,9 @@ fn commit(folder: Path, take store: Store) {
   // The manifest isn't replaced until the blocks have been synced.
   claim before io.save(_, _, _) { io.File.sync returned _ }
 
+  store.file.sync()
   Store { generation, pyramid, file } = take store
-  file.sync()
-  save_manifest(folder, Manifest { generation, blocks_size: file.size, pyramid })
+  save_manifest(folder, Manifest { generation, blocks_size: file.size(), pyramid })
 }
 
 fn lock(folder: Path) -> io.Lock {
