@@ -4,6 +4,7 @@ import ./pyramids { Pyramid }
 import ./series { Reading }
 import ./summaries { Summary }
 import ./timelines { Cell, Timeline }
+import ./traces { Span }
 
 // What a plan took.
 pub data Work {
@@ -31,7 +32,7 @@ pub fn each_run<E>(
   }
 
   var runs = Runs.new(timeline), unread = pyramid.roots().reversed()
-  var loose = series.Cursor { rest: pyramid.loose }
+  var loose = series.Cursor { rest: pyramid.loose }, reader = blocks.Reader.new(file)
   while unread.pop() is some(block) {
     summary = block.summary
     runs.add_readings(loose.take_before(summary.first.time), emit)
@@ -46,16 +47,26 @@ pub fn each_run<E>(
 
     runs.work.blocks_read += 1
     if is_stale { runs.work.stale_blocks += 1 }
-    match file.read(block) {
-      :children(children) => unread.append(children.reversed())
-      :readings(readings) =>
-        runs.add_readings(series.merge(readings, loose.take_through(summary.last.time)), emit)
+    siblings = unread.size
+    match reader.open(block, edit unread) {
+      :leaf => runs.add_leaf(reader.trace.span(), loose.take_through(summary.last.time), emit)
+      :parent => if needs_most_children(pyramid, timeline, block) {
+        reader.read_ahead(unread[unread.size - 1], unread[siblings])
+      }
     }
   }
 
   runs.add_readings(loose.rest, emit)
   runs.finish(emit)
   runs.work
+}
+
+// Whether it's quicker to read all of a parent's children at once. That's so if they're leaves, and
+// a few columns start among them.
+fn needs_most_children(pyramid: Pyramid, timeline: Timeline, parent: Block) -> Bool {
+  length = parent.summary.last.time - parent.summary.first.time
+  parent.reading_count / pyramid.shape.fanout / 2 < pyramid.shape.block_size
+    and length * timeline.width > (timeline.window.to - timeline.window.from) * 2
 }
 
 // Joins readings and blocks, which come in order of time, into runs. It keeps the cell that it has
@@ -91,6 +102,37 @@ inline fn Runs.add_readings<E>(edit self, readings: [Reading], emit: fn(Summary)
     @work.readings_used += 1
     @add(Summary.of_one(reading), emit)
   }
+}
+
+// Adds a leaf's readings, with the late ones that belong among them or replace them.
+fn Runs.add_leaf<E>(edit self, leaf: Span, late: [Reading], emit: fn(Summary) fails E) {
+  var rest = leaf
+  for reading in late {
+    @add_span(rest.first(rest.count_before(reading.time)), emit)
+    @add_readings([reading], emit)
+    rest = rest.after(rest.count_before(reading.time + 1us))
+  }
+
+  @add_span(rest, emit)
+}
+
+fn Runs.add_span<E>(edit self, span: Span, emit: fn(Summary) fails E) {
+  var rest = span
+  while rest.size() > 0 {
+    @move_to(rest.reading(0).time, emit)
+    count = max(1, rest.count_before(@cell.to))
+    if @cell.is_shown { @add_shown(rest.first(count), emit) }
+    rest = rest.after(count)
+  }
+}
+
+// Adds readings that are all in this cell.
+fn Runs.add_shown<E>(edit self, span: Span, emit: fn(Summary) fails E) {
+  @work.readings_used += span.size()
+  summary = span.summary()
+  if not @timeline.is_gap(summary.longest_step) { return @add(summary, emit) }
+
+  for at in 0..span.size() { @add(Summary.of_one(span.reading(at)), emit) }
 }
 
 // Adds a run that's in this cell.

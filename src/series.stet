@@ -73,11 +73,14 @@ pub fn count_through(readings: [Reading], time: Moment) -> Int {
 // Hands out ascending readings from the front.
 pub data Cursor { rest: [Reading] }
 
-pub fn Cursor.take_before(edit self, time: Moment) -> [Reading] {
+pub inline fn Cursor.take_before(edit self, time: Moment) -> [Reading] {
+  // Usually there are none, and that needs no search.
+  if not (@rest.first() is some(next) and next.time < time) { return @rest[..0] }
   @take_first(count_before(@rest, time))
 }
 
 pub fn Cursor.take_through(edit self, time: Moment) -> [Reading] {
+  if not (@rest.first() is some(next) and next.time <= time) { return @rest[..0] }
   @take_first(count_through(@rest, time))
 }
 

@@ -25,8 +25,12 @@ pub data Span { times: [Micros], values: [i32] } where times.size == values.size
 
 pub fn Span.size(self) -> Size { @times.size }
 
-pub fn Span.part(self, start: Int, end: Int) -> Span {
-  Span { times: @times[start..end], values: @values[start..end] }
+pub fn Span.first(self, count: Int) -> Span {
+  Span { times: @times[..count], values: @values[..count] }
+}
+
+pub fn Span.after(self, count: Int) -> Span {
+  Span { times: @times[count..], values: @values[count..] }
 }
 
 pub fn Span.reading(self, at: Int) -> Reading {
