@@ -24,31 +24,71 @@ pub data Point { stroke: Int, pixel: Pixel, time: Moment, value: Scaled }
 
 pub data Chart { view: View, bitmap: Bitmap, work: Work }
 
-// Passes each reduced point to `emit`, in order of time.
-pub fn draw<E>(store: Store, request: Request, emit: fn(Point) fails E) -> Chart {
-  view = view_for(store, request)
-  var canvas = Canvas.new(view), stroke = 0, previous: Moment? = none
-  work = planner.each_run(store.pyramid, store.file, view.timeline, run => {
-    canvas.draw_run(run)
-
-    is_joined = previous is some(time) and view.timeline.joins(time, run.first.time)
-    if not is_joined { stroke += 1 }
-    previous = run.last.time
-    for key in run.key_readings() {
-      value = axes.scaled(key.value, request.factor)
-      emit(Point { stroke, pixel: view.pixel_of(key), time: key.time, value })
-    }
-  })
-
-  Chart { view, bitmap: canvas.bitmap, work }
-}
-
-fn view_for(store: Store, request: Request) -> View {
+// Passes each reduced point to `emit`, in order of time. One plan gives both the extent and the
+// points, unless that would mean keeping more than `max_kept_runs`.
+pub fn draw<E>(
+  store: Store,
+  request: Request,
+  max_kept_runs: Size = 1 << 15,
+  emit: fn(Point) fails E,
+) -> Chart {
   Request { width, height, max_gap, factor, .. } = request
   excluded = timelines.in_order(request.excluded)
   timeline = Timeline { window: window_for(store, request), width, max_gap, excluded }
-  extent = request.extent else fitted_extent(store, timeline, factor)
-  View { timeline, axis: Axis { factor, extent, height } }
+  plan = if request.extent is none { Plan.of(store, timeline, max_kept_runs) } else { none }
+  extent = request.extent else fitted_extent(store, timeline, plan, factor)
+
+  var drawing = Drawing {
+    canvas: Canvas.new(View { timeline, axis: Axis { factor, extent, height } }),
+  }
+
+  work = if plan is some(Plan { runs, work: planned }) {
+    for run in runs { drawing.add(run, emit) }
+    planned
+  } else {
+    planner.each_run(store.pyramid, store.file, timeline, run => drawing.add(run, emit))
+  }
+
+  Chart { view: drawing.canvas.view, bitmap: drawing.canvas.bitmap, work }
+}
+
+data Plan { runs: List<Summary>, work: Work }
+data TooManyRuns {}
+
+// Returns none if there are too many runs to keep.
+fn Plan.of(store: Store, timeline: Timeline, max_runs: Size) -> Plan? {
+  var runs = List<Summary>()
+  runs.reserve(2 * timeline.width)
+  work = planner.each_run(store.pyramid, store.file, timeline, run => {
+    if runs.size == max_runs { fail TooManyRuns {} }
+    runs.push(run)
+  }) catch TooManyRuns(_) {
+    return none
+  }
+
+  Plan { runs, work }
+}
+
+// `previous` is the time of the last point so far.
+data Drawing { canvas: Canvas, stroke: Int = 0, previous: Moment? = none }
+
+fn Drawing.add<E>(edit self, run: Summary, emit: fn(Point) fails E) {
+  @canvas.draw_run(run)
+
+  view = @canvas.view
+  is_joined = @previous is some(time) and view.timeline.joins(time, run.first.time)
+  if not is_joined { @stroke += 1 }
+  @previous = run.last.time
+  column = view.timeline.column_of(run.first.time)
+  for key in run.key_readings() {
+    pixel = Pixel { column, row: view.axis.row_of(key.value) }
+    emit(Point {
+      stroke: @stroke,
+      pixel,
+      time: key.time,
+      value: axes.scaled(key.value, view.axis.factor),
+    })
+  }
 }
 
 // If one end is given and no reading is on its side of it, the window is a microsecond long.
@@ -62,14 +102,18 @@ fn window_for(store: Store, request: Request) -> Period {
   }
 }
 
-// The lowest and the highest values that are shown, or 0 if there are none. They don't depend on
-// columns or gaps, so a plan without those finds them from a few large summaries.
-fn fitted_extent(store: Store, timeline: Timeline, factor: Number) -> Extent {
+// The lowest and the highest values that are shown, or 0 if there are none.
+fn fitted_extent(store: Store, timeline: Timeline, plan: Plan?, factor: Number) -> Extent {
   var shown: Summary? = none
-  one_column = Timeline { ..timeline, width: 1, max_gap: none }
-  _ = planner.each_run(store.pyramid, store.file, one_column, run => {
-    shown = shown?.followed_by(run) else run
-  })
+  if plan is some(Plan { runs, .. }) {
+    for run in runs { shown = shown?.followed_by(run) else run }
+  } else {
+    // They don't depend on columns or gaps, and a plan without those has only a few large runs.
+    one_column = Timeline { ..timeline, width: 1, max_gap: none }
+    _ = planner.each_run(store.pyramid, store.file, one_column, run => {
+      shown = shown?.followed_by(run) else run
+    })
+  }
 
   summary = shown else return Extent { bottom: 0, top: 0 }
   Extent.of_summary(summary, factor)

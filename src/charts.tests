@@ -37,12 +37,17 @@ fn check_against_model(shape: Shape, steps: [Step], query: Query, style: Style) 
       :compact => stores.compact("s")
     }
 
-    var point_count = 0
+    var points = List<Point>()
     store = stores.open("s")
-    chart = draw(store, request_for(query, style), _ => point_count += 1)
+    chart = draw(store, request_for(query, style), point => points.push(point))
     expect chart.bitmap.to_pbm() == expected.bitmap(query, style).to_pbm()
     expect chart.matches_every_reading(store)
-    expect point_count <= 4 * expected.runs(query).size
+    expect points.size <= 4 * expected.runs(query).size
+
+    var streamed = List<Point>()
+    expect draw(store, request_for(query, style), max_kept_runs: 1, point => streamed.push(point))
+      == chart
+    expect streamed == points
   }
 }
 

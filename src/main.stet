@@ -4,10 +4,11 @@ import error
 import io
 import time { Timestamp }
 import ./axes
-import ./charts { Chart, Point }
+import ./charts { Chart, Request }
+import ./listings { Listing }
 import ./options { ChartOptions, Command }
 import ./series { Reading }
-import ./stores
+import ./stores { Store }
 import ./syntax
 
 // How many readings of a long input are held in memory at once.
@@ -45,8 +46,7 @@ fn chart(folder: Path, given: ChartOptions) {
   }
 
   store = stores.open(folder)
-  Console.print("stroke,column,row,time,value")
-  drawn = charts.draw(store, given.request(), print_point)
+  drawn = draw_and_print(store, given.request())
   if given.verify and not drawn.matches_every_reading(store) {
     fail error.other("drawing every reading gives a different bitmap")
   }
@@ -55,11 +55,12 @@ fn chart(folder: Path, given: ChartOptions) {
   if given.explain { io.print_error(explanation(drawn)) }
 }
 
-fn print_point(point: Point) {
-  Point { stroke, pixel, value, .. } = point
-  Console.print(
-    "{stroke},{pixel.column},{pixel.row},{Timestamp.of(point.time)},{axes.format(value)}"
-  )
+fn draw_and_print(store: Store, request: Request) -> Chart {
+  Console.print(listings.heading)
+  var listing = Listing.new()
+  drawn = charts.draw(store, request, point => listing.add(point, lines => Stdout.write(lines)))
+  listing.flush(lines => Stdout.write(lines))
+  drawn
 }
 
 fn explanation(drawn: Chart) -> Text {
