@@ -12,24 +12,38 @@ pub type Coordinate = Int where 0 <= it < max_side
 // Row 0 is at the top.
 pub data Pixel { column: Coordinate, row: Coordinate }
 
-pub type Bitmap { pub readonly width: Side, pub readonly height: Side, rows: List<List<Bool>> }
+// A band is 32 rows, with a word for each column, so an upright line takes few steps to draw.
+const band_height = 32
+
+pub type Bitmap { pub readonly width: Side, pub readonly height: Side, bands: List<List<u32>> }
 
 pub fn Bitmap.blank(width: Side, height: Side) -> Bitmap {
   claim every pixel: Pixel { not result.has(pixel) }
 
-  Bitmap { width, height, rows: List.filled(height, List.filled(width, false)) }
+  bands = List.filled_by(height.ceil_div(band_height), _ => List.filled(width, u32(0)))
+  Bitmap { width, height, bands }
 }
 
 pub spec fn Bitmap.has(self, pixel: Pixel) -> Bool {
-  0 <= pixel.row < @rows.size
-    and 0 <= pixel.column < @rows[pixel.row].size
-    and @rows[pixel.row][pixel.column]
+  pixel.row / band_height < @bands.size
+    and pixel.column < @bands[pixel.row / band_height].size
+    and has_bit(@bands[pixel.row / band_height][pixel.column], pixel.row % band_height)
 }
 
-fn Bitmap.set(edit self, inked: Pixel) {
-  claim every pixel: Pixel { @has(pixel) == ((old self).has(pixel) or pixel == inked) }
+spec fn has_bit(word: u32, bit: Int) -> Bool { (word >> bit) & 1 == 1 }
 
-  @rows[inked.row][inked.column] = true
+// Inks the rows from `top` to `bottom` in one column.
+fn Bitmap.fill(edit self, column: Coordinate, top: Coordinate, bottom: Coordinate) {
+  require column < @width, top <= bottom < @height
+
+  (first, last) = (top / band_height, bottom / band_height)
+  var mask = u32.max_value() <<% (top % band_height)
+  for band in first..last {
+    @bands[band][column] |= mask
+    mask = u32.max_value()
+  }
+
+  @bands[last][column] |= mask & (u32.max_value() >> (31 - bottom % band_height))
 }
 
 // The whole number that's nearest to `step / steps` of the way from `from` to `to`.
@@ -73,13 +87,27 @@ pub fn Bitmap.draw(edit self, line: Line) {
   claim every pixel: Pixel { @has(pixel) == ((old self).has(pixel) or line.has(pixel)) }
 
   Line { from, to } = line
-  if line.is_steep() {
-    for row in min(from.row, to.row)..max(from.row, to.row) + 1 {
+  (top, bottom) = (min(from.row, to.row), max(from.row, to.row))
+  if from.column == to.column {
+    @fill(from.column, top, bottom)
+  } else if to.column == from.column + 1 and top < bottom {
+    // Nearly every other line goes to the next column, and crosses over halfway.
+    half = (bottom - top + 1) / 2
+    (upper, lower, lower_top) = if from.row == top {
+      (from.column, to.column, top + half)
+    } else {
+      (to.column, from.column, bottom - half + 1)
+    }
+
+    @fill(upper, top, lower_top - 1)
+    @fill(lower, lower_top, bottom)
+  } else if line.is_steep() {
+    for row in top..bottom + 1 {
       invariant every pixel: Pixel {
         @has(pixel) == ((old self).has(pixel) or (line.has(pixel) and pixel.row < row))
       }
 
-      @set(Pixel { column: line.column_at(row), row })
+      @fill(line.column_at(row), row, row)
     }
   } else {
     for column in min(from.column, to.column)..max(from.column, to.column) + 1 {
@@ -87,23 +115,53 @@ pub fn Bitmap.draw(edit self, line: Line) {
         @has(pixel) == ((old self).has(pixel) or (line.has(pixel) and pixel.column < column))
       }
 
-      @set(Pixel { column, row: line.row_at(column) })
+      row = line.row_at(column)
+      @fill(column, row, row)
     }
   }
 }
 
-// Returns a plain PBM file, in which 1 is ink.
-pub fn Bitmap.to_pbm(self) -> Text {
-  var pbm = "P1\n{@width} {@height}\n"
-  for row in @rows {
-    for part in row.chunks(pbm_line_length) {
-      for is_inked in part {
-        pbm.push(if is_inked { '1' } else { '0' })
-      }
+// Passes on a plain PBM file, in which 1 is ink, a row at a time.
+pub fn Bitmap.write_pbm<E>(self, write: fn([u8]) fails E) {
+  write("P1\n{@width} {@height}\n")
 
-      pbm.push('\n')
-    }
+  var blank = List<u8>()
+  for start in 0..@width by pbm_line_length {
+    blank.grow_by(min(pbm_line_length, @width - start), '0')
+    blank.push('\n')
   }
 
-  pbm
+  var ink = List.filled(blank.size, u8(0)), text = copy blank
+  for row in 0..@height {
+    if row % 8 == 0 {
+      lay_out(@bands[row / band_height], row % band_height, edit ink)
+    }
+
+    add_ink(blank, ink, row % 8, edit text)
+    write(text)
+  }
+}
+
+// Copies eight rows of a band, so that each column's byte is where its digit goes in a row's text.
+simd fn lay_out(band: [u32], first_row: Int, edit ink: [u8]) {
+  require 0 <= first_row < band_height
+
+  for number in 0..band.size.ceil_div(pbm_line_length) {
+    words = band.chunk_up_to(number, pbm_line_length)
+    edit line = ink[number * (pbm_line_length + 1)..][..words.size]
+    for at, word in words { line[at] = u8.wrap(word >> first_row) }
+  }
+}
+
+simd fn add_ink(blank: [u8], ink: [u8], row: Int, edit text: [u8]) {
+  require ink.size == blank.size, text.size == blank.size, 0 <= row < 8
+
+  bit = u8(1) << row
+  for at in 0..text.size { text[at] = blank[at] | u8(Int(ink[at] & bit != 0)) }
+}
+
+pub fn Bitmap.to_pbm(self) -> Text {
+  var pbm = List<u8>()
+  @write_pbm(part => pbm.extend(part))
+  pbm.into_text_lossy()
 }

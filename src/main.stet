@@ -1,9 +1,11 @@
 // tremor: the command that drives a store.
 import cli
 import error
+import file_changes
 import io
 import time { Timestamp }
 import ./axes
+import ./bitmaps { Bitmap }
 import ./charts { Chart, Request }
 import ./listings { Listing }
 import ./options { ChartOptions, Command }
@@ -13,6 +15,9 @@ import ./syntax
 
 // How many readings of a long input are held in memory at once.
 const batch_size = 1 << 20
+
+// Filling fresh memory with a whole bitmap's text takes longer than a few more writes do.
+const bitmap_write_size = 31 << 10
 
 data BadLine { line_number: Int, problem: syntax.Problem }
 
@@ -51,7 +56,7 @@ fn chart(folder: Path, given: ChartOptions) {
     fail error.other("drawing every reading gives a different bitmap")
   }
 
-  if bitmap_path is some(path) { io.save(path, drawn.bitmap.to_pbm()) }
+  if bitmap_path is some(path) { save_bitmap(path, drawn.bitmap) }
   if given.explain { io.print_error(explanation(drawn)) }
 }
 
@@ -61,6 +66,22 @@ fn draw_and_print(store: Store, request: Request) -> Chart {
   drawn = charts.draw(store, request, point => listing.add(point, lines => Stdout.write(lines)))
   listing.flush(lines => Stdout.write(lines))
   drawn
+}
+
+fn save_bitmap(path: Path, bitmap: Bitmap) {
+  file_changes.save_by_writer(path, (edit writer) => {
+    var flushed = 0
+    bitmap.write_pbm(row => {
+      writer.add(row)
+      if writer.position() - flushed >= bitmap_write_size {
+        writer.flush()
+        flushed = writer.position()
+      }
+    })
+  }) catch io.Error { reason: :invalid, .. } {
+    // Only this can write to a device.
+    io.save(path, bitmap.to_pbm())
+  }
 }
 
 fn explanation(drawn: Chart) -> Text {
