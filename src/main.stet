@@ -108,8 +108,8 @@ fn info(folder: Path) {
   }
 
   Console.print("readings in blocks: {pyramid.roots().sum(block => block.reading_count)}")
-  Console.print("recent readings: {pyramid.loose.size - pyramid.late_count()}")
-  Console.print("late readings: {pyramid.late_count()}")
+  Console.print("recent readings: {pyramid.recent.size}")
+  Console.print("late readings: {pyramid.late.count()}")
   Console.print("levels: {pyramid.levels.size}")
 }
 

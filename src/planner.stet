@@ -24,15 +24,25 @@ pub fn each_run<E>(
   timeline: Timeline,
   emit: fn(Summary) fails E,
 ) -> Work {
+  walk(pyramid, pyramid.loose_around(timeline.window), file, timeline, emit)
+}
+
+fn walk<E>(
+  pyramid: Pyramid,
+  loose_readings: [Reading],
+  file: BlockFile,
+  timeline: Timeline,
+  emit: fn(Summary) fails E,
+) -> Work {
   // A summary is used only if its whole block is in one column, and has no late reading in it.
   tested claim before Runs.add_block(block: block) {
-    timeline.fits(block.summary) and every late in pyramid.loose {
+    timeline.fits(block.summary) and every late in loose_readings {
       late.time < block.summary.first.time or late.time > block.summary.last.time
     }
   }
 
   var runs = Runs.new(timeline), unread = pyramid.roots().reversed()
-  var loose = series.Cursor { rest: pyramid.loose }, reader = blocks.Reader.new(file)
+  var loose = series.Cursor { rest: loose_readings }, reader = blocks.Reader.new(file)
   while unread.pop() is some(block) {
     summary = block.summary
     runs.add_readings(loose.take_before(summary.first.time), emit)

@@ -77,10 +77,11 @@ test "a correction takes away a spike that the summaries still have" {
 // The plain planner, which asks the timeline about every block and every reading.
 fn Fixture.plain_work(self, timeline: Timeline) -> Work {
   var work = Work {}, unread = @pyramid.roots()
-  var shown = Set.of(@pyramid.loose.map(reading => reading.time))
+  loose = @pyramid.late.all() + @pyramid.recent
+  var shown = Set.of(loose.map(reading => reading.time))
   while unread.pop() is some(block) {
     (first, last) = (block.summary.first.time, block.summary.last.time)
-    is_stale = @pyramid.loose.any(late => first <= late.time <= last)
+    is_stale = loose.any(late => first <= late.time <= last)
     is_hidden = last < timeline.window.from
       or first >= timeline.window.to
       or timeline.excluded.any(period => period.has(first) and period.has(last))

@@ -1,7 +1,9 @@
 // The pyramid of blocks, and the readings that aren't in a block yet.
 import bytes { Bytes }
 import ./blocks { Block, BlockFile }
+import ./late_readings { LateReadings }
 import ./series { Reading }
+import ./timelines { Period }
 
 pub type GroupSize = Int where it >= 2
 
@@ -17,12 +19,17 @@ pub type Pyramid {
   // The blocks that have no parent yet, from the lowest level up. Higher levels are earlier in
   // time.
   pub readonly levels: List<List<Block>> = [],
-  // Late readings, followed by recent ones that don't fill a block yet.
-  pub readonly loose: List<Reading> = [],
+  // The readings that arrived when the blocks had already reached their time.
+  pub readonly late: LateReadings = LateReadings.none_yet(),
+  // The readings after the blocks, which don't fill a block yet.
+  pub readonly recent: List<Reading> = [],
 }
-  claim every i in 1..@loose.size { @loose[i - 1].time < @loose[i].time }
+  claim every i in 1..@recent.size { @recent[i - 1].time < @recent[i].time }
 
-pub Pyramid is Bytes { is_saved = true }
+pub Pyramid is Bytes {
+  is_saved = true
+  recent as "loose"
+}
 
 pub fn Pyramid.new(shape: Shape) -> Pyramid { Pyramid { shape } }
 
@@ -31,50 +38,69 @@ pub fn Pyramid.roots(self) -> List<Block> { @levels.reversed().flat_map(level =>
 
 // The times of the first and the last readings, if there are any.
 pub fn Pyramid.time_span(self) -> (Moment, Moment)? {
-  var times = @loose.map(reading => reading.time)
-  for root in @roots() {
-    times.extend([root.summary.first.time, root.summary.last.time])
-  }
-
-  (try times.min(), try times.max())
+  first_root = @levels.last_where(level => not level.is_empty())?.first()
+  first = try (first_root?.summary.first.time else @recent.first()?.time)
+  last = try (@recent.last()?.time else @end_of_blocks())
+  (min(first, @late.first_time() else first), last)
 }
 
-// A reading is late if the blocks had already reached its time when it arrived.
-pub fn Pyramid.late_count(self) -> Int {
-  roots = @roots()
-  latest = roots.last() else return 0
-  series.count_through(@loose, latest.summary.last.time)
+// The time of the last reading that's in a block.
+fn Pyramid.end_of_blocks(self) -> Moment? {
+  @levels.first_where(level => not level.is_empty())?.last()?.summary.last.time
 }
 
-// Adds readings that may be in any order. Late ones stay loose and rewrite no block, until there
-// are so many that it refreshes the pyramid.
+// How many of these readings, which are in order of time, would be late.
+fn Pyramid.count_late(self, readings: [Reading]) -> Int {
+  series.count_through(readings, @end_of_blocks() else return 0)
+}
+
+// The first format kept the late readings at the front of the recent ones.
+pub fn Pyramid.separate_late_readings(edit self) {
+  late_count = @count_late(@recent)
+  @late.add(@recent[..late_count])
+  @recent.remove_range(0, late_count)
+}
+
+// The readings that are in no block, in order of time. Late ones that are far from the period may
+// be left out, but none that's needed to tell whether a block that overlaps it is stale.
+pub fn Pyramid.loose_around(self, period: Period) -> List<Reading> {
+  var loose = @late.around(period)
+  loose.extend(@recent)
+  loose
+}
+
+// Adds readings that may be in any order. Late ones rewrite no block, until there are so many that
+// it refreshes the pyramid.
 pub fn Pyramid.add(edit self, edit file: BlockFile, take arrivals: List<Reading>) {
-  prove series.is_ascending(@loose)
-  @loose = series.merge(@loose, series.in_order(arrivals))
+  ordered = series.in_order(arrivals)
+  late_count = @count_late(ordered)
+  @late.add(ordered[..late_count])
 
-  start = @late_count()
-  end = @loose.size - (@loose.size - start) % @shape.block_size
-  for readings in @loose[start..end].chunks(@shape.block_size) {
+  prove series.is_ascending(@recent)
+  @recent = series.merge(@recent, ordered[late_count..])
+  end = @recent.size - @recent.size % @shape.block_size
+  for readings in @recent[..end].chunks(@shape.block_size) {
     place_on_level(edit @levels, 0, file.write_leaf(readings))
   }
 
-  @loose.remove_range(start, end)
+  @recent.remove_range(0, end)
   @build_parents(edit file)
-  if start > @shape.max_late { @refresh(edit file) }
+  if @late.count() > @shape.max_late { @refresh(edit file) }
 }
 
 // Moves the late readings into blocks, so that no summary is stale. Only stale blocks, and those
 // that come just after a late reading, are written again.
 pub fn Pyramid.refresh(edit self, edit file: BlockFile) {
-  late_count = @late_count()
-  var late = series.Cursor { rest: @loose[..late_count] }
+  readings = @late.all()
+  var late = series.Cursor { rest: readings }
   for edit level in reverse @levels { level = absorb(edit file, @shape, level, edit late) }
-  @loose.remove_range(0, late_count)
+  @late = LateReadings.none_yet()
   @build_parents(edit file)
 }
 
 // Returns blocks of the same level as `siblings`, which also hold the late readings up to their
-// end.
+// end. A block isn't split until both parts are full, since smaller ones could make the pyramid
+// grow a level with each refresh.
 fn absorb(
   edit file: BlockFile,
   shape: Shape,
@@ -92,27 +118,16 @@ fn absorb(
     match file.read(block) {
       :readings(readings) => {
         merged = series.merge(readings, own.rest)
-        split_evenly(merged, shape.block_size, part => fresh.push(file.write_leaf(part)))
+        series.split_evenly(merged, shape.block_size, part => fresh.push(file.write_leaf(part)))
       }
       :children(children) => {
         merged = absorb(edit file, shape, children, edit own)
-        split_evenly(merged, shape.fanout, part => fresh.push(file.write_parent(part)))
+        series.split_evenly(merged, shape.fanout, part => fresh.push(file.write_parent(part)))
       }
     }
   }
 
   fresh
-}
-
-// A block isn't split until both parts are full. Smaller ones could make the pyramid grow a level
-// with each refresh.
-fn split_evenly<T, E>(items: [T], min_size: GroupSize, visit: fn([T]) fails E) {
-  require items.size >= min_size
-
-  parts = items.size / min_size
-  for part in 0..parts {
-    visit(items[items.size * part / parts..items.size * (part + 1) / parts])
-  }
 }
 
 // Gives a parent to each full group of blocks, on every level.
@@ -145,7 +160,8 @@ pub fn Pyramid.move_blocks(edit self, source: BlockFile, edit target: BlockFile)
 
 // Visits every reading in order of time. It reads every block, and relies on no summary.
 pub fn Pyramid.each_reading(self, file: BlockFile, visit: fn(Reading)) {
-  var unread = @roots().reversed(), loose = series.Cursor { rest: @loose }
+  readings_in_no_block = @late.all() + @recent
+  var unread = @roots().reversed(), loose = series.Cursor { rest: readings_in_no_block }
   while unread.pop() is some(block) {
     match file.read(block) {
       :children(children) => unread.append(children.reversed())

@@ -14,14 +14,14 @@ fn Pyramid.readings(self, file: BlockFile) -> List<Reading> {
 }
 
 fn Pyramid.is_stale(self, summary: summaries.Summary) -> Bool {
-  @loose.any(late => summary.first.time <= late.time <= summary.last.time)
+  @late.all().any(late => summary.first.time <= late.time <= summary.last.time)
 }
 
 test "blocks pile up like the digits of a number" {
   var file = BlockFile.open_to_write("blocks", 0), pyramid = Pyramid.new(pairs)
   pyramid.add(edit file, each_second([i32(0); 11]))
   expect pyramid.roots().map(block => Int(block.reading_count)) == [8, 2]
-  expect pyramid.loose == [reading_at(10, 0)] and pyramid.late_count() == 0
+  expect pyramid.recent == [reading_at(10, 0)] and pyramid.late.count() == 0
 }
 
 test "a late reading makes only the blocks around it stale, and rewrites none" {
@@ -30,16 +30,16 @@ test "a late reading makes only the blocks around it stale, and rewrites none" {
   size = file.size()
   pyramid.add(edit file, [reading_at(each(8, 9), 5)])
   expect pyramid.roots().map(block => pyramid.is_stale(block.summary)) == [false, true]
-  expect pyramid.late_count() == 1 and file.size() == size
+  expect pyramid.late.count() == 1 and file.size() == size
 }
 
 test "one late reading too many starts a refresh" {
   var file = BlockFile.open_to_write("blocks", 0), pyramid = Pyramid.new(pairs)
   pyramid.add(edit file, each_second([i32(0); 8]))
   pyramid.add(edit file, each_second([1, 2, 3]))
-  expect pyramid.late_count() == 3
+  expect pyramid.late.count() == 3
   pyramid.add(edit file, [reading_at(3, 4)])
-  expect pyramid.late_count() == 0
+  expect pyramid.late.count() == 0
   expect pyramid.readings(file) == each_second([1, 2, 3, 4, 0, 0, 0, 0])
 }
 
@@ -64,6 +64,9 @@ test "a pyramid has the latest reading for each time" (batches: List<Batch>) {
   var file = BlockFile.open_to_write("blocks", 0), pyramid = Pyramid.new(pairs), expected = Model {}
   for batch in batches {
     pyramid.add(edit file, expected.add(batch))
-    expect pyramid.readings(file) == expected.readings()
+    readings = expected.readings()
+    expect pyramid.readings(file) == readings
+    expect pyramid.time_span()?.0 == readings.first()?.time
+    expect pyramid.time_span()?.1 == readings.last()?.time
   }
 }

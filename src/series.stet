@@ -70,6 +70,16 @@ pub fn count_through(readings: [Reading], time: Moment) -> Int {
   readings.partition_point(reading => reading.time <= time)
 }
 
+// Makes as many parts of at least `min_size` as there can be.
+pub fn split_evenly<T, E>(items: [T], min_size: Int, visit: fn([T]) fails E) {
+  require items.size >= min_size > 0
+
+  parts = items.size / min_size
+  for part in 0..parts {
+    visit(items[items.size * part / parts..items.size * (part + 1) / parts])
+  }
+}
+
 // Hands out ascending readings from the front.
 pub data Cursor { rest: [Reading] }
 
@@ -83,6 +93,8 @@ pub fn Cursor.take_through(edit self, time: Moment) -> [Reading] {
   if not (@rest.first() is some(next) and next.time <= time) { return @rest[..0] }
   @take_first(count_through(@rest, time))
 }
+
+pub fn Cursor.take_all(edit self) -> [Reading] { @take_first(@rest.size) }
 
 fn Cursor.take_first(edit self, count: Int) -> [Reading] {
   taken = @rest[..count]

@@ -109,10 +109,14 @@ fn load_manifest(folder: Path) -> Manifest {
   damaged = Damaged { file: manifest_path(folder).display() }
   checksum = saved.le32(0) else fail damaged
   if crc.crc32(0, saved[4..]) != checksum { fail damaged }
-  bytes.try_decode<Manifest>(saved[4..]) else fail damaged
+  var manifest = bytes.try_decode<Manifest>(saved[4..]) else fail damaged
+  manifest.pyramid.separate_late_readings()
+  manifest
 }
 
 fn save_manifest(folder: Path, manifest: Manifest) {
-  encoded = bytes.encode(manifest)
-  io.save(manifest_path(folder), concat([crc.crc32(0, encoded).le_bytes(), encoded]))
+  var saved = List.filled(4, u8(0))
+  bytes.encode_to(manifest, edit saved)
+  saved.store_le32(0, crc.crc32(0, saved[4..]))
+  io.save(manifest_path(folder), saved)
 }
