@@ -9,9 +9,9 @@ import ./bitmaps { Bitmap }
 import ./charts { Chart, Request }
 import ./listings { Listing }
 import ./options { ChartOptions, Command }
+import ./scanners
 import ./series { Reading }
 import ./stores { Store }
-import ./syntax
 
 // How many readings of a long input are held in memory at once.
 const batch_size = 1 << 20
@@ -19,24 +19,18 @@ const batch_size = 1 << 20
 // Filling fresh memory with a whole bitmap's text takes longer than a few more writes do.
 const bitmap_write_size = 31 << 10
 
-data BadLine { line_number: Int, problem: syntax.Problem }
-
-BadLine is Shown {
-  fn text(self) -> LogLine { "nothing was added: line {@line_number}: {@problem.message}" }
-}
-
 fn add(folder: Path, input: Path?) {
   var added = 0
   stores.change(folder, (edit store) => {
-    var batch = List<Reading>(), line_number = 0
-    io.reader_or_stdin(input).each_line(line => {
-      line_number += 1
-      parsed = syntax.parse_line(line) catch problem { fail BadLine { line_number, problem } }
-      reading = parsed else return
-      batch.push(reading)
-      added += 1
-      if batch.size == batch_size { store.pyramid.add(edit store.file, replace(edit batch, [])) }
-    })
+    var batch = List<Reading>()
+    scanners.each_span(
+      io.reader_or_stdin(input),
+      span => for reading in span.readings() {
+        batch.push(reading)
+        added += 1
+        if batch.size == batch_size { store.pyramid.add(edit store.file, replace(edit batch, [])) }
+      },
+    )
 
     store.pyramid.add(edit store.file, batch)
   })

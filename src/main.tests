@@ -59,6 +59,17 @@ test "neither a bad line nor a second init changes the store" with scenarios {
   })
 }
 
+test "a long input may have a byte-order mark, CR LF, a long line and no last newline"
+    with scenarios {
+  with_store(() => {
+    lines = "\u{feff}time,value\r\n{"20,1\r\n".repeat(5000)}{" ".repeat(70_000)}21,2\n"
+    expect output_of("add s", input: "{lines}22,3") == "added 5,002 readings\n"
+    expect run_command("add s", input: "{lines}22")
+      == failure("nothing was added: line 5003: expected TIME,VALUE")
+    expect points_of("--from 20 --width 1 --height 1") == ["1,0,0,20,1", "1,0,0,22,3"]
+  })
+}
+
 test "a missing store or input is reported" with scenarios {
   with_store(() => {
     no_store = failure("there's no store in typo, and `tremor init` makes one")

@@ -20,6 +20,11 @@ pub fn Trace.of(readings: [Reading]) -> Trace {
 
 pub fn Trace.span(self) -> Span { Span { times: @times, values: @values } }
 
+pub fn Trace.clear(edit self) {
+  @times.clear()
+  @values.clear()
+}
+
 // A part of a trace.
 pub data Span { times: [Micros], values: [i32] } where times.size == values.size
 
