@@ -150,6 +150,16 @@ fn BlockFile.write_out(edit self, count: Size) {
   @written += count
 }
 
+// Drops the blocks after the first `size` bytes. None of them may have been committed.
+pub fn BlockFile.cut_to(edit self, size: Size) {
+  if size < @written {
+    @file.resize(size)
+    @written = size
+  }
+
+  @unwritten.truncate(size - @written)
+}
+
 pub fn BlockFile.sync(edit self) {
   claim if succeeds { @unwritten.is_empty() }
 

@@ -46,6 +46,19 @@ test "any children read back as they were written" (first: Block, others: List<B
   expect unread.reversed() == [first] + others
 }
 
+test "a file can be cut back, whether or not the blocks after that were written out" {
+  var file = BlockFile.open_to_write("blocks", 0)
+  kept = file.write_leaf(each_second([1]))
+  _ = file.write_leaf(each_second([2, 3, 4]))
+  if each(false, true) { file.sync() }
+  file.cut_to(kept.place.size)
+  next = file.write_leaf(each_second([5]))
+  file.sync()
+  expect io.read("blocks").size == kept.place.size + next.place.size
+  expect [kept, next].map(leaf => file.read(leaf))
+    == [:readings(each_second([1])), :readings(each_second([5]))]
+}
+
 test "blocks read back while only some of their bytes have been written out" {
   Fs.files["blocks"] = List.filled(write_size - 25, 0)
   var file = BlockFile.open_to_write("blocks", write_size - 25)

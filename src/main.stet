@@ -7,35 +7,26 @@ import time { Timestamp }
 import ./axes
 import ./bitmaps { Bitmap }
 import ./charts { Chart, Request }
+import ./intakes { Intake }
 import ./listings { Listing }
 import ./options { ChartOptions, Command }
 import ./scanners
-import ./series { Reading }
 import ./stores { Store }
-
-// How many readings of a long input are held in memory at once.
-const batch_size = 1 << 20
 
 // Filling fresh memory with a whole bitmap's text takes longer than a few more writes do.
 const bitmap_write_size = 31 << 10
 
 fn add(folder: Path, input: Path?) {
-  var added = 0
+  var intake = Intake.new()
   stores.change(folder, (edit store) => {
-    var batch = List<Reading>()
-    scanners.each_span(
-      io.reader_or_stdin(input),
-      span => for reading in span.readings() {
-        batch.push(reading)
-        added += 1
-        if batch.size == batch_size { store.pyramid.add(edit store.file, replace(edit batch, [])) }
-      },
-    )
+    scanners.each_span(io.reader_or_stdin(input), span => {
+      intake.add(edit store.pyramid, edit store.file, span)
+    })
 
-    store.pyramid.add(edit store.file, batch)
+    intake.end_batch(edit store.pyramid, edit store.file)
   })
 
-  Console.print("added {added.with_noun("reading", "readings")}")
+  Console.print("added {intake.count.with_noun("reading", "readings")}")
 }
 
 fn chart(folder: Path, given: ChartOptions) {

@@ -4,6 +4,7 @@ import ./blocks { Block, BlockFile }
 import ./late_readings { LateReadings }
 import ./series { Reading }
 import ./timelines { Period }
+import ./traces { Span, Trace }
 
 pub type GroupSize = Int where it >= 2
 
@@ -40,9 +41,10 @@ pub fn Pyramid.roots(self) -> List<Block> { @levels.reversed().flat_map(level =>
 pub fn Pyramid.time_span(self) -> (Moment, Moment)? {
   first_root = @levels.last_where(level => not level.is_empty())?.first()
   first = try (first_root?.summary.first.time else @recent.first()?.time)
-  last = try (@recent.last()?.time else @end_of_blocks())
-  (min(first, @late.first_time() else first), last)
+  (min(first, @late.first_time() else first), try @last_time())
 }
+
+fn Pyramid.last_time(self) -> Moment? { @recent.last()?.time else @end_of_blocks() }
 
 // The time of the last reading that's in a block.
 fn Pyramid.end_of_blocks(self) -> Moment? {
@@ -86,6 +88,58 @@ pub fn Pyramid.add(edit self, edit file: BlockFile, take arrivals: List<Reading>
   @recent.remove_range(0, end)
   @build_parents(edit file)
   if @late.count() > @shape.max_late { @refresh(edit file) }
+}
+
+// Whether the readings are in order, and after all that are stored.
+pub fn Pyramid.can_append(self, span: Span) -> Bool {
+  span.is_ascending() and not (@last_time() is some(last) and span.count_before(last + 1us) > 0)
+}
+
+// Has the same effect as `add`, for readings that can be appended.
+pub fn Pyramid.append(edit self, edit file: BlockFile, span: Span) {
+  var rest = span
+  while @recent.size + rest.size() >= @shape.block_size {
+    needed = @shape.block_size - @recent.size
+    leaf = if @recent.is_empty() {
+      file.write_span(rest.first(needed))
+    } else {
+      var joined = Trace.of(@recent)
+      joined.extend(rest.first(needed))
+      @recent.clear()
+      file.write_span(joined.span())
+    }
+
+    place_on_level(edit @levels, 0, leaf)
+    if @levels[0].size >= @shape.fanout { @build_parents(edit file) }
+    rest = rest.after(needed)
+  }
+
+  for at in 0..rest.size() { @recent.push(rest.reading(at)) }
+}
+
+// How a pyramid and its file were before some appends.
+pub type Mark { levels: List<List<Block>>, recent: List<Reading>, file_size: Size }
+
+pub fn Pyramid.mark(self, file: BlockFile) -> Mark {
+  Mark { levels: @levels, recent: @recent, file_size: file.size() }
+}
+
+// Undoes the appends since the mark, and returns their readings.
+pub fn Pyramid.take_back(edit self, edit file: BlockFile, take mark: Mark) -> List<Reading> {
+  var readings = List<Reading>(), unread = @roots().reversed()
+  while unread.pop() is some(block) {
+    if block.place.offset < mark.file_size { continue }
+    match take file.read(block) {
+      :children(children) => unread.append(children.reversed())
+      :readings(own) => readings.append(own)
+    }
+  }
+
+  readings.extend(@recent)
+  readings.remove_range(0, mark.recent.size)
+  file.cut_to(mark.file_size)
+  (@levels, @recent) = (mark.levels, mark.recent)
+  readings
 }
 
 // Moves the late readings into blocks, so that no summary is stale. Only stale blocks, and those
@@ -134,10 +188,10 @@ fn absorb(
 fn Pyramid.build_parents(edit self, edit file: BlockFile) {
   var level = 0
   while level < @levels.size {
-    orphans = copy @levels[level]
-    grouped = orphans.size - orphans.size % @shape.fanout
-    for children in orphans[..grouped].chunks(@shape.fanout) {
-      place_on_level(edit @levels, level + 1, file.write_parent(children))
+    grouped = @levels[level].size - @levels[level].size % @shape.fanout
+    for start in 0..grouped by @shape.fanout {
+      parent = file.write_parent(@levels[level][start..][..@shape.fanout])
+      place_on_level(edit @levels, level + 1, parent)
     }
 
     @levels[level].remove_range(0, grouped)

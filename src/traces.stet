@@ -20,6 +20,11 @@ pub fn Trace.of(readings: [Reading]) -> Trace {
 
 pub fn Trace.span(self) -> Span { Span { times: @times, values: @values } }
 
+pub fn Trace.extend(edit self, span: Span) {
+  @times.extend(span.times)
+  @values.extend(span.values)
+}
+
 pub fn Trace.clear(edit self) {
   @times.clear()
   @values.clear()
@@ -43,6 +48,13 @@ pub fn Span.reading(self, at: Int) -> Reading {
 }
 
 pub fn Span.readings(self) -> List<Reading> { List.filled_by(@size(), at => @reading(at)) }
+
+pub simd fn Span.is_ascending(self) -> Bool {
+  times = @times
+  var disordered = 0
+  for at in 1..times.size { disordered |= Int(times[at] <= times[at - 1]) }
+  disordered == 0
+}
 
 // The span has to be in order of time, here and in the functions below.
 pub fn Span.count_before(self, time: Moment) -> Int {

@@ -1,0 +1,62 @@
+import system { FakeDisk }
+import ./model { Batch, Model }
+import ./pyramids { Shape }
+import ./samples { each_second, reading_at }
+import ./traces { Trace }
+import ./summaries
+
+with Fs, Disk, FileInfo, FileControl = FakeDisk.new()
+
+// Each block's summary and each leaf's readings, but not where they are in the file.
+fn Pyramid.contents(self, file: BlockFile) -> List<(summaries.Summary, List<Reading>)> {
+  var contents = List<(summaries.Summary, List<Reading>)>(), unread = @roots()
+  while unread.pop() is some(block) {
+    match file.read(block) {
+      :readings(readings) => contents.push((block.summary, readings))
+      :children(children) => {
+        contents.push((block.summary, []))
+        unread.append(children)
+      }
+    }
+  }
+
+  contents
+}
+
+fn check_against_plain(shape: Shape, batch_size: Size, spans: [List<Reading>]) {
+  var plain = Pyramid.new(shape), plain_file = BlockFile.open_to_write("plain", 0)
+  for batch in spans.flatten().chunks(batch_size) { plain.add(edit plain_file, batch) }
+
+  var pyramid = Pyramid.new(shape), file = BlockFile.open_to_write("blocks", 0)
+  var intake = Intake.new(batch_size)
+  for span in spans { intake.add(edit pyramid, edit file, Trace.of(span).span()) }
+  intake.end_batch(edit pyramid, edit file)
+
+  expect intake.count == spans.sum(span => span.size)
+  expect pyramid.contents(file) == plain.contents(plain_file)
+  expect pyramid.levels.map(level => level.size) == plain.levels.map(level => level.size)
+  expect pyramid.late.all() == plain.late.all() and pyramid.recent == plain.recent
+
+  // Blocks that were taken back leave nothing behind.
+  expect file.size() == plain_file.size()
+}
+
+type Tiny = Int where 2 <= it <= 4
+type BatchSize = Int where 1 <= it <= 40
+
+test "the pyramid is the one that adding whole batches gives" (
+  block_size: Tiny,
+  fanout: Tiny,
+  batch_size: BatchSize,
+  batches: List<Batch>,
+) {
+  var model = Model {}
+  spans = batches.map(batch => model.add(batch))
+  check_against_plain(Shape { block_size, fanout, max_late: 5 }, batch_size, spans)
+}
+
+test "a reading that's out of order takes back its own batch's blocks, and no others" {
+  steady = each_second(List.filled_by(30, n => i32(n % 7)))
+  spans: List<List<Reading>> = [steady[..5], steady[5..], [reading_at(each(0, 20, 29), 9)]]
+  check_against_plain(Shape { block_size: 3, fanout: 2, max_late: 5 }, each(16, 30, 31), spans)
+}
