@@ -2,11 +2,10 @@
 // from its seconds. So `syntax.parse_line` reads one line in full, and that becomes a pattern for
 // the lines after it. Any line that doesn't match is read in full too, so only that function
 // refuses one.
-import hint
 import io
 import masks
 import ./syntax { Problem }
-import ./traces { Micros, Span, Trace }
+import ./traces { Micros, Span }
 
 // How many bytes of a line are compared at once.
 const row_size = 64
@@ -20,10 +19,17 @@ const max_pattern_size = 40
 data Pattern {
   lowest: [u8; row_size] = [0; row_size],
   spread: [u8; row_size] = [0; row_size],
-  base: Micros = 0,
-  seconds_at: u8 = 0,
+  base: Base = 0,
+  seconds_at: Position = 0,
   digit_mask: u64 = 0,
+  value_at: Position = 0,
+  has_cr: Bool = false,
 }
+
+type Position = Int where 0 <= it <= max_pattern_size
+
+// This has room for the years 0 to 9999.
+type Base = Int where -(1 << 58) <= it <= 1 << 58
 
 pub data BadLine { line_number: Int, problem: Problem }
 
@@ -34,6 +40,9 @@ BadLine is Shown {
 // Readings are passed on once there are this many, which is few enough to stay in the cache.
 const span_size = 4096
 
+// How many lines have their characters gathered before those are turned into numbers.
+const group_size = 256
+
 const byte_order_mark: [u8] = [0xef, 0xbb, 0xbf]
 
 // Passes on an input's readings, some at a time, in the order of its lines.
@@ -41,51 +50,80 @@ pub fn each_span<E>(take input: io.Reader, visit: fn(Span) fails E) {
   if input.fill(3) >= 3 and input.buffered().starts_with(byte_order_mark) { input.skip(3) }
 
   // The first `searched` bytes of the buffer have no newline.
-  var scanner = Scanner {}, trace = Trace {}, searched = 0
+  var scanner = Scanner {}, searched = 0
   while input.fill(searched + 1) > searched {
     if input.buffered()[searched..].find_last('\n') is some(at) {
-      scanner.scan(input.buffered()[..searched + at + 1], edit trace)
+      scanner.scan(input.buffered()[..searched + at + 1], visit)
       input.skip(searched + at + 1)
     }
 
     searched = input.buffered().size
-    if trace.times.size >= span_size {
-      visit(trace.span())
-      trace.clear()
-    }
   }
 
-  scanner.scan(input.buffered(), edit trace)
-  visit(trace.span())
+  scanner.scan(input.buffered(), visit)
+  scanner.flush(visit)
 }
 
 // There's a pattern for each place that the comma can be in, since fractions may vary in length.
+// The first `count` times and values haven't been passed on yet.
 type Scanner {
-  patterns: List<Pattern> = List.filled(max_pattern_size, Pattern {}),
+  patterns: List<Pattern> = [],
+  words: Words = Words {},
+  times: List<Micros> = [],
+  values: List<i32> = [],
+  count: Size = 0,
   line_count: Int = 0,
 }
 
-// Adds the readings of some whole lines to the trace. The last needn't have a newline.
-fn Scanner.scan(edit self, text: [u8], edit trace: Trace) {
-  var at = 0
-  while at < text.size {
-    known = trace.times.size
-    at = scan_matching(text, at, @patterns, edit trace)
-    @line_count += trace.times.size - known
-    if at == text.size { break }
+fn Scanner.flush<E>(edit self, visit: fn(Span) fails E) {
+  visit(Span { times: @times[..@count], values: @values[..@count] })
+  @count = 0
+}
 
-    line = text[at..][..text[at..].find_or_end('\n')]
-    at += line.size + 1
-    @line_count += 1
-    parsed = syntax.parse_line(line) catch problem {
-      fail BadLine { line_number: @line_count, problem }
+// Reads some whole lines. The last needn't have a newline.
+fn Scanner.scan<E>(edit self, text: [u8], visit: fn(Span) fails E) {
+  var at: Size = 0
+  while at < text.size {
+    if @count == span_size { @flush(visit) }
+    if @count == @times.size {
+      // The lists grow slowly, since fresh memory is much of what a short input costs.
+      size = min(@count + group_size, span_size)
+      @times.grow_to(size, 0)
+      @values.grow_to(size, 0)
     }
 
-    reading = parsed else continue
-    trace.times.push(reading.time.micros())
-    trace.values.push(reading.value)
-    @learn(line, reading.time)
+    matched = match @patterns.get(text[at..].first_items(max_pattern_size).find_or_end(',')) {
+      some(pattern) => scan_alike(
+        text,
+        edit at,
+        pattern,
+        edit @words,
+        edit @times[@count..],
+        edit @values[@count..],
+      )
+      none => 0
+    }
+
+    @count += matched
+    @line_count += matched
+    if matched == 0 {
+      line = text[at..][..text[at..].find_or_end('\n')]
+      @read_in_full(line)
+      at += line.size + 1
+    }
   }
+}
+
+fn Scanner.read_in_full(edit self, line: [u8]) {
+  @line_count += 1
+  parsed = syntax.parse_line(line) catch problem {
+    fail BadLine { line_number: @line_count, problem }
+  }
+
+  reading = parsed else return
+  (@times[@count], @values[@count]) = (reading.time.micros(), reading.value)
+  @count += 1
+  @learn(line, reading.time)
 }
 
 // Makes a pattern of a good line, if its time is written in one of the two usual ways.
@@ -103,11 +141,15 @@ fn Scanner.learn(edit self, line: [u8], time: Moment) {
 
   // Any digits past the microseconds have to stay as they are.
   digit_count = 2 + (fraction_end - point - 1).clamp(0, 6)
+  @patterns.grow_to(comma + 1, Pattern {})
   edit pattern = @patterns[comma]
   pattern.lowest[..comma + 1].copy_from(line[..comma + 1])
-  pattern.seconds_at = u8(seconds_at)
+  pattern.seconds_at = seconds_at
+  pattern.value_at = comma + 1
+  pattern.has_cr = line.ends_with("\r")
   pattern.digit_mask = 0x0f0f_0f0f_0f0f_0f0f >> (8 * (8 - digit_count))
-  pattern.base = time.micros() - pattern.micros_in(pattern.lowest)
+  pattern.base =
+    time.micros() - value_of(time_word(pattern.lowest, seconds_at) & pattern.digit_mask)
 
   pattern.spread[..comma + 1].fill(0)
   pattern.spread[comma + 1..].fill(255)
@@ -120,53 +162,94 @@ fn Scanner.learn(edit self, line: [u8], time: Moment) {
 
 const digits = ascii_set("0123456789")
 
-// The time that a line has beyond `base`.
-inline fn Pattern.micros_in(self, row: [u8]) -> Int {
-  without_point =
-    (row.load_le64(@seconds_at) & 0xffff) | (row.load_le64(@seconds_at + 1) & ~u64(0xffff))
-  value_of(without_point & @digit_mask)
+// A *word* is up to eight characters, with the first in the lowest byte. This one has a line's
+// seconds and their fraction, without the point.
+inline fn time_word(row: [u8], seconds_at: Position) -> u64 {
+  u64(row.load_le16(seconds_at)) | (row.load_le64(seconds_at + 1) & ~u64(0xffff))
 }
 
-// The number that has a digit in each byte, with the first in the lowest.
-inline fn value_of(eight_digits: u64) -> Int {
-  pairs = ((eight_digits *% (10 * 256 + 1)) >> 8) & 0x00ff_00ff_00ff_00ff
-  fours = ((pairs *% (100 * 65_536 + 1)) >> 16) & 0x0000_ffff_0000_ffff
-  Int((fours *% (10_000 * 4_294_967_296 + 1)) >> 32)
+// The number that has a digit from 0 to 9 in each byte. It's done in halves, to suit vector lanes.
+inline fn value_of(word: u64) -> u32 {
+  value_of_four(u32.wrap(word)) *% 10_000 +% value_of_four(u32.wrap(word >> 32))
 }
 
-// Adds the readings of lines that match their patterns, and returns where the first other line is.
-simd fn scan_matching(text: [u8], start: Size, patterns: [Pattern], edit trace: Trace) -> Int {
-  require patterns.size == max_pattern_size
+inline fn value_of_four(half: u32) -> u32 {
+  pairs = ((half *% (10 * 256 + 1)) >> 8) & 0x00ff_00ff
+  (pairs *% (100 * 65_536 + 1)) >> 16
+}
 
-  var at = start
-  while at + row_size <= text.size {
-    row = text[at..at + row_size]
-    end = masks.bitmask_x64(k => row[k] == '\n').trailing_zeros()
-    comma = masks.bitmask_x64(k => row[k] == ',').trailing_zeros()
-    if comma >= max_pattern_size or end >= row_size or end <= comma { break }
+// Reads a group of lines that match the pattern, and have a value of up to eight characters. It
+// moves `at` past them, and returns how many there were.
+fn scan_alike(
+  text: [u8],
+  edit at: Size,
+  pattern: Pattern,
+  edit words: Words,
+  edit times: [Micros],
+  edit values: [i32],
+) -> Size {
+  count = gather_words(text, edit at, pattern, edit words, min(times.size, group_size))
+  convert_words(words, pattern, edit times[..count], edit values[..count])
+  count
+}
 
-    pattern = patterns[comma]
-    if masks.bitmask_x64(k => row[k] -% pattern.lowest[k] > pattern.spread[k]) != 0 { break }
+// A value's word ends in the highest byte, and has zeros before it.
+data Words {
+  times: [u64; group_size] = [0; group_size],
+  values: [u64; group_size] = [0; group_size],
+}
 
-    value = read_value(row, comma + 1, end - Int(row[end - 1] == '\r')) else break
-    trace.times.push(pattern.base + pattern.micros_in(row))
-    trace.values.push(value)
-    at += end + 1
+simd fn gather_words(
+  text: [u8],
+  edit at: Size,
+  pattern: Pattern,
+  edit words: Words,
+  max_count: Size,
+) -> Size {
+  require max_count <= group_size
+
+  Pattern { lowest, spread, seconds_at, value_at, has_cr, .. } = pattern
+  (ending, ending_mask): (u16, u16) = if has_cr { (0x0a0d, 0xffff) } else { (0x0a, 0xff) }
+  var start = at
+  var next = at + text[at..].first_items(row_size).find_or_end('\n') + 1
+  var count: Size = 0
+  while count < max_count and start <= text.size - max_pattern_size - row_size {
+    row = text[start..start + row_size]
+    if masks.bitmask_x64(k => row[k] -% lowest[k] > spread[k]) != 0 { break }
+
+    // The value is a digit or a minus sign, and then digits. A sign needs at least one.
+    rest = text[start + value_at..start + value_at + row_size]
+    are_digits = masks.bitmask_x64(k => rest[k] -% '0' <= 9)
+    size = (~(are_digits | u64(Int(rest[0] == '-')))).trailing_zeros()
+    if not (1 <= size <= 8) or are_digits & 3 == 0 { break }
+    if rest.load_le16(size) & ending_mask != ending { break }
+
+    // Finding where the line after next starts lets the processor work on two lines at once.
+    later_newlines = masks.clear_first_set_bit(masks.bitmask_x64(k => rest[k] == '\n'))
+    if later_newlines == 0 { break }
+
+    words.values[count] = rest.load_le64(0) <<% (64 - 8 * size)
+    words.times[count] = time_word(row, seconds_at)
+    count += 1
+    (start, next) = (next, start + value_at + later_newlines.trailing_zeros() + 1)
   }
 
-  at
+  at = start
+  count
 }
 
-inline fn read_value(row: [u8], start: Int, end: Int) -> i32? {
-  sign = Int(row[start] == '-')
-  size = end - start - sign
-  if 1 <= size <= 8 {
-    word = (row.load_le64(start + sign) ^ 0x3030_3030_3030_3030) <<% (64 - 8 * size)
-    if ((word +% 0x7676_7676_7676_7676) | word) & 0x8080_8080_8080_8080 == 0 {
-      return i32((value_of(word) ^ -sign) + sign)
-    }
+simd fn convert_words(words: Words, pattern: Pattern, edit times: [Micros], edit values: [i32]) {
+  require times.size == values.size, times.size <= group_size
+
+  for at in 0..times.size {
+    times[at] = pattern.base + value_of(words.times[at] & pattern.digit_mask)
   }
 
-  hint.cold_path()
-  i32.of(try row[start..end].to_int())
+  for at in 0..values.size {
+    // Of a minus sign and the digits, only the sign has bit 4 clear. It's turned into a 0.
+    word = words.values[at]
+    sign = (word >> 5) & ~(word >> 4) & 0x0101_0101_0101_0101
+    magnitude = i32.wrap(value_of((word +% sign +% sign +% sign) & 0x0f0f_0f0f_0f0f_0f0f))
+    values[at] = if sign == 0 { magnitude } else { 0 -% magnitude }
+  }
 }

@@ -18,9 +18,10 @@ fn plain_scan(text: [u8]) -> Outcome {
 }
 
 fn quick_scan(text: [u8]) -> Outcome {
-  var scanner = Scanner {}, trace = Trace {}
-  scanner.scan(text, edit trace) catch BadLine(bad) { return :refused(bad) }
-  :readings(trace.span().readings())
+  var scanner = Scanner {}, readings = List<Reading>()
+  scanner.scan(text, span => readings.append(span.readings())) catch bad { return :refused(bad) }
+  scanner.flush(span => readings.append(span.readings()))
+  :readings(readings)
 }
 
 // The text before and after the two digits of seconds and the fraction, in each way to write a
@@ -44,7 +45,7 @@ const forms: List<(Text, Text)> = [
 
 const values: List<Text> = [
   "0", "-0", "7", "-1234567", "99999999", "-99999999", "100000000", "2147483647", "-2147483648",
-  "+5", " 5", "5 ", "007", "5\r", "5\r\r",
+  "+5", " 5", "5 ", "007", "5\r", "-9999999", "5\r\r",
 ]
 
 fn any_line(edit rng: random.Rng, form: (Text, Text)) -> Text {
@@ -99,7 +100,11 @@ test "lines like an earlier one aren't read in full" {
     "2027-01-08T04:30:00.250000+00:00,1\r\n",
     "1799382600,5\n",
   )
-  var scanner = Scanner {}, trace = Trace {}
-  scanner.scan(line, edit trace)
-  expect scan_matching(line.repeat(10), 0, scanner.patterns, edit trace) > 10 * line.size - row_size
+  var scanner = Scanner {}, at: Size = 0
+  scanner.scan(line, _ => {})
+  pattern = scanner.patterns[scanner.patterns.size - 1]
+  text = line.repeat(20)
+  count =
+    scan_alike(text, edit at, pattern, edit scanner.words, edit scanner.times, edit scanner.values)
+  expect at == count * line.size and text.size - at < max_pattern_size + row_size
 }
