@@ -7,16 +7,19 @@ import ./stores { Store }
 import ./summaries { Summary }
 import ./timelines { Period, Timeline }
 
+pub const default_width = 1000
+pub const default_height = 300
+
 // A limit that's none is taken from the readings.
 pub data Request {
-  from: Moment?,
-  to: Moment?,
-  width: Side,
-  height: Side,
-  max_gap: Duration?,
-  excluded: List<Period>,
-  factor: Number,
-  extent: Extent?,
+  from: Moment? = none,
+  to: Moment? = none,
+  width: Side = default_width,
+  height: Side = default_height,
+  max_gap: Duration? = none,
+  excluded: List<Period> = [],
+  factor: Number = 1,
+  extent: Extent? = none,
 }
 
 // Points with the same `stroke` are joined by lines. Strokes are numbered from 1.

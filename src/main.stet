@@ -9,8 +9,9 @@ import ./bitmaps { Bitmap }
 import ./charts { Chart, Request }
 import ./intakes { Intake }
 import ./listings { Listing }
-import ./options { ChartOptions, Command }
+import ./options { Command }
 import ./scanners
+import ./shortcuts { Shortcut }
 import ./stores { Store }
 
 // Filling fresh memory with a whole bitmap's text takes longer than a few more writes do.
@@ -29,20 +30,25 @@ fn add(folder: Path, input: Path?) {
   Console.print("added {intake.count.with_noun("reading", "readings")}")
 }
 
-fn chart(folder: Path, given: ChartOptions) {
-  bitmap_path = given.bitmap?.path()
+fn chart(
+  folder: Path,
+  request: Request,
+  bitmap_path: Path?,
+  verify: Bool = false,
+  explain: Bool = false,
+) {
   if bitmap_path is some(path) and io.is_within(path, folder) {
     fail error.other("the bitmap can't be saved inside the store")
   }
 
   store = stores.open(folder)
-  drawn = draw_and_print(store, given.request())
-  if given.verify and not drawn.matches_every_reading(store) {
+  drawn = draw_and_print(store, request)
+  if verify and not drawn.matches_every_reading(store) {
     fail error.other("drawing every reading gives a different bitmap")
   }
 
   if bitmap_path is some(path) { save_bitmap(path, drawn.bitmap) }
-  if given.explain { io.print_error(explanation(drawn)) }
+  if explain { io.print_error(explanation(drawn)) }
 }
 
 fn draw_and_print(store: Store, request: Request) -> Chart {
@@ -102,7 +108,8 @@ fn run(command: Command) {
   match command {
     :init(store, given) => stores.create(store.path(), given.shape())
     :add(store, file) => add(store.path(), file?.path())
-    :chart(store, given) => chart(store.path(), given)
+    :chart(store, given) =>
+      chart(store.path(), given.request(), given.bitmap?.path(), given.verify, given.explain)
     :refresh(store) => refresh(store.path())
     :compact(store) => stores.compact(store.path())
     :info(store) => info(store.path())
@@ -110,7 +117,16 @@ fn run(command: Command) {
 }
 
 fn main() -> u8 {
-  command = cli.read<Command>("tremor") catch e { return cli.report(e) }
-  run(command) catch e { return io.report(1, "tremor: {e}") }
+  words = Env.args()
+  {
+    match shortcuts.read(words.map(word => word[..])) {
+      some(Shortcut { request, bitmap_at: none }) => chart("{words[1]}", request, none)
+      some(Shortcut { request, bitmap_at: some(at) }) => chart("{words[1]}", request, "{words[at]}")
+      none => run(cli.read<Command>("tremor") catch e { return cli.report(e) })
+    }
+  } catch e {
+    return io.report(1, "tremor: {e}")
+  }
+
   0
 }

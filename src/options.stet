@@ -34,8 +34,8 @@ pub fn InitOptions.shape(self) -> Shape {
 pub data ChartOptions {
   from: Time?,  // where the chart starts, if not at the first reading
   to: Time?,  // it stops just before this, or else after the last reading
-  width: Side = 1000,  // in pixels
-  height: Side = 300,  // in pixels
+  width: Side = charts.default_width,  // in pixels
+  height: Side = charts.default_height,  // in pixels
   max_gap: Gap?,  // don't join readings that are further apart than this, such as 50ms
   exclude: List<(Time, Time)>,  // leave out a period, which stops just before its second time
   scale: Number = 1,  // multiply each value by this, which may be negative

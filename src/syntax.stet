@@ -17,7 +17,7 @@ pub table Problem | message: LogLine {
 // Reads seconds since 1970, or RFC 3339. A leap second or a time that's finer than a microsecond
 // is refused, since moving it could make one reading replace another.
 pub fn parse_time(text: Str) -> Moment? {
-  if Seconds.read(text) is some(seconds) {
+  if text.get("YYYY-MM-DDThh".size) != ':' and Seconds.read(text) is some(seconds) {
     if seconds < start_of_year_0 or seconds >= start_of_year_10000 { return none }
     return Moment.checked_from_micros(seconds.units)
   }

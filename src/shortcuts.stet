@@ -1,0 +1,51 @@
+// Reads the usual command line of `chart`, since std/cli is slow with hundreds of excluded periods.
+// Anything else, including every mistake, is left to std/cli.
+import time
+import ./axes { Extent, Number }
+import ./bitmaps { Side }
+import ./charts { Request }
+import ./options { Gap }
+import ./syntax
+import ./timelines { Period }
+
+// The store is the second word, and `bitmap_at` is the position of the bitmap's name.
+pub data Shortcut { request: Request, bitmap_at: Int? }
+
+pub fn read(words: [Str]) -> Shortcut? {
+  if words.size < 2 or words[0] != "chart" or not is_plain(words[1]) { return none }
+
+  var request = Request {}, bitmap_at: Int? = none, at = 2
+  while at < words.size {
+    value = try words.get(at + 1)
+    match words[at] {
+      "--exclude" => {
+        (from, to) = (try syntax.parse_time(value), try syntax.parse_time(try words.get(at + 2)))
+        if from >= to { return none }
+        request.excluded.push(Period { from, to })
+        at += 1
+      }
+      "--axis" => {
+        (bottom, top) = (try Number.read(value), try Number.read(try words.get(at + 2)))
+        if bottom >= top { return none }
+        request.extent = Extent { bottom: bottom.units, top: top.units }
+        at += 1
+      }
+      "--from" => request.from = try syntax.parse_time(value)
+      "--to" => request.to = try syntax.parse_time(value)
+      "--width" => request.width = try Side.of(try value.parse_digits(10))
+      "--height" => request.height = try Side.of(try value.parse_digits(10))
+      "--scale" => request.factor = try Number.read(value)
+      "--max-gap" if is_plain(value) => request.max_gap = try Gap.of(try time.parse_duration(value))
+      "--bitmap" if is_plain(value) => bitmap_at = at + 1
+      else => return none
+    }
+
+    at += 2
+  }
+
+  if (request.from, request.to) is (some(from), some(to)) and from >= to { return none }
+  Shortcut { request, bitmap_at }
+}
+
+// Whether a word can't be mistaken for an option.
+fn is_plain(word: Str) -> Bool { not word.is_empty() and not word.starts_with("-") }
