@@ -86,6 +86,7 @@ data PackedReadings { start: Moment, steps: List<Duration>, values: List<i32> }
 fn decode_first_format(saved: [u8], edit trace: Trace, edit unread: List<Block>) -> Kind {
   match take bytes.try_decode<SavedBlock>(saved) else fail Malformed {} {
     :readings(PackedReadings { start, steps, values }) => {
+      trace.steady = none
       trace.values = values
       trace.times.clear()
       trace.times.grow_to(steps.size + 1, start.micros())

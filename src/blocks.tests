@@ -69,6 +69,6 @@ test "blocks read back while only some of their bytes have been written out" {
   var reader = Reader.new(file), unread = List<Block>()
   if each(false, true) { reader.read_ahead(leaves[0], leaves[3]) }
   for at, leaf in leaves {
-    expect reader.open(leaf, edit unread) == :leaf and reader.trace == Trace.of(parts[at])
+    expect reader.open(leaf, edit unread) == :leaf and reader.trace.span().readings() == parts[at]
   }
 }

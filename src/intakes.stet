@@ -20,7 +20,7 @@ pub type Intake {
 pub fn Intake.new(batch_size: Size = default_batch_size) -> Intake { Intake { batch_size } }
 
 pub fn Intake.add(edit self, edit pyramid: Pyramid, edit file: BlockFile, span: Span) {
-  var rest = span
+  var rest = span.noting_steadiness()
   while rest.size() > 0 {
     size = min(rest.size(), @batch_size - @count % @batch_size)
     @add_to_batch(edit pyramid, edit file, rest.first(size))

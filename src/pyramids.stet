@@ -4,7 +4,7 @@ import ./blocks { Block, BlockFile }
 import ./late_readings { LateReadings }
 import ./series { Reading }
 import ./timelines { Period }
-import ./traces { Span, Trace }
+import ./traces { Span }
 
 pub type GroupSize = Int where it >= 2
 
@@ -103,10 +103,8 @@ pub fn Pyramid.append(edit self, edit file: BlockFile, span: Span) {
     leaf = if @recent.is_empty() {
       file.write_span(rest.first(needed))
     } else {
-      var joined = Trace.of(@recent)
-      joined.extend(rest.first(needed))
-      @recent.clear()
-      file.write_span(joined.span())
+      for at in 0..needed { @recent.push(rest.reading(at)) }
+      file.write_leaf(@recent.take())
     }
 
     place_on_level(edit @levels, 0, leaf)

@@ -1,5 +1,6 @@
 // Readings kept as a list of times and a list of values, which vector instructions can work on.
 import leb128
+import masks
 import ./series { Reading }
 import ./summaries { Summary }
 
@@ -8,8 +9,13 @@ pub type Micros = Int where -(1 << 59) <= it <= 1 << 59
 
 pub fn moment_at(micros: Micros) -> Moment { Moment.epoch() + micros * 1us }
 
-// The two lists have the same size.
-pub data Trace { times: List<Micros> = [], values: List<i32> = [] }
+// Times that are all the same step apart, as a working sensor's are.
+pub data Steady { start: Micros, step: Step }
+
+type Step = Int where 0 < it <= 1 << 60
+
+// There's a time for each value, unless they're given by `steady`.
+pub data Trace { steady: Steady? = none, times: List<Micros> = [], values: List<i32> = [] }
 
 pub fn Trace.of(readings: [Reading]) -> Trace {
   Trace {
@@ -18,69 +24,128 @@ pub fn Trace.of(readings: [Reading]) -> Trace {
   }
 }
 
-pub fn Trace.span(self) -> Span { Span { times: @times, values: @values } }
-
-pub fn Trace.extend(edit self, span: Span) {
-  @times.extend(span.times)
-  @values.extend(span.values)
-}
-
-pub fn Trace.clear(edit self) {
-  @times.clear()
-  @values.clear()
-}
+pub fn Trace.span(self) -> Span { Span { steady: @steady, times: @times, values: @values } }
 
 // A part of a trace.
-pub data Span { times: [Micros], values: [i32] } where times.size == values.size
+pub data Span { steady: Steady? = none, times: [Micros], values: [i32] }
+  where times.size == if steady is none { values.size } else { 0 }
 
-pub fn Span.size(self) -> Size { @times.size }
+pub fn Span.size(self) -> Size { @values.size }
 
-pub fn Span.first(self, count: Int) -> Span {
-  Span { times: @times[..count], values: @values[..count] }
+inline fn Span.micros(self, at: Int) -> Micros {
+  if @steady is some(Steady { start, step }) { start + at * step } else { @times[at] }
 }
 
-pub fn Span.after(self, count: Int) -> Span {
-  Span { times: @times[count..], values: @values[count..] }
-}
-
-pub fn Span.reading(self, at: Int) -> Reading {
-  Reading { time: moment_at(@times[at]), value: @values[at] }
+pub inline fn Span.reading(self, at: Int) -> Reading {
+  Reading { time: moment_at(@micros(at)), value: @values[at] }
 }
 
 pub fn Span.readings(self) -> List<Reading> { List.filled_by(@size(), at => @reading(at)) }
 
-pub simd fn Span.is_ascending(self) -> Bool {
+pub inline fn Span.first(self, count: Int) -> Span {
+  Span { steady: @steady, times: @times.first_items(count), values: @values[..count] }
+}
+
+pub inline fn Span.after(self, count: Int) -> Span {
+  values = @values[count..]
+  if @steady is some(steady) and not values.is_empty() {
+    Span { steady: Steady { ..steady, start: @micros(count) }, times: [], values }
+  } else {
+    Span { times: @times.last_items(values.size), values }
+  }
+}
+
+// Returns the same readings, and notes whether they're steady, which makes the rest quicker.
+pub simd fn Span.noting_steadiness(self) -> Span {
+  tested claim result.readings() == @readings()
+
   times = @times
-  var disordered = 0
-  for at in 1..times.size { disordered |= Int(times[at] <= times[at - 1]) }
-  disordered == 0
+  if @steady is not none or times.size < 2 { return self }
+  step = Step.of(times[1] - times[0]) else return self
+  var differences = 0
+  for at in 2..times.size { differences |= (times[at] - times[at - 1]) ^ step }
+  if differences != 0 { return self }
+  Span { steady: Steady { start: times[0], step }, times: [], values: @values }
+}
+
+pub fn Span.is_ascending(self) -> Bool {
+  tested claim result == series.is_ascending(@readings())
+
+  @steady is not none or every at in 1..@times.size { @times[at - 1] < @times[at] }
 }
 
 // The span has to be in order of time, here and in the functions below.
-pub fn Span.count_before(self, time: Moment) -> Int {
-  @times.partition_point(micros => micros < time.micros())
+pub inline fn Span.count_before(self, time: Moment) -> Int {
+  if @steady is some(Steady { start, step }) {
+    (time.micros() - start).ceil_div(step).clamp(0, @size())
+  } else {
+    @times.partition_point(micros => micros < time.micros())
+  }
 }
 
-pub simd fn Span.summary(self) -> Summary {
-  require @times.size > 0
+pub fn Span.summary(self) -> Summary {
+  require @values.size > 0
   tested claim result == summaries.summarize(@readings())
 
-  (times, values) = (@times, @values)
-  var low = values[0], high = values[0], longest = 0
-  for value in values { (low, high) = (min(low, value), max(high, value)) }
-  for at in 1..times.size { longest = max(longest, times[at] - times[at - 1]) }
+  (lowest, highest) = find_extremes(@values)
+  longest = match @steady {
+    some(Steady { step, .. }) => if @size() > 1 { step } else { 0 }
+    none => longest_step(@times)
+  }
+
   Summary {
     first: @reading(0),
-    last: @reading(times.size - 1),
-    lowest: @reading(position_of(values, low)),
-    highest: @reading(position_of(values, high)),
+    last: @reading(@size() - 1),
+    lowest: @reading(lowest),
+    highest: @reading(highest),
     longest_step: longest * 1us,
   }
 }
 
-inline fn position_of(values: [i32], sought: i32) -> Int {
-  for at in 0..values.size {
-    if values[at] == sought { return at }
+simd fn longest_step(times: [Micros]) -> Int {
+  var longest = 0
+  for at in 1..times.size { longest = max(longest, times[at] - times[at - 1]) }
+  longest
+}
+
+const lanes = 16
+
+// The positions of the first of the lowest values and the first of the highest.
+simd fn find_extremes(values: [i32]) -> (Size, Size) {
+  require values.size > 0
+
+  if values.size < lanes {
+    var lowest: Size = 0, highest: Size = 0, low = values[0], high = values[0]
+    for at, value in values {
+      (lowest, low) = (if value < low { at } else { lowest }, min(low, value))
+      (highest, high) = (if value > high { at } else { highest }, max(high, value))
+    }
+
+    return (lowest, highest)
+  }
+
+  // The last row overlaps the one before it, so that no values are left to do one at a time.
+  last = values.size - lanes
+  var lows = [i32.max_value(); lanes], highs = [i32.min_value(); lanes]
+  for start in 0..values.size by lanes {
+    row = values[min(start, last)..][..lanes]
+    for k in 0..lanes {
+      (lows[k], highs[k]) = (min(lows[k], row[k]), max(highs[k], row[k]))
+    }
+  }
+
+  var low = i32.max_value(), high = i32.min_value()
+  for k in 0..lanes { low = min(low, lows[k]) }
+  for k in 0..lanes { high = max(high, highs[k]) }
+  (position_of(values, low), position_of(values, high))
+}
+
+inline fn position_of(values: [i32], sought: i32) -> Size {
+  for start in 0..values.size by lanes {
+    at = min(start, values.size - lanes)
+    row = values[at..][..lanes]
+    found = masks.bitmask_x16(k => row[k] == sought)
+    if found != 0 { return at + found.trailing_zeros() }
   }
 
   panic("the value is one of them")
@@ -95,8 +160,11 @@ inline fn position_of(values: [i32], sought: i32) -> Int {
 // All but the last of those are in LEB128.
 pub fn Span.pack(self, summary: Summary, edit out: List<u8>) {
   leb128.put(edit out, u64(@size()))
-  leb128.put_zigzag(edit out, @times[0])
-  pack_steps(@times, summary.longest_step.micros(), edit out)
+  leb128.put_zigzag(edit out, @micros(0))
+  match @steady {
+    some(Steady { step, .. }) => if @size() > 1 { pack_step(step, @size() - 1, edit out) }
+    none => pack_steps(@times, edit out)
+  }
 
   range = Int(summary.highest.value) - summary.lowest.value
   width = if range < 1 << 8 { 1 } else if range < 1 << 16 { 2 } else { 4 }
@@ -107,20 +175,20 @@ pub fn Span.pack(self, summary: Summary, edit out: List<u8>) {
   pack_values(@values, summary.lowest.value, edit out[start..])
 }
 
-fn pack_steps(times: [Micros], longest: Int, edit out: List<u8>) {
-  // Nearly always, the steps are all the same, and needn't be looked at.
-  is_steady = longest.checked_mul(times.size - 1) == times[times.size - 1] - times[0]
+fn pack_steps(times: [Micros], edit out: List<u8>) {
   var at = 1
   while at < times.size {
     step = times[at] - times[at - 1]
-    var end = if is_steady { times.size } else { at + 1 }
+    var end = at + 1
     while end < times.size and times[end] - times[end - 1] == step { end += 1 }
-
-    is_repeated = end > at + 1
-    leb128.put(edit out, u64(2 * step + Int(is_repeated)))
-    if is_repeated { leb128.put(edit out, u64(end - at)) }
+    pack_step(step, end - at, edit out)
     at = end
   }
+}
+
+inline fn pack_step(step: Int, repeats: Int, edit out: List<u8>) {
+  leb128.put(edit out, u64(2 * step + Int(repeats > 1)))
+  if repeats > 1 { leb128.put(edit out, u64(repeats)) }
 }
 
 // Heights above the lowest value are taken modulo 2^32, so that they fit in a value's own width.
@@ -141,28 +209,35 @@ pub fn Trace.unpack(edit self, packed: [u8]) {
   var at = 0
   count = read_number(packed, edit at)
   if not (1 <= count <= packed.size) { fail Malformed {} }
-  @times.truncate(count)
-  @times.grow_to(count, 0)
-  @values.truncate(count)
-  @values.grow_to(count, 0)
 
-  @times[0] = Micros.of(read_signed(packed, edit at)) else fail Malformed {}
-  var done = 1
-  while done < count {
+  var time = Micros.of(read_signed(packed, edit at)) else fail Malformed {}
+  @steady = none
+  @times.clear()
+  @times.push(time)
+  while @times.size < count {
     code = read_number(packed, edit at)
-    step = code >> 1
+    step = Step.of(code >> 1) else fail Malformed {}
     repeats = if code & 1 == 0 { 1 } else { read_number(packed, edit at) }
-    if step == 0 or not (1 <= repeats <= count - done) { fail Malformed {} }
+    if not (1 <= repeats <= count - @times.size) { fail Malformed {} }
+    if i128(step) * repeats > (1 << 59) - time { fail Malformed {} }
 
-    start = @times[done - 1]
-    if i128(step) * repeats > (1 << 59) - start { fail Malformed {} }
-    fill_steadily(edit @times[done..done + repeats], start, step)
-    done += repeats
+    if repeats == count - 1 {
+      @steady = Steady { start: time, step }
+      @times.clear()
+      break
+    }
+
+    for _ in 0..repeats {
+      time += step
+      @times.push(time)
+    }
   }
 
   lowest = i32.of(read_signed(packed, edit at)) else fail Malformed {}
   width = read_number(packed, edit at)
   if width is not 1 | 2 | 4 or packed.size - at != count * width { fail Malformed {} }
+  @values.truncate(count)
+  @values.grow_to(count, 0)
   unpack_values(packed[at..], lowest, edit @values)
 }
 
@@ -172,14 +247,6 @@ inline fn read_number(packed: [u8], edit at: Int) -> Int {
 
 inline fn read_signed(packed: [u8], edit at: Int) -> Int {
   leb128.from_zigzag(leb128.read(packed, edit at) else fail Malformed {})
-}
-
-simd fn fill_steadily(edit times: [Micros], start: Micros, step: Int) {
-  var time: Int = start
-  for edit slot in times {
-    time += step
-    slot = time
-  }
 }
 
 simd fn unpack_values(packed: [u8], lowest: i32, edit values: [i32]) {

@@ -1,3 +1,4 @@
+import random
 import ./samples { each_second }
 
 fn packed(readings: [Reading]) -> List<u8> {
@@ -18,9 +19,9 @@ test "any readings unpack as they were packed" (first: Reading, others: List<Rea
   expect unpacked(packed(readings)) == readings
 }
 
-type Step = Int where 1 <= it <= 3
+type Ticks = Int where 1 <= it <= 3
 
-test "so do readings whose steps repeat" (steps: List<(Step, u8)>, value: i16) {
+test "so do readings whose steps repeat" (steps: List<(Ticks, u8)>, value: i16) {
   var readings = each_second([0])
   for (step, repeats) in steps {
     for n in 0..repeats % 40 {
@@ -48,4 +49,22 @@ test "bytes that are cut short or go on too long are refused" {
   bytes = packed(each_second([3, 900, -2]))
   expect unpacked(bytes[..each(0..bytes.size)]) fails Malformed {}
   expect unpacked(bytes + [0]) fails Malformed {}
+}
+
+test "a span acts like its readings, whether or not it's known to be steady" (seed: u64) {
+  var rng = random.new(seed)
+  readings = each_second(List.filled_by(1 + rng.below(70), _ => i32(rng.below(9))))
+  trace = Trace.of(readings)
+  whole = if each(false, true) { trace.span().noting_steadiness() } else { trace.span() }
+  start = rng.below(readings.size)
+  size = 1 + rng.below(readings.size - start)
+  (span, expected) = (whole.after(start).first(size), readings[start..][..size])
+
+  expect span.readings() == expected and span.summary() == summaries.summarize(expected)
+  time = Moment.from_ms(500 * (rng.below(150) - 4))
+  expect span.count_before(time) == series.count_before(expected, time)
+
+  var out = List<u8>()
+  span.pack(span.summary(), edit out)
+  expect out == packed(expected)
 }
