@@ -1,5 +1,5 @@
 // Why four readings are enough. Every line inside a run is upright, so the run inks one unbroken
-// span of rows, from its lowest reading to its highest. Its key readings ink the same span.
+// span of rows, from its lowest reading to its highest.
 part of canvases
 
 // Whether the pixel is on a line from one of the readings to the next.
@@ -56,26 +56,25 @@ proof fn extremes_set_the_span(view: View, run: Summary, path: [Reading], row: I
   }
 }
 
-proof fn keys_ink_the_same(
+proof fn span_inks_the_same(
   view: View,
   earlier: [Reading],
   run: Summary,
   readings: [Reading],
-  keys: [Reading],
   pixel: Pixel,
 ) {
-  require run.describes(readings), view.timeline.fits(run), keys == run.key_readings()
+  require run.describes(readings), view.timeline.fits(run)
   require view.inks(earlier + [run.first], view.pixel_of(run.first))
-  claim view.inks(earlier + readings, pixel)
-    == (view.inks(earlier + [run.first], pixel) or view.path_has(keys, pixel))
 
-  column = view.timeline.column_of(run.first.time)
+  spec column = view.timeline.column_of(run.first.time)
+  spec low = view.axis.row_of(run.lowest.value)
+  spec high = view.axis.row_of(run.highest.value)
+  claim view.inks(earlier + readings, pixel)
+    == (view.inks(earlier + [run.first], pixel)
+      or (pixel.column == column and is_between(pixel.row, low, high)))
+
   timelines.what_fits_is_a_run(view.timeline, run, readings)
   run_is_a_path(view, earlier, readings, pixel)
   path_fills_its_span(view, readings, column, pixel)
-  path_fills_its_span(view, keys, column, pixel)
   extremes_set_the_span(view, run, readings, pixel.row)
-
-  // The keys have the same extremes, and so the same span.
-  extremes_set_the_span(view, run, keys, pixel.row)
 }

@@ -78,7 +78,7 @@ pub fn Canvas.draw_run(edit self, run: Summary) {
   require @view.timeline.fits(run)
   claim @view == old @view
 
-  // Drawing the key readings leaves the canvas as if every reading in the run had been drawn.
+  // It leaves the canvas as if every reading in the run had been drawn.
   claim every earlier: List<Reading> {
     every readings: List<Reading> {
       if (old self).depicts(earlier) and run.describes(readings) { @depicts(earlier + readings) }
@@ -86,16 +86,15 @@ pub fn Canvas.draw_run(edit self, run: Summary) {
   }
 
   @draw_line(@view.line_start(@pen, run.first), run.first)
-  spec begun = @bitmap
-  keys = run.key_readings()
-  for at in 1..keys.size {
-    invariant @pen == keys[at - 1] and @view == old @view
-    invariant every pixel: Pixel {
-      @bitmap.has(pixel) == (begun.has(pixel) or @view.path_has(keys[..at], pixel))
-    }
 
-    @draw_line(keys[at - 1], keys[at])
-  }
+  // One upright line covers all the lines inside the run.
+  column = @view.timeline.column_of(run.first.time)
+  @bitmap.draw(Line {
+    from: Pixel { column, row: @view.axis.row_of(run.lowest.value) },
+    to: Pixel { column, row: @view.axis.row_of(run.highest.value) },
+  })
+
+  @pen = run.last
 
   prove every earlier: List<Reading> {
     every readings: List<Reading> {
@@ -103,7 +102,7 @@ pub fn Canvas.draw_run(edit self, run: Summary) {
     }
   } by {
     prove every pixel: Pixel { @bitmap.has(pixel) == @view.inks(earlier + readings, pixel) } by {
-      keys_ink_the_same(@view, earlier, run, readings, keys, pixel)
+      span_inks_the_same(@view, earlier, run, readings, pixel)
     }
   }
 }

@@ -36,8 +36,9 @@ pub fn draw<E>(
   emit: fn(Point) fails E,
 ) -> Chart {
   Request { width, height, max_gap, factor, .. } = request
-  excluded = timelines.in_order(request.excluded)
-  timeline = Timeline { window: window_for(store, request), width, max_gap, excluded }
+  window = window_for(store, request)
+  in_window = request.excluded.filter(period => period.overlaps(window.from, window.to - 1us))
+  timeline = Timeline { window, width, max_gap, excluded: timelines.in_order(in_window) }
   plan = if request.extent is none { Plan.of(store, timeline, max_kept_runs) } else { none }
   extent = request.extent else fitted_extent(store, timeline, plan, factor)
 

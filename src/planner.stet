@@ -52,6 +52,16 @@ fn walk<E>(
     is_stale = loose.rest.first() is some(late) and late.time <= summary.last.time
     if runs.cell_fits(summary) and not is_stale {
       runs.add_block(block, emit)
+
+      // Most blocks just carry on the run of the one before.
+      end = min(runs.cell.to, loose.rest.first()?.time else runs.cell.to)
+      while unread.last() is some(next)
+          and next.summary.last.time < end
+          and not timeline.is_gap(next.summary.longest_step) {
+        runs.add_block(next, emit)
+        _ = unread.pop()
+      }
+
       continue
     }
 
@@ -99,7 +109,7 @@ fn Runs.cell_fits(self, summary: Summary) -> Bool {
   @cell.is_shown and summary.last.time < @cell.to and not @timeline.is_gap(summary.longest_step)
 }
 
-fn Runs.add_block<E>(edit self, block: Block, emit: fn(Summary) fails E) {
+inline fn Runs.add_block<E>(edit self, block: Block, emit: fn(Summary) fails E) {
   @work.summaries_used += 1
   @work.readings_summarized += block.reading_count
   @add(block.summary, emit)

@@ -9,7 +9,7 @@ pub data Period { from: Moment, to: Moment } where from < to
 pub fn Period.has(self, time: Moment) -> Bool { @from <= time < @to }
 
 // Whether it has any time from `first` to `last`, both included.
-fn Period.overlaps(self, first: Moment, last: Moment) -> Bool { @from <= last and first < @to }
+pub fn Period.overlaps(self, first: Moment, last: Moment) -> Bool { @from <= last and first < @to }
 
 // Periods in order of time, so that they can be searched. They may overlap, but none is inside
 // another.
