@@ -60,8 +60,8 @@ test "a file can be cut back, whether or not the blocks after that were written 
 }
 
 test "blocks read back while only some of their bytes have been written out" {
-  Fs.files["blocks"] = List.filled(write_size - 25, 0)
-  var file = BlockFile.open_to_write("blocks", write_size - 25)
+  Fs.files["blocks"] = List.filled(write_size - 28, 0)
+  var file = BlockFile.open_to_write("blocks", write_size - 28)
   parts = List.filled_by(4, n => each_second([i32(n), 9, -2]))
   leaves = parts.map(part => file.write_leaf(part))
   expect leaves[2].place.offset < file.written < leaves[3].place.offset

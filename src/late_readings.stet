@@ -34,18 +34,33 @@ pub fn LateReadings.around(self, period: Period) -> List<Reading> {
 
 // The arrivals have to be in order of time. Each replaces any reading that has the same time.
 pub fn LateReadings.add(edit self, arrivals: [Reading], page_size: Size = default_page_size) {
-  var rest = series.Cursor { rest: arrivals }
-  while rest.rest.first() is some(next) {
-    // The last page also takes whatever comes after it.
-    at = min(@pages.partition_point(page => page.last < next.time), max(@pages.size - 1, 0))
-    end = min(at + 1, @pages.size)
-    own = if end < @pages.size { rest.take_through(@pages[at].last) } else { rest.take_all() }
+  if arrivals.is_empty() { return }
 
-    var fresh = List<Page>()
-    merged = series.merge(unpack(@pages[at..end]), own)
-    series.split_evenly(merged, min(page_size, merged.size), part => fresh.push(pack(part)))
-    @pages.replace_range(at, end, fresh)
+  var unplaced = series.Cursor { rest: arrivals }, pages = List<Page>()
+  pages.reserve(@pages.size + 1)
+  last = @pages.pop()
+  for page in take @pages.take() {
+    own = unplaced.take_through(page.last)
+    place(page, own, page_size, edit pages)
   }
+
+  // The last page also takes whatever comes after it.
+  match take last {
+    some(page) => place(page, unplaced.rest, page_size, edit pages)
+    none => pack_evenly(arrivals, page_size, edit pages)
+  }
+
+  @pages = pages
+}
+
+// Pushes a page, or else the pages that it makes with the arrivals.
+fn place(take page: Page, arrivals: [Reading], page_size: Size, edit pages: List<Page>) {
+  if arrivals.is_empty() { return pages.push(page) }
+  pack_evenly(series.merge(unpack([page]), arrivals), page_size, edit pages)
+}
+
+fn pack_evenly(readings: [Reading], page_size: Size, edit pages: List<Page>) {
+  series.split_evenly(readings, min(page_size, readings.size), part => pages.push(pack(part)))
 }
 
 fn pack(readings: [Reading]) -> Page {

@@ -43,6 +43,7 @@ const span_size = 4096
 // How many lines have their characters gathered before those are turned into numbers.
 const group_size = 256
 
+const digits = ascii_set("0123456789")
 const byte_order_mark: [u8] = [0xef, 0xbb, 0xbf]
 
 // Passes on an input's readings, some at a time, in the order of its lines.
@@ -73,6 +74,7 @@ type Scanner {
   values: List<i32> = [],
   count: Size = 0,
   line_count: Int = 0,
+  misses: Int = 0,  // readings since one last matched a pattern
 }
 
 fn Scanner.flush<E>(edit self, visit: fn(Span) fails E) {
@@ -92,26 +94,27 @@ fn Scanner.scan<E>(edit self, text: [u8], visit: fn(Span) fails E) {
       @values.grow_to(size, 0)
     }
 
-    matched = match @patterns.get(text[at..].first_items(max_pattern_size).find_or_end(',')) {
-      some(pattern) => scan_alike(
-        text,
-        edit at,
-        pattern,
-        edit @words,
-        edit @times[@count..],
-        edit @values[@count..],
-      )
-      none => 0
-    }
-
-    @count += matched
-    @line_count += matched
-    if matched == 0 {
+    if not (is_worth_trying(@misses) and @read_by_pattern(text, edit at)) {
       line = text[at..][..text[at..].find_or_end('\n')]
       @read_in_full(line)
       at += line.size + 1
     }
   }
+}
+
+// Patterns only slow down an input that seldom matches them, such as a shuffled one.
+fn is_worth_trying(misses: Int) -> Bool { misses < 16 or misses % 16 == 0 }
+
+// Returns false if the line at `at` doesn't match a pattern.
+fn Scanner.read_by_pattern(edit self, text: [u8], edit at: Size) -> Bool {
+  comma = text[at..].first_items(max_pattern_size).find_or_end(',')
+  pattern = @patterns.get(comma) else return false
+  matched =
+    scan_alike(text, edit at, pattern, edit @words, edit @times[@count..], edit @values[@count..])
+  @count += matched
+  @line_count += matched
+  if matched > 0 { @misses = 0 }
+  matched > 0
 }
 
 fn Scanner.read_in_full(edit self, line: [u8]) {
@@ -123,7 +126,8 @@ fn Scanner.read_in_full(edit self, line: [u8]) {
   reading = parsed else return
   (@times[@count], @values[@count]) = (reading.time.micros(), reading.value)
   @count += 1
-  @learn(line, reading.time)
+  @misses += 1
+  if is_worth_trying(@misses) { @learn(line, reading.time) }
 }
 
 // Makes a pattern of a good line, if its time is written in one of the two usual ways.
@@ -159,8 +163,6 @@ fn Scanner.learn(edit self, line: [u8], time: Moment) {
     pattern.spread[at] = if is_rfc_3339 and number == 0 { 5 } else { 9 }
   }
 }
-
-const digits = ascii_set("0123456789")
 
 // A *word* is up to eight characters, with the first in the lowest byte. This one has a line's
 // seconds and their fraction, without the point.

@@ -94,8 +94,6 @@ pub fn Cursor.take_through(edit self, time: Moment) -> [Reading] {
   @take_first(count_through(@rest, time))
 }
 
-pub fn Cursor.take_all(edit self) -> [Reading] { @take_first(@rest.size) }
-
 fn Cursor.take_first(edit self, count: Int) -> [Reading] {
   taken = @rest[..count]
   @rest = @rest[count..]

@@ -153,8 +153,8 @@ inline fn position_of(values: [i32], sought: i32) -> Size {
 
 // Appends the readings, given their summary, in this form:
 // - their count and their first time
-// - each step to the next time, doubled. If 1 is added, a count of the times that it's taken
-//   follows.
+// - for each step to the next time, how much it differs from the step before. That's in zigzag form
+//   and doubled, and if 1 is added, a count of the times that the step is taken follows.
 // - the lowest value, and a width of 1, 2 or 4
 // - how far each value is above the lowest, in that many bytes
 // All but the last of those are in LEB128.
@@ -176,18 +176,18 @@ pub fn Span.pack(self, summary: Summary, edit out: List<u8>) {
 }
 
 fn pack_steps(times: [Micros], edit out: List<u8>) {
-  var at = 1
+  var at = 1, previous = 0
   while at < times.size {
     step = times[at] - times[at - 1]
     var end = at + 1
     while end < times.size and times[end] - times[end - 1] == step { end += 1 }
-    pack_step(step, end - at, edit out)
-    at = end
+    pack_step(step - previous, end - at, edit out)
+    (at, previous) = (end, step)
   }
 }
 
-inline fn pack_step(step: Int, repeats: Int, edit out: List<u8>) {
-  leb128.put(edit out, u64(2 * step + Int(repeats > 1)))
+inline fn pack_step(change: Int, repeats: Int, edit out: List<u8>) {
+  leb128.put(edit out, 2 * leb128.zigzag(change) + u64(Int(repeats > 1)))
   if repeats > 1 { leb128.put(edit out, u64(repeats)) }
 }
 
@@ -211,12 +211,14 @@ pub fn Trace.unpack(edit self, packed: [u8]) {
   if not (1 <= count <= packed.size) { fail Malformed {} }
 
   var time = Micros.of(read_signed(packed, edit at)) else fail Malformed {}
+  var previous = 0
   @steady = none
   @times.clear()
   @times.push(time)
   while @times.size < count {
     code = read_number(packed, edit at)
-    step = Step.of(code >> 1) else fail Malformed {}
+    step = Step.of(previous + leb128.from_zigzag(u64(code >> 1))) else fail Malformed {}
+    previous = step
     repeats = if code & 1 == 0 { 1 } else { read_number(packed, edit at) }
     if not (1 <= repeats <= count - @times.size) { fail Malformed {} }
     if i128(step) * repeats > (1 << 59) - time { fail Malformed {} }

@@ -37,7 +37,7 @@ test "values take the least width that holds their range, and steady times take 
   (range, width) = each((255, 1), (256, 2), (65_535, 2), (65_536, 4))
   readings = each_second(List.filled_by(100, n => i32(if n == 50 { range - 9 } else { -9 })))
   expect unpacked(packed(readings)) == readings
-  expect packed(readings).size == 8 + 100 * width
+  expect packed(readings).size == 9 + 100 * width
 }
 
 test "any bytes either unpack to readings in order, or are refused" (bytes: List<u8>) {
