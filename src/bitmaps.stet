@@ -30,20 +30,54 @@ pub spec fn Bitmap.has(self, pixel: Pixel) -> Bool {
     and has_bit(@bands[pixel.row / band_height][pixel.column], pixel.row % band_height)
 }
 
-spec fn has_bit(word: u32, bit: Int) -> Bool { (word >> bit) & 1 == 1 }
+spec fn has_bit(word: u32, bit: Int) -> Bool {
+  opaque
+
+  0 <= bit < band_height and (word >> bit) & 1 == 1
+}
+
+type Bit = Int where 0 <= it < band_height
+
+inline fn with_bits(word: u32, first: Bit, last: Bit) -> u32 {
+  claim every bit in 0..32 {
+    has_bit(result, bit) == (has_bit(word, bit) or first <= bit <= last)
+  }
+
+  word | ((u32.max_value() <<% first) & (u32.max_value() >> (31 - last)))
+}
 
 // Inks the rows from `top` to `bottom` in one column.
 fn Bitmap.fill(edit self, column: Coordinate, top: Coordinate, bottom: Coordinate) {
-  require column < @width, top <= bottom < @height
-
-  (first, last) = (top / band_height, bottom / band_height)
-  var mask = u32.max_value() <<% (top % band_height)
-  for band in first..last {
-    @bands[band][column] |= mask
-    mask = u32.max_value()
+  require top <= bottom
+  claim every pixel: Pixel {
+    @has(pixel)
+      == ((old self).has(pixel) or (pixel.column == column and top <= pixel.row <= bottom))
   }
 
-  @bands[last][column] |= mask & (u32.max_value() >> (31 - bottom % band_height))
+  var first: Bit = top % band_height
+  for band in top / band_height..bottom / band_height {
+    invariant first == max(top - band * band_height, 0)
+    invariant every pixel: Pixel {
+      @has(pixel)
+        == ((old self).has(pixel)
+          or (pixel.column == column and top <= pixel.row < band * band_height))
+    }
+
+    @fill_in_band(band, column, first, band_height - 1)
+    first = 0
+  }
+
+  @fill_in_band(bottom / band_height, column, first, bottom % band_height)
+}
+
+inline fn Bitmap.fill_in_band(edit self, band: Int, column: Coordinate, first: Bit, last: Bit) {
+  claim every pixel: Pixel {
+    @has(pixel)
+      == ((old self).has(pixel)
+        or (pixel.column == column and first <= pixel.row - band * band_height <= last))
+  }
+
+  @bands[band][column] = with_bits(@bands[band][column], first, last)
 }
 
 // The whole number that's nearest to `step / steps` of the way from `from` to `to`.

@@ -161,7 +161,9 @@ pub fn BlockFile.cut_to(edit self, size: Size) {
 }
 
 pub fn BlockFile.sync(edit self) {
+  // All the blocks are written out, and none of them after the sync.
   claim if succeeds { @unwritten.is_empty() }
+  claim before io.File.write_at(_, _, _) { io.File.sync never called }
 
   if not @unwritten.is_empty() { @write_out(@unwritten.size) }
   @file.sync()

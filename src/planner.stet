@@ -94,14 +94,14 @@ fn needs_most_children(pyramid: Pyramid, timeline: Timeline, parent: Block) -> B
 type Runs { timeline: read Timeline, cell: Cell, unfinished: Summary? = none, work: Work = Work {} }
 
 fn Runs.new(timeline: read Timeline) -> Runs {
-  Runs { timeline, cell: timeline.cell_from(timeline.window.from - forever) }
+  Runs { timeline, cell: Cell { to: timeline.window.from, is_shown: false } }
 }
 
 // No reading that's added later may be before this time.
 inline fn Runs.move_to<E>(edit self, time: Moment, emit: fn(Summary) fails E) {
   if time < @cell.to { return }
   @finish(emit)
-  @cell = @timeline.cell_from(time)
+  @cell = @timeline.cell_at(time)
 }
 
 // Whether the readings of a summary that starts in this cell are a run.

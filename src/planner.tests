@@ -125,3 +125,22 @@ test "the runs are the model's, and the work is the plain planner's" (
     expect work == fixture.plain_work(timeline)
   }
 }
+
+test "the same holds when the late readings fill several pages, and only some are unpacked" {
+  var expected = Model {}
+  var fixture = Fixture {
+    pyramid: Pyramid.new(pyramids.Shape { block_size: 4, fanout: 3, max_late: 1000 }),
+    file: BlockFile.open_to_write("blocks", 0),
+  }
+
+  fixture.add(expected.add(:steady(List.filled(1200, 0))))
+  late = List.filled_by(600, n => reading_at(if n < 300 { n } else { n + 500 }, i32(n % 9)))
+  for reading in late { expected.values[reading.time.seconds()] = reading.value }
+  fixture.add(late)
+
+  (from, to) = each((0, 1200), (140, 160), (298, 320), (400, 700), (790, 810), (1150, 1200))
+  timeline = Timeline { window: seconds(from, to), width: 1 }
+  (runs, work) = fixture.plan(timeline)
+  expect runs == [summaries.summarize(expected.readings()[from..to])]
+  expect work == fixture.plain_work(timeline)
+}

@@ -103,7 +103,7 @@ pub fn Pyramid.append(edit self, edit file: BlockFile, span: Span) {
     leaf = if @recent.is_empty() {
       file.write_span(rest.first(needed))
     } else {
-      for at in 0..needed { @recent.push(rest.reading(at)) }
+      @add_recent(rest.first(needed))
       file.write_leaf(@recent.take())
     }
 
@@ -112,11 +112,20 @@ pub fn Pyramid.append(edit self, edit file: BlockFile, span: Span) {
     rest = rest.after(needed)
   }
 
-  for at in 0..rest.size() { @recent.push(rest.reading(at)) }
+  @add_recent(rest)
+}
+
+fn Pyramid.add_recent(edit self, span: Span) {
+  for at in 0..span.size() {
+    reading = span.reading(at)
+    if @recent.last() is some(last) and last.time >= reading.time { panic("they can be appended") }
+    @recent.push(reading)
+  }
 }
 
 // How a pyramid and its file were before some appends.
 pub type Mark { levels: List<List<Block>>, recent: List<Reading>, file_size: Size }
+  claim every i in 1..@recent.size { @recent[i - 1].time < @recent[i].time }
 
 pub fn Pyramid.mark(self, file: BlockFile) -> Mark {
   Mark { levels: @levels, recent: @recent, file_size: file.size() }

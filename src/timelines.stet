@@ -18,14 +18,21 @@ pub type OrderedPeriods = List<Period>
 
 // Sorts periods, and drops each one that's inside another.
 pub fn in_order(take periods: List<Period>) -> OrderedPeriods {
-  tested claim every kept in result { (old periods).has(kept) }
-  tested claim every given in old periods {
+  claim every kept in result { (old periods).has(kept) }
+  claim every given in old periods {
     any kept in result { kept.from <= given.from and given.to <= kept.to }
   }
 
   periods.sort_by(period => period.from)
   var kept = List<Period>()
-  for period in periods {
+  for at, period in periods {
+    invariant if kept.last() is some(latest) { at > 0 and latest.from <= periods[at - 1].from }
+    invariant every done in 0..at {
+      any outer in kept {
+        outer.from <= periods[done].from and periods[done].to <= outer.to
+      }
+    }
+
     if kept.last() is some(last) and period.to <= last.to { continue }
     if kept.last()?.from == period.from { _ = kept.pop() }
     kept.push(period)
@@ -68,7 +75,7 @@ pub fn Timeline.shows(self, time: Moment) -> Bool {
 pub fn Timeline.is_gap(self, step: Duration) -> Bool { @max_gap is some(limit) and step > limit }
 
 fn Timeline.excludes_some(self, first: Moment, last: Moment) -> Bool {
-  tested claim result == any period in @excluded { period.overlaps(first, last) }
+  claim result == any period in @excluded { period.overlaps(first, last) }
 
   @next_excluded(first) is some(period) and period.from <= last
 }
@@ -126,23 +133,19 @@ pub fn Timeline.hides(self, summary: Summary) -> Bool {
 
 // The columns and the excluded periods divide time into cells. A cell is all hidden or all shown,
 // and only a gap can end a run inside it. It stops just before `to`.
-pub data Cell { from: Moment, to: Moment, is_shown: Bool }
+pub data Cell { to: Moment, is_shown: Bool }
 
-// Returns the rest of the cell that has this time.
-pub fn Timeline.cell_from(self, time: Moment) -> Cell {
-  if time < @window.from {
-    return Cell { from: time, to: @window.from, is_shown: false }
-  }
+// Returns the cell that has this time.
+pub fn Timeline.cell_at(self, time: Moment) -> Cell {
+  if time < @window.from { return Cell { to: @window.from, is_shown: false } }
 
-  if time >= @window.to {
-    return Cell { from: time, to: time + forever, is_shown: false }
-  }
+  if time >= @window.to { return Cell { to: time + forever, is_shown: false } }
 
   end = @end_of_column(@column_of(time))
   match @next_excluded(time) {
-    some(period) if period.from <= time => Cell { from: time, to: period.to, is_shown: false }
-    some(period) => Cell { from: time, to: min(end, period.from), is_shown: true }
-    none => Cell { from: time, to: end, is_shown: true }
+    some(period) if period.from <= time => Cell { to: period.to, is_shown: false }
+    some(period) => Cell { to: min(end, period.from), is_shown: true }
+    none => Cell { to: end, is_shown: true }
   }
 }
 

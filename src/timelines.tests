@@ -52,15 +52,14 @@ test "periods are sorted, and one that's inside another is dropped" {
 }
 
 test "a cell ends with its column, or where showing starts or stops" {
-  end_from =
-    [-5, 0, 39, 40, 43, 45, 99].map(n => sample_timeline().cell_from(second(n)).to.seconds())
+  end_from = [-5, 0, 39, 40, 43, 45, 99].map(n => sample_timeline().cell_at(second(n)).to.seconds())
   expect end_from == [0, 10, 40, 42, 45, 50, 100]
 }
 
 test "a column ends just where the next one starts" (window: Period, width: Side, time: Moment) {
   timeline = Timeline { window, width }
   start = min(max(time, window.from), window.to - 1us)
-  end = timeline.cell_from(start).to
+  end = timeline.cell_at(start).to
   expect timeline.column_of(end - 1us) == timeline.column_of(start)
   expect end == window.to or timeline.column_of(end) > timeline.column_of(start)
 }
