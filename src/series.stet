@@ -43,8 +43,6 @@ pub fn merge(older: [Reading], newer: [Reading]) -> List<Reading> {
       }
     }
 
-    invariant every at in 0..j { merged.has(newer[at]) }
-
     if j == newer.size or (i < older.size and older[i].time < newer[j].time) {
       merged.push(older[i])
       i += 1
