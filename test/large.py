@@ -6,7 +6,7 @@ import subprocess
 
 PROGRAM = os.environ["PROGRAM"]
 START = 1_799_382_600 * 100  # Times here are in hundredths of a second.
-LENGTH = 1_200_000  # This is more than `add` holds in memory at once.
+LENGTH = 1_200_000  # This is more than one of `add`'s batches.
 WIDTH, HEIGHT = 1000, 300
 MAX_GAP = 100
 EXCLUDED = range(START + 300_050, START + 320_000)

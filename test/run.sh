@@ -27,6 +27,9 @@ expect_exit 0 "$PROGRAM" chart --width 2 --height 2 --bitmap chart.pbm store
 expect_text out '1,1,0,1970-01-01T00:00:01Z,5'
 printf 'P1\n2 2\n01\n10\n' | diff - chart.pbm
 
+# A device is written another way.
+expect_exit 0 "$PROGRAM" chart store --bitmap /dev/null
+
 expect_exit 1 "$PROGRAM" add store missing
 expect_text err 'no such file or folder'
 
