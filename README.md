@@ -51,23 +51,39 @@ Points with the same stroke are joined, and a gap or an excluded period starts a
 
 It exits with 1 for a failure, and 2 for a wrong command line.
 
-Ninety days at 100 Hz, which is 778 million readings, took 70 s to add and 3.5 GB to store. A chart of all of it took 20 ms, where drawing every reading took 34 s. With 60,000 late readings scattered through it, the chart took 1 s until the next refresh.
+## Speed
+
+Ninety days at 100 Hz, which is 778 million readings, take 1.9 GB. A chart of all of it took 8 ms, where drawing every reading took 49 s. bench/load.py times a post's work on such a store:
+
+| Work | Runs | Time |
+|-|-|-|
+| Adding seven days from CSV | 7 | 1.4 s |
+| Adding 20,000 late readings, singly or in bursts | 2,036 | 5 to 6 s |
+| Adding an hour of live feed | 360 | 1 to 2 s |
+| Charts with 200 excluded periods, before a refresh | 500 | 5 to 6 s |
+| The refresh | 1 | 0.04 s |
+| The same charts after it | 500 | 4 to 5 s |
+
+Those commands take 1 to 1.6 MB of memory, but a long input that's out of order takes about 50 MB. A small `add` spends nearly all of its time starting and syncing.
+
+A store from the first version of the program still opens. Its charts take about half as long again until `compact` has rewritten it.
 
 ## What's proved
 
 A *run* is a stretch of readings in one column, with no gap or excluded period in it.
 
 - Drawing a run from a correct summary inks exactly the pixels that drawing each of its readings would, whatever the scale and whatever was drawn before (src/canvases.stet).
-- Summarizing readings gives a correct summary, and so does joining two correct ones.
-- A stored summary is used only if, by its own times, its block is a run, and none of the store's late readings falls between its first and last.
+- Joining two correct summaries gives a correct one. So does the plain way of summarizing readings, which the program's quicker way is tested against.
 - Scaling is exact. A scaled summary has the same lowest and highest values as the scaled readings, whatever the factor's sign.
-- The test for showing a reading passes just those in the window and outside the excluded periods. The test for joining two passes just those with no gap or excluded period between them.
-- Merging newer readings into older ones invents none, and drops only those that a newer one replaces.
-- A change is committed only after its blocks are synced, and compacting removes the old file only after that.
+- The test for joining two readings passes just those with no gap or excluded period between them. The test for showing one, which `--verify` uses, passes just those in the window and outside the excluded periods. Sorting those periods doesn't change which times they cover.
+- When readings are added or refreshed, merging newer ones into older ones invents none, and drops only those that a newer one replaces.
+- A change is committed only after its blocks are written out and synced, and compacting removes the old file only after that.
 
 ## What's only tested, or checked as it runs
 
-- That the proved parts add up to the right chart is tested: that the stored summaries match their blocks, and that the planner passes on each shown reading once and in order. Bitmaps are compared with a slow model's after generated adds, refreshes and compactions. test/large.py compares both the bitmap and the points with its own drawing of a million readings.
+- That a stored summary is used only if its block is a run, and no late reading falls between its first and last, is tested. Each run is also checked before it's drawn, to be in one column with no gap or excluded period in it.
+- That the proved parts add up to the right chart is tested: that the stored summaries match their blocks, and that the planner passes on each shown reading once and in order, with the late ones among them. Bitmaps are compared with a slow model's after generated adds, refreshes and compactions. test/large.py compares both the bitmap and the points with its own drawing of a million readings.
 - Kills, power cuts and disk failures are simulated at each file operation of each command that writes, and so are two commands at once.
-- Reading the input, the shape of a slanted line, and writing CSV and PBM are tested.
+- Reading the input, packing blocks, the shape of a slanted line, and writing CSV and PBM are tested.
+- The quick ways of reading lines and the command line, adding, summarizing, planning and writing are each compared with a plain way, on generated inputs.
 - Damage is found by checksums, on the manifest and on each block as it's read.
