@@ -47,7 +47,7 @@ Points with the same stroke are joined, and a gap or an excluded period starts a
 | `--axis BOTTOM TOP` | Fixes the scaled values at the edges, which are otherwise the lowest and highest shown. |
 | `--bitmap FILE` | Saves the bitmap as PBM. |
 | `--explain` | Says on standard error what the plan used. |
-| `--verify` | Reads and checks every block, draws every reading on the same axes, and fails if the bitmap differs. |
+| `--verify` | Reads and checks every block, draws every reading, and fails if that gives other axes or another bitmap. |
 
 It exits with 1 for a failure, and 2 for a wrong command line.
 

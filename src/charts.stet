@@ -36,7 +36,7 @@ pub fn draw<E>(
   emit: fn(Point) fails E,
 ) -> Chart {
   Request { width, height, max_gap, factor, .. } = request
-  window = window_for(store, request)
+  window = window_for(store.pyramid.time_span(), request)
   in_window = request.excluded.filter(period => period.overlaps(window.from, window.to - 1us))
   timeline = Timeline { window, width, max_gap, excluded: timelines.in_order(in_window) }
   plan = if request.extent is none { Plan.of(store, timeline, max_kept_runs) } else { none }
@@ -95,9 +95,10 @@ fn Drawing.add<E>(edit self, run: Summary, emit: fn(Point) fails E) {
   }
 }
 
-// If one end is given and no reading is on its side of it, the window is a microsecond long.
-fn window_for(store: Store, request: Request) -> Period {
-  (first, last) = store.pyramid.time_span() else (Moment.epoch(), Moment.epoch())
+// `time_span` has the times of the first and the last readings. If one end is given and no reading
+// is on its side of it, the window is a microsecond long.
+fn window_for(time_span: (Moment, Moment)?, request: Request) -> Period {
+  (first, last) = time_span else (Moment.epoch(), Moment.epoch())
   match (request.from, request.to) {
     (some(from), some(to)) => Period { from, to }
     (some(from), none) => Period { from, to: max(from, last) + 1us }
@@ -123,12 +124,27 @@ fn fitted_extent(store: Store, timeline: Timeline, plan: Plan?, factor: Number) 
   Extent.of_summary(summary, factor)
 }
 
-// Draws the chart again from every reading, with no summary, and returns whether it's the same.
-pub fn Chart.matches_every_reading(self, store: Store) -> Bool {
-  var canvas = Canvas.new(@view)
+// Draws the chart again from every reading, with no summary, and returns whether it's the same. It
+// draws on the chart's axes, and then checks that those are the ones that the readings call for.
+pub fn Chart.matches_every_reading(self, store: Store, request: Request) -> Bool {
+  Request { width, height, max_gap, factor, .. } = request
+  (window, extent) = (@view.timeline.window, @view.axis.extent)
+  timeline = Timeline { window, width, max_gap, excluded: timelines.in_order(request.excluded) }
+  var canvas = Canvas.new(View { timeline, axis: Axis { factor, extent, height } })
+  var time_span: (Moment, Moment)? = none, shown: Extent? = none
   store.pyramid.each_reading(store.file, reading => {
-    if @view.timeline.shows(reading.time) { canvas.draw_reading(reading) }
+    time_span = (time_span?.0 else reading.time, reading.time)
+    if timeline.shows(reading.time) {
+      canvas.draw_reading(reading)
+      value = axes.scaled(reading.value, factor)
+      shown = Extent {
+        bottom: min(value, shown?.bottom else value),
+        top: max(value, shown?.top else value),
+      }
+    }
   })
 
   canvas.bitmap == @bitmap
+    and window == window_for(time_span, request)
+    and extent == (request.extent else shown else Extent { bottom: 0, top: 0 })
 }

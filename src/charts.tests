@@ -41,7 +41,7 @@ fn check_against_model(shape: Shape, steps: [Step], query: Query, style: Style) 
     store = stores.open("s")
     chart = draw(store, request_for(query, style), point => points.push(point))
     expect chart.bitmap.to_pbm() == expected.bitmap(query, style).to_pbm()
-    expect chart.matches_every_reading(store)
+    expect chart.matches_every_reading(store, request_for(query, style))
     expect points.size <= 4 * expected.runs(query).size
 
     var streamed = List<Point>()
@@ -94,5 +94,23 @@ test "a chart that lacks a spike doesn't match" {
   chart = draw(stores.open("s"), request, _ => {})
 
   stores.change("s", (edit store) => store.pyramid.add(edit store.file, [reading_at(2, 9)]))
-  expect not chart.matches_every_reading(stores.open("s"))
+  expect not chart.matches_every_reading(stores.open("s"), request)
+}
+
+test "nor does one whose axes weren't fitted to the readings, even if it has the same pixels" {
+  stores.create("s", Shape { block_size: 2, fanout: 2, max_late: 9 })
+  stores.change("s", (edit store) => store.pyramid.add(edit store.file, each_second([0, 9, 0, 1])))
+  (store, request) = (stores.open("s"), Request { width: 1, height: 2 })
+  right = draw(store, request, _ => {})
+  expect right.matches_every_reading(store, request)
+
+  wrong_request = each(
+    Request { ..request, extent: Extent { bottom: 0, top: axes.scaled(1, 1) } },
+    Request { ..request, extent: Extent { bottom: -1, top: axes.scaled(9, 1) } },
+    Request { ..request, from: second(-1) },
+    Request { ..request, to: second(3) },
+  )
+
+  wrong = draw(store, wrong_request, _ => {})
+  expect wrong.bitmap == right.bitmap and not wrong.matches_every_reading(store, request)
 }

@@ -43,8 +43,8 @@ fn chart(
 
   store = stores.open(folder)
   drawn = draw_and_print(store, request)
-  if verify and not drawn.matches_every_reading(store) {
-    fail error.other("drawing every reading gives a different bitmap")
+  if verify and not drawn.matches_every_reading(store, request) {
+    fail error.other("drawing every reading gives a different chart")
   }
 
   if bitmap_path is some(path) { save_bitmap(path, drawn.bitmap) }

@@ -42,7 +42,7 @@ pub data ChartOptions {
   axis: (Number, Number)?,  // the scaled values at the edges, if not the lowest and highest shown
   bitmap: cli.File?,  // save the bitmap here, as PBM
   explain: Bool,  // say on standard error how the chart was made
-  // read the whole store, and fail unless drawing every reading gives the same bitmap
+  // read the whole store, and fail unless drawing every reading gives the same axes and bitmap
   verify: Bool,
 }
   where is_in_order(from, to), "--from has to be before --to",
