@@ -10,14 +10,31 @@ pub spec fn is_ascending(readings: [Reading]) -> Bool {
   }
 }
 
+// Whether the reading is among the arrivals, and none with its time came after it.
+spec fn is_last_word(arrivals: [Reading], reading: Reading) -> Bool {
+  any at in 0..arrivals.size {
+    arrivals[at] == reading
+      and every later in at + 1..arrivals.size { arrivals[later].time != reading.time }
+  }
+}
+
 // Sorts readings by time. Of several with the same time, the last to arrive is kept.
 pub fn in_order(take arrivals: List<Reading>) -> List<Reading> {
   claim is_ascending(result)
+  claim every arrival in old arrivals { has_time(result, arrival.time) }
+  claim every reading in result { is_last_word(old arrivals, reading) }
 
   arrivals.sort_by_int(reading => reading.time.micros())
+  prove every reading in arrivals {
+    if is_last_word(arrivals, reading) { is_last_word(old arrivals, reading) }
+  }
+
   var kept = List<Reading>()
   for at, reading in arrivals {
     invariant every done in kept { at > 0 and done.time <= arrivals[at - 1].time }
+    invariant is_ascending(kept)
+    invariant every done in 0..at { has_time(kept, arrivals[done].time) }
+    invariant every done in kept { is_last_word(arrivals[..at], done) }
 
     if kept.last()?.time == reading.time { _ = kept.pop() }
     kept.push(reading)
