@@ -18,7 +18,30 @@ pub spec fn Summary.describes(self, readings: [Reading]) -> Bool {
     and readings.has(@lowest)
     and readings.has(@highest)
     and (every reading in readings { @lowest.value <= reading.value <= @highest.value })
-    and every i in 1..readings.size { readings[i].time - readings[i - 1].time <= @longest_step }
+    and @has_earliest_extremes(readings)
+    and is_longest_step(readings, @longest_step)
+}
+
+spec fn Summary.has_earliest_extremes(self, readings: [Reading]) -> Bool {
+  every reading in readings {
+    (reading.value != @lowest.value or @lowest.time <= reading.time)
+      and (reading.value != @highest.value or @highest.time <= reading.time)
+  }
+}
+
+spec fn is_longest_step(readings: [Reading], step: Duration) -> Bool {
+  (every i in 1..readings.size { readings[i].time - readings[i - 1].time <= step })
+    and if readings.size == 1 {
+      step == 0s
+    } else {
+      any i in 1..readings.size { readings[i].time - readings[i - 1].time == step }
+    }
+}
+
+// So any way of summarizing that's proved to describe the readings gives the same answer.
+pub proof fn only_one_describes(a: Summary, b: Summary, readings: [Reading]) {
+  require a.describes(readings), b.describes(readings)
+  claim a == b
 }
 
 pub fn Summary.of_one(reading: Reading) -> Summary {
@@ -59,6 +82,10 @@ pub fn Summary.key_readings(self) -> List<Reading> {
   claim result.has(@lowest) and result.has(@highest)
   claim every key in result {
     key == @first or key == @lowest or key == @highest or key == @last
+  }
+
+  claim every readings: List<Reading> {
+    if @describes(readings) { is_ascending(result) }
   }
 
   (second, third) = if @lowest.time < @highest.time {
