@@ -78,7 +78,7 @@ type Scanner {
 }
 
 fn Scanner.flush<E>(edit self, visit: fn(Span) fails E) {
-  visit(Span { times: @times[..@count], values: @values[..@count] })
+  visit(Span.of(@times[..@count], @values[..@count]))
   @count = 0
 }
 

@@ -14,39 +14,85 @@ pub data Steady { start: Micros, step: Step }
 
 type Step = Int where 0 < it <= 1 << 60
 
+// Whether there are this many times before Micros runs out.
+fn Steady.has_room_for(self, count: Size) -> Bool { @start + i128(count - 1) * @step <= 1 << 59 }
+
 // There's a time for each value, unless they're given by `steady`.
 pub data Trace { steady: Steady? = none, times: List<Micros> = [], values: List<i32> = [] }
 
 pub fn Trace.of(readings: [Reading]) -> Trace {
+  claim result.span().items() == readings
+
   Trace {
     times: readings.map(reading => Micros(reading.time.micros())),
     values: readings.map(reading => reading.value),
   }
 }
 
-pub fn Trace.span(self) -> Span { Span { steady: @steady, times: @times, values: @values } }
+pub fn Trace.span(self) -> Span {
+  require not (@steady is some(steady) and not steady.has_room_for(@values.size))
+
+  Span { steady: @steady, times: @times, values: @values }
+}
 
 // A part of a trace.
-pub data Span { steady: Steady? = none, times: [Micros], values: [i32] }
+pub type Span { steady: Steady? = none, times: [Micros], values: [i32] }
   where times.size == if steady is none { values.size } else { 0 }
+  claim if @steady is some(steady) { steady.has_room_for(@values.size) }
 
-pub fn Span.size(self) -> Size { @values.size }
+pub fn Span.of(times: [Micros], values: [i32]) -> Span { Span { times, values } }
+
+// The readings that a span stands for.
+pub spec fn Span.items(self) -> [Reading] {
+  opaque
+
+  claim result.size == @values.size
+  claim every at in 0..result.size {
+    result[at].time.micros() == @exact_micros(at) and result[at].value == @values[at]
+  }
+
+  range_list(0, @values.size)
+    .map(at => Reading { time: moment_at(@exact_micros(at)), value: @values[at] })
+}
+
+spec fn Span.exact_micros(self, at: Int) -> Int {
+  require 0 <= at < @values.size
+  claim -(1 << 59) <= result <= 1 << 59
+
+  if @steady is some(Steady { start, step }) { start + at * step } else { @times[at] }
+}
+
+pub fn Span.size(self) -> Size {
+  claim result == @items().size
+
+  @values.size
+}
 
 inline fn Span.micros(self, at: Int) -> Micros {
   if @steady is some(Steady { start, step }) { start + at * step } else { @times[at] }
 }
 
 pub inline fn Span.reading(self, at: Int) -> Reading {
+  claim result == @items()[at]
+
   Reading { time: moment_at(@micros(at)), value: @values[at] }
 }
 
-pub fn Span.readings(self) -> List<Reading> { List.filled_by(@size(), at => @reading(at)) }
+pub fn Span.readings(self) -> List<Reading> {
+  claim result == @items()
+
+  List.filled_by(@size(), at => @reading(at))
+}
 
 pub inline fn Span.first(self, count: Int) -> Span {
+  claim result.items() == @items()[..count]
+
   Span { steady: @steady, times: @times.first_items(count), values: @values[..count] }
 }
 
 pub inline fn Span.after(self, count: Int) -> Span {
+  claim result.items() == @items()[count..]
+
   values = @values[count..]
   if @steady is some(steady) and not values.is_empty() {
     Span { steady: Steady { ..steady, start: @micros(count) }, times: [], values }
@@ -57,25 +103,37 @@ pub inline fn Span.after(self, count: Int) -> Span {
 
 // Returns the same readings, and notes whether they're steady, which makes the rest quicker.
 pub simd fn Span.noting_steadiness(self) -> Span {
-  tested claim result.readings() == @readings()
+  claim result.items() == @items()
 
   times = @times
   if @steady is not none or times.size < 2 { return self }
   step = Step.of(times[1] - times[0]) else return self
   var differences = 0
-  for at in 2..times.size { differences |= (times[at] - times[at - 1]) ^ step }
+  for at in 2..times.size {
+    invariant if differences == 0 {
+      every done in 1..at { times[done] - times[done - 1] == step }
+    }
+
+    differences |= (times[at] - times[at - 1]) ^ step
+  }
+
   if differences != 0 { return self }
+  prove every at in 0..times.size { times[at] == times[0] + at * step }
   Span { steady: Steady { start: times[0], step }, times: [], values: @values }
 }
 
 pub fn Span.is_ascending(self) -> Bool {
-  tested claim result == series.is_ascending(@readings())
+  claim result == series.is_ascending(@items())
 
   @steady is not none or every at in 1..@times.size { @times[at - 1] < @times[at] }
 }
 
-// The span has to be in order of time, here and in the functions below.
 pub inline fn Span.count_before(self, time: Moment) -> Int {
+  claim 0 <= result <= @items().size
+  claim if series.is_ascending(@items()) {
+    every at, reading in @items() { (at < result) == (reading.time < time) }
+  }
+
   if @steady is some(Steady { start, step }) {
     (time.micros() - start).ceil_div(step).clamp(0, @size())
   } else {
@@ -85,7 +143,7 @@ pub inline fn Span.count_before(self, time: Moment) -> Int {
 
 pub fn Span.summary(self) -> Summary {
   require @values.size > 0
-  tested claim result == summaries.summarize(@readings())
+  claim if series.is_ascending(@items()) { result.describes(@items()) }
 
   (lowest, highest) = find_extremes(@values)
   longest = match @steady {
@@ -103,6 +161,9 @@ pub fn Span.summary(self) -> Summary {
 }
 
 simd fn longest_step(times: [Micros]) -> Int {
+  claim result >= 0 and every at in 1..times.size { times[at] - times[at - 1] <= result }
+  claim result == 0 or any at in 1..times.size { times[at] - times[at - 1] == result }
+
   var longest = 0
   for at in 1..times.size { longest = max(longest, times[at] - times[at - 1]) }
   longest
@@ -113,6 +174,10 @@ const lanes = 16
 // The positions of the first of the lowest values and the first of the highest.
 simd fn find_extremes(values: [i32]) -> (Size, Size) {
   require values.size > 0
+  claim result.0 < values.size and result.1 < values.size
+  claim every value in values { values[result.0] <= value <= values[result.1] }
+  claim every at in 0..result.0 { values[at] != values[result.0] }
+  claim every at in 0..result.1 { values[at] != values[result.1] }
 
   if values.size < lanes {
     var lowest: Size = 0, highest: Size = 0, low = values[0], high = values[0]
@@ -128,6 +193,10 @@ simd fn find_extremes(values: [i32]) -> (Size, Size) {
   last = values.size - lanes
   var lows = [i32.max_value(); lanes], highs = [i32.min_value(); lanes]
   for start in 0..values.size by lanes {
+    invariant every at in 0..min(start, values.size) {
+      (any k in 0..lanes { lows[k] <= values[at] }) and any k in 0..lanes { values[at] <= highs[k] }
+    }
+
     row = values[min(start, last)..][..lanes]
     for k in 0..lanes {
       (lows[k], highs[k]) = (min(lows[k], row[k]), max(highs[k], row[k]))
@@ -141,6 +210,9 @@ simd fn find_extremes(values: [i32]) -> (Size, Size) {
 }
 
 inline fn position_of(values: [i32], sought: i32) -> Size {
+  claim result < values.size and values[result] == sought
+  claim every at in 0..result { values[at] != sought }
+
   for start in 0..values.size by lanes {
     at = min(start, values.size - lanes)
     row = values[at..][..lanes]

@@ -68,3 +68,11 @@ test "a span acts like its readings, whether or not it's known to be steady" (se
   span.pack(span.summary(), edit out)
   expect out == packed(expected)
 }
+
+test "a span has the plain summary, even if it's out of order" (
+  first: Reading,
+  others: List<Reading>,
+) {
+  readings = others + [first]
+  expect Trace.of(readings).span().summary() == summaries.summarize(readings)
+}
