@@ -50,6 +50,11 @@ pub data Timeline {
 
 // The first excluded period that isn't over at this time.
 fn Timeline.next_excluded(self, time: Moment) -> Period? {
+  claim if result is some(next) { @excluded.has(next) and time < next.to }
+  claim every period in @excluded {
+    period.to <= time or (result is some(next) and next.from <= period.from)
+  }
+
   @excluded.get(@excluded.partition_point(period => period.to <= time))
 }
 
@@ -133,28 +138,68 @@ pub fn Timeline.hides(self, summary: Summary) -> Bool {
 
 // The columns and the excluded periods divide time into cells. A cell is all hidden or all shown,
 // and only a gap can end a run inside it. It stops just before `to`.
-pub data Cell { to: Moment, is_shown: Bool }
+pub data Cell { from: Moment, to: Moment, is_shown: Bool }
 
-// Returns the cell that has this time.
+pub spec fn Timeline.has_cell(self, cell: Cell) -> Bool {
+  opaque
+
+  every time: Moment {
+    if cell.from <= time < cell.to {
+      @shows(time) == cell.is_shown
+        and (not cell.is_shown or @column_of(time) == @column_of(cell.from))
+    }
+  }
+}
+
+// Returns what's left of the cell that has this time.
 pub fn Timeline.cell_at(self, time: Moment) -> Cell {
-  if time < @window.from { return Cell { to: @window.from, is_shown: false } }
+  claim @has_cell(result) and result.from == time and result.is_shown == @shows(time)
 
-  if time >= @window.to { return Cell { to: time + forever, is_shown: false } }
+  // One that's shown isn't cut short.
+  claim if result.is_shown {
+    time < result.to and (not @shows(result.to) or @column_of(result.to) > @column_of(time))
+  }
+
+  if time < @window.from {
+    return Cell { from: time, to: @window.from, is_shown: false }
+  }
+
+  if time >= @window.to {
+    return Cell { from: time, to: time + forever, is_shown: false }
+  }
 
   end = @end_of_column(@column_of(time))
   match @next_excluded(time) {
-    some(period) if period.from <= time => Cell { to: period.to, is_shown: false }
-    some(period) => Cell { to: min(end, period.from), is_shown: true }
-    none => Cell { to: end, is_shown: true }
+    some(period) if period.from <= time => Cell { from: time, to: period.to, is_shown: false }
+    some(period) => Cell { from: time, to: min(end, period.from), is_shown: true }
+    none => Cell { from: time, to: end, is_shown: true }
+  }
+}
+
+// So the planner can place a summary by its cell alone.
+pub proof fn what_a_cell_holds_fits(timeline: Timeline, cell: Cell, summary: Summary) {
+  require timeline.has_cell(cell), cell.is_shown, not timeline.is_gap(summary.longest_step)
+  require cell.from <= summary.first.time <= summary.last.time < cell.to
+  claim timeline.fits(summary)
+
+  prove every period in timeline.excluded {
+    not period.overlaps(summary.first.time, summary.last.time)
+  } by {
+    prove timeline.shows(max(period.from, summary.first.time)) or period.from > summary.last.time
   }
 }
 
 // The first time that's in a later column, or else the window's end.
 fn Timeline.end_of_column(self, column: Int) -> Moment {
   require 0 <= column < @width
+  claim @window.from < result <= @window.to
+  claim every time: Moment {
+    if @window.has(time) { (time < result) == (@column_of(time) <= column) }
+  }
 
   // The window's length is split up so that neither product overflows.
   length = (@window.to - @window.from).micros()
   micros = length / @width * (column + 1) + (length % @width * (column + 1)).ceil_div(@width)
+  prove (micros - 1) * @width < length * (column + 1) <= micros * @width
   @window.from + micros * 1us
 }
