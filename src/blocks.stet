@@ -6,7 +6,8 @@ part block_formats
 import bytes { Bytes }
 import crc
 import io
-import ./series { Reading }
+import ./divisions { are_in_order, divide }
+import ./series { Reading, is_ascending }
 import ./summaries { Summary }
 import ./traces { Malformed, Span, Trace }
 
@@ -19,6 +20,29 @@ const max_read_ahead = 1 << 15
 pub data Place { offset: Size, size: Size, checksum: u32 }
 pub data Block { summary: Summary, reading_count: Size, place: Place }
 pub type Contents = readings(List<Reading>) | children(List<Block>)
+
+pub spec fn summaries_of(blocks: [Block]) -> [Summary] { blocks.map(block => block.summary) }
+
+// If the children's summaries are right, so is their parent's.
+fn parent_summary(children: [Block]) -> Summary {
+  require children.size > 0
+  claim result.first == children[0].summary.first
+  claim result.last == children[children.size - 1].summary.last
+  claim every readings: List<Reading> {
+    if divide(summaries_of(children), readings) { result.describes(readings) }
+  } by {
+    divisions.joined_describes(summaries_of(children), readings)
+  }
+
+  var summary = children[0].summary
+  for at in 1..children.size {
+    invariant summary == divisions.joined(summaries_of(children)[..at])
+
+    summary = summary.followed_by(children[at].summary)
+  }
+
+  summary
+}
 
 pub data Damaged { file: Text }
 
@@ -104,19 +128,25 @@ fn Reader.load(edit self, offset: Size, size: Size) {
 }
 
 pub fn BlockFile.write_leaf(edit self, readings: [Reading]) -> Block {
+  claim if succeeds and is_ascending(readings) { result.summary.describes(readings) }
+
   @write_span(Trace.of(readings).span())
 }
 
 pub fn BlockFile.write_span(edit self, span: Span) -> Block {
+  claim if succeeds and is_ascending(span.items()) { result.summary.describes(span.items()) }
+
   (summary, start) = (span.summary(), @unwritten.size)
   encode_leaf(span, summary, edit @unwritten)
   Block { summary, reading_count: span.size(), place: @end_block(start) }
 }
 
 pub fn BlockFile.write_parent(edit self, children: [Block]) -> Block {
-  var summary = children[0].summary
-  for child in children[1..] { summary = summary.followed_by(child.summary) }
-  start = @unwritten.size
+  claim every readings: List<Reading> {
+    if succeeds and divide(summaries_of(children), readings) { result.summary.describes(readings) }
+  }
+
+  (summary, start) = (parent_summary(children), @unwritten.size)
   encode_parent(children, edit @unwritten)
   Block {
     summary,

@@ -10,6 +10,14 @@ pub spec fn is_ascending(readings: [Reading]) -> Bool {
   }
 }
 
+pub proof fn same_members_are_equal(a: [Reading], b: [Reading]) {
+  require is_ascending(a), is_ascending(b)
+  require (every reading in a { b.has(reading) }), every reading in b { a.has(reading) }
+  claim a == b
+
+  same_members_sorted(a, b, (x, y) => x.time < y.time)
+}
+
 // Whether the reading is among the arrivals, and none with its time came after it.
 spec fn is_last_word(arrivals: [Reading], reading: Reading) -> Bool {
   any at in 0..arrivals.size {

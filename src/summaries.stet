@@ -10,6 +10,8 @@ pub data Summary {
   longest_step: Duration,  // from one reading to the next
 }
 
+pub spec fn Summary.spans(self, time: Moment) -> Bool { @first.time <= time <= @last.time }
+
 pub spec fn Summary.describes(self, readings: [Reading]) -> Bool {
   readings.size > 0
     and is_ascending(readings)
