@@ -7,6 +7,9 @@ const parent_tag: u8 = 2
 
 // Replaces `trace` with a leaf's readings, or pushes a parent's children, the latest first.
 fn decode(saved: [u8], edit trace: Trace, edit unread: List<Block>) -> Kind {
+  claim if succeeds and result is :leaf { unread == old unread and trace.is_ascending() }
+  claim if succeeds { (old unread).is_prefix_of(unread) }
+
   match saved.first() else fail Malformed {} {
     blocks.leaf_tag => {
       trace.unpack(saved[1..])
@@ -45,6 +48,8 @@ fn encode_parent(children: [Block], edit out: List<u8>) {
 }
 
 fn decode_children(records: [u8], edit unread: List<Block>) {
+  claim (old unread).is_prefix_of(unread)
+
   if records.is_empty() or records.size % record_size != 0 { fail Malformed {} }
   for at in reverse 0..records.size / record_size {
     unread.push(decode_child(records.chunk(at, record_size)) else fail Malformed {})
@@ -84,6 +89,9 @@ data PackedReadings { start: Moment, steps: List<Duration>, values: List<i32> }
   where values.size == steps.size + 1
 
 fn decode_first_format(saved: [u8], edit trace: Trace, edit unread: List<Block>) -> Kind {
+  claim if succeeds and result is :leaf { unread == old unread and trace.is_ascending() }
+  claim if succeeds { (old unread).is_prefix_of(unread) }
+
   match take bytes.try_decode<SavedBlock>(saved) else fail Malformed {} {
     :readings(PackedReadings { start, steps, values }) => {
       trace.steady = none
@@ -92,6 +100,10 @@ fn decode_first_format(saved: [u8], edit trace: Trace, edit unread: List<Block>)
       trace.times.grow_to(steps.size + 1, start.micros())
       var time = start.micros()
       for at, step in steps {
+        invariant trace.times.size == steps.size + 1 and trace.times[at] == time
+        invariant every done in 1..at + 1 { trace.times[done - 1] < trace.times[done] }
+
+        if step <= 0s { fail Malformed {} }
         time = traces.Micros.of(time + step.micros()) else fail Malformed {}
         trace.times[at + 1] = time
       }

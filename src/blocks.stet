@@ -6,7 +6,7 @@ part block_formats
 import bytes { Bytes }
 import crc
 import io
-import ./divisions { are_in_order, divide }
+import ./divisions { divide }
 import ./series { Reading, is_ascending }
 import ./summaries { Summary }
 import ./traces { Malformed, Span, Trace }
@@ -22,6 +22,21 @@ pub data Block { summary: Summary, reading_count: Size, place: Place }
 pub type Contents = readings(List<Reading>) | children(List<Block>)
 
 pub spec fn summaries_of(blocks: [Block]) -> [Summary] { blocks.map(block => block.summary) }
+
+// Each block ends before the next one starts.
+pub spec fn are_in_order(blocks: [Block]) -> Bool {
+  every j in 0..blocks.size {
+    blocks[j].summary.first.time <= blocks[j].summary.last.time
+      and every i in 0..j { blocks[i].summary.last.time < blocks[j].summary.first.time }
+  }
+}
+
+pub spec fn are_latest_first(blocks: [Block]) -> Bool {
+  every j in 0..blocks.size {
+    blocks[j].summary.first.time <= blocks[j].summary.last.time
+      and every i in 0..j { blocks[j].summary.last.time < blocks[i].summary.first.time }
+  }
+}
 
 // If the children's summaries are right, so is their parent's.
 fn parent_summary(children: [Block]) -> Summary {
@@ -73,12 +88,24 @@ pub fn BlockFile.size(self) -> Size { @written + @unwritten.size }
 
 fn BlockFile.damaged(self) -> Damaged { Damaged { file: @file.name } }
 
+// Unlike a Reader, this works out the block's whole summary again, and fails if it's wrong.
 pub fn BlockFile.read(self, block: Block) -> Contents {
-  var reader = Reader.new(self), children = List<Block>()
-  match reader.open(block, edit children) {
-    :leaf => :readings(reader.trace.span().readings())
-    :parent => :children(children.reversed())
+  claim if succeeds and result is :readings(readings) { block.summary.describes(readings) }
+  claim if succeeds and result is :children(children) {
+    children.size > 0 and are_in_order(children) and block.summary == parent_summary(children)
   }
+
+  var reader = Reader.new(self), children = List<Block>()
+  if reader.open(block, edit children) is :leaf {
+    span = reader.trace.span()
+    if span.summary() != block.summary or span.size() != block.reading_count { fail @damaged() }
+    return :readings(span.readings())
+  }
+
+  children.reverse()
+  count = children.sum(child => i128(child.reading_count))
+  if parent_summary(children) != block.summary or count != block.reading_count { fail @damaged() }
+  :children(children)
 }
 
 // Reads one block after another into the same memory. `buffer` begins with `loaded` bytes from the
@@ -97,12 +124,64 @@ pub fn Reader.new(source: read BlockFile) -> Reader { Reader { source } }
 
 // Puts a leaf's readings in `trace`, or pushes a parent's children on `unread`, the latest first.
 pub fn Reader.open(edit self, block: Block, edit unread: List<Block>) -> Kind {
+  // Whatever the file holds, what's inside is in order of time, and has the summary's two ends.
+  spec siblings = old unread.size
+  claim if succeeds and result is :leaf {
+    unread == old unread and is_leaf_of(block.summary, @trace.span().items())
+  }
+
+  claim if succeeds and result is :parent {
+    unread.size > siblings
+      and unread[..siblings] == old unread
+      and are_children_of(block.summary, unread[siblings..])
+  }
+
   Place { offset, size, checksum } = block.place
   if offset < @start or offset + size > @start + @loaded { @load(offset, size) }
 
   saved = @buffer[offset - @start..][..size]
   if crc.crc32(0, saved) != checksum { fail @source.damaged() }
-  decode(saved, edit @trace, edit unread) catch Malformed(_) { fail @source.damaged() }
+  start = unread.size
+  kind = decode(saved, edit @trace, edit unread) catch Malformed(_) { fail @source.damaged() }
+  is_sound = match kind {
+    :leaf => has_ends(block.summary, @trace.span())
+    :parent => can_be_children(block.summary, unread[start..])
+  }
+
+  if not is_sound { fail @source.damaged() }
+  kind
+}
+
+pub spec fn is_leaf_of(summary: Summary, readings: [Reading]) -> Bool {
+  readings.size > 0
+    and is_ascending(readings)
+    and readings[0] == summary.first
+    and readings[readings.size - 1] == summary.last
+}
+
+pub spec fn are_children_of(summary: Summary, children: [Block]) -> Bool {
+  children.size > 0
+    and are_latest_first(children)
+    and children[children.size - 1].summary.first == summary.first
+    and children[0].summary.last == summary.last
+}
+
+fn has_ends(summary: Summary, span: Span) -> Bool {
+  span.size() > 0
+    and span.reading(0) == summary.first
+    and span.reading(span.size() - 1) == summary.last
+}
+
+fn can_be_children(summary: Summary, children: [Block]) -> Bool {
+  claim result == are_children_of(summary, children)
+
+  children.size > 0
+    and children[children.size - 1].summary.first == summary.first
+    and children[0].summary.last == summary.last
+    and children.all(child => child.summary.first.time <= child.summary.last.time)
+    and every at in 1..children.size {
+      children[at].summary.last.time < children[at - 1].summary.first.time
+    }
 }
 
 // Reads from one block through another in a single call, if they're close together.

@@ -72,3 +72,55 @@ test "blocks read back while only some of their bytes have been written out" {
     expect reader.open(leaf, edit unread) == :leaf and reader.trace.span().readings() == parts[at]
   }
 }
+
+// The checksums in these tests are right, as they would be if a faulty program had written them.
+test "a summary that doesn't match its block is reported" {
+  readings = each_second([3, 9, -2, 4])
+  var file = BlockFile.open_to_write("blocks", 0)
+  parent = file.write_parent([file.write_leaf(readings[..2]), file.write_leaf(readings[2..])])
+  block = each(file.write_leaf(readings), parent)
+  summary = each(
+    Summary { ..block.summary, first: readings[1] },
+    Summary { ..block.summary, last: readings[2] },
+    Summary { ..block.summary, lowest: readings[0] },
+    Summary { ..block.summary, highest: readings[3] },
+    Summary { ..block.summary, longest_step: 0s },
+  )
+
+  expect file.read(Block { ..block, summary }) fails Damaged { .. }
+  expect file.read(Block { ..block, reading_count: 3 }) fails Damaged { .. }
+}
+
+test "a reader refuses a block that doesn't start and end where its summary does" {
+  readings = each_second([3, 9, -2, 4])
+  var file = BlockFile.open_to_write("blocks", 0)
+  parent = file.write_parent([file.write_leaf(readings[..2]), file.write_leaf(readings[2..])])
+  block = each(file.write_leaf(readings), parent)
+  summary = summaries.summarize(each(readings[1..], readings[..3]))
+  var reader = Reader.new(file), unread = List<Block>()
+  expect reader.open(Block { ..block, summary }, edit unread) fails Damaged { .. }
+}
+
+// Writes any bytes as a block, under the summary of these readings.
+fn BlockFile.forge(edit self, saved: [u8], readings: [Reading]) -> Block {
+  start = @unwritten.size
+  @unwritten.extend(saved)
+  Block {
+    summary: summaries.summarize(readings),
+    reading_count: readings.size,
+    place: @end_block(start),
+  }
+}
+
+test "a reader refuses children or readings that are out of order" {
+  readings = each_second([0, 0, 0, 0])
+  var file = BlockFile.open_to_write("blocks", 0), parent = List<u8>()
+  leaves = readings.map(reading => file.write_leaf([reading]))
+  encode_parent([0, each(1, 2), 1, 3].map(at => leaves[at]), edit parent)
+
+  steps: List<Duration> = each([2s, -1s, 2s], [1s, 0s, 2s])
+  leaf = PackedReadings { start: readings[0].time, steps, values: [0, 0, 0, 0] }
+  block = file.forge(each(parent, bytes.encode(SavedBlock.readings(leaf))), readings)
+  var reader = Reader.new(file), unread = List<Block>()
+  expect reader.open(block, edit unread) fails Damaged { .. }
+}

@@ -29,8 +29,13 @@ pub fn Trace.of(readings: [Reading]) -> Trace {
   }
 }
 
+pub spec fn Trace.is_ascending(self) -> Bool {
+  @steady is not none or every at in 1..@times.size { @times[at - 1] < @times[at] }
+}
+
 pub fn Trace.span(self) -> Span {
   require not (@steady is some(steady) and not steady.has_room_for(@values.size))
+  claim if @is_ascending() { series.is_ascending(result.items()) }
 
   Span { steady: @steady, times: @times, values: @values }
 }
@@ -278,6 +283,8 @@ pub data Malformed {}
 
 // Replaces the trace's readings with those that `pack` wrote.
 pub fn Trace.unpack(edit self, packed: [u8]) {
+  claim if succeeds { @is_ascending() and @values.size > 0 }
+
   var at = 0
   count = read_number(packed, edit at)
   if not (1 <= count <= packed.size) { fail Malformed {} }
@@ -288,6 +295,8 @@ pub fn Trace.unpack(edit self, packed: [u8]) {
   @times.clear()
   @times.push(time)
   while @times.size < count {
+    invariant @is_ascending() and @steady is none and @times.last() == time
+
     code = read_number(packed, edit at)
     step = Step.of(previous + leb128.from_zigzag(u64(code >> 1))) else fail Malformed {}
     previous = step
@@ -302,6 +311,8 @@ pub fn Trace.unpack(edit self, packed: [u8]) {
     }
 
     for _ in 0..repeats {
+      invariant @is_ascending() and @times.last() == time
+
       time += step
       @times.push(time)
     }
