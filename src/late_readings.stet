@@ -2,7 +2,7 @@
 // small pages, and a command unpacks only the pages that it needs.
 import bytes { Bytes }
 import ./blocks { Damaged }
-import ./series { Reading }
+import ./series { Reading, has_time, is_ascending }
 import ./timelines { Period }
 import ./traces { Malformed, Trace }
 
@@ -11,22 +11,88 @@ const default_page_size = 128
 
 data Page { first: Moment, last: Moment, count: Size, packed: List<u8> }
 
+// Returns none if the page doesn't hold what it says.
+fn Page.readings(self) -> List<Reading>? {
+  claim if result is some(readings) {
+    readings.size > 0
+      and is_ascending(readings)
+      and readings[0].time == @first
+      and readings[readings.size - 1].time == @last
+  }
+
+  var trace = Trace {}
+  trace.unpack(@packed) catch Malformed(_) { return none }
+  readings = trace.span().readings()
+  found = (readings[0].time, readings[readings.size - 1].time, readings.size)
+  if found == (@first, @last, @count) { readings } else { none }
+}
+
+spec fn Page.has(self, reading: Reading) -> Bool {
+  opaque
+
+  claim if result { @first <= reading.time <= @last }
+
+  @readings() is some(readings) and readings.has(reading)
+}
+
+spec fn any_has(pages: [Page], reading: Reading) -> Bool {
+  any page in pages { page.has(reading) }
+}
+
+spec fn are_in_order(pages: [Page]) -> Bool {
+  every j in 0..pages.size {
+    every i in 0..j { pages[i].last < pages[j].first }
+  }
+}
+
 pub type LateReadings { pages: List<Page> = [] }
   where every i in 1..pages.size { pages[i - 1].last < pages[i].first }
 
 pub LateReadings is Bytes
 
-pub fn LateReadings.none_yet() -> LateReadings { LateReadings {} }
+// Every page that's made here passes, but one that was loaded has to be tested.
+pub fn LateReadings.is_in_order(self) -> Bool {
+  claim if result { are_in_order(@pages) }
+
+  @pages.all(page => page.first <= page.last)
+}
+
+// Whether the reading is in any of the pages, unpacked or not.
+pub spec fn LateReadings.has(self, reading: Reading) -> Bool { any_has(@pages, reading) }
+
+pub fn LateReadings.none_yet() -> LateReadings {
+  claim every reading: Reading { not result.has(reading) }
+
+  LateReadings {}
+}
 
 pub fn LateReadings.count(self) -> Int { @pages.sum(page => page.count) }
 
 pub fn LateReadings.first_time(self) -> Moment? { @pages.first()?.first }
 
-pub fn LateReadings.all(self) -> List<Reading> { unpack(@pages) }
+pub fn LateReadings.all(self) -> List<Reading> {
+  claim if succeeds and @is_in_order() { is_ascending(result) }
+  claim every reading: Reading {
+    if succeeds { result.has(reading) == @has(reading) }
+  }
+
+  unpack(@pages)
+}
 
 // Returns some consecutive readings, which include those in the period and the nearest on each side
 // of it. That's enough to tell whether any block that overlaps the period is stale.
 pub fn LateReadings.around(self, period: Period) -> List<Reading> {
+  claim if succeeds and @is_in_order() { is_ascending(result) }
+  claim if succeeds {
+    every reading in result { @has(reading) }
+  }
+
+  claim every reading: Reading {
+    if succeeds and @is_in_order() and @has(reading) and period.has(reading.time) {
+      result.has(reading)
+    }
+  }
+
   start = @pages.partition_point(page => page.first < period.from) - 1
   end = @pages.partition_point(page => page.last < period.to) + 1
   unpack(@pages[max(start, 0)..min(end, @pages.size)])
@@ -72,14 +138,18 @@ fn pack(readings: [Reading]) -> Page {
 }
 
 fn unpack(pages: [Page]) -> List<Reading> {
-  var readings = List<Reading>(), trace = Trace {}
+  claim if succeeds and are_in_order(pages) { is_ascending(result) }
+  claim every reading: Reading {
+    if succeeds { result.has(reading) == any_has(pages, reading) }
+  }
+
+  var readings = List<Reading>()
   readings.reserve(pages.sum(page => min(page.count, page.packed.size)))
-  for page in pages {
-    trace.unpack(page.packed) catch Malformed(_) { fail damaged() }
-    span = trace.span()
-    found = (span.reading(0).time, span.reading(span.size() - 1).time, span.size())
-    if found != (page.first, page.last, page.count) { fail damaged() }
-    for at in 0..span.size() { readings.push(span.reading(at)) }
+  for at, page in pages {
+    invariant if are_in_order(pages) { is_ascending(readings) }
+    invariant every reading: Reading { readings.has(reading) == any_has(pages[..at], reading) }
+
+    readings.extend(page.readings() else fail damaged())
   }
 
   readings
