@@ -98,14 +98,38 @@ pub fn LateReadings.around(self, period: Period) -> List<Reading> {
   unpack(@pages[max(start, 0)..min(end, @pages.size)])
 }
 
-// The arrivals have to be in order of time. Each replaces any reading that has the same time.
+// Each arrival replaces any reading that has the same time.
 pub fn LateReadings.add(edit self, arrivals: [Reading], page_size: Size = default_page_size) {
+  proved require @is_in_order(), is_ascending(arrivals)
+  claim @is_in_order()
+  claim every reading: Reading {
+    if succeeds {
+      @has(reading) == is_kept(reading, (old self).has(reading), arrivals)
+    }
+  }
+
+  claim every reading: Reading {
+    if fails and @has(reading) { (old self).has(reading) }
+  }
+
   if arrivals.is_empty() { return }
 
   var unplaced = series.Cursor { rest: arrivals }, pages = List<Page>()
   pages.reserve(@pages.size + 1)
+  spec had = @pages
   last = @pages.pop()
-  for page in take @pages.take() {
+  for at, page in take @pages.take() {
+    spec placed = arrivals[..arrivals.size - unplaced.rest.size]
+
+    invariant unplaced.rest.size <= arrivals.size and arrivals == placed + unplaced.rest
+    invariant is_ascending(unplaced.rest)
+    invariant every reading in placed { at > 0 and reading.time <= had[at - 1].last }
+    invariant every reading in unplaced.rest { at == 0 or reading.time > had[at - 1].last }
+    invariant every done in pages { done.first <= done.last }
+    invariant every reading: Reading {
+      any_has(pages, reading) == is_kept(reading, any_has(had[..at], reading), placed)
+    }
+
     own = unplaced.take_through(page.last)
     place(page, own, page_size, edit pages)
   }
@@ -119,22 +143,60 @@ pub fn LateReadings.add(edit self, arrivals: [Reading], page_size: Size = defaul
   @pages = pages
 }
 
+// Whether a reading is there after some arrivals, given whether it was before.
+pub spec fn is_kept(reading: Reading, was_there: Bool, arrivals: [Reading]) -> Bool {
+  arrivals.has(reading) or (was_there and not has_time(arrivals, reading.time))
+}
+
 // Pushes a page, or else the pages that it makes with the arrivals.
 fn place(take page: Page, arrivals: [Reading], page_size: Size, edit pages: List<Page>) {
+  proved require is_ascending(arrivals), page.first <= page.last
+  proved require every done in pages { done.first <= done.last }
+  claim every done in pages { done.first <= done.last }
+  claim every reading: Reading {
+    if succeeds {
+      any_has(pages, reading)
+        == (any_has(old pages, reading) or is_kept(reading, (old page).has(reading), arrivals))
+    }
+  }
+
   if arrivals.is_empty() { return pages.push(page) }
-  pack_evenly(series.merge(unpack([page]), arrivals), page_size, edit pages)
+  pack_evenly(series.merge(page.readings() else fail damaged(), arrivals), page_size, edit pages)
 }
 
 fn pack_evenly(readings: [Reading], page_size: Size, edit pages: List<Page>) {
-  series.split_evenly(readings, min(page_size, readings.size), part => pages.push(pack(part)))
+  proved require every done in pages { done.first <= done.last }
+  claim every done in pages { done.first <= done.last }
+  claim every reading: Reading {
+    any_has(pages, reading) == (any_has(old pages, reading) or readings.has(reading))
+  }
+
+  cuts = series.even_cuts(readings.size, min(page_size, readings.size))
+  for at in 1..cuts.size {
+    invariant every reading: Reading {
+      any_has(pages, reading)
+        == (any_has(old pages, reading) or readings[..cuts[at - 1]].has(reading))
+    }
+
+    pages.push(pack(readings[cuts[at - 1]..cuts[at]]))
+  }
 }
 
+// Packing is only tested, so each page is unpacked again before it's relied on.
 fn pack(readings: [Reading]) -> Page {
+  claim result.first <= result.last
+  claim every reading: Reading { result.has(reading) == readings.has(reading) }
+
   var packed = List<u8>()
   trace = Trace.of(readings)
   summary = trace.span().summary()
   trace.span().pack(summary, edit packed)
-  Page { first: summary.first.time, last: summary.last.time, count: readings.size, packed }
+  page = Page { first: summary.first.time, last: summary.last.time, count: readings.size, packed }
+  if not (page.readings() is some(unpacked) and unpacked == readings) {
+    panic("a page unpacks to the readings that were packed")
+  }
+
+  page
 }
 
 fn unpack(pages: [Page]) -> List<Reading> {

@@ -179,11 +179,15 @@ fn absorb(
     match file.read(block) {
       :readings(readings) => {
         merged = series.merge(readings, own.rest)
-        series.split_evenly(merged, shape.block_size, part => fresh.push(file.write_leaf(part)))
+        cuts = series.even_cuts(merged.size, shape.block_size)
+        for at in 1..cuts.size { fresh.push(file.write_leaf(merged[cuts[at - 1]..cuts[at]])) }
       }
       :children(children) => {
         merged = absorb(edit file, shape, children, edit own)
-        series.split_evenly(merged, shape.fanout, part => fresh.push(file.write_parent(part)))
+        cuts = series.even_cuts(merged.size, shape.fanout)
+        for at in 1..cuts.size {
+          fresh.push(file.write_parent(merged[cuts[at - 1]..cuts[at]]))
+        }
       }
     }
   }

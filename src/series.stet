@@ -57,6 +57,9 @@ pub fn merge(older: [Reading], newer: [Reading]) -> List<Reading> {
   claim every reading in newer { result.has(reading) }
   claim every reading in older { result.has(reading) or has_time(newer, reading.time) }
   claim every reading in result { older.has(reading) or newer.has(reading) }
+  claim if is_ascending(older) and is_ascending(newer) {
+    every reading in result { newer.has(reading) or not has_time(newer, reading.time) }
+  }
 
   var merged = List<Reading>(), i = 0, j = 0
   while i < older.size or j < newer.size {
@@ -86,33 +89,60 @@ pub spec fn has_time(readings: [Reading], time: Moment) -> Bool {
 }
 
 pub fn count_before(readings: [Reading], time: Moment) -> Int {
+  claim 0 <= result <= readings.size
+  claim if is_ascending(readings) {
+    every at, reading in readings { (at < result) == (reading.time < time) }
+  }
+
   readings.partition_point(reading => reading.time < time)
 }
 
 pub fn count_through(readings: [Reading], time: Moment) -> Int {
+  claim 0 <= result <= readings.size
+  claim if is_ascending(readings) {
+    every at, reading in readings { (at < result) == (reading.time <= time) }
+  }
+
   readings.partition_point(reading => reading.time <= time)
 }
 
-// Makes as many parts of at least `min_size` as there can be.
-pub fn split_evenly<T, E>(items: [T], min_size: Int, visit: fn([T]) fails E) {
-  require items.size >= min_size > 0
+// Where to cut a list into as many parts of at least `min_size` as there can be.
+pub fn even_cuts(size: Size, min_size: Int) -> List<Int> {
+  require size >= min_size > 0
+  claim result.size >= 2 and result[0] == 0 and result[result.size - 1] == size
+  claim every cut in result { 0 <= cut <= size }
+  claim every at in 1..result.size { result[at - 1] < result[at] }
 
-  parts = items.size / min_size
-  for part in 0..parts {
-    visit(items[items.size * part / parts..items.size * (part + 1) / parts])
-  }
+  parts = size / min_size
+  List.filled_by(parts + 1, part => size * part / parts)
 }
 
 // Hands out ascending readings from the front.
 pub data Cursor { rest: [Reading] }
 
 pub inline fn Cursor.take_before(edit self, time: Moment) -> [Reading] {
+  claim old @rest == result + @rest
+  claim if is_ascending(old @rest) {
+    is_ascending(result)
+      and is_ascending(@rest)
+      and (every reading in result { reading.time < time })
+      and every reading in @rest { reading.time >= time }
+  }
+
   // Usually there are none, and that needs no search.
   if not (@rest.first() is some(next) and next.time < time) { return @rest[..0] }
   @take_first(count_before(@rest, time))
 }
 
 pub fn Cursor.take_through(edit self, time: Moment) -> [Reading] {
+  claim old @rest == result + @rest
+  claim if is_ascending(old @rest) {
+    is_ascending(result)
+      and is_ascending(@rest)
+      and (every reading in result { reading.time <= time })
+      and every reading in @rest { reading.time > time }
+  }
+
   if not (@rest.first() is some(next) and next.time <= time) { return @rest[..0] }
   @take_first(count_through(@rest, time))
 }
