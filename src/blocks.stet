@@ -31,11 +31,24 @@ pub spec fn are_in_order(blocks: [Block]) -> Bool {
   }
 }
 
+pub fn check_order(blocks: [Block]) -> Bool {
+  claim result == are_in_order(blocks)
+
+  blocks.all(block => block.summary.first.time <= block.summary.last.time)
+    and every at in 1..blocks.size {
+      blocks[at - 1].summary.last.time < blocks[at].summary.first.time
+    }
+}
+
 pub spec fn are_latest_first(blocks: [Block]) -> Bool {
   every j in 0..blocks.size {
     blocks[j].summary.first.time <= blocks[j].summary.last.time
       and every i in 0..j { blocks[j].summary.last.time < blocks[i].summary.first.time }
   }
+}
+
+pub spec fn has_same_ends(a: Block, b: Block) -> Bool {
+  a.summary.first == b.summary.first and a.summary.last == b.summary.last
 }
 
 // If the children's summaries are right, so is their parent's.
@@ -207,13 +220,15 @@ fn Reader.load(edit self, offset: Size, size: Size) {
 }
 
 pub fn BlockFile.write_leaf(edit self, readings: [Reading]) -> Block {
-  claim if succeeds and is_ascending(readings) { result.summary.describes(readings) }
+  proved require is_ascending(readings)
+  claim if succeeds { result.summary.describes(readings) }
 
   @write_span(Trace.of(readings).span())
 }
 
 pub fn BlockFile.write_span(edit self, span: Span) -> Block {
-  claim if succeeds and is_ascending(span.items()) { result.summary.describes(span.items()) }
+  proved require is_ascending(span.items())
+  claim if succeeds { result.summary.describes(span.items()) }
 
   (summary, start) = (span.summary(), @unwritten.size)
   encode_leaf(span, summary, edit @unwritten)
@@ -221,6 +236,12 @@ pub fn BlockFile.write_span(edit self, span: Span) -> Block {
 }
 
 pub fn BlockFile.write_parent(edit self, children: [Block]) -> Block {
+  proved require children.size > 0, are_in_order(children)
+  claim if succeeds { result.summary.first == children[0].summary.first }
+  claim if succeeds {
+    result.summary.last == children[children.size - 1].summary.last
+  }
+
   claim every readings: List<Reading> {
     if succeeds and divide(summaries_of(children), readings) { result.summary.describes(readings) }
   }
@@ -234,14 +255,33 @@ pub fn BlockFile.write_parent(edit self, children: [Block]) -> Block {
   }
 }
 
-// Writes a block of another file, and all the blocks below it, to this one.
-pub fn BlockFile.write_copy(edit self, edit source: Reader, block: Block) -> Block {
+// Writes blocks of another file, and all the blocks below them, to this one.
+pub fn BlockFile.write_copies(edit self, edit source: Reader, blocks: [Block]) -> List<Block> {
+  claim if succeeds {
+    result.size == blocks.size
+      and every at in 0..blocks.size { has_same_ends(result[at], blocks[at]) }
+  }
+
+  var copies = List<Block>()
+  for at, block in blocks {
+    invariant copies.size == at
+      and every done in 0..at { has_same_ends(copies[done], blocks[done]) }
+
+    copies.push(@write_copy(edit source, block))
+  }
+
+  copies
+}
+
+fn BlockFile.write_copy(edit self, edit source: Reader, block: Block) -> Block {
+  claim if succeeds { has_same_ends(result, block) }
+
   var children = List<Block>()
   if source.open(block, edit children) is :leaf { return @write_span(source.trace.span()) }
 
   children.reverse()
-  for edit child in children { child = @write_copy(edit source, child) }
-  @write_parent(children)
+  copies = @write_copies(edit source, children)
+  @write_parent(copies)
 }
 
 // Returns the place of the block that was just added to `unwritten`, from `start`.

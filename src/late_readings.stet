@@ -61,6 +61,7 @@ pub fn LateReadings.is_in_order(self) -> Bool {
 pub spec fn LateReadings.has(self, reading: Reading) -> Bool { any_has(@pages, reading) }
 
 pub fn LateReadings.none_yet() -> LateReadings {
+  claim result.is_in_order()
   claim every reading: Reading { not result.has(reading) }
 
   LateReadings {}
@@ -69,6 +70,14 @@ pub fn LateReadings.none_yet() -> LateReadings {
 pub fn LateReadings.count(self) -> Int { @pages.sum(page => page.count) }
 
 pub fn LateReadings.first_time(self) -> Moment? { @pages.first()?.first }
+
+pub fn LateReadings.last_time(self) -> Moment? {
+  claim every reading: Reading {
+    if @is_in_order() and @has(reading) { result is some(last) and reading.time <= last }
+  }
+
+  @pages.last()?.last
+}
 
 pub fn LateReadings.all(self) -> List<Reading> {
   claim if succeeds and @is_in_order() { is_ascending(result) }

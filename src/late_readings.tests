@@ -30,3 +30,9 @@ test "a page that doesn't hold what it says is reported" {
     each(Page { ..page, packed: [] }, Page { ..page, count: 1 }, Page { ..page, last: second(2) })
   expect unpack([wrong]) fails Damaged { .. }
 }
+
+test "a page that ends before it starts is out of order" {
+  page = pack(each_second([1, 2]))
+  expect LateReadings { pages: [page] }.is_in_order()
+  expect not LateReadings { pages: [Page { ..page, first: second(2) }] }.is_in_order()
+}

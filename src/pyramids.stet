@@ -1,8 +1,10 @@
 // The pyramid of blocks, and the readings that aren't in a block yet.
+part levels
+
 import bytes { Bytes }
-import ./blocks { Block, BlockFile }
-import ./late_readings { LateReadings }
-import ./series { Reading }
+import ./blocks { Block, BlockFile, are_in_order }
+import ./late_readings { LateReadings, is_kept }
+import ./series { Reading, is_ascending }
 import ./timelines { Period }
 import ./traces { Span }
 
@@ -25,17 +27,65 @@ pub type Pyramid {
   // The readings after the blocks, which don't fill a block yet.
   pub readonly recent: List<Reading> = [],
 }
-  claim every i in 1..@recent.size { @recent[i - 1].time < @recent[i].time }
+  // The blocks are in order of time, and so are the late readings and the recent ones.
+  claim is_stacked(@levels) and @late.is_in_order() and is_ascending(@recent)
+  // The blocks reach every late reading, and no recent one.
+  claim reaches_all(@levels, @late)
+  claim every reading in @recent { ends_before(@levels, reading.time) }
 
-pub Pyramid is Bytes {
-  is_saved = true
-  recent as "loose"
+spec fn reaches_all(levels: Levels, late: LateReadings) -> Bool {
+  every reading: Reading {
+    if late.has(reading) { not ends_before(levels, reading.time) }
+  }
+}
+
+// The same, in a form that's quick to test.
+fn reaches_last(levels: Levels, late: LateReadings) -> Bool {
+  claim if result and is_stacked(levels) and late.is_in_order() { reaches_all(levels, late) }
+
+  last = late.last_time() else return true
+  end_of(levels) is some(end) and last <= end
 }
 
 pub fn Pyramid.new(shape: Shape) -> Pyramid { Pyramid { shape } }
 
+// The first format had no `late`, and kept those readings at the front of `recent`.
+pub type SavedPyramid {
+  shape: Shape,
+  levels: List<List<Block>> = [],
+  late: LateReadings = LateReadings.none_yet(),
+  recent: List<Reading> = [],
+}
+  claim every i in 1..@recent.size { @recent[i - 1].time < @recent[i].time }
+
+pub SavedPyramid is Bytes {
+  is_saved = true
+  recent as "loose"
+}
+
+pub fn Pyramid.into_saved(take self) -> SavedPyramid {
+  Pyramid { shape, levels, late, recent } = take self
+  SavedPyramid { shape, levels, late, recent }
+}
+
+// Returns none if its parts aren't in order of time.
+pub fn Pyramid.restore(take saved: SavedPyramid) -> Pyramid? {
+  SavedPyramid { shape, levels, late, recent } = take saved
+  if not (blocks.check_order(roots_of(levels)) and late.is_in_order()) { return none }
+  if not reaches_last(levels, late) { return none }
+
+  var pyramid = Pyramid { shape, levels, late }
+  prove is_ascending(recent)
+  pyramid.take_in(recent)
+  pyramid
+}
+
 // The blocks that have no parent, in order of time.
-pub fn Pyramid.roots(self) -> List<Block> { @levels.reversed().flat_map(level => level) }
+pub fn Pyramid.roots(self) -> List<Block> {
+  claim are_in_order(result)
+
+  roots_of(@levels)
+}
 
 // The times of the first and the last readings, if there are any.
 pub fn Pyramid.time_span(self) -> (Moment, Moment)? {
@@ -44,28 +94,23 @@ pub fn Pyramid.time_span(self) -> (Moment, Moment)? {
   (min(first, @late.first_time() else first), try @last_time())
 }
 
-fn Pyramid.last_time(self) -> Moment? { @recent.last()?.time else @end_of_blocks() }
+fn Pyramid.last_time(self) -> Moment? { @recent.last()?.time else end_of(@levels) }
 
-// The time of the last reading that's in a block.
-fn Pyramid.end_of_blocks(self) -> Moment? {
-  @levels.first_where(level => not level.is_empty())?.last()?.summary.last.time
-}
-
-// How many of these readings, which are in order of time, would be late.
-fn Pyramid.count_late(self, readings: [Reading]) -> Int {
-  series.count_through(readings, @end_of_blocks() else return 0)
-}
-
-// The first format kept the late readings at the front of the recent ones.
-pub fn Pyramid.separate_late_readings(edit self) {
-  late_count = @count_late(@recent)
-  @late.add(@recent[..late_count])
-  @recent.remove_range(0, late_count)
+pub spec fn Pyramid.has_loose(self, reading: Reading) -> Bool {
+  @late.has(reading) or @recent.has(reading)
 }
 
 // The readings that are in no block, in order of time. Late ones that are far from the period may
 // be left out, but none that's needed to tell whether a block that overlaps it is stale.
 pub fn Pyramid.loose_around(self, period: Period) -> List<Reading> {
+  claim if succeeds {
+    is_ascending(result) and every reading in result { @has_loose(reading) }
+  }
+
+  claim every reading: Reading {
+    if succeeds and @has_loose(reading) and period.has(reading.time) { result.has(reading) }
+  }
+
   var loose = @late.around(period)
   loose.extend(@recent)
   loose
@@ -74,41 +119,67 @@ pub fn Pyramid.loose_around(self, period: Period) -> List<Reading> {
 // Adds readings that may be in any order. Late ones rewrite no block, until there are so many that
 // it refreshes the pyramid.
 pub fn Pyramid.add(edit self, edit file: BlockFile, take arrivals: List<Reading>) {
-  ordered = series.in_order(arrivals)
-  late_count = @count_late(ordered)
-  @late.add(ordered[..late_count])
-
-  prove series.is_ascending(@recent)
-  @recent = series.merge(@recent, ordered[late_count..])
+  @take_in(series.in_order(arrivals))
   end = @recent.size - @recent.size % @shape.block_size
-  for readings in @recent[..end].chunks(@shape.block_size) {
-    place_on_level(edit @levels, 0, file.write_leaf(readings))
+  if end > 0 { @write_recent(edit file, end) }
+  build_parents(edit @levels, edit file, @shape.fanout)
+  if @late.count() > @shape.max_late { @refresh(edit file) }
+}
+
+// Adds readings to the late ones or the recent ones.
+fn Pyramid.take_in(edit self, arrivals: [Reading]) {
+  proved require is_ascending(arrivals)
+
+  // Each replaces any loose reading that has its time, and nothing else is lost.
+  claim every reading: Reading {
+    if succeeds {
+      @has_loose(reading) == is_kept(reading, (old self).has_loose(reading), arrivals)
+    }
   }
 
-  @recent.remove_range(0, end)
-  @build_parents(edit file)
-  if @late.count() > @shape.max_late { @refresh(edit file) }
+  late_count = if end_of(@levels) is some(end) { series.count_through(arrivals, end) } else { 0 }
+  @late.add(arrivals[..late_count])
+  @recent = series.merge(@recent, arrivals[late_count..])
+}
+
+// Moves the first `count` recent readings into leaves.
+fn Pyramid.write_recent(edit self, edit file: BlockFile, count: Size) {
+  leaves = write_leaves(edit file, @recent[..count], @shape.block_size)
+  place_leaves(edit @levels, leaves)
+  @recent.remove_range(0, count)
 }
 
 // Whether the readings are in order, and after all that are stored.
 pub fn Pyramid.can_append(self, span: Span) -> Bool {
-  span.is_ascending() and not (@last_time() is some(last) and span.count_before(last + 1us) > 0)
+  claim result == @comes_before(span.items())
+
+  span.is_ascending() and not (@last_time() is some(last) and span.count_through(last) > 0)
+}
+
+pub spec fn Pyramid.comes_before(self, readings: [Reading]) -> Bool {
+  is_ascending(readings) and every reading in readings {
+    ends_before(@levels, reading.time) and every recent in @recent { recent.time < reading.time }
+  }
 }
 
 // Has the same effect as `add`, for readings that can be appended.
 pub fn Pyramid.append(edit self, edit file: BlockFile, span: Span) {
+  proved require @comes_before(span.items())
+
   var rest = span
   while @recent.size + rest.size() >= @shape.block_size {
+    invariant @comes_before(rest.items())
+
     needed = @shape.block_size - @recent.size
-    leaf = if @recent.is_empty() {
-      file.write_span(rest.first(needed))
+    if @recent.is_empty() {
+      leaf = file.write_span(rest.first(needed))
+      place_leaves(edit @levels, [leaf])
     } else {
       @add_recent(rest.first(needed))
-      file.write_leaf(@recent.take())
+      @write_recent(edit file, @recent.size)
     }
 
-    place_on_level(edit @levels, 0, leaf)
-    if @levels[0].size >= @shape.fanout { @build_parents(edit file) }
+    if @levels[0].size >= @shape.fanout { build_parents(edit @levels, edit file, @shape.fanout) }
     rest = rest.after(needed)
   }
 
@@ -116,16 +187,16 @@ pub fn Pyramid.append(edit self, edit file: BlockFile, span: Span) {
 }
 
 fn Pyramid.add_recent(edit self, span: Span) {
-  for at in 0..span.size() {
-    reading = span.reading(at)
-    if @recent.last() is some(last) and last.time >= reading.time { panic("they can be appended") }
-    @recent.push(reading)
-  }
+  proved require @comes_before(span.items())
+  claim self == Pyramid { ..old self, recent: @recent } and @recent == old @recent + span.items()
+
+  @recent.extend(span.readings())
 }
 
 // How a pyramid and its file were before some appends.
 pub type Mark { levels: List<List<Block>>, recent: List<Reading>, file_size: Size }
-  claim every i in 1..@recent.size { @recent[i - 1].time < @recent[i].time }
+  claim is_stacked(@levels) and is_ascending(@recent)
+  claim every reading in @recent { ends_before(@levels, reading.time) }
 
 pub fn Pyramid.mark(self, file: BlockFile) -> Mark {
   Mark { levels: @levels, recent: @recent, file_size: file.size() }
@@ -133,6 +204,8 @@ pub fn Pyramid.mark(self, file: BlockFile) -> Mark {
 
 // Undoes the appends since the mark, and returns their readings.
 pub fn Pyramid.take_back(edit self, edit file: BlockFile, take mark: Mark) -> List<Reading> {
+  require reaches_last(mark.levels, @late)
+
   var readings = List<Reading>(), unread = @roots().reversed()
   while unread.pop() is some(block) {
     if block.place.offset < mark.file_size { continue }
@@ -152,74 +225,20 @@ pub fn Pyramid.take_back(edit self, edit file: BlockFile, take mark: Mark) -> Li
 // Moves the late readings into blocks, so that no summary is stale. Only stale blocks, and those
 // that come just after a late reading, are written again.
 pub fn Pyramid.refresh(edit self, edit file: BlockFile) {
-  readings = @late.all()
-  var late = series.Cursor { rest: readings }
-  for edit level in reverse @levels { level = absorb(edit file, @shape, level, edit late) }
+  absorb_all(edit @levels, edit file, @shape, @late.all())
   @late = LateReadings.none_yet()
-  @build_parents(edit file)
-}
-
-// Returns blocks of the same level as `siblings`, which also hold the late readings up to their
-// end. A block isn't split until both parts are full, since smaller ones could make the pyramid
-// grow a level with each refresh.
-fn absorb(
-  edit file: BlockFile,
-  shape: Shape,
-  siblings: [Block],
-  edit late: series.Cursor,
-) -> List<Block> {
-  var fresh = List<Block>()
-  for block in siblings {
-    var own = series.Cursor { rest: late.take_through(block.summary.last.time) }
-    if own.rest.is_empty() {
-      fresh.push(block)
-      continue
-    }
-
-    match file.read(block) {
-      :readings(readings) => {
-        merged = series.merge(readings, own.rest)
-        cuts = series.even_cuts(merged.size, shape.block_size)
-        for at in 1..cuts.size { fresh.push(file.write_leaf(merged[cuts[at - 1]..cuts[at]])) }
-      }
-      :children(children) => {
-        merged = absorb(edit file, shape, children, edit own)
-        cuts = series.even_cuts(merged.size, shape.fanout)
-        for at in 1..cuts.size {
-          fresh.push(file.write_parent(merged[cuts[at - 1]..cuts[at]]))
-        }
-      }
-    }
-  }
-
-  fresh
-}
-
-// Gives a parent to each full group of blocks, on every level.
-fn Pyramid.build_parents(edit self, edit file: BlockFile) {
-  var level = 0
-  while level < @levels.size {
-    grouped = @levels[level].size - @levels[level].size % @shape.fanout
-    for start in 0..grouped by @shape.fanout {
-      parent = file.write_parent(@levels[level][start..][..@shape.fanout])
-      place_on_level(edit @levels, level + 1, parent)
-    }
-
-    @levels[level].remove_range(0, grouped)
-    level += 1
-  }
-}
-
-fn place_on_level(edit levels: List<List<Block>>, level: Int, block: Block) {
-  if level == levels.size { levels.push([]) }
-  levels[level].push(block)
+  build_parents(edit @levels, edit file, @shape.fanout)
 }
 
 // Copies the blocks that are in use to `target`, and points to them there.
 pub fn Pyramid.move_blocks(edit self, source: BlockFile, edit target: BlockFile) {
   var reader = blocks.Reader.new(source)
-  for edit level in reverse @levels {
-    for edit block in level { block = target.write_copy(edit reader, block) }
+  for at in reverse 0..@levels.size {
+    invariant is_stacked(@levels) and end_alike(@levels, old @levels)
+
+    if @levels[at].is_empty() { continue }
+    copies = target.write_copies(edit reader, @levels[at])
+    replace_level(edit @levels, at, copies)
   }
 }
 

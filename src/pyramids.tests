@@ -70,3 +70,16 @@ test "a pyramid has the latest reading for each time" (batches: List<Batch>) {
     expect pyramid.time_span()?.1 == readings.last()?.time
   }
 }
+
+test "a saved pyramid whose parts are out of order isn't restored" {
+  var file = BlockFile.open_to_write("blocks", 0), pyramid = Pyramid.new(pairs)
+  pyramid.add(edit file, each_second([i32(0); 7]))
+  pyramid.add(edit file, [reading_at(5, 1)])
+  saved = pyramid.into_saved()
+  expect Pyramid.restore(saved)?.readings(file) == each_second([0, 0, 0, 0, 0, 1, 0])
+
+  // The blocks are swapped, repeated, or end before the late reading.
+  (low, high) = (saved.levels[0], saved.levels[1])
+  levels: List<List<Block>> = each([high, low], [low, high + high], [[], high], [[], []])
+  expect Pyramid.restore(SavedPyramid { ..saved, levels }) is none
+}

@@ -5,10 +5,10 @@ import bytes { Bytes }
 import crc
 import io
 import ./blocks { BlockFile, Damaged }
-import ./pyramids { Pyramid, Shape }
+import ./pyramids { Pyramid, SavedPyramid, Shape }
 
 // `generation` is the number in the name of the file of blocks.
-data Manifest { generation: Size, blocks_size: Size, pyramid: Pyramid }
+data Manifest { generation: Size, blocks_size: Size, pyramid: SavedPyramid }
 Manifest is Bytes { is_saved = true }
 
 pub data NoStore { folder: Text }
@@ -29,7 +29,7 @@ pub fn create(folder: Path, shape: Shape) {
       fail Damaged { file: folder.display() }
     }
 
-    Manifest { generation: 1, blocks_size: 0, pyramid: Pyramid.new(shape) }
+    Manifest { generation: 1, blocks_size: 0, pyramid: Pyramid.new(shape).into_saved() }
   }
 
   // An old store is committed again too, since the run that made it may have died before its sync.
@@ -45,7 +45,7 @@ pub fn open(folder: Path) -> Store {
     fail e
   }
 
-  Store { generation, pyramid, file }
+  Store { generation, pyramid: restore(folder, pyramid), file }
 }
 
 // Waits for any other change. If `apply` fails, nothing changes.
@@ -64,8 +64,8 @@ pub fn compact(folder: Path) {
   _lock = lock(folder)
   source = open(folder)
   generation = source.generation + 1
-  var target =
-    open_to_write(folder, Manifest { generation, blocks_size: 0, pyramid: source.pyramid })
+  file = BlockFile.open_to_write(blocks_path(folder, generation), 0)
+  var target = Store { generation, pyramid: source.pyramid, file }
   target.pyramid.move_blocks(source.file, edit target.file)
   commit(folder, target)
 
@@ -75,9 +75,14 @@ pub fn compact(folder: Path) {
 }
 
 fn open_to_write(folder: Path, take manifest: Manifest) -> Store {
-  Manifest { generation, blocks_size, pyramid } = take manifest
+  Manifest { generation, blocks_size, pyramid: saved } = take manifest
+  pyramid = restore(folder, saved)
   file = BlockFile.open_to_write(blocks_path(folder, generation), blocks_size)
   Store { generation, pyramid, file }
+}
+
+fn restore(folder: Path, take saved: SavedPyramid) -> Pyramid {
+  Pyramid.restore(saved) else fail Damaged { file: manifest_path(folder).display() }
 }
 
 // Every change is saved here.
@@ -87,7 +92,11 @@ fn commit(folder: Path, take store: Store) {
 
   store.file.sync()
   Store { generation, pyramid, file } = take store
-  save_manifest(folder, Manifest { generation, blocks_size: file.size(), pyramid })
+  save_manifest(folder, Manifest {
+    generation,
+    blocks_size: file.size(),
+    pyramid: pyramid.into_saved(),
+  })
 }
 
 fn lock(folder: Path) -> io.Lock {
@@ -109,9 +118,7 @@ fn load_manifest(folder: Path) -> Manifest {
   damaged = Damaged { file: manifest_path(folder).display() }
   checksum = saved.le32(0) else fail damaged
   if crc.crc32(0, saved[4..]) != checksum { fail damaged }
-  var manifest = bytes.try_decode<Manifest>(saved[4..]) else fail damaged
-  manifest.pyramid.separate_late_readings()
-  manifest
+  bytes.try_decode<Manifest>(saved[4..]) else fail damaged
 }
 
 fn save_manifest(folder: Path, manifest: Manifest) {

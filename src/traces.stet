@@ -146,6 +146,16 @@ pub inline fn Span.count_before(self, time: Moment) -> Int {
   }
 }
 
+pub inline fn Span.count_through(self, time: Moment) -> Int {
+  claim 0 <= result <= @items().size
+  claim if series.is_ascending(@items()) {
+    every at, reading in @items() { (at < result) == (reading.time <= time) }
+  }
+
+  count = @count_before(time)
+  if count < @size() and @reading(count).time == time { count + 1 } else { count }
+}
+
 pub fn Span.summary(self) -> Summary {
   require @values.size > 0
   claim if series.is_ascending(@items()) { result.describes(@items()) }
