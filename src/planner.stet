@@ -94,7 +94,7 @@ fn needs_most_children(pyramid: Pyramid, timeline: Timeline, parent: Block) -> B
 type Runs { timeline: read Timeline, cell: Cell, unfinished: Summary? = none, work: Work = Work {} }
 
 fn Runs.new(timeline: read Timeline) -> Runs {
-  Runs { timeline, cell: timeline.cell_at(Moment.epoch() - forever) }
+  Runs { timeline, cell: timeline.cell_at(traces.moment_at(-(1 << 59))) }
 }
 
 // No reading that's added later may be before this time.

@@ -144,3 +144,10 @@ test "the same holds when the late readings fill several pages, and only some ar
   expect runs == [summaries.summarize(expected.readings()[from..to])]
   expect work == fixture.plain_work(timeline)
 }
+
+test "the earliest and the latest years are planned like any others" {
+  start = each(-62_167_219_200, 253_402_300_796)
+  readings = List.filled_by(4, n => reading_at(start + n, 0))
+  (runs, _) = Fixture(readings).plan(Timeline { window: seconds(start, start + 4), width: 2 })
+  expect runs == [summaries.summarize(readings[..2]), summaries.summarize(readings[2..])]
+}
