@@ -2,10 +2,11 @@
 import ./axes { Axis, Extent, Number, Scaled }
 import ./bitmaps { Bitmap, Pixel, Side }
 import ./canvases { Canvas, View }
-import ./planner { Work }
+import ./planner
+import ./runs { Work }
 import ./stores { Store }
 import ./summaries { Summary }
-import ./timelines { Period, Timeline }
+import ./timelines { Gap, Period, Timeline }
 
 pub const default_width = 1000
 pub const default_height = 300
@@ -16,7 +17,7 @@ pub data Request {
   to: Moment? = none,
   width: Side = default_width,
   height: Side = default_height,
-  max_gap: Duration? = none,
+  max_gap: Gap? = none,
   excluded: List<Period> = [],
   factor: Number = 1,
   extent: Extent? = none,

@@ -6,7 +6,7 @@ import ./bitmaps { Side }
 import ./charts { Request }
 import ./pyramids { GroupSize, Shape }
 import ./syntax
-import ./timelines { Period }
+import ./timelines { Gap, Period }
 
 // Stores a long series of readings, and charts any part of it from a few of them.
 pub type Command =
@@ -71,8 +71,6 @@ pub fn ChartOptions.request(self) -> Request {
     extent: @axis.map(((bottom, top)) => Extent { bottom: bottom.units, top: top.units }),
   }
 }
-
-pub type Gap = Duration where it >= 0s, "can't be negative"
 
 pub type Time { moment: Moment }
 

@@ -4,9 +4,8 @@ import time
 import ./axes { Extent, Number }
 import ./bitmaps { Side }
 import ./charts { Request }
-import ./options { Gap }
 import ./syntax
-import ./timelines { Period }
+import ./timelines { Gap, Period }
 
 // The store is the second word, and `bitmap_at` is the position of the bitmap's name.
 pub data Shortcut { request: Request, bitmap_at: Int? }

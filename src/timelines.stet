@@ -41,10 +41,12 @@ pub fn in_order(take periods: List<Period>) -> OrderedPeriods {
   kept
 }
 
+pub type Gap = Duration where it >= 0s, "can't be negative"
+
 pub data Timeline {
   window: Period,
   width: Side,
-  max_gap: Duration? = none,
+  max_gap: Gap? = none,
   excluded: OrderedPeriods = [],
 }
 
@@ -145,8 +147,11 @@ pub spec fn Timeline.has_cell(self, cell: Cell) -> Bool {
 
   every time: Moment {
     if cell.from <= time < cell.to {
-      @shows(time) == cell.is_shown
-        and (not cell.is_shown or @column_of(time) == @column_of(cell.from))
+      if cell.is_shown {
+        @shows(time) and @shows(cell.from) and @column_of(time) == @column_of(cell.from)
+      } else {
+        not @shows(time)
+      }
     }
   }
 }
