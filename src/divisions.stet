@@ -75,6 +75,37 @@ pub proof fn last_part_comes_off(parts: [Summary], readings: [Reading]) {
   series.same_members_are_equal(readings, earlier + within(last, readings))
 }
 
+// A part can go on the end of a division.
+pub proof fn part_goes_on(parts: [Summary], earlier: [Reading], next: Summary, later: [Reading]) {
+  require divide(parts, earlier), next.describes(later)
+  require every part in parts { part.last.time < next.first.time }
+  claim divide(parts + [next], earlier + later)
+
+  prove is_ascending(earlier + later)
+
+  series.same_members_are_equal(within(next, earlier + later), later)
+  prove every part in parts { matches(part, earlier + later) } by {
+    matches_alike(part, earlier, earlier + later)
+  }
+}
+
+// Or it can be joined to the last part.
+pub proof fn last_part_grows(
+  parts: [Summary],
+  last: Summary,
+  earlier: [Reading],
+  next: Summary,
+  later: [Reading],
+) {
+  require divide(parts + [last], earlier), next.describes(later), last.last.time < next.first.time
+  claim divide(parts + [last.followed_by(next)], earlier + later)
+
+  (front, own) = (earlier_than(last.first.time, earlier), within(last, earlier))
+  last_part_comes_off(parts + [last], earlier)
+  summaries.summaries_join(last, own, next, later)
+  part_goes_on(parts, front, last.followed_by(next), own + later)
+}
+
 pub spec fn joined(parts: [Summary]) -> Summary {
   require parts.size > 0
   claim result.first == parts[0].first and result.last == parts[parts.size - 1].last

@@ -2,7 +2,7 @@
 // small pages, and a command unpacks only the pages that it needs.
 import bytes { Bytes }
 import ./blocks { Damaged }
-import ./series { Reading, has_time, is_ascending }
+import ./series { Reading, is_ascending, is_kept }
 import ./timelines { Period }
 import ./traces { Malformed, Trace }
 
@@ -150,11 +150,6 @@ pub fn LateReadings.add(edit self, arrivals: [Reading], page_size: Size = defaul
   }
 
   @pages = pages
-}
-
-// Whether a reading is there after some arrivals, given whether it was before.
-pub spec fn is_kept(reading: Reading, was_there: Bool, arrivals: [Reading]) -> Bool {
-  arrivals.has(reading) or (was_there and not has_time(arrivals, reading.time))
 }
 
 // Pushes a page, or else the pages that it makes with the arrivals.

@@ -3,8 +3,8 @@ part levels
 
 import bytes { Bytes }
 import ./blocks { Block, BlockFile, are_in_order }
-import ./late_readings { LateReadings, is_kept }
-import ./series { Reading, is_ascending }
+import ./late_readings { LateReadings }
+import ./series { Reading, is_ascending, is_kept }
 import ./timelines { Period }
 import ./traces { Span }
 

@@ -1,6 +1,8 @@
 // Joins readings and blocks, which come in order of time, into runs.
 import ./blocks { Block }
-import ./series { Reading, is_ascending }
+import ./divisions { divide }
+import ./ledger { Sources }
+import ./series { Reading, is_ascending, is_kept }
 import ./summaries { Summary }
 import ./timelines { Cell, Timeline }
 import ./traces { Span }
@@ -19,14 +21,26 @@ pub data Work {
 pub type Runs {
   pub readonly timeline: read Timeline,
   pub readonly cell: Cell,
-  unfinished: Summary? = none,
+  pub readonly unfinished: Summary? = none,
   pub work: Work = Work {},
   pub readonly reached: ProofOnly<Int>,
+  pub readonly sources: ProofOnly<Sources> = proof_only(Sources {}),
+  pub readonly passed: ProofOnly<List<Summary>> = proof_only([]),  // to `emit`
 }
+  // The runs summarize just what went into them.
+  claim every readings: List<Reading> {
+    if @sources.make_up(readings) { divide(all_runs(@passed, @unfinished), readings) }
+  }
+  claim @sources.are_before(@reached)
+  claim every run in @passed { @timeline.fits(run) and run.last.time.micros() < @reached }
   claim @timeline.has_cell(@cell) and @cell.from.micros() <= @reached
   claim if @unfinished is some(run) {
     is_in_cell(@timeline, @cell, run) and run.last.time.micros() < @reached
   }
+
+spec fn all_runs(passed: [Summary], unfinished: Summary?) -> [Summary] {
+  if unfinished is some(run) { passed + [run] } else { passed }
+}
 
 spec fn is_in_cell(timeline: Timeline, cell: Cell, summary: Summary) -> Bool {
   cell.is_shown
@@ -40,12 +54,21 @@ pub spec fn Runs.can_take(self, readings: [Reading]) -> Bool {
   is_ascending(readings) and every reading in readings { @is_before(reading.time) }
 }
 
-// Whether it has gone no further than these readings, since it was `earlier`.
+// Whether it has used just the shown ones of these readings since it was `earlier`, and has gone no
+// further than they do.
 pub spec fn Runs.has_taken(self, earlier: Runs, readings: [Reading]) -> Bool {
-  @reached <= earlier.reached or any reading in readings { @reached <= reading.time.micros() + 1 }
+  @sources.blocks == earlier.sources.blocks
+    and (every reading: Reading {
+      @sources.readings.has(reading)
+        == (earlier.sources.readings.has(reading)
+          or (readings.has(reading) and earlier.timeline.shows(reading.time)))
+    })
+    and (@reached <= earlier.reached
+      or any reading in readings { @reached <= reading.time.micros() + 1 })
 }
 
 pub fn Runs.new(timeline: read Timeline) -> Runs {
+  claim result.sources == Sources {}
   claim result.timeline == timeline and every time: Moment { result.is_before(time) }
 
   earliest = traces.moment_at(-(1 << 59))
@@ -59,6 +82,7 @@ pub inline fn Runs.move_to<E>(edit self, time: Moment, emit: fn(Summary) fails E
   }
 
   claim if succeeds and @cell.is_shown { time < @cell.to }
+  claim @sources == old @sources
 
   @reached = proof_only(time.micros())
   if time < @cell.to { return }
@@ -83,9 +107,11 @@ pub inline fn Runs.add_block<E>(edit self, block: Block, emit: fn(Summary) fails
     @reached == block.summary.last.time.micros() + 1 and @cell == old @cell
   }
 
+  claim if succeeds { @sources == (old @sources).followed_by(block.summary, []) }
+
   @work.summaries_used += 1
   @work.readings_summarized += block.reading_count
-  @add(block.summary, emit)
+  @add(block.summary, proof_only([]), emit)
 }
 
 pub inline fn Runs.add_readings<E>(edit self, readings: [Reading], emit: fn(Summary) fails E) {
@@ -98,24 +124,32 @@ pub inline fn Runs.add_readings<E>(edit self, readings: [Reading], emit: fn(Summ
     @move_to(reading.time, emit)
     if not @cell.is_shown { continue }
     @work.readings_used += 1
-    @add(Summary.of_one(reading), emit)
+    @add(Summary.of_one(reading), proof_only([reading]), emit)
   }
 }
 
 // Adds a leaf's readings, with the late ones that belong among them or replace them.
 pub fn Runs.add_leaf<E>(edit self, leaf: Span, late: [Reading], emit: fn(Summary) fails E) {
   proved require @can_take(leaf.items()), @can_take(late)
-  claim if succeeds { @has_taken(old self, leaf.items() + late) }
+  claim if succeeds { @has_taken(old self, series.merged(leaf.items(), late)) }
 
   var rest = leaf
+  spec var done: [Reading] = []
   for at, reading in late {
-    invariant @can_take(rest.items()) and @can_take(late[at..])
-    invariant every left in rest.items() { leaf.items().has(left) }
-    invariant @has_taken(old self, leaf.items() + late)
+    invariant @can_take(rest.items()) and @can_take(late[at..]) and @has_taken(old self, done)
+    invariant every other: Reading {
+      (done.has(other) or rest.items().has(other))
+        == is_kept(other, leaf.items().has(other), late[..at])
+    }
 
-    @add_span(rest.first(rest.count_before(reading.time)), emit)
+    invariant every other in done { at > 0 and other.time <= late[at - 1].time }
+    invariant every other in rest.items() { at == 0 or other.time > late[at - 1].time }
+
+    earlier = rest.first(rest.count_before(reading.time))
+    @add_span(earlier, emit)
     @add_readings([reading], emit)
     rest = rest.after(rest.count_through(reading.time))
+    spec done = done + earlier.items() + [reading]
   }
 
   @add_span(rest, emit)
@@ -127,11 +161,14 @@ fn Runs.add_span<E>(edit self, span: Span, emit: fn(Summary) fails E) {
 
   var rest = span
   while rest.size() > 0 {
-    invariant @can_take(rest.items()) and @has_taken(old self, span.items())
-    invariant every left in rest.items() { span.items().has(left) }
+    spec done = span.items().size - rest.items().size
+
+    invariant done >= 0 and rest.items() == span.items()[done..]
+    invariant @can_take(rest.items()) and @has_taken(old self, span.items()[..done])
 
     @move_to(rest.reading(0).time, emit)
     count = max(1, rest.count_before(@cell.to))
+    prove every reading in rest.items()[..count] { @timeline.shows(reading.time) == @cell.is_shown }
     if @cell.is_shown { @add_shown(rest.first(count), emit) }
     rest = rest.after(count)
   }
@@ -145,34 +182,79 @@ fn Runs.add_shown<E>(edit self, span: Span, emit: fn(Summary) fails E) {
 
   @work.readings_used += span.size()
   summary = span.summary()
-  if not @timeline.is_gap(summary.longest_step) { return @add(summary, emit) }
+  if not @timeline.is_gap(summary.longest_step) {
+    return @add(summary, proof_only(span.items()), emit)
+  }
 
   for at in 0..span.size() {
     invariant @has_taken(old self, span.items()[..at]) and @cell == old @cell
 
-    @add(Summary.of_one(span.reading(at)), emit)
+    reading = span.reading(at)
+    @add(Summary.of_one(reading), proof_only([reading]), emit)
   }
 }
 
-// Adds a run that's in this cell.
-inline fn Runs.add<E>(edit self, next: Summary, emit: fn(Summary) fails E) {
+// Adds a run that's in this cell. It's the summary of `own`, unless it's a stored one.
+inline fn Runs.add<E>(
+  edit self,
+  next: Summary,
+  own: ProofOnly<List<Reading>>,
+  emit: fn(Summary) fails E,
+) {
   proved require @is_before(next.first.time), is_in_cell(@timeline, @cell, next)
+  proved require own.size == 0 or next.describes(own)
   claim if succeeds {
     @reached == next.last.time.micros() + 1 and @cell == old @cell
   }
 
-  if edit @unfinished is some(run) and not @timeline.is_gap(next.first.time - run.last.time) {
-    run = run.followed_by(next)
-  } else {
+  claim if succeeds { @sources == (old @sources).followed_by(next, own) }
+
+  if @unfinished is some(run) and @timeline.is_gap(next.first.time - run.last.time) {
     @finish(emit)
-    @unfinished = next
   }
 
+  proof runs_go_on(@sources, @passed, @unfinished, next, own)
+  if edit @unfinished is some(run) { run = run.followed_by(next) } else { @unfinished = next }
+  @sources = proof_only(@sources.followed_by(next, own))
   @reached = proof_only(next.last.time.micros() + 1)
 }
 
-pub fn Runs.finish<E>(edit self, emit: fn(Summary) fails E) {
-  claim @unfinished is none
+proof fn runs_go_on(
+  sources: Sources,
+  passed: [Summary],
+  unfinished: Summary?,
+  next: Summary,
+  own: [Reading],
+) {
+  require every readings: List<Reading> {
+    if sources.make_up(readings) { divide(all_runs(passed, unfinished), readings) }
+  }
 
-  if @unfinished.take() is some(run) { emit(run) }
+  require sources.are_before(next.first.time.micros()), next.first.time <= next.last.time
+  require every run in all_runs(passed, unfinished) { run.last.time < next.first.time }
+  require own.size == 0 or next.describes(own)
+  claim every readings: List<Reading> {
+    if sources.followed_by(next, own).make_up(readings) {
+      divide(passed + [unfinished?.followed_by(next) else next], readings)
+    }
+  } by {
+    earlier = divisions.earlier_than(next.first.time, readings)
+    later = divisions.within(next, readings)
+    ledger.latest_comes_off(sources, next, own, readings)
+    if unfinished is some(run) {
+      divisions.last_part_grows(passed, run, earlier, next, later)
+    } else {
+      divisions.part_goes_on(passed, earlier, next, later)
+    }
+  }
+}
+
+// This is the only place where a run is passed on.
+pub fn Runs.finish<E>(edit self, emit: fn(Summary) fails E) {
+  claim @unfinished is none and @sources == old @sources
+
+  run = @unfinished.take() else return
+  proof timelines.what_a_cell_holds_fits(@timeline, @cell, run)
+  @passed = proof_only(@passed + [run])
+  emit(run)
 }

@@ -88,6 +88,22 @@ pub spec fn has_time(readings: [Reading], time: Moment) -> Bool {
   any reading in readings { reading.time == time }
 }
 
+// Whether a reading is there after some arrivals, given whether it was before.
+pub spec fn is_kept(reading: Reading, was_there: Bool, arrivals: [Reading]) -> Bool {
+  arrivals.has(reading) or (was_there and not has_time(arrivals, reading.time))
+}
+
+// The readings that `merge` gives, in no particular order.
+pub spec fn merged(older: [Reading], newer: [Reading]) -> [Reading] {
+  opaque
+
+  claim every reading: Reading {
+    result.has(reading) == is_kept(reading, older.has(reading), newer)
+  }
+
+  older.filter(reading => not has_time(newer, reading.time)) + newer
+}
+
 pub fn count_before(readings: [Reading], time: Moment) -> Int {
   claim 0 <= result <= readings.size
   claim if is_ascending(readings) {
