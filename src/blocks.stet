@@ -6,7 +6,7 @@ part block_formats
 import bytes { Bytes }
 import crc
 import io
-import ./divisions { divide }
+import ./divisions { divide, matches, within }
 import ./series { Reading, is_ascending }
 import ./summaries { Summary }
 import ./traces { Malformed, Span, Trace }
@@ -140,7 +140,7 @@ pub fn Reader.open(edit self, block: Block, edit unread: List<Block>) -> Kind {
   // Whatever the file holds, what's inside is in order of time, and has the summary's two ends.
   spec siblings = old unread.size
   claim if succeeds and result is :leaf {
-    unread == old unread and is_leaf_of(block.summary, @trace.span().items())
+    unread == old unread and is_leaf_of(block.summary, @trace.items())
   }
 
   claim if succeeds and result is :parent {
@@ -163,6 +163,32 @@ pub fn Reader.open(edit self, block: Block, edit unread: List<Block>) -> Kind {
 
   if not is_sound { fail @source.damaged() }
   kind
+}
+
+// What the proof of a chart supposes of the file: that each block which a Reader has opened held
+// its part of these readings. `--verify` tests that of every block.
+pub spec fn opened_blocks_hold(stored: [Reading]) -> Bool {
+  every Reader.open(reader, block, unread) returned kind {
+    match kind {
+      :leaf => reader.trace.items() == within(block.summary, stored)
+      :parent => hold_all_of(unread, block.summary, stored)
+    }
+  }
+}
+
+// Whether those of the blocks that are inside a parent have its readings, and summarize them
+// rightly.
+pub spec fn hold_all_of(blocks: [Block], parent: Summary, stored: [Reading]) -> Bool {
+  (every block in blocks {
+    matches(block.summary, stored) or not parent.spans(block.summary.first.time)
+  })
+    and every reading in stored {
+      cover(blocks, reading.time) or not parent.spans(reading.time)
+    }
+}
+
+pub spec fn cover(blocks: [Block], time: Moment) -> Bool {
+  any block in blocks { block.summary.spans(time) }
 }
 
 pub spec fn is_leaf_of(summary: Summary, readings: [Reading]) -> Bool {

@@ -51,7 +51,7 @@ pub fn draw<E>(
     for run in runs { drawing.add(run, emit) }
     planned
   } else {
-    planner.each_run(store.pyramid, store.file, timeline, run => drawing.add(run, emit))
+    planner.each_run(store.pyramid, store.file, timeline, run => drawing.add(run, emit)).work
   }
 
   Chart { view: drawing.canvas.view, bitmap: drawing.canvas.bitmap, work }
@@ -64,14 +64,14 @@ data TooManyRuns {}
 fn Plan.of(store: Store, timeline: Timeline, max_runs: Size) -> Plan? {
   var runs = List<Summary>()
   runs.reserve(2 * timeline.width)
-  work = planner.each_run(store.pyramid, store.file, timeline, run => {
+  planned = planner.each_run(store.pyramid, store.file, timeline, run => {
     if runs.size == max_runs { fail TooManyRuns {} }
     runs.push(run)
   }) catch TooManyRuns(_) {
     return none
   }
 
-  Plan { runs, work }
+  Plan { runs, work: planned.work }
 }
 
 // `previous` is the time of the last point so far.

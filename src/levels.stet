@@ -29,6 +29,9 @@ spec fn end_alike(a: Levels, b: Levels) -> Bool {
 
 fn roots_of(levels: Levels) -> List<Block> {
   claim is_stacked(levels) == are_in_order(result)
+  claim every block: Block {
+    result.has(block) == any level in levels { level.has(block) }
+  }
 
   var roots = List<Block>()
   for at, level in reverse levels {

@@ -20,7 +20,7 @@ fn Fixture.add(edit self, readings: [Reading]) { @pyramid.add(edit @file, readin
 
 fn Fixture.plan(self, timeline: Timeline) -> (List<Summary>, Work) {
   var runs = List<Summary>()
-  work = each_run(@pyramid, @file, timeline, run => runs.push(run))
+  work = each_run(@pyramid, @file, timeline, run => runs.push(run)).work
   (runs, work)
 }
 

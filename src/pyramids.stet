@@ -3,6 +3,7 @@ part levels
 
 import bytes { Bytes }
 import ./blocks { Block, BlockFile, are_in_order }
+import ./divisions
 import ./late_readings { LateReadings }
 import ./series { Reading, is_ascending, is_kept }
 import ./timelines { Period }
@@ -83,6 +84,9 @@ pub fn Pyramid.restore(take saved: SavedPyramid) -> Pyramid? {
 // The blocks that have no parent, in order of time.
 pub fn Pyramid.roots(self) -> List<Block> {
   claim are_in_order(result)
+  claim every block: Block {
+    result.has(block) == any level in @levels { level.has(block) }
+  }
 
   roots_of(@levels)
 }
@@ -98,6 +102,24 @@ fn Pyramid.last_time(self) -> Moment? { @recent.last()?.time else end_of(@levels
 
 pub spec fn Pyramid.has_loose(self, reading: Reading) -> Bool {
   @late.has(reading) or @recent.has(reading)
+}
+
+// Whether these are the readings in the blocks, as far as the roots tell.
+pub spec fn Pyramid.has_in_blocks(self, stored: [Reading]) -> Bool {
+  is_ascending(stored)
+    and (every level in @levels {
+      every root in level { divisions.matches(root.summary, stored) }
+    })
+    and every reading in stored {
+      any level in @levels { blocks.cover(level, reading.time) }
+    }
+}
+
+// A pyramid has its loose readings, and those in its blocks that no loose one replaces.
+pub spec fn Pyramid.has(self, stored: [Reading], reading: Reading) -> Bool {
+  @has_loose(reading)
+    or (stored.has(reading)
+      and every loose: Reading { loose.time != reading.time or not @has_loose(loose) })
 }
 
 // The readings that are in no block, in order of time. Late ones that are far from the period may

@@ -21,7 +21,7 @@ fn Steady.has_room_for(self, count: Size) -> Bool { @start + i128(count - 1) * @
 pub data Trace { steady: Steady? = none, times: List<Micros> = [], values: List<i32> = [] }
 
 pub fn Trace.of(readings: [Reading]) -> Trace {
-  claim result.span().items() == readings
+  claim result.items() == readings
 
   Trace {
     times: readings.map(reading => Micros(reading.time.micros())),
@@ -33,8 +33,25 @@ pub spec fn Trace.is_ascending(self) -> Bool {
   @steady is not none or every at in 1..@times.size { @times[at - 1] < @times[at] }
 }
 
+// The readings that a trace stands for. One that failed to unpack may have none.
+pub spec fn Trace.items(self) -> [Reading] {
+  opaque
+
+  is_whole = match @steady {
+    some(steady) => @times.is_empty() and steady.has_room_for(@values.size)
+    none => @times.size == @values.size
+  }
+
+  if is_whole {
+    Span { steady: @steady, times: @times, values: @values }.items()
+  } else {
+    []
+  }
+}
+
 pub fn Trace.span(self) -> Span {
   require not (@steady is some(steady) and not steady.has_room_for(@values.size))
+  claim result.items() == @items()
   claim if @is_ascending() { series.is_ascending(result.items()) }
 
   Span { steady: @steady, times: @times, values: @values }
