@@ -3,7 +3,6 @@ part planner_lemmas
 
 import ./blocks { Block, BlockFile, opened_blocks_hold }
 import ./divisions { divide, matches }
-import ./ledger { Sources }
 import ./pyramids { Pyramid }
 import ./runs { Runs, Work }
 import ./series { Reading, is_ascending, is_kept }
@@ -58,82 +57,133 @@ pub fn each_run<E>(
   }
 
   nearby = pyramid.loose_around(timeline.window)
-  var runs = Runs.new(timeline), unread = pyramid.roots().reversed()
-  var loose = series.Cursor { rest: nearby }, reader = blocks.Reader.new(file)
-  proof starts_with_roots(pyramid, timeline, unread, nearby)
-  while unread.pop() is some(block) {
-    invariant runs.timeline == timeline and is_ready(runs, unread, loose.rest, nearby)
-    invariant uses_loose(runs.sources, timeline, loose.rest, nearby)
-    invariant is_on_course(pyramid, runs.sources, timeline, unread, nearby)
+  var walk = Walk.new(pyramid, timeline, nearby), reader = blocks.Reader.new(file)
+  while walk.unread.last()?.summary is some(summary) {
+    invariant walk.is_on_course(pyramid, timeline, nearby)
 
-    summary = block.summary
-    spec earlier = runs.sources
-    runs.add_readings(loose.take_before(summary.first.time), emit)
-    proof takes_loose(earlier, runs.sources, timeline, unread + [block], nearby)
-    runs.move_to(summary.first.time, emit)
-    if not runs.cell.is_shown and timeline.hides(summary) {
-      proof skips_hidden(runs.sources, timeline, unread, block, nearby)
-      continue
-    }
-
-    is_stale = loose.rest.first() is some(late) and late.time <= summary.last.time
-    if runs.cell_fits(summary) and not is_stale {
-      proof uses_block(runs.sources, timeline, unread, block, nearby)
-      runs.add_block(block, emit)
-
-      // Most blocks just carry on the run of the one before.
-      end = min(runs.cell.to, loose.rest.first()?.time else runs.cell.to)
-      while unread.last() is some(next)
-          and next.summary.last.time < end
-          and not timeline.is_gap(next.summary.longest_step) {
-        invariant runs.timeline == timeline and is_ready(runs, unread, loose.rest, nearby)
-        invariant uses_loose(runs.sources, timeline, loose.rest, nearby)
-        invariant is_on_course(pyramid, runs.sources, timeline, unread, nearby)
-        invariant runs.cell.is_shown and end <= runs.cell.to
-
-        prove runs.cell_fits(next.summary)
-        proof uses_block(runs.sources, timeline, unread[..unread.size - 1], next, nearby)
-        runs.add_block(next, emit)
-        _ = unread.pop()
-      }
-
-      continue
-    }
-
-    runs.work.blocks_read += 1
-    if is_stale { runs.work.stale_blocks += 1 }
-    siblings = unread.size
-    spec (used, later) = (runs.sources, unread)
-    match reader.open(block, edit unread) {
-      :leaf => {
-        late = loose.take_through(summary.last.time)
-        runs.add_leaf(reader.trace.span(), late, emit)
-        proof uses_leaf(
-          used,
-          runs.sources,
-          timeline,
-          unread,
-          block,
-          reader.trace.items(),
-          late,
-          nearby,
-        )
-      }
-      :parent => {
-        proof opens_parent(used, timeline, later, block, unread, nearby)
-        if needs_most_children(pyramid, timeline, block) {
-          reader.read_ahead(unread[unread.size - 1], unread[siblings])
-        }
-      }
+    walk.reach_next(emit)
+    if not walk.runs.cell.is_shown and timeline.hides(summary) {
+      walk.skip_next()
+    } else if walk.runs.cell_fits(summary) and not walk.is_stale(summary) {
+      walk.use_summaries(emit)
+    } else {
+      walk.open_next(pyramid, edit reader, emit)
     }
   }
 
-  spec in_blocks = runs.sources
-  runs.add_readings(loose.rest, emit)
-  proof takes_loose(in_blocks, runs.sources, timeline, [], nearby)
-  runs.finish(emit)
-  proof all_is_used(runs.sources, timeline, pyramid, nearby)
-  Planned { work: runs.work, runs: runs.passed }
+  walk.finish(emit)
+  proof all_is_used(walk, pyramid)
+  Planned { work: walk.runs.work, runs: walk.runs.passed }
+}
+
+// The next block is the last of `unread`. `nearby` is the readings that are in no block, as far as
+// the window needs them, and `loose` has those that it hasn't come to.
+type Walk {
+  runs: Runs,
+  unread: List<Block>,
+  loose: series.Cursor,
+  nearby: ProofOnly<List<Reading>>,
+}
+
+fn Walk.new(pyramid: Pyramid, timeline: read Timeline, nearby: [Reading]) -> Walk {
+  proved require is_ascending(nearby)
+  claim result.is_ready() and result.runs.timeline == timeline and result.nearby == nearby
+  claim every stored: List<Reading> {
+    if pyramid.has_in_blocks(stored) { result.accounts_for(stored) }
+  }
+
+  unread = pyramid.roots().reversed()
+  proof roots_have_all(pyramid, unread)
+  Walk {
+    runs: Runs.new(timeline),
+    unread,
+    loose: series.Cursor { rest: nearby },
+    nearby: proof_only(nearby),
+  }
+}
+
+// Adds the loose readings that come before the next block.
+inline fn Walk.reach_next<E>(edit self, emit: fn(Summary) fails E) {
+  proved require @is_ready(), @unread.size > 0
+  claim if succeeds {
+    @follows(old self) and @unread == old @unread and @is_at_next()
+  }
+
+  start = @unread[@unread.size - 1].summary.first.time
+  @runs.add_readings(@loose.take_before(start), emit)
+  @runs.move_to(start, emit)
+}
+
+inline fn Walk.skip_next(edit self) {
+  proved require @is_ready(), @unread.last() is some(next) and @runs.timeline.hides(next.summary)
+  claim @follows(old self)
+
+  _ = @unread.pop()
+}
+
+// Whether a loose reading is in the next block's time.
+inline fn Walk.is_stale(self, next: Summary) -> Bool {
+  @loose.rest.first() is some(late) and late.time <= next.last.time
+}
+
+// Uses the next block's summary, and those after it that just carry on its run, as most do.
+inline fn Walk.use_summaries<E>(edit self, emit: fn(Summary) fails E) {
+  proved require @is_ready(), @runs.cell.is_shown
+  claim if succeeds { @follows(old self) }
+  claim before Runs.add_block(block: block) {
+    is_usable(block.summary, (old @runs).timeline, old @nearby)
+  }
+
+  end = min(@runs.cell.to, @loose.rest.first()?.time else @runs.cell.to)
+  while @unread.last() is some(next)
+      and next.summary.last.time < end
+      and not @runs.timeline.is_gap(next.summary.longest_step) {
+    invariant @follows(old self) and @runs.cell == old @runs.cell and @loose == old @loose
+
+    prove @runs.cell_fits(next.summary) and is_usable(next.summary, @runs.timeline, @nearby)
+    @runs.add_block(next, emit)
+    _ = @unread.pop()
+  }
+}
+
+// Puts the next block's children in its place, or adds its readings.
+inline fn Walk.open_next<E>(
+  edit self,
+  pyramid: Pyramid,
+  edit reader: blocks.Reader,
+  emit: fn(Summary) fails E,
+) {
+  proved require @is_ready(), @is_at_next()
+  claim if succeeds { @is_ready() and @has_same_goal(old self) }
+  claim every stored: List<Reading> {
+    if succeeds and (old self).accounts_for(stored) and opened_blocks_hold(stored) {
+      @accounts_for(stored)
+    }
+  }
+
+  block = @unread.pop() else panic("there's a next block")
+  @runs.work.blocks_read += 1
+  if @is_stale(block.summary) { @runs.work.stale_blocks += 1 }
+  siblings = @unread.size
+  match reader.open(block, edit @unread) {
+    :leaf => {
+      late = @loose.take_through(block.summary.last.time)
+      @runs.add_leaf(reader.trace.span(), late, emit)
+      proof leaf_is_accounted_for(old self, self, block, reader.trace.items(), late)
+    }
+    :parent => if needs_most_children(pyramid, @runs.timeline, block) {
+      reader.read_ahead(@unread[@unread.size - 1], @unread[siblings])
+    }
+  }
+}
+
+fn Walk.finish<E>(edit self, emit: fn(Summary) fails E) {
+  proved require @is_ready(), @unread.is_empty()
+  claim if succeeds { @follows(old self) and @is_done() }
+
+  @runs.add_readings(@loose.rest, emit)
+  @loose.rest = []
+  @runs.finish(emit)
 }
 
 // Whether it's quicker to read all of a parent's children at once. That's so if they're leaves, and

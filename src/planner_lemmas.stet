@@ -1,196 +1,135 @@
-// What's true each time that the planner takes a block. `loose` is the readings that are in no
-// block, as far as the window needs them, and `rest` is those that it hasn't come to.
+// What's true of a walk between its steps.
 part of planner
 
+spec fn is_usable(summary: Summary, timeline: Timeline, loose: [Reading]) -> Bool {
+  timeline.fits(summary) and every reading in loose { not summary.spans(reading.time) }
+}
+
+// These hold whatever the file has in it.
+spec fn Walk.is_ready(self) -> Bool { @is_in_order() and @accounts_for_loose() }
+
 // The blocks and the loose readings that are left come in order, and after all that were taken.
-spec fn is_ready(runs: Runs, unread: [Block], rest: [Reading], loose: [Reading]) -> Bool {
-  blocks.are_latest_first(unread)
-    and runs.can_take(rest)
-    and (every block in unread { runs.is_before(block.summary.first.time) })
-    and (every reading in rest { loose.has(reading) })
-    and every reading in loose {
-      rest.has(reading) or every block in unread { reading.time < block.summary.first.time }
+spec fn Walk.is_in_order(self) -> Bool {
+  blocks.are_latest_first(@unread)
+    and @runs.can_take(@loose.rest)
+    and (every block in @unread { @runs.is_before(block.summary.first.time) })
+    and (every reading in @loose.rest { @nearby.has(reading) })
+    and every reading in @nearby {
+      @loose.rest.has(reading) or every block in @unread { reading.time < block.summary.first.time }
     }
 }
 
-// Each loose reading that's shown is used, and no summary that it made stale is.
-spec fn uses_loose(used: Sources, timeline: Timeline, rest: [Reading], loose: [Reading]) -> Bool {
-  (every reading in loose {
-    rest.has(reading) or used.readings.has(reading) or not timeline.shows(reading.time)
-  })
-    and every block in used.blocks {
-      timeline.fits(block) and every reading in loose { not block.spans(reading.time) }
+// No loose reading is skipped unless it's hidden, and no summary that one made stale is used.
+spec fn Walk.accounts_for_loose(self) -> Bool {
+  (timeline, used) = (@runs.timeline, @runs.sources)
+  (every block in used.blocks { is_usable(block, timeline, @nearby) })
+    and every reading in @nearby {
+      @loose.rest.has(reading) or used.readings.has(reading) or not timeline.shows(reading.time)
     }
 }
 
 // No stored reading is skipped unless it's hidden or replaced, and none is made up.
-spec fn uses_stored(
-  used: Sources,
-  timeline: Timeline,
-  unread: [Block],
-  stored: [Reading],
-  loose: [Reading],
-) -> Bool {
-  opaque
-
-  (every block in unread { matches(block.summary, stored) })
+spec fn Walk.accounts_for(self, stored: [Reading]) -> Bool {
+  (timeline, used) = (@runs.timeline, @runs.sources)
+  (every block in @unread { matches(block.summary, stored) })
     and (every block in used.blocks { matches(block, stored) })
     and (every reading in used.readings {
-      timeline.shows(reading.time) and is_kept(reading, stored.has(reading), loose)
+      timeline.shows(reading.time) and is_kept(reading, stored.has(reading), @nearby)
     })
     and every reading in stored {
-      blocks.cover(unread, reading.time)
+      blocks.cover(@unread, reading.time)
         or divisions.cover(used.blocks, reading.time)
         or used.readings.has(reading)
         or not timeline.shows(reading.time)
-        or series.has_time(loose, reading.time)
+        or series.has_time(@nearby, reading.time)
     }
 }
 
-spec fn is_on_course(
-  pyramid: Pyramid,
-  used: Sources,
-  timeline: Timeline,
-  unread: [Block],
-  loose: [Reading],
-) -> Bool {
-  every stored: List<Reading> {
-    if pyramid.has_in_blocks(stored) and opened_blocks_hold(stored) {
-      uses_stored(used, timeline, unread, stored, loose)
-    }
+spec fn Walk.has_same_goal(self, earlier: Walk) -> Bool {
+  @runs.timeline == earlier.runs.timeline and @nearby == earlier.nearby
+}
+
+// Whether the steps since it was `earlier` have kept all of the above true.
+spec fn Walk.follows(self, earlier: Walk) -> Bool {
+  @is_ready() and @has_same_goal(earlier) and every stored: List<Reading> {
+    if earlier.accounts_for(stored) { @accounts_for(stored) }
   }
 }
 
-proof fn starts_with_roots(pyramid: Pyramid, timeline: Timeline, roots: [Block], loose: [Reading]) {
+spec fn Walk.is_on_course(self, pyramid: Pyramid, timeline: Timeline, nearby: [Reading]) -> Bool {
+  @is_ready() and @runs.timeline == timeline and @nearby == nearby and every stored: List<Reading> {
+    if pyramid.has_in_blocks(stored) and opened_blocks_hold(stored) { @accounts_for(stored) }
+  }
+}
+
+// No loose reading is left before the next block.
+spec fn Walk.is_at_next(self) -> Bool {
+  @unread.last() is some(next)
+    and every reading in @loose.rest { reading.time >= next.summary.first.time }
+}
+
+spec fn Walk.is_done(self) -> Bool {
+  @unread.size == 0 and @loose.rest.size == 0 and @runs.unfinished is none
+}
+
+proof fn roots_have_all(pyramid: Pyramid, roots: [Block]) {
   require every block: Block {
     roots.has(block) == any level in pyramid.levels { level.has(block) }
   }
 
   claim every stored: List<Reading> {
-    if pyramid.has_in_blocks(stored) { uses_stored(Sources {}, timeline, roots, stored, loose) }
+    if pyramid.has_in_blocks(stored) {
+      (every root in roots { matches(root.summary, stored) })
+        and every reading in stored { blocks.cover(roots, reading.time) }
+    }
   } by {
     prove every level in pyramid.levels {
       every root in level { roots.has(root) }
     }
-
-    prove every root in roots { matches(root.summary, stored) }
-    prove every reading in stored { blocks.cover(roots, reading.time) }
   }
 }
 
-proof fn takes_loose(
-  used: Sources,
-  now: Sources,
-  timeline: Timeline,
-  unread: [Block],
-  loose: [Reading],
-) {
-  require now.blocks == used.blocks, every reading in used.readings { now.readings.has(reading) }
-  require every reading in now.readings {
-    used.readings.has(reading) or (loose.has(reading) and timeline.shows(reading.time))
-  }
-
-  claim every stored: List<Reading> {
-    if uses_stored(used, timeline, unread, stored, loose) {
-      uses_stored(now, timeline, unread, stored, loose)
-    }
-  }
-}
-
-proof fn skips_hidden(
-  used: Sources,
-  timeline: Timeline,
-  unread: [Block],
-  block: Block,
-  loose: [Reading],
-) {
-  require timeline.hides(block.summary)
-  claim every stored: List<Reading> {
-    if uses_stored(used, timeline, unread + [block], stored, loose) {
-      uses_stored(used, timeline, unread, stored, loose)
-    }
-  }
-}
-
-proof fn uses_block(
-  used: Sources,
-  timeline: Timeline,
-  unread: [Block],
-  block: Block,
-  loose: [Reading],
-) {
-  claim every stored: List<Reading> {
-    if uses_stored(used, timeline, unread + [block], stored, loose) {
-      uses_stored(used.followed_by(block.summary, []), timeline, unread, stored, loose)
-    }
-  }
-}
-
-proof fn uses_leaf(
-  used: Sources,
-  now: Sources,
-  timeline: Timeline,
-  unread: [Block],
+proof fn leaf_is_accounted_for(
+  earlier: Walk,
+  now: Walk,
   leaf: Block,
   readings: [Reading],
   late: [Reading],
-  loose: [Reading],
 ) {
-  require every reading in late { loose.has(reading) }
-  require every reading in loose { late.has(reading) or not leaf.summary.spans(reading.time) }
-  require now.blocks == used.blocks
-  require every reading: Reading {
-    now.readings.has(reading)
-      == (used.readings.has(reading)
-        or (is_kept(reading, readings.has(reading), late) and timeline.shows(reading.time)))
-  }
-
+  require now.has_same_goal(earlier), earlier.unread == now.unread + [leaf]
+  require now.runs.has_taken(earlier.runs, series.merged(readings, late))
+  require every reading in late { now.nearby.has(reading) }
+  require every reading in now.nearby { late.has(reading) or not leaf.summary.spans(reading.time) }
   claim every stored: List<Reading> {
-    if uses_stored(used, timeline, unread + [leaf], stored, loose)
-        and readings == divisions.within(leaf.summary, stored) {
-      uses_stored(now, timeline, unread, stored, loose)
+    if earlier.accounts_for(stored) and readings == divisions.within(leaf.summary, stored) {
+      now.accounts_for(stored)
     }
   }
 }
 
-proof fn opens_parent(
-  used: Sources,
-  timeline: Timeline,
-  later: [Block],
-  parent: Block,
-  unread: [Block],
-  loose: [Reading],
-) {
-  require later.is_prefix_of(unread), blocks.are_children_of(parent.summary, unread[later.size..])
-  claim every stored: List<Reading> {
-    if uses_stored(used, timeline, later + [parent], stored, loose)
-        and blocks.hold_all_of(unread, parent.summary, stored) {
-      uses_stored(used, timeline, unread, stored, loose)
-    }
-  }
-}
+proof fn all_is_used(walk: Walk, pyramid: Pyramid) {
+  spec timeline = walk.runs.timeline
 
-proof fn all_is_used(used: Sources, timeline: Timeline, pyramid: Pyramid, loose: [Reading]) {
-  require uses_loose(used, timeline, [], loose)
+  require walk.accounts_for_loose(), walk.is_done()
   require every reading: Reading {
-    if timeline.window.has(reading.time) { loose.has(reading) == pyramid.has_loose(reading) }
+    if timeline.window.has(reading.time) { walk.nearby.has(reading) == pyramid.has_loose(reading) }
   }
 
   claim every stored: List<Reading> {
     every shown: List<Reading> {
       if is_ascending(stored)
-          and uses_stored(used, timeline, [], stored, loose)
+          and walk.accounts_for(stored)
           and is_all_shown(shown, timeline, pyramid, stored) {
-        used.make_up(shown)
+        walk.runs.sources.make_up(shown)
       }
     }
   } by {
     prove every reading: Reading {
       shown.has(reading)
-        == (timeline.shows(reading.time) and is_kept(reading, stored.has(reading), loose))
+        == (timeline.shows(reading.time) and is_kept(reading, stored.has(reading), walk.nearby))
     }
 
-    prove every block in used.blocks { matches(block, shown) } by {
+    prove every block in walk.runs.sources.blocks { matches(block, shown) } by {
       prove every reading in stored {
         timeline.shows(reading.time) or not block.spans(reading.time)
       }
