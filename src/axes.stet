@@ -33,14 +33,17 @@ pub fn Extent.of_summary(summary: Summary, factor: Number) -> Extent {
   if factor < 0 { Extent { bottom: high, top: low } } else { Extent { bottom: low, top: high } }
 }
 
+// Whether its ends are the lowest and the highest of the scaled readings.
+pub spec fn Extent.is_fitted_to(self, readings: [Reading], factor: Number) -> Bool {
+  (every reading in readings { @bottom <= scaled(reading.value, factor) <= @top })
+    and (any reading in readings { scaled(reading.value, factor) == @bottom })
+    and any reading in readings { scaled(reading.value, factor) == @top }
+}
+
 // Scaling a summary gives the same lowest and highest values as scaling every reading.
 pub proof fn scaling_carries_through(summary: Summary, readings: [Reading], factor: Number) {
   require summary.describes(readings)
-
-  spec extent = Extent.of_summary(summary, factor)
-  claim every reading in readings { extent.bottom <= scaled(reading.value, factor) <= extent.top }
-  claim any reading in readings { scaled(reading.value, factor) == extent.bottom }
-  claim any reading in readings { scaled(reading.value, factor) == extent.top }
+  claim Extent.of_summary(summary, factor).is_fitted_to(readings, factor)
 }
 
 pub data Axis { factor: Number, extent: Extent, height: Side }

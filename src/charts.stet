@@ -2,8 +2,10 @@
 import ./axes { Axis, Extent, Number, Scaled }
 import ./bitmaps { Bitmap, Pixel, Side }
 import ./canvases { Canvas, View }
+import ./divisions { divide }
 import ./planner
 import ./runs { Work }
+import ./series { Reading }
 import ./stores { Store }
 import ./summaries { Summary }
 import ./timelines { Gap, Period, Timeline }
@@ -75,10 +77,27 @@ fn Plan.of(store: Store, timeline: Timeline, max_runs: Size) -> Plan? {
 }
 
 // `previous` is the time of the last point so far.
-data Drawing { canvas: Canvas, stroke: Int = 0, previous: Moment? = none }
+type Drawing {
+  canvas: Canvas,
+  stroke: Int = 0,
+  previous: Moment? = none,
+  runs: ProofOnly<List<Summary>> = proof_only([]),
+}
+  // Given the runs of some readings, as the planner's are, it has the pixels of every one of them.
+  claim every readings: List<Reading> {
+    if divide(@runs, readings) { @canvas.depicts(readings) }
+  }
 
 fn Drawing.add<E>(edit self, run: Summary, emit: fn(Point) fails E) {
+  claim @runs == old @runs + [run] and @canvas.view == old @canvas.view
+
   @canvas.draw_run(run)
+  @runs = proof_only(@runs + [run])
+  prove every readings: List<Reading> {
+    if divide(@runs, readings) { @canvas.depicts(readings) }
+  } by {
+    divisions.last_part_comes_off(@runs, readings)
+  }
 
   view = @canvas.view
   is_joined = @previous is some(time) and view.timeline.joins(time, run.first.time)
@@ -108,21 +127,35 @@ fn window_for(time_span: (Moment, Moment)?, request: Request) -> Period {
   }
 }
 
-// The lowest and the highest values that are shown, or 0 if there are none.
 fn fitted_extent(store: Store, timeline: Timeline, plan: Plan?, factor: Number) -> Extent {
-  var shown: Summary? = none
-  if plan is some(Plan { runs, .. }) {
-    for run in runs { shown = shown?.followed_by(run) else run }
-  } else {
-    // They don't depend on columns or gaps, and a plan without those has only a few large runs.
-    one_column = Timeline { ..timeline, width: 1, max_gap: none }
-    _ = planner.each_run(store.pyramid, store.file, one_column, run => {
-      shown = shown?.followed_by(run) else run
-    })
+  if plan is some(Plan { runs, .. }) { return extent_of(runs, factor) }
+
+  // It doesn't depend on columns or gaps, and a plan without those has only a few large runs.
+  var runs = List<Summary>()
+  one_column = Timeline { ..timeline, width: 1, max_gap: none }
+  _ = planner.each_run(store.pyramid, store.file, one_column, run => runs.push(run))
+  extent_of(runs, factor)
+}
+
+// The lowest and the highest scaled values of the runs' readings, or 0 if there are none.
+fn extent_of(runs: [Summary], factor: Number) -> Extent {
+  claim every readings: List<Reading> {
+    if divide(runs, readings) and readings.size > 0 { result.is_fitted_to(readings, factor) }
+  } by {
+    divisions.joined_describes(runs, readings)
+    axes.scaling_carries_through(divisions.joined(runs), readings, factor)
   }
 
-  summary = shown else return Extent { bottom: 0, top: 0 }
-  Extent.of_summary(summary, factor)
+  if runs.is_empty() { return Extent { bottom: 0, top: 0 } }
+
+  var whole = runs[0]
+  for at in 1..runs.size {
+    invariant whole == divisions.joined(runs[..at])
+
+    whole = whole.followed_by(runs[at])
+  }
+
+  Extent.of_summary(whole, factor)
 }
 
 // Draws the chart again from every reading, with no summary, and returns whether it's the same. It
