@@ -38,10 +38,8 @@ pub fn draw<E>(
   max_kept_runs: Size = 1 << 15,
   emit: fn(Point) fails E,
 ) -> Chart {
-  Request { width, height, max_gap, factor, .. } = request
-  window = window_for(store.pyramid.time_span(), request)
-  in_window = request.excluded.filter(period => period.overlaps(window.from, window.to - 1us))
-  timeline = Timeline { window, width, max_gap, excluded: timelines.in_order(in_window) }
+  Request { height, factor, .. } = request
+  timeline = timeline_for(window_for(store.pyramid.time_span(), request), request)
   plan = if request.extent is none { Plan.of(store, timeline, max_kept_runs) } else { none }
   extent = request.extent else fitted_extent(store, timeline, plan, factor)
 
@@ -113,6 +111,22 @@ fn Drawing.add<E>(edit self, run: Summary, emit: fn(Point) fails E) {
       value: axes.scaled(key.value, view.axis.factor),
     })
   }
+}
+
+fn timeline_for(window: Period, request: Request) -> Timeline {
+  claim result.window == window and result.width == request.width
+  claim result.max_gap == request.max_gap
+
+  // It hides just what the request does, though it keeps fewer periods.
+  claim every time: Moment {
+    result.shows(time)
+      == (window.from <= time < window.to
+        and every period in request.excluded { time < period.from or time >= period.to })
+  }
+
+  in_window = request.excluded.filter(period => period.overlaps(window.from, window.to - 1us))
+  excluded = timelines.in_order(in_window)
+  Timeline { window, width: request.width, max_gap: request.max_gap, excluded }
 }
 
 // `time_span` has the times of the first and the last readings. If one end is given and no reading

@@ -14,10 +14,16 @@ import ./scanners
 import ./shortcuts { Shortcut }
 import ./stores { Store }
 
+// No command replaces the manifest in any other way.
+claim never uses stores.save_manifest except [stores.commit]
+
 // Filling fresh memory with a whole bitmap's text takes longer than a few more writes do.
 const bitmap_write_size = 31 << 10
 
 fn add(folder: Path, input: Path?) {
+  // Readings aren't reported as added until they're committed.
+  claim before Console.print(_) { stores.commit returned _ }
+
   var intake = Intake.new()
   stores.change(folder, (edit store) => {
     scanners.each_span(io.reader_or_stdin(input), span => {
@@ -37,6 +43,11 @@ fn chart(
   verify: Bool = false,
   explain: Bool = false,
 ) {
+  // A chart that meets damage, or fails its check, saves no bitmap.
+  claim before save_bitmap(_, _) {
+    draw_and_print returned _ and (not verify or Chart.matches_every_reading returned true)
+  }
+
   if bitmap_path is some(path) and io.is_within(path, folder) {
     fail error.other("the bitmap can't be saved inside the store")
   }

@@ -213,6 +213,29 @@ test "damaged or missing blocks are reported, and no bitmap is saved" with scena
   })
 }
 
+test "whichever byte is damaged, a chart is either right or refused, and --verify refuses it"
+    with scenarios {
+  set_time_limit(120s)
+  with_stale_store(() => {
+    right = run_command("chart s --width 2")
+    for name in ["s/manifest", "s/blocks.1"] {
+      saved = read_file_bytes(name) else panic("the store has both files")
+      message = failure("\"{name}\" is damaged").stderr
+      for at in 0..saved.size {
+        var damaged = copy saved
+        damaged[at] ^= 0x10
+        write_file(name, damaged)
+        ended = run_command("chart s --width 2")
+        expect ended == right or (ended.exit_code == 1 and ended.stderr == message)
+        ended_verified = run_command("chart s --width 2 --verify")
+        expect ended_verified.exit_code == 1 and ended_verified.stderr == message
+      }
+
+      write_file(name, saved)
+    }
+  })
+}
+
 // The first version of the program wrote these files, for the store that `with_stale_store` makes.
 const first_format = embed "first_format/"
 

@@ -50,6 +50,8 @@ pub fn open(folder: Path) -> Store {
 
 // Waits for any other change. If `apply` fails, nothing changes.
 pub fn change<E>(folder: Path, apply: fn(edit Store) fails E) {
+  claim before load_manifest(_) { lock returned _ }
+
   _lock = lock(folder)
   var store = open_to_write(folder, load_manifest(folder))
   apply(edit store)
