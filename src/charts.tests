@@ -1,5 +1,6 @@
 import random
 import system { FakeDisk }
+import ./blocks { Block, BlockFile }
 import ./model { Arrival, Batch, Model, Query, Style }
 import ./pyramids { Shape }
 import ./samples { each_second, reading_at, second, seconds }
@@ -26,6 +27,23 @@ fn request_for(query: Query, style: Style) -> Request {
   }
 }
 
+// The proof of the planner supposes this of the file: that each block holds the readings from its
+// first time to its last, and has their summary. Returns those readings.
+fn readings_under(file: BlockFile, block: Block) -> List<Reading> {
+  readings = match file.read(block) {
+    :readings(own) => own
+    :children(children) => children.flat_map(child => readings_under(file, child))
+  }
+
+  expect readings == series.in_order(readings) and block.summary == summaries.summarize(readings)
+  readings
+}
+
+fn all_readings(store: Store) -> List<Reading> {
+  stored = store.pyramid.roots().flat_map(root => readings_under(store.file, root))
+  series.in_order(stored + store.pyramid.late.all() + store.pyramid.recent)
+}
+
 fn check_against_model(shape: Shape, steps: [Step], query: Query, style: Style) {
   var expected = Model {}
   stores.create("s", shape)
@@ -39,10 +57,13 @@ fn check_against_model(shape: Shape, steps: [Step], query: Query, style: Style) 
 
     var points = List<Point>()
     store = stores.open("s")
+    expect all_readings(store) == expected.readings()
     chart = draw(store, request_for(query, style), point => points.push(point))
     expect chart.bitmap.to_pbm() == expected.bitmap(query, style).to_pbm()
     expect chart.matches_every_reading(store, request_for(query, style))
     expect points.size <= 4 * expected.runs(query).size
+    expect points.map(point => (point.time, point.value)) == expected.points(query)
+      .map(key => (key.time, Scaled(i128(key.value) * style.factor * 1_000_000_000)))
 
     var streamed = List<Point>()
     expect draw(store, request_for(query, style), max_kept_runs: 1, point => streamed.push(point))

@@ -75,6 +75,16 @@ pub fn Model.runs(self, query: Query) -> List<List<Reading>> {
   runs
 }
 
+// Each run's first and last readings, and the earliest of its lowest and of its highest.
+pub fn Model.points(self, query: Query) -> List<Reading> {
+  @runs(query).flat_map(run => {
+    values = run.map(reading => reading.value)
+    lowest = run.first_where(reading => reading.value == values.min())
+    highest = run.first_where(reading => reading.value == values.max())
+    run.filter(it => it == run.first() or it == run.last() or it == lowest or it == highest)
+  })
+}
+
 type Factor = Int where -3 <= it <= 3
 
 // `limits` is the axis's bottom and how far above that its top is.
