@@ -101,7 +101,6 @@ fn decode_first_format(saved: [u8], edit trace: Trace, edit unread: List<Block>)
       var time = start.micros()
       for at, step in steps {
         invariant trace.times.size == steps.size + 1 and trace.times[at] == time
-        invariant every done in 1..at + 1 { trace.times[done - 1] < trace.times[done] }
 
         if step <= 0s { fail Malformed {} }
         time = traces.Micros.of(time + step.micros()) else fail Malformed {}

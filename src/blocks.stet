@@ -289,12 +289,7 @@ pub fn BlockFile.write_copies(edit self, edit source: Reader, blocks: [Block]) -
   }
 
   var copies = List<Block>()
-  for at, block in blocks {
-    invariant copies.size == at
-      and every done in 0..at { has_same_ends(copies[done], blocks[done]) }
-
-    copies.push(@write_copy(edit source, block))
-  }
+  for block in blocks { copies.push(@write_copy(edit source, block)) }
 
   copies
 }

@@ -81,8 +81,6 @@ pub proof fn part_goes_on(parts: [Summary], earlier: [Reading], next: Summary, l
   require every part in parts { part.last.time < next.first.time }
   claim divide(parts + [next], earlier + later)
 
-  prove is_ascending(earlier + later)
-
   series.same_members_are_equal(within(next, earlier + later), later)
   prove every part in parts { matches(part, earlier + later) } by {
     matches_alike(part, earlier, earlier + later)
@@ -102,6 +100,8 @@ pub proof fn last_part_grows(
 
   (front, own) = (earlier_than(last.first.time, earlier), within(last, earlier))
   last_part_comes_off(parts + [last], earlier)
+
+  // The last part is taken off, joined to the next, and put back.
   summaries.summaries_join(last, own, next, later)
   part_goes_on(parts, front, last.followed_by(next), own + later)
 }

@@ -131,10 +131,8 @@ pub fn LateReadings.add(edit self, arrivals: [Reading], page_size: Size = defaul
     spec placed = arrivals[..arrivals.size - unplaced.rest.size]
 
     invariant unplaced.rest.size <= arrivals.size and arrivals == placed + unplaced.rest
-    invariant is_ascending(unplaced.rest)
     invariant every reading in placed { at > 0 and reading.time <= had[at - 1].last }
     invariant every reading in unplaced.rest { at == 0 or reading.time > had[at - 1].last }
-    invariant every done in pages { done.first <= done.last }
     invariant every reading: Reading {
       any_has(pages, reading) == is_kept(reading, any_has(had[..at], reading), placed)
     }
@@ -176,14 +174,7 @@ fn pack_evenly(readings: [Reading], page_size: Size, edit pages: List<Page>) {
   }
 
   cuts = series.even_cuts(readings.size, min(page_size, readings.size))
-  for at in 1..cuts.size {
-    invariant every reading: Reading {
-      any_has(pages, reading)
-        == (any_has(old pages, reading) or readings[..cuts[at - 1]].has(reading))
-    }
-
-    pages.push(pack(readings[cuts[at - 1]..cuts[at]]))
-  }
+  for at in 1..cuts.size { pages.push(pack(readings[cuts[at - 1]..cuts[at]])) }
 }
 
 // Packing is only tested, so each page is unpacked again before it's relied on.
@@ -212,7 +203,6 @@ fn unpack(pages: [Page]) -> List<Reading> {
   var readings = List<Reading>()
   readings.reserve(pages.sum(page => min(page.count, page.packed.size)))
   for at, page in pages {
-    invariant if are_in_order(pages) { is_ascending(readings) }
     invariant every reading: Reading { readings.has(reading) == any_has(pages[..at], reading) }
 
     readings.extend(page.readings() else fail damaged())

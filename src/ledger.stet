@@ -45,7 +45,6 @@ pub proof fn latest_comes_off(
   claim sources.make_up(earlier)
   claim readings == earlier + within(next, readings) and next.describes(within(next, readings))
 
-  unfold sources.followed_by(next, own).make_up(readings)
   prove every block in sources.blocks { matches(block, earlier) } by {
     divisions.matches_alike(block, readings, earlier)
   }

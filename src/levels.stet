@@ -43,8 +43,6 @@ fn roots_of(levels: Levels) -> List<Block> {
       every block in levels[done] { roots.has(block) }
     }
 
-    invariant is_stacked(levels[at..]) == are_in_order(roots)
-
     roots.extend(level)
   }
 
@@ -81,8 +79,6 @@ fn build_parents(edit levels: Levels, edit file: BlockFile, fanout: GroupSize) {
 
   var level = 0
   while level < levels.size {
-    invariant is_stacked(levels) and end_alike(levels, old levels)
-
     grouped = levels[level].size - levels[level].size % fanout
     if grouped > 0 {
       parents = write_parents(edit file, levels[level][..grouped], fanout)
@@ -178,7 +174,6 @@ fn absorb_all(edit levels: Levels, edit file: BlockFile, shape: Shape, readings:
   var late = series.Cursor { rest: readings }
   for at in reverse 0..levels.size {
     invariant is_stacked(levels) and end_alike(levels, old levels) and is_ascending(late.rest)
-    invariant levels.size == old levels.size
     invariant every reading in late.rest {
       readings.has(reading) and ends_before(levels[at..], reading.time)
     }

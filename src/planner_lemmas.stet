@@ -130,10 +130,6 @@ proof fn all_is_used(walk: Walk, pyramid: Pyramid) {
     }
 
     prove every block in walk.runs.sources.blocks { matches(block, shown) } by {
-      prove every reading in stored {
-        timeline.shows(reading.time) or not block.spans(reading.time)
-      }
-
       divisions.matches_alike(block, stored, shown)
     }
   }

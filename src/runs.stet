@@ -118,9 +118,7 @@ pub inline fn Runs.add_readings<E>(edit self, readings: [Reading], emit: fn(Summ
   proved require @can_take(readings)
   claim if succeeds { @has_taken(old self, readings) }
 
-  for at, reading in readings {
-    invariant @has_taken(old self, readings[..at])
-
+  for reading in readings {
     @move_to(reading.time, emit)
     if not @cell.is_shown { continue }
     @work.readings_used += 1

@@ -14,8 +14,6 @@ pub proof fn same_members_are_equal(a: [Reading], b: [Reading]) {
   require is_ascending(a), is_ascending(b)
   require (every reading in a { b.has(reading) }), every reading in b { a.has(reading) }
   claim a == b
-
-  same_members_sorted(a, b, (x, y) => x.time < y.time)
 }
 
 // Whether the reading is among the arrivals, and none with its time came after it.
@@ -41,7 +39,6 @@ pub fn in_order(take arrivals: List<Reading>) -> List<Reading> {
   for at, reading in arrivals {
     invariant every done in kept { at > 0 and done.time <= arrivals[at - 1].time }
     invariant is_ascending(kept)
-    invariant every done in 0..at { has_time(kept, arrivals[done].time) }
     invariant every done in kept { is_last_word(arrivals[..at], done) }
 
     if kept.last()?.time == reading.time { _ = kept.pop() }
@@ -63,7 +60,6 @@ pub fn merge(older: [Reading], newer: [Reading]) -> List<Reading> {
 
   var merged = List<Reading>(), i = 0, j = 0
   while i < older.size or j < newer.size {
-    invariant 0 <= i <= older.size and 0 <= j <= newer.size
     invariant if is_ascending(older) and is_ascending(newer) {
       is_ascending(merged) and every done in merged {
         (i == older.size or done.time < older[i].time)

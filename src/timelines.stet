@@ -186,12 +186,6 @@ pub proof fn what_a_cell_holds_fits(timeline: Timeline, cell: Cell, summary: Sum
   require timeline.has_cell(cell), cell.is_shown, not timeline.is_gap(summary.longest_step)
   require cell.from <= summary.first.time <= summary.last.time < cell.to
   claim timeline.fits(summary)
-
-  prove every period in timeline.excluded {
-    not period.overlaps(summary.first.time, summary.last.time)
-  } by {
-    prove timeline.shows(max(period.from, summary.first.time)) or period.from > summary.last.time
-  }
 }
 
 // The first time that's in a later column, or else the window's end.
