@@ -128,8 +128,13 @@ inline fn Walk.is_stale(self, next: Summary) -> Bool {
 
 // Uses the next block's summary, and those after it that just carry on its run, as most do.
 inline fn Walk.use_summaries<E>(edit self, emit: fn(Summary) fails E) {
-  proved require @is_ready(), @runs.cell.is_shown
-  claim if succeeds { @follows(old self) }
+  proved require @is_ready()
+  proved require @unread.last() is some(next)
+    and @runs.cell_fits(next.summary)
+    and not @is_stale(next.summary)
+
+  // It uses at least one, or the walk would never end.
+  claim if succeeds { @follows(old self) and @unread.size < old @unread.size }
   claim before Runs.add_block(block: block) {
     is_usable(block.summary, (old @runs).timeline, old @nearby)
   }
@@ -139,6 +144,7 @@ inline fn Walk.use_summaries<E>(edit self, emit: fn(Summary) fails E) {
       and next.summary.last.time < end
       and not @runs.timeline.is_gap(next.summary.longest_step) {
     invariant @follows(old self) and @runs.cell == old @runs.cell and @loose == old @loose
+    invariant @unread == old @unread or @unread.size < old @unread.size
 
     prove @runs.cell_fits(next.summary) and is_usable(next.summary, @runs.timeline, @nearby)
     @runs.add_block(next, emit)
