@@ -47,7 +47,7 @@ Points with the same stroke are joined, and a gap or an excluded period starts a
 | `--axis BOTTOM TOP` | Fixes the scaled values at the edges, which are otherwise the lowest and highest shown. |
 | `--bitmap FILE` | Saves the bitmap as PBM. |
 | `--explain` | Says on standard error what the plan used. |
-| `--verify` | Reads and checks every block, draws every reading, and fails if that gives other axes or another bitmap. |
+| `--verify` | Checks every block against its summary, draws every reading, and fails if that gives other axes or another bitmap. |
 
 It exits with 1 for a failure, and 2 for a wrong command line.
 
@@ -70,20 +70,36 @@ A store from the first version of the program still opens. Its charts take about
 
 ## What's proved
 
-A *run* is a stretch of readings in one column, with no gap or excluded period in it.
+A *run* is a stretch of readings in one column, with no gap or excluded period in it. Each proof is about calls that return, so none rules out a panic or an endless loop.
 
-- Drawing a run from a correct summary inks exactly the pixels that drawing each of its readings would, whatever the scale and whatever was drawn before (src/canvases.stet).
-- Joining two correct summaries gives a correct one. So does the plain way of summarizing readings, which the program's quicker way is tested against.
-- Scaling is exact. A scaled summary has the same lowest and highest values as the scaled readings, whatever the factor's sign.
-- The test for joining two readings passes just those with no gap or excluded period between them. The test for showing one, which `--verify` uses, passes just those in the window and outside the excluded periods. Sorting those periods doesn't change which times they cover.
-- When readings are added or refreshed, merging newer ones into older ones invents none, and drops only those that a newer one replaces.
-- A change is committed only after its blocks are written out and synced, and compacting removes the old file only after that.
+**Planning** (src/planner.stet)
+- A stored summary is used only if it spans one column, shows no gap, overlaps no excluded period, and has none of the store's late readings between its first and last. That holds whatever the file of blocks has in it.
+- Each shown reading is in just one run, the runs are in order, and each has the right summary. Late readings are among them, in place of any that they correct. This supposes that the stored summaries are right, and that each block which is opened reads back as it was written.
+- A chart hides just the times that are outside the window or in one of the request's excluded periods. Two readings are joined just if there's no gap or excluded period between them.
 
-## What's only tested, or checked as it runs
+**Drawing** (src/charts.stet, src/canvases.stet)
+- Drawing such runs inks exactly the pixels that drawing every shown reading would, whatever the scale.
+- An axis that's fitted to them goes from the lowest to the highest scaled value. Scaling is exact, whatever the factor's sign.
+- A run's points are its first, last, lowest and highest readings, in order of time. Of tied extremes, the earliest is given.
 
-- That a stored summary is used only if its block is a run, and no late reading falls between its first and last, is tested. Each run is also checked before it's drawn, to be in one column with no gap or excluded period in it.
-- That the proved parts add up to the right chart is tested: that the stored summaries match their blocks, and that the planner passes on each shown reading once and in order, with the late ones among them. Bitmaps are compared with a slow model's after generated adds, refreshes and compactions. test/large.py compares both the bitmap and the points with its own drawing of a million readings.
-- Kills, power cuts and disk failures are simulated at each file operation of each command that writes, and so are two commands at once.
-- Reading the input, packing blocks, the shape of a slanted line, and writing CSV and PBM are tested.
-- The quick ways of reading lines and the command line, adding, summarizing, planning and writing are each compared with a plain way, on generated inputs.
+**Storing** (src/pyramids.stet, src/blocks.stet)
+- A block is always written from contents that are in order, and is given their summary. For a leaf that's the summary of its readings, as the vector code finds it. For a parent it's that of all the readings below it, if its children's are right. That covers an add, a refresh and a compaction.
+- The blocks that have no parent, the late readings and the recent ones are each in order of time. The blocks reach every late reading, and end before the recent ones.
+- Sorting a batch of input keeps a reading for each time, which is the last to arrive. Adding those to the late and the recent readings invents none, and drops only those that they replace.
+- A change is committed only after its blocks are written out and synced. `add` reports its readings, and compacting removes the old file, only after the commit.
+- No bitmap is saved if drawing or `--verify` has failed.
+
+## What's checked as it runs
+
 - Damage is found by checksums, on the manifest and on each block as it's read.
+- So that the proofs can rely on it, a manifest's parts have to be in order. So do the contents of a block that's opened, which also have to start and end as its summary does.
+- A refresh and `--verify` work out the whole summary of each block that they read, and fail if the stored one differs.
+- Each page of late readings is unpacked again as it's made, and has to give the same readings.
+
+## What's only tested
+
+- That a block reads back as it was written, and that moving readings into blocks, or from one block to another, loses and changes none. So that the last arrival wins all the way from the input to the store is tested too. After generated adds, refreshes and compactions, every stored summary is worked out again, and the readings, the points and the bitmap are compared with a slow model's. test/large.py compares a chart with its own drawing of a million readings.
+- The few lines that hand each of the planner's runs to the drawing and to the axis, the choice of a window when none is given, the numbering of strokes, and that each run is as long as it can be.
+- Kills, power cuts and disk failures are simulated at each file operation of each command that writes, and so are two commands at once. Each byte of a small store is damaged in turn.
+- Reading the input, the shape of a slanted line, writing CSV and PBM, and `--verify` itself.
+- The quick ways of reading lines and the command line, adding and writing are each compared with a plain way, on generated inputs. So is which blocks a plan reads.
