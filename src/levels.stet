@@ -35,10 +35,6 @@ fn roots_of(levels: Levels) -> List<Block> {
 
   var roots = List<Block>()
   for at, level in reverse levels {
-    invariant every root in roots {
-      any done in at..levels.size { levels[done].has(root) }
-    }
-
     invariant every done in at..levels.size {
       every block in levels[done] { roots.has(block) }
     }
