@@ -1,7 +1,8 @@
 // These tests run the real main on a simulated machine.
+import tasks
 import server/scenarios {
   CommandResult, check_all_or_nothing, check_concurrent, read_file, read_file_bytes, remove_file,
-  run_command, write_file,
+  run_command, start_command, write_file,
 }
 
 // Runs a test on a machine whose store `s` has the readings in `quiet`, in tiny blocks.
@@ -286,5 +287,23 @@ test "a chart shows the store from before a change or after it" with scenarios {
   with_stale_store(() => {
     (first, second) = each(("chart s", change.arguments), (change.arguments, "chart s"))
     check_concurrent(first, second, reads: state_commands)
+  })
+}
+
+test "an add that's waiting for its input stays with its store, though a new one takes the name"
+    with scenarios {
+  with_store(() => {
+    feed = start_command("add s")
+    feed.type_text("20,1\n")
+    _ = tasks.sleep(1s)
+    expect feed.exit_code() is none
+    io.rename("s", "archive")
+    _ = output_of("init s")
+    _ = output_of("add s", input: "30,5")
+    feed.close_input()
+
+    expect feed.wait_for_exit(1s) == 0
+    expect points_of("--width 1 --height 1") == ["1,0,0,30,5"]
+    expect output_of("info archive").contains("last: 1970-01-01T00:00:20Z")
   })
 }
