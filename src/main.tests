@@ -1,4 +1,5 @@
 // These tests run the real main on a simulated machine.
+import sim
 import tasks
 import server/scenarios {
   CommandResult, check_all_or_nothing, check_concurrent, read_file, read_file_bytes, remove_file,
@@ -305,5 +306,62 @@ test "an add that's waiting for its input stays with its store, though a new one
     expect feed.wait_for_exit(1s) == 0
     expect points_of("--width 1 --height 1") == ["1,0,0,30,5"]
     expect output_of("info archive").contains("last: 1970-01-01T00:00:20Z")
+  })
+}
+
+// Gives the name `s` to another store.
+fn swap_stores() {
+  io.rename("s", "archive")
+  io.rename("next", "s")
+}
+
+// Makes the stores `s` and `next` afresh. Returns a command's result, and then what each store has.
+fn outcome_of_swap(command_and_swap: fn() -> CommandResult) -> List<CommandResult> {
+  for name in ["s", "next", "archive"] { io.remove_tree("./{name}") }
+  for command in [
+    "init s --block-size 2",
+    "add s quiet",
+    "add s late",
+    "init next --block-size 3",
+    "add next more",
+  ] {
+    _ = output_of(command)
+  }
+
+  ended = command_and_swap()
+  reads: List<Text> = ["info s", "chart s --verify", "info archive", "chart archive --verify"]
+  [ended] + reads.map(command => run_command(command))
+}
+
+test "whenever a store is swapped for another, a command acts on just one of them" with scenarios {
+  set_time_limit(120s)
+  command = each(Change.all.map(change => "{change.arguments}") + ["chart s"])
+  with_store(() => {
+    swapped_first = outcome_of_swap(() => {
+      swap_stores()
+      run_command(command)
+    })
+
+    swapped_last = outcome_of_swap(() => {
+      ended = run_command(command)
+      swap_stores()
+      ended
+    })
+
+    var operation = 0, was_paused = true
+    while was_paused {
+      operation += 1
+      outcome = outcome_of_swap(() => {
+        (ended, swapped) =
+          sim.pause_at_file_operation(operation, 1m, () => run_command(command), _ => swap_stores())
+        was_paused = swapped is not none
+        if not was_paused { swap_stores() }
+        ended
+      })
+
+      expect outcome == swapped_first or outcome == swapped_last
+    }
+
+    expect operation > 2
   })
 }
