@@ -25,6 +25,7 @@
 - `add` skips blank lines and the heading `time,value`. One bad line refuses the whole input.
 - Times are in the years 0 to 9999. A leap second, or a time finer than a microsecond, is refused.
 - `add` commits when its input ends, and other changes wait until then. So a live feed should run it once for each batch. Charts never wait.
+- A command stays with the store that it opened, even if that's moved and another takes its name.
 - Any command can be run again safely after a failure. `init` leaves an existing store's readings and shape alone.
 - A reading is late if blocks had already been built up to its time. Until a refresh, `info` counts both a late correction and the reading that it replaces.
 - Space is only freed by `compact`, which needs room for a second copy of the store. A long input that's badly out of order leaves much to free.

@@ -100,6 +100,6 @@ A *run* is a stretch of readings in one column, with no gap or excluded period i
 
 - That a block reads back as it was written, and that moving readings into blocks, or from one block to another, loses and changes none. So that the last arrival wins all the way from the input to the store is tested too. After generated adds, refreshes and compactions, every stored summary is worked out again, and the readings, the points and the bitmap are compared with a slow model's. test/large.py compares a chart with its own drawing of a million readings.
 - The few lines that hand each of the planner's runs to the drawing and to the axis, the choice of a window when none is given, the numbering of strokes, and that each run is as long as it can be.
-- Kills, power cuts and disk failures are simulated at each file operation of each command that writes, and so are two commands at once. Each byte of a small store is damaged in turn.
+- Kills, power cuts and disk failures are simulated at each file operation of each command that writes, and so are two commands at once, and a store that's swapped for another. Each byte of a small store is damaged in turn.
 - Reading the input, the shape of a slanted line, writing CSV and PBM, and `--verify` itself.
 - The quick ways of reading lines and the command line, adding and writing are each compared with a plain way, on generated inputs. So is which blocks a plan reads.

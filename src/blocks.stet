@@ -82,15 +82,15 @@ Damaged is Shown {
 // may have left other bytes after them.
 pub type BlockFile { file: io.File, written: Size, unwritten: List<u8> = [] }
 
-pub fn BlockFile.open(path: Path, size: Size) -> BlockFile {
-  file = io.open(path)
+pub fn BlockFile.open(folder: io.Folder, name: Str, size: Size) -> BlockFile {
+  file = folder.open(name)
   if file.size() < size { fail Damaged { file: file.name } }
   BlockFile { file, written: size }
 }
 
 // Creates the file if `size` is 0, and cuts off whatever follows the first `size` bytes.
-pub fn BlockFile.open_to_write(path: Path, size: Size) -> BlockFile {
-  file = io.open_to_write(path, create: size == 0)
+pub fn BlockFile.open_to_write(folder: io.Folder, name: Str, size: Size) -> BlockFile {
+  file = folder.open_to_write(name, create: size == 0)
   actual_size = file.size()
   if actual_size < size { fail Damaged { file: file.name } }
   if actual_size > size { file.resize(size) }

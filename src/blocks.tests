@@ -1,20 +1,20 @@
 import system { FakeDisk }
-import ./samples { each_second }
+import ./samples { new_file, here, each_second }
 
 with Fs, Disk, FileInfo, FileControl = FakeDisk.new()
 
 test "any readings read back as they were written" (first: Reading, others: List<Reading>) {
   readings = series.in_order(others + [first])
-  var file = BlockFile.open_to_write("blocks", 0)
+  var file = new_file()
   leaf = file.write_leaf(readings)
   expect file.read(leaf) == :readings(readings)
   file.sync()
-  expect BlockFile.open("blocks", file.size()).read(leaf) == :readings(readings)
+  expect BlockFile.open(here(), "blocks", file.size()).read(leaf) == :readings(readings)
 }
 
 test "a parent has the summary of all its children's readings" {
   readings = each_second([3, 9, -2, 4])
-  var file = BlockFile.open_to_write("blocks", 0)
+  var file = new_file()
   children: List<Block> = [file.write_leaf(readings[..2]), file.write_leaf(readings[2..])]
   parent = file.write_parent(children)
   expect parent.summary == summaries.summarize(readings) and parent.reading_count == 4
@@ -22,20 +22,20 @@ test "a parent has the summary of all its children's readings" {
 }
 
 test "a change to any byte of a block is reported" {
-  var file = BlockFile.open_to_write("blocks", 0)
+  var file = new_file()
   leaf = file.write_leaf(each_second([3, 9, -2]))
   file.sync()
   var saved = io.read("blocks")
   saved[each(0..saved.size)] ^= 1
   Fs.files["blocks"] = saved
-  expect BlockFile.open("blocks", file.size()).read(leaf) fails Damaged { file: "blocks" }
+  expect BlockFile.open(here(), "blocks", file.size()).read(leaf) fails Damaged { file: "blocks" }
 }
 
 test "a file that's too short is reported, and one that's too long is cut before it's added to" {
   Fs.files["blocks"] = [1, 2, 3]
-  expect BlockFile.open("blocks", 4) fails Damaged { .. }
-  expect BlockFile.open_to_write("blocks", 4) fails Damaged { .. }
-  _ = BlockFile.open_to_write("blocks", 2)
+  expect BlockFile.open(here(), "blocks", 4) fails Damaged { .. }
+  expect BlockFile.open_to_write(here(), "blocks", 4) fails Damaged { .. }
+  _ = BlockFile.open_to_write(here(), "blocks", 2)
   expect io.read("blocks") == [1, 2]
 }
 
@@ -47,7 +47,7 @@ test "any children read back as they were written" (first: Block, others: List<B
 }
 
 test "a file can be cut back, whether or not the blocks after that were written out" {
-  var file = BlockFile.open_to_write("blocks", 0)
+  var file = new_file()
   kept = file.write_leaf(each_second([1]))
   _ = file.write_leaf(each_second([2, 3, 4]))
   if each(false, true) { file.sync() }
@@ -61,7 +61,7 @@ test "a file can be cut back, whether or not the blocks after that were written 
 
 test "blocks read back while only some of their bytes have been written out" {
   Fs.files["blocks"] = List.filled(write_size - 28, 0)
-  var file = BlockFile.open_to_write("blocks", write_size - 28)
+  var file = BlockFile.open_to_write(here(), "blocks", write_size - 28)
   parts = List.filled_by(4, n => each_second([i32(n), 9, -2]))
   leaves = parts.map(part => file.write_leaf(part))
   expect leaves[2].place.offset < file.written < leaves[3].place.offset
@@ -76,7 +76,7 @@ test "blocks read back while only some of their bytes have been written out" {
 // The checksums in these tests are right, as they would be if a faulty program had written them.
 test "a summary that doesn't match its block is reported" {
   readings = each_second([3, 9, -2, 4])
-  var file = BlockFile.open_to_write("blocks", 0)
+  var file = new_file()
   parent = file.write_parent([file.write_leaf(readings[..2]), file.write_leaf(readings[2..])])
   block = each(file.write_leaf(readings), parent)
   summary = each(
@@ -93,7 +93,7 @@ test "a summary that doesn't match its block is reported" {
 
 test "a reader refuses a block that doesn't start and end where its summary does" {
   readings = each_second([3, 9, -2, 4])
-  var file = BlockFile.open_to_write("blocks", 0)
+  var file = new_file()
   parent = file.write_parent([file.write_leaf(readings[..2]), file.write_leaf(readings[2..])])
   block = each(file.write_leaf(readings), parent)
   summary = summaries.summarize(each(readings[1..], readings[..3]))
@@ -114,7 +114,7 @@ fn BlockFile.forge(edit self, saved: [u8], readings: [Reading]) -> Block {
 
 test "a reader refuses children or readings that are out of order" {
   readings = each_second([0, 0, 0, 0])
-  var file = BlockFile.open_to_write("blocks", 0), parent = List<u8>()
+  var file = new_file(), parent = List<u8>()
   leaves = readings.map(reading => file.write_leaf([reading]))
   encode_parent([0, each(1, 2), 1, 3].map(at => leaves[at]), edit parent)
 

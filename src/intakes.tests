@@ -1,7 +1,7 @@
 import system { FakeDisk }
 import ./model { Batch, Model }
 import ./pyramids { Shape }
-import ./samples { each_second, reading_at }
+import ./samples { new_file, each_second, reading_at }
 import ./traces { Trace }
 import ./summaries
 
@@ -24,10 +24,10 @@ fn Pyramid.contents(self, file: BlockFile) -> List<(summaries.Summary, List<Read
 }
 
 fn check_against_plain(shape: Shape, batch_size: Size, spans: [List<Reading>]) {
-  var plain = Pyramid.new(shape), plain_file = BlockFile.open_to_write("plain", 0)
+  var plain = Pyramid.new(shape), plain_file = new_file("plain")
   for batch in spans.flatten().chunks(batch_size) { plain.add(edit plain_file, batch) }
 
-  var pyramid = Pyramid.new(shape), file = BlockFile.open_to_write("blocks", 0)
+  var pyramid = Pyramid.new(shape), file = new_file()
   var intake = Intake.new(batch_size)
   for span in spans { intake.add(edit pyramid, edit file, Trace.of(span).span()) }
   intake.end_batch(edit pyramid, edit file)

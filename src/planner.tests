@@ -1,6 +1,6 @@
 import system { FakeDisk }
 import ./model { Batch, Model, Query }
-import ./samples { each_second, reading_at, seconds }
+import ./samples { new_file, each_second, reading_at, seconds }
 
 with Fs, Disk, FileInfo, FileControl = FakeDisk.new()
 
@@ -9,7 +9,7 @@ type Fixture { pyramid: Pyramid, file: BlockFile }
 fn Fixture.new(readings: [Reading]) -> Fixture {
   var fixture = Fixture {
     pyramid: Pyramid.new(pyramids.Shape { block_size: 2, fanout: 2, max_late: 100 }),
-    file: BlockFile.open_to_write("blocks", 0),
+    file: new_file(),
   }
 
   fixture.add(readings)
@@ -130,7 +130,7 @@ test "the same holds when the late readings fill several pages, and only some ar
   var expected = Model {}
   var fixture = Fixture {
     pyramid: Pyramid.new(pyramids.Shape { block_size: 4, fanout: 3, max_late: 1000 }),
-    file: BlockFile.open_to_write("blocks", 0),
+    file: new_file(),
   }
 
   fixture.add(expected.add(:steady(List.filled(1200, 0))))

@@ -1,6 +1,6 @@
 import system { FakeDisk }
 import ./model { Batch, Model }
-import ./samples { each_second, reading_at }
+import ./samples { new_file, each_second, reading_at }
 import ./summaries
 
 with Fs, Disk, FileInfo, FileControl = FakeDisk.new()
@@ -18,14 +18,14 @@ fn Pyramid.is_stale(self, summary: summaries.Summary) -> Bool {
 }
 
 test "blocks pile up like the digits of a number" {
-  var file = BlockFile.open_to_write("blocks", 0), pyramid = Pyramid.new(pairs)
+  var file = new_file(), pyramid = Pyramid.new(pairs)
   pyramid.add(edit file, each_second([i32(0); 11]))
   expect pyramid.roots().map(block => Int(block.reading_count)) == [8, 2]
   expect pyramid.recent == [reading_at(10, 0)] and pyramid.late.count() == 0
 }
 
 test "a late reading makes only the blocks around it stale, and rewrites none" {
-  var file = BlockFile.open_to_write("blocks", 0), pyramid = Pyramid.new(pairs)
+  var file = new_file(), pyramid = Pyramid.new(pairs)
   pyramid.add(edit file, each_second([i32(0); 11]))
   size = file.size()
   pyramid.add(edit file, [reading_at(each(8, 9), 5)])
@@ -34,7 +34,7 @@ test "a late reading makes only the blocks around it stale, and rewrites none" {
 }
 
 test "one late reading too many starts a refresh" {
-  var file = BlockFile.open_to_write("blocks", 0), pyramid = Pyramid.new(pairs)
+  var file = new_file(), pyramid = Pyramid.new(pairs)
   pyramid.add(edit file, each_second([i32(0); 8]))
   pyramid.add(edit file, each_second([1, 2, 3]))
   expect pyramid.late.count() == 3
@@ -44,7 +44,7 @@ test "one late reading too many starts a refresh" {
 }
 
 test "readings that arrive backward still make a low pyramid" {
-  var file = BlockFile.open_to_write("blocks", 0)
+  var file = new_file()
   var pyramid = Pyramid.new(Shape { block_size: 2, fanout: each(2, 3, 4), max_late: 0 })
   for n in reverse 0..64 { pyramid.add(edit file, [reading_at(n, 0)]) }
   expect pyramid.readings(file) == each_second([i32(0); 64])
@@ -52,7 +52,7 @@ test "readings that arrive backward still make a low pyramid" {
 }
 
 test "an outage that's filled in from its start still makes a low pyramid" {
-  var file = BlockFile.open_to_write("blocks", 0)
+  var file = new_file()
   var pyramid = Pyramid.new(Shape { block_size: 2, fanout: each(2, 3, 4), max_late: 0 })
   pyramid.add(edit file, [reading_at(63, 0)])
   for n in 0..63 { pyramid.add(edit file, [reading_at(n, 0)]) }
@@ -61,7 +61,7 @@ test "an outage that's filled in from its start still makes a low pyramid" {
 }
 
 test "a pyramid has the latest reading for each time" (batches: List<Batch>) {
-  var file = BlockFile.open_to_write("blocks", 0), pyramid = Pyramid.new(pairs), expected = Model {}
+  var file = new_file(), pyramid = Pyramid.new(pairs), expected = Model {}
   for batch in batches {
     pyramid.add(edit file, expected.add(batch))
     readings = expected.readings()
@@ -72,7 +72,7 @@ test "a pyramid has the latest reading for each time" (batches: List<Batch>) {
 }
 
 test "a saved pyramid whose parts are out of order isn't restored" {
-  var file = BlockFile.open_to_write("blocks", 0), pyramid = Pyramid.new(pairs)
+  var file = new_file(), pyramid = Pyramid.new(pairs)
   pyramid.add(edit file, each_second([i32(0); 7]))
   pyramid.add(edit file, [reading_at(5, 1)])
   saved = pyramid.into_saved()

@@ -1,4 +1,6 @@
 // Short ways to write readings in tests.
+import io
+import ./blocks { BlockFile }
 import ./series { Reading }
 import ./timelines { Period }
 
@@ -12,3 +14,6 @@ pub fn each_second(values: [i32]) -> List<Reading> {
 }
 
 pub fn seconds(from: Int, to: Int) -> Period { Period { from: second(from), to: second(to) } }
+
+pub fn here() -> io.Folder { io.Folder.open_to_edit(".") }
+pub fn new_file(name: Str = "blocks") -> BlockFile { BlockFile.open_to_write(here(), name, 0) }
