@@ -2,8 +2,8 @@
 import sim
 import tasks
 import server/scenarios {
-  CommandResult, check_all_or_nothing, check_concurrent, read_file, read_file_bytes, remove_file,
-  run_command, start_command, write_file,
+  CommandResult, check_all_or_nothing, check_concurrent, main_host, read_file, read_file_bytes,
+  remove_file, run_command, start_command, write_file,
 }
 
 // Runs a test on a machine whose store `s` has the readings in `quiet`, in tiny blocks.
@@ -363,5 +363,18 @@ test "whenever a store is swapped for another, a command acts on just one of the
     }
 
     expect operation > 2
+  })
+}
+
+fn set_free_bytes(count: Int) {
+  main_host().edit_disk(disk => { disk.free_bytes = count })
+}
+
+test "a compaction that fills the disk doesn't stop the live feed" with scenarios {
+  with_store(() => {
+    _ = output_of("add s", input: List.filled_by(100, n => "{n},0\n").join(""))
+    set_free_bytes(2000)
+    expect run_command("compact s").stderr.contains("s/blocks.2")
+    expect output_of("add s", input: "100,1") == "added 1 reading\n"
   })
 }
