@@ -378,3 +378,66 @@ test "a compaction that fills the disk doesn't stop the live feed" with scenario
     expect output_of("add s", input: "100,1") == "added 1 reading\n"
   })
 }
+
+// The name and the contents of each file in `s`.
+fn store_files() -> List<(Text, List<u8>)> {
+  io.list_names("s").map(name => (name, io.read("s/{name}")))
+}
+
+test "wherever the disk fills up, a change that fails leaves the files as they were"
+    with scenarios {
+  set_time_limit(120s)
+  change = each(Change.all)
+  with_stale_store(() => {
+    before = store_files()
+    var room = 0
+    loop {
+      set_free_bytes(room)
+      ended = run_command(change.arguments)
+      if ended.exit_code == 0 { break }
+      expect ended.stderr.contains("the disk is full") and store_files() == before
+      room += 40
+    }
+
+    expect room > 0
+  })
+}
+
+test "so does a long input that ends in a bad line" with scenarios {
+  with_store(() => {
+    before = store_files()
+    input = List.filled_by(5000, n => "{n + 9},0\n").join("") + "oops"
+    expect run_command("add s", input: input).exit_code == 1 and store_files() == before
+  })
+}
+
+test "whatever stops a change, the next one leaves no spare file of blocks" with scenarios {
+  set_time_limit(120s)
+  change = each(Change.all)
+  with_stale_store(() => {
+    _ = simulate(() => run_command(change.arguments))
+    _ = output_of("add s more")
+    expect io.list_names("s") is ["blocks.1" | "blocks.2", "manifest"]
+  })
+}
+
+test "no change removes a file that the program can't have made" with scenarios {
+  change = each(Change.all)
+  with_store(() => {
+    names: List<Text> = ["blocks.0", "blocks.01", "blocks.-1", "blocks.20270108", "blocks.1.bak"]
+    for name in names { write_file("s/{name}", "a user's") }
+    _ = output_of(change.arguments)
+    for name in names { expect read_file("s/{name}") == "a user's" }
+  })
+}
+
+test "nor the only blocks that are left, if an older manifest is put back" with scenarios {
+  change = each(Change.all)
+  with_store(() => {
+    older = io.read("s/manifest")
+    _ = output_of("compact s")
+    write_file("s/manifest", older)
+    before = store_files()
+    expect run_command(change.arguments).exit_code == 1 and store_files() == before
+  })
+}
