@@ -86,7 +86,8 @@ A *run* is a stretch of readings in one column, with no gap or excluded period i
 - A block is always written from contents that are in order, and is given their summary. For a leaf that's the summary of its readings, as the vector code finds it. For a parent it's that of all the readings below it, if its children's are right. That covers an add, a refresh and a compaction.
 - The blocks that have no parent, the late readings and the recent ones are each in order of time. The blocks reach every late reading, and end before the recent ones.
 - Sorting a batch of input keeps a reading for each time, which is the last to arrive. Adding those to the late and the recent readings invents none, and drops only those that they replace.
-- A change is committed only after its blocks are written out and synced. `add` reports its readings, and compacting removes the old file, only after the commit.
+- A change is committed only after its blocks are written out and synced. `add` reports its readings only after the commit.
+- A file of blocks is removed only once a newer one has been committed, or if it's newer than the one that the manifest names.
 - No bitmap is saved if drawing or `--verify` has failed.
 
 ## What's checked as it runs
@@ -100,6 +101,6 @@ A *run* is a stretch of readings in one column, with no gap or excluded period i
 
 - That a block reads back as it was written, and that moving readings into blocks, or from one block to another, loses and changes none. So that the last arrival wins all the way from the input to the store is tested too. After generated adds, refreshes and compactions, every stored summary is worked out again, and the readings, the points and the bitmap are compared with a slow model's. test/large.py compares a chart with its own drawing of a million readings.
 - The few lines that hand each of the planner's runs to the drawing and to the axis, the choice of a window when none is given, the numbering of strokes, and that each run is as long as it can be.
-- Kills, power cuts and disk failures are simulated at each file operation of each command that writes, and so are two commands at once, and a store that's swapped for another. Each byte of a small store is damaged in turn.
+- Kills, power cuts and disk failures are simulated at each file operation of each command that writes, and so are two commands at once, and a store that's swapped for another. A disk that fills up during a change has to get its room back. Each byte of a small store is damaged in turn.
 - Reading the input, the shape of a slanted line, writing CSV and PBM, and `--verify` itself.
 - The quick ways of reading lines and the command line, adding and writing are each compared with a plain way, on generated inputs. So is which blocks a plan reads.

@@ -17,6 +17,15 @@ import ./stores { Store }
 // No command replaces the manifest in any other way.
 claim never uses stores.save_manifest except [stores.commit]
 
+// A file of blocks is removed only if it's newer than the manifest's, or once a manifest for a
+// newer one has been saved.
+claim never uses io.Folder.remove except [stores.remove_blocks]
+
+claim before stores.remove_blocks(_, removed) {
+  (any stores.save_manifest(_, saved) returned _ { removed < saved.generation })
+    or (last stores.load_manifest returned loaded and removed > loaded.generation)
+}
+
 // Filling fresh memory with a whole bitmap's text takes longer than a few more writes do.
 const bitmap_write_size = 31 << 10
 

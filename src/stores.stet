@@ -28,17 +28,18 @@ pub type Store { generation: Size, pub pyramid: Pyramid, pub file: BlockFile }
 pub fn create(path: Path, shape: Shape) {
   folder = Folder.open_or_create(path)
   _lock = folder.lock()
-  manifest = load_manifest(folder) catch NoStore(_) {
+  store = open_to_write(folder) catch NoStore(_) {
     // Blocks without a manifest are what's left of a store, and a new one would overwrite them.
     if folder.list().any(entry => generation_of(entry.name) is not none and entry.stat.size > 0) {
       fail Damaged { file: folder.name }
     }
 
-    Manifest { generation: 1, blocks_size: 0, pyramid: Pyramid.new(shape).into_saved() }
+    file = BlockFile.open_to_write(folder, blocks_name(1), 0)
+    Store { generation: 1, pyramid: Pyramid.new(shape), file }
   }
 
   // An old store is committed again too, since the run that made it may have died before its sync.
-  commit(folder, open_to_write(folder, manifest))
+  commit(folder, store)
 }
 
 // Returns the store as it is now. Later changes don't affect it.
@@ -65,35 +66,49 @@ pub fn change<E>(path: Path, apply: fn(edit Store) fails E) {
 
   folder = folder_to_edit(path)
   _lock = folder.lock()
-  var store = open_to_write(folder, load_manifest(folder))
-  apply(edit store)
-  commit(folder, store)
+  var store = open_to_write(folder)
+  {
+    apply(edit store)
+    commit(folder, store)
+  } catch e {
+    // Opening the store again frees the space. If that fails too, the next change will.
+    _ = open_to_write(folder) catch _ {}
+    fail e
+  }
 }
 
 // Frees the space of the blocks that refreshes have replaced, by moving the rest to a new file.
 pub fn compact(path: Path) {
-  // The old file isn't removed until the new one is committed.
-  claim before Folder.remove(_, _, _) { commit returned _ }
-
   folder = folder_to_edit(path)
   _lock = folder.lock()
   source = open_to_read(folder)
+  commit_copy(folder, source) catch e {
+    // A commit that failed may still have taken effect, so this has to ask the manifest.
+    remove_blocks(folder, load_manifest(folder).generation + 1) catch _ {}
+    fail e
+  }
+}
+
+fn commit_copy(folder: Folder, source: Store) {
   generation = source.generation + 1
   file = BlockFile.open_to_write(folder, blocks_name(generation), 0)
   var target = Store { generation, pyramid: source.pyramid, file }
   target.pyramid.move_blocks(source.file, edit target.file)
   commit(folder, target)
-
-  for name in folder.list_names() {
-    if generation_of(name) is some(other) and other < generation { folder.remove(name) }
-  }
 }
 
-fn open_to_write(folder: Folder, take manifest: Manifest) -> Store {
-  Manifest { generation, blocks_size, pyramid: saved } = take manifest
+// Frees what was never committed: any blocks at the file's end, and a failed compaction's copy.
+fn open_to_write(folder: Folder) -> Store {
+  Manifest { generation, blocks_size, pyramid: saved } = load_manifest(folder)
   pyramid = restore(folder, saved)
   file = BlockFile.open_to_write(folder, blocks_name(generation), blocks_size)
+  remove_blocks(folder, generation + 1)
   Store { generation, pyramid, file }
+}
+
+fn remove_blocks(folder: Folder, generation: Int) {
+  name = blocks_name(generation)
+  if folder.exists(name) { folder.remove(name) }
 }
 
 fn restore(folder: Folder, take saved: SavedPyramid) -> Pyramid {
@@ -112,6 +127,11 @@ fn commit(folder: Folder, take store: Store) {
     blocks_size: file.size(),
     pyramid: pyramid.into_saved(),
   })
+
+  // A compaction replaced these files, either just now or in a run that was then stopped.
+  for name in folder.list_names() {
+    if generation_of(name) is some(other) and other < generation { remove_blocks(folder, other) }
+  }
 }
 
 fn folder_to_edit(path: Path) -> Folder {
@@ -120,7 +140,12 @@ fn folder_to_edit(path: Path) -> Folder {
   }
 }
 
-fn generation_of(name: Str) -> Int? { (try name.strip_prefix("blocks.")).to_int() }
+// Returns none for a name that `blocks_name` never gives.
+fn generation_of(name: Str) -> Int? {
+  generation = try (try name.strip_prefix("blocks.")).to_int()
+  if generation >= 1 and name == blocks_name(generation) { generation } else { none }
+}
+
 fn blocks_name(generation: Int) -> Text { "blocks.{generation}" }
 
 // The file is a checksum, followed by the Manifest.
