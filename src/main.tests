@@ -1,4 +1,5 @@
 // These tests run the real main on a simulated machine.
+import file_details
 import sim
 import tasks
 import server/scenarios {
@@ -439,5 +440,20 @@ test "nor the only blocks that are left, if an older manifest is put back" with 
     write_file("s/manifest", older)
     before = store_files()
     expect run_command(change.arguments).exit_code == 1 and store_files() == before
+  })
+}
+
+// The owner, the group and the mode of a file in `s`.
+fn access_to(name: Str) -> (Int, Int, Int) {
+  details = file_details.metadata("s/{name}", follow: false) else panic("the file is there")
+  (details.user, details.group, details.mode)
+}
+
+test "a compaction leaves the blocks to the group that adds to them" with scenarios {
+  with_store(() => {
+    file_details.chown("s/blocks.1", none, 50)
+    file_details.chmod("s/blocks.1", 0o660)
+    _ = output_of("compact s")
+    expect access_to("blocks.2") == (0, 50, 0o660)
   })
 }
