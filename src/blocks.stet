@@ -97,6 +97,13 @@ pub fn BlockFile.open_to_write(folder: io.Folder, name: Str, size: Size) -> Bloc
   BlockFile { file, written: size }
 }
 
+// Makes an empty file, with the owner, group and permissions of the one that it's to replace.
+pub fn BlockFile.create(folder: io.Folder, name: Str, replacing: Str) -> BlockFile {
+  file = folder.create_new(name, replacing: replacing)
+  folder.sync()
+  BlockFile { file, written: 0 }
+}
+
 pub fn BlockFile.size(self) -> Size { @written + @unwritten.size }
 
 fn BlockFile.damaged(self) -> Damaged { Damaged { file: @file.name } }

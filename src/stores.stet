@@ -82,16 +82,21 @@ pub fn compact(path: Path) {
   folder = folder_to_edit(path)
   _lock = folder.lock()
   source = open_to_read(folder)
+  remove_unfinished_copy(folder)
   commit_copy(folder, source) catch e {
-    // A commit that failed may still have taken effect, so this has to ask the manifest.
-    remove_blocks(folder, load_manifest(folder).generation + 1) catch _ {}
+    remove_unfinished_copy(folder) catch _ {}
     fail e
   }
 }
 
+// A commit that failed may still have taken effect, so this has to ask the manifest.
+fn remove_unfinished_copy(folder: Folder) {
+  remove_blocks(folder, load_manifest(folder).generation + 1)
+}
+
 fn commit_copy(folder: Folder, source: Store) {
   generation = source.generation + 1
-  file = BlockFile.open_to_write(folder, blocks_name(generation), 0)
+  file = BlockFile.create(folder, blocks_name(generation), blocks_name(source.generation))
   var target = Store { generation, pyramid: source.pyramid, file }
   target.pyramid.move_blocks(source.file, edit target.file)
   commit(folder, target)
