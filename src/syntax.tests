@@ -28,3 +28,7 @@ expect parse_line("noon,1") fails :bad_time
 expect parse_line("5,2147483648") fails :bad_value
 expect parse_line("5,1.5") fails :bad_value
 expect parse_line("5,1,2") fails :bad_value
+
+// Both of these would be stored at the same time, and the second would replace the first.
+expect parse_line("2027-01-08T04:30:00.0000000001Z,900") fails :bad_time
+expect parse_line("2027-01-08T04:30:00.0000000002Z,0") fails :bad_time
