@@ -15,6 +15,23 @@ test parse_time {
   ""                             => none
 }
 
+type Fraction = Int where 0 <= it < 1_000_000
+
+test "in any form, a time is either read exactly or refused" (micros: Fraction) {
+  (whole, zone) = each(
+    ("5", ""),
+    ("1970-01-01T00:00:05", "Z"),
+    ("1970-01-01 01:30:05", "+01:30"),
+    ("1969-12-31T23:00:05", "-01"),
+  )
+
+  for zeros in 0..20 {
+    exact = "{whole}.{micros.zero_pad(6)}{"0".repeat(zeros)}"
+    expect parse_time("{exact}{zone}") == second(5) + micros * 1us
+    for digit in 1..=9 { expect parse_time("{exact}{digit}{zone}") is none }
+  }
+}
+
 test parse_line {
   "5,-7"             => reading_at(5, -7)
   " 5 , 2147483647 " => reading_at(5, 2_147_483_647)
