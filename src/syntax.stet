@@ -8,6 +8,8 @@ type Seconds = Decimal(6)
 const start_of_year_0: Seconds = -62_167_219_200
 const start_of_year_10000: Seconds = 253_402_300_800
 
+const digits = ascii_set("0123456789")
+
 pub table Problem | message: LogLine {
   not_a_pair      | "expected TIME,VALUE"
   bad_time        | "expected a time such as 2027-01-08T04:30:00.25Z or 1799382600.25, in whole microseconds"
@@ -23,9 +25,14 @@ pub fn parse_time(text: Str) -> Moment? {
   }
 
   timestamp = Timestamp.parse(text) catch _ { return none }
-  (_, nanoseconds) = timestamp.to_parts()
-  is_leap_second = text["YYYY-MM-DDThh:mm:".size..].starts_with("60")
-  if nanoseconds % 1000 == 0 and not is_leap_second { timestamp.moment() } else { none }
+  seconds = text["YYYY-MM-DDThh:mm:".size..]
+  if seconds.starts_with("60") or is_finer_than_micros(seconds) { none } else { timestamp.moment() }
+}
+
+// This looks at the text, since a Timestamp has already lost any digits after the ninth.
+fn is_finer_than_micros(seconds: Str) -> Bool {
+  (_, some(rest)) = seconds.cut('.') else return false
+  any at in 6..rest.skip(0, digits) { rest[at] != '0' }
 }
 
 // Returns none for a blank line or a heading.
