@@ -177,6 +177,17 @@ test "a request that makes no sense is refused" with scenarios {
   })
 }
 
+test "no link gets a bitmap into the store, even if it leads to nothing yet" with scenarios {
+  with_store(() => {
+    (target, bitmap): (Path, Text) =
+      each(("s/manifest", "link"), ("s", "link/out"), ("s/blocks.2", "link"), ("s/out", "chain"))
+    file_details.make_symlink(target, "link")
+    file_details.make_symlink("link", "chain")
+    expect run_command("chart s --bitmap {bitmap}")
+      == failure("the bitmap can't be saved inside the store")
+  })
+}
+
 // Like `with_store`, but a late reading has made a summary stale.
 fn with_stale_store(scene: fn()) {
   with_store(() => {
