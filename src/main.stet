@@ -2,6 +2,7 @@
 import cli
 import error
 import file_changes
+import file_details
 import io
 import time { Timestamp }
 import ./axes
@@ -57,7 +58,7 @@ fn chart(
     draw_and_print returned _ and (not verify or Chart.matches_every_reading returned true)
   }
 
-  if bitmap_path is some(path) and io.is_within(path, folder) {
+  if bitmap_path is some(path) and io.is_within(file_details.resolve_link(path), folder) {
     fail error.other("the bitmap can't be saved inside the store")
   }
 
