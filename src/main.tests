@@ -270,6 +270,21 @@ test "a store in the first format acts like a new one" with scenarios {
   })
 }
 
+// A round trip can't see a change to both the writing and the reading. This store has a parent,
+// values of each width, steady and unsteady times, late readings and a recent one.
+const second_format = embed "second_format/"
+
+test "a store that was saved in today's format still gives its readings" with scenarios {
+  scenarios.run(main, autostart: false, () => {
+    for (name, saved) in second_format { write_file("s/{name}", saved) }
+    points = points_of("--max-gap 0s")
+    expect points.map(point => point.split(',').list()[3..].join(",")) == [
+      "1969-12-31T23:59:59,7", "00,0", "01,1", "02,0", "03,2", "04,-300", "04.5,300", "05,0",
+      "07.000001,1", "08,-2147483648", "10,2147483647", "12,0", "14,5", "15,1",
+    ]
+  })
+}
+
 const state_commands: List<Text> = ["info s", "chart s"]
 
 table Change | arguments: Str {
