@@ -7,6 +7,7 @@ import io
 import time { Timestamp }
 import ./axes
 import ./bitmaps { Bitmap }
+import ./blocks
 import ./charts { Chart, Request }
 import ./intakes { Intake }
 import ./listings { Listing }
@@ -15,12 +16,27 @@ import ./scanners
 import ./shortcuts { Shortcut }
 import ./stores { Store }
 
-// No command replaces the manifest in any other way.
+// Nothing else changes a file, so there's no way around the two rules below.
+claim never uses files except [
+  files.read,
+  io.Folder.open_or_create,
+  io.Folder.open_to_edit,
+  io.Folder.lock,
+  blocks.BlockFile.open_to_write,
+  blocks.BlockFile.create,
+  blocks.BlockFile.write_out,
+  blocks.BlockFile.cut_to,
+  blocks.BlockFile.sync,
+  stores.save_manifest,
+  stores.remove_blocks,
+  save_bitmap,
+]
+
+// Only a commit replaces the manifest.
 claim never uses stores.save_manifest except [stores.commit]
 
 // A file of blocks is removed only if it's newer than the manifest's, or once a manifest for a
 // newer one has been saved.
-claim never uses io.Folder.remove except [stores.remove_blocks]
 
 claim before stores.remove_blocks(_, removed) {
   (any stores.save_manifest(_, saved) returned _ { removed < saved.generation })
