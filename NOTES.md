@@ -5,6 +5,12 @@
 - **What is a gap?** The store doesn't know the sampling rate, so each request says how far apart two readings may be and still be joined. If it doesn't say, there are no gaps.
 - **Are excluded periods, scaling and sign changes stored?** Here they belong to the request. One factor, which may be negative, applies to the whole chart.
 - **What if two readings have the same time?** The one that arrived last is taken as a correction, and replaces the other.
+- **Will anyone change a copy that was made with hard links,** as by `cp -al`? Here the two share their blocks, so an `init`, `add` or `refresh` of one destroys what the other has added since. Refusing to change a linked file would prevent that, but would stop the live feed after each such backup.
+- **Can a long input be shuffled?** Here each million readings of it rewrite the whole store, so time and space grow with the square of its length. Ten million took 1.3 s and 183 MB, and forty million 15 s and 2.8 GB, against 93 MB in order. Sorting in temporary files would avoid that.
+- **Is a last line with no newline complete?** Here it is. So if a feed dies while it's writing `5,12345`, the reading `5,12` may be stored. Refusing such a line would refuse some files that were written by hand.
+- **Can a reading be taken back?** Here it can only be corrected or excluded. One with a wrong time stretches the default window for good, and if it's in the future, later readings soon count as late.
+- **Are nine decimal places enough for a factor?** A gain such as 1.59e-9 m/s per count is refused, and has to be given in a smaller unit.
+- **Should a bitmap go to a pipe?** Here `/dev/stdout` works, but a named pipe or `>(command)` is refused.
 
 ## Rules that must always hold
 1. The chart has exactly the pixels that it would have if every reading were drawn, so no spike disappears.
@@ -20,6 +26,7 @@
 - A step of exactly `--max-gap` isn't a gap. An excluded period breaks the line even if it holds no reading.
 - A column that a gap or an excluded period breaks has up to four points for each piece.
 - Of readings that tie for the lowest or the highest count, the earliest is given.
+- A factor, or an end of `--axis`, has to be within about 9.2 billion of 0.
 - A value beyond `--axis` is drawn on the edge, and its point keeps the true value. Without `--axis`, a flat signal is drawn in the middle.
 - A window with no readings gives no points and a blank bitmap.
 - `add` skips blank lines and the heading `time,value`. One bad line refuses the whole input.

@@ -49,7 +49,9 @@ Points with the same stroke are joined, and a gap or an excluded period starts a
 | `--explain` | Says on standard error what the plan used. |
 | `--verify` | Checks every block against its summary, draws every reading, and fails if that gives other axes or another bitmap. |
 
-It exits with 1 for a failure, and 2 for a wrong command line.
+It exits with 1 for a failure, 2 for a wrong command line, and 101 if its output can't be written.
+
+Don't change a copy of a store that was made with hard links, as by `cp -al`, until `compact` has given it blocks of its own. That could destroy the original's newer readings.
 
 ## Speed
 
@@ -80,9 +82,9 @@ A *run* is a stretch of readings in one column, with no gap or excluded period i
 **Drawing** (src/charts.stet, src/canvases.stet)
 - Drawing such runs inks exactly the pixels that drawing every shown reading would, whatever the scale.
 - An axis that's fitted to them goes from the lowest to the highest scaled value. Scaling is exact, whatever the factor's sign.
-- A run's points are its first, last, lowest and highest readings, in order of time. Of tied extremes, the earliest is given.
+- The readings that are chosen as a run's points are its first, last, lowest and highest, in order of time. Of tied extremes, the earliest is given.
 
-**Storing** (src/pyramids.stet, src/blocks.stet)
+**Storing** (src/pyramids.stet, src/blocks.stet, src/stores.stet, src/main.stet)
 - A block is always written from contents that are in order, and is given their summary. For a leaf that's the summary of its readings, as the vector code finds it. For a parent it's that of all the readings below it, if its children's are right. That covers an add, a refresh and a compaction.
 - The blocks that have no parent, the late readings and the recent ones are each in order of time. The blocks reach every late reading, and end before the recent ones.
 - Sorting a batch of input keeps a reading for each time, which is the last to arrive. Adding those to the late and the recent readings invents none, and drops only those that they replace.
@@ -100,7 +102,8 @@ A *run* is a stretch of readings in one column, with no gap or excluded period i
 ## What's only tested
 
 - That a block reads back as it was written, and that moving readings into blocks, or from one block to another, loses and changes none. So that the last arrival wins all the way from the input to the store is tested too. After generated adds, refreshes and compactions, every stored summary is worked out again, and the readings, the points and the bitmap are compared with a slow model's. test/large.py compares a chart with its own drawing of a million readings.
-- The few lines that hand each of the planner's runs to the drawing and to the axis, the choice of a window when none is given, the numbering of strokes, and that each run is as long as it can be.
+- The few lines that hand each of the planner's runs to the drawing and to the axis, the choice of a window when none is given, and that each run is as long as it can be.
+- That a value is drawn in the nearest row, and that each chosen reading is printed, with the right stroke, pixel and scaled value.
 - Kills, power cuts and disk failures are simulated at each file operation of each command that writes, and so are two commands at once, and a store that's swapped for another. A disk that fills up during a change has to get its room back. Each byte of a small store is damaged in turn.
 - Reading the input, the shape of a slanted line, writing CSV and PBM, and `--verify` itself.
 - The quick ways of reading lines and the command line, adding and writing are each compared with a plain way, on generated inputs. So is which blocks a plan reads.
