@@ -483,3 +483,30 @@ test "a compaction leaves the blocks to the group that adds to them" with scenar
     expect access_to("blocks.2") == (0, 50, 0o660)
   })
 }
+
+// Does what `cp -al` does.
+fn copy_by_links(from: Str, to: Str) {
+  io.make_folders("./{to}")
+  for name in io.list_names("./{from}") {
+    file_details.make_hard_link("./{from}/{name}", "./{to}/{name}")
+  }
+
+  io.sync("./{to}")
+}
+
+test "changing a linked backup leaves the original's newer readings" with scenarios {
+  scenarios.run(main, autostart: false, () => {
+    _ = output_of("init post")
+    _ = output_of("add post", input: List.filled_by(1000, n => "{n},1\n").join(""))
+    copy_by_links("post", "backup")
+    _ = output_of("add post", input: List.filled_by(1000, n => "{1000 + n},2\n").join(""))
+    _ = output_of("refresh backup")
+    expect output_of("chart post --width 1 --verify") == """
+      stroke,column,row,time,value
+      1,0,299,1970-01-01T00:00:00Z,1
+      1,0,0,1970-01-01T00:16:40Z,2
+      1,0,0,1970-01-01T00:33:19Z,2
+
+      """
+  })
+}
