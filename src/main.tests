@@ -510,3 +510,147 @@ test "changing a linked backup leaves the original's newer readings" with scenar
       """
   })
 }
+
+// In these tests each store has a twin, which gets the same commands but shares no file.
+fn make_twin(from: Str, store: Str) {
+  io.make_folders("./twin-{store}")
+  for name in io.list_names("./{from}") { io.copy_file("./{from}/{name}", "./twin-{store}/{name}") }
+}
+
+fn copy_with_twin(from: Str, to: Str) {
+  copy_by_links(from, to)
+  make_twin("twin-{from}", to)
+}
+
+fn Change.on(self, store: Str) -> Text { @arguments.replace(" s", " {store}") }
+
+// With no gap allowed, each reading is a point.
+fn readings_in(store: Str) -> Text {
+  output_of("chart {store} --verify --max-gap 0s --width 1 --height 1")
+}
+
+// Each step picks one of the stores that there are so far.
+type Pick = Int where 0 <= it < 4
+type Action = link | change(Change) | feed(i8) | refused_feed
+type Steps = List<(Pick, Action)> where it.size <= 12
+
+test "after any commands on any linked copies, each store holds just what its twin does" (
+  steps: Steps,
+) with scenarios {
+  set_time_limit(120s)
+  with_stale_store(() => {
+    make_twin("s", "s")
+    copy_with_twin("s", "backup")
+    var names: List<Text> = ["s", "backup"]
+    for at, (pick, action) in steps {
+      store = names[pick % names.size]
+      lines = List.filled_by(3, n => "{20 + 3 * at + n},VALUE\n").join("")
+      match action {
+        :link => {
+          copy_with_twin(store, "copy{at}")
+          names.push("copy{at}")
+        }
+        :change(change) =>
+          expect output_of(change.on(store)) == output_of(change.on("twin-{store}"))
+        :feed(value) => {
+          input = lines.replace("VALUE", "{value}")
+          expect output_of("add {store}", input) == output_of("add twin-{store}", input)
+        }
+        :refused_feed => expect run_command(
+          "add {store}",
+          input: lines.replace("VALUE", "0") + "oops\n",
+        ) == failure("nothing was added: line 4: expected TIME,VALUE")
+      }
+    }
+
+    for store in names { expect is_like_twin(store) }
+  })
+}
+
+// Makes `s`, and a linked `backup` that's older than its last blocks. That's how they are after a
+// copy that's made during an add. Both have a late reading, and a twin.
+fn make_linked_stores() {
+  for name in ["s", "backup", "twin-s", "twin-backup"] { io.remove_tree("./{name}") }
+  for command in ["init s --block-size 2 --fanout 2", "add s quiet", "add s late"] {
+    _ = output_of(command)
+  }
+
+  make_twin("s", "backup")
+  io.make_folders("backup")
+  file_details.make_hard_link("s/manifest", "backup/manifest")
+  _ = output_of("add s", input: "20,5\n21,6\n22,7\n")
+  file_details.make_hard_link("s/blocks.1", "backup/blocks.1")
+  make_twin("s", "s")
+}
+
+fn with_linked_stores(scene: fn()) {
+  with_store(() => {
+    make_linked_stores()
+    scene()
+  })
+}
+
+fn is_like_twin(store: Str) -> Bool { readings_in(store) == readings_in("twin-{store}") }
+
+// Runs the others during a pause at each of the first command's file operations in turn. The twins
+// get the same commands one after another.
+fn check_overlap(first: Str, others: [Text]) {
+  make_linked_stores()
+  on_twins = ([copy first] + others).map(command => {
+    output_of(command.replace(" s", " twin-s").replace(" backup", " twin-backup"))
+  })
+
+  expected = (readings_in("twin-s"), readings_in("twin-backup"))
+  var operation = 0
+  loop {
+    operation += 1
+    make_linked_stores()
+    (output, some(outputs)) = sim.pause_at_file_operation(
+      operation,
+      1m,
+      () => output_of(first),
+      _ => others.map(command => output_of(command)),
+    ) else break
+    expect [output] + outputs == on_twins and (readings_in("s"), readings_in("backup")) == expected
+  }
+
+  expect operation > 2
+}
+
+test "linked stores can be changed at the same time" with scenarios {
+  set_time_limit(120s)
+  (one, other) = each(("s", "backup"), ("backup", "s"))
+  change = each(Change.all)
+  with_store(() => check_overlap(change.on(one), ["refresh {other}", "add {other} more"]))
+}
+
+test "a chart keeps its blocks, though its store moves on and the other is then changed"
+    with scenarios {
+  set_time_limit(120s)
+  (one, other) = each(("s", "backup"), ("backup", "s"))
+  change = each(Change.add_more, Change.compact)
+  with_store(() => check_overlap("chart {one}", [change.on(one), "refresh {other}"]))
+}
+
+test "an add whose store is removed doesn't write over a linked copy's readings" with scenarios {
+  with_store(() => {
+    make_twin("s", "s")
+    feed = start_command("add s")
+    feed.type_text("20,7\n21,8\n")
+    _ = tasks.sleep(1s)
+    copy_with_twin("s", "backup")
+    io.remove_tree("s")
+    expect output_of("add backup more") == output_of("add twin-backup more")
+    feed.close_input()
+
+    expect feed.wait_for_exit(1s) == 1 and is_like_twin("backup")
+  })
+}
+
+test "whatever fails in the first change after a copy, neither store loses anything"
+    with scenarios {
+  set_time_limit(120s)
+  command = each(Change.all).on(each("s", "backup"))
+  reads: List<Text> = ["info s", "chart s --verify", "info backup", "chart backup --verify"]
+  with_linked_stores(() => check_all_or_nothing(command, reads: reads))
+}
