@@ -5,7 +5,6 @@
 - **What is a gap?** The store doesn't know the sampling rate, so each request says how far apart two readings may be and still be joined. If it doesn't say, there are no gaps.
 - **Are excluded periods, scaling and sign changes stored?** Here they belong to the request. One factor, which may be negative, applies to the whole chart.
 - **What if two readings have the same time?** The one that arrived last is taken as a correction, and replaces the other.
-- **Will anyone change a copy that was made with hard links,** as by `cp -al`? Here the two share their blocks, so an `init`, `add` or `refresh` of one destroys what the other has added since. Refusing to change a linked file would prevent that, but would stop the live feed after each such backup.
 - **Can a long input be shuffled?** Here each million readings of it rewrite the whole store, so time and space grow with the square of its length. Ten million took 1.3 s and 183 MB, and forty million 15 s and 2.8 GB, against 93 MB in order. Sorting in temporary files would avoid that.
 - **Is a last line with no newline complete?** Here it is. So if a feed dies while it's writing `5,12345`, the reading `5,12` may be stored. Refusing such a line would refuse some files that were written by hand.
 - **Can a reading be taken back?** Here it can only be corrected or excluded. One with a wrong time stretches the default window for good, and if it's in the future, later readings soon count as late.
@@ -20,6 +19,7 @@
 5. Scaling is exact, and a change of sign turns the highest reading into the lowest without losing either.
 6. Readings that were reported as added are never lost. A command that's interrupted or refused changes everything or nothing.
 7. A damaged file is reported, and never drawn.
+8. Nothing that's done to one store changes or damages another, even a copy that was made with hard links. No change is refused just because of such links.
 
 ## Other rules
 - A window or an excluded period includes its start, and stops just before its end. No line comes in from a reading outside the window.
@@ -36,6 +36,7 @@
 - Any command can be run again safely after a failure. `init` leaves an existing store's readings and shape alone.
 - A reading is late if blocks had already been built up to its time. Until a refresh, `info` counts both a late correction and the reading that it replaces.
 - The space of replaced blocks is only freed by `compact`, which needs room for a second copy of the store. The copy keeps the group and the permissions, and the owner too if root makes it.
+- A change moves a store's blocks to a new file, as `compact` does, if their file has another link, or is still in use by a command of a store that had one.
 - A change that fails frees the space that it took. If it's killed, the next change does. Files in a store that are named `blocks.1`, `blocks.2` and so on are the program's to remove.
 - A chart only finds damage in the blocks that it opens, and `--verify` opens them all. A block whose contents are out of order, or don't match its summary, counts as damaged.
 - Points are printed in batches, and the bitmap is saved last. A chart that fails, or whose output is closed early, may print some points and save no bitmap.

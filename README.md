@@ -51,7 +51,13 @@ Points with the same stroke are joined, and a gap or an excluded period starts a
 
 It exits with 1 for a failure, 2 for a wrong command line, and 101 if its output can't be written.
 
-Don't change a copy of a store that was made with hard links, as by `cp -al`, until `compact` has given it blocks of its own. That could destroy the original's newer readings.
+## Backups
+
+A copy that's made with hard links, as by `cp -al post backup`, is a store of its own. Any command can be run on either, even at the same time.
+
+Making the copy costs almost nothing, and the next change pays instead. An `init`, `add` or `refresh` of a store that shares its blocks first gives it its own, which takes the time and room of a `compact`. If that change fails or is killed, neither store loses anything, and the next one starts again. Once a store shares nothing, it's as fast as before.
+
+`cp` links one file at a time, so if a change commits in between, the copy may lack its blocks. `tremor info backup` then says so. While a feed is running, use `flock post cp -al post backup`, which takes its turn among the changes.
 
 ## Speed
 

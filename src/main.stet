@@ -16,12 +16,13 @@ import ./scanners
 import ./shortcuts { Shortcut }
 import ./stores { Store }
 
-// Nothing else changes a file, so there's no way around the two rules below.
+// Nothing else changes a file, so there's no way around the rules below.
 claim never uses files except [
   files.read,
   io.Folder.open_or_create,
   io.Folder.open_to_edit,
   io.Folder.lock,
+  io.File.lock,
   blocks.BlockFile.open_to_write,
   blocks.BlockFile.create,
   blocks.BlockFile.write_out,
@@ -41,6 +42,11 @@ claim never uses stores.save_manifest except [stores.commit]
 claim before stores.remove_blocks(_, removed) {
   (any stores.save_manifest(_, saved) returned _ { removed < saved.generation })
     or (last stores.load_manifest returned loaded and removed > loaded.generation)
+}
+
+// A store's blocks are only opened to be cut or added to if no other store was found to use them.
+claim before blocks.BlockFile.open_to_write(_, _, size) {
+  last blocks.is_shared returned false or (size == 0 and stores.has_manifest returned false)
 }
 
 // Filling fresh memory with a whole bitmap's text takes longer than a few more writes do.

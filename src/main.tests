@@ -416,6 +416,7 @@ test "wherever the disk fills up, a change that fails leaves the files as they w
   set_time_limit(120s)
   change = each(Change.all)
   with_stale_store(() => {
+    if each(false, true) { copy_by_links("s", "backup") }
     before = store_files()
     var room = 0
     loop {
@@ -432,6 +433,7 @@ test "wherever the disk fills up, a change that fails leaves the files as they w
 
 test "so does a long input that ends in a bad line" with scenarios {
   with_store(() => {
+    if each(false, true) { copy_by_links("s", "backup") }
     before = store_files()
     input = List.filled_by(5000, n => "{n + 9},0\n").join("") + "oops"
     expect run_command("add s", input: input).exit_code == 1 and store_files() == before
@@ -442,6 +444,7 @@ test "whatever stops a change, the next one leaves no spare file of blocks" with
   set_time_limit(120s)
   change = each(Change.all)
   with_stale_store(() => {
+    if each(false, true) { copy_by_links("s", "backup") }
     _ = simulate(() => run_command(change.arguments))
     _ = output_of("add s more")
     expect io.list_names("s") is ["blocks.1" | "blocks.2", "manifest"]
@@ -629,7 +632,10 @@ test "a chart keeps its blocks, though its store moves on and the other is then 
   set_time_limit(120s)
   (one, other) = each(("s", "backup"), ("backup", "s"))
   change = each(Change.add_more, Change.compact)
-  with_store(() => check_overlap("chart {one}", [change.on(one), "refresh {other}"]))
+
+  // This reads every block, and looks the same whether it starts before the change or after it.
+  command = "chart {one} --verify --to 30 --exclude 9 13"
+  with_store(() => check_overlap(command, [change.on(one), "refresh {other}"]))
 }
 
 test "an add whose store is removed doesn't write over a linked copy's readings" with scenarios {
@@ -653,4 +659,17 @@ test "whatever fails in the first change after a copy, neither store loses anyth
   command = each(Change.all).on(each("s", "backup"))
   reads: List<Text> = ["info s", "chart s --verify", "info backup", "chart backup --verify"]
   with_linked_stores(() => check_all_or_nothing(command, reads: reads))
+}
+
+test "only the first change after a copy moves the blocks, and they keep their permissions"
+    with scenarios {
+  with_store(() => {
+    file_details.chown("s/blocks.1", none, 50)
+    file_details.chmod("s/blocks.1", 0o660)
+    copy_by_links("s", "backup")
+    for command in ["add s more", "add s late", "add backup more"] { _ = output_of(command) }
+    expect io.list_names("s") == ["blocks.2", "manifest"]
+    expect io.list_names("backup") == ["blocks.1", "manifest"]
+    expect access_to("blocks.2") == (0, 50, 0o660)
+  })
 }

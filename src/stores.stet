@@ -1,9 +1,13 @@
 // A store is a folder with a file of blocks, and a manifest that points into it. A change appends
 // its blocks, syncs them and then replaces the manifest, so it takes effect whole or not at all.
-// Nothing that a manifest points to is overwritten, so readers need no lock.
+// Nothing that a manifest points to is overwritten, so readers never wait.
 //
 // A command opens the folder once, and reaches every file through it. So it stays with its store,
 // even if that's moved and another takes its name.
+//
+// A copy that's made with hard links shares its file of blocks with the original, and each has its
+// own idea of where the blocks end. So a shared file is left alone: a change starts by copying its
+// store's blocks to a new one, as a compaction does.
 import bytes { Bytes }
 import crc
 import io { Folder }
@@ -28,19 +32,22 @@ pub type Store { generation: Size, pub pyramid: Pyramid, pub file: BlockFile }
 pub fn create(path: Path, shape: Shape) {
   folder = Folder.open_or_create(path)
   _lock = folder.lock()
-  store = open_to_write(folder) catch NoStore(_) {
-    // Blocks without a manifest are what's left of a store, and a new one would overwrite them.
-    if folder.list().any(entry => generation_of(entry.name) is not none and entry.stat.size > 0) {
-      fail Damaged { file: folder.name }
-    }
-
-    file = BlockFile.open_to_write(folder, blocks_name(1), 0)
-    Store { generation: 1, pyramid: Pyramid.new(shape), file }
-  }
 
   // An old store is committed again too, since the run that made it may have died before its sync.
-  commit(folder, store)
+  if has_manifest(folder) {
+    return change_locked(folder, (edit _store) => {})
+  }
+
+  // Blocks without a manifest are what's left of a store, and a new one would overwrite them.
+  if folder.list().any(entry => generation_of(entry.name) is not none and entry.stat.size > 0) {
+    fail Damaged { file: folder.name }
+  }
+
+  file = BlockFile.open_to_write(folder, blocks_name(1), 0)
+  commit(folder, Store { generation: 1, pyramid: Pyramid.new(shape), file })
 }
+
+fn has_manifest(folder: Folder) -> Bool { folder.stat(manifest_name) is not none }
 
 // Returns the store as it is now. Later changes don't affect it.
 pub fn open(path: Path) -> Store {
@@ -66,24 +73,46 @@ pub fn change<E>(path: Path, apply: fn(edit Store) fails E) {
 
   folder = folder_to_edit(path)
   _lock = folder.lock()
-  var store = open_to_write(folder)
-  {
-    apply(edit store)
-    commit(folder, store)
-  } catch e {
-    // Opening the store again frees the space. If that fails too, the next change will.
-    _ = open_to_write(folder) catch _ {}
-    fail e
-  }
+  change_locked(folder, apply)
 }
 
 // Frees the space of the blocks that refreshes have replaced, by moving the rest to a new file.
 pub fn compact(path: Path) {
   folder = folder_to_edit(path)
   _lock = folder.lock()
+  change_in_new_file(folder, (edit _store) => {})
+}
+
+fn change_locked<E>(folder: Folder, apply: fn(edit Store) fails E) {
+  manifest = load_manifest(folder)
+  if blocks.is_shared(folder, blocks_name(manifest.generation), manifest.blocks_size) {
+    change_in_new_file(folder, apply)
+  } else {
+    change_in_place(folder, manifest, apply)
+  }
+}
+
+// A copy that's linked meanwhile is safe, since this leaves the committed blocks alone.
+fn change_in_place<E>(folder: Folder, take manifest: Manifest, apply: fn(edit Store) fails E) {
+  var store = open_to_write(folder, manifest)
+  {
+    apply(edit store)
+    commit(folder, store)
+  } catch e {
+    // Opening the store again frees the space. If that fails too, the next change will.
+    _ = open_to_write(folder, load_manifest(folder)) catch _ {}
+    fail e
+  }
+}
+
+fn change_in_new_file<E>(folder: Folder, apply: fn(edit Store) fails E) {
   source = open_to_read(folder)
   remove_unfinished_copy(folder)
-  commit_copy(folder, source) catch e {
+  {
+    var store = copy_blocks(folder, source)
+    apply(edit store)
+    commit(folder, store)
+  } catch e {
     remove_unfinished_copy(folder) catch _ {}
     fail e
   }
@@ -94,17 +123,17 @@ fn remove_unfinished_copy(folder: Folder) {
   remove_blocks(folder, load_manifest(folder).generation + 1)
 }
 
-fn commit_copy(folder: Folder, source: Store) {
+fn copy_blocks(folder: Folder, take source: Store) -> Store {
   generation = source.generation + 1
   file = BlockFile.create(folder, blocks_name(generation), blocks_name(source.generation))
   var target = Store { generation, pyramid: source.pyramid, file }
   target.pyramid.move_blocks(source.file, edit target.file)
-  commit(folder, target)
+  target
 }
 
 // Frees what was never committed: any blocks at the file's end, and a failed compaction's copy.
-fn open_to_write(folder: Folder) -> Store {
-  Manifest { generation, blocks_size, pyramid: saved } = load_manifest(folder)
+fn open_to_write(folder: Folder, take manifest: Manifest) -> Store {
+  Manifest { generation, blocks_size, pyramid: saved } = take manifest
   pyramid = restore(folder, saved)
   file = BlockFile.open_to_write(folder, blocks_name(generation), blocks_size)
   remove_blocks(folder, generation + 1)
