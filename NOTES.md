@@ -36,7 +36,7 @@
 - Any command can be run again safely after a failure. `init` leaves an existing store's readings and shape alone.
 - A reading is late if blocks had already been built up to its time. Until a refresh, `info` counts both a late correction and the reading that it replaces.
 - The space of replaced blocks is only freed by `compact`, which needs room for a second copy of the store. The copy keeps the group and the permissions, and the owner too if root makes it.
-- A change moves a store's blocks to a new file, as `compact` does, if their file has another link, or is still in use by a command of a store that had one.
+- A change moves a store's blocks to a new file, as `compact` does, if their file has another link, or is still in use by a command of a store that had one. If a block is damaged, `compact` fails, but any other change copies the file as it is, with its damage and its replaced blocks.
 - A change that fails frees the space that it took. If it's killed, the next change does. Files in a store that are named `blocks.1`, `blocks.2` and so on are the program's to remove.
 - A chart only finds damage in the blocks that it opens, and `--verify` opens them all. A block whose contents are out of order, or don't match its summary, counts as damaged.
 - Points are printed in batches, and the bitmap is saved last. A chart that fails, or whose output is closed early, may print some points and save no bitmap.

@@ -338,6 +338,18 @@ fn BlockFile.write_copy(edit self, edit source: Reader, block: Block) -> Block {
   @write_parent(copies)
 }
 
+// Copies another file's bytes unchecked, so that each block has the same place here as there.
+pub fn BlockFile.overwrite_with(edit self, source: BlockFile) {
+  @cut_to(0)
+  var reader = Reader.new(source)
+  while @written < source.size() {
+    size = min(source.size() - @written, write_size)
+    reader.load(@written, size)
+    @unwritten.extend(reader.buffer[..size])
+    @write_out(size)
+  }
+}
+
 // Returns the place of the block that was just added to `unwritten`, from `start`.
 fn BlockFile.end_block(edit self, start: Int) -> Place {
   saved = @unwritten[start..]

@@ -73,6 +73,18 @@ test "blocks read back while only some of their bytes have been written out" {
   }
 }
 
+test "overwriting a file gives it just the other's committed bytes" {
+  size = each(0, 5, write_size, 2 * write_size + 5)
+  saved = List.filled_by(size + 3, n => u8(n % 251))
+  Fs.files["source"] = saved
+  var file = new_file()
+  _ = file.write_leaf(each_second([1, 2]))
+  if each(false, true) { file.sync() }
+  file.overwrite_with(BlockFile.open(here(), "source", size))
+  file.sync()
+  expect io.read("blocks") == saved[..size]
+}
+
 // The checksums in these tests are right, as they would be if a faulty program had written them.
 test "a summary that doesn't match its block is reported" {
   readings = each_second([3, 9, -2, 4])

@@ -673,3 +673,21 @@ test "only the first change after a copy moves the blocks, and they keep their p
     expect access_to("blocks.2") == (0, 50, 0o660)
   })
 }
+
+test "a damaged block stops a linked store's feed no more than a plain one's, and stays reported"
+    with scenarios {
+  with_store(() => {
+    var saved = io.read("s/blocks.1")
+    saved[each(5, saved.size - 1)] ^= 1
+    write_file("s/blocks.1", saved)
+    make_twin("s", "s")
+    copy_by_links("s", "backup")
+    for command in ["add STORE more", "info STORE", "chart STORE --from 8"] {
+      expect output_of(command.replace("STORE", "s"))
+        == output_of(command.replace("STORE", "twin-s"))
+    }
+
+    expect run_command("chart s --verify").stderr == failure(`"s/blocks.2" is damaged`).stderr
+    expect io.read("backup/blocks.1") == saved
+  })
+}

@@ -80,13 +80,13 @@ pub fn change<E>(path: Path, apply: fn(edit Store) fails E) {
 pub fn compact(path: Path) {
   folder = folder_to_edit(path)
   _lock = folder.lock()
-  change_in_new_file(folder, (edit _store) => {})
+  change_in_new_file(folder, :refuse, (edit _store) => {})
 }
 
 fn change_locked<E>(folder: Folder, apply: fn(edit Store) fails E) {
   manifest = load_manifest(folder)
   if blocks.is_shared(folder, blocks_name(manifest.generation), manifest.blocks_size) {
-    change_in_new_file(folder, apply)
+    change_in_new_file(folder, :keep, apply)
   } else {
     change_in_place(folder, manifest, apply)
   }
@@ -105,11 +105,15 @@ fn change_in_place<E>(folder: Folder, take manifest: Manifest, apply: fn(edit St
   }
 }
 
-fn change_in_new_file<E>(folder: Folder, apply: fn(edit Store) fails E) {
+// What to do about a damaged block. A change that only copies the blocks because they're shared
+// keeps it, or else a backup could stop the live feed.
+type OnDamage = refuse | keep
+
+fn change_in_new_file<E>(folder: Folder, on_damage: OnDamage, apply: fn(edit Store) fails E) {
   source = open_to_read(folder)
   remove_unfinished_copy(folder)
   {
-    var store = copy_blocks(folder, source)
+    var store = copy_blocks(folder, source, on_damage)
     apply(edit store)
     commit(folder, store)
   } catch e {
@@ -123,11 +127,16 @@ fn remove_unfinished_copy(folder: Folder) {
   remove_blocks(folder, load_manifest(folder).generation + 1)
 }
 
-fn copy_blocks(folder: Folder, take source: Store) -> Store {
+fn copy_blocks(folder: Folder, source: Store, on_damage: OnDamage) -> Store {
   generation = source.generation + 1
   file = BlockFile.create(folder, blocks_name(generation), blocks_name(source.generation))
   var target = Store { generation, pyramid: source.pyramid, file }
-  target.pyramid.move_blocks(source.file, edit target.file)
+  target.pyramid.move_blocks(source.file, edit target.file) catch Damaged(e) {
+    if on_damage is :refuse { fail e }
+    target.file.overwrite_with(source.file)
+    target.pyramid = source.pyramid
+  }
+
   target
 }
 
