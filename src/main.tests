@@ -73,6 +73,33 @@ test "a long input may have a byte-order mark, CR LF, a long line and no last ne
   })
 }
 
+fn lacks_newline(ended: CommandResult, line_number: Int) -> Bool {
+  ended.exit_code == 1
+    and ended.stdout == ""
+    and ended.stderr.starts_with("tremor: nothing was added: line {line_number}: ")
+    and ended.stderr.contains("newline")
+}
+
+test "a last line with no newline refuses the input, unless it would be skipped" with scenarios {
+  scenarios.run(main, autostart: false, () => {
+    expect output_of("init post") == ""
+    expect lacks_newline(run_command("add post", input: "1,12340\n2,12342\n3,12"), 3)
+    expect output_of("chart post") == heading
+
+    expect output_of("add post", input: "time,value\r\n1,12340\r\n2,12342\r\n3,12345\r\n  ")
+      == "added 3 readings\n"
+    write_file("fix.csv", "2,7\r\n4,12344\r")
+    expect lacks_newline(run_command("add post fix.csv"), 2)
+    expect lacks_newline(run_command("add post", input: "2,7\n2027-01-08T04:3"), 2)
+    expect run_command("add post", input: "2\n3,12")
+      == failure("nothing was added: line 1: expected TIME,VALUE")
+    for input in ["time,value", ""] { expect output_of("add post", input) == "added 0 readings\n" }
+
+    expect output_of("chart post --width 1 --height 6")
+      == "{heading}1,0,5,1970-01-01T00:00:01Z,12340\n1,0,0,1970-01-01T00:00:03Z,12345\n"
+  })
+}
+
 test "a missing store or input is reported" with scenarios {
   with_store(() => {
     no_store = failure("there's no store in typo, and `tremor init` makes one")
