@@ -100,6 +100,47 @@ test "a last line with no newline refuses the input, unless it would be skipped"
   })
 }
 
+// One line of a feed, in any of the ways that it can be written.
+data FeedLine { value: i32, is_rfc_3339: Bool, has_cr: Bool }
+type Feed = List<FeedLine> where it.size <= 3
+
+fn text_of(feed: Feed) -> Text {
+  var text = "\u{feff}time,value\n"
+  for at, line in feed {
+    time = if line.is_rfc_3339 { "1970-01-01T00:00:{10 + at}Z" } else { "{10 + at}" }
+    text.add("{time},{line.value}{if line.has_cr { "\r" } else { "" }}\n")
+  }
+
+  text
+}
+
+test "wherever an input is cut, add stores just its whole lines, or else nothing" (
+  feed: Feed,
+  is_file: Bool,
+) with scenarios {
+  set_time_limit(120s)
+  whole = text_of(feed)
+  readings = List.filled_by(feed.size, at => "{10 + at},{feed[at].value}")
+  scenarios.run(main, autostart: false, () => {
+    _ = output_of("init s")
+    var stored = 0
+    for size in 0..=whole.size {
+      input = whole.bytes[..size]
+      write_file("in", input)
+      ended = if is_file { run_command("add s in") } else { run_command("add s", input: input) }
+      newlines = input.count(byte => byte == '\n')
+      if ended.exit_code == 0 and newlines > 0 { stored = newlines - 1 }
+
+      points = points_of("--max-gap 0s --width 1 --height 1")
+      expect points.map(point => point.split(',').list()[3..].join(",")) == readings[..stored]
+
+      is_whole = input.ends_with("\n")
+        or ["", "\u{feff}", "\u{feff}time,value"].any(skipped => input == skipped.bytes)
+      expect if is_whole { ended.exit_code == 0 } else { lacks_newline(ended, newlines + 1) }
+    }
+  })
+}
+
 test "a missing store or input is reported" with scenarios {
   with_store(() => {
     no_store = failure("there's no store in typo, and `tremor init` makes one")
