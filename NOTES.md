@@ -6,7 +6,6 @@
 - **Are excluded periods, scaling and sign changes stored?** Here they belong to the request. One factor, which may be negative, applies to the whole chart.
 - **What if two readings have the same time?** The one that arrived last is taken as a correction, and replaces the other.
 - **Can a long input be shuffled?** Here each million readings of it rewrite the whole store, so time and space grow with the square of its length. Ten million took 1.3 s and 183 MB, and forty million 15 s and 2.8 GB, against 93 MB in order. Sorting in temporary files would avoid that.
-- **Is a last line with no newline complete?** Here it is. So if a feed dies while it's writing `5,12345`, the reading `5,12` may be stored. Refusing such a line would refuse some files that were written by hand.
 - **Can a reading be taken back?** Here it can only be corrected or excluded. One with a wrong time stretches the default window for good, and if it's in the future, later readings soon count as late.
 - **Are nine decimal places enough for a factor?** A gain such as 1.59e-9 m/s per count is refused, and has to be given in a smaller unit.
 - **Should a bitmap go to a pipe?** Here `/dev/stdout` works, but a named pipe or `>(command)` is refused.
@@ -20,6 +19,7 @@
 6. Readings that were reported as added are never lost. A command that's interrupted or refused changes everything or nothing.
 7. A damaged file is reported, and never drawn.
 8. Nothing that's done to one store changes or damages another, even a copy that was made with hard links. No change is refused just because of such links.
+9. Wherever an input is cut off, no reading is stored that the whole input didn't have.
 
 ## Other rules
 - A window or an excluded period includes its start, and stops just before its end. No line comes in from a reading outside the window.

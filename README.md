@@ -49,7 +49,9 @@ Points with the same stroke are joined, and a gap or an excluded period starts a
 | `--explain` | Says on standard error what the plan used. |
 | `--verify` | Checks every block against its summary, draws every reading, and fails if that gives other axes or another bitmap. |
 
-It exits with 1 for a failure, 2 for a wrong command line, and 101 if its output can't be written.
+Each line of `add`'s input has to end with a newline, since a feed that died while writing `3,12345` may have left `3,12`. A last line without one refuses the whole input, as any bad line does, whether it's from a file or standard input. A carriage return alone isn't a newline. A last line that's blank or the heading `time,value` needs none.
+
+The program exits with 1 for a failure, 2 for a wrong command line, and 101 if its output can't be written.
 
 ## Backups
 

@@ -39,7 +39,7 @@ fn failure(message: Str) -> CommandResult {
 
 test "readings are kept from one run to the next" with scenarios {
   with_store(() => {
-    expect output_of("add s", input: "2.5,7") == "added 1 reading\n"
+    expect output_of("add s", input: "2.5,7\n") == "added 1 reading\n"
     expect output_of("info s") == """
       first: 1970-01-01T00:00:00Z
       last: 1970-01-01T00:00:08Z
@@ -62,13 +62,13 @@ test "neither a bad line nor a second init changes the store" with scenarios {
   })
 }
 
-test "a long input may have a byte-order mark, CR LF, a long line and no last newline"
-    with scenarios {
+test "a long input may have a byte-order mark, CR LF and a long line" with scenarios {
   with_store(() => {
     lines = "\u{feff}time,value\r\n{"20,1\r\n".repeat(5000)}{" ".repeat(70_000)}21,2\n"
-    expect output_of("add s", input: "{lines}22,3") == "added 5,002 readings\n"
-    expect run_command("add s", input: "{lines}22")
+    expect output_of("add s", input: "{lines}22,3\n") == "added 5,002 readings\n"
+    expect run_command("add s", input: "{lines}22\n")
       == failure("nothing was added: line 5003: expected TIME,VALUE")
+    expect lacks_newline(run_command("add s", input: "{lines}22,4"), 5003)
     expect points_of("--from 20 --width 1 --height 1") == ["1,0,0,20,1", "1,0,0,22,3"]
   })
 }
@@ -199,7 +199,7 @@ test "a spike beyond the axis is drawn at the edge, and keeps its value" with sc
 
 test "an excluded period or a gap starts a new stroke" with scenarios {
   with_store(() => {
-    _ = output_of("add s", input: "30,1")
+    _ = output_of("add s", input: "30,1\n")
     expect points_of("--from 1 --width 1 --height 3 --exclude 3 7 --max-gap 10s")
       == ["1,0,0,01,1", "1,0,2,02,0", "2,0,0,07,1", "2,0,2,08,0", "3,0,0,30,1"]
   })
@@ -259,7 +259,7 @@ test "no link gets a bitmap into the store, even if it leads to nothing yet" wit
 // Like `with_store`, but a late reading has made a summary stale.
 fn with_stale_store(scene: fn()) {
   with_store(() => {
-    _ = output_of("add s", input: "1.5,4")
+    _ = output_of("add s", input: "1.5,4\n")
     scene()
   })
 }
@@ -395,7 +395,7 @@ test "an add that's waiting for its input stays with its store, though a new one
     expect feed.exit_code() is none
     io.rename("s", "archive")
     _ = output_of("init s")
-    _ = output_of("add s", input: "30,5")
+    _ = output_of("add s", input: "30,5\n")
     feed.close_input()
 
     expect feed.wait_for_exit(1s) == 0
@@ -470,7 +470,7 @@ test "a compaction that fills the disk doesn't stop the live feed" with scenario
     _ = output_of("add s", input: List.filled_by(100, n => "{n},0\n").join(""))
     set_free_bytes(2000)
     expect run_command("compact s").stderr.contains("s/blocks.2")
-    expect output_of("add s", input: "100,1") == "added 1 reading\n"
+    expect output_of("add s", input: "100,1\n") == "added 1 reading\n"
   })
 }
 

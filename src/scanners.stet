@@ -1,7 +1,7 @@
 // Reads lines of readings quickly. Nearly every line has the same time as an earlier one, apart
 // from its seconds. So `syntax.parse_line` reads one line in full, and that becomes a pattern for
 // the lines after it. Any line that doesn't match is read in full too, so only that function
-// refuses one.
+// refuses a whole one.
 import io
 import masks
 import ./syntax { Problem }
@@ -82,7 +82,8 @@ fn Scanner.flush<E>(edit self, visit: fn(Span) fails E) {
   @count = 0
 }
 
-// Reads some whole lines. The last needn't have a newline.
+// Reads some lines. One with no newline is refused, since a number that's cut short is still a
+// number.
 fn Scanner.scan<E>(edit self, text: [u8], visit: fn(Span) fails E) {
   var at: Size = 0
   while at < text.size {
@@ -96,6 +97,10 @@ fn Scanner.scan<E>(edit self, text: [u8], visit: fn(Span) fails E) {
 
     if not (is_worth_trying(@misses) and @read_by_pattern(text, edit at)) {
       line = text[at..][..text[at..].find_or_end('\n')]
+      if at + line.size == text.size and not syntax.is_skipped(line) {
+        fail BadLine { line_number: @line_count + 1, problem: :no_newline }
+      }
+
       @read_in_full(line)
       at += line.size + 1
     }

@@ -6,7 +6,12 @@ type Outcome = readings(List<Reading>) | refused(BadLine)
 // The plain way reads every line in full.
 fn plain_scan(text: [u8]) -> Outcome {
   var readings = List<Reading>()
-  for at, line in text.lines() {
+  lines = text.split('\n').list()
+  for at, line in lines {
+    if at == lines.size - 1 and line.trim() != "" and line.trim() != "time,value" {
+      return :refused(BadLine { line_number: at + 1, problem: :no_newline })
+    }
+
     parsed = syntax.parse_line(line) catch problem {
       return :refused(BadLine { line_number: at + 1, problem })
     }
@@ -90,8 +95,21 @@ test "a line that nearly matches its pattern is read as the plain way reads it" 
 }
 
 test "any bytes are read as the plain way reads them" (bytes: List<u8>) {
-  text = concat(["10,1\n", bytes, "\n11,1".repeat(20)])
+  text = concat(["10,1\n", bytes, "\n11,1".repeat(20), "\n"])
   expect quick_scan(text) == plain_scan(text)
+}
+
+test "a line that's cut short is refused, however many like it came before" {
+  line = each("1799382600.25,12345\n", "2027-01-08T04:30:00Z,-120\r\n")
+  text = line.repeat(20)
+  for size in 0..text.size {
+    outcome = quick_scan(text[..size])
+    expect if size % line.size == 0 {
+      outcome is :readings(readings) and readings.size == size / line.size
+    } else {
+      outcome == :refused(BadLine { line_number: size / line.size + 1, problem: :no_newline })
+    }
+  }
 }
 
 test "lines like an earlier one aren't read in full" {

@@ -14,6 +14,7 @@ pub table Problem | message: LogLine {
   not_a_pair      | "expected TIME,VALUE"
   bad_time        | "expected a time such as 2027-01-08T04:30:00.25Z or 1799382600.25, in whole microseconds"
   bad_value       | "expected a whole number from -2147483648 to 2147483647"
+  no_newline      | "expected a newline at the end, so the line may have been cut short"
 }
 
 // Reads seconds since 1970, or RFC 3339. A leap second or a time that's finer than a microsecond
@@ -35,10 +36,16 @@ fn is_finer_than_micros(seconds: Str) -> Bool {
   any at in 6..rest.skip(0, digits) { rest[at] != '0' }
 }
 
-// Returns none for a blank line or a heading.
+// Whether a line is blank or a heading.
+pub fn is_skipped(line: [u8]) -> Bool {
+  text = line.trim()
+  text.is_empty() or text == "time,value"
+}
+
+// Returns none for a line that's skipped.
 pub fn parse_line(line: [u8]) -> Reading? {
-  text = line.trim().utf8() else fail Problem.not_a_pair
-  if text.is_empty() or text == "time,value" { return none }
+  if is_skipped(line) { return none }
+  text = line.utf8() else fail Problem.not_a_pair
   (time_text, some(value_text)) = text.cut(',') else fail Problem.not_a_pair
   moment = parse_time(time_text.trim()) else fail Problem.bad_time
   number = value_text.trim().to_int() else fail Problem.bad_value
