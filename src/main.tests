@@ -256,6 +256,27 @@ test "no link gets a bitmap into the store, even if it leads to nothing yet" wit
   })
 }
 
+test "a bitmap replaces none of another store's files, by name or through a link" with scenarios {
+  with_store(() => {
+    _ = output_of("init other")
+    before = store_files()
+    (target, name): (Path, Text) = each(("s/manifest", "manifest"), ("s/blocks.1", "blocks.1"))
+    file_details.make_symlink(target, "soft")
+    file_details.make_hard_link(target, "hard")
+    for bitmap in ["s/{name}", "soft"] {
+      expect run_command("chart other --bitmap {bitmap}")
+        == failure("the bitmap can't replace a store's file")
+    }
+
+    // These are harmless, and the last replaces a bitmap.
+    for bitmap in ["hard", "{name}", "{name}"] {
+      _ = output_of("chart other --width 1 --height 1 --bitmap {bitmap}")
+    }
+
+    expect store_files() == before
+  })
+}
+
 // Like `with_store`, but a late reading has made a summary stale.
 fn with_stale_store(scene: fn()) {
   with_store(() => {
