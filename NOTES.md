@@ -41,4 +41,4 @@
 - A chart only finds damage in the blocks that it opens, and `--verify` opens them all. A block whose contents are out of order, or don't match its summary, counts as damaged.
 - Points are printed in batches, and the bitmap is saved last. A chart that fails, or whose output is closed early, may print some points and save no bitmap.
 - Once this version has changed a store, the first version of the program refuses it as damaged.
-- A bitmap can't be saved inside the store's folder.
+- A bitmap can't be saved inside the store's folder. Nor can it replace a file elsewhere that's named `manifest`, `blocks.1` or the like, unless that's a bitmap.

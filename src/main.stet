@@ -80,10 +80,7 @@ fn chart(
     draw_and_print returned _ and (not verify or Chart.matches_every_reading returned true)
   }
 
-  if bitmap_path is some(path) and io.is_within(file_details.resolve_link(path), folder) {
-    fail error.other("the bitmap can't be saved inside the store")
-  }
-
+  if bitmap_path is some(path) { check_bitmap_path(path, folder) }
   store = stores.open(folder)
   drawn = draw_and_print(store, request)
   if verify and not drawn.matches_every_reading(store, request) {
@@ -92,6 +89,24 @@ fn chart(
 
   if bitmap_path is some(path) { save_bitmap(path, drawn.bitmap) }
   if explain { io.print_error(explanation(drawn)) }
+}
+
+fn check_bitmap_path(path: Path, folder: Path) {
+  target = file_details.resolve_link(path)
+  if io.is_within(target, folder) {
+    fail error.other("the bitmap can't be saved inside the store")
+  }
+
+  // The limits hide the rest of its folder, so another store's file has to be told by its name.
+  if target.name() is some(name) and stores.is_file_name("{name}") and has_other_contents(path) {
+    fail error.other("the bitmap can't replace a store's file")
+  }
+}
+
+// Whether there's a file that isn't an earlier bitmap.
+fn has_other_contents(path: Path) -> Bool {
+  file = io.open(path) catch io.Error { reason: :missing, .. } { return false }
+  file.read_exact(0, 3) != "P1\n".bytes
 }
 
 fn draw_and_print(store: Store, request: Request) -> Chart {

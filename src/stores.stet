@@ -183,6 +183,9 @@ fn folder_to_edit(path: Path) -> Folder {
   }
 }
 
+// Whether a store may keep its readings in a file of this name.
+pub fn is_file_name(name: Str) -> Bool { name == manifest_name or generation_of(name) is not none }
+
 // Returns none for a name that `blocks_name` never gives.
 fn generation_of(name: Str) -> Int? {
   generation = try (try name.strip_prefix("blocks.")).to_int()
