@@ -1,0 +1,99 @@
+#!/usr/bin/env python3
+"""Tries hard-linked copies of a store on a real disk, with the system's own links and locks."""
+import os
+import shutil
+import subprocess
+from concurrent.futures import ThreadPoolExecutor
+from subprocess import PIPE
+
+PROGRAM = os.environ["PROGRAM"]
+EVERY_READING = ["--verify", "--max-gap", "0s"]
+
+# This many lines are more than a pipe holds.
+MANY = 200_000
+
+
+def run(*arguments, text=""):
+    return subprocess.run([PROGRAM, *arguments], input=text, text=True, stdout=PIPE, check=True).stdout
+
+
+def start(*arguments):
+    return subprocess.Popen([PROGRAM, *arguments], text=True, stdin=PIPE, stdout=PIPE, stderr=PIPE)
+
+
+def as_csv(first, count, value):
+    return "".join(f"{time},{value}\n" for time in range(first, first + count))
+
+
+def add(store, first, count, value):
+    run("add", store, text=as_csv(first, count, value))
+
+
+def values_of(points):
+    return [int(line.split(",")[4]) for line in points.splitlines()[1:]]
+
+
+def values_in(store):
+    return values_of(run("chart", store, *EVERY_READING))
+
+
+def back_up(name):
+    subprocess.run(["flock", "post", "cp", "-al", "post", name], check=True)
+
+
+def copies_during_a_feed():
+    def feed():
+        for batch in range(1, 40):
+            add("post", 1000 * batch, 1000, 1)
+
+    def use_copy(number):
+        name = f"copy{number}"
+        back_up(name)
+        count = len(values_in(name))
+        add(name, count, 1000, -number)
+        run(["init", "refresh", "compact"][number % 3], name)
+        return name, [1] * count + [-number] * 1000
+
+    with ThreadPoolExecutor(4) as pool:
+        feeding = pool.submit(feed)
+        expected = list(pool.map(use_copy, range(24)))
+        feeding.result()
+    for name, values in [("post", [1] * 40_000), *expected]:
+        assert values_in(name) == values
+
+
+def chart_that_outlasts_its_link():
+    # The backup is made as if during an add, so its manifest is older than its blocks.
+    os.mkdir("backup")
+    os.link("post/manifest", "backup/manifest")
+    add("post", 1000, MANY, 2)
+    os.link("post/blocks.1", "backup/blocks.1")
+
+    chart = start("chart", "post", *EVERY_READING)
+    first_lines = chart.stdout.readline() + chart.stdout.readline()
+    run("refresh", "post")
+    add("backup", 1000, 1000, 3)
+    assert values_of(first_lines + chart.stdout.read()) == [1] * 1000 + [2] * MANY
+    assert chart.wait() == 0
+    assert values_in("backup") == [1] * 1000 + [3] * 1000
+
+
+def add_that_outlasts_its_link():
+    feed = start("add", "post")
+    feed.stdin.write(as_csv(1000, MANY, 2))
+    feed.stdin.flush()
+    subprocess.run(["cp", "-al", "post", "backup"], check=True)
+    shutil.rmtree("post")
+    add("backup", 1000, 1000, 3)
+    feed.communicate()
+    assert feed.returncode == 1
+    assert values_in("backup") == [1] * 1000 + [3] * 1000
+
+
+for case in [copies_during_a_feed, chart_that_outlasts_its_link, add_that_outlasts_its_link]:
+    os.mkdir(case.__name__)
+    os.chdir(case.__name__)
+    run("init", "post")
+    add("post", 0, 1000, 1)
+    case()
+    os.chdir("..")
