@@ -1,14 +1,8 @@
 # Notes
 
 ## Open questions about the spec
-- **What is a reading?** Here it's a time, to the microsecond, and a whole number of counts that fits in 32 bits, as a digitizer gives. A store holds one channel.
-- **What is a gap?** The store doesn't know the sampling rate, so each request says how far apart two readings may be and still be joined. If it doesn't say, there are no gaps.
-- **Are excluded periods, scaling and sign changes stored?** Here they belong to the request. One factor, which may be negative, applies to the whole chart.
-- **What if two readings have the same time?** The one that arrived last is taken as a correction, and replaces the other.
-- **Can a long input be shuffled?** Here each million readings of it rewrite the whole store, so time and space grow with the square of its length. Ten million took 1.3 s and 183 MB, and forty million 15 s and 2.8 GB, against 93 MB in order. Sorting in temporary files would avoid that.
-- **Can a reading be taken back?** Here it can only be corrected or excluded. One with a wrong time stretches the default window for good, and if it's in the future, later readings soon count as late.
-- **Are nine decimal places enough for a factor?** A gain such as 1.59e-9 m/s per count is refused, and has to be given in a smaller unit.
-- **Should a bitmap go to a pipe?** Here `/dev/stdout` works, but a named pipe or `>(command)` is refused.
+- **Does a backup have to be whole if a change commits while `cp -al` is running?** Here it may not be, since `cp` can link the old blocks and then the new manifest. The original is safe, and the copy fails to open. README.md says how to avoid that with `flock`.
+- **Will a store be deleted while an `add` of it is still running?** A copy that was linked during that add then has the only link to a file that's still being written. Here the copy's next change notices that, but only on Linux, on a local disk, and as the file's owner or root. Elsewhere the add could overwrite the copy's newer readings.
 
 ## Rules that must always hold
 1. The chart has exactly the pixels that it would have if every reading were drawn, so no spike disappears.
@@ -22,6 +16,12 @@
 9. Wherever an input is cut off, no reading is stored that the whole input didn't have.
 
 ## Other rules
+- A reading is a time, to the microsecond, and a whole number of counts that fits in 32 bits. A store holds one channel.
+- Of two readings with the same time, the last to arrive is a correction, and replaces the other.
+- A reading can't be taken back, but only corrected or excluded. One with a wrong time stretches the default window for good, and if it's in the future, later readings soon count as late.
+- Gaps, excluded periods and the factor are given by each request, and aren't stored. Without `--max-gap`, there are no gaps.
+- A factor has nine decimal places at most, so a gain such as 1.59e-9 m/s per count is given in a smaller unit.
+- A long shuffled input is accepted, but is slow and takes extra room. README.md says how much.
 - A window or an excluded period includes its start, and stops just before its end. No line comes in from a reading outside the window.
 - A step of exactly `--max-gap` isn't a gap. An excluded period breaks the line even if it holds no reading.
 - A column that a gap or an excluded period breaks has up to four points for each piece.
@@ -42,3 +42,5 @@
 - Points are printed in batches, and the bitmap is saved last. A chart that fails, or whose output is closed early, may print some points and save no bitmap.
 - Once this version has changed a store, the first version of the program refuses it as damaged.
 - A bitmap can't be saved inside the store's folder. Nor can it replace a file elsewhere that's named `manifest`, `blocks.1` or the like, unless that's a bitmap.
+- A bitmap can go to `/dev/stdout`, but not to a named pipe or `>(command)`.
+- The limits in package.stet stay, though they cost a little time.

@@ -57,7 +57,7 @@ The program exits with 1 for a failure, 2 for a wrong command line, and 101 if i
 
 A copy that's made with hard links, as by `cp -al post backup`, is a store of its own. Any command can be run on either, even at the same time.
 
-Making the copy costs almost nothing, and the next change pays instead. An `init`, `add` or `refresh` of a store that shares its blocks first gives it its own, which takes the time and room of a `compact`. If that change fails or is killed, neither store loses anything, and the next one starts again. Once a store shares nothing, it's as fast as before.
+Making the copy costs almost nothing, and the next change pays instead. An `init`, `add` or `refresh` of a store that shares its blocks first gives it its own, which takes the time and room of a `compact`. For ninety days at 100 Hz, that was 4 s and another 1.9 GB. If that change fails or is killed, neither store loses anything, and the next one starts again. Once a store shares nothing, it's as fast as before.
 
 `cp` links one file at a time, so if a change commits in between, the copy may lack its blocks. `tremor info backup` then says so. While a feed is running, use `flock post cp -al post backup`, which takes its turn among the changes.
 
@@ -75,6 +75,13 @@ Ninety days at 100 Hz, which is 778 million readings, take 1.9 GB. A chart of al
 | The same charts after it | 500 | 4 to 5 s |
 
 Those commands take 1 to 1.6 MB of memory, but a long input that's out of order takes about 50 MB. A small `add` spends nearly all of its time starting and syncing.
+
+A long shuffled input is slow and takes extra room. Each million of its readings rewrite all the blocks that they fall among, so both costs grow with the square of its length. `compact` gets the room back, and sorting the input first avoids both.
+
+| Readings | In order | Shuffled |
+|-|-|-|
+| 10 million | 0.1 s and 24 MB | 1.7 s and 204 MB |
+| 40 million | 0.5 s and 97 MB | 19 s and 3.0 GB |
 
 A store from the first version of the program still opens. Its charts take about half as long again until `compact` has rewritten it.
 
@@ -98,7 +105,8 @@ A *run* is a stretch of readings in one column, with no gap or excluded period i
 - Sorting a batch of input keeps a reading for each time, which is the last to arrive. Adding those to the late and the recent readings invents none, and drops only those that they replace.
 - A change is committed only after its blocks are written out and synced. `add` reports its readings only after the commit.
 - A file of blocks is removed only once a newer one has been committed, or if it's newer than the one that the manifest names.
-- No bitmap is saved if drawing or `--verify` has failed.
+- An existing store's file of blocks is opened for writing only if the latest check found it unshared. That the check finds every other store which uses the file is only tested.
+ drawing or `--verify` has failed.
 
 ## What's checked as it runs
 
@@ -113,5 +121,7 @@ A *run* is a stretch of readings in one column, with no gap or excluded period i
 - The few lines that hand each of the planner's runs to the drawing and to the axis, the choice of a window when none is given, and that each run is as long as it can be.
 - That a value is drawn in the nearest row, and that each chosen reading is printed, with the right stroke, pixel and scaled value.
 - Kills, power cuts and disk failures are simulated at each file operation of each command that writes, and so are two commands at once, and a store that's swapped for another. A disk that fills up during a change has to get its room back. Each byte of a small store is damaged in turn.
+- That linked copies are stores of their own. After generated commands and copies, each is compared with a twin that shares no file. So are stores whose commands overlap at each file operation, and the first change after a copy meets the faults above. test/links.py tries copies on a real disk.
+- That a cut input stores no false reading. Generated feeds are cut at each byte.
 - Reading the input, the shape of a slanted line, writing CSV and PBM, and `--verify` itself.
 - The quick ways of reading lines and the command line, adding and writing are each compared with a plain way, on generated inputs. So is which blocks a plan reads.
