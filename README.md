@@ -100,13 +100,13 @@ A *run* is a stretch of readings in one column, with no gap or excluded period i
 - The readings that are chosen as a run's points are its first, last, lowest and highest, in order of time. Of tied extremes, the earliest is given.
 
 **Storing** (src/pyramids.stet, src/blocks.stet, src/stores.stet, src/main.stet)
-- A block is always written from contents that are in order, and is given their summary. For a leaf that's the summary of its readings, as the vector code finds it. For a parent it's that of all the readings below it, if its children's are right. That covers an add, a refresh and a compaction.
+- A block is always written from contents that are in order, and is given their summary. For a leaf that's the summary of its readings, as the vector code finds it. For a parent it's that of all the readings below it, if its children's are right. That covers an add, a refresh and a compaction. A shared file that has a damaged block is copied byte for byte instead, which is only tested.
 - The blocks that have no parent, the late readings and the recent ones are each in order of time. The blocks reach every late reading, and end before the recent ones.
 - Sorting a batch of input keeps a reading for each time, which is the last to arrive. Adding those to the late and the recent readings invents none, and drops only those that they replace.
 - A change is committed only after its blocks are written out and synced. `add` reports its readings only after the commit.
 - A file of blocks is removed only once a newer one has been committed, or if it's newer than the one that the manifest names.
 - An existing store's file of blocks is opened for writing only if the latest check found it unshared. That the check finds every other store which uses the file is only tested.
- drawing or `--verify` has failed.
+- No bitmap is saved if drawing or `--verify` has failed.
 
 ## What's checked as it runs
 
