@@ -1,32 +1,38 @@
 # Notes
 
 ## Open questions about the spec
-- **Does a backup have to be whole if a change commits while `cp -al` is running?** Here it may not be, since `cp` can link the old blocks and then the new manifest. The original is safe, and the copy fails to open. README.md says how to avoid that with `flock`.
-- **Will a store be deleted while an `add` of it is still running?** A copy that was linked during that add then has the only link to a file that's still being written. Here the copy's next change notices that, but only on Linux, on a local disk, and as the file's owner or root. Elsewhere the add could overwrite the copy's newer readings.
+- **Should `--axis` take 18 decimal places, now that a value can have them?** Here its ends keep their limits, which are nine places and about 9.2 billion. So the smallest and the largest values can only be spread over the rows by a fitted axis.
 
 ## Rules that must always hold
 1. The chart has exactly the pixels that it would have if every reading were drawn, so no spike disappears.
-2. A summary is used only when its whole block falls in one column, with no gap or excluded period in it.
+2. A summary is used only when its whole block falls in one column, with no gap, excluded period or change of calibration in it.
 3. A late reading shows in the very next chart. A summary that it made stale is never used.
 4. Nothing from an excluded period is shown, and no line crosses such a period or a gap.
-5. Scaling is exact, and a change of sign turns the highest reading into the lowest without losing either.
+5. Calibrating and scaling are exact, and a change of sign turns the highest reading into the lowest without losing either.
 6. Readings that were reported as added are never lost. A command that's interrupted or refused changes everything or nothing.
 7. A damaged file is reported, and never drawn.
 8. Nothing that's done to one store changes or damages another, even a copy that was made with hard links. No change is refused just because of such links.
 9. Wherever an input is cut off, no reading is stored that the whole input didn't have.
+10. Each reading is drawn by the calibration for its own time, whichever of the two arrived first, and no spike disappears beside a change of calibration.
+11. The log never alters a reading, so `--raw` always gives the chart that a store with no log would.
 
 ## Other rules
 - A reading is a time, to the microsecond, and a whole number of counts that fits in 32 bits. A store holds one channel.
 - Of two readings with the same time, the last to arrive is a correction, and replaces the other.
 - A reading can't be taken back, but only corrected or excluded. One with a wrong time stretches the default window for good, and if it's in the future, later readings soon count as late.
-- Gaps, excluded periods and the factor are given by each request, and aren't stored. Without `--max-gap`, there are no gaps.
+- A store's log keeps a gap limit, calibrations and excluded periods, and only `log` changes it. It starts empty, and the rules on interruptions, damage and linked copies cover it.
+- Unless it's `--raw`, a chart follows the log. Its own excluded periods are added to the log's, and its own `--max-gap` overrides the log's. With neither limit, there are no gaps. The default window has every reading, even an excluded one.
+- A reading's value is (count − ZERO) × FACTOR × `--scale`, by the latest calibration that starts at or before its time. Before the first, it's the count × `--scale`. The axis is in these values.
+- `--uncalibrate`, `--include` and `--no-max-gap` act before the other options of `log`. Of two calibrations with the same time, the last given is kept. The log's periods become one if they overlap or touch.
+- `--uncalibrate` fails unless the log had that calibration before the command. So naming a time twice is no error, but running the command again once it has taken effect is, and changes nothing.
+- `log` with any option is a change, and waits its turn, even if the log ends up the same. With none it never waits.
 - A factor has nine decimal places at most, so a gain such as 1.59e-9 m/s per count is given in a smaller unit.
 - A long shuffled input is accepted, but is slow and takes extra room. README.md says how much.
 - A window or an excluded period includes its start, and stops just before its end. No line comes in from a reading outside the window.
 - A step of exactly `--max-gap` isn't a gap. An excluded period breaks the line even if it holds no reading.
-- A column that a gap or an excluded period breaks has up to four points for each piece.
+- A column that a gap, an excluded period or a calibration's start splits has up to four points for each piece. A calibration's start doesn't break the line, and splits its column even if it repeats the calibration before.
 - Of readings that tie for the lowest or the highest count, the earliest is given.
-- A factor, or an end of `--axis`, has to be within about 9.2 billion of 0.
+- A factor, or an end of `--axis`, has to be within about 9.2 billion of 0. A calibration's factor can't be 0.
 - A value beyond `--axis` is drawn on the edge, and its point keeps the true value. Without `--axis`, a flat signal is drawn in the middle.
 - A window with no readings gives no points and a blank bitmap.
 - `add` skips blank lines and the heading `time,value`. One bad line refuses the whole input.
@@ -36,7 +42,9 @@
 - Any command can be run again safely after a failure. `init` leaves an existing store's readings and shape alone.
 - A reading is late if blocks had already been built up to its time. Until a refresh, `info` counts both a late correction and the reading that it replaces.
 - The space of replaced blocks is only freed by `compact`, which needs room for a second copy of the store. The copy keeps the group and the permissions, and the owner too if root makes it.
-- A change moves a store's blocks to a new file, as `compact` does, if their file has another link, or is still in use by a command of a store that had one. If a block is damaged, `compact` fails, but any other change copies the file as it is, with its damage and its replaced blocks.
+- A change, other than one to the log, moves a store's blocks to a new file, as `compact` does, if their file has another link, or is still in use by a command of a store that had one. If a block is damaged, `compact` fails, but any other change copies the file as it is, with its damage and its replaced blocks.
+- If a change commits while `cp -al` is running, the copy may fail to open, though the original is safe. README.md says how to avoid that with `flock`.
+- If a store is deleted while an `add` of it is still running, a copy that was linked during that add only notices the writer on Linux, on a local disk, and as the file's owner or root. Elsewhere the add could overwrite the copy's newer readings.
 - A change that fails frees the space that it took. If it's killed, the next change does. Files in a store that are named `blocks.1`, `blocks.2` and so on are the program's to remove.
 - A chart only finds damage in the blocks that it opens, and `--verify` opens them all. A block whose contents are out of order, or don't match its summary, counts as damaged.
 - Points are printed in batches, and the bitmap is saved last. A chart that fails, or whose output is closed early, may print some points and save no bitmap.
