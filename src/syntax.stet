@@ -2,7 +2,7 @@
 import time { Timestamp }
 import ./series { Reading }
 
-type Seconds = Decimal(6)
+pub type Seconds = Decimal(6)
 
 // RFC 3339 can only write the years 0 to 9999.
 const start_of_year_0: Seconds = -62_167_219_200
