@@ -48,7 +48,7 @@
 - A change that fails frees the space that it took. If it's killed, the next change does. Files in a store that are named `blocks.1`, `blocks.2` and so on are the program's to remove.
 - A chart only finds damage in the blocks that it opens, and `--verify` opens them all. A block whose contents are out of order, or don't match its summary, counts as damaged.
 - Points are printed in batches, and the bitmap is saved last. A chart that fails, or whose output is closed early, may print some points and save no bitmap.
-- Once this version has changed a store, the first version of the program refuses it as damaged.
+- Once this version has changed a store, earlier versions of the program refuse it as damaged.
 - A bitmap can't be saved inside the store's folder. Nor can it replace a file elsewhere that's named `manifest`, `blocks.1` or the like, unless that's a bitmap.
 - A bitmap can go to `/dev/stdout`, but not to a named pipe or `>(command)`.
 - The limits in package.stet stay, though they cost a little time.

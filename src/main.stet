@@ -14,6 +14,7 @@ import ./listings { Listing }
 import ./options { Command }
 import ./scanners
 import ./shortcuts { Shortcut }
+import ./station_logs { Amendment }
 import ./stores { Store }
 
 // Nothing else changes a file, so there's no way around the rules below.
@@ -144,6 +145,21 @@ fn explanation(drawn: Chart) -> Text {
     """
 }
 
+fn log(folder: Path, amendment: Amendment) {
+  // An amended log isn't printed until it's committed, and one that's only printed takes no turn.
+  spec only_prints = amendment == Amendment {}
+  claim before Stdout.write(_) { only_prints or stores.commit returned _ }
+  claim if only_prints { io.Folder.lock never called }
+
+  current = if amendment == Amendment {} {
+    stores.open(folder).log
+  } else {
+    stores.amend_log(folder, amendment)
+  }
+
+  Stdout.write(current.as_options())
+}
+
 fn refresh(folder: Path) {
   stores.change(folder, (edit store) => store.pyramid.refresh(edit store.file))
 }
@@ -168,6 +184,7 @@ fn run(command: Command) {
     :add(store, file) => add(store.path(), file?.path())
     :chart(store, given) =>
       chart(store.path(), given.request(), given.bitmap?.path(), given.verify, given.explain)
+    :log(store, given) => log(store.path(), given.amendment())
     :refresh(store) => refresh(store.path())
     :compact(store) => stores.compact(store.path())
     :info(store) => info(store.path())

@@ -145,6 +145,7 @@ test "a missing store or input is reported" with scenarios {
   with_store(() => {
     no_store = failure("there's no store in typo, and `tremor init` makes one")
     expect run_command("info typo") == no_store and run_command("add typo more") == no_store
+    expect run_command("log typo") == no_store and run_command("log typo --no-max-gap") == no_store
     expect run_command("add s x") == failure("\"x\": no such file or folder")
   })
 }
@@ -154,7 +155,7 @@ test "a damaged manifest is reported, and isn't replaced" with scenarios {
     var manifest = read_file_bytes("s/manifest") else panic("the store has a manifest")
     manifest[manifest.size - 1] ^= 1
     write_file("s/manifest", manifest)
-    for command in ["info s", "add s more", "init s"] {
+    for command in ["info s", "add s more", "init s", "log s", "log s --no-max-gap"] {
       expect run_command(command) == failure(`"s/manifest" is damaged`)
     }
 
@@ -277,6 +278,121 @@ test "a bitmap replaces none of another store's files, by name or through a link
   })
 }
 
+const first_amendment = "log post --exclude 10 12 --calibrate 5 3 0 --calibrate 1 0.50 100"
+  + " --max-gap 2500ms --exclude 9 10 --calibrate 1970-01-01T00:00:05Z -0.125 -40"
+
+const second_amendment = "log post --calibrate 5 -0.000000001 0 --exclude 10 10.5 --uncalibrate 5"
+  + " --include 9.5 11.5 --uncalibrate 1"
+
+test "the log is amended and printed, and what takes things out of it acts first" with scenarios {
+  scenarios.run(main, autostart: false, () => {
+    expect output_of("init post") == "" and output_of("log post") == ""
+    first = """
+      --max-gap 2.5s
+      --calibrate 1970-01-01T00:00:01Z 0.5 100
+      --calibrate 1970-01-01T00:00:05Z -0.125 -40
+      --exclude 1970-01-01T00:00:09Z 1970-01-01T00:00:12Z
+
+      """
+    expect output_of(first_amendment) == first
+    expect run_command("log post --exclude 0 3 --uncalibrate 2")
+      == failure("the log has no calibration that starts at 1970-01-01T00:00:02Z")
+    expect output_of("log post") == first
+
+    expect output_of(second_amendment) == """
+      --max-gap 2.5s
+      --calibrate 1970-01-01T00:00:05Z -0.000000001 0
+      --exclude 1970-01-01T00:00:09Z 1970-01-01T00:00:09.5Z
+      --exclude 1970-01-01T00:00:10Z 1970-01-01T00:00:10.5Z
+      --exclude 1970-01-01T00:00:11.5Z 1970-01-01T00:00:12Z
+
+      """
+    expect output_of("log post --max-gap 1m --no-max-gap --uncalibrate 5 --include 0 20")
+      == "--max-gap 60s\n"
+    expect output_of("log post --no-max-gap") == ""
+  })
+}
+
+test "an amendment that makes no sense is refused, and changes nothing" with scenarios {
+  with_store(() => {
+    before = store_files()
+    for arguments in [
+      "--calibrate 1 0 0",
+      "--calibrate 1 -0.0 0",
+      "--calibrate 1 0.0000000001 0",
+      "--calibrate 1 9223372037 0",
+      "--calibrate 1 1 2147483648",
+      "--calibrate 1 1 0.5",
+      "--calibrate 1 1",
+      "--calibrate noon 1 0",
+      "--uncalibrate 0.0000001",
+      "--exclude 5 5",
+      "--include 5 4",
+      "--max-gap=-1s",
+      "--raw",
+    ] {
+      ended = run_command("log s --exclude 1 2 {arguments}")
+      expect ended.exit_code == 2 and ended.stdout == ""
+    }
+
+    expect run_command("log s --calibrate 1 1 0 --uncalibrate 1").exit_code == 1
+    expect store_files() == before
+  })
+}
+
+test "a printed log gives another store the same one, even at the limits" with scenarios {
+  with_store(() => {
+    printed = """
+      --max-gap 1152921504606.846976s
+      --calibrate 0000-01-01T00:00:00Z -9223372036.854775808 -2147483648
+      --calibrate 9999-12-31T23:59:59.999999Z 9223372036.854775807 2147483647
+      --exclude 0000-01-01T00:00:00Z 1969-12-31T23:59:59.999999Z
+      --exclude 1970-01-01T00:00:00Z 9999-12-31T23:59:59.999999Z
+
+      """
+    expect output_of("log s {printed.lines().join(" ")}") == printed
+      and output_of("log s") == printed
+  })
+}
+
+test "no other command changes the log, and the log doesn't change what info says" with scenarios {
+  change = each(Change.all)
+  with_stale_store(() => {
+    before = output_of("info s")
+    printed = output_of("log s --max-gap 3s --calibrate 4 -2 1 --exclude 6 7")
+    expect output_of("info s") == before
+    if each(false, true) { copy_by_links("s", "backup") }
+    _ = output_of(change.arguments)
+    expect output_of("log s") == printed
+  })
+}
+
+test "printing the log doesn't wait for an add, but changing it does" with scenarios {
+  with_store(() => {
+    feed = start_command("add s")
+    feed.type_text("20,1\n")
+    _ = tasks.sleep(1s)
+    amending = start_command("log s --max-gap 1s")
+    _ = tasks.sleep(1s)
+    expect output_of("log s") == "" and amending.exit_code() is none
+    feed.close_input()
+
+    expect feed.wait_for_exit(1s) == 0 and amending.wait_for_exit(1s) == 0
+    expect output_of("log s") == "--max-gap 1s\n"
+    expect output_of("info s").contains("last: 1970-01-01T00:00:20Z")
+  })
+}
+
+test "changing a linked store's log copies no blocks, and leaves the other's log" with scenarios {
+  with_store(() => {
+    _ = output_of("log s --max-gap 1s")
+    copy_by_links("s", "backup")
+    _ = output_of("log s --max-gap 2s")
+    expect io.is_same_file("s/blocks.1", "backup/blocks.1")
+    expect output_of("log s") == "--max-gap 2s\n" and output_of("log backup") == "--max-gap 1s\n"
+  })
+}
+
 // Like `with_store`, but a late reading has made a summary stale.
 fn with_stale_store(scene: fn()) {
   with_store(() => {
@@ -366,6 +482,7 @@ const second_format = embed "second_format/"
 test "a store that was saved in today's format still gives its readings" with scenarios {
   scenarios.run(main, autostart: false, () => {
     for (name, saved) in second_format { write_file("s/{name}", saved) }
+    expect output_of("log s") == ""
     points = points_of("--max-gap 0s")
     expect points.map(point => point.split(',').list()[3..].join(",")) == [
       "1969-12-31T23:59:59,7", "00,0", "01,1", "02,0", "03,2", "04,-300", "04.5,300", "05,0",

@@ -3,8 +3,10 @@ import cli
 import time { Timestamp }
 import ./axes { Extent, Number }
 import ./bitmaps { Side }
+import ./calibrations { Calibration, Factor }
 import ./charts { Request }
 import ./pyramids { GroupSize, Shape }
+import ./station_logs { Amendment }
 import ./syntax
 import ./timelines { Gap, Period }
 
@@ -13,6 +15,7 @@ pub type Command =
   | init(store: cli.File, InitOptions)  // make an empty store
   | add(store: cli.File, file: cli.File?)  // add lines of TIME,VALUE from a file or standard input
   | chart(store: cli.File, ChartOptions)  // print a chart's points as CSV, and draw its bitmap
+  | log(store: cli.File, LogOptions)  // change the log that charts follow, and print it
   | refresh(store: cli.File)  // rebuild the summaries that late readings have made stale
   | compact(store: cli.File)  // free the space of blocks that refreshes have replaced
   | info(store: cli.File)  // say what a store holds
@@ -46,8 +49,7 @@ pub data ChartOptions {
   verify: Bool,
 }
   where is_in_order(from, to), "--from has to be before --to",
-    exclude.all(((start, end)) => start.moment < end.moment),
-    "--exclude has to start before it ends",
+    are_periods(exclude), "--exclude has to start before it ends",
     not (axis is some((bottom, top)) and bottom >= top), "--axis takes the lower value first"
 
 pub ChartOptions is cli.Cli {
@@ -66,9 +68,44 @@ pub fn ChartOptions.request(self) -> Request {
     width: @width,
     height: @height,
     max_gap: @max_gap,
-    excluded: @exclude.map(((from, to)) => Period { from: from.moment, to: to.moment }),
+    excluded: periods_of(@exclude),
     factor: @scale,
     extent: @axis.map(((bottom, top)) => Extent { bottom: bottom.units, top: top.units }),
+  }
+}
+
+pub data LogOptions {
+  // from TIME until the next calibration, a value is (count - ZERO) * FACTOR
+  calibrate: List<(Time, Factor, i32)>,
+  uncalibrate: List<Time>,  // first remove the calibration that starts at this time
+  exclude: List<(Time, Time)>,  // leave out a period, which stops just before its second time
+  include: List<(Time, Time)>,  // first stop leaving out a period
+  max_gap: Gap?,  // don't join readings that are further apart than this, such as 50ms
+  no_max_gap: Bool,  // first remove that limit
+}
+  where are_periods(exclude), "--exclude has to start before it ends",
+    are_periods(include), "--include has to start before it ends"
+
+pub LogOptions is cli.Cli {
+  calibrate as "--calibrate TIME FACTOR ZERO"
+  uncalibrate as "--uncalibrate TIME"
+  exclude as "--exclude FROM TO"
+  include as "--include FROM TO"
+  max_gap as "--max-gap DURATION"
+}
+
+pub fn LogOptions.amendment(self) -> Amendment {
+  Amendment {
+    no_max_gap: @no_max_gap,
+    uncalibrate: @uncalibrate.map(start => start.moment),
+    include: periods_of(@include),
+    max_gap: @max_gap,
+    calibrate: @calibrate.map(((start, factor, zero)) => Calibration {
+      start: start.moment,
+      factor,
+      zero,
+    }),
+    exclude: periods_of(@exclude),
   }
 }
 
@@ -79,6 +116,12 @@ pub Time is Shown, FromText {
 
   fn text(self) -> Text { "{Timestamp.of(@moment)}" }
   fn read(text: Str) -> Time? { Time { moment: try syntax.parse_time(text) } }
+}
+
+fn are_periods(pairs: [(Time, Time)]) -> Bool { pairs.all(((from, to)) => from.moment < to.moment) }
+
+fn periods_of(pairs: [(Time, Time)]) -> List<Period> {
+  pairs.map(((from, to)) => Period { from: from.moment, to: to.moment })
 }
 
 fn is_in_order(from: Time?, to: Time?) -> Bool {

@@ -26,7 +26,9 @@ pub data Amendment {
 pub data NoCalibration { start: Moment }
 
 NoCalibration is Shown {
-  fn text(self) -> LogLine { "the log has no calibration that starts at {@start}" }
+  fn text(self) -> LogLine {
+    "the log has no calibration that starts at {Timestamp.of(@start)}"
+  }
 }
 
 pub fn StationLog.amended(self, amendment: Amendment) -> StationLog {

@@ -13,11 +13,18 @@ import crc
 import io { Folder }
 import ./blocks { BlockFile, Damaged }
 import ./pyramids { Pyramid, SavedPyramid, Shape }
+import ./station_logs { Amendment, StationLog }
 
 const manifest_name = "manifest"
 
 // `generation` is the number in the name of the file of blocks.
-data Manifest { generation: Size, blocks_size: Size, pyramid: SavedPyramid }
+data Manifest {
+  generation: Size,
+  blocks_size: Size,
+  pyramid: SavedPyramid,
+  log: StationLog = StationLog {},
+}
+
 Manifest is Bytes { is_saved = true }
 
 pub data NoStore { folder: Text }
@@ -26,7 +33,12 @@ NoStore is Shown {
   fn text(self) -> LogLine { "there's no store in {@folder}, and `tremor init` makes one" }
 }
 
-pub type Store { generation: Size, pub pyramid: Pyramid, pub file: BlockFile }
+pub type Store {
+  generation: Size,
+  pub pyramid: Pyramid,
+  pub file: BlockFile,
+  pub readonly log: StationLog,
+}
 
 // A store that's already there keeps its readings and its shape.
 pub fn create(path: Path, shape: Shape) {
@@ -44,7 +56,7 @@ pub fn create(path: Path, shape: Shape) {
   }
 
   file = BlockFile.open_to_write(folder, blocks_name(1), 0)
-  commit(folder, Store { generation: 1, pyramid: Pyramid.new(shape), file })
+  commit(folder, Store { generation: 1, pyramid: Pyramid.new(shape), file, log: StationLog {} })
 }
 
 fn has_manifest(folder: Folder) -> Bool { folder.stat(manifest_name) is not none }
@@ -57,14 +69,14 @@ pub fn open(path: Path) -> Store {
 }
 
 fn open_to_read(folder: Folder) -> Store {
-  Manifest { generation, blocks_size, pyramid } = load_manifest(folder)
+  Manifest { generation, blocks_size, pyramid, log } = load_manifest(folder)
   file = BlockFile.open(folder, blocks_name(generation), blocks_size) catch io.Error(e) {
     was_compacted = e.reason is :missing and load_manifest(folder).generation != generation
     if was_compacted { return open_to_read(folder) }
     fail e
   }
 
-  Store { generation, pyramid: restore(folder, pyramid), file }
+  Store { generation, pyramid: restore(folder, pyramid), file, log }
 }
 
 // Waits for any other change. If `apply` fails, nothing changes.
@@ -76,6 +88,27 @@ pub fn change<E>(path: Path, apply: fn(edit Store) fails E) {
   change_locked(folder, apply)
 }
 
+// Waits for any other change, and returns the new log. The log is in the manifest, so blocks that
+// are shared can stay shared.
+pub fn amend_log(path: Path, amendment: Amendment) -> StationLog {
+  claim before load_manifest(_) { Folder.lock returned _ }
+
+  folder = folder_to_edit(path)
+  _lock = folder.lock()
+  manifest = load_manifest(folder)
+  log = manifest.log.amended(amendment)
+  var store = if manifest.shares_blocks(folder) {
+    remove_unfinished_copy(folder)
+    open_to_read(folder)
+  } else {
+    open_to_write(folder, manifest)
+  }
+
+  store.log = log
+  commit(folder, store)
+  log
+}
+
 // Frees the space of the blocks that refreshes have replaced, by moving the rest to a new file.
 pub fn compact(path: Path) {
   folder = folder_to_edit(path)
@@ -85,11 +118,15 @@ pub fn compact(path: Path) {
 
 fn change_locked<E>(folder: Folder, apply: fn(edit Store) fails E) {
   manifest = load_manifest(folder)
-  if blocks.is_shared(folder, blocks_name(manifest.generation), manifest.blocks_size) {
+  if manifest.shares_blocks(folder) {
     change_in_new_file(folder, :keep, apply)
   } else {
     change_in_place(folder, manifest, apply)
   }
+}
+
+fn Manifest.shares_blocks(self, folder: Folder) -> Bool {
+  blocks.is_shared(folder, blocks_name(@generation), @blocks_size)
 }
 
 // A copy that's linked meanwhile is safe, since this leaves the committed blocks alone.
@@ -130,7 +167,7 @@ fn remove_unfinished_copy(folder: Folder) {
 fn copy_blocks(folder: Folder, source: Store, on_damage: OnDamage) -> Store {
   generation = source.generation + 1
   file = BlockFile.create(folder, blocks_name(generation), blocks_name(source.generation))
-  var target = Store { generation, pyramid: source.pyramid, file }
+  var target = Store { generation, pyramid: source.pyramid, file, log: source.log }
   target.pyramid.move_blocks(source.file, edit target.file) catch Damaged(e) {
     if on_damage is :refuse { fail e }
     target.file.overwrite_with(source.file)
@@ -142,11 +179,11 @@ fn copy_blocks(folder: Folder, source: Store, on_damage: OnDamage) -> Store {
 
 // Frees what was never committed: any blocks at the file's end, and a failed compaction's copy.
 fn open_to_write(folder: Folder, take manifest: Manifest) -> Store {
-  Manifest { generation, blocks_size, pyramid: saved } = take manifest
+  Manifest { generation, blocks_size, pyramid: saved, log } = take manifest
   pyramid = restore(folder, saved)
   file = BlockFile.open_to_write(folder, blocks_name(generation), blocks_size)
   remove_blocks(folder, generation + 1)
-  Store { generation, pyramid, file }
+  Store { generation, pyramid, file, log }
 }
 
 fn remove_blocks(folder: Folder, generation: Int) {
@@ -164,11 +201,12 @@ fn commit(folder: Folder, take store: Store) {
   claim before Folder.save(_, _, _, _, _) { io.File.sync returned _ }
 
   store.file.sync()
-  Store { generation, pyramid, file } = take store
+  Store { generation, pyramid, file, log } = take store
   save_manifest(folder, Manifest {
     generation,
     blocks_size: file.size(),
     pyramid: pyramid.into_saved(),
+    log,
   })
 
   // A compaction replaced these files, either just now or in a run that was then stopped.
