@@ -359,7 +359,7 @@ test "no other command changes the log, and the log doesn't change what info say
   change = each(Change.all)
   with_stale_store(() => {
     before = output_of("info s")
-    printed = output_of("log s --max-gap 3s --calibrate 4 -2 1 --exclude 6 7")
+    printed = output_of(Change.log.arguments)
     expect output_of("info s") == before
     if each(false, true) { copy_by_links("s", "backup") }
     _ = output_of(change.arguments)
@@ -436,6 +436,7 @@ test "whichever byte is damaged, a chart is either right or refused, and --verif
     with scenarios {
   set_time_limit(120s)
   with_stale_store(() => {
+    if each(false, true) { _ = output_of(Change.log.arguments) }
     right = run_command("chart s --width 2")
     for name in ["s/manifest", "s/blocks.1"] {
       saved = read_file_bytes(name) else panic("the store has both files")
@@ -491,7 +492,7 @@ test "a store that was saved in today's format still gives its readings" with sc
   })
 }
 
-const state_commands: List<Text> = ["info s", "chart s"]
+const state_commands: List<Text> = ["info s", "chart s", "log s"]
 
 table Change | arguments: Str {
   init       | "init s"
@@ -499,6 +500,7 @@ table Change | arguments: Str {
   add_late   | "add s late"
   refresh    | "refresh s"
   compact    | "compact s"
+  log        | "log s --max-gap 3s --calibrate 4 -2 1 --exclude 6 7"
 }
 
 test "whatever fails, a change is made whole or not at all" with scenarios {
@@ -514,6 +516,11 @@ test "whatever fails, a new store is made whole or not at all" with scenarios {
 test "two changes at once act as if one ran after the other" with scenarios {
   (first, second) = (each(Change.all), each(Change.all))
   with_stale_store(() => check_concurrent(first.arguments, second.arguments, reads: state_commands))
+}
+
+test "so do two amendments, even if one removes the other's calibration" with scenarios {
+  other = each("log s --calibrate 4 5 0 --include 0 9 --exclude 7 8", "log s --uncalibrate 4")
+  with_store(() => check_concurrent(Change.log.arguments, other, reads: state_commands))
 }
 
 test "a chart shows the store from before a change or after it" with scenarios {
@@ -562,7 +569,14 @@ fn outcome_of_swap(command_and_swap: fn() -> CommandResult) -> List<CommandResul
   }
 
   ended = command_and_swap()
-  reads: List<Text> = ["info s", "chart s --verify", "info archive", "chart archive --verify"]
+  reads: List<Text> = [
+    "info s",
+    "chart s --verify",
+    "log s",
+    "info archive",
+    "chart archive --verify",
+    "log archive",
+  ]
   [ended] + reads.map(command => run_command(command))
 }
 
@@ -652,7 +666,7 @@ test "whatever stops a change, the next one leaves no spare file of blocks" with
   with_stale_store(() => {
     if each(false, true) { copy_by_links("s", "backup") }
     _ = simulate(() => run_command(change.arguments))
-    _ = output_of("add s more")
+    _ = output_of(each("add s more", "log s --no-max-gap"))
     expect io.list_names("s") is ["blocks.1" | "blocks.2", "manifest"]
   })
 }
@@ -799,7 +813,9 @@ fn with_linked_stores(scene: fn()) {
   })
 }
 
-fn is_like_twin(store: Str) -> Bool { readings_in(store) == readings_in("twin-{store}") }
+fn contents_of(store: Str) -> Text { output_of("log {store}") + readings_in(store) }
+
+fn is_like_twin(store: Str) -> Bool { contents_of(store) == contents_of("twin-{store}") }
 
 // Runs the others during a pause at each of the first command's file operations in turn. The twins
 // get the same commands one after another.
@@ -809,7 +825,7 @@ fn check_overlap(first: Str, others: [Text]) {
     output_of(command.replace(" s", " twin-s").replace(" backup", " twin-backup"))
   })
 
-  expected = (readings_in("twin-s"), readings_in("twin-backup"))
+  expected = (contents_of("twin-s"), contents_of("twin-backup"))
   var operation = 0
   loop {
     operation += 1
@@ -820,7 +836,7 @@ fn check_overlap(first: Str, others: [Text]) {
       () => output_of(first),
       _ => others.map(command => output_of(command)),
     ) else break
-    expect [output] + outputs == on_twins and (readings_in("s"), readings_in("backup")) == expected
+    expect [output] + outputs == on_twins and (contents_of("s"), contents_of("backup")) == expected
   }
 
   expect operation > 2
@@ -863,7 +879,14 @@ test "whatever fails in the first change after a copy, neither store loses anyth
     with scenarios {
   set_time_limit(120s)
   command = each(Change.all).on(each("s", "backup"))
-  reads: List<Text> = ["info s", "chart s --verify", "info backup", "chart backup --verify"]
+  reads: List<Text> = [
+    "info s",
+    "chart s --verify",
+    "log s",
+    "info backup",
+    "chart backup --verify",
+    "log backup",
+  ]
   with_linked_stores(() => check_all_or_nothing(command, reads: reads))
 }
 
