@@ -6,6 +6,7 @@ import ./divisions { divide }
 import ./planner
 import ./runs { Work }
 import ./series { Reading }
+import ./station_logs { StationLog }
 import ./stores { Store }
 import ./summaries { Summary }
 import ./timelines { Gap, Period, Timeline }
@@ -13,7 +14,9 @@ import ./timelines { Gap, Period, Timeline }
 pub const default_width = 1000
 pub const default_height = 300
 
-// A limit that's none is taken from the readings.
+const empty_log = StationLog {}
+
+// A limit that's none is taken from the readings, or for `max_gap` from the store's log.
 pub data Request {
   from: Moment? = none,
   to: Moment? = none,
@@ -23,6 +26,7 @@ pub data Request {
   excluded: List<Period> = [],
   factor: Number = 1,
   extent: Extent? = none,
+  is_raw: Bool = false,
 }
 
 // Points with the same `stroke` are joined by lines. Strokes are numbered from 1.
@@ -39,7 +43,8 @@ pub fn draw<E>(
   emit: fn(Point) fails E,
 ) -> Chart {
   Request { height, factor, .. } = request
-  timeline = timeline_for(window_for(store.pyramid.time_span(), request), request)
+  window = window_for(store.pyramid.time_span(), request)
+  timeline = timeline_for(window, request, log_for(store, request))
   plan = if request.extent is none { Plan.of(store, timeline, max_kept_runs) } else { none }
   extent = request.extent else fitted_extent(store, timeline, plan, factor)
 
@@ -113,20 +118,29 @@ fn Drawing.add<E>(edit self, run: Summary, emit: fn(Point) fails E) {
   }
 }
 
-fn timeline_for(window: Period, request: Request) -> Timeline {
-  claim result.window == window and result.width == request.width
-  claim result.max_gap == request.max_gap
+// A chart reaches the store's log only through this.
+fn log_for(store: Store, request: Request) -> read StationLog {
+  claim result == if request.is_raw { StationLog {} } else { store.log }
 
-  // It hides just what the request does, though it keeps fewer periods.
+  if request.is_raw { empty_log } else { store.log }
+}
+
+fn timeline_for(window: Period, request: Request, log: StationLog) -> Timeline {
+  claim result.window == window and result.width == request.width
+  claim result.max_gap == (request.max_gap else log.max_gap)
+
+  // It hides just what the request and the log do, though it keeps fewer periods.
   claim every time: Moment {
     result.shows(time)
       == (window.from <= time < window.to
-        and every period in request.excluded { time < period.from or time >= period.to })
+        and (every period in request.excluded { time < period.from or time >= period.to })
+        and every period in log.excluded { time < period.from or time >= period.to })
   }
 
-  in_window = request.excluded.filter(period => period.overlaps(window.from, window.to - 1us))
+  periods = request.excluded + log.excluded
+  in_window = periods.filter(period => period.overlaps(window.from, window.to - 1us))
   excluded = timelines.in_order(in_window)
-  Timeline { window, width: request.width, max_gap: request.max_gap, excluded }
+  Timeline { window, width: request.width, max_gap: request.max_gap else log.max_gap, excluded }
 }
 
 // `time_span` has the times of the first and the last readings. If one end is given and no reading
@@ -175,9 +189,16 @@ fn extent_of(runs: [Summary], factor: Number) -> Extent {
 // Draws the chart again from every reading, with no summary, and returns whether it's the same. It
 // draws on the chart's axes, and then checks that those are the ones that the readings call for.
 pub fn Chart.matches_every_reading(self, store: Store, request: Request) -> Bool {
-  Request { width, height, max_gap, factor, .. } = request
+  Request { width, height, factor, .. } = request
+  log = log_for(store, request)
   (window, extent) = (@view.timeline.window, @view.axis.extent)
-  timeline = Timeline { window, width, max_gap, excluded: timelines.in_order(request.excluded) }
+  timeline = Timeline {
+    window,
+    width,
+    max_gap: request.max_gap else log.max_gap,
+    excluded: timelines.in_order(request.excluded + log.excluded),
+  }
+
   var canvas = Canvas.new(View { timeline, axis: Axis { factor, extent, height } })
   var time_span: (Moment, Moment)? = none, shown: Extent? = none
   store.pyramid.each_reading(store.file, reading => {

@@ -1,7 +1,7 @@
 import random
 import system { FakeDisk }
 import ./blocks { Block, BlockFile }
-import ./model { Arrival, Batch, Model, Query, Style }
+import ./model { Arrival, Batch, Entry, Model, Query, Style }
 import ./pyramids { Shape }
 import ./samples { each_second, reading_at, second, seconds }
 
@@ -9,7 +9,7 @@ with Fs, Disk, FileInfo, FileControl = FakeDisk.new()
 
 type Tiny = Int where 2 <= it <= 4
 type MaxLate = Int where 0 <= it <= 12
-type Step = add(Batch) | refresh | compact
+type Step = add(Batch) | refresh | compact | log(Entry)
 
 fn request_for(query: Query, style: Style) -> Request {
   Request {
@@ -53,23 +53,35 @@ fn check_against_model(shape: Shape, steps: [Step], query: Query, style: Style) 
         stores.change("s", (edit store) => store.pyramid.add(edit store.file, expected.add(batch)))
       :refresh => stores.change("s", (edit store) => store.pyramid.refresh(edit store.file))
       :compact => stores.compact("s")
+      :log(entry) => _ = stores.amend_log("s", expected.log(entry))
     }
 
-    var points = List<Point>()
     store = stores.open("s")
     expect all_readings(store) == expected.readings()
-    chart = draw(store, request_for(query, style), point => points.push(point))
-    expect chart.bitmap.to_pbm() == expected.bitmap(query, style).to_pbm()
-    expect chart.matches_every_reading(store, request_for(query, style))
-    expect points.size <= 4 * expected.runs(query).size
-    expect points.map(point => (point.time, point.value)) == expected.points(query)
-      .map(key => (key.time, Scaled(i128(key.value) * style.factor * 1_000_000_000)))
-
-    var streamed = List<Point>()
-    expect draw(store, request_for(query, style), max_kept_runs: 1, point => streamed.push(point))
-      == chart
-    expect streamed == points
+    request = request_for(query, style)
+    check_chart(store, request, expected, query, style)
+    check_chart(
+      store,
+      Request { ..request, is_raw: true },
+      Model { values: expected.values },
+      query,
+      style,
+    )
   }
+}
+
+fn check_chart(store: Store, request: Request, expected: Model, query: Query, style: Style) {
+  var points = List<Point>()
+  chart = draw(store, request, point => points.push(point))
+  expect chart.bitmap.to_pbm() == expected.bitmap(query, style).to_pbm()
+  expect chart.matches_every_reading(store, request)
+  expect points.size <= 4 * expected.runs(query).size
+  expect points.map(point => (point.time, point.value)) == expected.points(query)
+    .map(key => (key.time, Scaled(i128(key.value) * style.factor * 1_000_000_000)))
+
+  var streamed = List<Point>()
+  expect draw(store, request, max_kept_runs: 1, point => streamed.push(point)) == chart
+  expect streamed == points
 }
 
 test "after each change, the bitmap is the one that every reading gives" (

@@ -313,6 +313,31 @@ test "the log is amended and printed, and what takes things out of it acts first
   })
 }
 
+test "a chart adds its periods to the log's, and overrides its gap limit or ignores it all"
+    with scenarios {
+  with_store(() => {
+    _ = output_of("add s", input: "30,1\n")
+    options = "--from 1 --width 1 --height 3 --explain"
+    given = [
+      "--exclude 3 5 --exclude 5 7 --max-gap 10s",
+      "--exclude 3 5 --max-gap 30s",
+      "--exclude 5 7",
+    ].map(more => run_command("chart s {options} {more}"))
+
+    _ = output_of("log s --exclude 3 5 --max-gap 10s")
+    expect given == ["--exclude 5 7", "--max-gap 30s", "--raw --exclude 5 7"].map(
+      more => run_command("chart s {options} {more} --verify")
+    )
+  })
+}
+
+test "the default window has the readings that the log excludes" with scenarios {
+  with_store(() => {
+    _ = output_of("log s --exclude 0 4 --exclude 5 9")
+    expect points_of("--width 3 --height 1") == ["1,1,0,04,0"]
+  })
+}
+
 test "an amendment that makes no sense is refused, and changes nothing" with scenarios {
   with_store(() => {
     before = store_files()
@@ -749,7 +774,7 @@ fn Change.on(self, store: Str) -> Text { @arguments.replace(" s", " {store}") }
 
 // With no gap allowed, each reading is a point.
 fn readings_in(store: Str) -> Text {
-  output_of("chart {store} --verify --max-gap 0s --width 1 --height 1")
+  output_of("chart {store} --raw --verify --max-gap 0s --width 1 --height 1")
 }
 
 // Each step picks one of the stores that there are so far.

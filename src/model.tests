@@ -1,7 +1,8 @@
 // A slow and obvious version of the store and its charts.
 import ./bitmaps { Bitmap, Line, Pixel }
-import ./samples { reading_at }
+import ./samples { reading_at, seconds }
 import ./series { Reading }
+import ./station_logs { Amendment }
 
 // There are few enough times and values that they often collide.
 pub type Second = Int where 0 <= it < 60
@@ -10,7 +11,8 @@ pub data Arrival { second: Second, value: i8 }
 // `steady` adds a reading a second after the latest, as a working sensor does.
 pub type Batch = scattered(List<Arrival>) | steady(List<i8>)
 
-pub data Model { values: Map<Int, i32> = Map() }
+// The fields after `values` are the log. `excluded` has each second that it leaves out.
+pub data Model { values: Map<Int, i32> = Map(), max_gap: Few? = none, excluded: Set<Int> = Set() }
 
 // Returns the batch's readings, for the real store to add too.
 pub fn Model.add(edit self, batch: Batch) -> List<Reading> {
@@ -31,6 +33,26 @@ pub fn Model.readings(self) -> List<Reading> {
 type Length = Int where 1 <= it <= 80
 type Few = Int where 1 <= it <= 6
 
+pub type Entry = max_gap(Few?) | exclude(Second, Few) | include(Second, Few)
+
+// Returns the amendment, for the real store to make too.
+pub fn Model.log(edit self, entry: Entry) -> Amendment {
+  match entry {
+    :max_gap(limit) => {
+      @max_gap = limit
+      Amendment { no_max_gap: limit is none, max_gap: limit.map(it => it * 1s) }
+    }
+    :exclude(from, length) => {
+      for second in from..from + length { @excluded.add(second) }
+      Amendment { exclude: [seconds(from, from + length)] }
+    }
+    :include(from, length) => {
+      @excluded.retain(second => not (from <= second < from + length))
+      Amendment { include: [seconds(from, from + length)] }
+    }
+  }
+}
+
 // Times are in seconds, and each excluded period is a start and a length.
 pub data Query {
   from: Second,
@@ -40,24 +62,24 @@ pub data Query {
   excluded: List<(Second, Few)>,
 } where excluded.size <= 3
 
-fn Query.excludes(self, second: Int) -> Bool {
-  @excluded.any(((from, length)) => from <= second < from + length)
+fn Model.excludes(self, query: Query, second: Int) -> Bool {
+  @excluded.has(second) or query.excluded.any(((from, length)) => from <= second < from + length)
 }
 
 fn Query.column_of(self, reading: Reading) -> Int {
   (reading.time.seconds() - @from) * @width / @length
 }
 
-fn Query.joins(self, earlier: Reading, later: Reading) -> Bool {
+fn Model.joins(self, query: Query, earlier: Reading, later: Reading) -> Bool {
   (from, to) = (earlier.time.seconds(), later.time.seconds())
-  if @max_gap is some(limit) and to - from > limit { return false }
-  every second in from..to { not @excludes(second) }
+  if (query.max_gap else @max_gap) is some(limit) and to - from > limit { return false }
+  every second in from..to { not @excludes(query, second) }
 }
 
 fn Model.shown(self, query: Query) -> List<Reading> {
   @readings().filter(reading => {
     second = reading.time.seconds()
-    query.from <= second < query.from + query.length and not query.excludes(second)
+    query.from <= second < query.from + query.length and not @excludes(query, second)
   })
 }
 
@@ -67,7 +89,7 @@ pub fn Model.runs(self, query: Query) -> List<List<Reading>> {
   var runs = List<List<Reading>>()
   for at, reading in shown {
     continues = at > 0
-      and query.joins(shown[at - 1], reading)
+      and @joins(query, shown[at - 1], reading)
       and query.column_of(shown[at - 1]) == query.column_of(reading)
     if continues { runs[runs.size - 1].push(reading) } else { runs.push([reading]) }
   }
@@ -109,7 +131,7 @@ pub fn Model.bitmap(self, query: Query, style: Style) -> Bitmap {
   })
 
   for at, pixel in pixels {
-    is_joined = at > 0 and query.joins(shown[at - 1], shown[at])
+    is_joined = at > 0 and @joins(query, shown[at - 1], shown[at])
     bitmap.draw(Line { from: if is_joined { pixels[at - 1] } else { pixel }, to: pixel })
   }
 

@@ -43,6 +43,7 @@ pub data ChartOptions {
   exclude: List<(Time, Time)>,  // leave out a period, which stops just before its second time
   scale: Number = 1,  // multiply each value by this, which may be negative
   axis: (Number, Number)?,  // the scaled values at the edges, if not the lowest and highest shown
+  raw: Bool,  // ignore the store's log
   bitmap: cli.File?,  // save the bitmap here, as PBM
   explain: Bool,  // say on standard error how the chart was made
   // read the whole store, and fail unless drawing every reading gives the same axes and bitmap
@@ -71,6 +72,7 @@ pub fn ChartOptions.request(self) -> Request {
     excluded: periods_of(@exclude),
     factor: @scale,
     extent: @axis.map(((bottom, top)) => Extent { bottom: bottom.units, top: top.units }),
+    is_raw: @raw,
   }
 }
 

@@ -15,6 +15,12 @@ pub fn read(words: [Str]) -> Shortcut? {
 
   var request = Request {}, bitmap_at: Int? = none, at = 2
   while at < words.size {
+    if words[at] == "--raw" {
+      request.is_raw = true
+      at += 1
+      continue
+    }
+
     value = try words.get(at + 1)
     match words[at] {
       "--exclude" => {
