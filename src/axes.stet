@@ -1,68 +1,112 @@
-// The value side of a request: scaling counts, and finding the row for a scaled value.
+// The value side of a request: scaling values, and finding the row for one.
+import big
 import ./bitmaps { Side }
-import ./series { Reading }
-import ./summaries { Summary }
 
 // A factor or an axis limit, as the user gives it.
 pub type Number = Decimal(9)
 
 const billion = 1_000_000_000
 
-// A scaled value, in billionths. It has room for any count times any Number, so it's never rounded.
-pub type Scaled = i128 where -(1 << 94) <= it <= 1 << 94
+// A reading's value before it's scaled, in billionths. It has room for any difference of two counts
+// times any Number, so it's never rounded.
+pub type Value = i128 where -(1 << 95) <= it <= 1 << 95
 
-pub fn scaled(value: i32, factor: Number) -> Scaled {
-  claim result == value * factor.units
+pub fn whole(count: i32) -> Value { i128(count) * billion }
 
-  i128(value) * factor.units
-}
+// The product may not fit in an i128, so it's kept as its two parts.
+pub data Scaled { value: Value, factor: Number }
+
+// The product, in billionths of billionths.
+pub spec fn Scaled.units(self) -> Int { @value * @factor.units }
 
 // Writes a decimal with no trailing zeros.
-pub fn format(value: Scaled) -> Text {
-  whole = "{if value < 0 { "-" } else { "" }}{value.abs() / billion}"
-  var fraction = Int(value.abs() % billion).zero_pad(9)
-  while fraction.ends_with("0") { _ = fraction.pop() }
-  if fraction.is_empty() { whole } else { "{whole}.{fraction}" }
+pub fn format(scaled: Scaled) -> Text {
+  units = big.Integer.from_i128(scaled.value).mul_int(scaled.factor.units)
+  digits = units.magnitude.decimal().pad_start(19, '0')
+  point = digits.size - 18
+  "{if units.negative { "-" } else { "" }}{digits[..point]}.{digits[point..]}".without_trailing_zeros()
 }
 
-pub data Extent { bottom: Scaled, top: Scaled }
+// The lowest and the highest of some values.
+pub data Extent { lowest: Value, highest: Value } where lowest <= highest
 
-// Scales a summary without its readings. A negative factor makes the highest reading the lowest.
-pub fn Extent.of_summary(summary: Summary, factor: Number) -> Extent {
-  (low, high) = (scaled(summary.lowest.value, factor), scaled(summary.highest.value, factor))
-  if factor < 0 { Extent { bottom: high, top: low } } else { Extent { bottom: low, top: high } }
+pub fn Extent.between(a: Value, b: Value) -> Extent {
+  Extent { lowest: min(a, b), highest: max(a, b) }
 }
 
-// Whether its ends are the lowest and the highest of the scaled readings.
-pub spec fn Extent.is_fitted_to(self, readings: [Reading], factor: Number) -> Bool {
-  (every reading in readings { @bottom <= scaled(reading.value, factor) <= @top })
-    and (any reading in readings { scaled(reading.value, factor) == @bottom })
-    and any reading in readings { scaled(reading.value, factor) == @top }
+// The scaled values at the edges, as the user gives them.
+pub data Limits { bottom: Number, top: Number } where bottom < top
+
+pub type Edges = given(Limits) | fitted(Extent)
+
+pub data Axis { factor: Number, edges: Edges, height: Side }
+
+pub fn Axis.scale(self, value: Value) -> Scaled { Scaled { value, factor: @factor } }
+
+// The scaled values at the bottom and the top. A negative factor puts the highest at the bottom.
+pub fn Axis.ends(self) -> (Scaled, Scaled) {
+  claim if @edges is :given(Limits { bottom, top }) {
+    result.0.units() == bottom.units * billion and result.1.units() == top.units * billion
+  }
+
+  // Whatever the factor's sign, fitted ends are the lowest and the highest once they're scaled.
+  claim if @edges is :fitted(Extent { lowest, highest }) {
+    (result == (@scale(lowest), @scale(highest)) or result == (@scale(highest), @scale(lowest)))
+      and every value: Value {
+        if lowest <= value <= highest {
+          result.0.units() <= @scale(value).units() <= result.1.units()
+        }
+      }
+  }
+
+  match @edges {
+    :given(Limits { bottom, top }) =>
+      (Scaled { value: bottom.units, factor: 1 }, Scaled { value: top.units, factor: 1 })
+    :fitted(Extent { lowest, highest }) if @factor < 0 => (@scale(highest), @scale(lowest))
+    :fitted(Extent { lowest, highest }) => (@scale(lowest), @scale(highest))
+  }
 }
 
-// Scaling a summary gives the same lowest and highest values as scaling every reading.
-pub proof fn scaling_carries_through(summary: Summary, readings: [Reading], factor: Number) {
-  require summary.describes(readings)
-  claim Extent.of_summary(summary, factor).is_fitted_to(readings, factor)
-}
-
-pub data Axis { factor: Number, extent: Extent, height: Side }
-
-// A value beyond the extent is drawn on the edge, so that a spike that's too tall still shows.
-// If the extent is a single value, everything is drawn in the middle.
-pub fn Axis.row_of(self, value: i32) -> Int {
+// A value beyond the ends is drawn on the edge, so that a spike that's too tall still shows.
+// If the ends are the same, everything is drawn in the middle.
+pub fn Axis.row_of(self, value: Value) -> Int {
+  spec units = @scale(value).units()
+  spec bottom = @ends().0.units()
+  spec top = @ends().1.units()
   claim 0 <= result < @height
-  claim if @extent.bottom < @extent.top <= scaled(value, @factor) { result == 0 }
-  claim if scaled(value, @factor) <= @extent.bottom < @extent.top { result == @height - 1 }
+  claim if bottom < top <= units { result == 0 }
+  claim if units <= bottom < top { result == @height - 1 }
 
-  Extent { bottom, top } = @extent
-  if bottom >= top { return @height / 2 }
-  nearest_row(top - scaled(value, @factor).clamp(bottom, top), top - bottom, @height)
+  match @edges {
+    :given(limits) => {
+      // A product that doesn't fit is far beyond either limit.
+      product = value.checked_mul(@factor.units) else {
+        return if (value < 0) == (@factor < 0) { 0 } else { @height - 1 }
+      }
+
+      row_between(
+        product,
+        i128(limits.bottom.units) * billion,
+        i128(limits.top.units) * billion,
+        @height,
+      )
+    }
+
+    // The factor scales the value and the ends alike, so only its sign matters.
+    :fitted(extent) if @factor > 0 => row_between(value, extent.lowest, extent.highest, @height)
+    :fitted(extent) if @factor < 0 => row_between(-value, -extent.highest, -extent.lowest, @height)
+    :fitted(_) => @height / 2
+  }
+}
+
+inline fn row_between(value: i128, bottom: Value, top: Value, height: Side) -> Int {
+  if bottom >= top { return height / 2 }
+  nearest_row(top - value.clamp(bottom, top), top - bottom, height)
 }
 
 // The row for a value that's `depth` below the top of an extent that's `span` high.
 fn nearest_row(depth: i128, span: i128, height: Side) -> Int {
-  require 0 <= depth <= span, 0 < span <= 1 << 95
+  require 0 <= depth <= span, 0 < span <= 1 << 96
   claim 0 <= result < height
   claim -span < 2 * (result * span - depth * (height - 1)) <= span
 
@@ -70,17 +114,17 @@ fn nearest_row(depth: i128, span: i128, height: Side) -> Int {
 }
 
 // Whatever the factor's sign, a value between two others is drawn between them.
-pub proof fn rows_keep_order(axis: Axis, low: i32, value: i32, high: i32) {
-  require low <= value <= high
-  claim bitmaps.is_between(axis.row_of(value), axis.row_of(low), axis.row_of(high))
+pub proof fn rows_keep_order(axis: Axis, a: Value, value: Value, b: Value) {
+  require a <= value <= b or b <= value <= a
+  claim bitmaps.is_between(axis.row_of(value), axis.row_of(a), axis.row_of(b))
 
   // A negative factor reverses the order.
-  (least, greatest) = if axis.factor < 0 { (high, low) } else { (low, high) }
+  (least, greatest) = if (axis.factor < 0) == (a < b) { (b, a) } else { (a, b) }
   greater_is_higher(axis, least, value)
   greater_is_higher(axis, value, greatest)
 }
 
-proof fn greater_is_higher(axis: Axis, lesser: i32, greater: i32) {
-  require scaled(lesser, axis.factor) <= scaled(greater, axis.factor)
+proof fn greater_is_higher(axis: Axis, lesser: Value, greater: Value) {
+  require axis.scale(lesser).units() <= axis.scale(greater).units()
   claim axis.row_of(greater) <= axis.row_of(lesser)
 }

@@ -17,8 +17,8 @@ spec fn View.is_in_column(self, path: [Reading], column: Int) -> Bool {
 
 // Whether the readings reach this row from both sides.
 spec fn View.spans(self, path: [Reading], row: Int) -> Bool {
-  (any reading in path { @axis.row_of(reading.value) <= row })
-    and any reading in path { @axis.row_of(reading.value) >= row }
+  (any reading in path { @row_of(reading) <= row })
+    and any reading in path { @row_of(reading) >= row }
 }
 
 // A path that stays in one column inks the rows that it spans, and nothing else.
@@ -47,12 +47,17 @@ proof fn extremes_set_the_span(view: View, run: Summary, path: [Reading], row: I
   require path.has(run.lowest), path.has(run.highest)
   require every reading in path { run.lowest.value <= reading.value <= run.highest.value }
 
-  spec low = view.axis.row_of(run.lowest.value)
-  spec high = view.axis.row_of(run.highest.value)
+  spec low = view.row_of(run.lowest)
+  spec high = view.row_of(run.highest)
   claim view.spans(path, row) == is_between(row, low, high)
 
-  prove every reading in path { is_between(view.axis.row_of(reading.value), low, high) } by {
-    axes.rows_keep_order(view.axis, run.lowest.value, reading.value, run.highest.value)
+  prove every reading in path { is_between(view.row_of(reading), low, high) } by {
+    axes.rows_keep_order(
+      view.axis,
+      axes.whole(run.lowest.value),
+      axes.whole(reading.value),
+      axes.whole(run.highest.value),
+    )
   }
 }
 
@@ -67,8 +72,8 @@ proof fn span_inks_the_same(
   require view.inks(earlier + [run.first], view.pixel_of(run.first))
 
   spec column = view.timeline.column_of(run.first.time)
-  spec low = view.axis.row_of(run.lowest.value)
-  spec high = view.axis.row_of(run.highest.value)
+  spec low = view.row_of(run.lowest)
+  spec high = view.row_of(run.highest)
   claim view.inks(earlier + readings, pixel)
     == (view.inks(earlier + [run.first], pixel)
       or (pixel.column == column and is_between(pixel.row, low, high)))

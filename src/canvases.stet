@@ -10,10 +10,12 @@ import ./timelines { Timeline }
 
 pub data View { timeline: Timeline, axis: Axis }
 
+pub fn View.row_of(self, reading: Reading) -> Int { @axis.row_of(axes.whole(reading.value)) }
+
 pub fn View.pixel_of(self, reading: Reading) -> Pixel {
   require @timeline.window.has(reading.time)
 
-  Pixel { column: @timeline.column_of(reading.time), row: @axis.row_of(reading.value) }
+  Pixel { column: @timeline.column_of(reading.time), row: @row_of(reading) }
 }
 
 spec fn View.line_has(self, from: Reading, to: Reading, pixel: Pixel) -> Bool {
@@ -90,8 +92,8 @@ pub fn Canvas.draw_run(edit self, run: Summary) {
   // One upright line covers all the lines inside the run.
   column = @view.timeline.column_of(run.first.time)
   @bitmap.draw(Line {
-    from: Pixel { column, row: @view.axis.row_of(run.lowest.value) },
-    to: Pixel { column, row: @view.axis.row_of(run.highest.value) },
+    from: Pixel { column, row: @view.row_of(run.lowest) },
+    to: Pixel { column, row: @view.row_of(run.highest) },
   })
 
   @pen = run.last

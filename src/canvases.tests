@@ -2,9 +2,9 @@ import ./samples { each_second, reading_at, seconds }
 
 // Ten seconds to a column, and a row for each value from 0 to 4.
 fn small_canvas() -> Canvas {
-  extent = axes.Extent { bottom: 0, top: axes.scaled(4, 1) }
+  edges = axes.Edges.given(axes.Limits { bottom: 0, top: 4 })
   timeline = Timeline { window: seconds(0, 50), width: 5, max_gap: 15s }
-  Canvas.new(View { timeline, axis: Axis { factor: 1, extent, height: 5 } })
+  Canvas.new(View { timeline, axis: Axis { factor: 1, edges, height: 5 } })
 }
 
 test "a run inks its whole span, and the line goes on from its last reading until a gap" {

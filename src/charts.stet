@@ -1,5 +1,5 @@
 // Answers a request for a chart with its reduced points and its bitmap.
-import ./axes { Axis, Extent, Number, Scaled }
+import ./axes { Axis, Edges, Extent, Limits, Number, Scaled }
 import ./bitmaps { Bitmap, Pixel, Side }
 import ./canvases { Canvas, View }
 import ./divisions { divide }
@@ -25,7 +25,7 @@ pub data Request {
   max_gap: Gap? = none,
   excluded: List<Period> = [],
   factor: Number = 1,
-  extent: Extent? = none,
+  limits: Limits? = none,
   is_raw: Bool = false,
 }
 
@@ -45,11 +45,14 @@ pub fn draw<E>(
   Request { height, factor, .. } = request
   window = window_for(store.pyramid.time_span(), request)
   timeline = timeline_for(window, request, log_for(store, request))
-  plan = if request.extent is none { Plan.of(store, timeline, max_kept_runs) } else { none }
-  extent = request.extent else fitted_extent(store, timeline, plan, factor)
+  plan = if request.limits is none { Plan.of(store, timeline, max_kept_runs) } else { none }
+  edges = match request.limits {
+    some(limits) => Edges.given(limits)
+    none => Edges.fitted(fitted_extent(store, timeline, plan))
+  }
 
   var drawing = Drawing {
-    canvas: Canvas.new(View { timeline, axis: Axis { factor, extent, height } }),
+    canvas: Canvas.new(View { timeline, axis: Axis { factor, edges, height } }),
   }
 
   work = if plan is some(Plan { runs, work: planned }) {
@@ -108,13 +111,9 @@ fn Drawing.add<E>(edit self, run: Summary, emit: fn(Point) fails E) {
   @previous = run.last.time
   column = view.timeline.column_of(run.first.time)
   for key in run.key_readings() {
-    pixel = Pixel { column, row: view.axis.row_of(key.value) }
-    emit(Point {
-      stroke: @stroke,
-      pixel,
-      time: key.time,
-      value: axes.scaled(key.value, view.axis.factor),
-    })
+    value = axes.whole(key.value)
+    pixel = Pixel { column, row: view.axis.row_of(value) }
+    emit(Point { stroke: @stroke, pixel, time: key.time, value: view.axis.scale(value) })
   }
 }
 
@@ -155,26 +154,32 @@ fn window_for(time_span: (Moment, Moment)?, request: Request) -> Period {
   }
 }
 
-fn fitted_extent(store: Store, timeline: Timeline, plan: Plan?, factor: Number) -> Extent {
-  if plan is some(Plan { runs, .. }) { return extent_of(runs, factor) }
+fn fitted_extent(store: Store, timeline: Timeline, plan: Plan?) -> Extent {
+  if plan is some(Plan { runs, .. }) { return extent_of(runs) }
 
   // It doesn't depend on columns or gaps, and a plan without those has only a few large runs.
   var runs = List<Summary>()
   one_column = Timeline { ..timeline, width: 1, max_gap: none }
   _ = planner.each_run(store.pyramid, store.file, one_column, run => runs.push(run))
-  extent_of(runs, factor)
+  extent_of(runs)
 }
 
-// The lowest and the highest scaled values of the runs' readings, or 0 if there are none.
-fn extent_of(runs: [Summary], factor: Number) -> Extent {
+// Whether its ends are the lowest and the highest of the readings' values.
+spec fn is_fitted(extent: Extent, readings: [Reading]) -> Bool {
+  (every reading in readings { extent.lowest <= axes.whole(reading.value) <= extent.highest })
+    and (any reading in readings { axes.whole(reading.value) == extent.lowest })
+    and any reading in readings { axes.whole(reading.value) == extent.highest }
+}
+
+// The lowest and the highest values of the runs' readings, or 0 if there are none.
+fn extent_of(runs: [Summary]) -> Extent {
   claim every readings: List<Reading> {
-    if divide(runs, readings) and readings.size > 0 { result.is_fitted_to(readings, factor) }
+    if divide(runs, readings) and readings.size > 0 { is_fitted(result, readings) }
   } by {
     divisions.joined_describes(runs, readings)
-    axes.scaling_carries_through(divisions.joined(runs), readings, factor)
   }
 
-  if runs.is_empty() { return Extent { bottom: 0, top: 0 } }
+  if runs.is_empty() { return Extent.between(0, 0) }
 
   var whole = runs[0]
   for at in 1..runs.size {
@@ -183,7 +188,7 @@ fn extent_of(runs: [Summary], factor: Number) -> Extent {
     whole = whole.followed_by(runs[at])
   }
 
-  Extent.of_summary(whole, factor)
+  Extent.between(axes.whole(whole.lowest.value), axes.whole(whole.highest.value))
 }
 
 // Draws the chart again from every reading, with no summary, and returns whether it's the same. It
@@ -191,7 +196,7 @@ fn extent_of(runs: [Summary], factor: Number) -> Extent {
 pub fn Chart.matches_every_reading(self, store: Store, request: Request) -> Bool {
   Request { width, height, factor, .. } = request
   log = log_for(store, request)
-  (window, extent) = (@view.timeline.window, @view.axis.extent)
+  (window, edges) = (@view.timeline.window, @view.axis.edges)
   timeline = Timeline {
     window,
     width,
@@ -199,21 +204,24 @@ pub fn Chart.matches_every_reading(self, store: Store, request: Request) -> Bool
     excluded: timelines.in_order(request.excluded + log.excluded),
   }
 
-  var canvas = Canvas.new(View { timeline, axis: Axis { factor, extent, height } })
+  var canvas = Canvas.new(View { timeline, axis: Axis { factor, edges, height } })
   var time_span: (Moment, Moment)? = none, shown: Extent? = none
   store.pyramid.each_reading(store.file, reading => {
     time_span = (time_span?.0 else reading.time, reading.time)
     if timeline.shows(reading.time) {
       canvas.draw_reading(reading)
-      value = axes.scaled(reading.value, factor)
+      value = axes.whole(reading.value)
       shown = Extent {
-        bottom: min(value, shown?.bottom else value),
-        top: max(value, shown?.top else value),
+        lowest: min(value, shown?.lowest else value),
+        highest: max(value, shown?.highest else value),
       }
     }
   })
 
   canvas.bitmap == @bitmap
     and window == window_for(time_span, request)
-    and extent == (request.extent else shown else Extent { bottom: 0, top: 0 })
+    and edges == match request.limits {
+      some(limits) => Edges.given(limits)
+      none => Edges.fitted(shown else Extent.between(0, 0))
+    }
 }

@@ -11,6 +11,8 @@ type Tiny = Int where 2 <= it <= 4
 type MaxLate = Int where 0 <= it <= 12
 type Step = add(Batch) | refresh | compact | log(Entry)
 
+fn number(whole: Int) -> Number { Number.units(whole * 1_000_000_000) }
+
 fn request_for(query: Query, style: Style) -> Request {
   Request {
     from: second(query.from),
@@ -19,10 +21,10 @@ fn request_for(query: Query, style: Style) -> Request {
     height: style.height,
     max_gap: query.max_gap.map(limit => limit * 1s),
     excluded: query.excluded.map(((from, length)) => seconds(from, from + length)),
-    factor: Number.units(style.factor * 1_000_000_000),
-    extent: style.limits.map(((bottom, span)) => Extent {
-      bottom: axes.scaled(bottom, 1),
-      top: axes.scaled(i32(Int(bottom) + span), 1),
+    factor: number(style.factor),
+    limits: style.limits.map(((bottom, span)) => Limits {
+      bottom: number(bottom),
+      top: number(Int(bottom) + span),
     }),
   }
 }
@@ -76,8 +78,8 @@ fn check_chart(store: Store, request: Request, expected: Model, query: Query, st
   expect chart.bitmap.to_pbm() == expected.bitmap(query, style).to_pbm()
   expect chart.matches_every_reading(store, request)
   expect points.size <= 4 * expected.runs(query).size
-  expect points.map(point => (point.time, point.value)) == expected.points(query)
-    .map(key => (key.time, Scaled(i128(key.value) * style.factor * 1_000_000_000)))
+  expect points.map(point => (point.time, axes.format(point.value)))
+    == expected.points(query).map(key => (key.time, "{Int(key.value) * style.factor}"))
 
   var streamed = List<Point>()
   expect draw(store, request, max_kept_runs: 1, point => streamed.push(point)) == chart
@@ -138,12 +140,17 @@ test "nor does one whose axes weren't fitted to the readings, even if it has the
   expect right.matches_every_reading(store, request)
 
   wrong_request = each(
-    Request { ..request, extent: Extent { bottom: 0, top: axes.scaled(1, 1) } },
-    Request { ..request, extent: Extent { bottom: -1, top: axes.scaled(9, 1) } },
+    Request { ..request, limits: Limits { bottom: 0, top: 1 } },
+    Request { ..request, limits: Limits { bottom: -0.000_000_001, top: 9 } },
     Request { ..request, from: second(-1) },
     Request { ..request, to: second(3) },
   )
 
   wrong = draw(store, wrong_request, _ => {})
   expect wrong.bitmap == right.bitmap and not wrong.matches_every_reading(store, request)
+
+  var misfitted = copy right
+  misfitted.view.axis.edges =
+    :fitted(each(Extent.between(0, axes.whole(1)), Extent.between(-1, axes.whole(9))))
+  expect not misfitted.matches_every_reading(store, request)
 }

@@ -12,6 +12,7 @@ const batch_size = 1 << 15
 const line_room = 128
 
 const micros_per_day = 86_400_000_000
+const units_in_one = 1_000_000_000_000_000_000
 
 // The lines are the first `size` bytes of `buffer`. `date` is the text of the latest point's `day`,
 // such as 2027-01-08T.
@@ -99,15 +100,27 @@ inline fn put_time_of_day(edit line: [u8], at: Int, micros: Int) -> Int {
   put(edit line, end, 'Z')
 }
 
-inline fn put_value(edit line: [u8], at: Int, value: Scaled) -> Int {
-  units = Int.of(value.abs()) else return put_text(edit line, at, axes.format(value))
-  (whole, fraction) = (units / 1_000_000_000, units % 1_000_000_000)
+inline fn put_value(edit line: [u8], at: Int, scaled: Scaled) -> Int {
+  value = Int.of(scaled.value) else return put_text(edit line, at, axes.format(scaled))
+  units = i128(value) * scaled.factor.units
+  whole =
+    Int.of(units.abs() / units_in_one) else return put_text(edit line, at, axes.format(scaled))
+  fraction = Int(units.abs() - i128(whole) * units_in_one)
 
   // The digits overwrite the sign if it isn't needed.
   line[at] = '-'
-  end = put_whole(edit line, at + Int(value < 0), whole)
+  end = put_whole(edit line, at + Int(units < 0), whole)
   if fraction == 0 { return end }
 
-  after_tenths = put(edit line, put(edit line, end, '.'), '0' + u8(fraction / 100_000_000))
-  put_trimmed(edit line, after_tenths, eight_digits(fraction % 100_000_000))
+  // Its 18 places are a group of two, and two groups of eight.
+  (first, second, third) = (
+    fraction / 10_000_000_000_000_000,
+    fraction / 100_000_000 % 100_000_000,
+    fraction % 100_000_000,
+  )
+  start = put(edit line, end, '.')
+  first_end = put_trimmed(edit line, start, eight_digits(first * 1_000_000))
+  if second == 0 and third == 0 { return first_end }
+  second_end = put_trimmed(edit line, start + 2, eight_digits(second))
+  if third == 0 { second_end } else { put_trimmed(edit line, start + 10, eight_digits(third)) }
 }

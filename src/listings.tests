@@ -33,12 +33,16 @@ test "so are those of many points, with numbers of every length" (seed: u64) {
     stroke: any_number(edit rng, 10),
     pixel: Pixel { column: any_number(edit rng, 4), row: rng.below(16_384) },
     time: Moment.epoch() + any_number(edit rng, 16) * (1 - n % 3) * 1us,
-    value: any_number(edit rng, 18) * (1 - n % 2 * 2),
+    value: Scaled {
+      value: any_number(edit rng, 18) * (1 - n % 2 * 2),
+      factor: axes.Number.units(any_number(edit rng, 18) * (1 - n / 2 % 2 * 2)),
+    },
   }))
 }
 
 test "the longest line fits" {
   pixel = Pixel { column: 16_383, row: 16_383 }
   time = Moment.epoch() - 1us
-  check_against_plain([Point { stroke: Int.max_value(), pixel, time, value: -(1 << 94) }])
+  value = Scaled { value: 1 << 95, factor: axes.Number.units(Int.min_value()) }
+  check_against_plain([Point { stroke: Int.max_value(), pixel, time, value }])
 }

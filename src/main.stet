@@ -135,10 +135,11 @@ fn save_bitmap(path: Path, bitmap: Bitmap) {
 }
 
 fn explanation(drawn: Chart) -> Text {
-  (window, extent, work) = (drawn.view.timeline.window, drawn.view.axis.extent, drawn.work)
+  (window, work) = (drawn.view.timeline.window, drawn.work)
+  (bottom, top) = drawn.view.axis.ends()
   """
     time: {Timestamp.of(window.from)} to {Timestamp.of(window.to)}
-    axis: {axes.format(extent.bottom)} to {axes.format(extent.top)}
+    axis: {axes.format(bottom)} to {axes.format(top)}
     summaries used: {work.summaries_used}, for {work.readings_summarized} readings
     readings used one by one: {work.readings_used}
     blocks read: {work.blocks_read}, of which {work.stale_blocks} stale

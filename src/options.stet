@@ -1,7 +1,7 @@
 // The command line. The comments in these types are its help.
 import cli
 import time { Timestamp }
-import ./axes { Extent, Number }
+import ./axes { Limits, Number }
 import ./bitmaps { Side }
 import ./calibrations { Calibration, Factor }
 import ./charts { Request }
@@ -71,7 +71,7 @@ pub fn ChartOptions.request(self) -> Request {
     max_gap: @max_gap,
     excluded: periods_of(@exclude),
     factor: @scale,
-    extent: @axis.map(((bottom, top)) => Extent { bottom: bottom.units, top: top.units }),
+    limits: @axis.map(((bottom, top)) => Limits { bottom, top }),
     is_raw: @raw,
   }
 }

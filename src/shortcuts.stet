@@ -1,7 +1,7 @@
 // Reads the usual command line of `chart`, since std/cli is slow with hundreds of excluded periods.
 // Anything else, including every mistake, is left to std/cli.
 import time
-import ./axes { Extent, Number }
+import ./axes { Limits, Number }
 import ./bitmaps { Side }
 import ./charts { Request }
 import ./syntax
@@ -32,7 +32,7 @@ pub fn read(words: [Str]) -> Shortcut? {
       "--axis" => {
         (bottom, top) = (try Number.read(value), try Number.read(try words.get(at + 2)))
         if bottom >= top { return none }
-        request.extent = Extent { bottom: bottom.units, top: top.units }
+        request.limits = Limits { bottom, top }
         at += 1
       }
       "--from" => request.from = try syntax.parse_time(value)
