@@ -34,6 +34,10 @@ pub fn Extent.between(a: Value, b: Value) -> Extent {
   Extent { lowest: min(a, b), highest: max(a, b) }
 }
 
+pub fn Extent.union(self, other: Extent) -> Extent {
+  Extent { lowest: min(@lowest, other.lowest), highest: max(@highest, other.highest) }
+}
+
 // The scaled values at the edges, as the user gives them.
 pub data Limits { bottom: Number, top: Number } where bottom < top
 

@@ -54,9 +54,9 @@ proof fn extremes_set_the_span(view: View, run: Summary, path: [Reading], row: I
   prove every reading in path { is_between(view.row_of(reading), low, high) } by {
     axes.rows_keep_order(
       view.axis,
-      axes.whole(run.lowest.value),
-      axes.whole(reading.value),
-      axes.whole(run.highest.value),
+      view.timeline.value_of(run.lowest),
+      view.timeline.value_of(reading),
+      view.timeline.value_of(run.highest),
     )
   }
 }

@@ -10,7 +10,7 @@ import ./timelines { Timeline }
 
 pub data View { timeline: Timeline, axis: Axis }
 
-pub fn View.row_of(self, reading: Reading) -> Int { @axis.row_of(axes.whole(reading.value)) }
+pub fn View.row_of(self, reading: Reading) -> Int { @axis.row_of(@timeline.value_of(reading)) }
 
 pub fn View.pixel_of(self, reading: Reading) -> Pixel {
   require @timeline.window.has(reading.time)

@@ -111,7 +111,7 @@ fn Drawing.add<E>(edit self, run: Summary, emit: fn(Point) fails E) {
   @previous = run.last.time
   column = view.timeline.column_of(run.first.time)
   for key in run.key_readings() {
-    value = axes.whole(key.value)
+    value = view.timeline.value_of(key)
     pixel = Pixel { column, row: view.axis.row_of(value) }
     emit(Point { stroke: @stroke, pixel, time: key.time, value: view.axis.scale(value) })
   }
@@ -127,6 +127,7 @@ fn log_for(store: Store, request: Request) -> read StationLog {
 fn timeline_for(window: Period, request: Request, log: StationLog) -> Timeline {
   claim result.window == window and result.width == request.width
   claim result.max_gap == (request.max_gap else log.max_gap)
+  claim result.calibrations == log.calibrations
 
   // It hides just what the request and the log do, though it keeps fewer periods.
   claim every time: Moment {
@@ -139,7 +140,13 @@ fn timeline_for(window: Period, request: Request, log: StationLog) -> Timeline {
   periods = request.excluded + log.excluded
   in_window = periods.filter(period => period.overlaps(window.from, window.to - 1us))
   excluded = timelines.in_order(in_window)
-  Timeline { window, width: request.width, max_gap: request.max_gap else log.max_gap, excluded }
+  Timeline {
+    window,
+    width: request.width,
+    max_gap: request.max_gap else log.max_gap,
+    excluded,
+    calibrations: log.calibrations,
+  }
 }
 
 // `time_span` has the times of the first and the last readings. If one end is given and no reading
@@ -155,40 +162,42 @@ fn window_for(time_span: (Moment, Moment)?, request: Request) -> Period {
 }
 
 fn fitted_extent(store: Store, timeline: Timeline, plan: Plan?) -> Extent {
-  if plan is some(Plan { runs, .. }) { return extent_of(runs) }
+  if plan is some(Plan { runs, .. }) { return extent_of(runs, timeline) }
 
   // It doesn't depend on columns or gaps, and a plan without those has only a few large runs.
   var runs = List<Summary>()
   one_column = Timeline { ..timeline, width: 1, max_gap: none }
   _ = planner.each_run(store.pyramid, store.file, one_column, run => runs.push(run))
-  extent_of(runs)
+  extent_of(runs, one_column)
 }
 
 // Whether its ends are the lowest and the highest of the readings' values.
-spec fn is_fitted(extent: Extent, readings: [Reading]) -> Bool {
-  (every reading in readings { extent.lowest <= axes.whole(reading.value) <= extent.highest })
-    and (any reading in readings { axes.whole(reading.value) == extent.lowest })
-    and any reading in readings { axes.whole(reading.value) == extent.highest }
+spec fn is_fitted(extent: Extent, timeline: Timeline, readings: [Reading]) -> Bool {
+  (every reading in readings {
+    extent.lowest <= timeline.value_of(reading) <= extent.highest
+  })
+    and (any reading in readings { timeline.value_of(reading) == extent.lowest })
+    and any reading in readings { timeline.value_of(reading) == extent.highest }
 }
 
 // The lowest and the highest values of the runs' readings, or 0 if there are none.
-fn extent_of(runs: [Summary]) -> Extent {
+fn extent_of(runs: [Summary], timeline: Timeline) -> Extent {
   claim every readings: List<Reading> {
-    if divide(runs, readings) and readings.size > 0 { is_fitted(result, readings) }
-  } by {
-    divisions.joined_describes(runs, readings)
+    if divide(runs, readings) and readings.size > 0 and every run in runs { timeline.fits(run) } {
+      is_fitted(result, timeline, readings)
+    }
   }
 
   if runs.is_empty() { return Extent.between(0, 0) }
 
-  var whole = runs[0]
-  for at in 1..runs.size {
-    invariant whole == divisions.joined(runs[..at])
+  var extent = extent_of_run(runs[0], timeline)
+  for run in runs[1..] { extent = extent.union(extent_of_run(run, timeline)) }
+  extent
+}
 
-    whole = whole.followed_by(runs[at])
-  }
-
-  Extent.between(axes.whole(whole.lowest.value), axes.whole(whole.highest.value))
+// A calibration with a negative factor gives the highest count the lowest value.
+fn extent_of_run(run: Summary, timeline: Timeline) -> Extent {
+  Extent.between(timeline.value_of(run.lowest), timeline.value_of(run.highest))
 }
 
 // Draws the chart again from every reading, with no summary, and returns whether it's the same. It
@@ -202,6 +211,7 @@ pub fn Chart.matches_every_reading(self, store: Store, request: Request) -> Bool
     width,
     max_gap: request.max_gap else log.max_gap,
     excluded: timelines.in_order(request.excluded + log.excluded),
+    calibrations: log.calibrations,
   }
 
   var canvas = Canvas.new(View { timeline, axis: Axis { factor, edges, height } })
@@ -210,7 +220,7 @@ pub fn Chart.matches_every_reading(self, store: Store, request: Request) -> Bool
     time_span = (time_span?.0 else reading.time, reading.time)
     if timeline.shows(reading.time) {
       canvas.draw_reading(reading)
-      value = axes.whole(reading.value)
+      value = timeline.value_of(reading)
       shown = Extent {
         lowest: min(value, shown?.lowest else value),
         highest: max(value, shown?.highest else value),

@@ -1,3 +1,4 @@
+import big
 import random
 import system { FakeDisk }
 import ./blocks { Block, BlockFile }
@@ -21,7 +22,7 @@ fn request_for(query: Query, style: Style) -> Request {
     height: style.height,
     max_gap: query.max_gap.map(limit => limit * 1s),
     excluded: query.excluded.map(((from, length)) => seconds(from, from + length)),
-    factor: number(style.factor),
+    factor: style.scale.factor(),
     limits: style.limits.map(((bottom, span)) => Limits {
       bottom: number(bottom),
       top: number(Int(bottom) + span),
@@ -72,14 +73,20 @@ fn check_against_model(shape: Shape, steps: [Step], query: Query, style: Style) 
   }
 }
 
+// Reads a decimal, in billionths of billionths.
+fn units_in(text: Str) -> big.Integer {
+  (whole, fraction) = text.cut('.')
+  big.Integer.parse_decimal(whole + (fraction else "").pad_end(18, '0')) else panic("it's a number")
+}
+
 fn check_chart(store: Store, request: Request, expected: Model, query: Query, style: Style) {
   var points = List<Point>()
   chart = draw(store, request, point => points.push(point))
   expect chart.bitmap.to_pbm() == expected.bitmap(query, style).to_pbm()
   expect chart.matches_every_reading(store, request)
   expect points.size <= 4 * expected.runs(query).size
-  expect points.map(point => (point.time, axes.format(point.value)))
-    == expected.points(query).map(key => (key.time, "{Int(key.value) * style.factor}"))
+  expect points.map(point => (point.time, units_in(axes.format(point.value))))
+    == expected.points(query).map(key => (key.time, expected.value_of(key, style.scale.factor())))
 
   var streamed = List<Point>()
   expect draw(store, request, max_kept_runs: 1, point => streamed.push(point)) == chart
@@ -100,12 +107,19 @@ test "after each change, the bitmap is the one that every reading gives" (
 }
 
 // Generated values lean toward small ones, which seldom put a whole block in a column.
-test "the same holds when each column has many blocks, gaps and late readings" (seed: u64) {
+test "the same holds when each column has many blocks, gaps, late readings and calibrations" (
+  seed: u64,
+) {
   var rng = random.new(seed), steps = List<Step>()
   for size in [30, 4, 4, 4] {
     arrivals =
       List.filled_by(size, _ => Arrival { second: rng.below(60), value: i8(rng.below(100)) })
     steps.push(:add(:scattered(arrivals)))
+  }
+
+  for _ in 0..3 {
+    factor = Number.units((1 + rng.below(4)) * (1 - 2 * rng.below(2)) * 250_000_000)
+    steps.push(:log(:calibrate(rng.below(60), factor, i32(rng.below(100)))))
   }
 
   query = Query {
@@ -116,16 +130,29 @@ test "the same holds when each column has many blocks, gaps and late readings" (
     excluded: [(rng.below(60), 1 + rng.below(6))],
   }
 
-  style = Style { height: 80, factor: each(1, -2), limits: none }
+  style = Style { height: 80, scale: :whole(each(1, -2)), limits: none }
   shape = Shape { block_size: 2, fanout: 2, max_late: 100 }
   check_against_model(shape, steps + [Step.refresh, :compact], query, style)
+}
+
+test "and with the largest and the smallest factors and zeros" {
+  factors = [Int.min_value(), -1, 1, Int.max_value()].map(units => Number.units(units))
+  var steps: List<Step> = [:add(:steady(List.filled_by(16, n => i8(n % 3 - 1))))]
+  for at, factor in factors {
+    steps.push(:log(:calibrate(4 * at, factor, i32.min_value())))
+    steps.push(:log(:calibrate(4 * at + 2, factor, i32.max_value())))
+  }
+
+  query = Query { from: 0, length: 16, width: 3, max_gap: none, excluded: [] }
+  style = Style { height: 80, scale: :exactly(each(factors)), limits: each(none, (-40, 80)) }
+  check_against_model(Shape { block_size: 2, fanout: 2, max_late: 9 }, steps, query, style)
 }
 
 test "a chart that lacks a spike doesn't match" {
   stores.create("s", Shape { block_size: 2, fanout: 2, max_late: 9 })
   stores.change("s", (edit store) => store.pyramid.add(edit store.file, each_second([0, 1, 0, 1])))
   query = Query { from: 0, length: 4, width: 1, max_gap: none, excluded: [] }
-  request = request_for(query, Style { height: 10, factor: 1, limits: (0, 9) })
+  request = request_for(query, Style { height: 10, scale: :whole(1), limits: (0, 9) })
   chart = draw(stores.open("s"), request, _ => {})
 
   stores.change("s", (edit store) => store.pyramid.add(edit store.file, [reading_at(2, 9)]))

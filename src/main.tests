@@ -313,6 +313,69 @@ test "the log is amended and printed, and what takes things out of it acts first
   })
 }
 
+test "a chart follows the log, whether that or the readings came first" with scenarios {
+  scenarios.run(main, autostart: false, () => {
+    _ = output_of("init post --block-size 2 --fanout 2")
+    write_file(
+      "in",
+      "0,7\n1,110\n2,140\n3,80\n4,120\n5,-48\n6,-440\n7,360\n8,-120\n9,9000\n"
+        + "10,-9000\n11,-80\n12,-56\n15,-200\n",
+    )
+    (first, second) = each((first_amendment, "add post in"), ("add post in", first_amendment))
+    for command in [first, second] { _ = output_of(command) }
+    expect output_of("chart post --from 0 --to 16 --width 2 --height 11 --verify") == """
+      stroke,column,row,time,value
+      1,0,4,1970-01-01T00:00:00Z,7
+      1,0,5,1970-01-01T00:00:01Z,5
+      1,0,3,1970-01-01T00:00:02Z,20
+      1,0,6,1970-01-01T00:00:03Z,-10
+      1,0,4,1970-01-01T00:00:04Z,10
+      1,0,5,1970-01-01T00:00:05Z,1
+      1,0,0,1970-01-01T00:00:06Z,50
+      1,0,10,1970-01-01T00:00:07Z,-50
+      1,1,4,1970-01-01T00:00:08Z,10
+      2,1,5,1970-01-01T00:00:12Z,2
+      3,1,3,1970-01-01T00:00:15Z,20
+
+      """
+
+    _ = output_of(second_amendment)
+    command = "chart post --from 4 --to 16 --width 1 --height 5 --max-gap 3s --exclude 7 8"
+      + " --scale -0.000000003"
+    expect output_of("{command} --verify") == """
+      stroke,column,row,time,value
+      1,0,4,1970-01-01T00:00:04Z,-0.00000036
+      1,0,0,1970-01-01T00:00:05Z,-0.000000000000000144
+      1,0,0,1970-01-01T00:00:06Z,-0.00000000000000132
+      2,0,0,1970-01-01T00:00:08Z,-0.00000000000000036
+      3,0,0,1970-01-01T00:00:11Z,-0.00000000000000024
+      4,0,0,1970-01-01T00:00:12Z,-0.000000000000000168
+      4,0,0,1970-01-01T00:00:15Z,-0.0000000000000006
+
+      """
+    expect run_command("{command} --explain").stderr
+      .contains("axis: -0.00000036 to -0.000000000000000144\n")
+
+    expect output_of("chart post --raw --width 1 --height 5 --scale 2") == """
+      stroke,column,row,time,value
+      1,0,2,1970-01-01T00:00:00Z,14
+      1,0,0,1970-01-01T00:00:09Z,18000
+      1,0,4,1970-01-01T00:00:10Z,-18000
+      1,0,2,1970-01-01T00:00:15Z,-400
+
+      """
+  })
+}
+
+test "the largest value is printed in full, and drawn at the edge of a given axis" with scenarios {
+  with_store(() => {
+    _ = output_of("add s", input: "20,2147483647\n")
+    _ = output_of("log s --calibrate 20 -9223372036.854775808 -2147483648")
+    expect points_of("--from 8 --width 1 --height 3 --scale -9223372036.854775808 --axis -1 1")
+      == ["1,0,1,08,0", "1,0,0,20,365375409247655137820686592313.22710305604108288"]
+  })
+}
+
 test "a chart adds its periods to the log's, and overrides its gap limit or ignores it all"
     with scenarios {
   with_store(() => {

@@ -1,5 +1,8 @@
 // A slow and obvious version of the store and its charts.
+import big { Integer }
+import ./axes { Number }
 import ./bitmaps { Bitmap, Line, Pixel }
+import ./calibrations { Calibration, Factor }
 import ./samples { reading_at, seconds }
 import ./series { Reading }
 import ./station_logs { Amendment }
@@ -12,7 +15,12 @@ pub data Arrival { second: Second, value: i8 }
 pub type Batch = scattered(List<Arrival>) | steady(List<i8>)
 
 // The fields after `values` are the log. `excluded` has each second that it leaves out.
-pub data Model { values: Map<Int, i32> = Map(), max_gap: Few? = none, excluded: Set<Int> = Set() }
+pub data Model {
+  values: Map<Int, i32> = Map(),
+  max_gap: Few? = none,
+  excluded: Set<Int> = Set(),
+  calibrations: Map<Int, (Factor, i32)> = Map(),
+}
 
 // Returns the batch's readings, for the real store to add too.
 pub fn Model.add(edit self, batch: Batch) -> List<Reading> {
@@ -33,7 +41,11 @@ pub fn Model.readings(self) -> List<Reading> {
 type Length = Int where 1 <= it <= 80
 type Few = Int where 1 <= it <= 6
 
-pub type Entry = max_gap(Few?) | exclude(Second, Few) | include(Second, Few)
+pub type Entry =
+  | max_gap(Few?)
+  | exclude(Second, Few)
+  | include(Second, Few)
+  | calibrate(Second, Factor, i32)
 
 // Returns the amendment, for the real store to make too.
 pub fn Model.log(edit self, entry: Entry) -> Amendment {
@@ -49,6 +61,10 @@ pub fn Model.log(edit self, entry: Entry) -> Amendment {
     :include(from, length) => {
       @excluded.retain(second => not (from <= second < from + length))
       Amendment { include: [seconds(from, from + length)] }
+    }
+    :calibrate(start, factor, zero) => {
+      @calibrations[start] = (factor, zero)
+      Amendment { calibrate: [Calibration { start: samples.second(start), factor, zero }] }
     }
   }
 }
@@ -76,6 +92,18 @@ fn Model.joins(self, query: Query, earlier: Reading, later: Reading) -> Bool {
   every second in from..to { not @excludes(query, second) }
 }
 
+// The start of the calibration that a reading is drawn by.
+fn Model.calibration_of(self, reading: Reading) -> Int? {
+  @calibrations.keys().filter(start => start <= reading.time.seconds()).max()
+}
+
+// In billionths of billionths.
+pub fn Model.value_of(self, reading: Reading, scale: Number) -> Integer {
+  (factor, zero) =
+    @calibration_of(reading).map(start => @calibrations[start]) else (Factor(1), i32(0))
+  Integer.from_int(Int(reading.value) - zero).mul_int(factor.units).mul_int(scale.units)
+}
+
 fn Model.shown(self, query: Query) -> List<Reading> {
   @readings().filter(reading => {
     second = reading.time.seconds()
@@ -83,7 +111,8 @@ fn Model.shown(self, query: Query) -> List<Reading> {
   })
 }
 
-// The readings that are shown, split wherever the column changes or the line breaks.
+// The readings that are shown, split wherever the column or the calibration changes, or the line
+// breaks.
 pub fn Model.runs(self, query: Query) -> List<List<Reading>> {
   shown = @shown(query)
   var runs = List<List<Reading>>()
@@ -91,6 +120,7 @@ pub fn Model.runs(self, query: Query) -> List<List<Reading>> {
     continues = at > 0
       and @joins(query, shown[at - 1], reading)
       and query.column_of(shown[at - 1]) == query.column_of(reading)
+      and @calibration_of(shown[at - 1]) == @calibration_of(reading)
     if continues { runs[runs.size - 1].push(reading) } else { runs.push([reading]) }
   }
 
@@ -107,26 +137,48 @@ pub fn Model.points(self, query: Query) -> List<Reading> {
   })
 }
 
-type Factor = Int where -3 <= it <= 3
+type Small = Int where -3 <= it <= 3
+
+// A whole factor puts many values within the limits, and any other makes long products.
+pub type Scale = whole(Small) | exactly(Number)
+
+pub fn Scale.factor(self) -> Number {
+  match self {
+    :whole(factor) => Number.units(factor * 1_000_000_000)
+    :exactly(factor) => factor
+  }
+}
 
 // `limits` is the axis's bottom and how far above that its top is.
-pub data Style { height: Length, factor: Factor, limits: (i8, Length)? }
+pub data Style { height: Length, scale: Scale, limits: (i8, Length)? }
 
 // Draws every reading. The line routine is all that it shares with the real code.
 pub fn Model.bitmap(self, query: Query, style: Style) -> Bitmap {
   var bitmap = Bitmap.blank(query.width, style.height)
   shown = @shown(query)
-  values = shown.map(reading => Int(reading.value) * style.factor)
-  (some(lowest), some(highest)) = (values.min(), values.max()) else return bitmap
+  if shown.is_empty() { return bitmap }
+  values = shown.map(reading => @value_of(reading, style.scale.factor()))
+  var sorted = copy values
+  sorted.sort_with((a, b) => a.compare(b) < 0)
+  one = Integer.from_int(10).pow(18)
   (bottom, span) = if style.limits is some((low, length)) {
-    (Int(low), Int(length))
+    (one.mul_int(low), one.mul_int(length))
   } else {
-    (lowest, highest - lowest)
+    (sorted[0], sorted[sorted.size - 1].sub(sorted[0]))
   }
 
   pixels = List.filled_by(shown.size, at => {
-    depth = (bottom + span - values[at]).clamp(0, span)
-    row = depth.mul_div(style.height - 1, span, :half_up) else (style.height / 2)
+    depth = bottom.add(span).sub(values[at])
+    row = if span.is_zero() {
+      style.height / 2
+    } else if depth.sign() < 0 {
+      0
+    } else if depth.compare(span) > 0 {
+      style.height - 1
+    } else {
+      depth.mul_int(style.height - 1).div_rounded(span, :half_up)?.to_int() else panic("it's a row")
+    }
+
     Pixel { column: query.column_of(shown[at]), row }
   })
 

@@ -25,8 +25,8 @@ pub spec fn is_all_shown(
 }
 
 // Passes each run's summary to `emit`, in order of time. Each run is as long as it can be, so a
-// column has only one unless a gap or an excluded period breaks it. Runs aren't collected, since a
-// small enough `max_gap` makes one of every reading.
+// column has only one unless a gap, an excluded period or a calibration splits it. Runs aren't
+// collected, since a small enough `max_gap` makes one of every reading.
 pub fn each_run<E>(
   pyramid: Pyramid,
   file: BlockFile,

@@ -1,6 +1,8 @@
 import system { FakeDisk }
-import ./model { Batch, Model, Query }
-import ./samples { new_file, each_second, reading_at, seconds }
+import ./calibrations { Calibration }
+import ./model { Batch, Model, Query, Second }
+import ./samples { new_file, each_second, reading_at, second, seconds }
+import ./station_logs
 
 with Fs, Disk, FileInfo, FileControl = FakeDisk.new()
 
@@ -49,6 +51,13 @@ test "it descends at an excluded period, and skips the blocks inside it" {
   (runs, work) = Fixture(calm()).plan(Timeline { ..one_column(), excluded: [seconds(4, 8)] })
   expect runs.size == 2
   expect work == Work { summaries_used: 2, readings_summarized: 12, blocks_read: 2 }
+}
+
+test "it descends where a calibration starts, and uses the summaries on both sides" {
+  schedule: List<Calibration> = [Calibration { start: second(4), factor: -1, zero: 0 }]
+  (runs, work) = Fixture(calm()).plan(Timeline { ..one_column(), calibrations: schedule })
+  expect runs.size == 2
+  expect work == Work { summaries_used: 3, readings_summarized: 16, blocks_read: 2 }
 }
 
 test "a late spike shows, and the summaries beside it are still used" {
@@ -107,8 +116,10 @@ fn Fixture.plain_work(self, timeline: Timeline) -> Work {
 test "the runs are the model's, and the work is the plain planner's" (
   batches: List<Batch>,
   queries: List<Query>,
+  starts: List<Second>,
 ) {
-  var expected = Model {}, fixture = Fixture([])
+  var expected = Model {}, fixture = Fixture([]), log = station_logs.StationLog {}
+  for start in starts { log = log.amended(expected.log(:calibrate(start, 1, 0))) }
   for batch in batches { fixture.add(expected.add(batch)) }
   for query in queries {
     timeline = Timeline {
@@ -118,6 +129,7 @@ test "the runs are the model's, and the work is the plain planner's" (
       excluded: timelines.in_order(
         query.excluded.map(((from, length)) => seconds(from, from + length))
       ),
+      calibrations: log.calibrations,
     }
 
     (runs, work) = fixture.plan(timeline)

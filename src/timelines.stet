@@ -1,5 +1,8 @@
-// The time side of a request: which readings are shown, in which column, and which are joined.
+// The time side of a request: which readings are shown, in which column and by which calibration,
+// and which are joined.
+import ./axes { Value }
 import ./bitmaps { Side }
+import ./calibrations { Schedule }
 import ./series { Reading }
 import ./summaries { Summary }
 
@@ -48,6 +51,11 @@ pub data Timeline {
   width: Side,
   max_gap: Gap? = none,
   excluded: OrderedPeriods = [],
+  calibrations: Schedule = [],
+}
+
+pub fn Timeline.value_of(self, reading: Reading) -> Value {
+  calibrations.value_of(@calibrations, reading)
 }
 
 // The first excluded period that isn't over at this time.
@@ -105,10 +113,19 @@ pub fn Timeline.joins(self, earlier: Moment, later: Moment) -> Bool {
   not @is_gap(later - earlier) and not @excludes_some(earlier, later)
 }
 
-// A run is some readings that are all shown in one column, each joined to the one before.
+// Whether a calibration starts after `first`, and no later than `last`.
+pub fn Timeline.recalibrates(self, first: Moment, last: Moment) -> Bool {
+  claim result == any calibration in @calibrations { first < calibration.start <= last }
+
+  calibrations.next_start(@calibrations, first) is some(start) and start <= last
+}
+
+// A run is some readings that are all shown in one column and by one calibration, each joined to
+// the one before.
 pub spec fn Timeline.is_run(self, readings: [Reading]) -> Bool {
   (every reading in readings { @shows(reading.time) })
     and (every reading in readings { @column_of(reading.time) == @column_of(readings[0].time) })
+    and (every reading in readings { not @recalibrates(readings[0].time, reading.time) })
     and every i in 1..readings.size { @joins(readings[i - 1].time, readings[i].time) }
 }
 
@@ -120,6 +137,7 @@ pub fn Timeline.fits(self, summary: Summary) -> Bool {
     and @column_of(first) == @column_of(last)
     and not @is_gap(summary.longest_step)
     and not @excludes_some(first, last)
+    and not @recalibrates(first, last)
 }
 
 pub proof fn what_fits_is_a_run(timeline: Timeline, summary: Summary, readings: [Reading]) {
@@ -138,8 +156,8 @@ pub fn Timeline.hides(self, summary: Summary) -> Bool {
     or (@next_excluded(last) is some(period) and period.from <= first)
 }
 
-// The columns and the excluded periods divide time into cells. A cell is all hidden or all shown,
-// and only a gap can end a run inside it. It stops just before `to`.
+// The columns, the excluded periods and the calibrations divide time into cells. A cell is all
+// hidden or all shown, and only a gap can end a run inside it. It stops just before `to`.
 pub data Cell { from: Moment, to: Moment, is_shown: Bool }
 
 pub spec fn Timeline.has_cell(self, cell: Cell) -> Bool {
@@ -148,7 +166,10 @@ pub spec fn Timeline.has_cell(self, cell: Cell) -> Bool {
   every time: Moment {
     if cell.from <= time < cell.to {
       if cell.is_shown {
-        @shows(time) and @shows(cell.from) and @column_of(time) == @column_of(cell.from)
+        @shows(time)
+          and @shows(cell.from)
+          and @column_of(time) == @column_of(cell.from)
+          and not @recalibrates(cell.from, time)
       } else {
         not @shows(time)
       }
@@ -162,7 +183,10 @@ pub fn Timeline.cell_at(self, time: Moment) -> Cell {
 
   // One that's shown isn't cut short.
   claim if result.is_shown {
-    time < result.to and (not @shows(result.to) or @column_of(result.to) > @column_of(time))
+    time < result.to
+      and (not @shows(result.to)
+        or @column_of(result.to) > @column_of(time)
+        or @recalibrates(time, result.to))
   }
 
   if time < @window.from {
@@ -173,7 +197,8 @@ pub fn Timeline.cell_at(self, time: Moment) -> Cell {
     return Cell { from: time, to: time + forever, is_shown: false }
   }
 
-  end = @end_of_column(@column_of(time))
+  column_end = @end_of_column(@column_of(time))
+  end = min(column_end, calibrations.next_start(@calibrations, time) else column_end)
   match @next_excluded(time) {
     some(period) if period.from <= time => Cell { from: time, to: period.to, is_shown: false }
     some(period) => Cell { from: time, to: min(end, period.from), is_shown: true }
