@@ -19,6 +19,15 @@ pub data Scaled { value: Value, factor: Number }
 // The product, in billionths of billionths.
 pub spec fn Scaled.units(self) -> Int { @value * @factor.units }
 
+// The product in billionths, which are much quicker to divide. Returns none unless the value is a
+// small whole number, as a count is.
+pub inline fn Scaled.billionths(self) -> i128? {
+  claim if result is some(billionths) { billionths * billion == @units() }
+
+  value = try Int.of(@value)
+  if value % billion == 0 { i128(value / billion) * @factor.units } else { none }
+}
+
 // Writes a decimal with no trailing zeros.
 pub fn format(scaled: Scaled) -> Text {
   units = big.Integer.from_i128(scaled.value).mul_int(scaled.factor.units)
@@ -82,6 +91,8 @@ pub fn Axis.row_of(self, value: Value) -> Int {
   claim if units <= bottom < top { result == @height - 1 }
 
   match @edges {
+    :given(limits) if @scale(value).billionths() is some(product) =>
+      row_between(product, limits.bottom.units, limits.top.units, @height)
     :given(limits) => {
       // A product that doesn't fit is far beyond either limit.
       product = value.checked_mul(@factor.units) else {

@@ -27,7 +27,7 @@ spec fn View.line_has(self, from: Reading, to: Reading, pixel: Pixel) -> Bool {
 }
 
 // Where the line to a reading begins. One that isn't joined to the last is drawn as a dot.
-fn View.line_start(self, previous: Reading?, reading: Reading) -> Reading {
+spec fn View.line_start(self, previous: Reading?, reading: Reading) -> Reading {
   if previous is some(earlier) and @timeline.joins(earlier.time, reading.time) {
     earlier
   } else {
@@ -42,12 +42,19 @@ spec fn View.inks(self, readings: [Reading], pixel: Pixel) -> Bool {
   @inks(earlier, pixel) or @line_has(@line_start(earlier.last(), last), last, pixel)
 }
 
-// `pen` is the reading that was drawn last.
-pub type Canvas { pub readonly view: View, pub readonly bitmap: Bitmap, pen: Reading? = none }
+// `pen` is the reading that was drawn last, and its pixel.
+pub type Canvas {
+  pub readonly view: View,
+  pub readonly bitmap: Bitmap,
+  pen: (Reading, Pixel)? = none,
+}
+  claim if @pen is some((reading, pixel)) {
+    @view.timeline.window.has(reading.time) and pixel == @view.pixel_of(reading)
+  }
 
 // The canvas has just the pixels that drawing every one of these readings gives.
 pub spec fn Canvas.depicts(self, readings: [Reading]) -> Bool {
-  @pen == readings.last()
+  @pen?.0 == readings.last()
     and every pixel: Pixel { @bitmap.has(pixel) == @view.inks(readings, pixel) }
 }
 
@@ -57,14 +64,22 @@ pub fn Canvas.new(take view: View) -> Canvas {
   Canvas { bitmap: Bitmap.blank(view.timeline.width, view.axis.height), view }
 }
 
-fn Canvas.draw_line(edit self, from: Reading, to: Reading) {
-  claim @pen == to and @view == old @view and @view.line_has(from, to, @view.pixel_of(to))
+fn Canvas.draw_line(edit self, to: Reading) {
+  spec from = (old @view).line_start((old @pen)?.0, to)
+  claim @pen?.0 == to and @view == old @view and @view.line_has(from, to, @view.pixel_of(to))
   claim every pixel: Pixel {
     @bitmap.has(pixel) == ((old @bitmap).has(pixel) or @view.line_has(from, to, pixel))
   }
 
-  @bitmap.draw(Line { from: @view.pixel_of(from), to: @view.pixel_of(to) })
-  @pen = to
+  end = @view.pixel_of(to)
+  start = if @pen is some((last, pixel)) and @view.timeline.joins(last.time, to.time) {
+    pixel
+  } else {
+    end
+  }
+
+  @bitmap.draw(Line { from: start, to: end })
+  @pen = (to, end)
 }
 
 pub fn Canvas.draw_reading(edit self, reading: Reading) {
@@ -73,7 +88,7 @@ pub fn Canvas.draw_reading(edit self, reading: Reading) {
     if (old self).depicts(earlier) { @depicts(earlier + [reading]) }
   }
 
-  @draw_line(@view.line_start(@pen, reading), reading)
+  @draw_line(reading)
 }
 
 pub fn Canvas.draw_run(edit self, run: Summary) {
@@ -87,7 +102,8 @@ pub fn Canvas.draw_run(edit self, run: Summary) {
     }
   }
 
-  @draw_line(@view.line_start(@pen, run.first), run.first)
+  @draw_line(run.first)
+  if run.first.time == run.last.time { return }
 
   // One upright line covers all the lines inside the run.
   column = @view.timeline.column_of(run.first.time)
@@ -96,7 +112,7 @@ pub fn Canvas.draw_run(edit self, run: Summary) {
     to: Pixel { column, row: @view.row_of(run.highest) },
   })
 
-  @pen = run.last
+  @pen = (run.last, Pixel { column, row: @view.row_of(run.last) })
 
   prove every earlier: List<Reading> {
     every readings: List<Reading> {
