@@ -57,10 +57,23 @@ def live_commands():
     return write_batches("live", [range(tick, tick + 10 * SECOND) for tick in starts])
 
 
-def chart_commands():
-    options = "chart store --bitmap chart.pbm --max-gap 50ms --scale -0.37".split()
+def gaps_and_periods():
+    options = [["--max-gap", "50ms"]]
     for tick in random.sample(range(START, END, SECOND), 200):
-        options += ["--exclude", rfc_3339(tick), rfc_3339(tick + 600 * SECOND)]
+        options.append(["--exclude", rfc_3339(tick), rfc_3339(tick + 600 * SECOND)])
+    return options
+
+
+def log_commands():
+    options = gaps_and_periods()
+    for tick in random.sample(range(START, END, SECOND), 50):
+        factor = random.choice([-1, 1]) * random.uniform(0.1, 8)
+        options.append(["--calibrate", rfc_3339(tick), f"{factor:.9f}", str(random.randint(-9000, 9000))])
+    return [["log", "store", *option] for option in options]
+
+
+def chart_commands(more_options):
+    options = sum(more_options, "chart store --bitmap chart.pbm --scale -0.37".split())
     commands = []
     for step in range(500):
         length = round(60 * SECOND * (DAYS * DAY / (60 * SECOND)) ** (step / 499))
@@ -104,7 +117,7 @@ def main():
     os.makedirs(FOLDER, exist_ok=True)
     os.chdir(FOLDER)
     random.seed(1)
-    charts = chart_commands()
+    charts = chart_commands(gaps_and_periods())
     phases = {
         "days": day_commands(),
         "late": late_commands(),
@@ -112,6 +125,8 @@ def main():
         "stale charts": charts,
         "refresh": [["refresh", "store"]],
         "fresh charts": charts,
+        "log": log_commands(),
+        "log's charts": chart_commands([]),
     }
     start_store()
     print(f"{'all':13}{sum(time_commands(*phase) for phase in phases.items()):7.3f} s")

@@ -3,6 +3,9 @@
 import os
 import random
 import subprocess
+from bisect import bisect_right
+from datetime import datetime
+from fractions import Fraction
 
 PROGRAM = os.environ["PROGRAM"]
 START = 1_799_382_600 * 100  # Times here are in hundredths of a second.
@@ -18,6 +21,13 @@ def run(*arguments, text=""):
 
 def seconds(time):
     return f"{time // 100}.{time % 100:02}"
+
+
+def time_of(rfc_3339):
+    return round(datetime.fromisoformat(rfc_3339).timestamp() * 100)
+
+
+BREAKS = f"--max-gap 1s --exclude {seconds(EXCLUDED.start)} {seconds(EXCLUDED.stop)}"
 
 
 def as_csv(readings):
@@ -55,12 +65,11 @@ def draw_every_reading(readings, window, scale):
     return draw(points)
 
 
-def check_chart(expected, window, scale):
+def check_chart(expected, window, scale, options, starts):
     """Checks both the bitmap and the points, and returns how many blocks were read."""
     chart = run(
-        *f"chart store --bitmap chart.pbm --explain --verify --max-gap 1s --scale {scale}".split(),
+        *f"chart store --bitmap chart.pbm --explain --verify --scale {scale} {options}".split(),
         *f"--from {seconds(window.start)} --to {seconds(window.stop)}".split(),
-        *f"--exclude {seconds(EXCLUDED.start)} {seconds(EXCLUDED.stop)}".split(),
     )
     with open("chart.pbm") as file:
         bits = "".join(file.read().split()[3:])
@@ -68,19 +77,21 @@ def check_chart(expected, window, scale):
 
     points = [tuple(map(int, line.split(",")[:3])) for line in chart.stdout.splitlines()[1:]]
     assert draw(points) == expected
-    assert len(points) <= 4 * len({(stroke, column) for stroke, column, _ in points})
+    times = [time_of(line.split(",")[3]) for line in chart.stdout.splitlines()[1:]]
+    pieces = {(*point[:2], bisect_right(starts, time)) for point, time in zip(points, times)}
+    assert len(points) <= 4 * len(pieces)
     return int(chart.stderr.split("blocks read: ")[1].split(",")[0])
 
 
-def check_charts(readings, commands):
+def check_charts(readings, commands, options=BREAKS, starts=()):
     """Checks a wide chart and a close one now, and again after each command."""
     views = [(range(START, START + LENGTH), -3), (range(START + 299_900, START + 300_100), 1)]
     expected = [draw_every_reading(readings, *view) for view in views]
     for command in [None, *commands]:
         if command:
             run(command, "store")
-        check_chart(expected[0], *views[0])
-        assert check_chart(expected[1], *views[1]) < 10
+        check_chart(expected[0], *views[0], options, starts)
+        assert check_chart(expected[1], *views[1], options, starts) < 10
 
 
 def add_at_once(batches):
@@ -97,6 +108,43 @@ def add_at_once(batches):
 def ground_motion(times):
     is_spike = lambda: random.random() < 0.0001
     return {t: random.randint(-9000, 9000) if is_spike() else random.randint(-99, 99) for t in times}
+
+
+def log_calibrations(readings, starts):
+    """Logs calibrations that have a spike on each side. Returns the values, in billionths."""
+    spikes = {start + side: random.randint(-9000, 9000) for start in starts for side in [-1, 0]}
+    run("add", "store", text=as_csv(spikes))
+    readings.update(spikes)
+
+    calibrations, options = [(10**9, 0)], BREAKS
+    for start in starts:
+        factor, zero = random.randint(-(2 * 10**9), 2 * 10**9), random.randint(-999, 999)
+        calibrations.append((factor, zero))
+        options += f" --calibrate {seconds(start)} {factor / 10**9:.9f} {zero}"
+    run("log", "store", *options.split())
+
+    def value(time, count):
+        factor, zero = calibrations[bisect_right(starts, time)]
+        return (count - zero) * factor
+
+    return {time: value(time, count) for time, count in readings.items()}
+
+
+def check_longest_log():
+    """Gives a log about as many options as a command line holds, and copies it to another store."""
+    options = []
+    for time in random.sample(range(0, 30_000, 3), 10_000):
+        options += f"--exclude {time} {time + 1} --calibrate {time} -0.5 {time}".split()
+    run("init", "long")
+    run("init", "copy")
+    printed = run("log", "long", *options).stdout
+    assert len(printed.splitlines()) == 20_000
+    assert run("log", "copy", *printed.split()).stdout == printed
+
+    run("add", "copy", text="".join(f"{time},0\n" for time in range(30_000)))
+    points = run("chart", "copy", "--width", "1", "--verify").stdout.splitlines()[1:]
+    values = [Fraction(point.split(",")[4]) for point in points]
+    assert values == [Fraction(time - time % 3, 2) for time in range(30_000) if time % 3]
 
 
 def main():
@@ -122,6 +170,11 @@ def main():
     readings.update(recovered)
     assert "late readings: 0\n" in run("info", "store").stdout
     check_charts(readings, [])
+
+    starts = sorted([START + 300_000, *random.sample(range(START, START + LENGTH), 49)])
+    check_charts(log_calibrations(readings, starts), ["refresh"], options="", starts=starts)
+    check_charts(readings, [], options=f"--raw {BREAKS}")
+    check_longest_log()
 
 
 main()
