@@ -82,48 +82,88 @@ pub fn Axis.ends(self) -> (Scaled, Scaled) {
 
 // A value beyond the ends is drawn on the edge, so that a spike that's too tall still shows.
 // If the ends are the same, everything is drawn in the middle.
+spec fn is_row(row: Int, value: Int, bottom: Int, top: Int, height: Side) -> Bool {
+  opaque
+
+  if bottom >= top { return row == height / 2 }
+  if value >= top { return row == 0 }
+  if value <= bottom { return row == height - 1 }
+  is_nearest(row, top - value, top - bottom, height)
+}
+
 pub fn Axis.row_of(self, value: Value) -> Int {
-  spec units = @scale(value).units()
-  spec bottom = @ends().0.units()
-  spec top = @ends().1.units()
+  claim never panics
   claim 0 <= result < @height
-  claim if bottom < top <= units { result == 0 }
-  claim if units <= bottom < top { result == @height - 1 }
+
+  // However it's worked out, it's the row for the exact product.
+  claim is_row(result, @scale(value).units(), @ends().0.units(), @ends().1.units(), @height)
 
   match @edges {
-    :given(limits) if @scale(value).billionths() is some(product) =>
-      row_between(product, limits.bottom.units, limits.top.units, @height)
     :given(limits) => {
+      (bottom, top) = (limits.bottom.units, limits.top.units)
+      if @scale(value).billionths() is some(product) {
+        return row_between(product, bottom, top, @height)
+      }
+
       // A product that doesn't fit is far beyond either limit.
       product = value.checked_mul(@factor.units) else {
         return if (value < 0) == (@factor < 0) { 0 } else { @height - 1 }
       }
 
-      row_between(
-        product,
-        i128(limits.bottom.units) * billion,
-        i128(limits.top.units) * billion,
-        @height,
-      )
+      row_between(product, i128(bottom) * billion, i128(top) * billion, @height)
     }
 
     // The factor scales the value and the ends alike, so only its sign matters.
-    :fitted(extent) if @factor > 0 => row_between(value, extent.lowest, extent.highest, @height)
-    :fitted(extent) if @factor < 0 => row_between(-value, -extent.highest, -extent.lowest, @height)
+    :fitted(extent) if @factor > 0 => {
+      row = row_between(value, extent.lowest, extent.highest, @height)
+      proof scaling_keeps_the_row(row, value, extent.lowest, extent.highest, @height, @factor.units)
+      row
+    }
+    :fitted(extent) if @factor < 0 => {
+      row = row_between(-value, -extent.highest, -extent.lowest, @height)
+      proof scaling_keeps_the_row(
+        row,
+        -value,
+        -extent.highest,
+        -extent.lowest,
+        @height,
+        -@factor.units,
+      )
+      row
+    }
     :fitted(_) => @height / 2
   }
 }
 
 inline fn row_between(value: i128, bottom: Value, top: Value, height: Side) -> Int {
+  claim 0 <= result < height and is_row(result, value, bottom, top, height)
+
   if bottom >= top { return height / 2 }
   nearest_row(top - value.clamp(bottom, top), top - bottom, height)
+}
+
+proof fn scaling_keeps_the_row(
+  row: Int,
+  value: Int,
+  bottom: Int,
+  top: Int,
+  height: Side,
+  times: Int,
+) {
+  require times > 0, is_row(row, value, bottom, top, height)
+  claim is_row(row, value * times, bottom * times, top * times, height)
+}
+
+// Of two rows that are as near, it's the lower.
+spec fn is_nearest(row: Int, depth: Int, span: Int, height: Side) -> Bool {
+  -span < 2 * (row * span - depth * (height - 1)) <= span
 }
 
 // The row for a value that's `depth` below the top of an extent that's `span` high.
 fn nearest_row(depth: i128, span: i128, height: Side) -> Int {
   require 0 <= depth <= span, 0 < span <= 1 << 96
   claim 0 <= result < height
-  claim -span < 2 * (result * span - depth * (height - 1)) <= span
+  claim is_nearest(result, depth, span, height)
 
   Int((2 * depth * (height - 1) + span) / (2 * span))
 }

@@ -1,5 +1,6 @@
 // How a sensor's counts become values, which can differ from one time to another.
 import ./axes { Number, Value }
+import ./bitmaps { is_between }
 import ./series { Reading }
 
 pub type Factor = Number where it != 0, "can't have a factor of 0"
@@ -38,6 +39,8 @@ spec fn is_in_force(calibration: Calibration, schedule: Schedule, time: Moment) 
 }
 
 pub fn value_of(schedule: Schedule, reading: Reading) -> Value {
+  claim never panics
+
   // It goes by the reading's own time, and before the first calibration it's the count.
   claim every calibration in schedule {
     if is_in_force(calibration, schedule, reading.time) {
@@ -52,4 +55,18 @@ pub fn value_of(schedule: Schedule, reading: Reading) -> Value {
   if started == 0 { return axes.whole(reading.value) }
   Calibration { factor, zero, .. } = schedule[started - 1]
   i128(Int(reading.value) - zero) * factor.units
+}
+
+// Under one calibration, whatever its sign, a count between two others has a value between theirs.
+pub proof fn values_keep_order(schedule: Schedule, low: Reading, reading: Reading, high: Reading) {
+  require low.value <= reading.value <= high.value
+  require every calibration in schedule {
+    (calibration.start <= low.time) == (calibration.start <= reading.time)
+      and (calibration.start <= high.time) == (calibration.start <= reading.time)
+  }
+
+  claim is_between(value_of(schedule, reading), value_of(schedule, low), value_of(schedule, high))
+
+  prove count_started(schedule, low.time) == count_started(schedule, reading.time)
+  prove count_started(schedule, high.time) == count_started(schedule, reading.time)
 }

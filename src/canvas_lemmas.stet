@@ -44,13 +44,13 @@ proof fn run_is_a_path(view: View, earlier: [Reading], readings: [Reading], pixe
 
 // Only the lowest and the highest readings decide which rows are spanned.
 proof fn extremes_set_the_span(view: View, run: Summary, path: [Reading], row: Int) {
-  require path.has(run.lowest), path.has(run.highest)
-  require every reading in path { run.lowest.value <= reading.value <= run.highest.value }
+  require run.describes(path), view.timeline.fits(run)
 
   spec low = view.row_of(run.lowest)
   spec high = view.row_of(run.highest)
   claim view.spans(path, row) == is_between(row, low, high)
 
+  timelines.extremes_bound_a_run(view.timeline, run, path)
   prove every reading in path { is_between(view.row_of(reading), low, high) } by {
     axes.rows_keep_order(
       view.axis,

@@ -78,6 +78,7 @@ fn Canvas.draw_line(edit self, to: Reading) {
     end
   }
 
+  prove start == @view.pixel_of(from) and Line { from: start, to: end }.has(end)
   @bitmap.draw(Line { from: start, to: end })
   @pen = (to, end)
 }

@@ -186,18 +186,56 @@ fn extent_of(runs: [Summary], timeline: Timeline) -> Extent {
     if divide(runs, readings) and readings.size > 0 and every run in runs { timeline.fits(run) } {
       is_fitted(result, timeline, readings)
     }
+  } by {
+    runs_give_the_extent(result, timeline, runs, readings)
   }
 
   if runs.is_empty() { return Extent.between(0, 0) }
 
   var extent = extent_of_run(runs[0], timeline)
-  for run in runs[1..] { extent = extent.union(extent_of_run(run, timeline)) }
+  for at in 1..runs.size {
+    invariant is_union(extent, timeline, runs[..at])
+
+    extent = extent.union(extent_of_run(runs[at], timeline))
+  }
+
   extent
 }
 
 // A calibration with a negative factor gives the highest count the lowest value.
 fn extent_of_run(run: Summary, timeline: Timeline) -> Extent {
   Extent.between(timeline.value_of(run.lowest), timeline.value_of(run.highest))
+}
+
+spec fn is_union(extent: Extent, timeline: Timeline, runs: [Summary]) -> Bool {
+  (every run in runs {
+    extent.lowest <= extent_of_run(run, timeline).lowest
+      and extent_of_run(run, timeline).highest <= extent.highest
+  })
+    and (any run in runs { extent_of_run(run, timeline).lowest == extent.lowest })
+    and any run in runs { extent_of_run(run, timeline).highest == extent.highest }
+}
+
+proof fn runs_give_the_extent(
+  extent: Extent,
+  timeline: Timeline,
+  runs: [Summary],
+  readings: [Reading],
+) {
+  require divide(runs, readings), is_union(extent, timeline, runs)
+  require every run in runs { timeline.fits(run) }
+  claim is_fitted(extent, timeline, readings)
+
+  prove every run in runs { readings.has(run.lowest) and readings.has(run.highest) }
+  prove every run in runs {
+    every reading in readings {
+      if run.spans(reading.time) {
+        extent.lowest <= timeline.value_of(reading) <= extent.highest
+      }
+    }
+  } by {
+    timelines.extremes_bound_a_run(timeline, run, divisions.within(run, readings))
+  }
 }
 
 // Draws the chart again from every reading, with no summary, and returns whether it's the same. It

@@ -31,7 +31,49 @@ NoCalibration is Shown {
   }
 }
 
+spec fn cover(periods: [Period], time: Moment) -> Bool {
+  any period in periods { period.has(time) }
+}
+
+// Whether it's among the calibrations, and none with its start came after it.
+spec fn is_last_word(given: [Calibration], calibration: Calibration) -> Bool {
+  any at in 0..given.size {
+    given[at] == calibration
+      and every later in at + 1..given.size { given[later].start != calibration.start }
+  }
+}
+
 pub fn StationLog.amended(self, amendment: Amendment) -> StationLog {
+  // It's refused just if it would remove a calibration that the log doesn't have.
+  claim fails == any start in amendment.uncalibrate { not has_start(@calibrations, start) }
+
+  // It has all that's put in, and all that was there and isn't taken out or replaced.
+  claim every time: Moment {
+    if succeeds {
+      cover(result.excluded, time)
+        == (cover(amendment.exclude, time)
+          or (cover(@excluded, time) and not cover(amendment.include, time)))
+    }
+  }
+
+  claim every calibration: Calibration {
+    if succeeds {
+      result.calibrations.has(calibration)
+        == (is_last_word(amendment.calibrate, calibration)
+          or (@calibrations.has(calibration)
+            and not amendment.uncalibrate.has(calibration.start)
+            and not has_start(amendment.calibrate, calibration.start)))
+    }
+  }
+
+  claim if succeeds and (amendment.max_gap is not none or amendment.no_max_gap) {
+    result.max_gap == amendment.max_gap
+  }
+
+  claim if succeeds and amendment.max_gap is none and not amendment.no_max_gap {
+    result.max_gap == @max_gap
+  }
+
   for start in amendment.uncalibrate {
     if not has_start(@calibrations, start) { fail NoCalibration { start } }
   }
@@ -50,12 +92,17 @@ pub fn StationLog.amended(self, amendment: Amendment) -> StationLog {
   StationLog { max_gap, calibrations, excluded }
 }
 
-fn has_start(schedule: Schedule, start: Moment) -> Bool {
-  schedule.any(calibration => calibration.start == start)
+fn has_start(calibrations: [Calibration], start: Moment) -> Bool {
+  calibrations.any(calibration => calibration.start == start)
 }
 
 // It replaces any that has the same start.
 fn with_calibration(schedule: Schedule, added: Calibration) -> Schedule {
+  claim every calibration: Calibration {
+    result.has(calibration)
+      == (calibration == added or (schedule.has(calibration) and calibration.start != added.start))
+  }
+
   earlier = schedule.partition_point(other => other.start < added.start)
   later = schedule.partition_point(other => other.start <= added.start)
   schedule[..earlier] + [added] + schedule[later..]
@@ -63,6 +110,10 @@ fn with_calibration(schedule: Schedule, added: Calibration) -> Schedule {
 
 // It becomes one with those that it overlaps or touches.
 fn with_period(periods: SeparatePeriods, added: Period) -> SeparatePeriods {
+  claim every time: Moment {
+    cover(result, time) == (cover(periods, time) or added.has(time))
+  }
+
   earlier = periods.partition_point(other => other.to < added.from)
   later = periods.partition_point(other => other.from <= added.to)
   joined = if earlier == later {
@@ -78,6 +129,10 @@ fn with_period(periods: SeparatePeriods, added: Period) -> SeparatePeriods {
 }
 
 fn without_period(periods: SeparatePeriods, removed: Period) -> SeparatePeriods {
+  claim every time: Moment {
+    cover(result, time) == (cover(periods, time) and not removed.has(time))
+  }
+
   earlier = periods.partition_point(other => other.from < removed.from)
   later = periods.partition_point(other => other.to <= removed.to)
 
@@ -88,6 +143,8 @@ fn without_period(periods: SeparatePeriods, removed: Period) -> SeparatePeriods 
     first = Period { ..first, from: max(first.from, removed.to) }
   }
 
+  prove every period in before { period.to <= removed.from }
+  prove every period in after { period.from >= removed.to }
   before + after
 }
 

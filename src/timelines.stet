@@ -1,7 +1,7 @@
 // The time side of a request: which readings are shown, in which column and by which calibration,
 // and which are joined.
 import ./axes { Value }
-import ./bitmaps { Side }
+import ./bitmaps { Side, is_between }
 import ./calibrations { Schedule }
 import ./series { Reading }
 import ./summaries { Summary }
@@ -143,6 +143,20 @@ pub fn Timeline.fits(self, summary: Summary) -> Bool {
 pub proof fn what_fits_is_a_run(timeline: Timeline, summary: Summary, readings: [Reading]) {
   require summary.describes(readings), timeline.fits(summary)
   claim timeline.is_run(readings)
+}
+
+// No spike hides in a run: its lowest and highest counts give its most extreme values.
+pub proof fn extremes_bound_a_run(timeline: Timeline, run: Summary, readings: [Reading]) {
+  require run.describes(readings), timeline.fits(run)
+  claim every reading in readings {
+    is_between(
+      timeline.value_of(reading),
+      timeline.value_of(run.lowest),
+      timeline.value_of(run.highest),
+    )
+  } by {
+    calibrations.values_keep_order(timeline.calibrations, run.lowest, reading, run.highest)
+  }
 }
 
 // Whether the summarized readings are all outside the window, or all in one excluded period.
