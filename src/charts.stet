@@ -193,11 +193,7 @@ fn extent_of(runs: [Summary], timeline: Timeline) -> Extent {
   if runs.is_empty() { return Extent.between(0, 0) }
 
   var extent = extent_of_run(runs[0], timeline)
-  for at in 1..runs.size {
-    invariant is_union(extent, timeline, runs[..at])
-
-    extent = extent.union(extent_of_run(runs[at], timeline))
-  }
+  for at in 1..runs.size { extent = extent.union(extent_of_run(runs[at], timeline)) }
 
   extent
 }
