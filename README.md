@@ -1,6 +1,6 @@
 # tremor
 
-Stores months of ground motion, and charts any part of it from the few readings that decide the pixels: the first, last, lowest and highest in each column. It finds those in a pyramid of block summaries, and opens a block only if it straddles a column, a gap or an excluded period, or a late reading has made it stale. The bitmap is the one that drawing every reading would give.
+Stores months of ground motion, and charts any part of it from the few readings that decide the pixels: the first, last, lowest and highest in each column. It finds those in a pyramid of block summaries, and opens a block only if it straddles a column, a gap, an excluded period or a change of calibration, or a late reading has made it stale. The bitmap is the one that drawing every reading would give.
 
 ## Running it
 
@@ -33,6 +33,7 @@ Points with the same stroke are joined, and a gap or an excluded period starts a
 | `init STORE` | Makes an empty store, which is a folder. `--block-size` and `--fanout` set the pyramid's shape. |
 | `add STORE [FILE]` | Adds lines of `TIME,VALUE`, in any order. A time is RFC 3339 or seconds since 1970, and a value is a 32-bit count. |
 | `chart STORE` | Prints the reduced points as CSV. |
+| `log STORE` | Changes the station log that charts follow, and prints it. |
 | `refresh STORE` | Rebuilds stale summaries. `add` does too, once there are over 65,536 late readings (`init --max-late`). |
 | `compact STORE` | Frees the space of blocks that refreshes have replaced. |
 | `info STORE` | Says what the store holds. |
@@ -41,10 +42,11 @@ Points with the same stroke are joined, and a gap or an excluded period starts a
 |-|-|
 | `--from TIME`, `--to TIME` | Set the window, which otherwise has every reading. |
 | `--width N`, `--height N` | Set the size, which is otherwise 1000 by 300. Each can be up to 16,384. |
-| `--max-gap 50ms` | Breaks the line between readings that are further apart. |
-| `--exclude FROM TO` | Leaves out a period. It can be repeated. |
-| `--scale FACTOR` | Multiplies each value by a number with up to nine decimal places, which may be negative. |
+| `--max-gap 50ms` | Breaks the line between readings that are further apart. It overrides the log's limit. |
+| `--exclude FROM TO` | Leaves out a period, as well as the log's. It can be repeated. |
+| `--scale FACTOR` | Multiplies each calibrated value exactly, by a number with up to nine decimal places, which may be negative. |
 | `--axis BOTTOM TOP` | Fixes the scaled values at the edges, which are otherwise the lowest and highest shown. |
+| `--raw` | Ignores the whole log. The other options still apply. |
 | `--bitmap FILE` | Saves the bitmap as PBM. |
 | `--explain` | Says on standard error what the plan used. |
 | `--verify` | Checks every block against its summary, draws every reading, and fails if that gives other axes or another bitmap. |
@@ -53,11 +55,44 @@ Each line of `add`'s input has to end with a newline, since a feed that died whi
 
 The program exits with 1 for a failure, 2 for a wrong command line, and 101 if its output can't be written.
 
+## The station log
+
+A store keeps its calibrations, its excluded periods and its gap limit, and every chart follows them. Here the sensor in the store `day` was replaced at noon by one that's eight times as sensitive, and wired in reverse. With the log, the afternoon's quake is half the morning's, as it really was:
+
+    $ tremor log day --calibrate 2027-01-08T12:00:00Z -0.125 -9000 --exclude 2027-01-08T11:40:00Z 2027-01-08T12:10:00Z --max-gap 2s
+    --max-gap 2s
+    --calibrate 2027-01-08T12:00:00Z -0.125 -9000
+    --exclude 2027-01-08T11:40:00Z 2027-01-08T12:10:00Z
+    $ tremor chart day --width 2 --height 5
+    stroke,column,row,time,value
+    1,0,4,2027-01-08T09:00:00Z,0
+    1,0,0,2027-01-08T09:00:01Z,800
+    2,1,4,2027-01-08T15:00:00Z,0
+    2,1,2,2027-01-08T15:00:01Z,400
+    $ tremor chart day --width 2 --height 5 --raw
+    stroke,column,row,time,value
+    1,0,3,2027-01-08T09:00:00Z,0
+    1,0,0,2027-01-08T11:50:00Z,70000
+    1,1,4,2027-01-08T15:00:00Z,-9000
+    1,1,4,2027-01-08T15:00:01Z,-12200
+
+| Option of `log` | What it does |
+|-|-|
+| `--calibrate TIME FACTOR ZERO` | From TIME until the next calibration, makes a value (count − ZERO) × FACTOR. It replaces any calibration with that TIME. |
+| `--uncalibrate TIME` | Removes the calibration that starts at TIME, and fails if there's none. |
+| `--exclude FROM TO` | Leaves out a period. Periods that overlap or touch become one. |
+| `--include FROM TO` | Stops leaving out a period. |
+| `--max-gap 50ms`, `--no-max-gap` | Set or remove the gap limit. |
+
+The first four can be repeated. `--uncalibrate`, `--include` and `--no-max-gap` act first, wherever they're written. With no options, `log` only prints, and never waits. It prints options, so `tremor log other $(tremor log day)` gives the log to another store.
+
+The log never alters a reading, and a calibration applies to the readings of its time whenever they arrive. Its start doesn't break the line, but it splits its column, and each piece has up to four points. With `--scale`, a value can have 18 decimal places.
+
 ## Backups
 
 A copy that's made with hard links, as by `cp -al post backup`, is a store of its own. Any command can be run on either, even at the same time.
 
-Making the copy costs almost nothing, and the next change pays instead. An `init`, `add` or `refresh` of a store that shares its blocks first gives it its own, which takes the time and room of a `compact`. For ninety days at 100 Hz, that was 4 s and another 1.9 GB. If that change fails or is killed, neither store loses anything, and the next one starts again. Once a store shares nothing, it's as fast as before.
+Making the copy costs almost nothing, and the next change pays instead. An `init`, `add` or `refresh` of a store that shares its blocks first gives it its own, which takes the time and room of a `compact`. For ninety days at 100 Hz, that was 4 s and another 1.9 GB. If that change fails or is killed, neither store loses anything, and the next one starts again. Once a store shares nothing, it's as fast as before. A change to the log copies no blocks.
 
 `cp` links one file at a time, so if a change commits in between, the copy may lack its blocks. `tremor info backup` then says so. While a feed is running, use `flock post cp -al post backup`, which takes its turn among the changes.
 
@@ -74,7 +109,9 @@ Ninety days at 100 Hz, which is 778 million readings, take 1.9 GB. A chart of al
 | The refresh | 1 | 0.04 s |
 | The same charts after it | 500 | 4 to 5 s |
 
-Those commands take 1 to 1.6 MB of memory, but a long input that's out of order takes about 50 MB. A small `add` spends nearly all of its time starting and syncing.
+On a faster machine, where the 500 charts took 1.4 s, they took 1.3 s with a log of 200 excluded periods and 50 calibrations. A chart of all ninety days then took 4 ms, and a change to the log took 0.8 ms, as a small `add` did.
+
+The commands in the table take 1 to 1.6 MB of memory, but a long input that's out of order takes about 50 MB. A small `add` spends nearly all of its time starting and syncing.
 
 A long shuffled input is slow and takes extra room. Each million of its readings rewrite all the blocks that they fall among, so both costs grow with the square of its length. `compact` gets the room back, and sorting the input first avoids both.
 
@@ -87,23 +124,29 @@ A store from the first version of the program still opens. Its charts take about
 
 ## What's proved
 
-A *run* is a stretch of readings in one column, with no gap or excluded period in it. Each proof is about calls that return, so none rules out a panic or an endless loop.
+A *run* is a stretch of readings in one column, with no gap, excluded period or change of calibration in it. Each proof is about calls that return, so none rules out an endless loop, or a panic unless it says so.
 
 **Planning** (src/planner.stet)
-- A stored summary is used only if it spans one column, shows no gap, overlaps no excluded period, and has none of the store's late readings between its first and last. That holds whatever the file of blocks has in it.
+- A stored summary is used only if it spans one column, shows no gap, overlaps no excluded period, has no calibration that starts after its first reading and by its last, and has none of the store's late readings between its first and last. That holds whatever the file of blocks has in it.
 - Each shown reading is in just one run, the runs are in order, and each has the right summary. Late readings are among them, in place of any that they correct. This supposes that the stored summaries are right, and that each block which is opened reads back as it was written.
-- A chart hides just the times that are outside the window or in one of the request's excluded periods. Two readings are joined just if there's no gap or excluded period between them.
+- A chart hides just the times that are outside the window or in one of the request's or the log's excluded periods. Its gap limit is the request's, or else the log's. Two readings are joined just if there's no gap or excluded period between them.
 
-**Drawing** (src/charts.stet, src/canvases.stet)
-- Drawing such runs inks exactly the pixels that drawing every shown reading would, whatever the scale.
-- An axis that's fitted to them goes from the lowest to the highest scaled value. Scaling is exact, whatever the factor's sign.
+**The log** (src/station_logs.stet, src/calibrations.stet)
+- An amended log has just the calibrations, the excluded times and the gap limit that were put in, and those that were there and weren't taken out or replaced. An amendment is refused just if it removes a calibration that the log doesn't have.
+- A reading's value is exactly (count − ZERO) × FACTOR for the latest calibration that has started by its own time, or else its count.
+- The log that's chosen for a `--raw` chart is the empty one.
+
+**Drawing** (src/charts.stet, src/canvases.stet, src/axes.stet)
+- Drawing such runs inks exactly the pixels that drawing every shown reading would, whatever the calibrations and the scale.
+- An axis that's fitted to them goes from the lowest to the highest scaled value. That's whatever the signs of the factors.
+- A value is placed in the row that's nearest to its exact product with the scale, or on the edge if that's beyond the axis. Neither calibrating a count nor finding its row can overflow.
 - The readings that are chosen as a run's points are its first, last, lowest and highest, in order of time. Of tied extremes, the earliest is given.
 
 **Storing** (src/pyramids.stet, src/blocks.stet, src/stores.stet, src/main.stet)
 - A block is always written from contents that are in order, and is given their summary. For a leaf that's the summary of its readings, as the vector code finds it. For a parent it's that of all the readings below it, if its children's are right. That covers an add, a refresh and a compaction. A shared file that has a damaged block is copied byte for byte instead, which is only tested.
 - The blocks that have no parent, the late readings and the recent ones are each in order of time. The blocks reach every late reading, and end before the recent ones.
 - Sorting a batch of input keeps a reading for each time, which is the last to arrive. Adding those to the late and the recent readings invents none, and drops only those that they replace.
-- A change is committed only after its blocks are written out and synced. `add` reports its readings only after the commit.
+- A change is committed only after its blocks are written out and synced. `add` reports its readings only after the commit, and `log` prints an amended log only then. With no options, `log` doesn't take the lock that changes wait for.
 - A file of blocks is removed only once a newer one has been committed, or if it's newer than the one that the manifest names.
 - An existing store's file of blocks is opened for writing only if the latest check found it unshared. That the check finds every other store which uses the file is only tested.
 - No bitmap is saved if drawing or `--verify` has failed.
@@ -113,15 +156,16 @@ A *run* is a stretch of readings in one column, with no gap or excluded period i
 - Damage is found by checksums, on the manifest and on each block as it's read.
 - So that the proofs can rely on it, a manifest's parts have to be in order. So do the contents of a block that's opened, which also have to start and end as its summary does.
 - A refresh and `--verify` work out the whole summary of each block that they read, and fail if the stored one differs.
+- A log's calibrations have to be in order, and so do its periods, of which no two may overlap or touch.
 - Each page of late readings is unpacked again as it's made, and has to give the same readings.
 
 ## What's only tested
 
-- That a block reads back as it was written, and that moving readings into blocks, or from one block to another, loses and changes none. So that the last arrival wins all the way from the input to the store is tested too. After generated adds, refreshes and compactions, every stored summary is worked out again, and the readings, the points and the bitmap are compared with a slow model's. test/large.py compares a chart with its own drawing of a million readings.
-- The few lines that hand each of the planner's runs to the drawing and to the axis, the choice of a window when none is given, and that each run is as long as it can be.
-- That a value is drawn in the nearest row, and that each chosen reading is printed, with the right stroke, pixel and scaled value.
+- That a block reads back as it was written, and that moving readings into blocks, or from one block to another, loses and changes none. So that the last arrival wins all the way from the input to the store is tested too. After generated adds, refreshes, compactions and amendments, every stored summary is worked out again, and the readings, the points and the bitmap are compared with a slow model's, both with the log and with `--raw`. So that the log alters no reading, and that no other command alters the log, are tested. test/large.py compares a chart with its own drawing of a million readings, with and without 50 calibrations.
+- The few lines that hand each of the planner's runs to the drawing and to the axis, and the log's calibrations to each reading, the choice of a window when none is given, and that each run is as long as it can be.
+- That each chosen reading is printed, with the right stroke, pixel and scaled value, in all its digits.
 - Kills, power cuts and disk failures are simulated at each file operation of each command that writes, and so are two commands at once, and a store that's swapped for another. A disk that fills up during a change has to get its room back. Each byte of a small store is damaged in turn.
 - That linked copies are stores of their own. After generated commands and copies, each is compared with a twin that shares no file. So are stores whose commands overlap at each file operation, and the first change after a copy meets the faults above. test/links.py tries copies on a real disk.
 - That a cut input stores no false reading. Generated feeds are cut at each byte.
-- Reading the input, the shape of a slanted line, writing CSV and PBM, and `--verify` itself.
+- Reading the input, the shape of a slanted line, writing CSV, PBM and the log, and `--verify` itself.
 - The quick ways of reading lines and the command line, adding and writing are each compared with a plain way, on generated inputs. So is which blocks a plan reads.
