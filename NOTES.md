@@ -1,10 +1,10 @@
 # Notes
 
 ## Open questions about the spec
-- **Should `--axis` take 18 decimal places, now that a value can have them?** Here its ends keep their limits, which are nine places and about 9.2 billion. So the smallest and the largest values can only be spread over the rows by a fitted axis.
+None.
 
 ## Rules that must always hold
-1. The chart has exactly the pixels that it would have if every reading were drawn, so no spike disappears.
+1. The chart has exactly the pixels that it would have if every reading that it shows were drawn, so no spike disappears.
 2. A summary is used only when its whole block falls in one column, with no gap, excluded period or change of calibration in it.
 3. A late reading shows in the very next chart. A summary that it made stale is never used.
 4. Nothing from an excluded period is shown, and no line crosses such a period or a gap.
@@ -15,26 +15,29 @@
 9. Wherever an input is cut off, no reading is stored that the whole input didn't have.
 10. Each reading is drawn by the calibration for its own time, whichever of the two arrived first, and no spike disappears beside a change of calibration.
 11. The log never alters a reading, so `--raw` always gives the chart that a store with no log would.
+12. A fill value is never drawn, never stretches the axis, and no line crosses it.
 
 ## Other rules
 - A reading is a time, to the microsecond, and a whole number of counts that fits in 32 bits. A store holds one channel.
 - Of two readings with the same time, the last to arrive is a correction, and replaces the other.
 - A reading can't be taken back, but only corrected or excluded. One with a wrong time stretches the default window for good, and if it's in the future, later readings soon count as late.
 - A store's log keeps a gap limit, calibrations and excluded periods, and only `log` changes it. It starts empty, and the rules on interruptions, damage and linked copies cover it.
-- Unless it's `--raw`, a chart follows the log. Its own excluded periods are added to the log's, and its own `--max-gap` overrides the log's. With neither limit, there are no gaps. The default window has every reading, even an excluded one.
+- Unless it's `--raw`, a chart follows the log. Its own excluded periods are added to the log's, and its own `--max-gap` overrides the log's. With neither limit, there are no gaps. The default window has every reading, even an excluded one or a fill value.
+- With `--fill COUNT`, a reading whose stored count is COUNT is a fill value, and is left out as if an excluded period covered its microsecond. That's for the one chart, with or without `--raw`. Of several `--fill`s the last is used, but each has to be a whole number that fits in 32 bits.
+- Only a reading's latest count makes it a fill value, so a correction can mend a dropout or make one.
+- `--explain` counts no fill value among the readings or the summaries that were used, just as it counts no excluded one.
 - A reading's value is (count − ZERO) × FACTOR × `--scale`, by the latest calibration that starts at or before its time. Before the first, it's the count × `--scale`. The axis is in these values.
 - `--uncalibrate`, `--include` and `--no-max-gap` act before the other options of `log`. Of two calibrations with the same time, the last given is kept. The log's periods become one if they overlap or touch.
 - `--uncalibrate` fails unless the log had that calibration before the command. So naming a time twice is no error, but running the command again once it has taken effect is, and changes nothing.
 - `log` with any option is a change, and waits its turn, even if the log ends up the same. With none it never waits.
-- A factor has nine decimal places at most, so a gain such as 1.59e-9 m/s per count is given in a smaller unit.
 - A long shuffled input is accepted, but is slow and takes extra room. README.md says how much.
 - A window or an excluded period includes its start, and stops just before its end. No line comes in from a reading outside the window.
 - A step of exactly `--max-gap` isn't a gap. An excluded period breaks the line even if it holds no reading.
-- A column that a gap, an excluded period or a calibration's start splits has up to four points for each piece. A calibration's start doesn't break the line, and splits its column even if it repeats the calibration before.
+- A column that a gap, an excluded period, a fill value or a calibration's start splits has up to four points for each piece. A calibration's start doesn't break the line, and splits its column even if it repeats the calibration before.
 - Of readings that tie for the lowest or the highest count, the earliest is given.
-- A factor, or an end of `--axis`, has to be within about 9.2 billion of 0. A calibration's factor can't be 0.
+- A factor, or an end of `--axis`, has nine decimal places at most, and has to be within about 9.2 billion of 0. So only a fitted axis can spread the smallest and the largest values over the rows. A calibration's factor can't be 0, and a gain such as 1.59e-9 m/s per count is given in a smaller unit.
 - A value beyond `--axis` is drawn on the edge, and its point keeps the true value. Without `--axis`, a flat signal is drawn in the middle.
-- A window with no readings gives no points and a blank bitmap.
+- A window with no readings, or only fill values, gives no points and a blank bitmap.
 - `add` skips blank lines and the heading `time,value`. One bad line refuses the whole input.
 - Times are in the years 0 to 9999. A leap second, or a time finer than a microsecond, is refused.
 - `add` commits when its input ends, and other changes wait until then. So a live feed should run it once for each batch. Charts never wait.
