@@ -161,14 +161,18 @@ fn window_for(time_span: (Moment, Moment)?, request: Request) -> Period {
   }
 }
 
+// The lowest and the highest values that are shown, or 0 if there are none.
 fn fitted_extent(store: Store, timeline: Timeline, plan: Plan?) -> Extent {
-  if plan is some(Plan { runs, .. }) { return extent_of(runs, timeline) }
-
-  // It doesn't depend on columns or gaps, and a plan without those has only a few large runs.
-  var runs = List<Summary>()
+  // It doesn't depend on columns or gaps, and a plan without those opens fewer blocks.
   one_column = Timeline { ..timeline, width: 1, max_gap: none }
-  _ = planner.each_run(store.pyramid, store.file, one_column, run => runs.push(run))
-  extent_of(runs, one_column)
+  var fitting = Fitting { timeline: if plan is none { one_column } else { timeline } }
+  if plan is some(Plan { runs, .. }) {
+    for run in runs { fitting.add(run) }
+  } else {
+    _ = planner.each_run(store.pyramid, store.file, one_column, run => fitting.add(run))
+  }
+
+  fitting.extent else Extent.between(0, 0)
 }
 
 // Whether its ends are the lowest and the highest of the readings' values.
@@ -180,22 +184,29 @@ spec fn is_fitted(extent: Extent, timeline: Timeline, readings: [Reading]) -> Bo
     and any reading in readings { timeline.value_of(reading) == extent.highest }
 }
 
-// The lowest and the highest values of the runs' readings, or 0 if there are none.
-fn extent_of(runs: [Summary], timeline: Timeline) -> Extent {
+// Finds an extent a run at a time, since there may be too many to keep.
+type Fitting {
+  timeline: read Timeline,
+  extent: Extent? = none,
+  runs: ProofOnly<List<Summary>> = proof_only([]),
+}
+  claim if @extent is some(extent) { is_union(extent, @timeline, @runs) } else { @runs.size == 0 }
+
+fn Fitting.add(edit self, run: Summary) {
+  claim @runs == old @runs + [run] and @timeline == old @timeline
+
+  // Given the runs of some readings, as the planner's are, it has their lowest and highest values.
   claim every readings: List<Reading> {
-    if divide(runs, readings) and readings.size > 0 and every run in runs { timeline.fits(run) } {
-      is_fitted(result, timeline, readings)
+    if divide(@runs, readings) and every part in @runs { @timeline.fits(part) } {
+      @extent is some(extent) and is_fitted(extent, @timeline, readings)
     }
   } by {
-    runs_give_the_extent(result, timeline, runs, readings)
+    if @extent is some(extent) { runs_give_the_extent(extent, @timeline, @runs, readings) }
   }
 
-  if runs.is_empty() { return Extent.between(0, 0) }
-
-  var extent = extent_of_run(runs[0], timeline)
-  for at in 1..runs.size { extent = extent.union(extent_of_run(runs[at], timeline)) }
-
-  extent
+  own = extent_of_run(run, @timeline)
+  @extent = @extent?.union(own) else own
+  @runs = proof_only(@runs + [run])
 }
 
 // A calibration with a negative factor gives the highest count the lowest value.
