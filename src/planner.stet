@@ -25,8 +25,8 @@ pub spec fn is_all_shown(
 }
 
 // Passes each run's summary to `emit`, in order of time. Each run is as long as it can be, so a
-// column has only one unless a gap, an excluded period or a calibration splits it. Runs aren't
-// collected, since a small enough `max_gap` makes one of every reading.
+// column has only one unless a gap, an excluded period, a calibration or a fill value splits it.
+// Runs aren't collected, since a small enough `max_gap` makes one of every reading.
 pub fn each_run<E>(
   pyramid: Pyramid,
   file: BlockFile,
@@ -142,7 +142,8 @@ inline fn Walk.use_summaries<E>(edit self, emit: fn(Summary) fails E) {
   end = min(@runs.cell.to, @loose.rest.first()?.time else @runs.cell.to)
   while @unread.last() is some(next)
       and next.summary.last.time < end
-      and not @runs.timeline.is_gap(next.summary.longest_step) {
+      and not @runs.timeline.is_gap(next.summary.longest_step)
+      and not @runs.timeline.may_mix(next.summary) {
     invariant @follows(old self) and @runs.cell == old @runs.cell and @loose == old @loose
     invariant @unread == old @unread or @unread.size < old @unread.size
 

@@ -60,6 +60,21 @@ test "it descends where a calibration starts, and uses the summaries on both sid
   expect work == Work { summaries_used: 3, readings_summarized: 16, blocks_read: 2 }
 }
 
+test "a dropout is a run of its own, and only the blocks at its ends are opened" {
+  fill: i32 = each(i32.min_value(), -12_345, i32.max_value())
+  readings = each_second(List.filled_by(16, n => if 3 <= n < 12 { fill } else { i32(n) }))
+  (runs, work) = Fixture(readings).plan(Timeline { ..one_column(), fill })
+  expect runs == [(0, 3), (3, 12), (12, 16)].map(((a, b)) => summaries.summarize(readings[a..b]))
+  expect work
+    == Work { summaries_used: 2, readings_summarized: 6, blocks_read: 5, readings_used: 1 }
+}
+
+test "a fill value is found between the extremes, and a block that might have had one isn't split" {
+  readings = each_second([-9, 5, 0, 9, -9, 9, -9, 9])
+  (runs, _) = Fixture(readings).plan(Timeline { ..one_column(), fill: 5 })
+  expect runs == [(0, 1), (1, 2), (2, 8)].map(((a, b)) => summaries.summarize(readings[a..b]))
+}
+
 test "a late spike shows, and the summaries beside it are still used" {
   var fixture = Fixture(calm())
   fixture.add([reading_at(5, 900)])

@@ -7,7 +7,7 @@ import ./summaries { Summary }
 import ./timelines { Cell, Timeline }
 import ./traces { Span }
 
-// What a plan took.
+// What a plan took. Fill values don't count as used.
 pub data Work {
   summaries_used: Int = 0,
   readings_summarized: Int = 0,
@@ -90,7 +90,7 @@ pub inline fn Runs.move_to<E>(edit self, time: Moment, emit: fn(Summary) fails E
   @cell = @timeline.cell_at(time)
 }
 
-// Whether the readings of a summary that starts in this cell are a run.
+// Whether the readings of a summary that starts in this cell are sure to be a run.
 pub fn Runs.cell_fits(self, summary: Summary) -> Bool {
   claim if result and @is_before(summary.first.time) and summary.first.time <= summary.last.time {
     @timeline.fits(summary)
@@ -98,7 +98,10 @@ pub fn Runs.cell_fits(self, summary: Summary) -> Bool {
     timelines.what_a_cell_holds_fits(@timeline, @cell, summary)
   }
 
-  @cell.is_shown and summary.last.time < @cell.to and not @timeline.is_gap(summary.longest_step)
+  @cell.is_shown
+    and summary.last.time < @cell.to
+    and not @timeline.is_gap(summary.longest_step)
+    and not @timeline.may_mix(summary)
 }
 
 pub inline fn Runs.add_block<E>(edit self, block: Block, emit: fn(Summary) fails E) {
@@ -109,8 +112,11 @@ pub inline fn Runs.add_block<E>(edit self, block: Block, emit: fn(Summary) fails
 
   claim if succeeds { @sources == (old @sources).followed_by(block.summary, []) }
 
-  @work.summaries_used += 1
-  @work.readings_summarized += block.reading_count
+  if not @timeline.is_fill(block.summary.first) {
+    @work.summaries_used += 1
+    @work.readings_summarized += block.reading_count
+  }
+
   @add(block.summary, proof_only([]), emit)
 }
 
@@ -121,7 +127,7 @@ pub inline fn Runs.add_readings<E>(edit self, readings: [Reading], emit: fn(Summ
   for reading in readings {
     @move_to(reading.time, emit)
     if not @cell.is_shown { continue }
-    @work.readings_used += 1
+    if not @timeline.is_fill(reading) { @work.readings_used += 1 }
     @add(Summary.of_one(reading), proof_only([reading]), emit)
   }
 }
@@ -165,21 +171,22 @@ fn Runs.add_span<E>(edit self, span: Span, emit: fn(Summary) fails E) {
     invariant @can_take(rest.items()) and @has_taken(old self, span.items()[..done])
 
     @move_to(rest.reading(0).time, emit)
-    count = max(1, rest.count_before(@cell.to))
+    var count = max(1, rest.count_before(@cell.to))
+    if @timeline.fill is some(fill) { count = rest.first(count).count_alike(fill) }
     prove every reading in rest.items()[..count] { @timeline.shows(reading.time) == @cell.is_shown }
     if @cell.is_shown { @add_shown(rest.first(count), emit) }
     rest = rest.after(count)
   }
 }
 
-// Adds readings that are all in this cell.
+// Adds readings that are all in this cell, and of which all or none are fill values.
 fn Runs.add_shown<E>(edit self, span: Span, emit: fn(Summary) fails E) {
   proved require @can_take(span.items()), @cell.is_shown
   proved require every reading in span.items() { reading.time < @cell.to }
   claim if succeeds { @has_taken(old self, span.items()) }
 
-  @work.readings_used += span.size()
   summary = span.summary()
+  if not @timeline.is_fill(summary.first) { @work.readings_used += span.size() }
   if not @timeline.is_gap(summary.longest_step) {
     return @add(summary, proof_only(span.items()), emit)
   }
@@ -207,7 +214,9 @@ inline fn Runs.add<E>(
 
   claim if succeeds { @sources == (old @sources).followed_by(next, own) }
 
-  if @unfinished is some(run) and @timeline.is_gap(next.first.time - run.last.time) {
+  if @unfinished is some(run)
+      and (@timeline.is_gap(next.first.time - run.last.time)
+        or @timeline.is_fill(next.first) != @timeline.is_fill(run.first)) {
     @finish(emit)
   }
 

@@ -46,12 +46,23 @@ pub fn in_order(take periods: List<Period>) -> OrderedPeriods {
 
 pub type Gap = Duration where it >= 0s, "can't be negative"
 
+// A reading whose count is `fill` stands for one that the digitizer missed. It's planned like any
+// other that's shown, but only shares a run with its like, which the drawing then leaves out.
 pub data Timeline {
   window: Period,
   width: Side,
   max_gap: Gap? = none,
   excluded: OrderedPeriods = [],
   calibrations: Schedule = [],
+  fill: i32? = none,
+}
+
+pub fn Timeline.is_fill(self, reading: Reading) -> Bool { @fill == reading.value }
+
+// Whether the summarized readings could have fill values among others.
+pub fn Timeline.may_mix(self, summary: Summary) -> Bool {
+  (lowest, highest) = (summary.lowest.value, summary.highest.value)
+  @fill is some(fill) and lowest <= fill <= highest and lowest < highest
 }
 
 pub fn Timeline.value_of(self, reading: Reading) -> Value {
@@ -171,7 +182,8 @@ pub fn Timeline.hides(self, summary: Summary) -> Bool {
 }
 
 // The columns, the excluded periods and the calibrations divide time into cells. A cell is all
-// hidden or all shown, and only a gap can end a run inside it. It stops just before `to`.
+// hidden or all shown, and only a gap or a fill value can end a run inside it. It stops just
+// before `to`.
 pub data Cell { from: Moment, to: Moment, is_shown: Bool }
 
 pub spec fn Timeline.has_cell(self, cell: Cell) -> Bool {

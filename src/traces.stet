@@ -173,6 +173,23 @@ pub inline fn Span.count_through(self, time: Moment) -> Int {
   if count < @size() and @reading(count).time == time { count + 1 } else { count }
 }
 
+// How many readings at the front have this value, or lack it, as the first does.
+pub fn Span.count_alike(self, value: i32) -> Int {
+  require @values.size > 0
+  claim 1 <= result <= @items().size
+  claim every reading in @items()[..result] {
+    (reading.value == value) == (@items()[0].value == value)
+  }
+
+  end = if @values[0] == value {
+    @values.find_where(it => it != value)
+  } else {
+    @values.find(value)
+  }
+
+  end else @size()
+}
+
 pub fn Span.summary(self) -> Summary {
   require @values.size > 0
   claim if series.is_ascending(@items()) { result.describes(@items()) }
