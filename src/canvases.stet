@@ -26,23 +26,27 @@ spec fn View.line_has(self, from: Reading, to: Reading, pixel: Pixel) -> Bool {
     and Line { from: @pixel_of(from), to: @pixel_of(to) }.has(pixel)
 }
 
-// Where the line to a reading begins. One that isn't joined to the last is drawn as a dot.
+// Where the line to a reading begins. One that isn't joined to the last, or that follows a fill
+// value, is drawn as a dot.
 spec fn View.line_start(self, previous: Reading?, reading: Reading) -> Reading {
-  if previous is some(earlier) and @timeline.joins(earlier.time, reading.time) {
+  if previous is some(earlier)
+      and not @timeline.is_fill(earlier)
+      and @timeline.joins(earlier.time, reading.time) {
     earlier
   } else {
     reading
   }
 }
 
-// Whether drawing every one of the readings inks this pixel.
+// Whether drawing every one of the readings inks this pixel. A fill value inks none.
 spec fn View.inks(self, readings: [Reading], pixel: Pixel) -> Bool {
   last = readings.last() else return false
   earlier = readings[..readings.size - 1]
-  @inks(earlier, pixel) or @line_has(@line_start(earlier.last(), last), last, pixel)
+  @inks(earlier, pixel)
+    or (not @timeline.is_fill(last) and @line_has(@line_start(earlier.last(), last), last, pixel))
 }
 
-// `pen` is the reading that was drawn last, and its pixel.
+// `pen` is the reading that was drawn last, and its pixel. A fill value lifts it.
 pub type Canvas {
   pub readonly view: View,
   pub readonly bitmap: Bitmap,
@@ -54,7 +58,12 @@ pub type Canvas {
 
 // The canvas has just the pixels that drawing every one of these readings gives.
 pub spec fn Canvas.depicts(self, readings: [Reading]) -> Bool {
-  @pen?.0 == readings.last()
+  @pen?.0
+      == (if readings.last() is some(last) and not @view.timeline.is_fill(last) {
+        last
+      } else {
+        none
+      })
     and every pixel: Pixel { @bitmap.has(pixel) == @view.inks(readings, pixel) }
 }
 
@@ -89,7 +98,7 @@ pub fn Canvas.draw_reading(edit self, reading: Reading) {
     if (old self).depicts(earlier) { @depicts(earlier + [reading]) }
   }
 
-  @draw_line(reading)
+  if @view.timeline.is_fill(reading) { @pen = none } else { @draw_line(reading) }
 }
 
 pub fn Canvas.draw_run(edit self, run: Summary) {
@@ -101,6 +110,11 @@ pub fn Canvas.draw_run(edit self, run: Summary) {
     every readings: List<Reading> {
       if (old self).depicts(earlier) and run.describes(readings) { @depicts(earlier + readings) }
     }
+  }
+
+  if @view.timeline.is_fill(run.first) {
+    @pen = none
+    return
   }
 
   @draw_line(run.first)

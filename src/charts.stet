@@ -27,6 +27,7 @@ pub data Request {
   factor: Number = 1,
   limits: Limits? = none,
   is_raw: Bool = false,
+  fill: i32? = none,
 }
 
 // Points with the same `stroke` are joined by lines. Strokes are numbered from 1.
@@ -82,7 +83,7 @@ fn Plan.of(store: Store, timeline: Timeline, max_runs: Size) -> Plan? {
   Plan { runs, work: planned.work }
 }
 
-// `previous` is the time of the last point so far.
+// `previous` is the time of the last point so far, unless a fill value has come since.
 type Drawing {
   canvas: Canvas,
   stroke: Int = 0,
@@ -106,6 +107,11 @@ fn Drawing.add<E>(edit self, run: Summary, emit: fn(Point) fails E) {
   }
 
   view = @canvas.view
+  if view.timeline.is_fill(run.first) {
+    @previous = none
+    return
+  }
+
   is_joined = @previous is some(time) and view.timeline.joins(time, run.first.time)
   if not is_joined { @stroke += 1 }
   @previous = run.last.time
@@ -127,7 +133,7 @@ fn log_for(store: Store, request: Request) -> read StationLog {
 fn timeline_for(window: Period, request: Request, log: StationLog) -> Timeline {
   claim result.window == window and result.width == request.width
   claim result.max_gap == (request.max_gap else log.max_gap)
-  claim result.calibrations == log.calibrations
+  claim result.calibrations == log.calibrations and result.fill == request.fill
 
   // It hides just what the request and the log do, though it keeps fewer periods.
   claim every time: Moment {
@@ -146,6 +152,7 @@ fn timeline_for(window: Period, request: Request, log: StationLog) -> Timeline {
     max_gap: request.max_gap else log.max_gap,
     excluded,
     calibrations: log.calibrations,
+    fill: request.fill,
   }
 }
 
@@ -161,7 +168,7 @@ fn window_for(time_span: (Moment, Moment)?, request: Request) -> Period {
   }
 }
 
-// The lowest and the highest values that are shown, or 0 if there are none.
+// The lowest and the highest values that are drawn, or 0 if there are none.
 fn fitted_extent(store: Store, timeline: Timeline, plan: Plan?) -> Extent {
   // It doesn't depend on columns or gaps, and a plan without those opens fewer blocks.
   one_column = Timeline { ..timeline, width: 1, max_gap: none }
@@ -204,8 +211,11 @@ fn Fitting.add(edit self, run: Summary) {
     if @extent is some(extent) { runs_give_the_extent(extent, @timeline, @runs, readings) }
   }
 
-  own = extent_of_run(run, @timeline)
-  @extent = @extent?.union(own) else own
+  if not @timeline.is_fill(run.first) {
+    own = extent_of_run(run, @timeline)
+    @extent = @extent?.union(own) else own
+  }
+
   @runs = proof_only(@runs + [run])
 }
 
@@ -257,6 +267,7 @@ pub fn Chart.matches_every_reading(self, store: Store, request: Request) -> Bool
     max_gap: request.max_gap else log.max_gap,
     excluded: timelines.in_order(request.excluded + log.excluded),
     calibrations: log.calibrations,
+    fill: request.fill,
   }
 
   var canvas = Canvas.new(View { timeline, axis: Axis { factor, edges, height } })
@@ -265,6 +276,8 @@ pub fn Chart.matches_every_reading(self, store: Store, request: Request) -> Bool
     time_span = (time_span?.0 else reading.time, reading.time)
     if timeline.shows(reading.time) {
       canvas.draw_reading(reading)
+      if request.fill == reading.value { return }
+
       value = timeline.value_of(reading)
       shown = Extent {
         lowest: min(value, shown?.lowest else value),

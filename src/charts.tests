@@ -22,6 +22,7 @@ fn request_for(query: Query, style: Style) -> Request {
     height: style.height,
     max_gap: query.max_gap.map(limit => limit * 1s),
     excluded: query.excluded.map(((from, length)) => seconds(from, from + length)),
+    fill: query.fill.map(fill => i32(fill)),
     factor: style.scale.factor(),
     limits: style.limits.map(((bottom, span)) => Limits {
       bottom: number(bottom),
@@ -91,6 +92,15 @@ fn check_chart(store: Store, request: Request, expected: Model, query: Query, st
   var streamed = List<Point>()
   expect draw(store, request, max_kept_runs: 1, point => streamed.push(point)) == chart
   expect streamed == points
+  if request.fill is none { return }
+
+  // Excluding each fill value's microsecond by hand gives the same strokes, axis and pixels.
+  fills = expected.readings().filter(reading => request.fill == reading.value)
+  periods = fills.map(fill => Period { from: fill.time, to: fill.time + 1us })
+  by_hand = Request { ..request, fill: none, excluded: request.excluded + periods }
+  var same_points = List<Point>()
+  same = draw(store, by_hand, point => same_points.push(point))
+  expect same_points == points and same.view.axis == chart.view.axis and same.bitmap == chart.bitmap
 }
 
 test "after each change, the bitmap is the one that every reading gives" (
@@ -133,6 +143,37 @@ test "the same holds when each column has many blocks, gaps, late readings and c
   style = Style { height: 80, scale: :whole(each(1, -2)), limits: none }
   shape = Shape { block_size: 2, fanout: 2, max_late: 100 }
   check_against_model(shape, steps + [Step.refresh, :compact], query, style)
+}
+
+test "and with long and short dropouts, which late readings make and mend" (seed: u64) {
+  // The fill value may be the lowest count, the highest, or between them.
+  var rng = random.new(seed), values = List<i8>()
+  fill = i8(rng.below(5))
+  while values.size < 60 {
+    values.grow_by(rng.below(12), fill)
+    for _ in 0..rng.below(12) { values.push(i8(rng.below(5))) }
+  }
+
+  late = List.filled_by(6, _ => Arrival { second: rng.below(60), value: i8(rng.below(5)) })
+  steps: List<Step> = [
+    :add(:steady(values)),
+    :add(:scattered(late)),
+    :log(:calibrate(rng.below(60), -2, i32(rng.below(5)))),
+    :log(:exclude(rng.below(60), 1 + rng.below(6))),
+    :refresh,
+  ]
+
+  query = Query {
+    from: rng.below(5),
+    length: 50 + rng.below(30),
+    width: 1 + rng.below(6),
+    max_gap: none,
+    excluded: [],
+    fill,
+  }
+
+  shape = Shape { block_size: 2 + rng.below(5), fanout: 2, max_late: 100 }
+  check_against_model(shape, steps, query, Style { height: 20, scale: :whole(-1), limits: none })
 }
 
 test "and with the largest and the smallest factors and zeros" {

@@ -76,10 +76,13 @@ pub data Query {
   width: Few,
   max_gap: Few?,
   excluded: List<(Second, Few)>,
+  fill: i8? = none,
 } where excluded.size <= 3
 
 fn Model.excludes(self, query: Query, second: Int) -> Bool {
-  @excluded.has(second) or query.excluded.any(((from, length)) => from <= second < from + length)
+  @excluded.has(second)
+    or query.excluded.any(((from, length)) => from <= second < from + length)
+    or (query.fill is some(fill) and @values.get(second) == i32(fill))
 }
 
 fn Query.column_of(self, reading: Reading) -> Int {

@@ -102,7 +102,7 @@ test "a correction takes away a spike that the summaries still have" {
 fn Fixture.plain_work(self, timeline: Timeline) -> Work {
   var work = Work {}, unread = @pyramid.roots()
   loose = @pyramid.late.all() + @pyramid.recent
-  var shown = Set.of(loose.map(reading => reading.time))
+  var opened = List<Reading>()
   while unread.pop() is some(block) {
     (first, last) = (block.summary.first.time, block.summary.last.time)
     is_stale = loose.any(late => first <= late.time <= last)
@@ -111,7 +111,11 @@ fn Fixture.plain_work(self, timeline: Timeline) -> Work {
       or timeline.excluded.any(period => period.has(first) and period.has(last))
     if is_hidden { continue }
 
-    if timeline.fits(block.summary) and not is_stale {
+    (lowest, highest) = (block.summary.lowest.value, block.summary.highest.value)
+    is_all_fill = timeline.fill == lowest and timeline.fill == highest
+    lacks_fill = not (timeline.fill is some(fill) and lowest <= fill <= highest)
+    if timeline.fits(block.summary) and not is_stale and is_all_fill { continue }
+    if timeline.fits(block.summary) and not is_stale and lacks_fill {
       work.summaries_used += 1
       work.readings_summarized += block.reading_count
       continue
@@ -121,11 +125,15 @@ fn Fixture.plain_work(self, timeline: Timeline) -> Work {
     if is_stale { work.stale_blocks += 1 }
     match @file.read(block) {
       :children(children) => unread.append(children)
-      :readings(readings) => shown.extend(readings.map(reading => reading.time))
+      :readings(readings) => opened.extend(readings)
     }
   }
 
-  Work { ..work, readings_used: shown.count(time => timeline.shows(time)) }
+  used = series.in_order(opened + loose)
+  Work {
+    ..work,
+    readings_used: used.count(it => timeline.shows(it.time) and timeline.fill != it.value),
+  }
 }
 
 test "the runs are the model's, and the work is the plain planner's" (
@@ -145,10 +153,12 @@ test "the runs are the model's, and the work is the plain planner's" (
         query.excluded.map(((from, length)) => seconds(from, from + length))
       ),
       calibrations: log.calibrations,
+      fill: query.fill.map(fill => i32(fill)),
     }
 
     (runs, work) = fixture.plan(timeline)
-    expect runs == expected.runs(query).map(run => summaries.summarize(run))
+    expect runs.filter(run => timeline.fill != run.first.value)
+      == expected.runs(query).map(run => summaries.summarize(run))
     expect work == fixture.plain_work(timeline)
   }
 }
