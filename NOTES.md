@@ -1,11 +1,11 @@
 # Notes
 
 ## Open questions about the spec
-None.
+- **Should `--fill x --fill 9` exit with 2?** Here only the last is read, as with `--width` and `--scale`, so a mistake in an earlier one isn't reported.
 
 ## Rules that must always hold
 1. The chart has exactly the pixels that it would have if every reading that it shows were drawn, so no spike disappears.
-2. A summary is used only when its whole block falls in one column, with no gap, excluded period or change of calibration in it.
+2. A summary is used only when its whole block falls in one column, with no gap, excluded period or change of calibration in it. With `--fill`, it also has to show that all of its readings are fill values, or that none is.
 3. A late reading shows in the very next chart. A summary that it made stale is never used.
 4. Nothing from an excluded period is shown, and no line crosses such a period or a gap.
 5. Calibrating and scaling are exact, and a change of sign turns the highest reading into the lowest without losing either.
@@ -23,7 +23,7 @@ None.
 - A reading can't be taken back, but only corrected or excluded. One with a wrong time stretches the default window for good, and if it's in the future, later readings soon count as late.
 - A store's log keeps a gap limit, calibrations and excluded periods, and only `log` changes it. It starts empty, and the rules on interruptions, damage and linked copies cover it.
 - Unless it's `--raw`, a chart follows the log. Its own excluded periods are added to the log's, and its own `--max-gap` overrides the log's. With neither limit, there are no gaps. The default window has every reading, even an excluded one or a fill value.
-- With `--fill COUNT`, a reading whose stored count is COUNT is a fill value, and is left out as if an excluded period covered its microsecond. That's for the one chart, with or without `--raw`. Of several `--fill`s the last is used, but each has to be a whole number that fits in 32 bits.
+- With `--fill COUNT`, a reading whose stored count is COUNT is a fill value, and is left out as if an excluded period covered its microsecond. That's for the one chart, with or without `--raw`.
 - Only a reading's latest count makes it a fill value, so a correction can mend a dropout or make one.
 - `--explain` counts no fill value among the readings or the summaries that were used, just as it counts no excluded one.
 - A reading's value is (count − ZERO) × FACTOR × `--scale`, by the latest calibration that starts at or before its time. Before the first, it's the count × `--scale`. The axis is in these values.

@@ -26,7 +26,7 @@ Stores months of ground motion, and charts any part of it from the few readings 
     blocks read: 5, of which 3 stale
     $ tremor chart post --max-gap 2s --exclude 2027-01-08T09:00:00Z 2027-01-08T10:00:00Z --verify --bitmap day.pbm > day.csv
 
-Points with the same stroke are joined, and a gap or an excluded period starts a new stroke. Row 0 is at the top.
+Points with the same stroke are joined, and a gap, an excluded period or a fill value starts a new stroke. Row 0 is at the top.
 
 | Command | What it does |
 |-|-|
@@ -44,6 +44,7 @@ Points with the same stroke are joined, and a gap or an excluded period starts a
 | `--width N`, `--height N` | Set the size, which is otherwise 1000 by 300. Each can be up to 16,384. |
 | `--max-gap 50ms` | Breaks the line between readings that are further apart. It overrides the log's limit. |
 | `--exclude FROM TO` | Leaves out a period, as well as the log's. It can be repeated. |
+| `--fill COUNT` | Leaves out each reading whose stored count is COUNT, as if its microsecond were excluded. That's for the fixed count, such as -2147483648, that a digitizer writes while its link is down. |
 | `--scale FACTOR` | Multiplies each calibrated value exactly, by a number with up to nine decimal places, which may be negative. |
 | `--axis BOTTOM TOP` | Fixes the scaled values at the edges, which are otherwise the lowest and highest shown. |
 | `--raw` | Ignores the whole log. The other options still apply. |

@@ -394,6 +394,84 @@ test "a chart adds its periods to the log's, and overrides its gap limit or igno
   })
 }
 
+test "fill values are left out of one chart, along with the log and the other options"
+    with scenarios {
+  scenarios.run(main, autostart: false, () => {
+    _ = output_of("init post")
+    input = "0,10\n1,40\n2,-2147483648\n3,-2147483648\n4,-20\n5,0\n6,30\n7,-2147483648\n"
+    expect output_of("add post", input: input) == "added 8 readings\n"
+    verify = each("", " --verify")
+    expect output_of("chart post --width 8 --height 7 --fill -2147483648{verify}") == """
+      stroke,column,row,time,value
+      1,0,3,1970-01-01T00:00:00Z,10
+      1,1,0,1970-01-01T00:00:01Z,40
+      2,4,6,1970-01-01T00:00:04Z,-20
+      2,5,4,1970-01-01T00:00:05Z,0
+      2,6,1,1970-01-01T00:00:06Z,30
+
+      """
+
+    expect output_of("chart post --from 2 --to 4 --fill -2147483648{verify}") == heading
+    expect output_of("log post --calibrate 4 2 30 --exclude 0 1") == """
+      --calibrate 1970-01-01T00:00:04Z 2 30
+      --exclude 1970-01-01T00:00:00Z 1970-01-01T00:00:01Z
+
+      """
+
+    twice = "chart post --from 4 --to 7 --width 3 --height 5 --fill 30 --fill 0"
+    expect output_of(twice + verify) == """
+      stroke,column,row,time,value
+      1,0,4,1970-01-01T00:00:04Z,-100
+      2,2,0,1970-01-01T00:00:06Z,0
+
+      """
+
+    raw = "chart post --width 8 --height 7 --raw --scale -0.5 --exclude 1 2 --fill -2147483648"
+    expect output_of(raw + verify) == """
+      stroke,column,row,time,value
+      1,0,4,1970-01-01T00:00:00Z,-5
+      2,4,0,1970-01-01T00:00:04Z,10
+      2,5,2,1970-01-01T00:00:05Z,0
+      2,6,6,1970-01-01T00:00:06Z,-15
+
+      """
+  })
+}
+
+test "a window of fill values is blank, and the store stays the same" with scenarios {
+  with_store(() => {
+    _ = output_of("add s", input: "9,0\n10,0\n11,0\n12,0\n")
+    before = store_files()
+    ended =
+      run_command("chart s --from 8 --width 2 --height 1 --explain --verify --fill 0 --bitmap out")
+    expect ended.exit_code == 0 and ended.stdout == heading
+    expect ended.stderr == """
+      time: 1970-01-01T00:00:08Z to 1970-01-01T00:00:12.000001Z
+      axis: 0 to 0
+      summaries used: 0, for 0 readings
+      readings used one by one: 0
+      blocks read: 2, of which 0 stale
+
+      """
+
+    expect read_file("out") == "P1\n2 1\n00\n" and store_files() == before
+  })
+}
+
+test "a fill value that isn't a whole number of 32 bits is refused" with scenarios {
+  with_store(() => {
+    for count in [
+      "2147483648", "-2147483649", "1.5", "1.0", "1e3", "0x10", "none", "", "1 --fill x",
+    ] {
+      ended = run_command("chart s --fill {count}")
+      expect ended.exit_code == 2 and ended.stdout == "" and ended.stderr.contains("--fill")
+    }
+
+    expect points_of("--fill 2147483647") == points_of("")
+    expect points_of("--fill x --fill 9") == points_of("--fill 9")
+  })
+}
+
 test "the default window has the readings that the log excludes" with scenarios {
   with_store(() => {
     _ = output_of("log s --exclude 0 4 --exclude 5 9")

@@ -41,6 +41,7 @@ pub data ChartOptions {
   height: Side = charts.default_height,  // in pixels
   max_gap: Gap?,  // don't join readings that are further apart than this, such as 50ms
   exclude: List<(Time, Time)>,  // leave out a period, which stops just before its second time
+  fill: i32?,  // leave out each reading whose stored count is this
   scale: Number = 1,  // multiply each value by this, which may be negative
   axis: (Number, Number)?,  // the scaled values at the edges, if not the lowest and highest shown
   raw: Bool,  // ignore the store's log
@@ -58,6 +59,7 @@ pub ChartOptions is cli.Cli {
   to as "--to TIME"
   max_gap as "--max-gap DURATION"
   exclude as "--exclude FROM TO"
+  fill as "--fill COUNT"
   scale as "--scale FACTOR"
   axis as "--axis BOTTOM TOP"
 }
@@ -73,6 +75,7 @@ pub fn ChartOptions.request(self) -> Request {
     factor: @scale,
     limits: @axis.map(((bottom, top)) => Limits { bottom, top }),
     is_raw: @raw,
+    fill: @fill,
   }
 }
 

@@ -39,6 +39,7 @@ pub fn read(words: [Str]) -> Shortcut? {
       "--to" => request.to = try syntax.parse_time(value)
       "--width" => request.width = try Side.of(try value.parse_digits(10))
       "--height" => request.height = try Side.of(try value.parse_digits(10))
+      "--fill" => request.fill = try i32.of(try value.to_int())
       "--scale" => request.factor = try Number.read(value)
       "--max-gap" if is_plain(value) => request.max_gap = try Gap.of(try time.parse_duration(value))
       "--bitmap" if is_plain(value) => bitmap_at = at + 1

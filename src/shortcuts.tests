@@ -22,6 +22,7 @@ test "the usual command lines take the shortcut" {
     "chart s --from 2027-01-08T04:30:00Z --to 1799382660.5 --max-gap 50ms --scale -0.37 --bitmap b",
     "chart s --exclude 5 9 --width 7 --exclude -3 -1 --height 2 --axis -1.5 2",
     "chart s --raw --width 7 --raw",
+    "chart s --fill 7 --exclude 5 9 --fill -2147483648",
   )
 
   expect check_against_cli(line.words().list())
@@ -29,12 +30,12 @@ test "the usual command lines take the shortcut" {
 
 const names: List<Text> = [
   "--from", "--to", "--width", "--height", "--max-gap", "--scale", "--bitmap", "--exclude",
-  "--axis", "--raw", "--verify", "--", "other",
+  "--axis", "--raw", "--fill", "--verify", "--", "other",
 ]
 
 const values: List<Text> = [
   "0", "1", "007", "16385", "+2", "-1", "-.5", "-0.5", "1e3", "1_0", "2s", "-2s", "1d", "PT1S", "",
-  "-", "--to", "--raw", "1970-01-01T00:00:05Z",
+  "-", "--to", "--raw", "1970-01-01T00:00:05Z", "2147483648", "-2147483648", "-2147483649",
 ]
 
 test "std/cli gives the same request for each option that takes the shortcut" {
@@ -48,7 +49,7 @@ test "std/cli gives the same request for each option that takes the shortcut" {
 test "and for several options, even if they repeat" (seed: u64) {
   var rng = random.new(seed), words: List<Text> = ["chart", "s"]
   for _ in 0..1 + rng.below(4) {
-    name = names[rng.below(10)]
+    name = names[rng.below(11)]
     words.push(name)
     if name == "--raw" { continue }
     for _ in 0..(if name == "--exclude" or name == "--axis" { 2 } else { 1 }) {
