@@ -139,11 +139,17 @@ inline fn Walk.use_summaries<E>(edit self, emit: fn(Summary) fails E) {
     is_usable(block.summary, (old @runs).timeline, old @nearby)
   }
 
+  // Looking for fill values in the loop below would slow the charts that have none.
+  if @runs.timeline.fill is not none {
+    @runs.add_block(@unread[@unread.size - 1], emit)
+    _ = @unread.pop()
+    return
+  }
+
   end = min(@runs.cell.to, @loose.rest.first()?.time else @runs.cell.to)
   while @unread.last() is some(next)
       and next.summary.last.time < end
-      and not @runs.timeline.is_gap(next.summary.longest_step)
-      and not @runs.timeline.may_mix(next.summary) {
+      and not @runs.timeline.is_gap(next.summary.longest_step) {
     invariant @follows(old self) and @runs.cell == old @runs.cell and @loose == old @loose
     invariant @unread == old @unread or @unread.size < old @unread.size
 

@@ -214,16 +214,18 @@ inline fn Runs.add<E>(
 
   claim if succeeds { @sources == (old @sources).followed_by(next, own) }
 
-  if @unfinished is some(run)
-      and (@timeline.is_gap(next.first.time - run.last.time)
-        or @timeline.is_fill(next.first) != @timeline.is_fill(run.first)) {
-    @finish(emit)
-  }
+  if @unfinished is some(run) and not carries_on(@timeline, run, next) { @finish(emit) }
 
   proof runs_go_on(@sources, @passed, @unfinished, next, own)
   if edit @unfinished is some(run) { run = run.followed_by(next) } else { @unfinished = next }
   @sources = proof_only(@sources.followed_by(next, own))
   @reached = proof_only(next.last.time.micros() + 1)
+}
+
+// Whether two runs that follow each other in one cell are parts of the same one.
+inline fn carries_on(timeline: Timeline, run: Summary, next: Summary) -> Bool {
+  not timeline.is_gap(next.first.time - run.last.time)
+    and timeline.is_fill(next.first) == timeline.is_fill(run.first)
 }
 
 proof fn runs_go_on(
