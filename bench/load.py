@@ -19,6 +19,7 @@ FIRST_DAY, DAYS, NEW_DAYS = 20_736, 90, 7
 SECOND = 100  # Times here are in hundredths of a second.
 DAY = 86_400 * SECOND
 START, END = FIRST_DAY * DAY, (FIRST_DAY + DAYS) * DAY
+FILL = -2_147_483_648
 
 
 def rfc_3339(tick):
@@ -70,6 +71,15 @@ def log_commands():
         factor = random.choice([-1, 1]) * random.uniform(0.1, 8)
         options.append(["--calibrate", rfc_3339(tick), f"{factor:.9f}", str(random.randint(-9000, 9000))])
     return [["log", "store", *option] for option in options]
+
+
+def dropout_commands():
+    """Overwrites 200 stretches of up to an hour with a fill value."""
+    with open("dropouts.csv", "w") as file:
+        for start in sorted(random.sample(range(START, END - DAY), 200)):
+            ticks = range(start, start + random.randint(1, 3600 * SECOND))
+            file.writelines(f"{tick // SECOND}.{tick % SECOND:02},{FILL}\n" for tick in ticks)
+    return [["add", "store", file.name]]
 
 
 def chart_commands(more_options):
@@ -127,6 +137,8 @@ def main():
         "fresh charts": charts,
         "log": log_commands(),
         "log's charts": chart_commands([]),
+        "dropouts": dropout_commands(),
+        "--fill charts": chart_commands([["--fill", str(FILL)]]),
     }
     start_store()
     print(f"{'all':13}{sum(time_commands(*phase) for phase in phases.items()):7.3f} s")

@@ -53,11 +53,13 @@ def rounded(numerator, denominator):
 
 
 def draw_every_reading(readings, window, scale):
-    shown = [(t, readings[t] * scale) for t in window if t in readings and t not in EXCLUDED]
+    """A fill value is given as None."""
+    shown = [(t, readings[t] * scale) for t in window if readings.get(t) is not None and t not in EXCLUDED]
     bottom, top = min(value for _, value in shown), max(value for _, value in shown)
     points, stroke, previous = [], 0, shown[0][0]
     for time, value in shown:
-        if time - previous > MAX_GAP or previous < EXCLUDED.start <= time:
+        passes_fill = any(t in readings for t in range(previous + 1, time))
+        if time - previous > MAX_GAP or previous < EXCLUDED.start <= time or passes_fill:
             stroke += 1
         column = (time - window.start) * WIDTH // len(window)
         points.append((stroke, column, rounded((top - value) * (HEIGHT - 1), top - bottom)))
@@ -130,6 +132,17 @@ def log_calibrations(readings, starts):
     return {time: value(time, count) for time, count in readings.items()}
 
 
+def check_dropouts(readings, fill, count):
+    """Overwrites some long stretches with a fill value, and `count` single readings."""
+    starts = random.sample(range(START, START + LENGTH - 5000), 20)
+    times = [t for start in starts for t in range(start, start + random.randint(1, 5000))]
+    dropouts = dict.fromkeys(times + random.sample(range(START, START + LENGTH), count), fill)
+    run("add", "store", text=as_csv(dropouts))
+    readings.update(dropouts)
+    shown = {time: None if value == fill else value for time, value in readings.items()}
+    check_charts(shown, ["refresh"], options=f"--raw {BREAKS} --fill {fill}")
+
+
 def check_longest_log():
     """Gives a log about as many options as a command line holds, and copies it to another store."""
     options = []
@@ -174,6 +187,10 @@ def main():
     starts = sorted([START + 300_000, *random.sample(range(START, START + LENGTH), 49)])
     check_charts(log_calibrations(readings, starts), ["refresh"], options="", starts=starts)
     check_charts(readings, [], options=f"--raw {BREAKS}")
+
+    # The first is among the real counts, and makes too many runs for a chart to keep.
+    check_dropouts(readings, 7, count=20_000)
+    check_dropouts(readings, -(2**31), count=200)
     check_longest_log()
 
 
