@@ -34,11 +34,21 @@ proof fn path_fills_its_span(view: View, path: [Reading], column: Int, pixel: Pi
 
 proof fn run_is_a_path(view: View, earlier: [Reading], readings: [Reading], pixel: Pixel) {
   require readings.size > 0, view.timeline.is_run(readings)
+  require every reading in readings { not view.timeline.is_fill(reading) }
   claim view.inks(earlier + readings, pixel)
     == (view.inks(earlier + [readings[0]], pixel) or view.path_has(readings, pixel))
 
   if readings.size > 1 {
     run_is_a_path(view, earlier, readings[..readings.size - 1], pixel)
+  }
+}
+
+proof fn fill_inks_nothing(view: View, earlier: [Reading], fills: [Reading], pixel: Pixel) {
+  require every reading in fills { view.timeline.is_fill(reading) }
+  claim view.inks(earlier + fills, pixel) == view.inks(earlier, pixel)
+
+  if fills.size > 0 {
+    fill_inks_nothing(view, earlier, fills[..fills.size - 1], pixel)
   }
 }
 
@@ -69,6 +79,7 @@ proof fn span_inks_the_same(
   pixel: Pixel,
 ) {
   require run.describes(readings), view.timeline.fits(run)
+  require every reading in readings { not view.timeline.is_fill(reading) }
   require view.inks(earlier + [run.first], view.pixel_of(run.first))
 
   spec column = view.timeline.column_of(run.first.time)

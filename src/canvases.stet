@@ -46,7 +46,7 @@ spec fn View.inks(self, readings: [Reading], pixel: Pixel) -> Bool {
     or (not @timeline.is_fill(last) and @line_has(@line_start(earlier.last(), last), last, pixel))
 }
 
-// `pen` is the reading that was drawn last, and its pixel. A fill value lifts it.
+// `pen` is the reading that came last, even if it's a fill value, and its pixel.
 pub type Canvas {
   pub readonly view: View,
   pub readonly bitmap: Bitmap,
@@ -58,12 +58,7 @@ pub type Canvas {
 
 // The canvas has just the pixels that drawing every one of these readings gives.
 pub spec fn Canvas.depicts(self, readings: [Reading]) -> Bool {
-  @pen?.0
-      == (if readings.last() is some(last) and not @view.timeline.is_fill(last) {
-        last
-      } else {
-        none
-      })
+  @pen?.0 == readings.last()
     and every pixel: Pixel { @bitmap.has(pixel) == @view.inks(readings, pixel) }
 }
 
@@ -81,7 +76,9 @@ fn Canvas.draw_line(edit self, to: Reading) {
   }
 
   end = @view.pixel_of(to)
-  start = if @pen is some((last, pixel)) and @view.timeline.joins(last.time, to.time) {
+  start = if @pen is some((last, pixel))
+      and not @view.timeline.is_fill(last)
+      and @view.timeline.joins(last.time, to.time) {
     pixel
   } else {
     end
@@ -92,13 +89,15 @@ fn Canvas.draw_line(edit self, to: Reading) {
   @pen = (to, end)
 }
 
+fn Canvas.pass_over(edit self, fill: Reading) { @pen = (fill, @view.pixel_of(fill)) }
+
 pub fn Canvas.draw_reading(edit self, reading: Reading) {
   claim @view == old @view
   claim every earlier: List<Reading> {
     if (old self).depicts(earlier) { @depicts(earlier + [reading]) }
   }
 
-  if @view.timeline.is_fill(reading) { @pen = none } else { @draw_line(reading) }
+  if @view.timeline.is_fill(reading) { @pass_over(reading) } else { @draw_line(reading) }
 }
 
 pub fn Canvas.draw_run(edit self, run: Summary) {
@@ -108,12 +107,30 @@ pub fn Canvas.draw_run(edit self, run: Summary) {
   // It leaves the canvas as if every reading in the run had been drawn.
   claim every earlier: List<Reading> {
     every readings: List<Reading> {
-      if (old self).depicts(earlier) and run.describes(readings) { @depicts(earlier + readings) }
+      if (old self).depicts(earlier)
+          and run.describes(readings)
+          and @view.timeline.is_unmixed(readings) {
+        @depicts(earlier + readings)
+      }
     }
   }
 
   if @view.timeline.is_fill(run.first) {
-    @pen = none
+    @pass_over(run.last)
+    prove every earlier: List<Reading> {
+      every readings: List<Reading> {
+        if (old self).depicts(earlier)
+            and run.describes(readings)
+            and @view.timeline.is_unmixed(readings) {
+          @depicts(earlier + readings)
+        }
+      }
+    } by {
+      prove every pixel: Pixel { @bitmap.has(pixel) == @view.inks(earlier + readings, pixel) } by {
+        fill_inks_nothing(@view, earlier, readings, pixel)
+      }
+    }
+
     return
   }
 
@@ -131,7 +148,11 @@ pub fn Canvas.draw_run(edit self, run: Summary) {
 
   prove every earlier: List<Reading> {
     every readings: List<Reading> {
-      if (old self).depicts(earlier) and run.describes(readings) { @depicts(earlier + readings) }
+      if (old self).depicts(earlier)
+          and run.describes(readings)
+          and @view.timeline.is_unmixed(readings) {
+        @depicts(earlier + readings)
+      }
     }
   } by {
     prove every pixel: Pixel { @bitmap.has(pixel) == @view.inks(earlier + readings, pixel) } by {

@@ -92,7 +92,9 @@ type Drawing {
 }
   // Given the runs of some readings, as the planner's are, it has the pixels of every one of them.
   claim every readings: List<Reading> {
-    if divide(@runs, readings) { @canvas.depicts(readings) }
+    if divide(@runs, readings) and @canvas.view.timeline.keeps_fill_apart(@runs, readings) {
+      @canvas.depicts(readings)
+    }
   }
 
 fn Drawing.add<E>(edit self, run: Summary, emit: fn(Point) fails E) {
@@ -101,7 +103,9 @@ fn Drawing.add<E>(edit self, run: Summary, emit: fn(Point) fails E) {
   @canvas.draw_run(run)
   @runs = proof_only(@runs + [run])
   prove every readings: List<Reading> {
-    if divide(@runs, readings) { @canvas.depicts(readings) }
+    if divide(@runs, readings) and @canvas.view.timeline.keeps_fill_apart(@runs, readings) {
+      @canvas.depicts(readings)
+    }
   } by {
     divisions.last_part_comes_off(@runs, readings)
   }
@@ -182,13 +186,19 @@ fn fitted_extent(store: Store, timeline: Timeline, plan: Plan?) -> Extent {
   fitting.extent else Extent.between(0, 0)
 }
 
-// Whether its ends are the lowest and the highest of the readings' values.
-spec fn is_fitted(extent: Extent, timeline: Timeline, readings: [Reading]) -> Bool {
+// Whether its ends are the lowest and the highest values of the readings that aren't fill values.
+spec fn is_fitted(extent: Extent?, timeline: Timeline, readings: [Reading]) -> Bool {
+  Extent { lowest, highest } = extent
+    else return every reading in readings { timeline.is_fill(reading) }
   (every reading in readings {
-    extent.lowest <= timeline.value_of(reading) <= extent.highest
+    timeline.is_fill(reading) or lowest <= timeline.value_of(reading) <= highest
   })
-    and (any reading in readings { timeline.value_of(reading) == extent.lowest })
-    and any reading in readings { timeline.value_of(reading) == extent.highest }
+    and (any reading in readings {
+      not timeline.is_fill(reading) and timeline.value_of(reading) == lowest
+    })
+    and any reading in readings {
+      not timeline.is_fill(reading) and timeline.value_of(reading) == highest
+    }
 }
 
 // Finds an extent a run at a time, since there may be too many to keep.
@@ -197,18 +207,20 @@ type Fitting {
   extent: Extent? = none,
   runs: ProofOnly<List<Summary>> = proof_only([]),
 }
-  claim if @extent is some(extent) { is_union(extent, @timeline, @runs) } else { @runs.size == 0 }
+  claim is_union(@extent, @timeline, @runs)
 
 fn Fitting.add(edit self, run: Summary) {
   claim @runs == old @runs + [run] and @timeline == old @timeline
 
   // Given the runs of some readings, as the planner's are, it has their lowest and highest values.
   claim every readings: List<Reading> {
-    if divide(@runs, readings) and every part in @runs { @timeline.fits(part) } {
-      @extent is some(extent) and is_fitted(extent, @timeline, readings)
+    if divide(@runs, readings)
+        and @timeline.keeps_fill_apart(@runs, readings)
+        and every part in @runs { @timeline.fits(part) } {
+      is_fitted(@extent, @timeline, readings)
     }
   } by {
-    if @extent is some(extent) { runs_give_the_extent(extent, @timeline, @runs, readings) }
+    runs_give_the_extent(@extent, @timeline, @runs, readings)
   }
 
   if not @timeline.is_fill(run.first) {
@@ -224,30 +236,38 @@ fn extent_of_run(run: Summary, timeline: Timeline) -> Extent {
   Extent.between(timeline.value_of(run.lowest), timeline.value_of(run.highest))
 }
 
-spec fn is_union(extent: Extent, timeline: Timeline, runs: [Summary]) -> Bool {
+spec fn is_union(extent: Extent?, timeline: Timeline, runs: [Summary]) -> Bool {
+  Extent { lowest, highest } = extent else return every run in runs { timeline.is_fill(run.first) }
   (every run in runs {
-    extent.lowest <= extent_of_run(run, timeline).lowest
-      and extent_of_run(run, timeline).highest <= extent.highest
+    timeline.is_fill(run.first)
+      or (lowest <= extent_of_run(run, timeline).lowest
+        and extent_of_run(run, timeline).highest <= highest)
   })
-    and (any run in runs { extent_of_run(run, timeline).lowest == extent.lowest })
-    and any run in runs { extent_of_run(run, timeline).highest == extent.highest }
+    and (any run in runs {
+      not timeline.is_fill(run.first) and extent_of_run(run, timeline).lowest == lowest
+    })
+    and any run in runs {
+      not timeline.is_fill(run.first) and extent_of_run(run, timeline).highest == highest
+    }
 }
 
 proof fn runs_give_the_extent(
-  extent: Extent,
+  extent: Extent?,
   timeline: Timeline,
   runs: [Summary],
   readings: [Reading],
 ) {
   require divide(runs, readings), is_union(extent, timeline, runs)
-  require every run in runs { timeline.fits(run) }
+  require timeline.keeps_fill_apart(runs, readings), every run in runs { timeline.fits(run) }
   claim is_fitted(extent, timeline, readings)
 
   prove every run in runs { readings.has(run.lowest) and readings.has(run.highest) }
   prove every run in runs {
     every reading in readings {
       if run.spans(reading.time) {
-        extent.lowest <= timeline.value_of(reading) <= extent.highest
+        extent_of_run(run, timeline).lowest
+          <= timeline.value_of(reading)
+          <= extent_of_run(run, timeline).highest
       }
     }
   } by {

@@ -44,6 +44,7 @@ pub proof fn latest_comes_off(
   spec earlier = earlier_than(next.first.time, readings)
   claim sources.make_up(earlier)
   claim readings == earlier + within(next, readings) and next.describes(within(next, readings))
+  claim own.size == 0 or within(next, readings) == own
 
   prove every block in sources.blocks { matches(block, earlier) } by {
     divisions.matches_alike(block, readings, earlier)

@@ -41,6 +41,7 @@ pub fn each_run<E>(
   }
 
   // Each shown reading is in just one run, and each run has the right summary of its readings.
+  // Fill values are in runs of their own.
   claim if succeeds {
     every run in result.runs { timeline.fits(run) }
   }
@@ -51,7 +52,7 @@ pub fn each_run<E>(
           and pyramid.has_in_blocks(stored)
           and opened_blocks_hold(stored)
           and is_all_shown(shown, timeline, pyramid, stored) {
-        divide(result.runs, shown)
+        divide(result.runs, shown) and timeline.keeps_fill_apart(result.runs, shown)
       }
     }
   }

@@ -27,9 +27,14 @@ pub type Runs {
   pub readonly sources: ProofOnly<Sources> = proof_only(Sources {}),
   pub readonly passed: ProofOnly<List<Summary>> = proof_only([]),  // to `emit`
 }
-  // The runs summarize just what went into them.
+  // The runs summarize just what went into them, and none has fill values among other readings.
   claim every readings: List<Reading> {
     if @sources.make_up(readings) { divide(all_runs(@passed, @unfinished), readings) }
+  }
+  claim every readings: List<Reading> {
+    if @sources.make_up(readings) {
+      @timeline.keeps_fill_apart(all_runs(@passed, @unfinished), readings)
+    }
   }
   claim @sources.are_before(@reached)
   claim every run in @passed { @timeline.fits(run) and run.last.time.micros() < @reached }
@@ -106,6 +111,7 @@ pub fn Runs.cell_fits(self, summary: Summary) -> Bool {
 
 pub inline fn Runs.add_block<E>(edit self, block: Block, emit: fn(Summary) fails E) {
   proved require @is_before(block.summary.first.time), is_in_cell(@timeline, @cell, block.summary)
+  proved require not @timeline.may_mix(block.summary)
   claim if succeeds {
     @reached == block.summary.last.time.micros() + 1 and @cell == old @cell
   }
@@ -183,6 +189,7 @@ fn Runs.add_span<E>(edit self, span: Span, emit: fn(Summary) fails E) {
 fn Runs.add_shown<E>(edit self, span: Span, emit: fn(Summary) fails E) {
   proved require @can_take(span.items()), @cell.is_shown
   proved require every reading in span.items() { reading.time < @cell.to }
+  proved require @timeline.is_unmixed(span.items())
   claim if succeeds { @has_taken(old self, span.items()) }
 
   summary = span.summary()
@@ -208,6 +215,7 @@ inline fn Runs.add<E>(
 ) {
   proved require @is_before(next.first.time), is_in_cell(@timeline, @cell, next)
   proved require own.size == 0 or next.describes(own)
+  proved require if own.size == 0 { not @timeline.may_mix(next) } else { @timeline.is_unmixed(own) }
   claim if succeeds {
     @reached == next.last.time.micros() + 1 and @cell == old @cell
   }
@@ -217,6 +225,7 @@ inline fn Runs.add<E>(
   if @unfinished is some(run) and not carries_on(@timeline, run, next) { @finish(emit) }
 
   proof runs_go_on(@sources, @passed, @unfinished, next, own)
+  proof fill_stays_apart(@timeline, @sources, @passed, @unfinished, next, own)
   if edit @unfinished is some(run) { run = run.followed_by(next) } else { @unfinished = next }
   @sources = proof_only(@sources.followed_by(next, own))
   @reached = proof_only(next.last.time.micros() + 1)
@@ -255,6 +264,43 @@ proof fn runs_go_on(
     } else {
       divisions.part_goes_on(passed, earlier, next, later)
     }
+  }
+}
+
+proof fn fill_stays_apart(
+  timeline: Timeline,
+  sources: Sources,
+  passed: [Summary],
+  unfinished: Summary?,
+  next: Summary,
+  own: [Reading],
+) {
+  spec runs = all_runs(passed, unfinished)
+
+  require every readings: List<Reading> {
+    if sources.make_up(readings) {
+      divide(runs, readings) and timeline.keeps_fill_apart(runs, readings)
+    }
+  }
+
+  require sources.are_before(next.first.time.micros()), next.first.time <= next.last.time
+  require every run in runs { run.last.time < next.first.time }
+  require if own.size == 0 {
+    not timeline.may_mix(next)
+  } else {
+    next.describes(own) and timeline.is_unmixed(own)
+  }
+
+  require if unfinished is some(run) { timeline.is_fill(run.first) == timeline.is_fill(next.first) }
+
+  claim every readings: List<Reading> {
+    if sources.followed_by(next, own).make_up(readings) {
+      timeline.keeps_fill_apart(passed + [unfinished?.followed_by(next) else next], readings)
+    }
+  } by {
+    ledger.latest_comes_off(sources, next, own, readings)
+    prove timeline.is_unmixed(divisions.within(next, readings))
+    prove timeline.keeps_fill_apart(runs, divisions.earlier_than(next.first.time, readings))
   }
 }
 

@@ -61,8 +61,26 @@ pub fn Timeline.is_fill(self, reading: Reading) -> Bool { @fill == reading.value
 
 // Whether the summarized readings could have fill values among others.
 pub fn Timeline.may_mix(self, summary: Summary) -> Bool {
+  claim every readings: List<Reading> {
+    if summary.describes(readings) and not result { @is_unmixed(readings) }
+  }
+
   (lowest, highest) = (summary.lowest.value, summary.highest.value)
   @fill is some(fill) and lowest <= fill <= highest and lowest < highest
+}
+
+// Whether all of the readings are fill values, or none is.
+pub spec fn Timeline.is_unmixed(self, readings: [Reading]) -> Bool {
+  every reading in readings { @is_fill(reading) == @is_fill(readings[0]) }
+}
+
+// Whether that's so of each run's part of the readings.
+pub spec fn Timeline.keeps_fill_apart(self, runs: [Summary], readings: [Reading]) -> Bool {
+  every run in runs {
+    every reading in readings {
+      if run.spans(reading.time) { @is_fill(reading) == @is_fill(run.first) }
+    }
+  }
 }
 
 pub fn Timeline.value_of(self, reading: Reading) -> Value {
