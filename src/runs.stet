@@ -152,6 +152,7 @@ pub fn Runs.add_leaf<E>(edit self, leaf: Span, late: [Reading], emit: fn(Summary
         == is_kept(other, leaf.items().has(other), late[..at])
     }
 
+    // The latest late reading divides what's done from what's left.
     invariant every other in done { at > 0 and other.time <= late[at - 1].time }
     invariant every other in rest.items() { at == 0 or other.time > late[at - 1].time }
 
@@ -299,7 +300,6 @@ proof fn fill_stays_apart(
     }
   } by {
     ledger.latest_comes_off(sources, next, own, readings)
-    prove timeline.is_unmixed(divisions.within(next, readings))
     prove timeline.keeps_fill_apart(runs, divisions.earlier_than(next.first.time, readings))
   }
 }
