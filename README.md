@@ -1,6 +1,6 @@
 # tremor
 
-Stores months of ground motion, and charts any part of it from the few readings that decide the pixels: the first, last, lowest and highest in each column. It finds those in a pyramid of block summaries, and opens a block only if it straddles a column, a gap, an excluded period or a change of calibration, or a late reading has made it stale. The bitmap is the one that drawing every reading would give.
+Stores months of ground motion, and charts any part of it from the few readings that decide the pixels: the first, last, lowest and highest in each column. It finds those in a pyramid of block summaries, and opens a block only if it straddles a column, a gap, an excluded period or a change of calibration, a late reading has made it stale, or it may have fill values among other readings. The bitmap is the one that drawing every reading would give.
 
 ## Running it
 
@@ -112,6 +112,8 @@ Ninety days at 100 Hz, which is 778 million readings, take 1.9 GB. A chart of al
 
 On a faster machine, where the 500 charts took 1.4 s, they took 1.3 s with a log of 200 excluded periods and 50 calibrations. A chart of all ninety days then took 4 ms, and a change to the log took 0.8 ms, as a small `add` did.
 
+With 200 dropouts of up to an hour, a chart of all ninety days took 5 ms with `--fill -2147483648`. A block is opened for `--fill` if its counts differ, and COUNT is within their range. So a COUNT that the ground keeps crossing is much slower: `--fill 0` opened nearly every block, and took 3 s and 3 MB.
+
 The commands in the table take 1 to 1.6 MB of memory, but a long input that's out of order takes about 50 MB. A small `add` spends nearly all of its time starting and syncing.
 
 A long shuffled input is slow and takes extra room. Each million of its readings rewrite all the blocks that they fall among, so both costs grow with the square of its length. `compact` gets the room back, and sorting the input first avoids both.
@@ -125,12 +127,12 @@ A store from the first version of the program still opens. Its charts take about
 
 ## What's proved
 
-A *run* is a stretch of readings in one column, with no gap, excluded period or change of calibration in it. Each proof is about calls that return, so none rules out an endless loop, or a panic unless it says so.
+A *run* is a stretch of readings in one column, with no gap, excluded period or change of calibration in it. Either all of its readings are fill values, or none is. Each proof is about calls that return, so none rules out an endless loop, or a panic unless it says so.
 
 **Planning** (src/planner.stet)
 - A stored summary is used only if it spans one column, shows no gap, overlaps no excluded period, has no calibration that starts after its first reading and by its last, and has none of the store's late readings between its first and last. That holds whatever the file of blocks has in it.
-- Each shown reading is in just one run, the runs are in order, and each has the right summary. Late readings are among them, in place of any that they correct. This supposes that the stored summaries are right, and that each block which is opened reads back as it was written.
-- A chart hides just the times that are outside the window or in one of the request's or the log's excluded periods. Its gap limit is the request's, or else the log's. Two readings are joined just if there's no gap or excluded period between them.
+- Each shown reading is in just one run, the runs are in order, and each has the right summary. Late readings are among them, in place of any that they correct. No run has fill values among other readings. This supposes that the stored summaries are right, and that each block which is opened reads back as it was written.
+- A chart hides just the times that are outside the window or in one of the request's or the log's excluded periods. Its gap limit is the request's, or else the log's. Two readings are joined just if there's no gap or excluded period between them, unless one is a fill value.
 
 **The log** (src/station_logs.stet, src/calibrations.stet)
 - An amended log has just the calibrations, the excluded times and the gap limit that were put in, and those that were there and weren't taken out or replaced. An amendment is refused just if it removes a calibration that the log doesn't have.
@@ -138,8 +140,8 @@ A *run* is a stretch of readings in one column, with no gap, excluded period or 
 - The log that's chosen for a `--raw` chart is the empty one.
 
 **Drawing** (src/charts.stet, src/canvases.stet, src/axes.stet)
-- Drawing such runs inks exactly the pixels that drawing every shown reading would, whatever the calibrations and the scale.
-- An axis that's fitted to them goes from the lowest to the highest scaled value. That's whatever the signs of the factors.
+- Drawing such runs inks exactly the pixels that drawing every shown reading would, whatever the calibrations and the scale. A fill value inks nothing, and no line crosses it.
+- An axis that's fitted to them goes from the lowest to the highest scaled value, leaving out the fill values. That's whatever the signs of the factors.
 - A value is placed in the row that's nearest to its exact product with the scale, or on the edge if that's beyond the axis. Neither calibrating a count nor finding its row can overflow.
 - The readings that are chosen as a run's points are its first, last, lowest and highest, in order of time. Of tied extremes, the earliest is given.
 
@@ -162,9 +164,10 @@ A *run* is a stretch of readings in one column, with no gap, excluded period or 
 
 ## What's only tested
 
-- That a block reads back as it was written, and that moving readings into blocks, or from one block to another, loses and changes none. So that the last arrival wins all the way from the input to the store is tested too. After generated adds, refreshes, compactions and amendments, every stored summary is worked out again, and the readings, the points and the bitmap are compared with a slow model's, both with the log and with `--raw`. So that the log alters no reading, and that no other command alters the log, are tested. test/large.py compares a chart with its own drawing of a million readings, with and without 50 calibrations.
+- That a block reads back as it was written, and that moving readings into blocks, or from one block to another, loses and changes none. So that the last arrival wins all the way from the input to the store is tested too. After generated adds, refreshes, compactions and amendments, every stored summary is worked out again, and the readings, the points and the bitmap are compared with a slow model's, both with the log and with `--raw`. So that the log alters no reading, and that no other command alters the log, are tested. test/large.py compares a chart with its own drawing of a million readings, with and without 50 calibrations, and with dropouts.
 - The few lines that hand each of the planner's runs to the drawing and to the axis, and the log's calibrations to each reading, the choice of a window when none is given, and that each run is as long as it can be.
 - That each chosen reading is printed, with the right stroke, pixel and scaled value, in all its digits.
+- That a fill value gives no point, and starts a new stroke. Generated charts with `--fill` are compared with the model's, and with ones that exclude each fill value's microsecond by hand.
 - Kills, power cuts and disk failures are simulated at each file operation of each command that writes, and so are two commands at once, and a store that's swapped for another. A disk that fills up during a change has to get its room back. Each byte of a small store is damaged in turn.
 - That linked copies are stores of their own. After generated commands and copies, each is compared with a twin that shares no file. So are stores whose commands overlap at each file operation, and the first change after a copy meets the faults above. test/links.py tries copies on a real disk.
 - That a cut input stores no false reading. Generated feeds are cut at each byte.
