@@ -127,31 +127,39 @@ A store from the first version of the program still opens. Its charts take about
 
 ## What's proved
 
-A *run* is a stretch of readings in one column, with no gap, excluded period or change of calibration in it. Either all of its readings are fill values, or none is. Each proof is about calls that return, so none rules out an endless loop, or a panic unless it says so.
+A chart is made from *runs*. A run is a stretch of readings in one column, with no gap, excluded period or change of calibration in it.
+
+The proofs cover the steps below, and have these limits:
+- Passing one step's answer to the next is only tested. So is reading the command line and the input, and printing the answer.
+- Charts are proved right only if the stored summaries are right, and each block reads back as it was written. That a store stays that way is only tested.
+- Which readings count as fill values is only tested. The proofs say what's done with them.
+- Unless a rule says otherwise, it doesn't promise that a command succeeds, or ever finishes.
 
 **Planning** (src/planner.stet)
-- A stored summary is used only if it spans one column, shows no gap, overlaps no excluded period, has no calibration that starts after its first reading and by its last, and has none of the store's late readings between its first and last. That holds whatever the file of blocks has in it.
-- Each shown reading is in just one run, the runs are in order, and each has the right summary. Late readings are among them, in place of any that they correct. No run has fill values among other readings. This supposes that the stored summaries are right, and that each block which is opened reads back as it was written.
-- A chart hides just the times that are outside the window or in one of the request's or the log's excluded periods. Its gap limit is the request's, or else the log's. Two readings are joined just if there's no gap or excluded period between them, unless one is a fill value.
+- A stored summary is used only if its readings make one run, and no late reading falls among them. This rule holds even if the file of blocks is damaged.
+- Each shown reading is in just one run, the runs are in order, and each has the right summary. A late reading takes the place of any that it corrects. No run mixes fill values with other readings.
+- Apart from fill values, a chart hides just the times that are outside the window, or that its options or the log exclude. Its gap limit is its own, or else the log's.
+- In the bitmap, a reading is joined to the next unless there's a gap or an excluded period between them, or one is a fill value.
 
 **The log** (src/station_logs.stet, src/calibrations.stet)
-- An amended log has just the calibrations, the excluded times and the gap limit that were put in, and those that were there and weren't taken out or replaced. An amendment is refused just if it removes a calibration that the log doesn't have.
-- A reading's value is exactly (count − ZERO) × FACTOR for the latest calibration that has started by its own time, or else its count.
+- An amended log has just what was put in, and what was there and wasn't taken out or replaced. The only amendment that's refused is one that removes a calibration which the log doesn't have.
+- A reading's value is exactly (count − ZERO) × FACTOR, by the latest calibration that has started by its time. Before the first, it's the count.
 - The log that's chosen for a `--raw` chart is the empty one.
 
 **Drawing** (src/charts.stet, src/canvases.stet, src/axes.stet)
-- Drawing such runs inks exactly the pixels that drawing every shown reading would, whatever the calibrations and the scale. A fill value inks nothing, and no line crosses it.
-- An axis that's fitted to them goes from the lowest to the highest scaled value, leaving out the fill values. That's whatever the signs of the factors.
-- A value is placed in the row that's nearest to its exact product with the scale, or on the edge if that's beyond the axis. Neither calibrating a count nor finding its row can overflow.
-- The readings that are chosen as a run's points are its first, last, lowest and highest, in order of time. Of tied extremes, the earliest is given.
+- Drawing the runs inks exactly the pixels that drawing every shown reading would, whatever the calibrations and the scale. A fill value inks nothing, and no line crosses it.
+- A fitted axis goes from the lowest to the highest scaled value, whatever the signs of the factors. It leaves out fill values.
+- A scaled value is placed in the nearest row, or on the edge if it's beyond the axis. Neither calibrating a count nor finding its row can overflow.
+- The readings that are chosen as a run's points are its first, last, lowest and highest, in order of time. If counts tie for the lowest or the highest, the earliest is given.
 
 **Storing** (src/pyramids.stet, src/blocks.stet, src/stores.stet, src/main.stet)
-- A block is always written from contents that are in order, and is given their summary. For a leaf that's the summary of its readings, as the vector code finds it. For a parent it's that of all the readings below it, if its children's are right. That covers an add, a refresh and a compaction. A shared file that has a damaged block is copied byte for byte instead, which is only tested.
-- The blocks that have no parent, the late readings and the recent ones are each in order of time. The blocks reach every late reading, and end before the recent ones.
-- Sorting a batch of input keeps a reading for each time, which is the last to arrive. Adding those to the late and the recent readings invents none, and drops only those that they replace.
-- A change is committed only after its blocks are written out and synced. `add` reports its readings only after the commit, and `log` prints an amended log only then. With no options, `log` doesn't take the lock that changes wait for.
-- A file of blocks is removed only once a newer one has been committed, or if it's newer than the one that the manifest names.
-- An existing store's file of blocks is opened for writing only if the latest check found it unshared. That the check finds every other store which uses the file is only tested.
+- When a block of readings is written, they're in order, and it gets the right summary. So does a block of blocks, if their summaries are right. A shared file that has a damaged block is copied byte for byte instead, which is only tested.
+- The topmost blocks stay in order of time, and so do the readings that aren't in a block yet. A late reading is never after the end of the blocks, and a recent one always is.
+- Sorting a batch of input keeps the last reading to arrive for each time. Adding the batch to the readings that aren't in a block yet invents none, and drops only those that it replaces.
+- A change is committed only after its blocks are synced to disk. `add` reports its readings, and `log` prints an amended log, only after a commit. That the commit holds those readings, or that log, is only tested.
+- With no options, `log` doesn't take the lock that changes wait for.
+- A file of blocks is removed only if a newer one has been committed, or if it was never committed itself.
+- An existing store's file of blocks is opened for writing only after a check has found that no other store shares it. That the check misses none is only tested.
 - No bitmap is saved if drawing or `--verify` has failed.
 
 ## What's checked as it runs
