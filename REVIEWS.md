@@ -49,3 +49,40 @@ README.md or NOTES.md names or implies each of these, so I don't count them as b
 - Signals during an add, a file of blocks replaced during one (the add fails, and the store is as it was), symbolic links, a store inside another, a chart piped into `add`, and bitmaps sent to devices and to stores' files.
 
 I didn't try another user's permissions, a full disk or a power cut.
+
+## 2027-01-09, at 11235d9
+
+This review looked where the one above didn't. The code is the same, so that one's bug is still open. I found one more, which is small. I saw no wrong chart, lost reading or panic.
+
+### Bug: `chart` accepts or refuses the same `--max-gap`, depending on its other options
+
+**Input.** A limit that's finer than a microsecond, such as a 60 Hz step, or the `0.07500000000000001s` that a script gets from 3 × 0.025:
+
+    tremor init post
+    printf '0,1\n0.016667,2\n0.033333,3\n' | tremor add post
+    tremor chart post --max-gap 16.6667ms
+    tremor chart post --max-gap 16.6667ms --verify
+
+**The right answer.** Both should give the same chart, or both should exit with 2. README.md says that `--verify` only checks a chart, and that `--explain` only says what it used.
+
+**What it did.** The first drew the right chart. The second exited with 2, and said "--max-gap has to be a length of time, such as 250ms, 30s or 1h30m". So did the first with `--explain`, with the option before the store, or written as `--max-gap=16.6667ms`, and so did `log`. So a chart that works can't be verified or explained as it's written.
+
+### For the owner to decide
+
+README.md or NOTES.md names or implies the first two, and the others come from tools outside the program. So I don't count them as bugs.
+
+1. **After a linked backup, one unreadable sector or a nearly full disk stops the live feed.** I made a read of the file of blocks fail with an I/O error. A small `add` in order didn't notice. After `cp -al`, each one failed, until the backup was deleted. It also failed when there was no room for the copy. README.md allows that change to fail, but NOTES.md's rule 8 says that none is refused just because of links, and a block with a bad checksum doesn't stop one.
+2. **Adding the same readings again takes their room again.** I added a day's growing file once for each ten minutes of it, as a cron job might. The store took 1.4 GB, though no count had changed. Its chart was right, and `compact` brought it to 20 MB.
+3. **Making a linked backup read-only stops the original.** After `cp -al post backup` and `chmod -R a-w backup`, `add`, `log --max-gap 1s` and `compact` of `post` all said "access is denied". Deleting the backup didn't mend it, but `chmod u+w post/*` did. README.md calls the copy "a store of its own", and doesn't say that the two share their permissions.
+4. **An archive that's made during a feed may not open.** With ninety days and ten-second batches, 3 of 57 copies by `tar --sort=name` said that their blocks were damaged. `tar` warned each time, and 560 copies by `cp -a` all opened. README.md only advises `flock` for linked copies.
+
+### What I tried
+
+- About 5,400 faults, injected with strace into the built program's file calls: I/O errors, a full disk, denied access, interruptions and kills. They covered each command that writes, with and without a linked copy. Every change was whole or absent, the copy was untouched, and running the command again worked and left no stray file.
+- 1,500 random stores that were begun by four earlier versions, built from the history, and then passed on to later ones. All kept their readings, and gave the same points as a fresh store. Without `--fill`, a chart of ninety days is as fast as it was before that option.
+- 530 days at 100 Hz, which is 4.6 billion readings and 11 GB, with a late spike, a refresh, a compaction and `--verify`. Ninety days added behind a newer day, and thirty added newest first or after a reading in 2540. A chart with 28,000 excluded periods.
+- 120 stores of up to four million readings, with repeats and disorder at the edges of `add`'s batches, against a model. The counts of `--explain` added up too.
+- 10,000 inputs with one byte changed, read both the quick way and the plain way, which agreed. Thousands of odd command lines, read both ways, which differed only as above.
+- Closed standard streams, non-blocking pipes, named pipes, a reset socket, a terminal that hangs up, odd names for a store, and a read-only store.
+
+I didn't try a second user, a disk that's really full or failing, or a power cut.
