@@ -1086,3 +1086,36 @@ test "a damaged block stops a linked store's feed no more than a plain one's, an
     expect io.read("backup/blocks.1") == saved
   })
 }
+
+// Does what `chmod -R a-w` does.
+fn make_read_only(store: Str) {
+  for path in paths_in(store) { file_details.chmod(path, mode_of(path) & ~0o222) }
+}
+
+// A store's files, and then its folder.
+fn paths_in(store: Str) -> List<Path> {
+  var paths = List<Path>()
+  for name in io.list_names("./{store}") { paths.push("./{store}/{name}") }
+  paths.push("./{store}")
+  paths
+}
+
+fn mode_of(path: Path) -> Int {
+  file_details.metadata(path, follow: false)?.mode else panic("the file is there")
+}
+
+test "a read-only backup doesn't stop the feed, even once it's deleted" with scenarios {
+  scenarios.run(main, autostart: false, () => {
+    _ = output_of("init post")
+    _ = output_of("add post", input: List.filled_by(1000, n => "{n},1\n").join(""))
+    copy_by_links("post", "backup")
+    make_read_only("backup")
+    if each(false, true) {
+      file_details.chmod("backup", 0o755)
+      io.remove_tree("backup")
+    }
+
+    _ = output_of(each("info post", "log post --max-gap 1s", "refresh post", "compact post"))
+    expect output_of("add post", input: "1000,2\n") == "added 1 reading\n"
+  })
+}
