@@ -920,7 +920,7 @@ fn readings_in(store: Str) -> Text {
 
 // Each step picks one of the stores that there are so far.
 type Pick = Int where 0 <= it < 4
-type Action = link | change(Change) | feed(i8) | refused_feed
+type Action = link | make_read_only | change(Change) | feed(i8) | refused_feed
 type Steps = List<(Pick, Action)> where it.size <= 12
 
 test "after any commands on any linked copies, each store holds just what its twin does" (
@@ -930,7 +930,7 @@ test "after any commands on any linked copies, each store holds just what its tw
   with_stale_store(() => {
     make_twin("s", "s")
     copy_with_twin("s", "backup")
-    var names: List<Text> = ["s", "backup"]
+    var names: List<Text> = ["s", "backup"], read_only = Map<Text, Snapshot>()
     for at, (pick, action) in steps {
       store = names[pick % names.size]
       lines = List.filled_by(3, n => "{20 + 3 * at + n},VALUE\n").join("")
@@ -939,6 +939,12 @@ test "after any commands on any linked copies, each store holds just what its tw
           copy_with_twin(store, "copy{at}")
           names.push("copy{at}")
         }
+        :make_read_only => {
+          make_read_only(store)
+          read_only[store] = snapshot_of(store)
+        }
+        :change(change) if read_only.has(store) => expect is_denied(change.on(store))
+        :feed(_) | :refused_feed if read_only.has(store) => expect is_denied("add {store} more")
         :change(change) =>
           expect output_of(change.on(store)) == output_of(change.on("twin-{store}"))
         :feed(value) => {
@@ -953,6 +959,7 @@ test "after any commands on any linked copies, each store holds just what its tw
     }
 
     for store in names { expect is_like_twin(store) }
+    for store, before in read_only { expect snapshot_of(store) == before }
   })
 }
 
@@ -1104,6 +1111,19 @@ fn mode_of(path: Path) -> Int {
   file_details.metadata(path, follow: false)?.mode else panic("the file is there")
 }
 
+// The name, the mode and the contents of each of a store's files.
+type Snapshot = List<(Text, Int, List<u8>)>
+
+fn snapshot_of(store: Str) -> Snapshot {
+  io.list_names("./{store}")
+    .map(name => (name, mode_of("./{store}/{name}"), io.read("./{store}/{name}")))
+}
+
+fn is_denied(command: Str) -> Bool {
+  ended = run_command(command)
+  ended.exit_code == 1 and ended.stdout == "" and ended.stderr.contains("access is denied")
+}
+
 test "a read-only backup doesn't stop the feed, even once it's deleted" with scenarios {
   scenarios.run(main, autostart: false, () => {
     _ = output_of("init post")
@@ -1117,5 +1137,48 @@ test "a read-only backup doesn't stop the feed, even once it's deleted" with sce
 
     _ = output_of(each("info post", "log post --max-gap 1s", "refresh post", "compact post"))
     expect output_of("add post", input: "1000,2\n") == "added 1 reading\n"
+  })
+}
+
+test "a store with readable files can be changed, at the cost of one compaction" with scenarios {
+  set_time_limit(120s)
+  change = each(Change.all)
+  with_stale_store(() => {
+    make_twin("s", "s")
+    if each(false, true) { copy_by_links("s", "backup") }
+    for name in ["manifest", "blocks.1"] { file_details.chmod("s/{name}", each(0o400, 0o644)) }
+    for next in [change, Change.log, Change.add_more, Change.add_late, Change.refresh] {
+      expect output_of(next.on("s")) == output_of(next.on("twin-s"))
+    }
+
+    expect is_like_twin("s") and io.list_names("s") is ["blocks.1" | "blocks.2", "manifest"]
+  })
+}
+
+test "wherever in a change its backup is made and protected, the change succeeds" with scenarios {
+  set_time_limit(120s)
+  change = each(Change.all)
+  with_store(() => {
+    var operation = 0, was_paused = true
+    while was_paused {
+      operation += 1
+      store = "s{operation}"
+      make_twin("s", store)
+      io.rename("./twin-{store}", "./{store}")
+      (_, backed_up) = sim.pause_at_file_operation(
+        operation,
+        1m,
+        () => output_of(change.on(store)),
+        _ => {
+          copy_by_links(store, "backup{operation}")
+          make_read_only("backup{operation}")
+        },
+      )
+
+      was_paused = backed_up is not none
+      expect output_of("add {store} more") == "added 4 readings\n"
+    }
+
+    expect operation > 2
   })
 }
