@@ -16,6 +16,7 @@
 10. Each reading is drawn by the calibration for its own time, whichever of the two arrived first, and no spike disappears beside a change of calibration.
 11. The log never alters a reading, so `--raw` always gives the chart that a store with no log would.
 12. A fill value is never drawn, never stretches the axis, and no line crosses it.
+13. Making a backup read-only never stops the original.
 
 ## Other rules
 - A reading is a time, to the microsecond, and a whole number of counts that fits in 32 bits. A store holds one channel.
@@ -45,10 +46,11 @@
 - Any command can be run again safely after a failure. `init` leaves an existing store's readings and shape alone.
 - A reading is late if blocks had already been built up to its time. Until a refresh, `info` counts both a late correction and the reading that it replaces.
 - The space of replaced blocks is only freed by `compact`, which needs room for a second copy of the store. The copy keeps the group and the permissions, and the owner too if root makes it.
-- A change, other than one to the log, moves a store's blocks to a new file, as `compact` does, if their file has another link, or is still in use by a command of a store that had one. If a block is damaged, `compact` fails, but any other change copies the file as it is, with its damage and its replaced blocks.
+- A change, other than one to the log, moves a store's blocks to a new file, as `compact` does, if their file is read-only, has another link, or is still in use by a command of a store that had one. If a block is damaged, `compact` fails, but any other change copies the file as it is, with its damage and its replaced blocks.
+- When a change replaces a file that's read-only or another user's, the new one can be written by its owner, and by those of its readers who can write the folder. So a group that shares a store pays for just one copy.
 - If a change commits while `cp -al` is running, the copy may fail to open, though the original is safe. README.md says how to avoid that with `flock`.
 - If a store is deleted while an `add` of it is still running, a copy that was linked during that add only notices the writer on Linux, on a local disk, and as the file's owner or root. Elsewhere the add could overwrite the copy's newer readings.
-- A change that fails frees the space that it took. If it's killed, the next change does. Files in a store that are named `blocks.1`, `blocks.2` and so on are the program's to remove.
+- A change that fails frees the space that it took. If it's killed, the next change does. Files in a store that are named `.manifest.draft`, `blocks.1`, `blocks.2` and so on are the program's to remove.
 - A chart only finds damage in the blocks that it opens, and `--verify` opens them all. A block whose contents are out of order, or don't match its summary, counts as damaged.
 - Points are printed in batches, and the bitmap is saved last. A chart that fails, or whose output is closed early, may print some points and save no bitmap.
 - Once this version has changed a store, earlier versions of the program refuse it as damaged.

@@ -95,6 +95,8 @@ A copy that's made with hard links, as by `cp -al post backup`, is a store of it
 
 Making the copy costs almost nothing, and the next change pays instead. An `init`, `add` or `refresh` of a store that shares its blocks first gives it its own, which takes the time and room of a `compact`. For ninety days at 100 Hz, that was 4 s and another 1.9 GB. If that change fails or is killed, neither store loses anything, and the next one starts again. Once a store shares nothing, it's as fast as before. A change to the log copies no blocks.
 
+A store can be changed if its folder is writable and its files are readable. So `chmod -R a-w backup` makes the backup refuse changes, but doesn't stop the original, though linked files share their permissions. A read-only file of blocks is copied just as a shared one is, and only once. The backup keeps its contents and its permissions.
+
 `cp` links one file at a time, so if a change commits in between, the copy may lack its blocks. `tremor info backup` then says so. While a feed is running, use `flock post cp -al post backup`, which takes its turn among the changes.
 
 ## Speed
@@ -153,7 +155,7 @@ The proofs cover the steps below, and have these limits:
 - The readings that are chosen as a run's points are its first, last, lowest and highest, in order of time. If counts tie for the lowest or the highest, the earliest is given.
 
 **Storing** (src/pyramids.stet, src/blocks.stet, src/stores.stet, src/main.stet)
-- When a block of readings is written, they're in order, and it gets the right summary. So does a block of blocks, if their summaries are right. A shared file that has a damaged block is copied byte for byte instead, which is only tested.
+- When a block of readings is written, they're in order, and it gets the right summary. So does a block of blocks, if their summaries are right. A shared or read-only file that has a damaged block is copied byte for byte instead, which is only tested.
 - The topmost blocks stay in order of time, and so do the readings that aren't in a block yet. A late reading is never after the end of the blocks, and a recent one always is.
 - Sorting a batch of input keeps the last reading to arrive for each time. Adding the batch to the readings that aren't in a block yet invents none, and drops only those that it replaces.
 - A change is committed only after its blocks are synced to disk. `add` reports its readings, and `log` prints an amended log, only after a commit. That the commit holds those readings, or that log, is only tested.
@@ -177,7 +179,7 @@ The proofs cover the steps below, and have these limits:
 - That each chosen reading is printed, with the right stroke, pixel and scaled value, in all its digits.
 - That a fill value gives no point, and starts a new stroke. Generated charts with `--fill` are compared with the model's, and with ones that exclude each fill value's microsecond by hand.
 - Kills, power cuts and disk failures are simulated at each file operation of each command that writes, and so are two commands at once, and a store that's swapped for another. A disk that fills up during a change has to get its room back. Each byte of a small store is damaged in turn.
-- That linked copies are stores of their own. After generated commands and copies, each is compared with a twin that shares no file. So are stores whose commands overlap at each file operation, and the first change after a copy meets the faults above. test/links.py tries copies on a real disk.
+- That linked copies are stores of their own. After generated commands and copies, each is compared with a twin that shares no file. So are stores whose commands overlap at each file operation, and the first change after a copy meets the faults above. Some of the copies are made read-only, and have to refuse changes while the others accept them. test/links.py tries copies on a real disk.
 - That a cut input stores no false reading. Generated feeds are cut at each byte.
 - Reading the input, the shape of a slanted line, writing CSV, PBM and the log, and `--verify` itself.
 - The quick ways of reading lines and the command line, adding and writing are each compared with a plain way, on generated inputs. So is which blocks a plan reads.

@@ -8,6 +8,7 @@ import crc
 import file_details
 import io
 import ./divisions { divide, matches, within }
+import ./permissions
 import ./series { Reading, is_ascending }
 import ./summaries { Summary }
 import ./traces { Malformed, Span, Trace }
@@ -123,9 +124,9 @@ pub fn BlockFile.open_to_write(folder: io.Folder, name: Str, size: Size) -> Bloc
   BlockFile { file, written: size }
 }
 
-// Makes an empty file, with the owner, group and permissions of the one that it's to replace.
+// Makes an empty file, to take the place of another.
 pub fn BlockFile.create(folder: io.Folder, name: Str, replacing: Str) -> BlockFile {
-  file = folder.create_new(name, replacing: replacing)
+  file = permissions.create_successor(folder, name, replacing)
   folder.sync()
   BlockFile { file, written: 0 }
 }

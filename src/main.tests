@@ -1063,6 +1063,15 @@ test "whatever fails in the first change after a copy, neither store loses anyth
   with_linked_stores(() => check_all_or_nothing(command, reads: reads))
 }
 
+test "nor if the copy was made read-only" with scenarios {
+  set_time_limit(120s)
+  change = each(Change.add_more, Change.log)
+  with_linked_stores(() => {
+    make_read_only("backup")
+    check_all_or_nothing(change.arguments, reads: state_commands + ["chart backup --verify"])
+  })
+}
+
 test "only the first change after a copy moves the blocks, and they keep their permissions"
     with scenarios {
   with_store(() => {
@@ -1152,6 +1161,21 @@ test "a store with readable files can be changed, at the cost of one compaction"
     }
 
     expect is_like_twin("s") and io.list_names("s") is ["blocks.1" | "blocks.2", "manifest"]
+  })
+}
+
+test "after a read-only backup, the group that shares a store can write its files again"
+    with scenarios {
+  with_store(() => {
+    for path in paths_in("s") {
+      file_details.chown(path, none, 50)
+      file_details.chmod(path, mode_of(path) & 0o770 | 0o020)
+    }
+
+    copy_by_links("s", "backup")
+    make_read_only("backup")
+    _ = output_of("add s more")
+    for name in ["manifest", "blocks.2"] { expect access_to(name) == (0, 50, 0o660) }
   })
 }
 

@@ -7,15 +7,18 @@
 //
 // A copy that's made with hard links shares its file of blocks with the original, and each has its
 // own idea of where the blocks end. So a shared file is left alone: a change starts by copying its
-// store's blocks to a new one, as a compaction does.
+// store's blocks to a new one, as a compaction does. The two share the file's permissions as well,
+// so one that's read-only is left alone in the same way.
 import bytes { Bytes }
 import crc
 import io { Folder }
 import ./blocks { BlockFile, Damaged }
+import ./permissions
 import ./pyramids { Pyramid, SavedPyramid, Shape }
 import ./station_logs { Amendment, StationLog }
 
 const manifest_name = "manifest"
+const draft_name = ".manifest.draft"
 
 // `generation` is the number in the name of the file of blocks.
 data Manifest {
@@ -89,7 +92,7 @@ pub fn change<E>(path: Path, apply: fn(edit Store) fails E) {
 }
 
 // Waits for any other change, and returns the new log. The log is in the manifest, so blocks that
-// are shared can stay shared.
+// are shared or read-only can stay so.
 pub fn amend_log(path: Path, amendment: Amendment) -> StationLog {
   claim before load_manifest(_) { Folder.lock returned _ }
 
@@ -97,11 +100,9 @@ pub fn amend_log(path: Path, amendment: Amendment) -> StationLog {
   _lock = folder.lock()
   manifest = load_manifest(folder)
   log = manifest.log.amended(amendment)
-  var store = if manifest.shares_blocks(folder) {
+  var store = open_in_place(folder, manifest) else {
     remove_unfinished_copy(folder)
     open_to_read(folder)
-  } else {
-    open_to_write(folder, manifest)
   }
 
   store.log = log
@@ -117,21 +118,23 @@ pub fn compact(path: Path) {
 }
 
 fn change_locked<E>(folder: Folder, apply: fn(edit Store) fails E) {
-  manifest = load_manifest(folder)
-  if manifest.shares_blocks(folder) {
-    change_in_new_file(folder, :keep, apply)
-  } else {
-    change_in_place(folder, manifest, apply)
+  match take open_in_place(folder, load_manifest(folder)) {
+    some(store) => change_in_place(folder, store, apply)
+    none => change_in_new_file(folder, :keep, apply)
   }
 }
 
-fn Manifest.shares_blocks(self, folder: Folder) -> Bool {
-  blocks.is_shared(folder, blocks_name(@generation), @blocks_size)
+// Returns none if the file of blocks is shared or read-only.
+fn open_in_place(folder: Folder, take manifest: Manifest) -> Store? {
+  if blocks.is_shared(folder, blocks_name(manifest.generation), manifest.blocks_size) {
+    return none
+  }
+
+  open_to_write(folder, manifest) catch io.Error { reason: :denied, .. } { none }
 }
 
 // A copy that's linked meanwhile is safe, since this leaves the committed blocks alone.
-fn change_in_place<E>(folder: Folder, take manifest: Manifest, apply: fn(edit Store) fails E) {
-  var store = open_to_write(folder, manifest)
+fn change_in_place<E>(folder: Folder, take store: Store, apply: fn(edit Store) fails E) {
   {
     apply(edit store)
     commit(folder, store)
@@ -142,8 +145,8 @@ fn change_in_place<E>(folder: Folder, take manifest: Manifest, apply: fn(edit St
   }
 }
 
-// What to do about a damaged block. A change that only copies the blocks because they're shared
-// keeps it, or else a backup could stop the live feed.
+// What to do about a damaged block. A change that only copies the blocks because they're shared or
+// read-only keeps it, or else a backup could stop the live feed.
 type OnDamage = refuse | keep
 
 fn change_in_new_file<E>(folder: Folder, on_damage: OnDamage, apply: fn(edit Store) fails E) {
@@ -198,7 +201,7 @@ fn restore(folder: Folder, take saved: SavedPyramid) -> Pyramid {
 // Every change is saved here.
 fn commit(folder: Folder, take store: Store) {
   // The manifest isn't replaced until the blocks have been synced.
-  claim before Folder.save(_, _, _, _, _) { io.File.sync returned _ }
+  claim before save_manifest(_, _) { io.File.sync returned _ }
 
   store.file.sync()
   Store { generation, pyramid, file, log } = take store
@@ -244,9 +247,21 @@ fn load_manifest(folder: Folder) -> Manifest {
   bytes.try_decode<Manifest>(saved[4..]) else fail damaged
 }
 
+// `Folder.save` would refuse to replace a manifest that's read-only.
 fn save_manifest(folder: Folder, manifest: Manifest) {
   var saved = List.filled(4, u8(0))
   bytes.encode_to(manifest, edit saved)
   saved.store_le32(0, crc.crc32(0, saved[4..]))
-  folder.save(manifest_name, saved)
+  if folder.exists(draft_name) { folder.remove(draft_name) }
+  {
+    draft = permissions.create_successor(folder, draft_name, manifest_name)
+    draft.add(saved)
+    draft.close()
+
+    // This syncs the draft first, and the folder afterward.
+    folder.rename(draft_name, manifest_name)
+  } catch e {
+    folder.remove(draft_name) catch _ {}
+    fail e
+  }
 }

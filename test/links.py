@@ -1,9 +1,11 @@
 #!/usr/bin/env python3
 """Tries hard-linked copies of a store on a real disk, with the system's own links and locks."""
+import ctypes
 import os
 import shutil
 import subprocess
 from concurrent.futures import ThreadPoolExecutor
+from pathlib import Path
 from subprocess import PIPE
 
 PROGRAM = os.environ["PROGRAM"]
@@ -90,7 +92,32 @@ def add_that_outlasts_its_link():
     assert values_in("backup") == [1] * 1000 + [3] * 1000
 
 
-for case in [copies_during_a_feed, chart_that_outlasts_its_link, add_that_outlasts_its_link]:
+def files_in(store):
+    return {file.name: (file.stat().st_mode, file.read_bytes()) for file in Path(store).iterdir()}
+
+
+def read_only_backup():
+    back_up("backup")
+    subprocess.run(["chmod", "-R", "a-w", "backup"], check=True)
+    before = files_in("backup")
+    changes = [["log", "--max-gap", "1s"], ["add"], ["refresh"], ["init"], ["compact"]]
+    for number, change in enumerate(changes):
+        refused = start(*change, "backup")
+        assert "access is denied" in refused.communicate()[1] and refused.returncode == 1
+        run(*change, "post")
+        add("post", 1000 + number, 1, 2)
+    assert sorted(os.listdir("post")) == ["blocks.3", "manifest"]
+    assert values_in("post") == [1] * 1000 + [2] * 5
+    assert files_in("backup") == before
+    os.chmod("backup", 0o755)
+
+
+# Root's commands would ignore the modes of files, so they start without that right.
+PR_CAPBSET_DROP, CAP_DAC_OVERRIDE = 24, 1
+if os.geteuid() == 0:
+    ctypes.CDLL(None).prctl(PR_CAPBSET_DROP, CAP_DAC_OVERRIDE, 0, 0, 0)
+
+for case in [copies_during_a_feed, chart_that_outlasts_its_link, add_that_outlasts_its_link, read_only_backup]:
     os.mkdir(case.__name__)
     os.chdir(case.__name__)
     run("init", "post")
