@@ -3,8 +3,8 @@ import file_details
 import sim
 import tasks
 import server/scenarios {
-  CommandResult, check_all_or_nothing, check_concurrent, main_host, read_file, read_file_bytes,
-  remove_file, run_command, start_command, write_file,
+  CommandResult, HostProcess, check_all_or_nothing, check_concurrent, main_host, read_file,
+  read_file_bytes, remove_file, run_command, start_command, write_file,
 }
 
 // Runs a test on a machine whose store `s` has the readings in `quiet`, in tiny blocks.
@@ -1204,5 +1204,29 @@ test "wherever in a change its backup is made and protected, the change succeeds
     }
 
     expect operation > 2
+  })
+}
+
+// Starts a batch of a live feed, which lasts until its input is closed.
+fn start_batch(store: Str, second: Int) -> HostProcess {
+  batch = start_command("add {store}")
+  batch.type_text("{second},1\n")
+  batch
+}
+
+test "a change waits for a feed's current batch, and not for the next" with scenarios {
+  with_store(() => {
+    current = start_batch("s", 20)
+    _ = tasks.sleep(1s)
+    waiting = start_command("add s", piped_input: "5,5\n".bytes)
+    _ = tasks.sleep(15s)
+    current.close_input()
+    expect current.wait_for_exit(1s) == 0
+    next = start_batch("s", 21)
+
+    expect waiting.wait_for_exit(1s) == 0 and waiting.stdout() == "added 1 reading\n"
+    expect waiting.stderr() == ""
+    next.close_input()
+    expect next.wait_for_exit(1s) == 0
   })
 }
