@@ -1230,3 +1230,65 @@ test "a change waits for a feed's current batch, and not for the next" with scen
     expect next.wait_for_exit(1s) == 0
   })
 }
+
+// A change that starts this many milliseconds after the one before, and may be killed as it waits.
+data Waiter { change: Change, delay: Delay, is_killed: Bool }
+type Delay = Int where 1 <= it <= 12_000
+type Waiters = List<Waiter> where it.size <= 5
+
+test "whatever changes are waiting, they all go before the next batch, and hold up nothing else" (
+  waiters: Waiters,
+) with scenarios {
+  set_time_limit(120s)
+  with_stale_store(() => {
+    make_twin("s", "s")
+    current = start_batch("s", 20)
+    _ = tasks.sleep(1s)
+    started = waiters.map(waiter => {
+      process = start_command(waiter.change.arguments)
+      _ = tasks.sleep(waiter.delay * 1ms)
+      process
+    })
+
+    _ = tasks.sleep(1s)
+    copy_by_links("s", "backup")
+    for command in ["chart s", "log s", "info s", "add backup more"] { _ = output_of(command) }
+    for at, process in started {
+      expect process.exit_code() is none
+      if waiters[at].is_killed { process.signal(:kill) }
+    }
+
+    current.close_input()
+    expect current.wait_for_exit(1s) == 0
+    _ = output_of("add twin-s", input: "20,1\n")
+    next = start_batch("s", 21)
+    for at, process in started {
+      if waiters[at].is_killed { continue }
+      expect process.wait_for_exit(1s) == 0 and process.stderr() == ""
+      expect process.stdout() == output_of(waiters[at].change.on("twin-s"))
+    }
+
+    expect is_like_twin("s")
+    next.close_input()
+    expect next.wait_for_exit(1s) == 0
+  })
+}
+
+test "changes that wait for another program's flock then go in the order that they came"
+    with scenarios {
+  with_store(() => {
+    lock = io.lock("s/")
+    started = List.filled_by(6, n => {
+      process = start_command("log s --exclude {n} {n + 1}")
+      _ = tasks.sleep(3s)
+      process
+    })
+
+    expect output_of("log s") == ""
+    _ = take lock
+    for n, process in started {
+      expect process.wait_for_exit(1s) == 0 and process.stderr() == ""
+      expect process.stdout() == "--exclude 1970-01-01T00:00:00Z 1970-01-01T00:00:0{n + 1}Z\n"
+    }
+  })
+}
