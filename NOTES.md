@@ -17,6 +17,7 @@
 11. The log never alters a reading, so `--raw` always gives the chart that a store with no log would.
 12. A fill value is never drawn, never stretches the axis, and no line crosses it.
 13. Making a backup read-only never stops the original.
+14. No change is passed over by a feed's later batches.
 
 ## Other rules
 - A reading is a time, to the microsecond, and a whole number of counts that fits in 32 bits. A store holds one channel.
@@ -42,6 +43,8 @@
 - `add` skips blank lines and the heading `time,value`. One bad line refuses the whole input.
 - Times are in the years 0 to 9999. A leap second, or a time finer than a microsecond, is refused.
 - `add` commits when its input ends, and other changes wait until then. So a live feed should run it once for each batch. Charts never wait.
+- A change that's waiting prints nothing, and gives up its place if it's killed. If it's suspended, as by Ctrl-Z, it keeps its place, and the changes behind it wait too.
+- `flock post COMMAND` isn't in the queue, and usually goes next. The queue is made of Linux's locks on bytes of the store's folder. On a disk that has none, changes still wait for each other, but in no order.
 - A command stays with the store that it opened, even if that's moved and another takes its name.
 - Any command can be run again safely after a failure. `init` leaves an existing store's readings and shape alone.
 - A reading is late if blocks had already been built up to its time. Until a refresh, `info` counts both a late correction and the reading that it replaces.

@@ -54,6 +54,8 @@ Points with the same stroke are joined, and a gap, an excluded period or a fill 
 
 Each line of `add`'s input has to end with a newline, since a feed that died while writing `3,12345` may have left `3,12`. A last line without one refuses the whole input, as any bad line does, whether it's from a file or standard input. A carriage return alone isn't a newline. A last line that's blank or the heading `time,value` needs none.
 
+Changes to a store take turns, in the order that they came. So one that's made during a live feed waits for the current batch, and goes before the next. `flock post COMMAND` takes its turn among them. Charts never wait, and no store waits for another.
+
 The program exits with 1 for a failure, 2 for a wrong command line, and 101 if its output can't be written.
 
 ## The station log
@@ -180,6 +182,7 @@ The proofs cover the steps below, and have these limits:
 - That a fill value gives no point, and starts a new stroke. Generated charts with `--fill` are compared with the model's, and with ones that exclude each fill value's microsecond by hand.
 - Kills, power cuts and disk failures are simulated at each file operation of each command that writes, and so are two commands at once, and a store that's swapped for another. A disk that fills up during a change has to get its room back. Each byte of a small store is damaged in turn.
 - That linked copies are stores of their own. After generated commands and copies, each is compared with a twin that shares no file. So are stores whose commands overlap at each file operation, and the first change after a copy meets the faults above. Some of the copies are made read-only, and have to refuse changes while the others accept them. test/links.py tries copies on a real disk.
+- That changes go in order. Generated ones wait behind a batch, where some are killed, and the rest have to finish before the next batch does. test/turns.py does that with real locks.
 - That a cut input stores no false reading. Generated feeds are cut at each byte.
 - Reading the input, the shape of a slanted line, writing CSV, PBM and the log, and `--verify` itself.
 - The quick ways of reading lines and the command line, adding and writing are each compared with a plain way, on generated inputs. So is which blocks a plan reads.

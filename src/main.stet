@@ -16,6 +16,7 @@ import ./scanners
 import ./shortcuts { Shortcut }
 import ./station_logs { Amendment }
 import ./stores { Store }
+import ./turns
 
 // Nothing else changes a file, so there's no way around the rules below.
 claim never uses files except [
@@ -24,6 +25,7 @@ claim never uses files except [
   io.Folder.open_to_edit,
   io.Folder.lock,
   io.File.lock,
+  turns.join_queue,
   blocks.BlockFile.open_to_write,
   blocks.BlockFile.create,
   blocks.BlockFile.write_out,

@@ -16,6 +16,7 @@ import ./blocks { BlockFile, Damaged }
 import ./permissions
 import ./pyramids { Pyramid, SavedPyramid, Shape }
 import ./station_logs { Amendment, StationLog }
+import ./turns
 
 const manifest_name = "manifest"
 const draft_name = ".manifest.draft"
@@ -46,7 +47,7 @@ pub type Store {
 // A store that's already there keeps its readings and its shape.
 pub fn create(path: Path, shape: Shape) {
   folder = Folder.open_or_create(path)
-  _lock = folder.lock()
+  _lock = turns.wait_for_turn(folder)
 
   // An old store is committed again too, since the run that made it may have died before its sync.
   if has_manifest(folder) {
@@ -87,7 +88,7 @@ pub fn change<E>(path: Path, apply: fn(edit Store) fails E) {
   claim before load_manifest(_) { Folder.lock returned _ }
 
   folder = folder_to_edit(path)
-  _lock = folder.lock()
+  _lock = turns.wait_for_turn(folder)
   change_locked(folder, apply)
 }
 
@@ -97,7 +98,7 @@ pub fn amend_log(path: Path, amendment: Amendment) -> StationLog {
   claim before load_manifest(_) { Folder.lock returned _ }
 
   folder = folder_to_edit(path)
-  _lock = folder.lock()
+  _lock = turns.wait_for_turn(folder)
   manifest = load_manifest(folder)
   log = manifest.log.amended(amendment)
   var store = open_in_place(folder, manifest) else {
@@ -113,7 +114,7 @@ pub fn amend_log(path: Path, amendment: Amendment) -> StationLog {
 // Frees the space of the blocks that refreshes have replaced, by moving the rest to a new file.
 pub fn compact(path: Path) {
   folder = folder_to_edit(path)
-  _lock = folder.lock()
+  _lock = turns.wait_for_turn(folder)
   change_in_new_file(folder, :refuse, (edit _store) => {})
 }
 
