@@ -1292,3 +1292,29 @@ test "changes that wait for another program's flock then go in the order that th
     }
   })
 }
+
+fn says_damaged(ended: CommandResult, exit_code: Int, stdout: Str) -> Bool {
+  ended.exit_code == exit_code and ended.stdout == stdout and ended.stderr.contains("is damaged")
+}
+
+test "late readings in a damaged block stay late, and don't refuse their add" with scenarios {
+  scenarios.run(main, autostart: false, () => {
+    _ = output_of("init post --block-size 4 --max-late 1")
+    _ = output_of("add post", input: "0,1\n1,2\n2,3\n3,4\n")
+    write_file("post/blocks.1", "X".repeat(1024))
+    input = "0.5,9\n2.5,9\n10,1\n10.016667,2\n10.033333,3\n"
+    expect says_damaged(run_command("add post", input: input), 0, "added 5 readings\n")
+
+    refresh = run_command("refresh post")
+    expect says_damaged(refresh, 1, "") and refresh.stderr.contains("1970-01-01T00:00:03Z")
+    expect output_of("info post") == """
+      first: 1970-01-01T00:00:00Z
+      last: 1970-01-01T00:00:10.033333Z
+      readings in blocks: 4
+      recent readings: 3
+      late readings: 2
+      levels: 1
+
+      """
+  })
+}
