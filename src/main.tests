@@ -6,6 +6,9 @@ import server/scenarios {
   CommandResult, HostProcess, check_all_or_nothing, check_concurrent, main_host, read_file,
   read_file_bytes, remove_file, run_command, start_command, write_file,
 }
+import ./blocks { Block, BlockFile }
+import ./model { Arrival, Batch, Model }
+import ./series { Reading }
 
 // Runs a test on a machine whose store `s` has the readings in `quiet`, in tiny blocks.
 fn with_store(scene: fn()) {
@@ -1316,5 +1319,101 @@ test "late readings in a damaged block stay late, and don't refuse their add" wi
       levels: 1
 
       """
+  })
+}
+
+fn as_lines(readings: [Reading]) -> Text {
+  readings.map(reading => "{Timestamp.of(reading.time)},{reading.value}\n").join("")
+}
+
+// Each reading that a chart of `s` shows, in the form that `as_lines` gives.
+fn lines_shown(arguments: Str) -> Text {
+  points = output_of("chart s --max-gap 0s --width 1 --height 1 {arguments}").lines()
+  points[1..].map(point => "{point.split(',').list()[3..].join(",")}\n").join("")
+}
+
+// These blocks, and all that are below them.
+fn with_descendants(file: BlockFile, tops: [Block]) -> List<Block> {
+  var found = List<Block>()
+  for block in tops {
+    found.push(block)
+    if file.read(block) is :children(children) { found.append(with_descendants(file, children)) }
+  }
+
+  found
+}
+
+// Damages some blocks of `s`, or mends them if it did so before.
+fn flip_bits_of(chosen: [Block]) {
+  name = io.list_names("s")[0]
+  var saved = io.read("s/{name}")
+  for block in chosen { saved[block.place.offset] ^= 0x40 }
+  write_file("s/{name}", saved)
+}
+
+fn Block.has(self, reading: Reading) -> Bool {
+  @summary.first.time <= reading.time <= @summary.last.time
+}
+
+fn Block.is_named_in(self, message: Str) -> Bool {
+  message.contains("{Timestamp.of(@summary.first.time)} through {Timestamp.of(@summary.last.time)}")
+}
+
+type Batches = List<Batch> where it.size <= 4
+type Picks = List<u8> where 1 <= it.size <= 3
+
+test "whichever blocks are damaged, add keeps every reading, and builds in all that miss them" (
+  earlier: Batches,
+  picks: Picks,
+  later: Batches,
+  is_linked: Bool,
+) with scenarios {
+  set_time_limit(120s)
+  scenarios.run(main, autostart: false, () => {
+    var model = Model {}
+    _ = output_of("init s --block-size 2 --fanout 2 --max-late 0")
+    _ = output_of("add s", as_lines(model.add(:scattered(List.filled_by(8, n => Arrival {
+      second: 5 + 7 * n,
+      value: 0,
+    })))))
+
+    for batch in earlier { _ = output_of("add s", as_lines(model.add(batch))) }
+    sound = stores.open("s")
+    all_blocks = with_descendants(sound.file, sound.pyramid.roots())
+    damaged = Set.of(picks.map(pick => pick % all_blocks.size)).map(at => all_blocks[at])
+    flip_bits_of(damaged)
+    if is_linked { copy_by_links("s", "backup") }
+
+    for batch in later {
+      readings = model.add(batch)
+      ended = run_command("add s", input: as_lines(readings))
+      expect ended.exit_code == 0
+      expect ended.stdout == "added {readings.size.with_noun("reading", "readings")}\n"
+      for line in ended.stderr.lines() { expect damaged.any(block => block.is_named_in(line)) }
+      for reading in readings {
+        around = damaged.filter(block => block.has(reading))
+        expect around.is_empty() or around.any(block => block.is_named_in(ended.stderr))
+      }
+    }
+
+    late = stores.open("s").pyramid.late.all()
+    expect late.all(reading => damaged.any(block => block.has(reading)))
+    needing: List<Text> = ["compact s", "chart s --verify", "chart s --max-gap 0s"]
+    for command in needing + if late.is_empty() { [] } else { ["refresh s"] } {
+      ended = run_command(command)
+      expect ended.exit_code == 1 and damaged.any(block => block.is_named_in(ended.stderr))
+    }
+
+    exclusions = damaged.map(block => {
+      "--exclude {Timestamp.of(block.summary.first.time)} {Timestamp.of(block.summary.last.time + 1us)}"
+    })
+
+    expect lines_shown(exclusions.join(" "))
+      == as_lines(model.readings().filter(reading => not damaged.any(block => block.has(reading))))
+
+    flip_bits_of(damaged)
+    expect lines_shown("--verify") == as_lines(model.readings())
+    _ = output_of("refresh s")
+    expect lines_shown("--verify") == as_lines(model.readings())
   })
 }
