@@ -18,6 +18,7 @@
 12. A fill value is never drawn, never stretches the axis, and no line crosses it.
 13. Making a backup read-only never stops the original.
 14. No change is passed over by a feed's later batches.
+15. A damaged block is never drawn, and never keeps a reading out.
 
 ## Other rules
 - A reading is a time, to the microsecond, and a whole number of counts that fits in 32 bits. A store holds one channel.
@@ -55,6 +56,8 @@
 - If a store is deleted while an `add` of it is still running, a copy that was linked during that add only notices the writer on Linux, on a local disk, and as the file's owner or root. Elsewhere the add could overwrite the copy's newer readings.
 - A change that fails frees the space that it took. If it's killed, the next change does. Files in a store that are named `.manifest.draft`, `blocks.1`, `blocks.2` and so on are the program's to remove.
 - A chart only finds damage in the blocks that it opens, and `--verify` opens them all. A block whose contents are out of order, or don't match its summary, counts as damaged.
+- Readings that stay late in a damaged block count toward `--max-late`, and adding the block's readings again doesn't mend it. A reading just before a damaged block is built in by `add`, but `refresh` fails on it.
+- `add` names each damaged block that it met once, after its commit. While it copies a shared file, it only meets the first.
 - Points are printed in batches, and the bitmap is saved last. A chart that fails, or whose output is closed early, may print some points and save no bitmap.
 - Once this version has changed a store, earlier versions of the program refuse it as damaged.
 - A bitmap can't be saved inside the store's folder. Nor can it replace a file elsewhere that's named `manifest`, `blocks.1` or the like, unless that's a bitmap.

@@ -101,6 +101,18 @@ A store can be changed if its folder is writable and its files are readable. So 
 
 `cp` links one file at a time, so if a change commits in between, the copy may lack its blocks. `tremor info backup` then says so. While a feed is running, use `flock post cp -al post backup`, which takes its turn among the changes.
 
+## Damage
+
+A damaged block is never drawn. A chart, `refresh` or `compact` that needs one fails, and gives its first and last times. An excluded period stops just before its end, so end it a microsecond after the last time:
+
+    $ tremor chart post > day.csv
+    tremor: "post/blocks.1" is damaged, in the block from 1970-01-01T00:00:00Z through 1970-01-01T00:04:15Z
+    $ tremor chart post --exclude 1970-01-01T00:00:00Z 1970-01-01T00:04:15.000001Z > day.csv
+
+A damaged block never refuses an `add`. Late readings that fall in it stay late, and the others are built in as usual. An `add` that meets one says so on standard error, and exits with 0.
+
+A damaged manifest, or a file of blocks that's too short, closes the whole store.
+
 ## Speed
 
 Ninety days at 100 Hz, which is 778 million readings, take 1.9 GB. A chart of all of it took 8 ms, where drawing every reading took 49 s. bench/load.py times a post's work on such a store:
@@ -183,6 +195,7 @@ The proofs cover the steps below, and have these limits:
 - Kills, power cuts and disk failures are simulated at each file operation of each command that writes, and so are two commands at once, and a store that's swapped for another. A disk that fills up during a change has to get its room back. Each byte of a small store is damaged in turn.
 - That linked copies are stores of their own. After generated commands and copies, each is compared with a twin that shares no file. So are stores whose commands overlap at each file operation, and the first change after a copy meets the faults above. Some of the copies are made read-only, and have to refuse changes while the others accept them. test/links.py tries copies on a real disk.
 - That changes go in order. Generated ones wait behind a batch, where some are killed, and the rest have to finish before the next batch does. test/turns.py does that with real locks.
+- That a damaged block keeps no reading out. Generated stores have blocks on any level damaged, are added to, and are compared with the model, both with those blocks excluded and once they're mended.
 - That a cut input stores no false reading. Generated feeds are cut at each byte.
 - Reading the input, the shape of a slanted line, writing CSV, PBM and the log, and `--verify` itself.
 - The quick ways of reading lines and the command line, adding and writing are each compared with a plain way, on generated inputs. So is which blocks a plan reads.

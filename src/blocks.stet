@@ -7,6 +7,7 @@ import bytes { Bytes }
 import crc
 import file_details
 import io
+import time { Timestamp }
 import ./divisions { divide, matches, within }
 import ./permissions
 import ./series { Reading, is_ascending }
@@ -74,15 +75,31 @@ fn parent_summary(children: [Block]) -> Summary {
   summary
 }
 
+// A whole file can't be used.
 pub data Damaged { file: Text }
 
 Damaged is Shown {
   fn text(self) -> LogLine { "{@file} is damaged" }
 }
 
+// One block can't be used, and nor can any below it. The times are those of its readings.
+pub data DamagedBlock { file: Text, first: Moment, last: Moment }
+
+DamagedBlock is Shown {
+  fn text(self) -> LogLine {
+    "{@file} is damaged, in the block from {Timestamp.of(@first)} through {Timestamp.of(@last)}"
+  }
+}
+
 // The blocks are the file's first `written` bytes, followed by `unwritten`. An interrupted command
 // may have left other bytes after them.
-pub type BlockFile { file: io.File, written: Size, unwritten: List<u8> = [] }
+pub type BlockFile {
+  file: io.File,
+  written: Size,
+  unwritten: List<u8> = [],
+  // The damage that this command has met, and gone on in spite of.
+  pub readonly tolerated: Set<DamagedBlock> = Set(),
+}
 
 pub fn BlockFile.open(folder: io.Folder, name: Str, size: Size) -> BlockFile {
   file = folder.open(name)
@@ -135,6 +152,15 @@ pub fn BlockFile.size(self) -> Size { @written + @unwritten.size }
 
 fn BlockFile.damaged(self) -> Damaged { Damaged { file: @file.name } }
 
+fn BlockFile.damage_to(self, block: Block) -> DamagedBlock {
+  DamagedBlock { file: @file.name, first: block.summary.first.time, last: block.summary.last.time }
+}
+
+// The damage may have been found in the file that this one was copied from.
+pub fn BlockFile.tolerate(edit self, damage: DamagedBlock) {
+  @tolerated.add(DamagedBlock { ..damage, file: @file.name })
+}
+
 // Unlike a Reader, this works out the block's whole summary again, and fails if it's wrong.
 pub fn BlockFile.read(self, block: Block) -> Contents {
   claim if succeeds and result is :readings(readings) { block.summary.describes(readings) }
@@ -145,13 +171,19 @@ pub fn BlockFile.read(self, block: Block) -> Contents {
   var reader = Reader.new(self), children = List<Block>()
   if reader.open(block, edit children) is :leaf {
     span = reader.trace.span()
-    if span.summary() != block.summary or span.size() != block.reading_count { fail @damaged() }
+    if span.summary() != block.summary or span.size() != block.reading_count {
+      fail @damage_to(block)
+    }
+
     return :readings(span.readings())
   }
 
   children.reverse()
   count = children.sum(child => i128(child.reading_count))
-  if parent_summary(children) != block.summary or count != block.reading_count { fail @damaged() }
+  if parent_summary(children) != block.summary or count != block.reading_count {
+    fail @damage_to(block)
+  }
+
   :children(children)
 }
 
@@ -187,15 +219,18 @@ pub fn Reader.open(edit self, block: Block, edit unread: List<Block>) -> Kind {
   if offset < @start or offset + size > @start + @loaded { @load(offset, size) }
 
   saved = @buffer[offset - @start..][..size]
-  if crc.crc32(0, saved) != checksum { fail @source.damaged() }
+  if crc.crc32(0, saved) != checksum { fail @source.damage_to(block) }
   start = unread.size
-  kind = decode(saved, edit @trace, edit unread) catch Malformed(_) { fail @source.damaged() }
+  kind = decode(saved, edit @trace, edit unread) catch Malformed(_) {
+    fail @source.damage_to(block)
+  }
+
   is_sound = match kind {
     :leaf => has_ends(block.summary, @trace.span())
     :parent => can_be_children(block.summary, unread[start..])
   }
 
-  if not is_sound { fail @source.damaged() }
+  if not is_sound { fail @source.damage_to(block) }
   kind
 }
 

@@ -28,7 +28,10 @@ test "a change to any byte of a block is reported" {
   var saved = io.read("blocks")
   saved[each(0..saved.size)] ^= 1
   Fs.files["blocks"] = saved
-  expect BlockFile.open(here(), "blocks", file.size()).read(leaf) fails Damaged { file: "blocks" }
+  expect BlockFile.open(here(), "blocks", file.size()).read(leaf) fails DamagedBlock {
+    file: "blocks",
+    ..,
+  }
 }
 
 test "a file that's too short is reported, and one that's too long is cut before it's added to" {
@@ -99,8 +102,8 @@ test "a summary that doesn't match its block is reported" {
     Summary { ..block.summary, longest_step: 0s },
   )
 
-  expect file.read(Block { ..block, summary }) fails Damaged { .. }
-  expect file.read(Block { ..block, reading_count: 3 }) fails Damaged { .. }
+  expect file.read(Block { ..block, summary }) fails DamagedBlock { .. }
+  expect file.read(Block { ..block, reading_count: 3 }) fails DamagedBlock { .. }
 }
 
 test "a reader refuses a block that doesn't start and end where its summary does" {
@@ -110,7 +113,7 @@ test "a reader refuses a block that doesn't start and end where its summary does
   block = each(file.write_leaf(readings), parent)
   summary = summaries.summarize(each(readings[1..], readings[..3]))
   var reader = Reader.new(file), unread = List<Block>()
-  expect reader.open(Block { ..block, summary }, edit unread) fails Damaged { .. }
+  expect reader.open(Block { ..block, summary }, edit unread) fails DamagedBlock { .. }
 }
 
 // Writes any bytes as a block, under the summary of these readings.
@@ -134,5 +137,5 @@ test "a reader refuses children or readings that are out of order" {
   leaf = PackedReadings { start: readings[0].time, steps, values: [0, 0, 0, 0] }
   block = file.forge(each(parent, bytes.encode(SavedBlock.readings(leaf))), readings)
   var reader = Reader.new(file), unread = List<Block>()
-  expect reader.open(block, edit unread) fails Damaged { .. }
+  expect reader.open(block, edit unread) fails DamagedBlock { .. }
 }

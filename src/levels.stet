@@ -109,7 +109,7 @@ spec fn run_through(blocks: [Block], first: Moment, last: Moment) -> Bool {
     and blocks[blocks.size - 1].summary.last.time == last
 }
 
-// Writes as many leaves of at least `block_size` readings as there can be.
+// Writes as many leaves of at least `block_size` readings as there can be, or else one short one.
 fn write_leaves(edit file: BlockFile, readings: [Reading], block_size: GroupSize) -> List<Block> {
   proved require is_ascending(readings)
   claim if succeeds {
@@ -117,7 +117,7 @@ fn write_leaves(edit file: BlockFile, readings: [Reading], block_size: GroupSize
   }
 
   var leaves = List<Block>()
-  cuts = series.even_cuts(readings.size, block_size)
+  cuts = series.even_cuts(readings.size, min(block_size, readings.size))
   for at in 1..cuts.size {
     invariant leaves.size == at - 1
     invariant at == 1
@@ -162,7 +162,16 @@ fn replace_level(edit levels: Levels, at: Size, take fresh: List<Block>) {
   levels[at] = fresh
 }
 
-fn absorb_all(edit levels: Levels, edit file: BlockFile, shape: Shape, readings: [Reading]) {
+// The damaged blocks that were met, and the late readings that fall in them.
+data Leftovers { damage: List<DamagedBlock> = [], readings: List<Reading> = [] }
+
+fn absorb_all(
+  edit levels: Levels,
+  edit file: BlockFile,
+  shape: Shape,
+  readings: [Reading],
+  edit left: Leftovers,
+) {
   proved require is_stacked(levels), is_ascending(readings)
   proved require every reading in readings { not ends_before(levels, reading.time) }
   claim is_stacked(levels) and end_alike(levels, old levels)
@@ -175,7 +184,7 @@ fn absorb_all(edit levels: Levels, edit file: BlockFile, shape: Shape, readings:
     }
 
     if levels[at].is_empty() { continue }
-    fresh = absorb(edit file, shape, levels[at], edit late)
+    fresh = absorb(edit file, shape, levels[at], edit late, edit left)
     replace_level(edit levels, at, fresh)
   }
 
@@ -183,14 +192,15 @@ fn absorb_all(edit levels: Levels, edit file: BlockFile, shape: Shape, readings:
   prove late.rest.is_empty()
 }
 
-// Returns blocks of the same level as `siblings`, which also hold the late readings up to their
-// end. A block isn't split until both parts are full, since smaller ones could make the pyramid
-// grow a level with each refresh.
+// Returns blocks to take the place of `siblings`, which also hold the late readings up to their
+// end, apart from leftovers. A block isn't split until both parts are full, since smaller ones
+// could make the pyramid grow a level with each refresh.
 fn absorb(
   edit file: BlockFile,
   shape: Shape,
   siblings: [Block],
   edit late: series.Cursor,
+  edit left: Leftovers,
 ) -> List<Block> {
   proved require siblings.size > 0, are_in_order(siblings), is_ascending(late.rest)
   spec start = start_with(siblings[0], old late.rest)
@@ -212,7 +222,7 @@ fn absorb(
     if own.is_empty() {
       fresh.push(block)
     } else {
-      fresh.append(rewrite(edit file, shape, block, own))
+      fresh.append(rewrite(edit file, shape, block, own, edit left))
     }
   }
 
@@ -220,19 +230,34 @@ fn absorb(
 }
 
 // Returns the blocks that take the place of one that has late readings.
-fn rewrite(edit file: BlockFile, shape: Shape, block: Block, late: [Reading]) -> List<Block> {
+fn rewrite(
+  edit file: BlockFile,
+  shape: Shape,
+  block: Block,
+  late: [Reading],
+  edit left: Leftovers,
+) -> List<Block> {
   proved require is_ascending(late),
     every reading in late { reading.time <= block.summary.last.time }
   claim if succeeds {
     run_through(result, start_with(block, late), block.summary.last.time)
   }
 
-  match file.read(block) {
+  contents = file.read(block) catch DamagedBlock(damage) {
+    // The readings that come before a damaged block get leaves of their own, whatever its level.
+    earlier = late[..series.count_before(late, block.summary.first.time)]
+    left.damage.push(damage)
+    left.readings.extend(late[earlier.size..])
+    if earlier.is_empty() { return [block] }
+    return write_leaves(edit file, earlier, shape.block_size) + [block]
+  }
+
+  match contents {
     :readings(readings) => write_leaves(edit file, series.merge(readings, late), shape.block_size)
     :children(children) => {
       var own = series.Cursor { rest: late }
-      merged = absorb(edit file, shape, children, edit own)
-      write_parents(edit file, merged, shape.fanout)
+      merged = absorb(edit file, shape, children, edit own, edit left)
+      if merged == children { [block] } else { write_parents(edit file, merged, shape.fanout) }
     }
   }
 }

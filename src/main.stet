@@ -7,7 +7,7 @@ import io
 import time { Timestamp }
 import ./axes
 import ./bitmaps { Bitmap }
-import ./blocks
+import ./blocks { DamagedBlock }
 import ./charts { Chart, Request }
 import ./intakes { Intake }
 import ./listings { Listing }
@@ -59,14 +59,19 @@ fn add(folder: Path, input: Path?) {
   // Readings aren't reported as added until they're committed.
   claim before Console.print(_) { stores.commit returned _ }
 
-  var intake = Intake.new()
+  var intake = Intake.new(), tolerated = Set<DamagedBlock>()
   stores.change(folder, (edit store) => {
     scanners.each_span(io.reader_or_stdin(input), span => {
       intake.add(edit store.pyramid, edit store.file, span)
     })
 
     intake.end_batch(edit store.pyramid, edit store.file)
+    tolerated = store.file.tolerated
   })
+
+  for damage in tolerated {
+    Log.line("tremor: {damage}, so any late readings in it stay late")
+  }
 
   Console.print("added {intake.count.with_noun("reading", "readings")}")
 }

@@ -583,15 +583,25 @@ test "refreshing and compacting keep the chart, and compacting frees space" with
   })
 }
 
+// The message for damage to a byte of this store's blocks, which have all been written just once.
+fn damage_at(store: Store, offset: Int) -> Text {
+  block = with_descendants(store.file, store.pyramid.roots())
+      .first_where(it => 0 <= offset - it.place.offset < it.place.size)
+    else panic("a block has it")
+  "\"s/blocks.1\" is damaged, in the block from {block.times()}"
+}
+
 test "damaged or missing blocks are reported, and no bitmap is saved" with scenarios {
   with_store(() => {
     var saved = read_file_bytes("s/blocks.1") else panic("the store has its first file")
     saved[5] ^= 1
     write_file("s/blocks.1", saved)
     ended = run_command("chart s --bitmap out")
-    expect ended == CommandResult { ..failure(`"s/blocks.1" is damaged`), stdout: heading }
+    message =
+      `"s/blocks.1" is damaged, in the block from 1970-01-01T00:00:00Z through 1970-01-01T00:00:01Z`
+    expect ended == CommandResult { ..failure(message), stdout: heading }
     expect read_file("out") is none
-    expect run_command("compact s") == failure(`"s/blocks.1" is damaged`)
+    expect run_command("compact s") == failure(message)
     expect read_file_bytes("s/blocks.1") == saved
 
     remove_file("s/blocks.1")
@@ -609,8 +619,14 @@ test "whichever byte is damaged, a chart is either right or refused, and --verif
     right = run_command("chart s --width 2")
     for name in ["s/manifest", "s/blocks.1"] {
       saved = read_file_bytes(name) else panic("the store has both files")
-      message = failure("\"{name}\" is damaged").stderr
-      for at in 0..saved.size {
+      sound = stores.open("s")
+      messages = List.filled_by(saved.size, at => {
+        failure(
+          if name == "s/manifest" { "\"{name}\" is damaged" } else { damage_at(sound, at) }
+        ).stderr
+      })
+
+      for at, message in messages {
         var damaged = copy saved
         damaged[at] ^= 0x10
         write_file(name, damaged)
@@ -1092,16 +1108,24 @@ test "a damaged block stops a linked store's feed no more than a plain one's, an
     with scenarios {
   with_store(() => {
     var saved = io.read("s/blocks.1")
-    saved[each(5, saved.size - 1)] ^= 1
+    offset = each(5, saved.size - 1)
+    message = damage_at(stores.open("s"), offset).replace("blocks.1", "blocks.2")
+    saved[offset] ^= 1
     write_file("s/blocks.1", saved)
     make_twin("s", "s")
     copy_by_links("s", "backup")
-    for command in ["add STORE more", "info STORE", "chart STORE --from 8"] {
+    expect run_command("add s more") == CommandResult {
+      exit_code: 0,
+      stdout: output_of("add twin-s more"),
+      stderr: "tremor: {message}, so any late readings in it stay late\n",
+    }
+
+    for command in ["info STORE", "chart STORE --from 8"] {
       expect output_of(command.replace("STORE", "s"))
         == output_of(command.replace("STORE", "twin-s"))
     }
 
-    expect run_command("chart s --verify").stderr == failure(`"s/blocks.2" is damaged`).stderr
+    expect run_command("chart s --verify").stderr == failure(message).stderr
     expect io.read("backup/blocks.1") == saved
   })
 }
@@ -1355,9 +1379,11 @@ fn Block.has(self, reading: Reading) -> Bool {
   @summary.first.time <= reading.time <= @summary.last.time
 }
 
-fn Block.is_named_in(self, message: Str) -> Bool {
-  message.contains("{Timestamp.of(@summary.first.time)} through {Timestamp.of(@summary.last.time)}")
+fn Block.times(self) -> Text {
+  "{Timestamp.of(@summary.first.time)} through {Timestamp.of(@summary.last.time)}"
 }
+
+fn Block.is_named_in(self, message: Str) -> Bool { message.contains(@times()) }
 
 type Batches = List<Batch> where it.size <= 4
 type Picks = List<u8> where 1 <= it.size <= 3

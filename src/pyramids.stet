@@ -2,7 +2,8 @@
 part levels
 
 import bytes { Bytes }
-import ./blocks { Block, BlockFile, are_in_order }
+import io
+import ./blocks { Block, BlockFile, Damaged, DamagedBlock, are_in_order }
 import ./divisions
 import ./late_readings { LateReadings }
 import ./series { Reading, is_ascending, is_kept }
@@ -139,13 +140,16 @@ pub fn Pyramid.loose_around(self, period: Period) -> List<Reading> {
 }
 
 // Adds readings that may be in any order. Late ones rewrite no block, until there are so many that
-// it refreshes the pyramid.
-pub fn Pyramid.add(edit self, edit file: BlockFile, take arrivals: List<Reading>) {
+// it builds them in. Its failures are listed so that a DamagedBlock can never be one of them.
+pub fn Pyramid.add(edit self, edit file: BlockFile, take arrivals: List<Reading>)
+    fails io.Error | Damaged {
   @take_in(series.in_order(arrivals))
   end = @recent.size - @recent.size % @shape.block_size
   if end > 0 { @write_recent(edit file, end) }
   build_parents(edit @levels, edit file, @shape.fanout)
-  if @late.count() > @shape.max_late { @refresh(edit file) }
+  if @late.count() > @shape.max_late {
+    for damage in @build_in_late(edit file) { file.tolerate(damage) }
+  }
 }
 
 // Adds readings to the late ones or the recent ones.
@@ -244,12 +248,21 @@ pub fn Pyramid.take_back(edit self, edit file: BlockFile, take mark: Mark) -> Li
   readings
 }
 
-// Moves the late readings into blocks, so that no summary is stale. Only stale blocks, and those
-// that come just after a late reading, are written again.
+// Moves the late readings into blocks, so that no summary is stale.
 pub fn Pyramid.refresh(edit self, edit file: BlockFile) {
-  absorb_all(edit @levels, edit file, @shape, @late.all())
+  if @build_in_late(edit file).first() is some(damage) { fail damage }
+}
+
+// Moves the late readings into blocks, apart from those that fall in a damaged one, and returns the
+// damage that it met. Only stale blocks, and those that come just after a late reading, are written
+// again.
+fn Pyramid.build_in_late(edit self, edit file: BlockFile) -> List<DamagedBlock> {
+  var left = Leftovers {}
+  absorb_all(edit @levels, edit file, @shape, @late.all(), edit left)
   @late = LateReadings.none_yet()
+  @take_in(series.in_order(take left.readings))
   build_parents(edit @levels, edit file, @shape.fanout)
+  left.damage
 }
 
 // Copies the blocks that are in use to `target`, and points to them there.

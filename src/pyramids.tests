@@ -83,3 +83,35 @@ test "a saved pyramid whose parts are out of order isn't restored" {
   levels: List<List<Block>> = each([high, low], [low, high + high], [[], high], [[], []])
   expect Pyramid.restore(SavedPyramid { ..saved, levels }) is none
 }
+
+// The pyramid has sixteen readings from second 100, and the first block on a level is damaged.
+fn with_damage_on_level(level: Int, scene: fn(edit Pyramid, edit BlockFile)) {
+  var file = new_file(), pyramid = Pyramid.new(Shape { ..pairs, max_late: 0 })
+  pyramid.add(edit file, List.filled_by(16, n => reading_at(100 + n, 0)))
+  var block = pyramid.roots()[0]
+  for _ in level..3 {
+    :children(children) = file.read(block) else panic("it's above the leaves")
+    block = children[0]
+  }
+
+  file.sync()
+  Fs.files["blocks"][block.place.offset] ^= 1
+  scene(edit pyramid, edit file)
+}
+
+test "readings that stay late in a damaged block rewrite no block" {
+  with_damage_on_level(each(0..=3), (edit pyramid, edit file) => {
+    size = file.size()
+    for value in [1, 2] { pyramid.add(edit file, [reading_at(101, i32(value))]) }
+    expect pyramid.late.all() == [reading_at(101, 2)] and file.size() == size
+    expect pyramid.refresh(edit file) fails DamagedBlock { .. }
+  })
+}
+
+test "an outage that's filled in just before a damaged block still makes a low pyramid" {
+  with_damage_on_level(each(0..=3), (edit pyramid, edit file) => {
+    for n in 0..100 { pyramid.add(edit file, [reading_at(n, 0)]) }
+    expect pyramid.late.count() == 0 and pyramid.roots().sum(root => root.reading_count) == 116
+    expect pyramid.levels.size <= 10
+  })
+}

@@ -12,7 +12,7 @@
 import bytes { Bytes }
 import crc
 import io { Folder }
-import ./blocks { BlockFile, Damaged }
+import ./blocks { BlockFile, Damaged, DamagedBlock }
 import ./permissions
 import ./pyramids { Pyramid, SavedPyramid, Shape }
 import ./station_logs { Amendment, StationLog }
@@ -172,9 +172,10 @@ fn copy_blocks(folder: Folder, source: Store, on_damage: OnDamage) -> Store {
   generation = source.generation + 1
   file = BlockFile.create(folder, blocks_name(generation), blocks_name(source.generation))
   var target = Store { generation, pyramid: source.pyramid, file, log: source.log }
-  target.pyramid.move_blocks(source.file, edit target.file) catch Damaged(e) {
+  target.pyramid.move_blocks(source.file, edit target.file) catch DamagedBlock(e) {
     if on_damage is :refuse { fail e }
     target.file.overwrite_with(source.file)
+    target.file.tolerate(e)
     target.pyramid = source.pyramid
   }
 
