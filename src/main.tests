@@ -1443,3 +1443,18 @@ test "whichever blocks are damaged, add keeps every reading, and builds in all t
     expect lines_shown("--verify") == as_lines(model.readings())
   })
 }
+
+// The bytes in all of a store's files.
+fn room_of(store: Str) -> Int { io.list("./{store}").sum(entry => entry.stat.size) }
+
+test "adding the same readings again takes no more room" with scenarios {
+  scenarios.run(main, autostart: false, () => {
+    write_file("in", List.filled_by(3000, n => "{n},{n % 1000}\n").join(""))
+    _ = output_of("init post --max-late {each(1000, 65_536)}")
+    _ = output_of("add post in")
+    once = room_of("post")
+    for _ in 0..2 {
+      expect output_of("add post in") == "added 3,000 readings\n" and room_of("post") == once
+    }
+  })
+}
