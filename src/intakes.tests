@@ -1,3 +1,5 @@
+import bytes
+import random
 import system { FakeDisk }
 import ./model { Batch, Model }
 import ./pyramids { Shape }
@@ -59,4 +61,57 @@ test "a reading that's out of order takes back its own batch's blocks, and no ot
   steady = each_second(List.filled_by(30, n => i32(n % 7)))
   spans: List<List<Reading>> = [steady[..5], steady[5..], [reading_at(each(0, 20, 29), 9)]]
   check_against_plain(Shape { block_size: 3, fanout: 2, max_late: 5 }, each(16, 30, 31), spans)
+}
+
+// What a store would save: its file of blocks, and its pyramid.
+fn Pyramid.room(self, file: BlockFile) -> (Int, Int) {
+  (file.size(), bytes.encode(@into_saved()).size)
+}
+
+fn Pyramid.add_input(edit self, edit file: BlockFile, batch_size: Size, readings: [Reading]) {
+  var intake = Intake.new(batch_size)
+  intake.add(edit self, edit file, Trace.of(readings).span())
+  intake.end_batch(edit self, edit file)
+  expect intake.count == readings.size
+}
+
+type MaxLate = Int where 0 <= it <= 60
+
+test "readings that a store has already take no room, whichever they are and in any order" (
+  block_size: Tiny,
+  fanout: Tiny,
+  max_late: MaxLate,
+  batch_size: BatchSize,
+  batches: List<Batch>,
+  seed: u64,
+) {
+  var pyramid = Pyramid.new(Shape { block_size, fanout, max_late }), file = new_file()
+  var model = Model {}, rng = random.new(seed)
+  for batch in batches { pyramid.add_input(edit file, batch_size, model.add(batch)) }
+  pyramid.refresh(edit file)
+
+  var again = model.readings().filter(_ => rng.below(4) > 0)
+  if each(false, true) { rng.shuffle(edit again) }
+  before = pyramid.room(file)
+  pyramid.add_input(edit file, batch_size, again)
+  expect pyramid.room(file) == before
+}
+
+test "a growing input that's added again and again takes the room of adding it once" (
+  block_size: Tiny,
+  fanout: Tiny,
+  max_late: MaxLate,
+  batch_size: BatchSize,
+  growths: List<List<i8>>,
+) {
+  shape = Shape { block_size, fanout, max_late }
+  var pyramid = Pyramid.new(shape), file = new_file(), model = Model {}
+  for values in growths {
+    _ = model.add(:steady(values))
+    pyramid.add_input(edit file, batch_size, model.readings())
+  }
+
+  var once = Pyramid.new(shape), once_file = new_file("once")
+  once.add_input(edit once_file, batch_size, model.readings())
+  expect pyramid.room(file) == once.room(once_file)
 }

@@ -115,3 +115,12 @@ test "an outage that's filled in just before a damaged block still makes a low p
     expect pyramid.levels.size <= 10
   })
 }
+
+test "a reading's first count still wins if it comes back after a correction" {
+  var file = new_file(), pyramid = Pyramid.new(pairs)
+  pyramid.add(edit file, each_second([1, 2, 3, 4]))
+  pyramid.add(edit file, [reading_at(1, 9)])
+  if each(false, true) { pyramid.refresh(edit file) }
+  pyramid.add(edit file, each_second([1, 2, 3, 4])[..each(2, 4)])
+  expect pyramid.readings(file) == each_second([1, 2, 3, 4])
+}
