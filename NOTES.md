@@ -23,6 +23,7 @@
 ## Other rules
 - A reading is a time, to the microsecond, and a whole number of counts that fits in 32 bits. A store holds one channel.
 - Of two readings with the same time, the last to arrive is a correction, and replaces the other.
+- A reading with the time and the count that a store has already is no correction, and isn't counted as late. But an input that gives one time different counts, in different millions of its lines, corrects it each time that it's added. That takes room if there are more such times than `--max-late`.
 - A reading can't be taken back, but only corrected or excluded. One with a wrong time stretches the default window for good, and if it's in the future, later readings soon count as late.
 - A store's log keeps a gap limit, calibrations and excluded periods, and only `log` changes it. It starts empty, and the rules on interruptions, damage and linked copies cover it.
 - Unless it's `--raw`, a chart follows the log. Its own excluded periods are added to the log's, and its own `--max-gap` overrides the log's. With neither limit, there are no gaps. The default window has every reading, even an excluded one or a fill value.

@@ -52,6 +52,8 @@ Points with the same stroke are joined, and a gap, an excluded period or a fill 
 | `--explain` | Says on standard error what the plan used. |
 | `--verify` | Checks every block against its summary, draws every reading, and fails if that gives other axes or another bitmap. |
 
+Readings that a store has already take no more room, so a growing file can be added again and again. `add` still counts them.
+
 Each line of `add`'s input has to end with a newline, since a feed that died while writing `3,12345` may have left `3,12`. A last line without one refuses the whole input, as any bad line does, whether it's from a file or standard input. A carriage return alone isn't a newline. A last line that's blank or the heading `time,value` needs none.
 
 Changes to a store take turns, in the order that they came. So one that's made during a live feed waits for the current batch, and goes before the next. `flock post COMMAND` takes its turn among them. Charts never wait, and no store waits for another.
@@ -196,6 +198,7 @@ The proofs cover the steps below, and have these limits:
 - That linked copies are stores of their own. After generated commands and copies, each is compared with a twin that shares no file. So are stores whose commands overlap at each file operation, and the first change after a copy meets the faults above. Some of the copies are made read-only, and have to refuse changes while the others accept them. test/links.py tries copies on a real disk.
 - That changes go in order. Generated ones wait behind a batch, where some are killed, and the rest have to finish before the next batch does. test/turns.py does that with real locks.
 - That a damaged block keeps no reading out. Generated stores have blocks on any level damaged, are added to, and are compared with the model, both with those blocks excluded and once they're mended.
+- That repeated readings take no room, and that only repeats are left out. Generated stores are given their own readings again, alone and among new ones.
 - That a cut input stores no false reading. Generated feeds are cut at each byte.
 - Reading the input, the shape of a slanted line, writing CSV, PBM and the log, and `--verify` itself.
 - The quick ways of reading lines and the command line, adding and writing are each compared with a plain way, on generated inputs. So is which blocks a plan reads.

@@ -97,6 +97,25 @@ test "readings that a store has already take no room, whichever they are and in 
   expect pyramid.room(file) == before
 }
 
+test "nor do they if they come among new ones" (
+  block_size: Tiny,
+  fanout: Tiny,
+  max_late: Tiny,
+  stored: List<i8>,
+  fresh: Batch,
+) {
+  rooms = [false, true].map(has_repeats => {
+    var pyramid = Pyramid.new(Shape { block_size, fanout, max_late }), model = Model {}
+    var file = new_file()
+    pyramid.add(edit file, model.add(:steady(stored)))
+    again = if has_repeats { model.readings() } else { [] }
+    pyramid.add(edit file, again + model.add(fresh))
+    pyramid.room(file)
+  })
+
+  expect rooms[0] == rooms[1]
+}
+
 test "a growing input that's added again and again takes the room of adding it once" (
   block_size: Tiny,
   fanout: Tiny,

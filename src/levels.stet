@@ -229,7 +229,8 @@ fn absorb(
   fresh
 }
 
-// Returns the blocks that take the place of one that has late readings.
+// Returns the blocks that take the place of one that has late readings. It stays if they change
+// nothing.
 fn rewrite(
   edit file: BlockFile,
   shape: Shape,
@@ -253,7 +254,10 @@ fn rewrite(
   }
 
   match contents {
-    :readings(readings) => write_leaves(edit file, series.merge(readings, late), shape.block_size)
+    :readings(readings) => {
+      merged = series.merge(readings, late)
+      if merged == readings { [block] } else { write_leaves(edit file, merged, shape.block_size) }
+    }
     :children(children) => {
       var own = series.Cursor { rest: late }
       merged = absorb(edit file, shape, children, edit own, edit left)

@@ -6,6 +6,7 @@ import io
 import ./blocks { Block, BlockFile, Damaged, DamagedBlock, are_in_order }
 import ./divisions
 import ./late_readings { LateReadings }
+import ./repeats
 import ./series { Reading, is_ascending, is_kept }
 import ./timelines { Period }
 import ./traces { Span }
@@ -143,7 +144,9 @@ pub fn Pyramid.loose_around(self, period: Period) -> List<Reading> {
 // it builds them in. Its failures are listed so that a DamagedBlock can never be one of them.
 pub fn Pyramid.add(edit self, edit file: BlockFile, take arrivals: List<Reading>)
     fails io.Error | Damaged {
-  @take_in(series.in_order(arrivals))
+  @take_in(
+    repeats.without_repeats(series.in_order(arrivals), @roots(), @late, @shape.max_late, edit file)
+  )
   end = @recent.size - @recent.size % @shape.block_size
   if end > 0 { @write_recent(edit file, end) }
   build_parents(edit @levels, edit file, @shape.fanout)
