@@ -249,6 +249,38 @@ test "a request that makes no sense is refused" with scenarios {
   })
 }
 
+test "a gap limit has to be in whole microseconds, whatever the other options are" with scenarios {
+  with_store(() => {
+    for command in [
+      "chart s --max-gap LIMIT",
+      "chart s --max-gap LIMIT --verify",
+      "chart --max-gap LIMIT s",
+      "chart s --max-gap=LIMIT",
+      "log s --max-gap LIMIT",
+    ] {
+      for limit in [
+        "16.6667ms",
+        "0.07500000000000001s",
+        "1.{"0".repeat(40)}1s",
+        "1500ns",
+        "0.00000001m",
+        "PT0.0000001S",
+      ] {
+        ended = run_command(command.replace("LIMIT", limit))
+        expect ended.exit_code == 2 and ended.stdout == "" and ended.stderr.contains("microsecond")
+      }
+
+      for limit in ["16.666000ms", "1.{"0".repeat(40)}s", "1000ns", "0.0000001m"] {
+        _ = output_of(command.replace("LIMIT", limit))
+      }
+    }
+
+    _ = output_of("add s", input: "10,1\n10.016667,2\n10.033333,3\n")
+    expect points_of("--from 10 --width 1 --height 3 --max-gap 16.666000ms --fill x --fill 9")
+      == ["1,0,2,10,1", "2,0,1,10.016667,2", "2,0,0,10.033333,3"]
+  })
+}
+
 test "no link gets a bitmap into the store, even if it leads to nothing yet" with scenarios {
   with_store(() => {
     (target, bitmap): (Path, Text) =

@@ -36,6 +36,7 @@ const names: List<Text> = [
 const values: List<Text> = [
   "0", "1", "007", "16385", "+2", "-1", "-.5", "-0.5", "1e3", "1_0", "2s", "-2s", "1d", "PT1S", "",
   "-", "--to", "--raw", "1970-01-01T00:00:05Z", "2147483648", "-2147483648", "-2147483649",
+  "16.6667ms", "16.666000ms", "0.07500000000000001s", "1500ns", "-0.1us",
 ]
 
 test "std/cli gives the same request for each option that takes the shortcut" {
