@@ -42,7 +42,7 @@ Points with the same stroke are joined, and a gap, an excluded period or a fill 
 |-|-|
 | `--from TIME`, `--to TIME` | Set the window, which otherwise has every reading. |
 | `--width N`, `--height N` | Set the size, which is otherwise 1000 by 300. Each can be up to 16,384. |
-| `--max-gap 50ms` | Breaks the line between readings that are further apart. It overrides the log's limit. |
+| `--max-gap 50ms` | Breaks the line between readings that are further apart. It overrides the log's limit. Here and in `log`, it has to be a whole number of microseconds. |
 | `--exclude FROM TO` | Leaves out a period, as well as the log's. It can be repeated. |
 | `--fill COUNT` | Leaves out each reading whose stored count is COUNT, as if its microsecond were excluded. That's for the fixed count, such as -2147483648, that a digitizer writes while its link is down. |
 | `--scale FACTOR` | Multiplies each calibrated value exactly, by a number with up to nine decimal places, which may be negative. |

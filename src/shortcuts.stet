@@ -1,6 +1,6 @@
 // Reads the usual command line of `chart`, since std/cli is slow with hundreds of excluded periods.
 // Anything else, including every mistake, is left to std/cli.
-import time
+import cli
 import ./axes { Limits, Number }
 import ./bitmaps { Side }
 import ./charts { Request }
@@ -41,7 +41,7 @@ pub fn read(words: [Str]) -> Shortcut? {
       "--height" => request.height = try Side.of(try value.parse_digits(10))
       "--fill" => request.fill = try i32.of(try value.to_int())
       "--scale" => request.factor = try Number.read(value)
-      "--max-gap" if is_plain(value) => request.max_gap = try Gap.of(try time.parse_duration(value))
+      "--max-gap" if is_plain(value) => request.max_gap = try read_gap(value)
       "--bitmap" if is_plain(value) => bitmap_at = at + 1
       else => return none
     }
@@ -51,6 +51,15 @@ pub fn read(words: [Str]) -> Shortcut? {
 
   if (request.from, request.to) is (some(from), some(to)) and from >= to { return none }
   Shortcut { request, bitmap_at }
+}
+
+data GapOperand { gap: Gap }
+GapOperand is cli.Cli { gap as "DURATION" }
+
+// std/cli refuses a limit that's finer than a microsecond, where `time.parse_duration` rounds it.
+fn read_gap(word: Str) -> Gap? {
+  operand = cli.parse<GapOperand>("tremor", [word]) catch _ { return none }
+  operand.gap
 }
 
 // Whether a word can't be mistaken for an option.
