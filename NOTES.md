@@ -1,7 +1,8 @@
 # Notes
 
 ## Open questions about the spec
-- **Should `--fill x --fill 9` exit with 2?** Here only the last is read, as with `--width` and `--scale`, so a mistake in an earlier one isn't reported.
+- **Should a suspended change lose its turn?** Here it doesn't, by rule 14. So Ctrl-Z on a change that's waiting holds up the feed, until that change is resumed or killed.
+- **Does the program have to run on anything but Linux?** The queue of changes locks bytes of the store's folder. Stet's guide says that on a Mac such locks and `flock` get in each other's way, so a change might never get its turn there.
 
 ## Rules that must always hold
 1. The chart has exactly the pixels that it would have if every reading that it shows were drawn, so no spike disappears.
@@ -28,6 +29,7 @@
 - A store's log keeps a gap limit, calibrations and excluded periods, and only `log` changes it. It starts empty, and the rules on interruptions, damage and linked copies cover it.
 - Unless it's `--raw`, a chart follows the log. Its own excluded periods are added to the log's, and its own `--max-gap` overrides the log's. With neither limit, there are no gaps. The default window has every reading, even an excluded one or a fill value.
 - With `--fill COUNT`, a reading whose stored count is COUNT is a fill value, and is left out as if an excluded period covered its microsecond. That's for the one chart, with or without `--raw`.
+- If `--fill` is repeated, only the last is read, as with `--max-gap`, `--width` and `--scale`. So a mistake in an earlier one isn't reported.
 - Only a reading's latest count makes it a fill value, so a correction can mend a dropout or make one.
 - `--explain` counts no fill value among the readings or the summaries that were used, just as it counts no excluded one.
 - A reading's value is (count − ZERO) × FACTOR × `--scale`, by the latest calibration that starts at or before its time. Before the first, it's the count × `--scale`. The axis is in these values.
@@ -45,15 +47,14 @@
 - `add` skips blank lines and the heading `time,value`. One bad line refuses the whole input.
 - Times are in the years 0 to 9999. A leap second, or a time finer than a microsecond, is refused.
 - `add` commits when its input ends, and other changes wait until then. So a live feed should run it once for each batch. Charts never wait.
-- A change that's waiting prints nothing, and gives up its place if it's killed. If it's suspended, as by Ctrl-Z, it keeps its place, and the changes behind it wait too.
-- `flock post COMMAND` isn't in the queue, and usually goes next. The queue is made of Linux's locks on bytes of the store's folder. On a disk that has none, changes still wait for each other, but in no order.
+- A change that's waiting prints nothing, and gives up its place if it's killed.
+- `flock post COMMAND` isn't in the queue, and usually goes next. On a disk that can't lock bytes, changes still wait for each other, but in no order.
 - A command stays with the store that it opened, even if that's moved and another takes its name.
 - Any command can be run again safely after a failure. `init` leaves an existing store's readings and shape alone.
 - A reading is late if blocks had already been built up to its time. Until a refresh, `info` counts both a late correction and the reading that it replaces.
 - The space of replaced blocks is only freed by `compact`, which needs room for a second copy of the store. The copy keeps the group and the permissions, and the owner too if root makes it.
 - A change, other than one to the log, moves a store's blocks to a new file, as `compact` does, if their file is read-only, has another link, or is still in use by a command of a store that had one. If a block is damaged, `compact` fails, but any other change copies the file as it is, with its damage and its replaced blocks.
 - When a change replaces a file that's read-only or another user's, the new one can be written by its owner, and by those of its readers who can write the folder. So a group that shares a store pays for just one copy.
-- If a change commits while `cp -al` is running, the copy may fail to open, though the original is safe. README.md says how to avoid that with `flock`.
 - If a store is deleted while an `add` of it is still running, a copy that was linked during that add only notices the writer on Linux, on a local disk, and as the file's owner or root. Elsewhere the add could overwrite the copy's newer readings.
 - A change that fails frees the space that it took. If it's killed, the next change does. Files in a store that are named `.manifest.draft`, `blocks.1`, `blocks.2` and so on are the program's to remove.
 - A chart only finds damage in the blocks that it opens, and `--verify` opens them all. A block whose contents are out of order, or don't match its summary, counts as damaged.

@@ -95,13 +95,19 @@ The log never alters a reading, and a calibration applies to the readings of its
 
 ## Backups
 
+Make every kind of backup under `flock`, which takes its turn among the changes:
+
+    flock post cp -al post backup
+    flock post cp -a post backup
+    flock post tar -cf post.tar post
+
+These tools take one file at a time, so without it a change may commit in between, and leave a backup that doesn't open. `tremor info backup` then says so.
+
 A copy that's made with hard links, as by `cp -al post backup`, is a store of its own. Any command can be run on either, even at the same time.
 
-Making the copy costs almost nothing, and the next change pays instead. An `init`, `add` or `refresh` of a store that shares its blocks first gives it its own, which takes the time and room of a `compact`. For ninety days at 100 Hz, that was 4 s and another 1.9 GB. If that change fails or is killed, neither store loses anything, and the next one starts again. Once a store shares nothing, it's as fast as before. A change to the log copies no blocks.
+Making the copy costs almost nothing, and the next change pays instead. An `init`, `add` or `refresh` of a store that shares its blocks first gives it its own, which takes the time and room of a `compact`. For ninety days at 100 Hz, that was 4 s and another 1.9 GB. If that change fails or is killed, neither store loses anything, and the next one starts again. It reads every block, so one unreadable sector fails it, as a lack of room does, and changes keep failing until the store has a file that it can write and doesn't share. Once a store shares nothing, it's as fast as before. A change to the log copies no blocks.
 
 A store can be changed if its folder is writable and its files are readable. So `chmod -R a-w backup` makes the backup refuse changes, but doesn't stop the original, though linked files share their permissions. A read-only file of blocks is copied just as a shared one is, and only once. The backup keeps its contents and its permissions.
-
-`cp` links one file at a time, so if a change commits in between, the copy may lack its blocks. `tremor info backup` then says so. While a feed is running, use `flock post cp -al post backup`, which takes its turn among the changes.
 
 ## Damage
 
