@@ -238,6 +238,7 @@ fn rewrite(
   late: [Reading],
   edit left: Leftovers,
 ) -> List<Block> {
+  proved require block.summary.first.time <= block.summary.last.time
   proved require is_ascending(late),
     every reading in late { reading.time <= block.summary.last.time }
   claim if succeeds {
