@@ -6,7 +6,6 @@
 // shared with a linked copy, and it's gone as soon as its command is.
 import io { Folder }
 import system { Disk }
-import tasks
 
 // Places are numbered from 0 again whenever the queue is empty.
 const place_count = 1 << 60
@@ -22,7 +21,7 @@ pub fn wait_for_turn(folder: Folder) -> io.Lock {
   loop {
     is_first = place == 0 or not is_taken(folder, 0, place)
     if is_first and try_lock(folder) is some(lock) { return lock }
-    if tasks.sleep(pause) is not :woke { fail folder.error("", :canceled) }
+    if Timer.sleep(pause) is not :woke { fail folder.error("", :canceled) }
     pause = min(pause + 1ms, longest_pause)
   }
 }
