@@ -160,6 +160,33 @@ def check_longest_log():
     assert values == [Fraction(time - time % 3, 2) for time in range(30_000) if time % 3]
 
 
+def check_repeats():
+    """Adds a growing input again and again, which ends up longer than one of `add`'s batches."""
+    lines = [f"{time},{time % 1000}\n" for time in range(LENGTH)]
+    for store, counts in [("once", [LENGTH]), ("often", [50_000, 50_000, 500_001, LENGTH, LENGTH])]:
+        run("init", store)
+        for count in counts:
+            assert run("add", store, text="".join(lines[:count])).stdout == f"added {count:,} readings\n"
+    room = lambda store: sum(file.stat().st_size for file in os.scandir(store))
+    assert room("often") == room("once")
+
+
+def check_damage():
+    """Has `add` build in late readings, when one of them is in a damaged block."""
+    run("init", "post")
+    run("add", "post", text="".join(f"{time},1\n" for time in range(200_000)))
+    with open("post/blocks.1", "r+b") as file:
+        file.seek(10)
+        file.write(b"X")
+    run("add", "post", text="5,9\n")
+    added = run("add", "post", text="".join(f"{time}.5,2\n" for time in range(100_000, 170_001)))
+    assert added.stdout == "added 70,001 readings\n"
+    assert "damaged, in the block from 1970-01-01T00:00:00Z through 1970-01-01T00:04:15Z" in added.stderr
+    assert "late readings: 1\n" in run("info", "post").stdout
+    points = run(*"chart post --exclude 0 255.000001 --max-gap 0s".split()).stdout.splitlines()[1:]
+    assert len(points) == 200_000 - 256 + 70_001
+
+
 def main():
     random.seed(1)
     outage = range(START + 700_000, START + 790_000)
@@ -192,6 +219,8 @@ def main():
     check_dropouts(readings, 7, count=20_000)
     check_dropouts(readings, -(2**31), count=200)
     check_longest_log()
+    check_repeats()
+    check_damage()
 
 
 main()
