@@ -12,7 +12,7 @@
 5. Calibrating and scaling are exact, and a change of sign turns the highest reading into the lowest without losing either.
 6. Readings that were reported as added are never lost. A command that's interrupted or refused changes everything or nothing.
 7. A damaged file is reported, and never drawn.
-8. Nothing that's done to one store changes or damages another, even a copy that was made with hard links. No change is refused just because of such links.
+8. Nothing that's done to one store changes or damages another, even a copy that was made with hard links. No change is refused just because of such links, though the copying that they call for can fail on a full or unreadable disk.
 9. Wherever an input is cut off, no reading is stored that the whole input didn't have.
 10. Each reading is drawn by the calibration for its own time, whichever of the two arrived first, and no spike disappears beside a change of calibration.
 11. The log never alters a reading, so `--raw` always gives the chart that a store with no log would.

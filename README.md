@@ -105,7 +105,9 @@ These tools take one file at a time, so without it a change may commit in betwee
 
 A copy that's made with hard links, as by `cp -al post backup`, is a store of its own. Any command can be run on either, even at the same time.
 
-Making the copy costs almost nothing, and the next change pays instead. An `init`, `add` or `refresh` of a store that shares its blocks first gives it its own, which takes the time and room of a `compact`. For ninety days at 100 Hz, that was 4 s and another 1.9 GB. If that change fails or is killed, neither store loses anything, and the next one starts again. It reads every block, so one unreadable sector fails it, as a lack of room does, and changes keep failing until the store has a file that it can write and doesn't share. Once a store shares nothing, it's as fast as before. A change to the log copies no blocks.
+Making the copy costs almost nothing, and the next change pays instead. An `init`, `add` or `refresh` of a store that shares its blocks first gives it its own, which takes the time and room of a `compact`. For ninety days at 100 Hz, that was 4 s and another 1.9 GB. If that change fails or is killed, neither store loses anything, and the next one starts again. Once a store shares nothing, it's as fast as before. A change to the log copies no blocks.
+
+That change reads every block, so an unreadable sector fails it, as a lack of room does. The feed then stops until the linked backup is deleted, and the store's files are writable.
 
 A store can be changed if its folder is writable and its files are readable. So `chmod -R a-w backup` makes the backup refuse changes, but doesn't stop the original, though linked files share their permissions. A read-only file of blocks is copied just as a shared one is, and only once. The backup keeps its contents and its permissions.
 
@@ -176,10 +178,11 @@ The proofs cover the steps below, and have these limits:
 - A scaled value is placed in the nearest row, or on the edge if it's beyond the axis. Neither calibrating a count nor finding its row can overflow.
 - The readings that are chosen as a run's points are its first, last, lowest and highest, in order of time. If counts tie for the lowest or the highest, the earliest is given.
 
-**Storing** (src/pyramids.stet, src/blocks.stet, src/stores.stet, src/main.stet)
+**Storing** (src/pyramids.stet, src/repeats.stet, src/blocks.stet, src/stores.stet, src/main.stet)
 - When a block of readings is written, they're in order, and it gets the right summary. So does a block of blocks, if their summaries are right. A shared or read-only file that has a damaged block is copied byte for byte instead, which is only tested.
 - The topmost blocks stay in order of time, and so do the readings that aren't in a block yet. A late reading is never after the end of the blocks, and a recent one always is.
 - Sorting a batch of input keeps the last reading to arrive for each time. Adding the batch to the readings that aren't in a block yet invents none, and drops only those that it replaces.
+- Between those two steps, repeats are left out of the batch. That invents no reading, and never leaves out one that has a late reading to replace. That the blocks have each one that's left out is only tested.
 - A change is committed only after its blocks are synced to disk. `add` reports its readings, and `log` prints an amended log, only after a commit. That the commit holds those readings, or that log, is only tested.
 - With no options, `log` doesn't take the lock that changes wait for.
 - A file of blocks is removed only if a newer one has been committed, or if it was never committed itself.
@@ -204,7 +207,7 @@ The proofs cover the steps below, and have these limits:
 - That linked copies are stores of their own. After generated commands and copies, each is compared with a twin that shares no file. So are stores whose commands overlap at each file operation, and the first change after a copy meets the faults above. Some of the copies are made read-only, and have to refuse changes while the others accept them. test/links.py tries copies on a real disk.
 - That changes go in order. Generated ones wait behind a batch, where some are killed, and the rest have to finish before the next batch does. test/turns.py does that with real locks.
 - That a damaged block keeps no reading out. Generated stores have blocks on any level damaged, are added to, and are compared with the model, both with those blocks excluded and once they're mended.
-- That repeated readings take no room, and that only repeats are left out. Generated stores are given their own readings again, alone and among new ones.
+- That repeated readings take no room. Generated stores are given their own readings again, alone and among new ones.
 - That a cut input stores no false reading. Generated feeds are cut at each byte.
 - Reading the input, the shape of a slanted line, writing CSV, PBM and the log, and `--verify` itself.
 - The quick ways of reading lines and the command line, adding and writing are each compared with a plain way, on generated inputs. So is which blocks a plan reads.
