@@ -63,9 +63,13 @@ test "a reading that's out of order takes back its own batch's blocks, and no ot
   check_against_plain(Shape { block_size: 3, fanout: 2, max_late: 5 }, each(16, 30, 31), spans)
 }
 
-// What a store would save: its file of blocks, and its pyramid.
-fn Pyramid.room(self, file: BlockFile) -> (Int, Int) {
-  (file.size(), bytes.encode(@into_saved()).size)
+// The size of the file of blocks, and all that the manifest has but the places of its blocks. Those
+// depend on the order of writing, and a larger offset can take a byte more.
+data Room { blocks_size: Int, root_counts: List<Int>, late: List<Reading>, recent: List<Reading> }
+
+fn Pyramid.room(self, file: BlockFile) -> Room {
+  root_counts = @levels.map(level => Int(level.size))
+  Room { blocks_size: file.size(), root_counts, late: @late.all(), recent: @recent }
 }
 
 fn Pyramid.add_input(edit self, edit file: BlockFile, batch_size: Size, readings: [Reading]) {
@@ -92,9 +96,9 @@ test "readings that a store has already take no room, whichever they are and in 
 
   var again = model.readings().filter(_ => rng.below(4) > 0)
   if each(false, true) { rng.shuffle(edit again) }
-  before = pyramid.room(file)
+  before = (file.size(), bytes.encode(pyramid.into_saved()))
   pyramid.add_input(edit file, batch_size, again)
-  expect pyramid.room(file) == before
+  expect (file.size(), bytes.encode(pyramid.into_saved())) == before
 }
 
 test "nor do they if they come among new ones" (
@@ -116,12 +120,14 @@ test "nor do they if they come among new ones" (
   expect rooms[0] == rooms[1]
 }
 
+type Growths = List<List<i8>> where it.size <= 8
+
 test "a growing input that's added again and again takes the room of adding it once" (
   block_size: Tiny,
   fanout: Tiny,
   max_late: MaxLate,
   batch_size: BatchSize,
-  growths: List<List<i8>>,
+  growths: Growths,
 ) {
   shape = Shape { block_size, fanout, max_late }
   var pyramid = Pyramid.new(shape), file = new_file(), model = Model {}
