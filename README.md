@@ -107,7 +107,7 @@ A copy that's made with hard links, as by `cp -al post backup`, is a store of it
 
 Making the copy costs almost nothing, and the next change pays instead. An `init`, `add` or `refresh` of a store that shares its blocks first gives it its own, which takes the time and room of a `compact`. For ninety days at 100 Hz, that was 4 s and another 1.9 GB. If that change fails or is killed, neither store loses anything, and the next one starts again. Once a store shares nothing, it's as fast as before. A change to the log copies no blocks.
 
-That change reads every block, so an unreadable sector fails it, as a lack of room does. The feed then stops until the linked backup is deleted, and the store's files are writable.
+Copying the blocks reads them all, so an unreadable sector fails the change after a linked backup, as a lack of room does. To get the feed going again, delete the backup, and run `chmod u+w post/*` if it was read-only.
 
 A store can be changed if its folder is writable and its files are readable. So `chmod -R a-w backup` makes the backup refuse changes, but doesn't stop the original, though linked files share their permissions. A read-only file of blocks is copied just as a shared one is, and only once. The backup keeps its contents and its permissions.
 
