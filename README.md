@@ -4,7 +4,7 @@ Stores months of ground motion, and charts any part of it from the few readings 
 
 ## Running it
 
-`stet build -o tmp/tremor` builds the program. With that on your PATH, this stores a day of readings, adds a late spike, and asks for a chart two pixels wide, halved and upside down:
+The program is for Linux only. `stet build -o tmp/tremor` builds it. With that on your PATH, this stores a day of readings, adds a late spike, and asks for a chart two pixels wide, halved and upside down:
 
     $ tremor init post
     $ seq 0 99999 | awk '{ print 1799366400 + $1 "," $1 % 7 }' | tremor add post
@@ -40,9 +40,9 @@ Points with the same stroke are joined, and a gap, an excluded period or a fill 
 
 | Option of `chart` | What it does |
 |-|-|
-| `--from TIME`, `--to TIME` | Set the window, which otherwise has every reading. |
+| `--from TIME`, `--to TIME` | Set the window, which otherwise has every reading. Like an excluded period, it includes its start, and stops just before its end. |
 | `--width N`, `--height N` | Set the size, which is otherwise 1000 by 300. Each can be up to 16,384. |
-| `--max-gap 50ms` | Breaks the line between readings that are further apart. It overrides the log's limit. Here and in `log`, it has to be a whole number of microseconds. |
+| `--max-gap 50ms` | Breaks the line between readings that are further apart. It overrides the log's limit, and with neither there are no gaps. Here and in `log`, it has to be a whole number of microseconds. |
 | `--exclude FROM TO` | Leaves out a period, as well as the log's. It can be repeated. |
 | `--fill COUNT` | Leaves out each reading whose stored count is COUNT, as if its microsecond were excluded. That's for the fixed count, such as -2147483648, that a digitizer writes while its link is down. |
 | `--scale FACTOR` | Multiplies each calibrated value exactly, by a number with up to nine decimal places, which may be negative. |
@@ -52,17 +52,19 @@ Points with the same stroke are joined, and a gap, an excluded period or a fill 
 | `--explain` | Says on standard error what the plan used. |
 | `--verify` | Checks every block against its summary, draws every reading, and fails if that gives other axes or another bitmap. |
 
+A store holds one channel, and its times are exact to the microsecond. Of two readings with the same time, the last to arrive is a correction, and replaces the other. A reading is *late* if blocks had already been built up to its time.
+
 Readings that a store has already take no more room, so a growing file can be added again and again. `add` still counts them.
 
-Each line of `add`'s input has to end with a newline, since a feed that died while writing `3,12345` may have left `3,12`. A last line without one refuses the whole input, as any bad line does, whether it's from a file or standard input. A carriage return alone isn't a newline. A last line that's blank or the heading `time,value` needs none.
+`add` skips blank lines and the heading `time,value`. Each line of its input has to end with a newline, since a feed that died while writing `3,12345` may have left `3,12`. A last line without one refuses the whole input, as any bad line does, whether it's from a file or standard input. A carriage return alone isn't a newline. A last line that's blank or the heading `time,value` needs none.
 
-Changes to a store take turns, in the order that they came. So one that's made during a live feed waits for the current batch, and goes before the next. `flock post COMMAND` takes its turn among them. Charts never wait, and no store waits for another.
+`add` commits when its input ends, so a live feed should run it once for each batch. Changes to a store take turns, in the order that they came. So one that's made during a live feed waits for the current batch, and goes before the next. A suspended change keeps its place, and holds up the feed until it's resumed or killed. `flock post COMMAND` takes its turn among them. Charts never wait, and no store waits for another.
 
 The program exits with 1 for a failure, 2 for a wrong command line, and 101 if its output can't be written.
 
 ## The station log
 
-A store keeps its calibrations, its excluded periods and its gap limit, and every chart follows them. Here the sensor in the store `day` was replaced at noon by one that's eight times as sensitive, and wired in reverse. With the log, the afternoon's quake is half the morning's, as it really was:
+A store keeps its calibrations, its excluded periods and its gap limit, and every chart follows them. The log starts empty. Here the sensor in the store `day` was replaced at noon by one that's eight times as sensitive, and wired in reverse. With the log, the afternoon's quake is half the morning's, as it really was:
 
     $ tremor log day --calibrate 2027-01-08T12:00:00Z -0.125 -9000 --exclude 2027-01-08T11:40:00Z 2027-01-08T12:10:00Z --max-gap 2s
     --max-gap 2s
