@@ -8,10 +8,11 @@ import server/scenarios {
 }
 import ./blocks { Block, BlockFile }
 import ./model { Arrival, Batch, Model }
+import ./samples { reading_at }
 import ./series { Reading }
 
-// Runs a test on a machine whose store `s` has the readings in `quiet`, in tiny blocks.
-fn with_store(scene: fn()) {
+// Runs a test on a machine that has the program, three inputs, and no store.
+fn on_machine(scene: fn()) {
   files = [
     ("quiet", "time,value\n0,0\n1,1\n2,0\n3,9\n4,0\n5,-1\n6,0\n7,1\n8,0\n"),
     ("more", "9,1\n10,0\n11,-3\n12,0\n"),
@@ -22,19 +23,26 @@ fn with_store(scene: fn()) {
     main,
     autostart: false,
     files: files.map(((name, text)) => (name, text.bytes)),
-    () => {
-      expect output_of("init s --block-size 2 --fanout 2") == ""
-      expect output_of("add s quiet") == "added 9 readings\n"
-      scene()
-    },
+    scene,
   )
+}
+
+// Runs a test with a store `s` that has the readings in `quiet`, in tiny blocks.
+fn with_store(scene: fn()) {
+  on_machine(() => {
+    expect output_of("init s --block-size 2 --fanout 2") == ""
+    expect output_of("add s quiet") == "added 9 readings\n"
+    scene()
+  })
 }
 
 fn output_of(command: Str, input: Str = "") -> Text {
   ended = run_command(command, input: input)
-  expect ended.exit_code == 0 and ended.stderr == ""
+  expect ended == success(ended.stdout)
   ended.stdout
 }
+
+fn success(stdout: Str) -> CommandResult { CommandResult { exit_code: 0, stdout } }
 
 fn failure(message: Str) -> CommandResult {
   CommandResult { exit_code: 1, stderr: "tremor: {message}\n" }
@@ -84,7 +92,7 @@ fn lacks_newline(ended: CommandResult, line_number: Int) -> Bool {
 }
 
 test "a last line with no newline refuses the input, unless it would be skipped" with scenarios {
-  scenarios.run(main, autostart: false, () => {
+  on_machine(() => {
     expect output_of("init post") == ""
     expect lacks_newline(run_command("add post", input: "1,12340\n2,12342\n3,12"), 3)
     expect output_of("chart post") == heading
@@ -123,8 +131,8 @@ test "wherever an input is cut, add stores just its whole lines, or else nothing
 ) with scenarios {
   set_time_limit(120s)
   whole = text_of(feed)
-  readings = List.filled_by(feed.size, at => "{10 + at},{feed[at].value}")
-  scenarios.run(main, autostart: false, () => {
+  readings = List.filled_by(feed.size, at => reading_at(10 + at, feed[at].value))
+  on_machine(() => {
     _ = output_of("init s")
     var stored = 0
     for size in 0..=whole.size {
@@ -134,8 +142,7 @@ test "wherever an input is cut, add stores just its whole lines, or else nothing
       newlines = input.count(byte => byte == '\n')
       if ended.exit_code == 0 and newlines > 0 { stored = newlines - 1 }
 
-      points = points_of("--max-gap 0s --width 1 --height 1")
-      expect points.map(point => point.split(',').list()[3..].join(",")) == readings[..stored]
+      expect readings_in("s", "--verify") == as_lines(readings[..stored])
 
       is_whole = input.ends_with("\n")
         or ["", "\u{feff}", "\u{feff}time,value"].any(skipped => input == skipped.bytes)
@@ -172,11 +179,25 @@ test "a damaged manifest is reported, and isn't replaced" with scenarios {
 
 const heading = "stroke,column,row,time,value\n"
 
-// The lines of a chart's points, with each time cut down to its seconds.
-fn points_of(arguments: Str) -> List<Text> {
-  points = output_of("chart s --verify {arguments}")
-  expect points.starts_with(heading)
-  points[heading.size..].lines().map(line => line.replace("1970-01-01T00:00:", "").replace("Z", ""))
+// The lines that a chart prints after its heading.
+fn chart_lines(store: Str, options: Str) -> List<Text> {
+  printed = output_of("chart {store} {options}")
+  expect printed.starts_with(heading)
+  printed[heading.size..].lines().map(line => "{line}")
+}
+
+// The points of a verified chart of `s`, with each time cut down to its seconds.
+fn points_of(options: Str) -> List<Text> {
+  chart_lines("s", "--verify {options}")
+    .map(line => line.replace("1970-01-01T00:00:", "").replace("Z", ""))
+}
+
+// Each reading that a chart shows, in the form that `as_lines` gives. With no gap allowed, each
+// one is a point.
+fn readings_in(store: Str, options: Str) -> Text {
+  chart_lines(store, "--max-gap 0s --width 1 --height 1 {options}")
+    .map(point => "{point.split(',').list()[3..].join(",")}\n")
+    .join("")
 }
 
 test "a chart has each column's first, last, lowest and highest readings" with scenarios {
@@ -295,7 +316,7 @@ test "no link gets a bitmap into the store, even if it leads to nothing yet" wit
 test "a bitmap replaces none of another store's files, by name or through a link" with scenarios {
   with_store(() => {
     _ = output_of("init other")
-    before = store_files()
+    before = snapshot_of("s")
     (target, name): (Path, Text) = each(("s/manifest", "manifest"), ("s/blocks.1", "blocks.1"))
     file_details.make_symlink(target, "soft")
     file_details.make_hard_link(target, "hard")
@@ -309,7 +330,7 @@ test "a bitmap replaces none of another store's files, by name or through a link
       _ = output_of("chart other --width 1 --height 1 --bitmap {bitmap}")
     }
 
-    expect store_files() == before
+    expect snapshot_of("s") == before
   })
 }
 
@@ -320,7 +341,7 @@ const second_amendment = "log post --calibrate 5 -0.000000001 0 --exclude 10 10.
   + " --include 9.5 11.5 --uncalibrate 1"
 
 test "the log is amended and printed, and what takes things out of it acts first" with scenarios {
-  scenarios.run(main, autostart: false, () => {
+  on_machine(() => {
     expect output_of("init post") == "" and output_of("log post") == ""
     first = """
       --max-gap 2.5s
@@ -349,7 +370,7 @@ test "the log is amended and printed, and what takes things out of it acts first
 }
 
 test "a chart follows the log, whether that or the readings came first" with scenarios {
-  scenarios.run(main, autostart: false, () => {
+  on_machine(() => {
     _ = output_of("init post --block-size 2 --fanout 2")
     write_file(
       "in",
@@ -431,7 +452,7 @@ test "a chart adds its periods to the log's, and overrides its gap limit or igno
 
 test "fill values are left out of one chart, along with the log and the other options"
     with scenarios {
-  scenarios.run(main, autostart: false, () => {
+  on_machine(() => {
     _ = output_of("init post")
     input = "0,10\n1,40\n2,-2147483648\n3,-2147483648\n4,-20\n5,0\n6,30\n7,-2147483648\n"
     expect output_of("add post", input: input) == "added 8 readings\n"
@@ -476,7 +497,7 @@ test "fill values are left out of one chart, along with the log and the other op
 test "a window of fill values is blank, and the store stays the same" with scenarios {
   with_store(() => {
     _ = output_of("add s", input: "9,0\n10,0\n11,0\n12,0\n")
-    before = store_files()
+    before = snapshot_of("s")
     ended =
       run_command("chart s --from 8 --width 2 --height 1 --explain --verify --fill 0 --bitmap out")
     expect ended.exit_code == 0 and ended.stdout == heading
@@ -489,7 +510,7 @@ test "a window of fill values is blank, and the store stays the same" with scena
 
       """
 
-    expect read_file("out") == "P1\n2 1\n00\n" and store_files() == before
+    expect read_file("out") == "P1\n2 1\n00\n" and snapshot_of("s") == before
   })
 }
 
@@ -516,7 +537,7 @@ test "the default window has the readings that the log excludes" with scenarios 
 
 test "an amendment that makes no sense is refused, and changes nothing" with scenarios {
   with_store(() => {
-    before = store_files()
+    before = snapshot_of("s")
     for arguments in [
       "--calibrate 1 0 0",
       "--calibrate 1 -0.0 0",
@@ -537,7 +558,7 @@ test "an amendment that makes no sense is refused, and changes nothing" with sce
     }
 
     expect run_command("log s --calibrate 1 1 0 --uncalibrate 1").exit_code == 1
-    expect store_files() == before
+    expect snapshot_of("s") == before
   })
 }
 
@@ -560,10 +581,10 @@ test "no other command changes the log, and the log doesn't change what info say
   change = each(Change.all)
   with_stale_store(() => {
     before = output_of("info s")
-    printed = output_of(Change.log.arguments)
+    printed = output_of(Change.log.on("s"))
     expect output_of("info s") == before
     if each(false, true) { copy_by_links("s", "backup") }
-    _ = output_of(change.arguments)
+    _ = output_of(change.on("s"))
     expect output_of("log s") == printed
   })
 }
@@ -647,7 +668,7 @@ test "whichever byte is damaged, a chart is either right or refused, and --verif
     with scenarios {
   set_time_limit(120s)
   with_stale_store(() => {
-    if each(false, true) { _ = output_of(Change.log.arguments) }
+    if each(false, true) { _ = output_of(Change.log.on("s")) }
     right = run_command("chart s --width 2")
     for name in ["s/manifest", "s/blocks.1"] {
       saved = read_file_bytes(name) else panic("the store has both files")
@@ -680,13 +701,18 @@ test "a store in the first format acts like a new one" with scenarios {
   with_stale_store(() => {
     _ = output_of("init old")
     for (name, saved) in first_format { write_file("old/{name}", saved) }
-    for change in [
-      "init STORE", "add STORE more", "add STORE late", "refresh STORE", "compact STORE",
-    ] {
-      for command in ["info STORE", "chart STORE --verify", "chart STORE --width 2", change] {
-        expect output_of(command.replace("STORE", "old"))
-          == output_of(command.replace("STORE", "s"))
-      }
+    for change in [Change.init, :add_more, :add_late, :refresh, :compact] {
+      outputs = ["old", "s"].map(store => {
+        commands: List<Text> = [
+          "info {store}",
+          "chart {store} --verify",
+          "chart {store} --width 2",
+          change.on(store),
+        ]
+        commands.map(command => output_of(command))
+      })
+
+      expect outputs[0] == outputs[1]
     }
 
     expect output_of("chart old --verify") == output_of("chart s")
@@ -698,32 +724,68 @@ test "a store in the first format acts like a new one" with scenarios {
 const second_format = embed "second_format/"
 
 test "a store that was saved in today's format still gives its readings" with scenarios {
-  scenarios.run(main, autostart: false, () => {
+  on_machine(() => {
     for (name, saved) in second_format { write_file("s/{name}", saved) }
     expect output_of("log s") == ""
-    points = points_of("--max-gap 0s")
-    expect points.map(point => point.split(',').list()[3..].join(",")) == [
-      "1969-12-31T23:59:59,7", "00,0", "01,1", "02,0", "03,2", "04,-300", "04.5,300", "05,0",
-      "07.000001,1", "08,-2147483648", "10,2147483647", "12,0", "14,5", "15,1",
-    ]
+    expect readings_in("s", "--verify --width 1000 --height 300") == """
+      1969-12-31T23:59:59Z,7
+      1970-01-01T00:00:00Z,0
+      1970-01-01T00:00:01Z,1
+      1970-01-01T00:00:02Z,0
+      1970-01-01T00:00:03Z,2
+      1970-01-01T00:00:04Z,-300
+      1970-01-01T00:00:04.5Z,300
+      1970-01-01T00:00:05Z,0
+      1970-01-01T00:00:07.000001Z,1
+      1970-01-01T00:00:08Z,-2147483648
+      1970-01-01T00:00:10Z,2147483647
+      1970-01-01T00:00:12Z,0
+      1970-01-01T00:00:14Z,5
+      1970-01-01T00:00:15Z,1
+
+      """
   })
 }
 
 const state_commands: List<Text> = ["info s", "chart s", "log s"]
 
-table Change | arguments: Str {
-  init       | "init s"
-  add_more   | "add s more"
-  add_late   | "add s late"
-  refresh    | "refresh s"
-  compact    | "compact s"
-  log        | "log s --max-gap 3s --calibrate 4 -2 1 --exclude 6 7"
+// One of each kind of command that changes a store.
+table Change | command: Str | arguments: Str {
+  init       | "init"       | ""
+  add_more   | "add"        | "more"
+  add_late   | "add"        | "late"
+  refresh    | "refresh"    | ""
+  compact    | "compact"    | ""
+  log        | "log"        | "--max-gap 3s --calibrate 4 -2 1 --exclude 6 7"
+}
+
+fn Change.on(self, store: Str) -> Text { "{@command} {store} {@arguments}".trim() }
+
+// Runs a command again and again, with an interruption just before each of its file operations in
+// turn, and then after its last. `set_up` comes before each run, and `check` gets both results.
+fn interrupt_everywhere<T>(
+  set_up: fn() fails io.Error,
+  command: Str,
+  interruption: concurrent fn() -> T fails io.Error,
+  check: fn(CommandResult, T),
+) {
+  var operation = 0, was_paused = true
+  while was_paused {
+    operation += 1
+    set_up()
+    (ended, result) =
+      sim.pause_at_file_operation(operation, 1m, () => run_command(command), _ => interruption())
+    was_paused = result is not none
+    check(ended, result else interruption())
+  }
+
+  expect operation > 2
 }
 
 test "whatever fails, a change is made whole or not at all" with scenarios {
   set_time_limit(120s)
   change = each(Change.all)
-  with_stale_store(() => check_all_or_nothing(change.arguments, reads: state_commands))
+  with_stale_store(() => check_all_or_nothing(change.on("s"), reads: state_commands))
 }
 
 test "whatever fails, a new store is made whole or not at all" with scenarios {
@@ -732,18 +794,18 @@ test "whatever fails, a new store is made whole or not at all" with scenarios {
 
 test "two changes at once act as if one ran after the other" with scenarios {
   (first, second) = (each(Change.all), each(Change.all))
-  with_stale_store(() => check_concurrent(first.arguments, second.arguments, reads: state_commands))
+  with_stale_store(() => check_concurrent(first.on("s"), second.on("s"), reads: state_commands))
 }
 
 test "so do two amendments, even if one removes the other's calibration" with scenarios {
   other = each("log s --calibrate 4 5 0 --include 0 9 --exclude 7 8", "log s --uncalibrate 4")
-  with_store(() => check_concurrent(Change.log.arguments, other, reads: state_commands))
+  with_store(() => check_concurrent(Change.log.on("s"), other, reads: state_commands))
 }
 
 test "a chart shows the store from before a change or after it" with scenarios {
   change = each(Change.all)
   with_stale_store(() => {
-    (first, second) = each(("chart s", change.arguments), (change.arguments, "chart s"))
+    (first, second) = each(("chart s", change.on("s")), (change.on("s"), "chart s"))
     check_concurrent(first, second, reads: state_commands)
   })
 }
@@ -772,9 +834,8 @@ fn swap_stores() {
   io.rename("next", "s")
 }
 
-// Makes the stores `s` and `next` afresh. Returns a command's result, and then what each store has.
-fn outcome_of_swap(command_and_swap: fn() -> CommandResult) -> List<CommandResult> {
-  for name in ["s", "next", "archive"] { io.remove_tree("./{name}") }
+fn make_stores_to_swap() {
+  for name in ["s", "next", "archive"] { remove_store(name) }
   for command in [
     "init s --block-size 2",
     "add s quiet",
@@ -784,49 +845,33 @@ fn outcome_of_swap(command_and_swap: fn() -> CommandResult) -> List<CommandResul
   ] {
     _ = output_of(command)
   }
+}
 
-  ended = command_and_swap()
-  reads: List<Text> = [
-    "info s",
-    "chart s --verify",
-    "log s",
-    "info archive",
-    "chart archive --verify",
-    "log archive",
-  ]
-  [ended] + reads.map(command => run_command(command))
+// Commands that show all that each of these stores has.
+fn reads_of(names: [Str]) -> List<Text> {
+  names.flat_map(store => ["info {store}", "chart {store} --verify", "log {store}"])
+}
+
+// A command's result, and then what each store has after the swap.
+fn outcome_of_swap(ended: CommandResult) -> List<CommandResult> {
+  [ended] + reads_of(["s", "archive"]).map(command => run_command(command))
 }
 
 test "whenever a store is swapped for another, a command acts on just one of them" with scenarios {
   set_time_limit(120s)
-  command = each(Change.all.map(change => "{change.arguments}") + ["chart s"])
-  with_store(() => {
-    swapped_first = outcome_of_swap(() => {
-      swap_stores()
-      run_command(command)
-    })
-
-    swapped_last = outcome_of_swap(() => {
+  command = each(Change.all.map(change => change.on("s")) + ["chart s"])
+  on_machine(() => {
+    allowed = [true, false].map(swaps_first => {
+      make_stores_to_swap()
+      if swaps_first { swap_stores() }
       ended = run_command(command)
-      swap_stores()
-      ended
+      if not swaps_first { swap_stores() }
+      outcome_of_swap(ended)
     })
 
-    var operation = 0, was_paused = true
-    while was_paused {
-      operation += 1
-      outcome = outcome_of_swap(() => {
-        (ended, swapped) =
-          sim.pause_at_file_operation(operation, 1m, () => run_command(command), _ => swap_stores())
-        was_paused = swapped is not none
-        if not was_paused { swap_stores() }
-        ended
-      })
-
-      expect outcome == swapped_first or outcome == swapped_last
-    }
-
-    expect operation > 2
+    interrupt_everywhere(make_stores_to_swap, command, swap_stores, (ended, _) => {
+      expect allowed.has(outcome_of_swap(ended))
+    })
   })
 }
 
@@ -843,24 +888,19 @@ test "a compaction that fills the disk doesn't stop the live feed" with scenario
   })
 }
 
-// The name and the contents of each file in `s`.
-fn store_files() -> List<(Text, List<u8>)> {
-  io.list_names("s").map(name => (name, io.read("s/{name}")))
-}
-
 test "wherever the disk fills up, a change that fails leaves the files as they were"
     with scenarios {
   set_time_limit(120s)
   change = each(Change.all)
   with_stale_store(() => {
     if each(false, true) { copy_by_links("s", "backup") }
-    before = store_files()
+    before = snapshot_of("s")
     var room = 0
     loop {
       set_free_bytes(room)
-      ended = run_command(change.arguments)
+      ended = run_command(change.on("s"))
       if ended.exit_code == 0 { break }
-      expect ended.stderr.contains("the disk is full") and store_files() == before
+      expect ended.stderr.contains("the disk is full") and snapshot_of("s") == before
       room += 40
     }
 
@@ -871,9 +911,9 @@ test "wherever the disk fills up, a change that fails leaves the files as they w
 test "so does a long input that ends in a bad line" with scenarios {
   with_store(() => {
     if each(false, true) { copy_by_links("s", "backup") }
-    before = store_files()
+    before = snapshot_of("s")
     input = List.filled_by(5000, n => "{n + 9},0\n").join("") + "oops"
-    expect run_command("add s", input: input).exit_code == 1 and store_files() == before
+    expect run_command("add s", input: input).exit_code == 1 and snapshot_of("s") == before
   })
 }
 
@@ -882,7 +922,7 @@ test "whatever stops a change, the next one leaves no spare file of blocks" with
   change = each(Change.all)
   with_stale_store(() => {
     if each(false, true) { copy_by_links("s", "backup") }
-    _ = simulate(() => run_command(change.arguments))
+    _ = simulate(() => run_command(change.on("s")))
     _ = output_of(each("add s more", "log s --no-max-gap"))
     expect io.list_names("s") is ["blocks.1" | "blocks.2", "manifest"]
   })
@@ -893,7 +933,7 @@ test "no change removes a file that the program can't have made" with scenarios 
   with_store(() => {
     names: List<Text> = ["blocks.0", "blocks.01", "blocks.-1", "blocks.20270108", "blocks.1.bak"]
     for name in names { write_file("s/{name}", "a user's") }
-    _ = output_of(change.arguments)
+    _ = output_of(change.on("s"))
     for name in names { expect read_file("s/{name}") == "a user's" }
   })
 }
@@ -904,8 +944,8 @@ test "nor the only blocks that are left, if an older manifest is put back" with 
     older = io.read("s/manifest")
     _ = output_of("compact s")
     write_file("s/manifest", older)
-    before = store_files()
-    expect run_command(change.arguments).exit_code == 1 and store_files() == before
+    before = snapshot_of("s")
+    expect run_command(change.on("s")).exit_code == 1 and snapshot_of("s") == before
   })
 }
 
@@ -935,7 +975,7 @@ fn copy_by_links(from: Str, to: Str) {
 }
 
 test "changing a linked backup leaves the original's newer readings" with scenarios {
-  scenarios.run(main, autostart: false, () => {
+  on_machine(() => {
     _ = output_of("init post")
     _ = output_of("add post", input: List.filled_by(1000, n => "{n},1\n").join(""))
     copy_by_links("post", "backup")
@@ -951,22 +991,18 @@ test "changing a linked backup leaves the original's newer readings" with scenar
   })
 }
 
-// In these tests each store has a twin, which gets the same commands but shares no file.
-fn make_twin(from: Str, store: Str) {
-  io.make_folders("./twin-{store}")
-  for name in io.list_names("./{from}") { io.copy_file("./{from}/{name}", "./twin-{store}/{name}") }
+// Makes a copy that shares no file.
+fn copy_store(from: Str, to: Str) {
+  io.make_folders("./{to}")
+  for name in io.list_names("./{from}") { io.copy_file("./{from}/{name}", "./{to}/{name}") }
 }
+
+// A store's twin gets the same commands, but shares no file.
+fn make_twin(from: Str, store: Str) { copy_store(from, "twin-{store}") }
 
 fn copy_with_twin(from: Str, to: Str) {
   copy_by_links(from, to)
   make_twin("twin-{from}", to)
-}
-
-fn Change.on(self, store: Str) -> Text { @arguments.replace(" s", " {store}") }
-
-// With no gap allowed, each reading is a point.
-fn readings_in(store: Str) -> Text {
-  output_of("chart {store} --raw --verify --max-gap 0s --width 1 --height 1")
 }
 
 // Each step picks one of the stores that there are so far.
@@ -1017,7 +1053,7 @@ test "after any commands on any linked copies, each store holds just what its tw
 // Makes `s`, and a linked `backup` that's older than its last blocks. That's how they are after a
 // copy that's made during an add. Both have a late reading, and a twin.
 fn make_linked_stores() {
-  for name in ["s", "backup", "twin-s", "twin-backup"] { io.remove_tree("./{name}") }
+  for name in ["s", "backup", "twin-s", "twin-backup"] { remove_store(name) }
   for command in ["init s --block-size 2 --fanout 2", "add s quiet", "add s late"] {
     _ = output_of(command)
   }
@@ -1037,51 +1073,50 @@ fn with_linked_stores(scene: fn()) {
   })
 }
 
-fn contents_of(store: Str) -> Text { output_of("log {store}") + readings_in(store) }
+fn contents_of(store: Str) -> Text {
+  output_of("log {store}") + readings_in(store, "--raw --verify")
+}
 
 fn is_like_twin(store: Str) -> Bool { contents_of(store) == contents_of("twin-{store}") }
 
-// Runs the others during a pause at each of the first command's file operations in turn. The twins
-// get the same commands one after another.
-fn check_overlap(first: Str, others: [Text]) {
+// `commands_for` gives some commands for two linked stores, which it gets in each order. The first
+// is interrupted by the others, and the twins get the same commands one after another.
+fn check_overlap(commands_for: fn(Str, Str) -> List<Text>) {
+  (one, other) = each(("s", "backup"), ("backup", "s"))
   make_linked_stores()
-  on_twins = ([copy first] + others).map(command => {
-    output_of(command.replace(" s", " twin-s").replace(" backup", " twin-backup"))
-  })
-
+  on_twins = commands_for("twin-{one}", "twin-{other}").map(command => output_of(command))
   expected = (contents_of("twin-s"), contents_of("twin-backup"))
-  var operation = 0
-  loop {
-    operation += 1
-    make_linked_stores()
-    (output, some(outputs)) = sim.pause_at_file_operation(
-      operation,
-      1m,
-      () => output_of(first),
-      _ => others.map(command => output_of(command)),
-    ) else break
-    expect [output] + outputs == on_twins and (contents_of("s"), contents_of("backup")) == expected
-  }
 
-  expect operation > 2
+  commands = commands_for(one, other)
+  interrupt_everywhere(
+    make_linked_stores,
+    commands[0],
+    () => commands[1..].map(command => output_of(command)),
+    (ended, outputs) => {
+      expect ended == success(on_twins[0]) and outputs == on_twins[1..]
+      expect (contents_of("s"), contents_of("backup")) == expected
+    },
+  )
 }
 
 test "linked stores can be changed at the same time" with scenarios {
   set_time_limit(120s)
-  (one, other) = each(("s", "backup"), ("backup", "s"))
   change = each(Change.all)
-  with_store(() => check_overlap(change.on(one), ["refresh {other}", "add {other} more"]))
+  on_machine(() => {
+    check_overlap((one, other) => [change.on(one), "refresh {other}", "add {other} more"])
+  })
 }
 
 test "a chart keeps its blocks, though its store moves on and the other is then changed"
     with scenarios {
   set_time_limit(120s)
-  (one, other) = each(("s", "backup"), ("backup", "s"))
   change = each(Change.add_more, Change.compact)
 
-  // This reads every block, and looks the same whether it starts before the change or after it.
-  command = "chart {one} --verify --to 30 --exclude 9 13"
-  with_store(() => check_overlap(command, [change.on(one), "refresh {other}"]))
+  // The chart reads every block, and looks the same whether it starts before the change or after.
+  options = "--verify --to 30 --exclude 9 13"
+  on_machine(() => {
+    check_overlap((one, other) => ["chart {one} {options}", change.on(one), "refresh {other}"])
+  })
 }
 
 test "an add whose store is removed doesn't write over a linked copy's readings" with scenarios {
@@ -1103,15 +1138,7 @@ test "whatever fails in the first change after a copy, neither store loses anyth
     with scenarios {
   set_time_limit(120s)
   command = each(Change.all).on(each("s", "backup"))
-  reads: List<Text> = [
-    "info s",
-    "chart s --verify",
-    "log s",
-    "info backup",
-    "chart backup --verify",
-    "log backup",
-  ]
-  with_linked_stores(() => check_all_or_nothing(command, reads: reads))
+  with_linked_stores(() => check_all_or_nothing(command, reads: reads_of(["s", "backup"])))
 }
 
 test "nor if the copy was made read-only" with scenarios {
@@ -1119,7 +1146,7 @@ test "nor if the copy was made read-only" with scenarios {
   change = each(Change.add_more, Change.log)
   with_linked_stores(() => {
     make_read_only("backup")
-    check_all_or_nothing(change.arguments, reads: state_commands + ["chart backup --verify"])
+    check_all_or_nothing(change.on("s"), reads: state_commands + ["chart backup --verify"])
   })
 }
 
@@ -1152,11 +1179,8 @@ test "a damaged block stops a linked store's feed no more than a plain one's, an
       stderr: "tremor: {message}, so any late readings in it stay late\n",
     }
 
-    for command in ["info STORE", "chart STORE --from 8"] {
-      expect output_of(command.replace("STORE", "s"))
-        == output_of(command.replace("STORE", "twin-s"))
-    }
-
+    expect output_of("info s") == output_of("info twin-s")
+    expect output_of("chart s --from 8") == output_of("chart twin-s --from 8")
     expect run_command("chart s --verify").stderr == failure(message).stderr
     expect io.read("backup/blocks.1") == saved
   })
@@ -1165,6 +1189,12 @@ test "a damaged block stops a linked store's feed no more than a plain one's, an
 // Does what `chmod -R a-w` does.
 fn make_read_only(store: Str) {
   for path in paths_in(store) { file_details.chmod(path, mode_of(path) & ~0o222) }
+}
+
+// Removes a store if it's there, even if it's read-only.
+fn remove_store(store: Str) {
+  if io.exists("./{store}") { file_details.chmod("./{store}", 0o755) }
+  io.remove_tree("./{store}")
 }
 
 // A store's files, and then its folder.
@@ -1193,16 +1223,12 @@ fn is_denied(command: Str) -> Bool {
 }
 
 test "a read-only backup doesn't stop the feed, even once it's deleted" with scenarios {
-  scenarios.run(main, autostart: false, () => {
+  on_machine(() => {
     _ = output_of("init post")
     _ = output_of("add post", input: List.filled_by(1000, n => "{n},1\n").join(""))
     copy_by_links("post", "backup")
     make_read_only("backup")
-    if each(false, true) {
-      file_details.chmod("backup", 0o755)
-      io.remove_tree("backup")
-    }
-
+    if each(false, true) { remove_store("backup") }
     _ = output_of(each("info post", "log post --max-gap 1s", "refresh post", "compact post"))
     expect output_of("add post", input: "1000,2\n") == "added 1 reading\n"
   })
@@ -1241,29 +1267,23 @@ test "after a read-only backup, the group that shares a store can write its file
 test "wherever in a change its backup is made and protected, the change succeeds" with scenarios {
   set_time_limit(120s)
   change = each(Change.all)
-  with_store(() => {
-    var operation = 0, was_paused = true
-    while was_paused {
-      operation += 1
-      store = "s{operation}"
-      make_twin("s", store)
-      io.rename("./twin-{store}", "./{store}")
-      (_, backed_up) = sim.pause_at_file_operation(
-        operation,
-        1m,
-        () => output_of(change.on(store)),
-        _ => {
-          copy_by_links(store, "backup{operation}")
-          make_read_only("backup{operation}")
-        },
-      )
-
-      was_paused = backed_up is not none
-      expect output_of("add {store} more") == "added 4 readings\n"
-    }
-
-    expect operation > 2
-  })
+  with_store(
+    () => interrupt_everywhere(
+      () => {
+        for name in ["post", "backup"] { remove_store(name) }
+        copy_store("s", "post")
+      },
+      change.on("post"),
+      () => {
+        copy_by_links("post", "backup")
+        make_read_only("backup")
+      },
+      (ended, _) => {
+        expect ended == success(ended.stdout)
+        expect output_of("add post more") == "added 4 readings\n"
+      },
+    )
+  )
 }
 
 // Starts a batch of a live feed, which lasts until its input is closed.
@@ -1304,7 +1324,7 @@ test "whatever changes are waiting, they all go before the next batch, and hold 
     current = start_batch("s", 20)
     _ = tasks.sleep(1s)
     started = waiters.map(waiter => {
-      process = start_command(waiter.change.arguments)
+      process = start_command(waiter.change.on("s"))
       _ = tasks.sleep(waiter.delay * 1ms)
       process
     })
@@ -1357,7 +1377,7 @@ fn says_damaged(ended: CommandResult, exit_code: Int, stdout: Str) -> Bool {
 }
 
 test "late readings in a damaged block stay late, and don't refuse their add" with scenarios {
-  scenarios.run(main, autostart: false, () => {
+  on_machine(() => {
     _ = output_of("init post --block-size 4 --max-late 1")
     _ = output_of("add post", input: "0,1\n1,2\n2,3\n3,4\n")
     write_file("post/blocks.1", "X".repeat(1024))
@@ -1380,12 +1400,6 @@ test "late readings in a damaged block stay late, and don't refuse their add" wi
 
 fn as_lines(readings: [Reading]) -> Text {
   readings.map(reading => "{Timestamp.of(reading.time)},{reading.value}\n").join("")
-}
-
-// Each reading that a chart of `s` shows, in the form that `as_lines` gives.
-fn lines_shown(arguments: Str) -> Text {
-  points = output_of("chart s --max-gap 0s --width 1 --height 1 {arguments}").lines()
-  points[1..].map(point => "{point.split(',').list()[3..].join(",")}\n").join("")
 }
 
 // These blocks, and all that are below them.
@@ -1427,7 +1441,7 @@ test "whichever blocks are damaged, add keeps every reading, and builds in all t
   is_linked: Bool,
 ) with scenarios {
   set_time_limit(120s)
-  scenarios.run(main, autostart: false, () => {
+  on_machine(() => {
     var model = Model {}
     _ = output_of("init s --block-size 2 --fanout 2 --max-late 0")
     _ = output_of("add s", as_lines(model.add(:scattered(List.filled_by(8, n => Arrival {
@@ -1466,13 +1480,13 @@ test "whichever blocks are damaged, add keeps every reading, and builds in all t
       "--exclude {Timestamp.of(block.summary.first.time)} {Timestamp.of(block.summary.last.time + 1us)}"
     })
 
-    expect lines_shown(exclusions.join(" "))
+    expect readings_in("s", exclusions.join(" "))
       == as_lines(model.readings().filter(reading => not damaged.any(block => block.has(reading))))
 
     flip_bits_of(damaged)
-    expect lines_shown("--verify") == as_lines(model.readings())
+    expect readings_in("s", "--verify") == as_lines(model.readings())
     _ = output_of("refresh s")
-    expect lines_shown("--verify") == as_lines(model.readings())
+    expect readings_in("s", "--verify") == as_lines(model.readings())
   })
 }
 
@@ -1480,7 +1494,7 @@ test "whichever blocks are damaged, add keeps every reading, and builds in all t
 fn room_of(store: Str) -> Int { io.list("./{store}").sum(entry => entry.stat.size) }
 
 test "adding the same readings again takes no more room" with scenarios {
-  scenarios.run(main, autostart: false, () => {
+  on_machine(() => {
     write_file("in", List.filled_by(3000, n => "{n},{n % 1000}\n").join(""))
     _ = output_of("init post --max-late {each(1000, 65_536)}")
     _ = output_of("add post in")
