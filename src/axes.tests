@@ -8,7 +8,7 @@ test "a value goes to the nearest row, or to the edge if it's beyond the limits"
   expect counts.map(count => axis_to_ten(-0.5).row_of(whole(count))) == [4, 3, 3, 3, 2, 1, 0]
 }
 
-test "so does one whose product doesn't fit in an i128" {
+test "a value whose product doesn't fit in an i128 goes to the edge" {
   values: List<Value> = [1 << 95, 0, -(1 << 95)]
   expect values.map(value => axis_to_ten(9_000_000_000).row_of(value)) == [0, 2, 4]
   expect values.map(value => axis_to_ten(-9_000_000_000).row_of(value)) == [4, 2, 0]

@@ -117,7 +117,7 @@ test "after each change, the bitmap is the one that every reading gives" (
 }
 
 // Generated values lean toward small ones, which seldom put a whole block in a column.
-test "the same holds when each column has many blocks, gaps, late readings and calibrations" (
+test "a chart is the model's with many blocks, gaps, late readings and calibrations in a column" (
   seed: u64,
 ) {
   var rng = random.new(seed), steps = List<Step>()
@@ -145,7 +145,7 @@ test "the same holds when each column has many blocks, gaps, late readings and c
   check_against_model(shape, steps + [Step.refresh, :compact], query, style)
 }
 
-test "and with long and short dropouts, which late readings make and mend" (seed: u64) {
+test "a chart is the model's with dropouts, which late readings make and mend" (seed: u64) {
   // The fill value may be the lowest count, the highest, or between them.
   var rng = random.new(seed), values = List<i8>()
   fill = i8(rng.below(5))
@@ -176,7 +176,7 @@ test "and with long and short dropouts, which late readings make and mend" (seed
   check_against_model(shape, steps, query, Style { height: 20, scale: :whole(-1), limits: none })
 }
 
-test "and with the largest and the smallest factors and zeros" {
+test "a chart is the model's with the largest and the smallest factors and zeros" {
   factors = [Int.min_value(), -1, 1, Int.max_value()].map(units => Number.units(units))
   var steps: List<Step> = [:add(:steady(List.filled_by(16, n => i8(n % 3 - 1))))]
   for at, factor in factors {
@@ -200,7 +200,7 @@ test "a chart that lacks a spike doesn't match" {
   expect not chart.matches_every_reading(stores.open("s"), request)
 }
 
-test "nor does one whose axes weren't fitted to the readings, even if it has the same pixels" {
+test "a chart whose axes weren't fitted to the readings doesn't match, even with the same pixels" {
   stores.create("s", Shape { block_size: 2, fanout: 2, max_late: 9 })
   stores.change("s", (edit store) => store.pyramid.add(edit store.file, each_second([0, 9, 0, 1])))
   (store, request) = (stores.open("s"), Request { width: 1, height: 2 })

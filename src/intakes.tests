@@ -101,7 +101,7 @@ test "readings that a store has already take no room, whichever they are and in 
   expect (file.size(), bytes.encode(pyramid.into_saved())) == before
 }
 
-test "nor do they if they come among new ones" (
+test "readings that a store has already take no room among new ones" (
   block_size: Tiny,
   fanout: Tiny,
   max_late: Tiny,

@@ -27,7 +27,7 @@ fn any_number(edit rng: random.Rng, max_digits: Int) -> Int {
   rng.below(Int(10).pow(digits)) * Int(10).pow(rng.below(max_digits + 1 - digits))
 }
 
-test "so are those of many points, with numbers of every length" (seed: u64) {
+test "the lines of many points are the plain ones, with numbers of every length" (seed: u64) {
   var rng = random.new(seed)
   check_against_plain(List.filled_by(800, n => Point {
     stroke: any_number(edit rng, 10),

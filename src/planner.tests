@@ -33,27 +33,27 @@ test "a block that fits one column isn't read" {
   expect Fixture(calm()).plan(one_column()).1 == Work { summaries_used: 1, readings_summarized: 16 }
 }
 
-test "it descends only where a block straddles columns" {
+test "a plan descends only where a block straddles columns" {
   (runs, work) = Fixture(calm()).plan(Timeline { window: seconds(0, 22), width: 2 })
   expect runs.size == 2
   expect work
     == Work { summaries_used: 3, readings_summarized: 14, blocks_read: 4, readings_used: 2 }
 }
 
-test "it descends at a gap" {
+test "a plan descends at a gap" {
   readings = calm()[..4] + calm()[12..]
   (runs, work) = Fixture(readings).plan(Timeline { ..one_column(), max_gap: 1s })
   expect runs.size == 2
   expect work == Work { summaries_used: 2, readings_summarized: 8, blocks_read: 1 }
 }
 
-test "it descends at an excluded period, and skips the blocks inside it" {
+test "a plan descends at an excluded period, and skips the blocks inside it" {
   (runs, work) = Fixture(calm()).plan(Timeline { ..one_column(), excluded: [seconds(4, 8)] })
   expect runs.size == 2
   expect work == Work { summaries_used: 2, readings_summarized: 12, blocks_read: 2 }
 }
 
-test "it descends where a calibration starts, and uses the summaries on both sides" {
+test "a plan descends where a calibration starts, and uses the summaries on both sides" {
   schedule: List<Calibration> = [Calibration { start: second(4), factor: -1, zero: 0 }]
   (runs, work) = Fixture(calm()).plan(Timeline { ..one_column(), calibrations: schedule })
   expect runs.size == 2
@@ -163,7 +163,7 @@ test "the runs are the model's, and the work is the plain planner's" (
   }
 }
 
-test "the same holds when the late readings fill several pages, and only some are unpacked" {
+test "the runs and the work are right when only some pages of late readings are unpacked" {
   var expected = Model {}
   var fixture = Fixture {
     pyramid: Pyramid.new(pyramids.Shape { block_size: 4, fanout: 3, max_late: 1000 }),

@@ -47,7 +47,7 @@ test "std/cli gives the same request for each option that takes the shortcut" {
   }
 }
 
-test "and for several options, even if they repeat" (seed: u64) {
+test "std/cli gives the same request for several options, even if they repeat" (seed: u64) {
   var rng = random.new(seed), words: List<Text> = ["chart", "s"]
   for _ in 0..1 + rng.below(4) {
     name = names[rng.below(11)]

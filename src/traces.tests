@@ -21,7 +21,10 @@ test "any readings unpack as they were packed" (first: Reading, others: List<Rea
 
 type Ticks = Int where 1 <= it <= 3
 
-test "so do readings whose steps repeat" (steps: List<(Ticks, u8)>, value: i16) {
+test "readings whose steps repeat unpack as they were packed" (
+  steps: List<(Ticks, u8)>,
+  value: i16,
+) {
   var readings = each_second([0])
   for (step, repeats) in steps {
     for n in 0..repeats % 40 {
