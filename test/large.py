@@ -2,21 +2,17 @@
 """Compares the built program's charts of a long series with ones drawn here from every reading."""
 import os
 import random
-import subprocess
 from bisect import bisect_right
 from datetime import datetime
 from fractions import Fraction
 
-PROGRAM = os.environ["PROGRAM"]
+from running import finish, finish_with_messages, run, start
+
 START = 1_799_382_600 * 100  # Times here are in hundredths of a second.
 LENGTH = 1_200_000  # This is more than one of `add`'s batches.
 WIDTH, HEIGHT = 1000, 300
 MAX_GAP = 100
 EXCLUDED = range(START + 300_050, START + 320_000)
-
-
-def run(*arguments, text=""):
-    return subprocess.run([PROGRAM, *arguments], input=text, text=True, capture_output=True, check=True)
 
 
 def seconds(time):
@@ -69,20 +65,21 @@ def draw_every_reading(readings, window, scale):
 
 def check_chart(expected, window, scale, options, starts):
     """Checks both the bitmap and the points, and returns how many blocks were read."""
-    chart = run(
+    chart = start(
         *f"chart store --bitmap chart.pbm --explain --verify --scale {scale} {options}".split(),
         *f"--from {seconds(window.start)} --to {seconds(window.stop)}".split(),
     )
+    output, explanation = finish_with_messages(chart)
     with open("chart.pbm") as file:
         bits = "".join(file.read().split()[3:])
     assert {(at % WIDTH, at // WIDTH) for at, bit in enumerate(bits) if bit == "1"} == expected
 
-    points = [tuple(map(int, line.split(",")[:3])) for line in chart.stdout.splitlines()[1:]]
+    points = [tuple(map(int, line.split(",")[:3])) for line in output.splitlines()[1:]]
     assert draw(points) == expected
-    times = [time_of(line.split(",")[3]) for line in chart.stdout.splitlines()[1:]]
+    times = [time_of(line.split(",")[3]) for line in output.splitlines()[1:]]
     pieces = {(*point[:2], bisect_right(starts, time)) for point, time in zip(points, times)}
     assert len(points) <= 4 * len(pieces)
-    return int(chart.stderr.split("blocks read: ")[1].split(",")[0])
+    return int(explanation.split("blocks read: ")[1].split(",")[0])
 
 
 def check_charts(readings, commands, options=BREAKS, starts=()):
@@ -100,11 +97,9 @@ def add_at_once(batches):
     for number, batch in enumerate(batches):
         with open(f"batch{number}", "w") as file:
             file.write(as_csv(batch))
-    writers = [
-        subprocess.Popen([PROGRAM, "add", "store", f"batch{number}"], stdout=subprocess.DEVNULL)
-        for number in range(len(batches))
-    ]
-    assert [writer.wait() for writer in writers] == [0] * len(batches)
+    writers = [start("add", "store", f"batch{number}") for number in range(len(batches))]
+    for writer in writers:
+        finish(writer)
 
 
 def ground_motion(times):
@@ -114,15 +109,15 @@ def ground_motion(times):
 
 def log_calibrations(readings, starts):
     """Logs calibrations that have a spike on each side. Returns the values, in billionths."""
-    spikes = {start + side: random.randint(-9000, 9000) for start in starts for side in [-1, 0]}
+    spikes = {time + side: random.randint(-9000, 9000) for time in starts for side in [-1, 0]}
     run("add", "store", text=as_csv(spikes))
     readings.update(spikes)
 
     calibrations, options = [(10**9, 0)], BREAKS
-    for start in starts:
+    for time in starts:
         factor, zero = random.randint(-(2 * 10**9), 2 * 10**9), random.randint(-999, 999)
         calibrations.append((factor, zero))
-        options += f" --calibrate {seconds(start)} {factor / 10**9:.9f} {zero}"
+        options += f" --calibrate {seconds(time)} {factor / 10**9:.9f} {zero}"
     run("log", "store", *options.split())
 
     def value(time, count):
@@ -135,7 +130,7 @@ def log_calibrations(readings, starts):
 def check_dropouts(readings, fill, count):
     """Overwrites some long stretches with a fill value, and `count` single readings."""
     starts = random.sample(range(START, START + LENGTH - 5000), 20)
-    times = [t for start in starts for t in range(start, start + random.randint(1, 5000))]
+    times = [t for first in starts for t in range(first, first + random.randint(1, 5000))]
     dropouts = dict.fromkeys(times + random.sample(range(START, START + LENGTH), count), fill)
     run("add", "store", text=as_csv(dropouts))
     readings.update(dropouts)
@@ -150,12 +145,12 @@ def check_longest_log():
         options += f"--exclude {time} {time + 1} --calibrate {time} -0.5 {time}".split()
     run("init", "long")
     run("init", "copy")
-    printed = run("log", "long", *options).stdout
+    printed = run("log", "long", *options)
     assert len(printed.splitlines()) == 20_000
-    assert run("log", "copy", *printed.split()).stdout == printed
+    assert run("log", "copy", *printed.split()) == printed
 
     run("add", "copy", text="".join(f"{time},0\n" for time in range(30_000)))
-    points = run("chart", "copy", "--width", "1", "--verify").stdout.splitlines()[1:]
+    points = run("chart", "copy", "--width", "1", "--verify").splitlines()[1:]
     values = [Fraction(point.split(",")[4]) for point in points]
     assert values == [Fraction(time - time % 3, 2) for time in range(30_000) if time % 3]
 
@@ -166,7 +161,7 @@ def check_repeats():
     for store, counts in [("once", [LENGTH]), ("often", [50_000, 50_000, 500_001, LENGTH, LENGTH])]:
         run("init", store)
         for count in counts:
-            assert run("add", store, text="".join(lines[:count])).stdout == f"added {count:,} readings\n"
+            assert run("add", store, text="".join(lines[:count])) == f"added {count:,} readings\n"
     room = lambda store: sum(file.stat().st_size for file in os.scandir(store))
     assert room("often") == room("once")
 
@@ -178,12 +173,13 @@ def check_damage():
     with open("post/blocks.1", "r+b") as file:
         file.seek(10)
         file.write(b"X")
-    run("add", "post", text="5,9\n")
-    added = run("add", "post", text="".join(f"{time}.5,2\n" for time in range(100_000, 170_001)))
-    assert added.stdout == "added 70,001 readings\n"
-    assert "damaged, in the block from 1970-01-01T00:00:00Z through 1970-01-01T00:04:15Z" in added.stderr
-    assert "late readings: 1\n" in run("info", "post").stdout
-    points = run(*"chart post --exclude 0 255.000001 --max-gap 0s".split()).stdout.splitlines()[1:]
+    finish_with_messages(start("add", "post"), "5,9\n")
+    late = "".join(f"{time}.5,2\n" for time in range(100_000, 170_001))
+    output, warning = finish_with_messages(start("add", "post"), late)
+    assert output == "added 70,001 readings\n"
+    assert "damaged, in the block from 1970-01-01T00:00:00Z through 1970-01-01T00:04:15Z" in warning
+    assert "late readings: 1\n" in run("info", "post")
+    points = run(*"chart post --exclude 0 255.000001 --max-gap 0s".split()).splitlines()[1:]
     assert len(points) == 200_000 - 256 + 70_001
 
 
@@ -201,14 +197,14 @@ def main():
     add_at_once(late)
     for batch in late:
         readings.update(batch)
-    assert "late readings: 90\n" in run("info", "store").stdout
+    assert "late readings: 90\n" in run("info", "store")
     check_charts(readings, ["refresh", "compact"])
 
     # The outage has so many readings that filling it in refreshes the store.
     recovered = ground_motion(outage)
     run("add", "store", text=as_csv(recovered))
     readings.update(recovered)
-    assert "late readings: 0\n" in run("info", "store").stdout
+    assert "late readings: 0\n" in run("info", "store")
     check_charts(readings, [])
 
     starts = sorted([START + 300_000, *random.sample(range(START, START + LENGTH), 49)])

@@ -6,21 +6,13 @@ import shutil
 import subprocess
 from concurrent.futures import ThreadPoolExecutor
 from pathlib import Path
-from subprocess import PIPE
 
-PROGRAM = os.environ["PROGRAM"]
+from running import run, start
+
 EVERY_READING = ["--verify", "--max-gap", "0s"]
 
 # This many lines are more than a pipe holds.
 MANY = 200_000
-
-
-def run(*arguments, text=""):
-    return subprocess.run([PROGRAM, *arguments], input=text, text=True, stdout=PIPE, check=True).stdout
-
-
-def start(*arguments):
-    return subprocess.Popen([PROGRAM, *arguments], text=True, stdin=PIPE, stdout=PIPE, stderr=PIPE)
 
 
 def as_csv(first, count, value):

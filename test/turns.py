@@ -1,33 +1,14 @@
 #!/usr/bin/env python3
 """Has changes wait behind a live feed, with the system's own locks."""
-import os
 import subprocess
 import time
-from subprocess import PIPE
 
-PROGRAM = os.environ["PROGRAM"]
-
-# A command that's passed over never ends, so this only has to allow for a slow machine.
-TIME_LIMIT = 30
-
-
-def start(*command):
-    return subprocess.Popen(command, text=True, stdin=PIPE, stdout=PIPE, stderr=PIPE)
-
-
-def finish(process, text=""):
-    output, errors = process.communicate(text, timeout=TIME_LIMIT)
-    assert (process.returncode, errors) == (0, ""), (process.args, errors)
-    return output
-
-
-def run(*arguments):
-    return finish(start(PROGRAM, *arguments))
+from running import finish, run, start
 
 
 def start_batch(first):
     """Returns once the add is reading, since this is more than a pipe holds."""
-    batch = start(PROGRAM, "add", "post")
+    batch = start("add", "post")
     batch.stdin.write("".join(f"{time},1\n" for time in range(first, first + 200_000)))
     batch.stdin.flush()
     return batch
@@ -40,9 +21,9 @@ with open("late.csv", "w") as file:
 current = start_batch(0)
 changes = [["add", "post", "late.csv"], ["log", "post", "--max-gap", "1s"]]
 changes += [[name, "post"] for name in ["refresh", "compact", "init"]]
-killed = start(PROGRAM, "refresh", "post")
-waiting = [start(PROGRAM, *change) for change in changes]
-waiting.append(start("flock", "post", "cp", "-al", "post", "backup"))
+killed = start("refresh", "post")
+waiting = [start(*change) for change in changes]
+waiting.append(start("post", "cp", "-al", "post", "backup", program="flock"))
 time.sleep(2)
 killed.kill()
 killed.wait()
@@ -54,7 +35,7 @@ run("add", "other", "late.csv")
 assert [process.poll() for process in waiting] == [None] * len(waiting)
 
 finish(current)
-following = start(PROGRAM, "add", "post")
+following = start("add", "post")
 for process in waiting:
     finish(process)
 assert finish(following, "200000,1\n") == "added 1 reading\n"
