@@ -11,6 +11,7 @@ import ./blocks { DamagedBlock }
 import ./charts { Chart, Request }
 import ./intakes { Intake }
 import ./listings { Listing }
+import ./manifests
 import ./options { Command }
 import ./scanners
 import ./shortcuts { Shortcut }
@@ -31,25 +32,25 @@ claim never uses files except [
   blocks.BlockFile.write_out,
   blocks.BlockFile.cut_to,
   blocks.BlockFile.sync,
-  stores.save_manifest,
+  manifests.save,
   stores.remove_blocks,
   save_bitmap,
 ]
 
 // Only a commit replaces the manifest.
-claim never uses stores.save_manifest except [stores.commit]
+claim never uses manifests.save except [stores.commit]
 
 // A file of blocks is removed only if it's newer than the manifest's, or once a manifest for a
 // newer one has been saved.
 
 claim before stores.remove_blocks(_, removed) {
-  (any stores.save_manifest(_, saved) returned _ { removed < saved.generation })
-    or (last stores.load_manifest returned loaded and removed > loaded.generation)
+  (any manifests.save(_, saved) returned _ { removed < saved.generation })
+    or (last manifests.load returned loaded and removed > loaded.generation)
 }
 
 // A store's blocks are only opened to be cut or added to if no other store was found to use them.
 claim before blocks.BlockFile.open_to_write(_, _, size) {
-  last blocks.is_shared returned false or (size == 0 and stores.has_manifest returned false)
+  last blocks.is_shared returned false or (size == 0 and manifests.exists returned false)
 }
 
 // Filling fresh memory with a whole bitmap's text takes longer than a few more writes do.

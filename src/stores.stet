@@ -9,33 +9,12 @@
 // own idea of where the blocks end. So a shared file is left alone: a change starts by copying its
 // store's blocks to a new one, as a compaction does. The two share the file's permissions as well,
 // so one that's read-only is left alone in the same way.
-import bytes { Bytes }
-import crc
 import io { Folder }
 import ./blocks { BlockFile, Damaged, DamagedBlock }
-import ./permissions
+import ./manifests { Manifest, NoStore }
 import ./pyramids { Pyramid, SavedPyramid, Shape }
 import ./station_logs { Amendment, StationLog }
 import ./turns
-
-const manifest_name = "manifest"
-const draft_name = ".manifest.draft"
-
-// `generation` is the number in the name of the file of blocks.
-data Manifest {
-  generation: Size,
-  blocks_size: Size,
-  pyramid: SavedPyramid,
-  log: StationLog = StationLog {},
-}
-
-Manifest is Bytes { is_saved = true }
-
-pub data NoStore { folder: Text }
-
-NoStore is Shown {
-  fn text(self) -> LogLine { "there's no store in {@folder}, and `tremor init` makes one" }
-}
 
 pub type Store {
   generation: Size,
@@ -50,7 +29,7 @@ pub fn create(path: Path, shape: Shape) {
   _lock = turns.wait_for_turn(folder)
 
   // An old store is committed again too, since the run that made it may have died before its sync.
-  if has_manifest(folder) {
+  if manifests.exists(folder) {
     return change_locked(folder, (edit _store) => {})
   }
 
@@ -63,8 +42,6 @@ pub fn create(path: Path, shape: Shape) {
   commit(folder, Store { generation: 1, pyramid: Pyramid.new(shape), file, log: StationLog {} })
 }
 
-fn has_manifest(folder: Folder) -> Bool { folder.stat(manifest_name) is not none }
-
 // Returns the store as it is now. Later changes don't affect it.
 pub fn open(path: Path) -> Store {
   open_to_read(Folder.open_to_read(path) catch io.Error { reason: :missing, .. } {
@@ -73,9 +50,9 @@ pub fn open(path: Path) -> Store {
 }
 
 fn open_to_read(folder: Folder) -> Store {
-  Manifest { generation, blocks_size, pyramid, log } = load_manifest(folder)
+  Manifest { generation, blocks_size, pyramid, log } = manifests.load(folder)
   file = BlockFile.open(folder, blocks_name(generation), blocks_size) catch io.Error(e) {
-    was_compacted = e.reason is :missing and load_manifest(folder).generation != generation
+    was_compacted = e.reason is :missing and manifests.load(folder).generation != generation
     if was_compacted { return open_to_read(folder) }
     fail e
   }
@@ -85,7 +62,7 @@ fn open_to_read(folder: Folder) -> Store {
 
 // Waits for any other change. If `apply` fails, nothing changes.
 pub fn change<E>(path: Path, apply: fn(edit Store) fails E) {
-  claim before load_manifest(_) { Folder.lock returned _ }
+  claim before manifests.load(_) { Folder.lock returned _ }
 
   folder = folder_to_edit(path)
   _lock = turns.wait_for_turn(folder)
@@ -95,11 +72,11 @@ pub fn change<E>(path: Path, apply: fn(edit Store) fails E) {
 // Waits for any other change, and returns the new log. The log is in the manifest, so blocks that
 // are shared or read-only can stay so.
 pub fn amend_log(path: Path, amendment: Amendment) -> StationLog {
-  claim before load_manifest(_) { Folder.lock returned _ }
+  claim before manifests.load(_) { Folder.lock returned _ }
 
   folder = folder_to_edit(path)
   _lock = turns.wait_for_turn(folder)
-  manifest = load_manifest(folder)
+  manifest = manifests.load(folder)
   log = manifest.log.amended(amendment)
   var store = open_in_place(folder, manifest) else {
     remove_unfinished_copy(folder)
@@ -119,7 +96,7 @@ pub fn compact(path: Path) {
 }
 
 fn change_locked<E>(folder: Folder, apply: fn(edit Store) fails E) {
-  match take open_in_place(folder, load_manifest(folder)) {
+  match take open_in_place(folder, manifests.load(folder)) {
     some(store) => change_in_place(folder, store, apply)
     none => change_in_new_file(folder, :keep, apply)
   }
@@ -141,7 +118,7 @@ fn change_in_place<E>(folder: Folder, take store: Store, apply: fn(edit Store) f
     commit(folder, store)
   } catch e {
     // Opening the store again frees the space. If that fails too, the next change will.
-    _ = open_to_write(folder, load_manifest(folder)) catch _ {}
+    _ = open_to_write(folder, manifests.load(folder)) catch _ {}
     fail e
   }
 }
@@ -165,7 +142,7 @@ fn change_in_new_file<E>(folder: Folder, on_damage: OnDamage, apply: fn(edit Sto
 
 // A commit that failed may still have taken effect, so this has to ask the manifest.
 fn remove_unfinished_copy(folder: Folder) {
-  remove_blocks(folder, load_manifest(folder).generation + 1)
+  remove_blocks(folder, manifests.load(folder).generation + 1)
 }
 
 fn copy_blocks(folder: Folder, source: Store, on_damage: OnDamage) -> Store {
@@ -197,17 +174,17 @@ fn remove_blocks(folder: Folder, generation: Int) {
 }
 
 fn restore(folder: Folder, take saved: SavedPyramid) -> Pyramid {
-  Pyramid.restore(saved) else fail Damaged { file: folder.name_of(manifest_name) }
+  Pyramid.restore(saved) else fail Damaged { file: folder.name_of(manifests.file_name) }
 }
 
 // Every change is saved here.
 fn commit(folder: Folder, take store: Store) {
   // The manifest isn't replaced until the blocks have been synced.
-  claim before save_manifest(_, _) { io.File.sync returned _ }
+  claim before manifests.save(_, _) { io.File.sync returned _ }
 
   store.file.sync()
   Store { generation, pyramid, file, log } = take store
-  save_manifest(folder, Manifest {
+  manifests.save(folder, Manifest {
     generation,
     blocks_size: file.size(),
     pyramid: pyramid.into_saved(),
@@ -227,7 +204,9 @@ fn folder_to_edit(path: Path) -> Folder {
 }
 
 // Whether a store may keep its readings in a file of this name.
-pub fn is_file_name(name: Str) -> Bool { name == manifest_name or generation_of(name) is not none }
+pub fn is_file_name(name: Str) -> Bool {
+  name == manifests.file_name or generation_of(name) is not none
+}
 
 // Returns none for a name that `blocks_name` never gives.
 fn generation_of(name: Str) -> Int? {
@@ -236,34 +215,3 @@ fn generation_of(name: Str) -> Int? {
 }
 
 fn blocks_name(generation: Int) -> Text { "blocks.{generation}" }
-
-// The file is a checksum, followed by the Manifest.
-fn load_manifest(folder: Folder) -> Manifest {
-  saved = folder.read(manifest_name) catch io.Error { reason: :missing, .. } {
-    fail NoStore { folder: folder.name }
-  }
-
-  damaged = Damaged { file: folder.name_of(manifest_name) }
-  checksum = saved.le32(0) else fail damaged
-  if crc.crc32(0, saved[4..]) != checksum { fail damaged }
-  bytes.try_decode<Manifest>(saved[4..]) else fail damaged
-}
-
-// `Folder.save` would refuse to replace a manifest that's read-only.
-fn save_manifest(folder: Folder, manifest: Manifest) {
-  var saved = List.filled(4, u8(0))
-  bytes.encode_to(manifest, edit saved)
-  saved.store_le32(0, crc.crc32(0, saved[4..]))
-  if folder.exists(draft_name) { folder.remove(draft_name) }
-  {
-    draft = permissions.create_successor(folder, draft_name, manifest_name)
-    draft.add(saved)
-    draft.close()
-
-    // This syncs the draft first, and the folder afterward.
-    folder.rename(draft_name, manifest_name)
-  } catch e {
-    folder.remove(draft_name) catch _ {}
-    fail e
-  }
-}
