@@ -141,6 +141,12 @@ pub fn BlockFile.open_to_write(folder: io.Folder, name: Str, size: Size) -> Bloc
   BlockFile { file, written: size }
 }
 
+// Cuts off whatever follows a file's first `size` bytes.
+pub fn cut_file(folder: io.Folder, name: Str, size: Size) {
+  file = folder.open_to_write(name, create: false)
+  if file.size() > size { file.resize(size) }
+}
+
 // Makes an empty file, to take the place of another.
 pub fn BlockFile.create(folder: io.Folder, name: Str, replacing: Str) -> BlockFile {
   file = permissions.create_successor(folder, name, replacing)

@@ -28,6 +28,7 @@ claim never uses files except [
   io.File.lock,
   turns.join_queue,
   blocks.BlockFile.open_to_write,
+  blocks.cut_file,
   blocks.BlockFile.create,
   blocks.BlockFile.write_out,
   blocks.BlockFile.cut_to,
@@ -52,6 +53,8 @@ claim before stores.remove_blocks(_, removed) {
 claim before blocks.BlockFile.open_to_write(_, _, size) {
   last blocks.is_shared returned false or (size == 0 and manifests.exists returned false)
 }
+
+claim before blocks.cut_file(_, _, _) { last blocks.is_shared returned false }
 
 // Filling fresh memory with a whole bitmap's text takes longer than a few more writes do.
 const bitmap_write_size = 31 << 10

@@ -30,7 +30,7 @@ pub fn create(path: Path, shape: Shape) {
 
   // An old store is committed again too, since the run that made it may have died before its sync.
   if manifests.exists(folder) {
-    return change_locked(folder, (edit _store) => {})
+    return make_change(folder, manifests.load(folder), :write, (edit _store) => {})
   }
 
   // Blocks without a manifest are what's left of a store, and a new one would overwrite them.
@@ -44,16 +44,17 @@ pub fn create(path: Path, shape: Shape) {
 
 // Returns the store as it is now. Later changes don't affect it.
 pub fn open(path: Path) -> Store {
-  open_to_read(Folder.open_to_read(path) catch io.Error { reason: :missing, .. } {
+  open_latest(Folder.open_to_read(path) catch io.Error { reason: :missing, .. } {
     fail NoStore { folder: path.display() }
   })
 }
 
-fn open_to_read(folder: Folder) -> Store {
+// Starts again if the blocks move to a new file just after the manifest is loaded.
+fn open_latest(folder: Folder) -> Store {
   Manifest { generation, blocks_size, pyramid, log } = manifests.load(folder)
   file = BlockFile.open(folder, blocks_name(generation), blocks_size) catch io.Error(e) {
     was_compacted = e.reason is :missing and manifests.load(folder).generation != generation
-    if was_compacted { return open_to_read(folder) }
+    if was_compacted { return open_latest(folder) }
     fail e
   }
 
@@ -64,108 +65,104 @@ fn open_to_read(folder: Folder) -> Store {
 pub fn change<E>(path: Path, apply: fn(edit Store) fails E) {
   claim before manifests.load(_) { Folder.lock returned _ }
 
-  folder = folder_to_edit(path)
-  _lock = turns.wait_for_turn(folder)
-  change_locked(folder, apply)
+  in_turn(path, (folder, manifest) => make_change(folder, manifest, :write, apply))
 }
 
-// Waits for any other change, and returns the new log. The log is in the manifest, so blocks that
-// are shared or read-only can stay so.
+// Waits for any other change, and returns the new log.
 pub fn amend_log(path: Path, amendment: Amendment) -> StationLog {
   claim before manifests.load(_) { Folder.lock returned _ }
 
-  folder = folder_to_edit(path)
-  _lock = turns.wait_for_turn(folder)
-  manifest = manifests.load(folder)
-  log = manifest.log.amended(amendment)
-  var store = open_in_place(folder, manifest) else {
-    remove_unfinished_copy(folder)
-    open_to_read(folder)
-  }
-
-  store.log = log
-  commit(folder, store)
-  log
+  in_turn(path, (folder, manifest) => {
+    log = manifest.log.amended(amendment)
+    make_change(folder, manifest, :log, (edit store) => { store.log = log })
+    log
+  })
 }
 
 // Frees the space of the blocks that refreshes have replaced, by moving the rest to a new file.
 pub fn compact(path: Path) {
-  folder = folder_to_edit(path)
+  claim before manifests.load(_) { Folder.lock returned _ }
+
+  in_turn(path, (folder, manifest) => make_change(folder, manifest, :compact, (edit _store) => {}))
+}
+
+fn in_turn<T: Owned, E>(path: Path, work: fn(Folder, take Manifest) -> T fails E) -> T {
+  folder = Folder.open_to_edit(path) catch io.Error { reason: :missing, .. } {
+    fail NoStore { folder: path.display() }
+  }
+
   _lock = turns.wait_for_turn(folder)
-  change_in_new_file(folder, :refuse, (edit _store) => {})
+  work(folder, manifests.load(folder))
 }
 
-fn change_locked<E>(folder: Folder, apply: fn(edit Store) fails E) {
-  match take open_in_place(folder, manifests.load(folder)) {
-    some(store) => change_in_place(folder, store, apply)
-    none => change_in_new_file(folder, :keep, apply)
-  }
+type Purpose = write | log | compact
+
+// Whether a change moves the blocks to a new file. The log is in the manifest, so blocks that are
+// shared or read-only can stay so.
+table needs_new_file(purpose: Purpose, is_writable: Bool) -> Bool {
+  :compact | _     => true
+  :log     | _     => false
+  _        | true  => false
+  _        | false => true
 }
 
-// Returns none if the file of blocks is shared or read-only.
-fn open_in_place(folder: Folder, take manifest: Manifest) -> Store? {
-  if blocks.is_shared(folder, blocks_name(manifest.generation), manifest.blocks_size) {
-    return none
-  }
+// Every change to an existing store goes through this, during its turn.
+fn make_change<E>(
+  folder: Folder,
+  take manifest: Manifest,
+  purpose: Purpose,
+  apply: fn(edit Store) fails E,
+) {
+  Manifest { generation, blocks_size, pyramid: saved, log } = take manifest
+  (name, pyramid) = (blocks_name(generation), restore(folder, saved))
+  writable = if purpose is :compact { none } else { open_if_writable(folder, name, blocks_size) }
+  is_writable = writable is not none
+  file = take writable else BlockFile.open(folder, name, blocks_size)
+  var store = Store { generation, pyramid, file, log }
 
-  open_to_write(folder, manifest) catch io.Error { reason: :denied, .. } { none }
-}
-
-// A copy that's linked meanwhile is safe, since this leaves the committed blocks alone.
-fn change_in_place<E>(folder: Folder, take store: Store, apply: fn(edit Store) fails E) {
+  // A change that was killed may have left a copy. It's only spare now that this file has opened.
+  remove_blocks(folder, generation + 1)
   {
+    if needs_new_file(purpose, is_writable) { store = copy_blocks(folder, store, purpose) }
     apply(edit store)
     commit(folder, store)
   } catch e {
-    // Opening the store again frees the space. If that fails too, the next change will.
-    _ = open_to_write(folder, manifests.load(folder)) catch _ {}
+    // If this fails too, the next change will free the space.
+    free_uncommitted(folder, is_writable) catch _ {}
     fail e
   }
 }
 
-// What to do about a damaged block. A change that only copies the blocks because they're shared or
-// read-only keeps it, or else a backup could stop the live feed.
-type OnDamage = refuse | keep
+// Returns none if the file is shared or read-only. A copy that's linked later is safe,
+// since a change leaves the committed blocks alone.
+fn open_if_writable(folder: Folder, name: Str, size: Size) -> BlockFile? {
+  if blocks.is_shared(folder, name, size) { return none }
+  BlockFile.open_to_write(folder, name, size) catch io.Error { reason: :denied, .. } { none }
+}
 
-fn change_in_new_file<E>(folder: Folder, on_damage: OnDamage, apply: fn(edit Store) fails E) {
-  source = open_to_read(folder)
-  remove_unfinished_copy(folder)
-  {
-    var store = copy_blocks(folder, source, on_damage)
-    apply(edit store)
-    commit(folder, store)
-  } catch e {
-    remove_unfinished_copy(folder) catch _ {}
-    fail e
+// Frees what a failed change wrote, at the end of the store's file or else in a new one. A commit
+// that failed may still have taken effect, so this has to ask the manifest.
+fn free_uncommitted(folder: Folder, was_in_place: Bool) {
+  Manifest { generation, blocks_size, .. } = manifests.load(folder)
+  if was_in_place {
+    blocks.cut_file(folder, blocks_name(generation), blocks_size)
+  } else {
+    remove_blocks(folder, generation + 1)
   }
 }
 
-// A commit that failed may still have taken effect, so this has to ask the manifest.
-fn remove_unfinished_copy(folder: Folder) {
-  remove_blocks(folder, manifests.load(folder).generation + 1)
-}
-
-fn copy_blocks(folder: Folder, source: Store, on_damage: OnDamage) -> Store {
+fn copy_blocks(folder: Folder, source: Store, purpose: Purpose) -> Store {
   generation = source.generation + 1
   file = BlockFile.create(folder, blocks_name(generation), blocks_name(source.generation))
   var target = Store { generation, pyramid: source.pyramid, file, log: source.log }
   target.pyramid.move_blocks(source.file, edit target.file) catch DamagedBlock(e) {
-    if on_damage is :refuse { fail e }
+    if purpose is :compact { fail e }
     target.file.overwrite_with(source.file)
     target.file.tolerate(e)
     target.pyramid = source.pyramid
   }
 
   target
-}
-
-// Frees what was never committed: any blocks at the file's end, and a failed compaction's copy.
-fn open_to_write(folder: Folder, take manifest: Manifest) -> Store {
-  Manifest { generation, blocks_size, pyramid: saved, log } = take manifest
-  pyramid = restore(folder, saved)
-  file = BlockFile.open_to_write(folder, blocks_name(generation), blocks_size)
-  remove_blocks(folder, generation + 1)
-  Store { generation, pyramid, file, log }
 }
 
 fn remove_blocks(folder: Folder, generation: Int) {
@@ -194,12 +191,6 @@ fn commit(folder: Folder, take store: Store) {
   // A compaction replaced these files, either just now or in a run that was then stopped.
   for name in folder.list_names() {
     if generation_of(name) is some(other) and other < generation { remove_blocks(folder, other) }
-  }
-}
-
-fn folder_to_edit(path: Path) -> Folder {
-  Folder.open_to_edit(path) catch io.Error { reason: :missing, .. } {
-    fail NoStore { folder: path.display() }
   }
 }
 
