@@ -7,7 +7,7 @@ import bytes { Bytes }
 import crc
 import file_details
 import io
-import time { Timestamp }
+import ./damage { Damaged, DamagedBlock }
 import ./divisions { divide, matches, within }
 import ./permissions
 import ./series { Reading, is_ascending }
@@ -75,31 +75,9 @@ fn parent_summary(children: [Block]) -> Summary {
   summary
 }
 
-// A whole file can't be used.
-pub data Damaged { file: Text }
-
-Damaged is Shown {
-  fn text(self) -> LogLine { "{@file} is damaged" }
-}
-
-// One block can't be used, and nor can any below it. The times are those of its readings.
-pub data DamagedBlock { file: Text, first: Moment, last: Moment }
-
-DamagedBlock is Shown {
-  fn text(self) -> LogLine {
-    "{@file} is damaged, in the block from {Timestamp.of(@first)} through {Timestamp.of(@last)}"
-  }
-}
-
 // The blocks are the file's first `written` bytes, followed by `unwritten`. An interrupted command
 // may have left other bytes after them.
-pub type BlockFile {
-  file: io.File,
-  written: Size,
-  unwritten: List<u8> = [],
-  // The damage that this command has met, and gone on in spite of.
-  pub readonly tolerated: Set<DamagedBlock> = Set(),
-}
+pub type BlockFile { file: io.File, written: Size, unwritten: List<u8> = [] }
 
 pub fn BlockFile.open(folder: io.Folder, name: Str, size: Size) -> BlockFile {
   file = folder.open(name)
@@ -154,17 +132,14 @@ pub fn BlockFile.create(folder: io.Folder, name: Str, replacing: Str) -> BlockFi
   BlockFile { file, written: 0 }
 }
 
+pub fn BlockFile.name(self) -> Text { @file.name }
+
 pub fn BlockFile.size(self) -> Size { @written + @unwritten.size }
 
 fn BlockFile.damaged(self) -> Damaged { Damaged { file: @file.name } }
 
 fn BlockFile.damage_to(self, block: Block) -> DamagedBlock {
   DamagedBlock { file: @file.name, first: block.summary.first.time, last: block.summary.last.time }
-}
-
-// The damage may have been found in the file that this one was copied from.
-pub fn BlockFile.tolerate(edit self, damage: DamagedBlock) {
-  @tolerated.add(DamagedBlock { ..damage, file: @file.name })
 }
 
 // Unlike a Reader, this works out the block's whole summary again, and fails if it's wrong.

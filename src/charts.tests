@@ -48,14 +48,21 @@ fn all_readings(store: Store) -> List<Reading> {
   series.in_order(stored + store.pyramid.late.all() + store.pyramid.recent)
 }
 
+fn add_to_store(readings: [Reading]) {
+  stores.change("s", :add, (edit store, edit findings) => {
+    store.pyramid.add(edit store.file, readings, edit findings)
+  })
+}
+
 fn check_against_model(shape: Shape, steps: [Step], query: Query, style: Style) {
   var expected = Model {}
   stores.create("s", shape)
   for step in steps {
     match step {
-      :add(batch) =>
-        stores.change("s", (edit store) => store.pyramid.add(edit store.file, expected.add(batch)))
-      :refresh => stores.change("s", (edit store) => store.pyramid.refresh(edit store.file))
+      :add(batch) => add_to_store(expected.add(batch))
+      :refresh => stores.change("s", :refresh, (edit store, edit findings) => {
+        store.pyramid.refresh(edit store.file, edit findings)
+      })
       :compact => stores.compact("s")
       :log(entry) => _ = stores.amend_log("s", expected.log(entry))
     }
@@ -191,18 +198,18 @@ test "a chart is the model's with the largest and the smallest factors and zeros
 
 test "a chart that lacks a spike doesn't match" {
   stores.create("s", Shape { block_size: 2, fanout: 2, max_late: 9 })
-  stores.change("s", (edit store) => store.pyramid.add(edit store.file, each_second([0, 1, 0, 1])))
+  add_to_store(each_second([0, 1, 0, 1]))
   query = Query { from: 0, length: 4, width: 1, max_gap: none, excluded: [] }
   request = request_for(query, Style { height: 10, scale: :whole(1), limits: (0, 9) })
   chart = draw(stores.open("s"), request, _ => {})
 
-  stores.change("s", (edit store) => store.pyramid.add(edit store.file, [reading_at(2, 9)]))
+  add_to_store([reading_at(2, 9)])
   expect not chart.matches_every_reading(stores.open("s"), request)
 }
 
 test "a chart whose axes weren't fitted to the readings doesn't match, even with the same pixels" {
   stores.create("s", Shape { block_size: 2, fanout: 2, max_late: 9 })
-  stores.change("s", (edit store) => store.pyramid.add(edit store.file, each_second([0, 9, 0, 1])))
+  add_to_store(each_second([0, 9, 0, 1]))
   (store, request) = (stores.open("s"), Request { width: 1, height: 2 })
   right = draw(store, request, _ => {})
   expect right.matches_every_reading(store, request)

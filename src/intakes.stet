@@ -2,6 +2,7 @@
 // But a batch nearly always comes in order and after all that's stored, so its blocks are written
 // as it comes. If it turns out not to, they're taken back, and the batch is held in memory.
 import ./blocks { BlockFile }
+import ./damage { Findings }
 import ./pyramids { Mark, Pyramid }
 import ./series { Reading }
 import ./traces { Span }
@@ -19,14 +20,20 @@ pub type Intake {
 
 pub fn Intake.new(batch_size: Size = default_batch_size) -> Intake { Intake { batch_size } }
 
-pub fn Intake.add(edit self, edit pyramid: Pyramid, edit file: BlockFile, span: Span) {
+pub fn Intake.add(
+  edit self,
+  edit pyramid: Pyramid,
+  edit file: BlockFile,
+  span: Span,
+  edit findings: Findings,
+) {
   var rest = span.noting_steadiness()
   while rest.size() > 0 {
     size = min(rest.size(), @batch_size - @count % @batch_size)
     @add_to_batch(edit pyramid, edit file, rest.first(size))
     rest = rest.after(size)
     @count += size
-    if @count % @batch_size == 0 { @end_batch(edit pyramid, edit file) }
+    if @count % @batch_size == 0 { @end_batch(edit pyramid, edit file, edit findings) }
   }
 }
 
@@ -41,7 +48,12 @@ fn Intake.add_to_batch(edit self, edit pyramid: Pyramid, edit file: BlockFile, s
 }
 
 // This has to be called after the last readings too.
-pub fn Intake.end_batch(edit self, edit pyramid: Pyramid, edit file: BlockFile) {
+pub fn Intake.end_batch(
+  edit self,
+  edit pyramid: Pyramid,
+  edit file: BlockFile,
+  edit findings: Findings,
+) {
   @mark = none
-  if not @held.is_empty() { pyramid.add(edit file, @held.take()) }
+  if not @held.is_empty() { pyramid.add(edit file, @held.take(), edit findings) }
 }

@@ -3,7 +3,7 @@ import random
 import system { FakeDisk }
 import ./model { Batch, Model }
 import ./pyramids { Shape }
-import ./samples { new_file, each_second, reading_at }
+import ./samples { add_to, each_second, new_file, reading_at, refresh }
 import ./traces { Trace }
 import ./summaries
 
@@ -27,12 +27,15 @@ fn Pyramid.contents(self, file: BlockFile) -> List<(summaries.Summary, List<Read
 
 fn check_against_plain(shape: Shape, batch_size: Size, spans: [List<Reading>]) {
   var plain = Pyramid.new(shape), plain_file = new_file("plain")
-  for batch in spans.flatten().chunks(batch_size) { plain.add(edit plain_file, batch) }
+  for batch in spans.flatten().chunks(batch_size) { add_to(edit plain, edit plain_file, batch) }
 
   var pyramid = Pyramid.new(shape), file = new_file()
-  var intake = Intake.new(batch_size)
-  for span in spans { intake.add(edit pyramid, edit file, Trace.of(span).span()) }
-  intake.end_batch(edit pyramid, edit file)
+  var intake = Intake.new(batch_size), findings = Findings.new(:add)
+  for span in spans {
+    intake.add(edit pyramid, edit file, Trace.of(span).span(), edit findings)
+  }
+
+  intake.end_batch(edit pyramid, edit file, edit findings)
 
   expect intake.count == spans.sum(span => span.size)
   expect pyramid.contents(file) == plain.contents(plain_file)
@@ -73,9 +76,9 @@ fn Pyramid.room(self, file: BlockFile) -> Room {
 }
 
 fn Pyramid.add_input(edit self, edit file: BlockFile, batch_size: Size, readings: [Reading]) {
-  var intake = Intake.new(batch_size)
-  intake.add(edit self, edit file, Trace.of(readings).span())
-  intake.end_batch(edit self, edit file)
+  var intake = Intake.new(batch_size), findings = Findings.new(:add)
+  intake.add(edit self, edit file, Trace.of(readings).span(), edit findings)
+  intake.end_batch(edit self, edit file, edit findings)
   expect intake.count == readings.size
 }
 
@@ -92,7 +95,7 @@ test "readings that a store has already take no room, whichever they are and in 
   var pyramid = Pyramid.new(Shape { block_size, fanout, max_late }), file = new_file()
   var model = Model {}, rng = random.new(seed)
   for batch in batches { pyramid.add_input(edit file, batch_size, model.add(batch)) }
-  pyramid.refresh(edit file)
+  refresh(edit pyramid, edit file)
 
   var again = model.readings().filter(_ => rng.below(4) > 0)
   if each(false, true) { rng.shuffle(edit again) }
@@ -111,9 +114,9 @@ test "readings that a store has already take no room among new ones" (
   rooms = [false, true].map(has_repeats => {
     var pyramid = Pyramid.new(Shape { block_size, fanout, max_late }), model = Model {}
     var file = new_file()
-    pyramid.add(edit file, model.add(:steady(stored)))
+    add_to(edit pyramid, edit file, model.add(:steady(stored)))
     again = if has_repeats { model.readings() } else { [] }
-    pyramid.add(edit file, again + model.add(fresh))
+    add_to(edit pyramid, edit file, again + model.add(fresh))
     pyramid.room(file)
   })
 

@@ -1,7 +1,7 @@
 // The late readings that wait for a refresh. Every command loads them, so they're kept packed in
 // small pages, and a command unpacks only the pages that it needs.
 import bytes { Bytes }
-import ./blocks { Damaged }
+import ./damage { Damaged }
 import ./series { Reading, is_ascending, is_kept }
 import ./timelines { Period }
 import ./traces { Malformed, Trace }

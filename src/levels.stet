@@ -162,15 +162,14 @@ fn replace_level(edit levels: Levels, at: Size, take fresh: List<Block>) {
   levels[at] = fresh
 }
 
-// The damaged blocks that were met, and the late readings that fall in them.
-data Leftovers { damage: List<DamagedBlock> = [], readings: List<Reading> = [] }
-
+// Moves late readings into the blocks. Those that fall in a damaged one go in `leftovers`.
 fn absorb_all(
   edit levels: Levels,
   edit file: BlockFile,
   shape: Shape,
   readings: [Reading],
-  edit left: Leftovers,
+  edit leftovers: List<Reading>,
+  edit findings: Findings,
 ) {
   proved require is_stacked(levels), is_ascending(readings)
   proved require every reading in readings { not ends_before(levels, reading.time) }
@@ -184,7 +183,7 @@ fn absorb_all(
     }
 
     if levels[at].is_empty() { continue }
-    fresh = absorb(edit file, shape, levels[at], edit late, edit left)
+    fresh = absorb(edit file, shape, levels[at], edit late, edit leftovers, edit findings)
     replace_level(edit levels, at, fresh)
   }
 
@@ -200,7 +199,8 @@ fn absorb(
   shape: Shape,
   siblings: [Block],
   edit late: series.Cursor,
-  edit left: Leftovers,
+  edit leftovers: List<Reading>,
+  edit findings: Findings,
 ) -> List<Block> {
   proved require siblings.size > 0, are_in_order(siblings), is_ascending(late.rest)
   spec start = start_with(siblings[0], old late.rest)
@@ -222,7 +222,7 @@ fn absorb(
     if own.is_empty() {
       fresh.push(block)
     } else {
-      fresh.append(rewrite(edit file, shape, block, own, edit left))
+      fresh.append(rewrite(edit file, shape, block, own, edit leftovers, edit findings))
     }
   }
 
@@ -236,7 +236,8 @@ fn rewrite(
   shape: Shape,
   block: Block,
   late: [Reading],
-  edit left: Leftovers,
+  edit leftovers: List<Reading>,
+  edit findings: Findings,
 ) -> List<Block> {
   proved require block.summary.first.time <= block.summary.last.time
   proved require is_ascending(late),
@@ -245,11 +246,11 @@ fn rewrite(
     run_through(result, start_with(block, late), block.summary.last.time)
   }
 
-  contents = file.read(block) catch DamagedBlock(damage) {
+  contents = file.read(block) catch DamagedBlock(damaged) {
     // The readings that come before a damaged block get leaves of their own, whatever its level.
     earlier = late[..series.count_before(late, block.summary.first.time)]
-    left.damage.push(damage)
-    left.readings.extend(late[earlier.size..])
+    findings.note(:building_in, damaged)
+    leftovers.extend(late[earlier.size..])
     if earlier.is_empty() { return [block] }
     return write_leaves(edit file, earlier, shape.block_size) + [block]
   }
@@ -261,7 +262,7 @@ fn rewrite(
     }
     :children(children) => {
       var own = series.Cursor { rest: late }
-      merged = absorb(edit file, shape, children, edit own, edit left)
+      merged = absorb(edit file, shape, children, edit own, edit leftovers, edit findings)
       if merged == children { [block] } else { write_parents(edit file, merged, shape.fanout) }
     }
   }

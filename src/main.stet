@@ -7,8 +7,9 @@ import io
 import time { Timestamp }
 import ./axes
 import ./bitmaps { Bitmap }
-import ./blocks { DamagedBlock }
+import ./blocks
 import ./charts { Chart, Request }
+import ./damage { DamagedBlock }
 import ./intakes { Intake }
 import ./listings { Listing }
 import ./manifests
@@ -63,18 +64,18 @@ fn add(folder: Path, input: Path?) {
   // Readings aren't reported as added until they're committed.
   claim before Console.print(_) { stores.commit returned _ }
 
-  var intake = Intake.new(), tolerated = Set<DamagedBlock>()
-  stores.change(folder, (edit store) => {
+  var intake = Intake.new(), warnings = Set<DamagedBlock>()
+  stores.change(folder, :add, (edit store, edit findings) => {
     scanners.each_span(io.reader_or_stdin(input), span => {
-      intake.add(edit store.pyramid, edit store.file, span)
+      intake.add(edit store.pyramid, edit store.file, span, edit findings)
     })
 
-    intake.end_batch(edit store.pyramid, edit store.file)
-    tolerated = store.file.tolerated
+    intake.end_batch(edit store.pyramid, edit store.file, edit findings)
+    warnings = findings.warnings(store.file.name())
   })
 
-  for damage in tolerated {
-    Log.line("tremor: {damage}, so any late readings in it stay late")
+  for block in warnings {
+    Log.line("tremor: {block}, so any late readings in it stay late")
   }
 
   Console.print("added {intake.count.with_noun("reading", "readings")}")
@@ -173,7 +174,9 @@ fn log(folder: Path, amendment: Amendment) {
 }
 
 fn refresh(folder: Path) {
-  stores.change(folder, (edit store) => store.pyramid.refresh(edit store.file))
+  stores.change(folder, :refresh, (edit store, edit findings) => {
+    store.pyramid.refresh(edit store.file, edit findings)
+  })
 }
 
 fn info(folder: Path) {

@@ -3,7 +3,7 @@
 import bytes { Bytes }
 import crc
 import io { Folder }
-import ./blocks { Damaged }
+import ./damage { Damaged }
 import ./permissions
 import ./pyramids { SavedPyramid }
 import ./station_logs { StationLog }

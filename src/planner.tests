@@ -1,7 +1,7 @@
 import system { FakeDisk }
 import ./calibrations { Calibration }
 import ./model { Batch, Model, Query, Second }
-import ./samples { new_file, each_second, reading_at, second, seconds }
+import ./samples { add_to, each_second, new_file, reading_at, refresh, second, seconds }
 import ./station_logs
 
 with Fs, Disk, FileInfo, FileControl = FakeDisk.new()
@@ -18,7 +18,7 @@ fn Fixture.new(readings: [Reading]) -> Fixture {
   fixture
 }
 
-fn Fixture.add(edit self, readings: [Reading]) { @pyramid.add(edit @file, readings) }
+fn Fixture.add(edit self, readings: [Reading]) { add_to(edit @pyramid, edit @file, readings) }
 
 fn Fixture.plan(self, timeline: Timeline) -> (List<Summary>, Work) {
   var runs = List<Summary>()
@@ -86,7 +86,7 @@ test "a late spike shows, and the summaries beside it are still used" {
 test "after a refresh, a late spike comes from the summaries" {
   var fixture = Fixture(calm())
   fixture.add([reading_at(5, 900)])
-  fixture.pyramid.refresh(edit fixture.file)
+  refresh(edit fixture.pyramid, edit fixture.file)
   (runs, work) = fixture.plan(one_column())
   expect runs.map(run => run.highest) == [reading_at(5, 900)]
   expect work == Work { summaries_used: 1, readings_summarized: 16 }

@@ -3,7 +3,8 @@ part levels
 
 import bytes { Bytes }
 import io
-import ./blocks { Block, BlockFile, Damaged, DamagedBlock, are_in_order }
+import ./blocks { Block, BlockFile, are_in_order }
+import ./damage { Damaged, DamagedBlock, Findings }
 import ./divisions
 import ./late_readings { LateReadings }
 import ./repeats
@@ -142,17 +143,26 @@ pub fn Pyramid.loose_around(self, period: Period) -> List<Reading> {
 
 // Adds readings that may be in any order. Late ones rewrite no block, until there are so many that
 // it builds them in. Its failures are listed so that a DamagedBlock can never be one of them.
-pub fn Pyramid.add(edit self, edit file: BlockFile, take arrivals: List<Reading>)
-    fails io.Error | Damaged {
+pub fn Pyramid.add(
+  edit self,
+  edit file: BlockFile,
+  take arrivals: List<Reading>,
+  edit findings: Findings,
+) fails io.Error | Damaged {
   @take_in(
-    repeats.without_repeats(series.in_order(arrivals), @roots(), @late, @shape.max_late, edit file)
+    repeats.without_repeats(
+      series.in_order(arrivals),
+      @roots(),
+      @late,
+      @shape.max_late,
+      file,
+      edit findings,
+    )
   )
   end = @recent.size - @recent.size % @shape.block_size
   if end > 0 { @write_recent(edit file, end) }
   build_parents(edit @levels, edit file, @shape.fanout)
-  if @late.count() > @shape.max_late {
-    for damage in @build_in_late(edit file) { file.tolerate(damage) }
-  }
+  if @late.count() > @shape.max_late { @refresh(edit file, edit findings) }
 }
 
 // Adds readings to the late ones or the recent ones.
@@ -251,21 +261,14 @@ pub fn Pyramid.take_back(edit self, edit file: BlockFile, take mark: Mark) -> Li
   readings
 }
 
-// Moves the late readings into blocks, so that no summary is stale.
-pub fn Pyramid.refresh(edit self, edit file: BlockFile) {
-  if @build_in_late(edit file).first() is some(damage) { fail damage }
-}
-
-// Moves the late readings into blocks, apart from those that fall in a damaged one, and returns the
-// damage that it met. Only stale blocks, and those that come just after a late reading, are written
-// again.
-fn Pyramid.build_in_late(edit self, edit file: BlockFile) -> List<DamagedBlock> {
-  var left = Leftovers {}
-  absorb_all(edit @levels, edit file, @shape, @late.all(), edit left)
+// Moves the late readings into blocks, apart from those that fall in a damaged one. Only stale
+// blocks, and those that come just after a late reading, are written again.
+pub fn Pyramid.refresh(edit self, edit file: BlockFile, edit findings: Findings) {
+  var leftovers = List<Reading>()
+  absorb_all(edit @levels, edit file, @shape, @late.all(), edit leftovers, edit findings)
   @late = LateReadings.none_yet()
-  @take_in(series.in_order(take left.readings))
+  @take_in(series.in_order(leftovers))
   build_parents(edit @levels, edit file, @shape.fanout)
-  left.damage
 }
 
 // Copies the blocks that are in use to `target`, and points to them there.

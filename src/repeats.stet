@@ -1,6 +1,7 @@
 // Finds the arrivals that a store's blocks have already. As late readings, they'd take room in the
 // manifest, and then have their blocks written again just as they were.
-import ./blocks { Block, BlockFile, DamagedBlock }
+import ./blocks { Block, BlockFile }
+import ./damage { DamagedBlock, Findings }
 import ./late_readings { LateReadings }
 import ./series { Reading, is_ascending }
 import ./timelines { Period }
@@ -13,7 +14,8 @@ pub fn without_repeats(
   roots: [Block],
   late: LateReadings,
   max_late: Size,
-  edit file: BlockFile,
+  file: BlockFile,
+  edit findings: Findings,
 ) -> List<Reading> {
   proved require is_ascending(arrivals), late.is_in_order()
   claim if succeeds {
@@ -33,12 +35,12 @@ pub fn without_repeats(
   var kept = List<Reading>()
   kept.reserve(arrivals.size)
   for reading in arrivals {
-    is_repeat =
-      kept.size <= max_late and search.finds(reading) and not has_time_of(corrections, reading)
+    is_repeat = kept.size <= max_late
+      and search.finds(reading, edit findings)
+      and not has_time_of(corrections, reading)
     if not is_repeat { kept.push(reading) }
   }
 
-  for damage in take search.damage { file.tolerate(damage) }
   kept
 }
 
@@ -47,18 +49,13 @@ fn has_time_of(readings: [Reading], reading: Reading) -> Bool {
 }
 
 // Goes through the blocks in order of time. The next is the last of `unread`.
-type Search {
-  reader: blocks.Reader,
-  unread: List<Block>,
-  has_leaf: Bool = false,
-  damage: List<DamagedBlock> = [],
-}
+type Search { reader: blocks.Reader, unread: List<Block>, has_leaf: Bool = false }
 
 // Whether a sound block has this reading, which has to be later than the one before.
-fn Search.finds(edit self, reading: Reading) -> Bool {
+fn Search.finds(edit self, reading: Reading, edit findings: Findings) -> Bool {
   while @unread.last() is some(next) and next.summary.first.time <= reading.time {
     _ = @unread.pop()
-    @has_leaf = reading.time <= next.summary.last.time and @open(next) is some(:leaf)
+    @has_leaf = reading.time <= next.summary.last.time and @open(next, edit findings) is some(:leaf)
   }
 
   if not @has_leaf { return false }
@@ -69,10 +66,10 @@ fn Search.finds(edit self, reading: Reading) -> Bool {
 
 // Returns none if the block can't be read. That's no reason to refuse readings, which can be kept
 // as late ones.
-fn Search.open(edit self, block: Block) -> blocks.Kind? {
+fn Search.open(edit self, block: Block, edit findings: Findings) -> blocks.Kind? {
   siblings = @unread.size
   @reader.open(block, edit @unread) catch e {
-    if e is DamagedBlock(damage) { @damage.push(damage) }
+    if e is DamagedBlock(damaged) { findings.note(:finding_repeats, damaged) }
     @unread.truncate(siblings)
     none
   }

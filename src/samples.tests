@@ -1,6 +1,8 @@
 // Short ways to write readings in tests.
 import io
 import ./blocks { BlockFile }
+import ./damage { Findings }
+import ./pyramids { Pyramid }
 import ./series { Reading }
 import ./timelines { Period }
 
@@ -17,3 +19,16 @@ pub fn seconds(from: Int, to: Int) -> Period { Period { from: second(from), to: 
 
 pub fn here() -> io.Folder { io.Folder.open_to_edit(".") }
 pub fn new_file(name: Str = "blocks") -> BlockFile { BlockFile.open_to_write(here(), name, 0) }
+
+// These two treat a damaged block as their commands do.
+pub fn add_to(edit pyramid: Pyramid, edit file: BlockFile, readings: [Reading]) {
+  var findings = Findings.new(:add)
+  pyramid.add(edit file, readings, edit findings)
+  findings.check()
+}
+
+pub fn refresh(edit pyramid: Pyramid, edit file: BlockFile) {
+  var findings = Findings.new(:refresh)
+  pyramid.refresh(edit file, edit findings)
+  findings.check()
+}

@@ -10,7 +10,8 @@
 // store's blocks to a new one, as a compaction does. The two share the file's permissions as well,
 // so one that's read-only is left alone in the same way.
 import io { Folder }
-import ./blocks { BlockFile, Damaged, DamagedBlock }
+import ./blocks { BlockFile }
+import ./damage { Damaged, DamagedBlock, Findings }
 import ./manifests { Manifest, NoStore }
 import ./pyramids { Pyramid, SavedPyramid, Shape }
 import ./station_logs { Amendment, StationLog }
@@ -23,6 +24,9 @@ pub type Store {
   pub readonly log: StationLog,
 }
 
+// The command that a change is made for.
+pub type Purpose = init | add | log | refresh | compact
+
 // A store that's already there keeps its readings and its shape.
 pub fn create(path: Path, shape: Shape) {
   folder = Folder.open_or_create(path)
@@ -30,7 +34,7 @@ pub fn create(path: Path, shape: Shape) {
 
   // An old store is committed again too, since the run that made it may have died before its sync.
   if manifests.exists(folder) {
-    return make_change(folder, manifests.load(folder), :write, (edit _store) => {})
+    return make_change(folder, manifests.load(folder), :init, (edit _store, edit _findings) => {})
   }
 
   // Blocks without a manifest are what's left of a store, and a new one would overwrite them.
@@ -62,10 +66,10 @@ fn open_latest(folder: Folder) -> Store {
 }
 
 // Waits for any other change. If `apply` fails, nothing changes.
-pub fn change<E>(path: Path, apply: fn(edit Store) fails E) {
+pub fn change<E>(path: Path, purpose: Purpose, apply: fn(edit Store, edit Findings) fails E) {
   claim before manifests.load(_) { Folder.lock returned _ }
 
-  in_turn(path, (folder, manifest) => make_change(folder, manifest, :write, apply))
+  in_turn(path, (folder, manifest) => make_change(folder, manifest, purpose, apply))
 }
 
 // Waits for any other change, and returns the new log.
@@ -74,16 +78,14 @@ pub fn amend_log(path: Path, amendment: Amendment) -> StationLog {
 
   in_turn(path, (folder, manifest) => {
     log = manifest.log.amended(amendment)
-    make_change(folder, manifest, :log, (edit store) => { store.log = log })
+    make_change(folder, manifest, :log, (edit store, edit _findings) => { store.log = log })
     log
   })
 }
 
 // Frees the space of the blocks that refreshes have replaced, by moving the rest to a new file.
 pub fn compact(path: Path) {
-  claim before manifests.load(_) { Folder.lock returned _ }
-
-  in_turn(path, (folder, manifest) => make_change(folder, manifest, :compact, (edit _store) => {}))
+  change(path, :compact, (edit _store, edit _findings) => {})
 }
 
 fn in_turn<T: Owned, E>(path: Path, work: fn(Folder, take Manifest) -> T fails E) -> T {
@@ -94,8 +96,6 @@ fn in_turn<T: Owned, E>(path: Path, work: fn(Folder, take Manifest) -> T fails E
   _lock = turns.wait_for_turn(folder)
   work(folder, manifests.load(folder))
 }
-
-type Purpose = write | log | compact
 
 // Whether a change moves the blocks to a new file. The log is in the manifest, so blocks that are
 // shared or read-only can stay so.
@@ -111,20 +111,21 @@ fn make_change<E>(
   folder: Folder,
   take manifest: Manifest,
   purpose: Purpose,
-  apply: fn(edit Store) fails E,
+  apply: fn(edit Store, edit Findings) fails E,
 ) {
   Manifest { generation, blocks_size, pyramid: saved, log } = take manifest
   (name, pyramid) = (blocks_name(generation), restore(folder, saved))
   writable = if purpose is :compact { none } else { open_if_writable(folder, name, blocks_size) }
   is_writable = writable is not none
   file = take writable else BlockFile.open(folder, name, blocks_size)
-  var store = Store { generation, pyramid, file, log }
+  var store = Store { generation, pyramid, file, log }, findings = Findings.new(purpose)
 
   // A change that was killed may have left a copy. It's only spare now that this file has opened.
   remove_blocks(folder, generation + 1)
   {
-    if needs_new_file(purpose, is_writable) { store = copy_blocks(folder, store, purpose) }
-    apply(edit store)
+    if needs_new_file(purpose, is_writable) { store = copy_blocks(folder, store, edit findings) }
+    apply(edit store, edit findings)
+    findings.check()
     commit(folder, store)
   } catch e {
     // If this fails too, the next change will free the space.
@@ -151,14 +152,15 @@ fn free_uncommitted(folder: Folder, was_in_place: Bool) {
   }
 }
 
-fn copy_blocks(folder: Folder, source: Store, purpose: Purpose) -> Store {
+// If a block is damaged and the change may go on, the file is copied as it is.
+fn copy_blocks(folder: Folder, source: Store, edit findings: Findings) -> Store {
   generation = source.generation + 1
   file = BlockFile.create(folder, blocks_name(generation), blocks_name(source.generation))
   var target = Store { generation, pyramid: source.pyramid, file, log: source.log }
   target.pyramid.move_blocks(source.file, edit target.file) catch DamagedBlock(e) {
-    if purpose is :compact { fail e }
+    findings.note(:copying, e)
+    findings.check()
     target.file.overwrite_with(source.file)
-    target.file.tolerate(e)
     target.pyramid = source.pyramid
   }
 

@@ -127,6 +127,16 @@ test "a damaged block stops a linked store's feed no more than a plain one's, an
   })
 }
 
+test "init and refresh say nothing of a damaged block that they only copy" with scenarios {
+  with_store(() => {
+    var saved = io.read("s/blocks.1")
+    saved[5] ^= 1
+    write_file("s/blocks.1", saved)
+    copy_by_links("s", "backup")
+    expect output_of(each("init s", "refresh s")) == "" and io.read("s/blocks.2") == saved
+  })
+}
+
 fn says_damaged(ended: CommandResult, exit_code: Int, stdout: Str) -> Bool {
   ended.exit_code == exit_code and ended.stdout == stdout and ended.stderr.contains("is damaged")
 }
