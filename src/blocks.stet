@@ -5,12 +5,12 @@ part block_formats
 
 import bytes { Bytes }
 import crc
-import file_details
 import io
 import ./damage { Damaged, DamagedBlock }
 import ./divisions { divide, matches, within }
 import ./permissions
 import ./series { Reading, is_ascending }
+import ./sharing
 import ./summaries { Summary }
 import ./traces { Malformed, Span, Trace }
 
@@ -81,33 +81,12 @@ pub type BlockFile { file: io.File, written: Size, unwritten: List<u8> = [] }
 
 pub fn BlockFile.open(folder: io.Folder, name: Str, size: Size) -> BlockFile {
   file = folder.open(name)
-  if file_details.metadata_of(file).links > 1 { mark_in_use(file) }
+  sharing.mark_in_use(file)
 
   // This asks by name, since the mark came too late if the file has already left this store.
   stat = folder.stat(name) else fail file.error(:missing)
   if stat.size < size { fail Damaged { file: file.name } }
   BlockFile { file, written: size }
-}
-
-// Whether another store may be using a file, of which this one has committed `size` bytes. A
-// command that's still running can outlast its store's link.
-pub fn is_shared(folder: io.Folder, name: Str, size: Size) -> Bool {
-  file = folder.open(name)
-  details = file_details.metadata_of(file)
-  details.links > 1
-    or folder.is_open_for_writing(name) == true
-    or (details.size > size and is_marked_in_use(file))
-}
-
-// The mark is a shared lock, which lasts until the file is closed. A reader never waits for it:
-// whoever is testing for it had the only link, and so has committed all that any reader can need.
-fn mark_in_use(file: io.File) {
-  file.lock(wait: 0s, shared: true) catch io.Error { reason: :busy | :unsupported, .. } {}
-}
-
-fn is_marked_in_use(take file: io.File) -> Bool {
-  file.lock(wait: 0s) catch io.Error { reason: :busy, .. } { return true }
-  false
 }
 
 // Creates the file if `size` is 0, and cuts off whatever follows the first `size` bytes.

@@ -15,6 +15,7 @@ import ./listings { Listing }
 import ./manifests
 import ./options { Command }
 import ./scanners
+import ./sharing
 import ./shortcuts { Shortcut }
 import ./station_logs { Amendment }
 import ./stores { Store }
@@ -52,10 +53,10 @@ claim before stores.remove_blocks(_, removed) {
 
 // A store's blocks are only opened to be cut or added to if no other store was found to use them.
 claim before blocks.BlockFile.open_to_write(_, _, size) {
-  last blocks.is_shared returned false or (size == 0 and manifests.exists returned false)
+  last sharing.is_shared returned false or (size == 0 and manifests.exists returned false)
 }
 
-claim before blocks.cut_file(_, _, _) { last blocks.is_shared returned false }
+claim before blocks.cut_file(_, _, _) { last sharing.is_shared returned false }
 
 // Filling fresh memory with a whole bitmap's text takes longer than a few more writes do.
 const bitmap_write_size = 31 << 10

@@ -5,15 +5,14 @@
 // A command opens the folder once, and reaches every file through it. So it stays with its store,
 // even if that's moved and another takes its name.
 //
-// A copy that's made with hard links shares its file of blocks with the original, and each has its
-// own idea of where the blocks end. So a shared file is left alone: a change starts by copying its
-// store's blocks to a new one, as a compaction does. The two share the file's permissions as well,
-// so one that's read-only is left alone in the same way.
+// A file of blocks that's read-only, or shared with a linked copy, is never written. sharing.stet
+// says why.
 import io { Folder }
 import ./blocks { BlockFile }
 import ./damage { Damaged, DamagedBlock, Findings }
 import ./manifests { Manifest, NoStore }
 import ./pyramids { Pyramid, SavedPyramid, Shape }
+import ./sharing
 import ./station_logs { Amendment, StationLog }
 import ./turns
 
@@ -137,7 +136,7 @@ fn make_change<E>(
 // Returns none if the file is shared or read-only. A copy that's linked later is safe,
 // since a change leaves the committed blocks alone.
 fn open_if_writable(folder: Folder, name: Str, size: Size) -> BlockFile? {
-  if blocks.is_shared(folder, name, size) { return none }
+  if sharing.is_shared(folder, name, size) { return none }
   BlockFile.open_to_write(folder, name, size) catch io.Error { reason: :denied, .. } { none }
 }
 

@@ -4,6 +4,9 @@
 //
 // A place in the queue is a lock on the folder's byte of that number. Unlike a file, that's never
 // shared with a linked copy, and it's gone as soon as its command is.
+//
+// Both of these locks are on the folder. The one in sharing.stet is on a file of blocks, and has
+// nothing to do with turns.
 import io { Folder }
 import system { Disk }
 
