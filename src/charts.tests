@@ -1,10 +1,13 @@
 import big
 import random
 import system { FakeDisk }
+import ./axes { Limits, Number }
 import ./blocks { Block, BlockFile }
 import ./model { Arrival, Batch, Entry, Model, Query, Style }
 import ./pyramids { Shape }
 import ./samples { each_second, reading_at, second, seconds }
+import ./series { Reading }
+import ./timelines { Period }
 
 with Fs, Disk, FileInfo, FileControl = FakeDisk.new()
 

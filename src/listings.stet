@@ -1,7 +1,7 @@
 // Writes a chart's points as lines of CSV.
 import time { Timestamp }
 import ./axes { Scaled }
-import ./charts { Point }
+import ./drawings { Point }
 
 pub const heading = "stroke,column,row,time,value"
 

@@ -8,12 +8,13 @@ import time { Timestamp }
 import ./axes
 import ./bitmaps { Bitmap }
 import ./blocks
-import ./charts { Chart, Request }
+import ./charts { Chart }
 import ./damage { DamagedBlock }
 import ./intakes { Intake }
 import ./listings { Listing }
 import ./manifests
 import ./options { Command }
+import ./requests { Request }
 import ./scanners
 import ./sharing
 import ./shortcuts { Shortcut }

@@ -4,8 +4,8 @@ import time { Timestamp }
 import ./axes { Limits, Number }
 import ./bitmaps { Side }
 import ./calibrations { Calibration, Factor }
-import ./charts { Request }
 import ./pyramids { GroupSize, Shape }
+import ./requests { Request }
 import ./station_logs { Amendment }
 import ./syntax
 import ./timelines { Gap, Period }
@@ -37,8 +37,8 @@ pub fn InitOptions.shape(self) -> Shape {
 pub data ChartOptions {
   from: Time?,  // where the chart starts, if not at the first reading
   to: Time?,  // it stops just before this, or else after the last reading
-  width: Side = charts.default_width,  // in pixels
-  height: Side = charts.default_height,  // in pixels
+  width: Side = requests.default_width,  // in pixels
+  height: Side = requests.default_height,  // in pixels
   max_gap: Gap?,  // don't join readings that are further apart than this, such as 50ms
   exclude: List<(Time, Time)>,  // leave out a period, which stops just before its second time
   fill: i32?,  // leave out each reading whose stored count is this

@@ -3,7 +3,7 @@
 import cli
 import ./axes { Limits, Number }
 import ./bitmaps { Side }
-import ./charts { Request }
+import ./requests { Request }
 import ./syntax
 import ./timelines { Gap, Period }
 
