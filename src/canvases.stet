@@ -113,26 +113,21 @@ pub fn Canvas.draw_run(edit self, run: Summary) {
         @depicts(earlier + readings)
       }
     }
-  }
-
-  if @view.timeline.is_fill(run.first) {
-    @pass_over(run.last)
-    prove every earlier: List<Reading> {
-      every readings: List<Reading> {
-        if (old self).depicts(earlier)
-            and run.describes(readings)
-            and @view.timeline.is_unmixed(readings) {
-          @depicts(earlier + readings)
-        }
-      }
-    } by {
-      prove every pixel: Pixel { @bitmap.has(pixel) == @view.inks(earlier + readings, pixel) } by {
+  } by {
+    prove every pixel: Pixel { @bitmap.has(pixel) == @view.inks(earlier + readings, pixel) } by {
+      if @view.timeline.is_fill(run.first) {
         fill_inks_nothing(@view, earlier, readings, pixel)
+      } else {
+        span_inks_the_same(@view, earlier, run, readings, pixel)
       }
     }
-
-    return
   }
+
+  if @view.timeline.is_fill(run.first) { @pass_over(run.last) } else { @ink_run(run) }
+}
+
+fn Canvas.ink_run(edit self, run: Summary) {
+  proved require @view.timeline.fits(run)
 
   @draw_line(run.first)
   if run.first.time == run.last.time { return }
@@ -145,18 +140,4 @@ pub fn Canvas.draw_run(edit self, run: Summary) {
   })
 
   @pen = (run.last, Pixel { column, row: @view.row_of(run.last) })
-
-  prove every earlier: List<Reading> {
-    every readings: List<Reading> {
-      if (old self).depicts(earlier)
-          and run.describes(readings)
-          and @view.timeline.is_unmixed(readings) {
-        @depicts(earlier + readings)
-      }
-    }
-  } by {
-    prove every pixel: Pixel { @bitmap.has(pixel) == @view.inks(earlier + readings, pixel) } by {
-      span_inks_the_same(@view, earlier, run, readings, pixel)
-    }
-  }
 }

@@ -28,6 +28,9 @@ pub fn Drawing.new(take view: View) -> Drawing { Drawing { canvas: Canvas.new(vi
 pub fn Drawing.add<E>(edit self, run: Summary, emit: fn(Point) fails E) {
   claim @runs == old @runs + [run] and @canvas.view == old @canvas.view
 
+  // The planner's runs are proved to fit its timeline, but no proof can follow that through the
+  // closure that passes them here. So this call tests that each fits the canvas's.
+  // allow(slow-guard): its only loops are binary searches of the periods and the calibrations
   @canvas.draw_run(run)
   @runs = proof_only(@runs + [run])
   prove every readings: List<Reading> {
