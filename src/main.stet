@@ -1,12 +1,10 @@
 // tremor: the command that drives a store.
 import cli
 import error
-import file_changes
-import file_details
 import io
 import time { Timestamp }
 import ./axes
-import ./bitmaps { Bitmap }
+import ./bitmap_files
 import ./blocks
 import ./charts { Chart }
 import ./damage { DamagedBlock }
@@ -38,7 +36,7 @@ claim never uses files except [
   blocks.BlockFile.sync,
   manifests.save,
   stores.remove_blocks,
-  save_bitmap,
+  bitmap_files.save,
 ]
 
 // Only a commit replaces the manifest.
@@ -58,9 +56,6 @@ claim before blocks.BlockFile.open_to_write(_, _, size) {
 }
 
 claim before blocks.cut_file(_, _, _) { last sharing.is_shared returned false }
-
-// Filling fresh memory with a whole bitmap's text takes longer than a few more writes do.
-const bitmap_write_size = 31 << 10
 
 fn add(folder: Path, input: Path?) {
   // Readings aren't reported as added until they're committed.
@@ -91,37 +86,19 @@ fn chart(
   explain: Bool = false,
 ) {
   // A chart that meets damage, or fails its check, saves no bitmap.
-  claim before save_bitmap(_, _) {
+  claim before bitmap_files.save(_, _) {
     draw_and_print returned _ and (not verify or Chart.matches_every_reading returned true)
   }
 
-  if bitmap_path is some(path) { check_bitmap_path(path, folder) }
+  if bitmap_path is some(path) { bitmap_files.check_path(path, folder) }
   store = stores.open(folder)
   drawn = draw_and_print(store, request)
   if verify and not drawn.matches_every_reading(store, request) {
     fail error.other("drawing every reading gives a different chart")
   }
 
-  if bitmap_path is some(path) { save_bitmap(path, drawn.bitmap) }
+  if bitmap_path is some(path) { bitmap_files.save(path, drawn.bitmap) }
   if explain { io.print_error(explanation(drawn)) }
-}
-
-fn check_bitmap_path(path: Path, folder: Path) {
-  target = file_details.resolve_link(path)
-  if io.is_within(target, folder) {
-    fail error.other("the bitmap can't be saved inside the store")
-  }
-
-  // The limits hide the rest of its folder, so another store's file has to be told by its name.
-  if target.name() is some(name) and stores.is_file_name("{name}") and has_other_contents(path) {
-    fail error.other("the bitmap can't replace a store's file")
-  }
-}
-
-// Whether there's a file that isn't an earlier bitmap.
-fn has_other_contents(path: Path) -> Bool {
-  file = io.open(path) catch io.Error { reason: :missing, .. } { return false }
-  file.read_exact(0, 3) != "P1\n".bytes
 }
 
 fn draw_and_print(store: Store, request: Request) -> Chart {
@@ -130,22 +107,6 @@ fn draw_and_print(store: Store, request: Request) -> Chart {
   drawn = charts.draw(store, request, point => listing.add(point, lines => Stdout.write(lines)))
   listing.flush(lines => Stdout.write(lines))
   drawn
-}
-
-fn save_bitmap(path: Path, bitmap: Bitmap) {
-  file_changes.save_by_writer(path, (edit writer) => {
-    var flushed = 0
-    bitmap.write_pbm(row => {
-      writer.add(row)
-      if writer.position() - flushed >= bitmap_write_size {
-        writer.flush()
-        flushed = writer.position()
-      }
-    })
-  }) catch io.Error { reason: :invalid, .. } {
-    // Only this can write to a device.
-    io.save(path, bitmap.to_pbm())
-  }
 }
 
 fn explanation(drawn: Chart) -> Text {
