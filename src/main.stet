@@ -169,22 +169,11 @@ fn run(command: Command) {
   }
 }
 
-// std/cli's own message doesn't say what's wrong with a limit such as 16.6667ms.
-fn reworded(take mistake: cli.Error) -> cli.Error {
-  if mistake.reason is not :bad_duration { return mistake }
-  cli.invalid(
-    "tremor",
-    "{mistake.name} has to be a length of time in whole microseconds, such as 50ms",
-  )
-}
-
 fn main() -> u8 {
-  words = Env.args()
   {
-    match shortcuts.read(words.map(word => word[..])) {
-      some(Shortcut { request, bitmap_at: none }) => chart("{words[1]}", request, none)
-      some(Shortcut { request, bitmap_at: some(at) }) => chart("{words[1]}", request, "{words[at]}")
-      none => run(cli.read<Command>("tremor") catch e { return cli.report(reworded(e)) })
+    match shortcuts.read(Env.args()) {
+      some(Shortcut { store, request, bitmap }) => chart(store, request, bitmap)
+      none => run(options.read() catch e { return cli.report(e) })
     }
   } catch e {
     return io.report(1, "tremor: {e}")

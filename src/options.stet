@@ -22,6 +22,27 @@ pub type Command =
 
 pub Command is cli.Cli
 
+pub fn read() -> Command {
+  cli.read<Command>("tremor") catch e {
+    fail if e.reason is :bad_duration { gap_mistake(e.name) } else { e }
+  }
+}
+
+// Every `--max-gap` is read by std/cli, even in a shortcut. That refuses a limit that's finer than
+// a microsecond, where `time.parse_duration` rounds it.
+pub fn read_gap(word: Str) -> Gap? {
+  operand = cli.parse<GapOperand>("tremor", [word]) catch _ { return none }
+  operand.gap
+}
+
+data GapOperand { gap: Gap }
+GapOperand is cli.Cli { gap as "DURATION" }
+
+// std/cli's own message doesn't say what's wrong with a limit such as 16.6667ms.
+fn gap_mistake(option: Str) -> cli.Error {
+  cli.invalid("tremor", "{option} has to be a length of time in whole microseconds, such as 50ms")
+}
+
 pub data InitOptions {
   block_size: GroupSize = 256,  // readings in each of the smallest blocks
   fanout: GroupSize = 16,  // blocks in each larger block

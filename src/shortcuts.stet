@@ -1,19 +1,20 @@
 // Reads the usual command line of `chart`, since std/cli is slow with hundreds of excluded periods.
 // Anything else, including every mistake, is left to std/cli.
-import cli
+import system { Setting }
 import ./axes { Limits, Number }
 import ./bitmaps { Side }
+import ./options
 import ./requests { Request }
 import ./syntax
-import ./timelines { Gap, Period }
+import ./timelines { Period }
 
-// The store is the second word, and `bitmap_at` is the position of the bitmap's name.
-pub data Shortcut { request: Request, bitmap_at: Int? }
+pub data Shortcut { store: Path, request: Request, bitmap: Path? }
 
-pub fn read(words: [Str]) -> Shortcut? {
+// The words stay Settings, since a Path can't be made from other text.
+pub fn read(words: [Setting]) -> Shortcut? {
   if words.size < 2 or words[0] != "chart" or not is_plain(words[1]) { return none }
 
-  var request = Request {}, bitmap_at: Int? = none, at = 2
+  var request = Request {}, bitmap: Path? = none, at = 2
   while at < words.size {
     if words[at] == "--raw" {
       request.is_raw = true
@@ -41,8 +42,8 @@ pub fn read(words: [Str]) -> Shortcut? {
       "--height" => request.height = try Side.of(try value.parse_digits(10))
       "--fill" => request.fill = try i32.of(try value.to_int())
       "--scale" => request.factor = try Number.read(value)
-      "--max-gap" if is_plain(value) => request.max_gap = try read_gap(value)
-      "--bitmap" if is_plain(value) => bitmap_at = at + 1
+      "--max-gap" if is_plain(value) => request.max_gap = try options.read_gap(value)
+      "--bitmap" if is_plain(value) => bitmap = "{value}"
       else => return none
     }
 
@@ -50,16 +51,7 @@ pub fn read(words: [Str]) -> Shortcut? {
   }
 
   if (request.from, request.to) is (some(from), some(to)) and from >= to { return none }
-  Shortcut { request, bitmap_at }
-}
-
-data GapOperand { gap: Gap }
-GapOperand is cli.Cli { gap as "DURATION" }
-
-// std/cli refuses a limit that's finer than a microsecond, where `time.parse_duration` rounds it.
-fn read_gap(word: Str) -> Gap? {
-  operand = cli.parse<GapOperand>("tremor", [word]) catch _ { return none }
-  operand.gap
+  Shortcut { store: "{words[1]}", request, bitmap }
 }
 
 // Whether a word can't be mistaken for an option.

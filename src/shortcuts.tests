@@ -1,17 +1,15 @@
-import cli
 import random
 import system { FakeEnv }
-import ./options { Command }
 
 with Env = FakeEnv.new()
 
 // Returns whether the shortcut was taken.
 fn check_against_cli(words: [Str]) -> Bool {
-  Shortcut { request, bitmap_at } = read(words) else return false
   Env.arguments = words.map(word => "{word}")
-  :chart(store, given) = cli.read<Command>("tremor") else panic("it's a chart")
-  expect store.text() == words[1] and given.request() == request
-  expect given.bitmap?.text() == bitmap_at.map(at => words[at])
+  shortcut = read(Env.args()) else return false
+  :chart(store, given) = options.read() else panic("it's a chart")
+  expect store.text() == shortcut.store.display() and given.request() == shortcut.request
+  expect given.bitmap?.text() == shortcut.bitmap?.display()
   expect not given.verify and not given.explain
   true
 }
