@@ -23,9 +23,7 @@ pub type Command =
 pub Command is cli.Cli
 
 pub fn read() -> Command {
-  cli.read<Command>("tremor") catch e {
-    fail if e.reason is :bad_duration { gap_mistake(e.name) } else { e }
-  }
+  cli.read<Command>("tremor") catch e { fail reworded(e) }
 }
 
 // Every `--max-gap` is read by std/cli, even in a shortcut. That refuses a limit that's finer than
@@ -39,8 +37,12 @@ data GapOperand { gap: Gap }
 GapOperand is cli.Cli { gap as "DURATION" }
 
 // std/cli's own message doesn't say what's wrong with a limit such as 16.6667ms.
-fn gap_mistake(option: Str) -> cli.Error {
-  cli.invalid("tremor", "{option} has to be a length of time in whole microseconds, such as 50ms")
+fn reworded(take mistake: cli.Error) -> cli.Error {
+  if mistake.reason is not :bad_duration { return mistake }
+  cli.invalid(
+    "tremor",
+    "{mistake.name} has to be a length of time in whole microseconds, such as 50ms",
+  )
 }
 
 pub data InitOptions {

@@ -1,6 +1,6 @@
 // A chart's points, its options and its bitmap's file.
 import file_details
-import server/scenarios { read_file, run_command }
+import server/scenarios { CommandResult, read_file, run_command }
 import ../main { failure, heading, on_machine, output_of, points_of, with_store }
 import ./store_files { snapshot_of }
 
@@ -91,8 +91,11 @@ test "a gap limit has to be in whole microseconds, whatever the other options ar
         "0.00000001m",
         "PT0.0000001S",
       ] {
-        ended = run_command(command.replace("LIMIT", limit))
-        expect ended.exit_code == 2 and ended.stdout == "" and ended.stderr.contains("microsecond")
+        expect run_command(command.replace("LIMIT", limit)) == CommandResult {
+          exit_code: 2,
+          stderr: "tremor: --max-gap has to be a length of time in whole microseconds, such as 50ms"
+            + " (see --help)\n",
+        }
       }
 
       for limit in ["16.666000ms", "1.{"0".repeat(40)}s", "1000ns", "0.0000001m"] {
