@@ -1,10 +1,14 @@
 # tremor
 
-Stores months of ground motion, and charts any part of it from the few readings that decide the pixels: the first, last, lowest and highest in each column. It finds those in a pyramid of block summaries, and opens a block only if it straddles a column, a gap, an excluded period or a change of calibration, a late reading has made it stale, or it may have fill values among other readings. The bitmap is the one that drawing every reading would give.
+tremor is for the staff of a seismic post, who scroll through months of ground motion on a chart that's only a thousand pixels wide. It stores a sensor's readings, and charts any stretch of them in a few milliseconds. The picture is exactly the one that drawing every reading would give, so no spike disappears.
+
+It's quick because only four readings decide the pixels of a column: the first, the last, the lowest and the highest. A store keeps its readings in *blocks*, and those in larger blocks, which make a pyramid. Each block has a *summary* with its own four readings, so a chart seldom has to open one.
 
 ## Running it
 
-The program is for Linux only. `stet build -o tmp/tremor` builds it. With that on your PATH, this stores a day of readings, adds a late spike, and asks for a chart two pixels wide, halved and upside down:
+The program is for Linux only. Build it with `stet build -o tmp/tremor`, and put tmp/ on your PATH. The examples on this page run as shown, one after another, in an empty folder.
+
+This makes a store called `post`, and adds about a day of readings and a spike that arrives late. Then it asks for a chart that's two pixels wide, with the values halved and upside down:
 
     $ tremor init post
     $ seq 0 99999 | awk '{ print 1799366400 + $1 "," $1 % 7 }' | tremor add post
@@ -24,9 +28,12 @@ The program is for Linux only. `stet build -o tmp/tremor` builds it. With that o
     summaries used: 58, for 99328 readings
     readings used one by one: 673
     blocks read: 5, of which 3 stale
-    $ tremor chart post --max-gap 2s --exclude 2027-01-08T09:00:00Z 2027-01-08T10:00:00Z --verify --bitmap day.pbm > day.csv
 
-Points with the same stroke are joined, and a gap, an excluded period or a fill value starts a new stroke. Row 0 is at the top.
+Each line of the CSV is a point to draw, and row 0 is at the top. Points with the same stroke are joined, and a gap, an excluded period or a fill value starts a new stroke. The last five lines come from `--explain`.
+
+This saves a chart of the usual size as a bitmap, and its points as CSV. It leaves out an hour, and checks the picture against every reading:
+
+    $ tremor chart post --max-gap 2s --exclude 2027-01-08T09:00:00Z 2027-01-08T10:00:00Z --verify --bitmap day.pbm > day.csv
 
 | Command | What it does |
 |-|-|
@@ -52,20 +59,31 @@ Points with the same stroke are joined, and a gap, an excluded period or a fill 
 | `--explain` | Says on standard error what the plan used. |
 | `--verify` | Checks every block against its summary, draws every reading, and fails if that gives other axes or another bitmap. |
 
-A store holds one channel, and its times are exact to the microsecond. Of two readings with the same time, the last to arrive is a correction, and replaces the other. A reading is *late* if blocks had already been built up to its time.
+The program exits with 1 for a failure, 2 for a wrong command line, and 101 if its output can't be written.
+
+## Adding readings
+
+A store holds one channel, and its times are exact to the microsecond. Of two readings with the same time, the last to arrive is a correction, and replaces the other.
+
+A reading is *late* if blocks had already been built up to its time. It shows in the very next chart, but the summaries of the blocks around it are *stale* until a refresh, and charts open those blocks instead.
 
 Readings that a store has already take no more room, so a growing file can be added again and again. `add` still counts them.
 
 `add` skips blank lines and the heading `time,value`. Each line of its input has to end with a newline, since a feed that died while writing `3,12345` may have left `3,12`. A last line without one refuses the whole input, as any bad line does, whether it's from a file or standard input. A carriage return alone isn't a newline. A last line that's blank or the heading `time,value` needs none.
 
-`add` commits when its input ends, so a live feed should run it once for each batch. Changes to a store take turns, in the order that they came. So one that's made during a live feed waits for the current batch, and goes before the next. A suspended change keeps its place, and holds up the feed until it's resumed or killed. `flock post COMMAND` takes its turn among them. Charts never wait, and no store waits for another.
+`add` commits when its input ends, so a live feed should run it once for each batch.
 
-The program exits with 1 for a failure, 2 for a wrong command line, and 101 if its output can't be written.
+Every command that writes to a store is a *change*. Changes take turns, in the order that they came. So one that's made during a live feed waits for the current batch, and goes before the next. A suspended change keeps its place, and holds up the feed until it's resumed or killed. `flock post COMMAND` takes its turn among them. Charts never wait, and no store waits for another.
 
 ## The station log
 
-A store keeps its calibrations, its excluded periods and its gap limit, and every chart follows them. The log starts empty. Here the sensor in the store `day` was replaced at noon by one that's eight times as sensitive, and wired in reverse. With the log, the afternoon's quake is half the morning's, as it really was:
+A store keeps its calibrations, its excluded periods and its gap limit, and every chart follows them. The log starts empty.
 
+Here a sensor was replaced at noon by one that's eight times as sensitive, and wired in reverse. The work itself caused a false spike at 11:50. With the log, the afternoon's quake is half the morning's, as it really was:
+
+    $ tremor init day
+    $ printf '2027-01-08T%s\n' 09:00:00Z,0 09:00:01Z,800 11:50:00Z,70000 15:00:00Z,-9000 15:00:01Z,-12200 | tremor add day
+    added 5 readings
     $ tremor log day --calibrate 2027-01-08T12:00:00Z -0.125 -9000 --exclude 2027-01-08T11:40:00Z 2027-01-08T12:10:00Z --max-gap 2s
     --max-gap 2s
     --calibrate 2027-01-08T12:00:00Z -0.125 -9000
@@ -91,7 +109,7 @@ A store keeps its calibrations, its excluded periods and its gap limit, and ever
 | `--include FROM TO` | Stops leaving out a period. |
 | `--max-gap 50ms`, `--no-max-gap` | Set or remove the gap limit. |
 
-The first four can be repeated. `--uncalibrate`, `--include` and `--no-max-gap` act first, wherever they're written. With no options, `log` only prints, and never waits. It prints options, so `tremor log other $(tremor log day)` gives the log to another store.
+The first four can be repeated. `--uncalibrate`, `--include` and `--no-max-gap` act first, wherever they're written. With no options, `log` only prints, and never waits. It prints options, so `tremor log post $(tremor log day)` would give this log to `post`.
 
 The log never alters a reading, and a calibration applies to the readings of its time whenever they arrive. Its start doesn't break the line, but it splits its column, and each piece has up to four points. With `--scale`, a value can have 18 decimal places.
 
@@ -99,15 +117,15 @@ The log never alters a reading, and a calibration applies to the readings of its
 
 Make every kind of backup under `flock`, which takes its turn among the changes:
 
-    flock post cp -al post backup
-    flock post cp -a post backup
-    flock post tar -cf post.tar post
+    $ flock post cp -al post backup
+    $ flock post cp -a post full-copy
+    $ flock post tar -cf post.tar post
 
 These tools take one file at a time, so without it a change may commit in between, and leave a backup that doesn't open. `tremor info backup` then says so.
 
 A copy that's made with hard links, as by `cp -al post backup`, is a store of its own. Any command can be run on either, even at the same time.
 
-Making the copy costs almost nothing, and the next change pays instead. An `init`, `add` or `refresh` of a store that shares its blocks first gives it its own, which takes the time and room of a `compact`. For ninety days at 100 Hz, that was 4 s and another 1.9 GB. If that change fails or is killed, neither store loses anything, and the next one starts again. Once a store shares nothing, it's as fast as before. A change to the log copies no blocks.
+Making the copy costs almost nothing, and the next change pays instead. An `init`, `add` or `refresh` of a store that shares its blocks first gives it its own, which takes the time and room of a `compact`. For ninety days at 100 Hz, that was 3 s and another 1.9 GB. If that change fails or is killed, neither store loses anything, and the next one starts again. Once a store shares nothing, it's as fast as before. A change to the log copies no blocks.
 
 Copying the blocks reads them all, so an unreadable sector fails the change after a linked backup, as a lack of room does. To get the feed going again, delete the backup, and run `chmod u+w post/*` if it was read-only.
 
@@ -115,11 +133,13 @@ A store can be changed if its folder is writable and its files are readable. So 
 
 ## Damage
 
-A damaged block is never drawn. A chart, `refresh` or `compact` that needs one fails, and gives its first and last times. An excluded period stops just before its end, so end it a microsecond after the last time:
+A damaged block is never drawn. A chart, `refresh` or `compact` that needs one fails, and gives its first and last times. You can still chart the rest by excluding that block. A period stops just before its end, so end it a microsecond after the last time. This spoils one byte of a copy of `post`, and then charts around it:
 
-    $ tremor chart post > day.csv
-    tremor: "post/blocks.1" is damaged, in the block from 1970-01-01T00:00:00Z through 1970-01-01T00:04:15Z
-    $ tremor chart post --exclude 1970-01-01T00:00:00Z 1970-01-01T00:04:15.000001Z > day.csv
+    $ cp -a post spoiled
+    $ printf X | dd of=spoiled/blocks.1 bs=1 seek=10 conv=notrunc status=none
+    $ tremor chart spoiled > day.csv
+    tremor: "spoiled/blocks.1" is damaged, in the block from 2027-01-08T00:00:00Z through 2027-01-08T00:04:15Z
+    $ tremor chart spoiled --exclude 2027-01-08T00:00:00Z 2027-01-08T00:04:15.000001Z > day.csv
 
 A damaged block never refuses an `add`. Late readings that fall in it stay late, and the others are built in as usual. An `add` that meets one says so on standard error, and exits with 0.
 
@@ -127,35 +147,39 @@ A damaged manifest, or a file of blocks that's too short, closes the whole store
 
 ## Speed
 
-Ninety days at 100 Hz, which is 778 million readings, take 1.9 GB. A chart of all of it took 8 ms, where drawing every reading took 49 s. bench/load.py times a post's work on such a store:
+Every figure on this page is from one machine, with four AMD EPYC cores and the store's files in its cache.
 
-| Work | Runs | Time |
+Ninety days at 100 Hz, which is 778 million readings, take 1.9 GB. A chart of all of it took 4 ms, where drawing every reading took 17 s. bench/load.py times a post's work on such a store:
+
+| Work | Runs | Time for all the runs |
 |-|-|-|
-| Adding seven days from CSV | 7 | 1.4 s |
-| Adding 20,000 late readings, singly or in bursts | 2,036 | 5 to 6 s |
-| Adding an hour of live feed | 360 | 1 to 2 s |
-| Charts with 200 excluded periods, before a refresh | 500 | 5 to 6 s |
-| The refresh | 1 | 0.04 s |
-| The same charts after it | 500 | 4 to 5 s |
+| Adding seven days from CSV | 7 | 0.5 s |
+| Adding 20,000 late readings, singly or in bursts | 2,036 | 2 s |
+| Adding an hour of live feed | 360 | 0.4 s |
+| Charts with 200 excluded periods, before a refresh | 500 | 1.8 s |
+| The refresh | 1 | 0.02 s |
+| The same charts after it | 500 | 1.6 s |
+| Logging a gap limit, 200 excluded periods and 50 calibrations | 251 | 0.2 s |
+| Charts that follow that log | 500 | 1.5 s |
+| Adding 200 dropouts of up to an hour | 1 | 2.2 s |
+| Charts that leave those out with `--fill -2147483648` | 500 | 1.7 s |
 
-On a faster machine, where the 500 charts took 1.4 s, they took 1.3 s with a log of 200 excluded periods and 50 calibrations. A chart of all ninety days then took 4 ms, and a change to the log took 0.8 ms, as a small `add` did.
+A chart opens a block if it straddles a column, a gap, an excluded period or a change of calibration, or if it's stale. With `--fill COUNT`, it also opens one whose counts differ, if COUNT is within their range. So a COUNT that the ground keeps crossing is much slower: on all ninety days, `--fill -2147483648` took 6 ms, and `--fill 0` took 3 s.
 
-With 200 dropouts of up to an hour, a chart of all ninety days took 5 ms with `--fill -2147483648`. A block is opened for `--fill` if its counts differ, and COUNT is within their range. So a COUNT that the ground keeps crossing is much slower: `--fill 0` opened nearly every block, and took 3 s and 3 MB.
-
-The commands in the table take 1 to 1.6 MB of memory, but a long input that's out of order takes about 50 MB. A small `add` spends nearly all of its time starting and syncing.
+A chart of the usual size takes 1 to 3 MB of memory, and so does an `add` of new readings that are in order. A long input that's out of order, or that the store has already, takes 30 to 60 MB. A small `add` spends nearly all of its time starting and syncing.
 
 A long shuffled input is slow and takes extra room. Each million of its readings rewrite all the blocks that they fall among, so both costs grow with the square of its length. `compact` gets the room back, and sorting the input first avoids both.
 
 | Readings | In order | Shuffled |
 |-|-|-|
-| 10 million | 0.1 s and 24 MB | 1.7 s and 204 MB |
-| 40 million | 0.5 s and 97 MB | 19 s and 3.0 GB |
+| 10 million | 0.1 s and 24 MB | 1.9 s and 204 MB |
+| 40 million | 0.3 s and 97 MB | 18 s and 3.0 GB |
 
-A store from the first version of the program still opens. Its charts take about half as long again until `compact` has rewritten it.
+A store from the first version of the program still opens. Its charts are slower until `compact` has rewritten it.
 
 ## What's proved
 
-A chart is made from *runs*. A run is a stretch of readings in one column, with no gap, excluded period or change of calibration in it.
+`stet prove` proves the rules in this section for every input. A chart is made from *runs*. A run is a stretch of readings in one column, with no gap, excluded period or change of calibration in it.
 
 The proofs cover the steps below, and have these limits:
 - Passing one step's answer to the next is only tested. So is reading the command line and the input, and printing the answer.
@@ -163,7 +187,7 @@ The proofs cover the steps below, and have these limits:
 - Which readings count as fill values is only tested. The proofs say what's done with them.
 - Unless a rule says otherwise, it doesn't promise that a command succeeds, or ever finishes.
 
-**Planning** (src/planner.stet)
+**Planning** (src/planner.stet, src/requests.stet)
 - A stored summary is used only if its readings make one run, and no late reading falls among them. This rule holds even if the file of blocks is damaged.
 - Each shown reading is in just one run, the runs are in order, and each has the right summary. A late reading takes the place of any that it corrects. No run mixes fill values with other readings.
 - Apart from fill values, a chart hides just the times that are outside the window, or that its options or the log exclude. Its gap limit is its own, or else the log's.
@@ -174,13 +198,13 @@ The proofs cover the steps below, and have these limits:
 - A reading's value is exactly (count − ZERO) × FACTOR, by the latest calibration that has started by its time. Before the first, it's the count.
 - The log that's chosen for a `--raw` chart is the empty one.
 
-**Drawing** (src/charts.stet, src/canvases.stet, src/axes.stet)
+**Drawing** (src/drawings.stet, src/fittings.stet, src/canvases.stet, src/axes.stet)
 - Drawing the runs inks exactly the pixels that drawing every shown reading would, whatever the calibrations and the scale. A fill value inks nothing, and no line crosses it.
 - A fitted axis goes from the lowest to the highest scaled value, whatever the signs of the factors. It leaves out fill values.
 - A scaled value is placed in the nearest row, or on the edge if it's beyond the axis. Neither calibrating a count nor finding its row can overflow.
 - The readings that are chosen as a run's points are its first, last, lowest and highest, in order of time. If counts tie for the lowest or the highest, the earliest is given.
 
-**Storing** (src/pyramids.stet, src/repeats.stet, src/blocks.stet, src/stores.stet, src/main.stet)
+**Storing** (src/pyramids.stet, src/repeats.stet, src/block_writing.stet, src/stores.stet, src/main.stet)
 - When a block of readings is written, they're in order, and it gets the right summary. So does a block of blocks, if their summaries are right. A shared or read-only file that has a damaged block is copied byte for byte instead, which is only tested.
 - The topmost blocks stay in order of time, and so do the readings that aren't in a block yet. A late reading is never after the end of the blocks, and a recent one always is.
 - Sorting a batch of input keeps the last reading to arrive for each time. Adding the batch to the readings that aren't in a block yet invents none, and drops only those that it replaces.
@@ -196,20 +220,36 @@ The proofs cover the steps below, and have these limits:
 - Damage is found by checksums, on the manifest and on each block as it's read.
 - So that the proofs can rely on it, a manifest's parts have to be in order. So do the contents of a block that's opened, which also have to start and end as its summary does.
 - A refresh and `--verify` work out the whole summary of each block that they read, and fail if the stored one differs.
+- Each run that's drawn has to fit in one column of the chart, with no gap, excluded period or change of calibration in it.
 - A log's calibrations have to be in order, and so do its periods, of which no two may overlap or touch.
 - Each page of late readings is unpacked again as it's made, and has to give the same readings.
 
 ## What's only tested
 
-- That a block reads back as it was written, and that moving readings into blocks, or from one block to another, loses and changes none. So that the last arrival wins all the way from the input to the store is tested too. After generated adds, refreshes, compactions and amendments, every stored summary is worked out again, and the readings, the points and the bitmap are compared with a slow model's, both with the log and with `--raw`. So that the log alters no reading, and that no other command alters the log, are tested. test/large.py compares a chart with its own drawing of a million readings, with and without 50 calibrations, and with dropouts.
-- The few lines that hand each of the planner's runs to the drawing and to the axis, and the log's calibrations to each reading, the choice of a window when none is given, and that each run is as long as it can be.
-- That each chosen reading is printed, with the right stroke, pixel and scaled value, in all its digits.
-- That a fill value gives no point, and starts a new stroke. Generated charts with `--fill` are compared with the model's, and with ones that exclude each fill value's microsecond by hand.
-- Kills, power cuts and disk failures are simulated at each file operation of each command that writes, and so are two commands at once, and a store that's swapped for another. A disk that fills up during a change has to get its room back. Each byte of a small store is damaged in turn.
-- That linked copies are stores of their own. After generated commands and copies, each is compared with a twin that shares no file. So are stores whose commands overlap at each file operation, and the first change after a copy meets the faults above. Some of the copies are made read-only, and have to refuse changes while the others accept them. test/links.py tries copies on a real disk.
-- That changes go in order. Generated ones wait behind a batch, where some are killed, and the rest have to finish before the next batch does. test/turns.py does that with real locks.
-- That a damaged block keeps no reading out. Generated stores have blocks on any level damaged, are added to, and are compared with the model, both with those blocks excluded and once they're mended.
-- That repeated readings take no room. Generated stores are given their own readings again, alone and among new ones.
-- That a cut input stores no false reading. Generated feeds are cut at each byte.
-- Reading the input, the shape of a slanted line, writing CSV, PBM and the log, and `--verify` itself.
-- The quick ways of reading lines and the command line, adding and writing are each compared with a plain way, on generated inputs. So is which blocks a plan reads.
+`stet test --scripts` runs the tests. Those in src/scenes/ run the whole program on a simulated machine, with a file for each subject, and the scripts in test/ run the built program on a real disk. Many compare it with a *model*, which is a slow and obvious version of the store and its charts.
+
+**Storing**
+- A block reads back as it was written, and no reading is lost or changed as it moves into a block, or from one block to another. The last arrival wins all the way from the input to the store. After generated adds, refreshes, compactions and amendments, every stored summary is worked out again, and the readings are compared with the model's.
+- The log alters no reading, and no other command alters the log.
+- Repeated readings take no room. Generated stores are given their own readings again, alone and among new ones.
+- An input that's cut off stores no false reading. Generated feeds are cut at each byte.
+- Stores that earlier versions saved still open. A sample of each earlier format is kept.
+
+**Charts**
+- The proved steps add up to the right chart. Only tests cover the few lines that hand the planner's runs to the drawing and to the axis, and the log's calibrations to each reading. The points and the bitmap of generated charts are compared with the model's, both with the log and with `--raw`. test/large.py compares a chart with its own drawing of a million readings, with and without 50 calibrations, and with dropouts.
+- The right window is chosen when none is given, and each run is as long as it can be.
+- Each chosen reading is printed with the right stroke, pixel and scaled value, in all its digits.
+- A fill value gives no point, and starts a new stroke. Generated charts with `--fill` are compared with the model's, and with ones that exclude each fill value's microsecond by hand.
+- A slanted line has the right shape, and `--verify` refuses a wrong chart.
+
+**Faults, turns and backups**
+- A change is made whole or not at all. Kills, power cuts and disk failures are simulated at each file operation of each command that writes, and so are two commands at once, and a store that's swapped for another. A disk that fills up during a change has to get its room back.
+- Changes go in order. Generated ones wait behind a batch, where some are killed, and the rest have to finish before the next batch does. test/turns.py does that with real locks.
+- Linked copies are stores of their own. After generated commands and copies, each is compared with a twin that shares no file. So are stores whose commands overlap at each file operation, and the first change after a copy meets the faults above. Some of the copies are made read-only, and have to refuse changes while the others accept them. test/links.py tries copies on a real disk.
+- Damage is reported, and never drawn. Each byte of a small store is damaged in turn.
+- A damaged block keeps no reading out. Generated stores have blocks on any level damaged, are added to, and are compared with the model, both with those blocks excluded and once they're mended.
+
+**Input and output**
+- The input and the command line are read correctly, and CSV, PBM and the log are written correctly.
+- The quick ways of reading lines and the command line, adding and writing are each compared with a plain way, on generated inputs. So is the choice of which blocks a plan reads.
+- test/readme.py runs the examples on this page, and expects what they show.
