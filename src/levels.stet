@@ -119,7 +119,6 @@ fn write_leaves(edit file: BlockFile, readings: [Reading], block_size: GroupSize
   var leaves = List<Block>()
   cuts = series.even_cuts(readings.size, min(block_size, readings.size))
   for at in 1..cuts.size {
-    invariant leaves.size == at - 1
     invariant at == 1
       or (cuts[at - 1] > 0
         and run_through(leaves, readings[0].time, readings[cuts[at - 1] - 1].time))

@@ -154,6 +154,8 @@ pub fn Runs.add_leaf<E>(edit self, leaf: Span, late: [Reading], emit: fn(Summary
 
     // The latest late reading divides what's done from what's left.
     invariant every other in done { at > 0 and other.time <= late[at - 1].time }
+
+    // All that's left comes after it.
     invariant every other in rest.items() { at == 0 or other.time > late[at - 1].time }
 
     earlier = rest.first(rest.count_before(reading.time))
@@ -300,7 +302,6 @@ proof fn fill_stays_apart(
     }
   } by {
     ledger.latest_comes_off(sources, next, own, readings)
-    prove timeline.keeps_fill_apart(runs, divisions.earlier_than(next.first.time, readings))
   }
 }
 
